@@ -1,0 +1,101 @@
+// Currencies, and the rates between them.
+//
+// An amount, such as an invoice's total, is an Int that counts its currency's smallest coin. A
+// price is for one unit of the product, and has four decimals in every currency.
+import json { Json }
+import ./rounding { TooLarge, scale }
+
+pub type Price = Decimal(4)
+pub type Millionths = Decimal(6)
+pub type Rate = Millionths where 0.000001 <= it <= 1_000_000
+
+// How many of its smallest coin make one of a currency.
+pub type Coins = Int where it == 1 or it == 100
+
+// A price of 1 has this many of a Price's units.
+const price_steps = 10_000
+
+// `per_euro` is only a rough figure, which stands in until the adviser enters a rate.
+pub table Currency | code: Str | title: Str           | coins: Coins | per_euro: Rate {
+  aud              | "AUD"     | "Australian dollar"  | 100          | 1.65
+  brl              | "BRL"     | "Brazilian real"     | 100          | 6
+  cad              | "CAD"     | "Canadian dollar"    | 100          | 1.5
+  chf              | "CHF"     | "Swiss franc"        | 100          | 0.95
+  cny              | "CNY"     | "Chinese yuan"       | 100          | 8
+  czk              | "CZK"     | "Czech koruna"       | 100          | 25
+  dkk              | "DKK"     | "Danish krone"       | 100          | 7.46
+  eur              | "EUR"     | "Euro"               | 100          | 1
+  gbp              | "GBP"     | "Pound sterling"     | 100          | 0.85
+  hkd              | "HKD"     | "Hong Kong dollar"   | 100          | 8.6
+  huf              | "HUF"     | "Hungarian forint"   | 100          | 400
+  idr              | "IDR"     | "Indonesian rupiah"  | 100          | 18_000
+  inr              | "INR"     | "Indian rupee"       | 100          | 95
+  jpy              | "JPY"     | "Japanese yen"       | 1            | 165
+  krw              | "KRW"     | "South Korean won"   | 1            | 1500
+  mxn              | "MXN"     | "Mexican peso"       | 100          | 21
+  myr              | "MYR"     | "Malaysian ringgit"  | 100          | 4.9
+  nok              | "NOK"     | "Norwegian krone"    | 100          | 11.6
+  nzd              | "NZD"     | "New Zealand dollar" | 100          | 1.85
+  pln              | "PLN"     | "Polish złoty"       | 100          | 4.3
+  ron              | "RON"     | "Romanian leu"       | 100          | 5
+  sek              | "SEK"     | "Swedish krona"      | 100          | 11.2
+  sgd              | "SGD"     | "Singapore dollar"   | 100          | 1.45
+  thb              | "THB"     | "Thai baht"          | 100          | 37
+  try_             | "TRY"     | "Turkish lira"       | 100          | 45
+  twd              | "TWD"     | "New Taiwan dollar"  | 100          | 35
+  usd              | "USD"     | "US dollar"          | 100          | 1.1
+  vnd              | "VND"     | "Vietnamese dong"    | 1            | 28_000
+  zar              | "ZAR"     | "South African rand" | 100          | 20
+}
+
+pub Currency is Json
+
+// Each rate says how much of its currency one unit of `base` buys. The base needn't be the
+// reporting currency, so reporting in another one changes no invoice.
+pub data Rates { base: Currency = :eur, entered: Map<Currency, Rate> = Map() }
+pub Rates is Json
+
+pub fn Rates.of(self, currency: Currency) -> Rate {
+  if currency == @base { return 1 }
+  @entered.get(currency) else (cross(currency.per_euro, @base.per_euro) else panic("it's in range"))
+}
+
+pub fn Rates.is_placeholder(self, currency: Currency) -> Bool {
+  currency != @base and not @entered.has(currency)
+}
+
+fn cross(rate: Rate, base_rate: Rate) -> Rate? {
+  units = scale(rate.units, 1_000_000, base_rate.units) catch _ { return none }
+  Rate.of(Millionths.units(units))
+}
+
+// The same rates against another base, to six decimals.
+pub fn Rates.quoted_against(self, base: Currency) -> Rates fails TooLarge {
+  var entered = Map<Currency, Rate>()
+  for currency in Currency.all {
+    if currency == base or @is_placeholder(currency) { continue }
+    entered[currency] = cross(@of(currency), @of(base)) else fail TooLarge {}
+  }
+
+  Rates { base, entered }
+}
+
+pub fn Rates.convert_amount(self, amount: Int, from: Currency, to: Currency) -> Int fails TooLarge {
+  scale(amount, i128(@of(to).units) * to.coins, i128(@of(from).units) * from.coins)
+}
+
+// A price in some currency, which may be for several units, as in "USD 4,800 for 4,000".
+pub data Quote { price: Price, currency: Currency, per: Int where it >= 1 = 1 }
+
+// What one unit costs.
+pub fn Rates.unit_price(self, quote: Quote, to: Currency) -> Price fails TooLarge {
+  over = i128(@of(quote.currency).units) * quote.per
+  Price.units(scale(quote.price.units, @of(to).units, over))
+}
+
+// What a number of units cost. It's rounded only once, and so isn't always `units` times the price
+// of one.
+pub fn Rates.amount(self, quote: Quote, units: Int, to: Currency) -> Int fails TooLarge {
+  times = i128(@of(to).units) * to.coins * units
+  scale(quote.price.units, times, i128(@of(quote.currency).units) * price_steps * quote.per)
+}

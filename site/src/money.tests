@@ -1,0 +1,35 @@
+fn sample_rates() -> Rates {
+  var rates = Rates { base: :eur }
+  rates.entered[:usd] = 1.25
+  rates.entered[:jpy] = 160
+  rates
+}
+
+test "an amount is converted between currencies whose coins differ" {
+  rates = sample_rates()
+  expect rates.convert_amount(100_00, :eur, :usd) == 125_00
+  expect rates.convert_amount(125_00, :usd, :jpy) == 16_000
+  expect rates.convert_amount(1, :jpy, :eur) == 1
+  expect rates.convert_amount(-240, :jpy, :eur) == -1_50
+}
+
+test "a price for several units is spread over them, and its total is rounded only once" {
+  rates = sample_rates()
+  freight = Quote { price: 1000, currency: :usd, per: 3000 }
+  expect rates.unit_price(freight, :usd) == 0.3333
+  expect rates.unit_price(freight, :eur) == 0.2667
+  expect rates.amount(freight, 3000, :usd) == 1000_00
+  expect rates.amount(freight, 1500, :jpy) == 64_000
+}
+
+test "every currency has a placeholder against every base" (base: Currency, currency: Currency) {
+  rates = Rates { base }
+  expect rates.of(currency) > 0
+  expect rates.is_placeholder(currency) == (currency != base)
+}
+
+test "rates are quoted against another base" {
+  rates = sample_rates().quoted_against(:usd)
+  expect (rates.of(:usd), rates.of(:eur), rates.of(:jpy)) == (1, 0.8, 128)
+  expect rates.is_placeholder(:gbp) and not rates.is_placeholder(:eur)
+}
