@@ -1,0 +1,66 @@
+// How a company prices what it sells.
+import json { Json }
+import ./money { Price }
+import ./rounding { TooLarge, nearest, scale }
+
+pub type Hundredths = Decimal(2)
+pub type Percent = Hundredths where 0 <= it <= 10_000
+
+// 100%, in a Percent's units.
+const whole = 100_00
+
+pub table Method | label: Str         | base: Str {
+  markup         | "Markup on cost"   | "on cost"
+  margin         | "Margin on resale" | "of the resale price"
+}
+
+// A margin of 100% would mean that the goods cost nothing, whatever they're resold for.
+pub data Policy { method: Method, percent: Percent } where method == :markup or percent < 100
+pub Policy is Json
+
+// Under this policy, the cost and the price are in this ratio.
+fn Policy.ratio(self) -> (Int, Int) {
+  match @method {
+    :markup => (whole, whole + @percent.units)
+    :margin => (whole - @percent.units, whole)
+  }
+}
+
+pub fn Policy.price_for(self, cost: Price) -> Price fails TooLarge {
+  claim if succeeds and @method == :markup {
+    result.units == nearest(cost.units * (100_00 + @percent.units), 100_00)
+  }
+
+  claim if succeeds and @method == :margin {
+    result.units == nearest(cost.units * 100_00, 100_00 - @percent.units)
+  }
+
+  // No policy makes a company sell at a loss.
+  claim if succeeds and cost >= 0 { result >= cost }
+
+  (cost_parts, price_parts) = @ratio()
+  Price.units(scale(cost.units, price_parts, cost_parts))
+}
+
+// The cost at which a company that sells for `price` earns just what its policy says.
+pub fn Policy.cost_for(self, price: Price) -> Price fails TooLarge {
+  claim if succeeds and @method == :markup {
+    result.units == nearest(price.units * 100_00, 100_00 + @percent.units)
+  }
+
+  claim if succeeds and @method == :margin {
+    result.units == nearest(price.units * (100_00 - @percent.units), 100_00)
+  }
+
+  claim if succeeds and price >= 0 { 0 <= result <= price }
+
+  (cost_parts, price_parts) = @ratio()
+  Price.units(scale(price.units, cost_parts, price_parts))
+}
+
+test "a markup is a share of the cost, and a margin a share of the price" {
+  markup = Policy { method: :markup, percent: 25 }
+  margin = Policy { method: :margin, percent: 25 }
+  expect (markup.price_for(60), margin.price_for(60)) == (75, 80)
+  expect (markup.cost_for(100), margin.cost_for(100)) == (80, 75)
+}
