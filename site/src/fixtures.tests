@@ -1,0 +1,53 @@
+// Sheets for the other tests, with figures that are easy to follow by hand.
+import ./money { Currency, Price, Quote }
+import ./policy { Method, Percent, Policy }
+import ./sheet { Company, CompanyId, Cost, Sheet, Supplier }
+
+pub const maker = CompanyId(0)
+pub const hub = CompanyId(1)
+pub const shop = CompanyId(2)
+pub const lab = CompanyId(3)
+
+pub fn company(name: Str, currency: Currency, method: Method, percent: Percent) -> Company {
+  Company { name, currency, policy: Policy { method, percent } }
+}
+
+pub fn cost(name: Str, buyer: CompanyId, price: Price, currency: Currency) -> Cost {
+  quote = Quote { price, currency }
+  Cost { name, kind: :material, buyer, supplier: :outside("Acme"), quote }
+}
+
+// One euro is 8 yuan, 1.25 dollars or 0.8 pounds. In euros, a kettle's price builds up like this:
+//
+//     Maker   steel 38 + Lab's design 10 and 20% = 50, and 10% = 55   passes through a license of 4
+//     Hub     55 + packing 5 = 60, and 20% = 72                       passes through freight of 6
+//     Shop    72 + delivery 3 = 75, which is 75% of 100               customers pay 110
+pub fn kettles() -> Sheet {
+  var sheet = Sheet("Kettle", company("Maker", :cny, :markup, 10), 1000)
+  sheet.reporting = :eur
+  sheet.rates.base = :eur
+  sheet.rates.entered[:cny] = 8
+  sheet.rates.entered[:usd] = 1.25
+  sheet.rates.entered[:gbp] = 0.8
+  _ = sheet.add_to_chain(company("Hub", :eur, :markup, 20))
+  _ = sheet.add_to_chain(company("Shop", :usd, :margin, 25))
+  _ = sheet.add_supplier(company("Lab", :gbp, :markup, 20))
+
+  freight = Quote { price: 3750, currency: :usd, per: 500 }
+  sheet.add_cost(cost("Steel", maker, 304, :cny))
+  sheet.add_cost(Cost { ..cost("Design", maker, 8, :gbp), kind: :service, supplier: :group(lab) })
+  sheet.add_cost(Cost { ..cost("License", maker, 5, :usd), is_passed_through: true })
+  sheet.add_cost(cost("Packing", hub, 5, :eur))
+  sheet.add_cost(Cost { ..cost("Freight", hub, 0, :usd), quote: freight, is_passed_through: true })
+  sheet.add_cost(cost("Delivery", shop, 3.75, :usd))
+  sheet
+}
+
+// The same, with 100, 200 and 300 units in the warehouses, so that customers have bought 400.
+pub fn kettles_in_stock() -> Sheet {
+  var sheet = kettles()
+  sheet.set_stock(maker, 100)
+  sheet.set_stock(hub, 200)
+  sheet.set_stock(shop, 300)
+  sheet
+}

@@ -1,0 +1,203 @@
+// All that the adviser enters. Everything else is worked out from it.
+import json { Json }
+import ./flow { Units }
+import ./money { Currency, Price, Quote, Rates }
+import ./policy { Policy }
+
+pub type CompanyId = distinct Int
+
+// A company sends its invoices in its `currency`.
+pub data Company { name: Text, country: Text = "", currency: Currency, policy: Policy }
+
+// A company that the goods pass through, and the units that are still in its warehouse.
+pub data Stop { company: CompanyId, in_stock: Units = 0 }
+
+pub table Kind | label: Str {
+  material     | "Material"
+  service      | "Service"
+}
+
+pub type Supplier = outside(name: Text) | group(CompanyId)
+
+// Something that a company on the chain buys for each unit that it makes or receives. The quote is
+// always what leaves the group. A supplier inside the group adds its own markup to that.
+pub data Cost {
+  name: Text,
+  kind: Kind,
+  buyer: CompanyId,
+  supplier: Supplier,
+  quote: Quote,
+  is_passed_through: Bool = false,
+} where quote.price >= 0
+
+pub type Refusal =
+  | too_much_stock(most: Int)
+  | too_few_made(least: Int)
+  | last_on_chain
+  | supplies_itself
+  | no_such_company
+
+// The first company on the chain makes the product, and the last sells it to outside customers. A
+// company that isn't on the chain only supplies the others.
+//
+// If there's a `principal`, customers pay `market_price`, and the principal keeps whatever the
+// others' policies leave. Otherwise customers pay the price that the chain builds up.
+pub type Sheet {
+  pub product: Text,
+  pub reporting: Currency,
+  pub rates: Rates,
+  pub market_price: Quote,
+  pub readonly made: Units,
+  pub readonly companies: Map<CompanyId, Company>,
+  pub readonly chain: List<Stop>,
+  pub readonly costs: Map<Int, Cost> = Map(),
+  pub readonly principal: CompanyId? = none,
+}
+  // The warehouses never hold more units than were made.
+  claim @chain.sum(stop => stop.in_stock) <= @made
+  // The chain has at least one company, and none twice.
+  claim @chain.size > 0
+  claim every stop in @chain { @companies.has(stop.company) }
+  // allow(slow-guard): A chain has only a handful of companies.
+  claim every later in 0..@chain.size {
+    every earlier in 0..later { @chain[earlier].company != @chain[later].company }
+  }
+  // Nothing refers to a company that has gone.
+  // allow(slow-guard): A chain has only a handful of companies.
+  claim every _, cost in @costs { is_on(@chain, cost.buyer) }
+  claim every _, cost in @costs {
+    if cost.supplier is :group(id) { @companies.has(id) and id != cost.buyer }
+  }
+  claim if @principal is some(id) { is_on(@chain, id) }
+
+pub Sheet is Json
+
+fn is_on(chain: [Stop], id: CompanyId) -> Bool { chain.any(stop => stop.company == id) }
+
+// A sheet whose chain has only the maker, which is company 0.
+pub fn Sheet.new(product: Str, maker: Company, made: Units) -> Sheet {
+  currency = maker.currency
+  var companies = Map<CompanyId, Company>()
+  companies[CompanyId(0)] = maker
+  Sheet {
+    product,
+    reporting: currency,
+    rates: Rates { base: currency },
+    market_price: Quote { price: 0, currency },
+    made,
+    companies,
+    chain: [Stop { company: CompanyId(0) }],
+  }
+}
+
+pub fn Sheet.company(self, id: CompanyId) -> read Company {
+  @companies.get(id) else panic("ids come from the sheet")
+}
+
+pub fn Sheet.position(self, id: CompanyId) -> Size? {
+  @chain.find_where(stop => stop.company == id)
+}
+
+pub fn Sheet.units_in_stock(self) -> Int { @chain.sum(stop => stop.in_stock) }
+
+pub fn Sheet.set_made(edit self, units: Units) fails Refusal {
+  claim succeeds == (units >= old @units_in_stock())
+  claim if succeeds { @made == units }
+
+  if units < @units_in_stock() { fail :too_few_made(@units_in_stock()) }
+  @made = units
+}
+
+// The most that a warehouse could hold, given what the others do.
+pub fn Sheet.room_at(self, position: Size) -> Int {
+  require position < @chain.size
+
+  @made - @units_in_stock() + @chain[position].in_stock
+}
+
+pub fn Sheet.set_stock(edit self, id: CompanyId, units: Units) fails Refusal {
+  // Stock is refused only if the warehouses would hold more than was made.
+  claim if (old self).position(id) is some(at) {
+    spec chain = (old @chain).with_item_at(at, Stop { company: id, in_stock: units })
+    succeeds == (chain.sum(stop => stop.in_stock) <= @made) and (fails or @chain == chain)
+  }
+
+  position = @position(id) else fail :no_such_company
+  if units > @room_at(position) { fail :too_much_stock(@room_at(position)) }
+  @chain[position].in_stock = units
+}
+
+// Ids are reused, lowest first, since a company's id also picks its color.
+pub fn Sheet.add_supplier(edit self, company: Company) -> CompanyId {
+  var id = 0
+  while @companies.has(CompanyId(id)) { id += 1 }
+  @companies[CompanyId(id)] = company
+  CompanyId(id)
+}
+
+// Adds a company at the end of the chain.
+pub fn Sheet.add_to_chain(edit self, company: Company) -> CompanyId {
+  id = @add_supplier(company)
+  @chain.push(Stop { company: id })
+  id
+}
+
+pub fn Sheet.set_company(edit self, id: CompanyId, company: Company) fails Refusal {
+  if not @companies.has(id) { fail :no_such_company }
+  @companies[id] = company
+}
+
+pub fn Sheet.set_principal(edit self, principal: CompanyId?) fails Refusal {
+  if principal is some(id) and not is_on(@chain, id) { fail :no_such_company }
+  @principal = principal
+}
+
+// Moves a company to another place on the chain, with its stock and its costs.
+pub fn Sheet.move(edit self, id: CompanyId, to: Size) fails Refusal {
+  var at = @position(id) else fail :no_such_company
+  while at > to {
+    @chain.swap(at, at - 1)
+    at -= 1
+  }
+
+  while at < to and at + 1 < @chain.size {
+    @chain.swap(at, at + 1)
+    at += 1
+  }
+}
+
+// What the company bought goes with it. What it supplied is still a real cost, and so comes from
+// outside the group from now on.
+pub fn Sheet.remove_company(edit self, id: CompanyId) fails Refusal {
+  name = copy (@companies.get(id) else fail :no_such_company).name
+  if @position(id) is some(position) {
+    if @chain.size == 1 { fail :last_on_chain }
+    _ = @chain.remove(position)
+  }
+
+  @costs.retain((_, cost) => cost.buyer != id)
+  for _, edit cost in @costs {
+    if cost.supplier == :group(id) { cost.supplier = :outside(name) }
+  }
+
+  if @principal == id { @principal = none }
+  @companies.retain((other, _) => other != id)
+}
+
+pub fn Sheet.add_cost(edit self, cost: Cost) fails Refusal {
+  var id = 0
+  while @costs.has(id) { id += 1 }
+  @set_cost(id, cost)
+}
+
+pub fn Sheet.set_cost(edit self, id: Int, cost: Cost) fails Refusal {
+  if not is_on(@chain, cost.buyer) { fail :no_such_company }
+  if cost.supplier is :group(supplier) {
+    if not @companies.has(supplier) { fail :no_such_company }
+    if supplier == cost.buyer { fail :supplies_itself }
+  }
+
+  @costs[id] = cost
+}
+
+pub fn Sheet.remove_cost(edit self, id: Int) { @costs.retain((other, _) => other != id) }

@@ -1,0 +1,52 @@
+import ./fixtures { cost, hub, kettles, kettles_in_stock, lab, maker, shop }
+
+test "a warehouse can't keep units that a later one has received" {
+  var sheet = kettles_in_stock()
+  expect sheet.set_stock(maker, 501) fails :too_much_stock(500)
+  sheet.set_stock(maker, 500)
+  expect sheet.units_in_stock() == 1000
+}
+
+test "no fewer units can be made than are in stock" {
+  var sheet = kettles_in_stock()
+  expect sheet.set_made(599) fails :too_few_made(600)
+  sheet.set_made(600)
+}
+
+test "a company moves along the chain with its stock" {
+  var sheet = kettles_in_stock()
+  sheet.move(maker, 2)
+  expect sheet.chain.map(stop => (stop.company, stop.in_stock))
+    == [(hub, 200), (shop, 300), (maker, 100)]
+  sheet.move(maker, 0)
+  expect sheet == kettles_in_stock()
+}
+
+test "a company's purchases are removed with it, and its supplies come from outside" {
+  var sheet = kettles()
+  sheet.set_principal(hub)
+  sheet.remove_company(hub)
+  sheet.remove_company(lab)
+  expect sheet.principal is none
+  expect sheet.costs.values().map(it => it.name) == ["Steel", "Design", "License", "Delivery"]
+  expect sheet.costs.get(1)?.supplier == :outside("Lab")
+
+  sheet.remove_company(shop)
+  expect sheet.remove_company(maker) fails :last_on_chain
+}
+
+test "a cost needs a buyer on the chain, and a supplier that isn't the buyer" {
+  var sheet = kettles()
+  expect sheet.add_cost(cost("Pens", lab, 1, :eur)) fails :no_such_company
+  expect sheet.add_cost(Cost {
+    ..cost("Pens", hub, 1, :eur),
+    supplier: :group(hub),
+  }) fails :supplies_itself
+}
+
+test "a saved sheet reads back, unless it breaks a rule" {
+  saved = json.encode(kettles_in_stock())
+  expect json.try_decode<Sheet>(saved) == kettles_in_stock()
+  expect json.try_decode<Sheet>(saved.replace(`"made":1000`, `"made":599`)) is none
+  expect json.try_decode<Sheet>(saved.replace(`"buyer":2`, `"buyer":9`)) is none
+}
