@@ -98,6 +98,16 @@ pub fn Sheet.position(self, id: CompanyId) -> Size? {
   @chain.find_where(stop => stop.company == id)
 }
 
+pub fn Sheet.costs_of(self, buyer: CompanyId) -> List<Cost> {
+  @costs.values().filter(cost => cost.buyer == buyer)
+}
+
+pub fn Sheet.without_passed_through(self) -> Sheet {
+  var sheet = copy self
+  sheet.costs.retain((_, cost) => not cost.is_passed_through)
+  sheet
+}
+
 pub fn Sheet.units_in_stock(self) -> Int { @chain.sum(stop => stop.in_stock) }
 
 pub fn Sheet.set_made(edit self, units: Units) fails Refusal {
@@ -185,6 +195,11 @@ pub fn Sheet.remove_company(edit self, id: CompanyId) fails Refusal {
 }
 
 pub fn Sheet.add_cost(edit self, cost: Cost) fails Refusal {
+  claim if cost.is_passed_through {
+    identical(@without_passed_through(), (old self).without_passed_through())
+  }
+
+  proof maps_go_by_entries()
   var id = 0
   while @costs.has(id) { id += 1 }
   @set_cost(id, cost)
