@@ -1,0 +1,156 @@
+// Each company's books and the group's, in the reporting currency.
+//
+// A company's profit comes from its own sales, purchases and stock. The group's comes only from
+// what crossed its border. The claims on Books say that the two always agree.
+import ./flow { Movement }
+import ./rounding { TooLarge }
+import ./sheet { CompanyId }
+import ./worth { Outlay, Worth, markups_in, outlay_in }
+
+// What a supplier in the group spent, and what it invoiced for that.
+pub data Supply { supplier: CompanyId, outlay: Outlay, invoiced: Int }
+
+// All that one company on the chain bought and sold, apart from the goods that it received.
+// `passed_on` is the cost that's passed through in the units that it sold.
+pub data Trade {
+  company: CompanyId,
+  movement: Movement,
+  outlay: Outlay,
+  supplies: List<Supply>,
+  invoiced: Int,
+  passed_on: Int,
+}
+
+pub data Account { sales: Int = 0, bought_inside: Int = 0, bought_outside: Int = 0, stock: Int = 0 }
+
+spec fn profit_of(account: Account) -> Int {
+  account.sales - (account.bought_inside + account.bought_outside - account.stock)
+}
+
+pub fn Account.cost_of_sales(self) -> Int { @bought_inside + @bought_outside - @stock }
+
+pub fn Account.profit(self) -> Int {
+  claim result == profit_of(self)
+
+  @sales - @cost_of_sales()
+}
+
+pub type Accounts = Map<CompanyId, Account>
+
+// What became of the goods at one company. Those that it sold are worth what it invoiced.
+pub data Stage { company: CompanyId, movement: Movement, stock: Worth, sold: Worth }
+
+// The last company to be posted is the one that sells outside the group, and `delivered` is what
+// its customers got.
+pub type Books {
+  pub readonly accounts: Accounts = Map(),
+  pub readonly stages: List<Stage> = [],
+  pub readonly outside_sales: Int = 0,
+  pub readonly delivered: Worth = Worth {},
+}
+  // Company profits, less internal profit in unsold stock, are exactly the group's profit.
+  claim @accounts.values().sum(profit_of) - @stages.sum(stage => markups_in(stage.stock))
+    == @outside_sales - outlay_in(@delivered)
+  // Each company's profit has been earned from customers, or else is in some warehouse.
+  claim every id: CompanyId {
+    profit_of(@account(id))
+      == @delivered.markup_of(id) + @stages.sum(stage => stage.stock.markup_of(id))
+  }
+  // Every cent that left the group is in what customers got, or in some warehouse.
+  claim @accounts.values().sum(account => account.bought_outside)
+    == outlay_in(@delivered) + @stages.sum(stage => outlay_in(stage.stock))
+  claim @outside_sales == outlay_in(@delivered) + markups_in(@delivered)
+
+// The same rule, for the three figures that the page shows.
+pub proof fn figures_add_up(books: Books) {
+  claim books.company_profits() - books.profit_in_stock() == books.group_profit()
+}
+
+pub fn Books.new() -> Books { Books {} }
+
+pub fn Books.account(self, id: CompanyId) -> Account { @accounts.get(id) else Account {} }
+
+pub fn Books.company_profits(self) -> Int {
+  claim result == @accounts.values().sum(profit_of)
+
+  @accounts.values().sum(account => account.profit())
+}
+
+pub fn Books.profit_in_stock(self) -> Int {
+  claim result == @stages.sum(stage => markups_in(stage.stock))
+
+  @stages.sum(stage => stage.stock.all_markups())
+}
+
+pub fn Books.profit_in_stock_of(self, id: CompanyId) -> Int {
+  @stages.sum(stage => stage.stock.markup_of(id))
+}
+
+pub fn Books.group_profit(self) -> Int { @outside_sales - @delivered.outlay.total() }
+
+// Adds the next company on the chain, which buys all that the one before it sold.
+pub fn Books.post(take self, trade: Trade) -> Books fails TooLarge {
+  claim if succeeds { result.outside_sales == trade.invoiced }
+
+  id = trade.company
+  var accounts = @accounts, goods = @delivered
+  goods.add_outlay(trade.outlay)
+  post_supplies(edit accounts, edit goods, id, trade.supplies)
+  stock = goods.take_stock(trade.movement, trade.passed_on)
+  goods.add_markup(id, trade.invoiced - goods.total())
+
+  entry = Account {
+    sales: trade.invoiced,
+    bought_inside: @outside_sales,
+    bought_outside: trade.outlay.total(),
+    stock: stock.total(),
+  }
+
+  enter(edit accounts, id, entry)
+  stage = Stage { company: id, movement: trade.movement, stock, sold: goods }
+  Books { accounts, stages: @stages + [stage], outside_sales: trade.invoiced, delivered: goods }
+}
+
+fn enter(edit accounts: Accounts, id: CompanyId, entry: Account) {
+  claim accounts.values().sum(profit_of)
+    == (old accounts).values().sum(profit_of) + profit_of(entry)
+
+  edit account = accounts.get_or_insert(id, Account {})
+  account.sales += entry.sales
+  account.bought_inside += entry.bought_inside
+  account.bought_outside += entry.bought_outside
+  account.stock += entry.stock
+}
+
+fn post_supplies(edit accounts: Accounts, edit goods: Worth, buyer: CompanyId, supplies: [Supply]) {
+  claim is_balanced_change(old accounts, old goods, accounts, goods, buyer)
+
+  for supply in supplies {
+    invariant is_balanced_change(old accounts, old goods, accounts, goods, buyer)
+
+    sale = Account { sales: supply.invoiced, bought_outside: supply.outlay.total() }
+    enter(edit accounts, supply.supplier, sale)
+    enter(edit accounts, buyer, Account { bought_inside: supply.invoiced })
+    goods.add_outlay(supply.outlay)
+    goods.add_markup(supply.supplier, supply.invoiced - supply.outlay.total())
+  }
+}
+
+// The goods have gained just what the buyer paid, and each supplier's profit is its markup on them.
+spec fn is_balanced_change(
+  before: Accounts,
+  was: Worth,
+  after: Accounts,
+  now: Worth,
+  buyer: CompanyId,
+) -> Bool {
+  spent = outlay_in(now) - outlay_in(was)
+  paid = spent + markups_in(now) - markups_in(was)
+  after.values().sum(it => it.bought_outside)
+      == before.values().sum(it => it.bought_outside) + spent
+    and after.values().sum(profit_of) == before.values().sum(profit_of) - spent
+    and every id: CompanyId {
+      gain = profit_of(after.get(id) else Account {}) - profit_of(before.get(id) else Account {})
+      gain + (if id == buyer { paid } else { 0 }) == now.markup_of(id) - was.markup_of(id)
+    }
+}
