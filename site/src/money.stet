@@ -3,7 +3,7 @@
 // An amount, such as an invoice's total, is an Int that counts its currency's smallest coin. A
 // price is for one unit of the product, and has four decimals in every currency.
 import json { Json }
-import ./rounding { TooLarge, scale }
+import ./rounding { TooLarge, nearest, scale }
 
 pub type Price = Decimal(4)
 pub type Millionths = Decimal(6)
@@ -96,6 +96,14 @@ pub fn Rates.unit_price(self, quote: Quote, to: Currency) -> Price fails TooLarg
 // What a number of units cost. It's rounded only once, and so isn't always `units` times the price
 // of one.
 pub fn Rates.amount(self, quote: Quote, units: Int, to: Currency) -> Int fails TooLarge {
+  claim if succeeds { result == @exact_amount(quote, units, to) }
+
   times = i128(@of(to).units) * to.coins * units
   scale(quote.price.units, times, i128(@of(quote.currency).units) * price_steps * quote.per)
+}
+
+// The price of that many units at the two currencies' rates, to the nearest coin.
+pub spec fn Rates.exact_amount(self, quote: Quote, units: Int, to: Currency) -> Int {
+  top = quote.price.units * units * @of(to).units * to.coins
+  nearest(top, 10_000 * quote.per * @of(quote.currency).units)
 }

@@ -1,0 +1,33 @@
+import ./fixtures { cost, hub, kettles, lab, maker, shop }
+
+fn summary(line: Line) -> (Text, Price, Int, Int) {
+  (line.description, line.unit_price, line.amount, line.reported)
+}
+
+test "an invoice for goods carries each cost that's been passed through so far, at cost" {
+  sheet = kettles()
+  first = goods_invoice(sheet, 0, Quote { price: 440, currency: :cny }, 10)
+  expect (first.seller, first.buyer, first.currency) == (maker, hub, :cny)
+  expect first.lines.map(summary)
+    == [("Kettle", 440, 4400_00, 550_00), ("License", 32, 320_00, 40_00)]
+
+  last = goods_invoice(sheet, 2, Quote { price: 125, currency: :usd }, 10)
+  expect last.lines.map(line => line.description) == ["Kettle", "License", "Freight"]
+  expect (last.seller, last.buyer, last.total(), last.reported()) == (shop, none, 1375_00, 1100_00)
+}
+
+test "where the market sets the price, customers get one line in the market's currency" {
+  var sheet = kettles()
+  sheet.set_principal(hub)
+  sheet.market_price = Quote { price: 104, currency: :gbp }
+  invoice = goods_invoice(sheet, 2, Quote { price: 150, currency: :usd }, 10)
+  expect invoice.currency == :gbp
+  expect invoice.lines.map(summary) == [("Kettle", 104, 1040_00, 1300_00)]
+}
+
+test "a supplier bills its markup only on what isn't passed through" {
+  design = Cost { ..cost("Design", maker, 10, :eur), supplier: :group(lab) }
+  passed = Cost { ..design, is_passed_through: true }
+  expect summary(supply_line(kettles(), design, 10, :gbp)) == ("Design", 9.6, 96_00, 120_00)
+  expect summary(supply_line(kettles(), passed, 10, :gbp)) == ("Design", 8, 80_00, 100_00)
+}
