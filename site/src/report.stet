@@ -1,0 +1,110 @@
+// Works a sheet out: its units, then its prices, then its invoices, and from those its books.
+import ./books { Books, Supply, Trade }
+import ./flow { Movement, Units, movements }
+import ./invoices { Invoice, goods_invoice, passed_on_at, supply_line }
+import ./money { Quote }
+import ./pricing
+import ./rounding { TooLarge }
+import ./sheet { CompanyId, Cost, Sheet }
+import ./worth { Outlay }
+
+// A hundred units' cents are one unit's hundredths of a cent, which is as fine as a price goes.
+pub const sample_size = 100
+
+// One company's part of the chain. There's one of `supplies` for each of the trade's.
+pub data Leg { trade: Trade, supplies: List<Invoice>, sale: Invoice }
+
+// `sample` has the books for `sample_size` units that all reach customers. It shows what's in one
+// unit's price, even while the real batch has sold none.
+pub data Report { sheet: Sheet, prices: List<Quote>, legs: List<Leg>, books: Books, sample: Books }
+
+pub fn work_out(sheet: Sheet) -> Report fails TooLarge {
+  claim if succeeds { result.legs.size == sheet.chain.size }
+
+  // The maker starts with what it made, and every other company with what was sold to it.
+  claim if succeeds { result.legs[0].trade.movement.received == sheet.made }
+  claim if succeeds {
+    every i in 1..result.legs.size {
+      result.legs[i].trade.movement.received == result.legs[i - 1].trade.movement.sold
+    }
+  }
+
+  // Its invoice is for just those units, less the ones that are in its warehouse.
+  claim if succeeds {
+    every i, leg in result.legs {
+      every line in leg.sale.lines {
+        line.units == leg.trade.movement.received - sheet.chain[i].in_stock
+      }
+    }
+  }
+
+  prices = pricing.prices(sheet)
+  legs = legs_of(sheet, prices, movements(sheet.made, sheet.chain.map(stop => stop.in_stock)))
+  sample = legs_of(sheet, prices, movements(sample_size, List.filled(sheet.chain.size, Units(0))))
+  Report { sheet, prices, books: books_of(legs), legs, sample: books_of(sample) }
+}
+
+fn books_of(legs: [Leg]) -> Books fails TooLarge {
+  var books = Books()
+  for leg in legs { books = books.post(leg.trade) }
+  books
+}
+
+fn legs_of(sheet: Sheet, prices: [Quote], moved: [Movement]) -> List<Leg> fails TooLarge {
+  claim if succeeds { result.size == moved.size }
+  claim if succeeds {
+    every i, leg in result {
+      leg.trade.movement == moved[i] and leg.sale.lines.all(line => line.units == moved[i].sold)
+    }
+  }
+
+  var legs = List<Leg>()
+  for position, movement in moved {
+    legs.push(leg_of(sheet, position, prices[position], movement))
+  }
+
+  legs
+}
+
+fn leg_of(sheet: Sheet, position: Size, price: Quote, movement: Movement) -> Leg fails TooLarge {
+  company = sheet.chain[position].company
+  costs = sheet.costs_of(company)
+  var supplies = List<Supply>(), supply_invoices = List<Invoice>()
+  for supplier, _ in sheet.companies {
+    supplied = costs.filter(cost => cost.supplier == :group(supplier))
+    if supplied.is_empty() { continue }
+    currency = sheet.company(supplier).currency
+    lines = supplied.map(cost => supply_line(sheet, cost, movement.received, currency))
+    invoice = Invoice { seller: supplier, buyer: company, currency, lines }
+    outlay = outlay_for(sheet, supplied, movement.received)
+    supplies.push(Supply { supplier, outlay, invoiced: invoice.reported() })
+    supply_invoices.push(invoice)
+  }
+
+  sale = goods_invoice(sheet, position, price, movement.sold)
+  trade = Trade {
+    company,
+    movement,
+    outlay: outlay_for(
+      sheet,
+      costs.filter(cost => cost.supplier is :outside(_)),
+      movement.received,
+    ),
+    supplies,
+    invoiced: sale.reported(),
+    passed_on: outlay_for(sheet, passed_on_at(sheet, position), movement.sold).passed_through,
+  }
+
+  Leg { trade, supplies: supply_invoices, sale }
+}
+
+// What leaves the group when these costs are paid for so many units.
+fn outlay_for(sheet: Sheet, costs: [Cost], units: Units) -> Outlay fails TooLarge {
+  var outlay = Outlay {}
+  for cost in costs {
+    amount = sheet.rates.amount(cost.quote, units, sheet.reporting)
+    if cost.is_passed_through { outlay.passed_through += amount } else { outlay.markable += amount }
+  }
+
+  outlay
+}
