@@ -1,0 +1,58 @@
+// Writes figures, and reads those that people type. The page is in English, so commas group the
+// thousands and a point comes before the decimals.
+import ./money { Currency, Price }
+
+// `units` counts steps of the last of `places` decimals. Zeros at the end are left out, down to
+// `least` decimals.
+pub fn decimal(units: Int, places: Int, least: Int = 0) -> Text {
+  one = Int(10).pow(places)
+  var decimals = if places == 0 { "" } else { (units.abs() % one).zero_pad(places) }
+  while decimals.size > least and decimals.ends_with("0") { decimals.truncate(decimals.size - 1) }
+
+  sign = if units < 0 { "−" } else { "" }
+  point = if decimals.is_empty() { "" } else { "." }
+  "{sign}{(units.abs() / one).with_commas()}{point}{decimals}"
+}
+
+fn places_of(currency: Currency) -> Int {
+  if currency.coins == 100 { 2 } else { 0 }
+}
+
+pub fn amount(coins: Int, currency: Currency) -> Text {
+  decimal(coins, places_of(currency), least: places_of(currency))
+}
+
+pub fn money(coins: Int, currency: Currency) -> Text { "{currency.code} {amount(coins, currency)}" }
+
+pub fn price(value: Price, currency: Currency) -> Text {
+  decimal(value.units, 4, least: places_of(currency))
+}
+
+// A price to the nearest coin, unless it's so small that this would hide most of it.
+pub fn rough_price(value: Price, currency: Currency) -> Text {
+  if value.abs() < 1 { return price(value, currency) }
+  price(value.round(places_of(currency), :half_up) else value, currency)
+}
+
+// A part of a whole, as in "12.5%". It's a dash unless the whole is more than zero.
+pub fn share(part: Int, whole: Int) -> Text {
+  if whole <= 0 { return "–" }
+  "{(F64(part) / F64(whole) * 100.0).to_fixed(1).replace("-", "−")}%"
+}
+
+// Reads a number that isn't negative, as a count of its last decimal. A comma that isn't between
+// thousands may have been meant as a point, so it's refused and not guessed at.
+pub fn read(typed: Str, places: Int) -> Int? {
+  (whole, after_point) = typed.trim().cut('.')
+  decimals = after_point else ""
+  if whole.is_empty() and decimals.is_empty() { return none }
+  if decimals.size > places or not is_grouped_by_thousands(whole) { return none }
+
+  digits = whole.replace(",", "") + decimals + "0".repeat(places - decimals.size)
+  digits.parse_digits(10)
+}
+
+fn is_grouped_by_thousands(whole: Str) -> Bool {
+  (first, some(rest)) = whole.cut(',') else return true
+  1 <= first.size <= 3 and not first.starts_with("0") and rest.split(',').all(it => it.size == 3)
+}

@@ -1,0 +1,28 @@
+expect money(1_234_567_80, :eur) == "EUR 1,234,567.80"
+expect money(-5, :usd) == "USD −0.05"
+expect money(1200, :jpy) == "JPY 1,200"
+
+expect price(12.5, :eur) == "12.50"
+expect price(12.3456, :eur) == "12.3456"
+expect price(1200, :jpy) == "1,200"
+expect rough_price(12.3456, :eur) == "12.35"
+expect rough_price(0.0042, :eur) == "0.0042"
+
+expect share(1, 8) == "12.5%"
+expect share(-1, 8) == "−12.5%"
+expect share(1, 0) == "–"
+
+expect read(" 12,000 ", 0) == 12_000
+expect read("1,234.5", 2) == 1234_50
+expect read(".5", 4) == 5000
+
+test "what isn't plainly one number is refused" {
+  typed = each("", ".", "1,5", "0,125", "12,34,567", "1.234", "1.2.3", "-4", "+4", "1e3", "ten")
+  expect read(typed, 2) is none
+  expect read("99999999999999999999", 2) is none
+}
+
+test "a figure reads back as it's written" (units: u32) {
+  places = each(0, 2, 4, 6)
+  expect read(decimal(units, places), places) == Int(units)
+}
