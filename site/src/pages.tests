@@ -1,0 +1,19 @@
+// Helpers for the tests that open the page.
+import json
+import test_tabs { BrowserTab, css, open_blank_tab }
+import ./sheet { Sheet }
+
+pub fn open_with(sheet: Sheet) -> BrowserTab {
+  tab = open_blank_tab()
+  tab.store(:local, "sheet", json.encode(sheet))
+  tab.visit("/")
+  tab
+}
+
+// Company profits, internal profit in unsold stock, and the group's profit.
+pub fn summary(tab: BrowserTab) -> List<Text> { tab.texts(css(".summary dd")) }
+
+pub fn enter(tab: BrowserTab, field: Str, text: Str) {
+  tab.type(field, text)
+  tab.press("enter")
+}
