@@ -10,7 +10,7 @@
   --loss: light-dark(#b42318, #ff8f85);
 }
 
-body { background: var(--paper) }
+html, body { background: var(--paper) }
 
 .top-bar, main { max-width: 88rem; margin-inline: auto; padding-inline: clamp(0.75rem, 2.5vw, 2rem) }
 main { display: grid; grid-template-columns: minmax(0, 1fr); gap: 1rem; padding-bottom: 4rem }
@@ -22,3 +22,30 @@ main { display: grid; grid-template-columns: minmax(0, 1fr); gap: 1rem; padding-
 .masthead h1 { margin: 0; font-size: 1.875rem }
 
 .loss { color: var(--loss) }
+
+.panel { border: 1px solid var(--border); border-radius: 0.75rem; background: var(--card) }
+
+/* A tint is a plain color. Its fill may be a pattern, and `--on-tint` can be read on either. */
+[data-tint] { --fill: var(--tint); --on-tint: light-dark(#fff, #111); print-color-adjust: exact }
+[data-tint="blue"] { --tint: light-dark(#2f6fd0, #6ea8ff) }
+[data-tint="violet"] { --tint: light-dark(#8250c8, #b896f5) }
+[data-tint="amber"] { --tint: #eba52c; --on-tint: #221703 }
+[data-tint="rose"] { --tint: light-dark(#cc3f6c, #f785a9) }
+[data-tint="cyan"] { --tint: #35b5cf; --on-tint: #04222a }
+[data-tint="olive"] { --tint: light-dark(#667d1a, #b0c95a) }
+[data-tint="rust"] { --tint: light-dark(#b5532a, #f0916a) }
+[data-tint="plum"] { --tint: light-dark(#7a2f6b, #dc8fcd) }
+[data-tint="group"] { --tint: light-dark(#0f7b68, #4fc7ae) }
+[data-tint="outside"] { --tint: light-dark(#66707c, #77818e); --on-tint: light-dark(#fff, #000) }
+[data-tint="passed"] {
+  --tint: light-dark(#b9c0c8, #4d555f);
+  --on-tint: var(--foreground);
+  --fill: repeating-linear-gradient(135deg, var(--tint) 0 4px, color-mix(in srgb, var(--tint) 55%, var(--card)) 0 8px);
+}
+[data-tint="loss"] {
+  --tint: var(--loss);
+  --fill: repeating-linear-gradient(45deg, var(--loss) 0 2px, var(--card) 0 5px);
+}
+
+.swatch { display: inline-block; flex: none; width: 0.75em; height: 0.75em; border-radius: 0.2em; background: var(--fill) }
+.company-name { display: inline-flex; align-items: center; gap: 0.4em }

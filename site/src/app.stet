@@ -1,5 +1,7 @@
 // A product's cost sheet, which follows its goods through the companies of one group.
 import widgets/toasts
+import widgets/tooltips
+import ./chart { Chart }
 import ./desk
 import ./summary { Summary }
 
@@ -13,7 +15,11 @@ view Page() {
         <h1>{desk.sheet.product}</h1>
         <Summary/>
       </div>
+      <section class="panel" aria-label="The chain">
+        <Chart/>
+      </section>
     </main>
+    <tooltips.Tooltips/>
     <toasts.ToastList/>
   </div>
 }

@@ -5,12 +5,14 @@ import widgets/toasts
 import ./examples { Example }
 import ./report { Report, work_out }
 import ./rounding { TooLarge }
-import ./sheet { Refusal, Sheet }
+import ./sheet { CompanyId, Refusal, Sheet }
 
 live saved = storage.slot("sheet", Example.bikes.sheet(), from_text: read_sheet)
 
 pub live sheet: Sheet = @saved.value
 pub live report: Report = work_out(@sheet) catch _ { panic("only a sheet that works out is kept") }
+
+pub fn name_of(id: CompanyId) -> Text { @sheet.companies.get(id)?.name else "" }
 
 // It's none unless the text is a sheet that keeps the rules and can be worked out.
 pub fn read_sheet(text: Str) -> Sheet? {

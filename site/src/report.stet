@@ -2,14 +2,19 @@
 import ./books { Books, Supply, Trade }
 import ./flow { Movement, Units, movements }
 import ./invoices { Invoice, goods_invoice, passed_on_at, supply_line }
-import ./money { Quote }
+import ./money { Currency, Price, Quote }
 import ./pricing
 import ./rounding { TooLarge }
 import ./sheet { CompanyId, Cost, Sheet }
 import ./worth { Outlay }
 
 // A hundred units' cents are one unit's hundredths of a cent, which is as fine as a price goes.
-pub const sample_size = 100
+const sample_size = 100
+
+// One unit's part of an amount in the sample.
+pub fn unit_price(amount: Int, currency: Currency) -> Price {
+  Price.units(amount * (100 / currency.coins))
+}
 
 // One company's part of the chain. There's one of `supplies` for each of the trade's.
 pub data Leg { trade: Trade, supplies: List<Invoice>, sale: Invoice }

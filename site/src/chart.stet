@@ -1,0 +1,115 @@
+// One unit's price on each invoice along the chain, taken apart into outside costs and markups.
+import ./bands { Band, Ribbon, Stack, as_one_group, by_company, ribbons }
+import ./desk
+import ./figures
+import ./report { unit_price }
+import ./tints { CompanyName, Swatch, source_label, source_tint }
+
+// A bar takes the middle of its column, which is 100 wide. chart.css has the same figures.
+const bar_start = 27
+const bar_end = 73
+
+// A band that's a smaller percentage of the chart's height has no room for its figure.
+const least_labeled = 6.5
+
+pub view Chart() {
+  live sample = desk.report.sample
+  live stacks =
+    @sample.stages.map(stage => by_company(stage.sold)) + [as_one_group(@sample.delivered)]
+  live top = max(@stacks.map(stack => stack.height).max() else 0, 1)
+
+  <figure class="chart">
+    <figcaption>
+      <h2>"What’s in the price of one unit " <small>{desk.sheet.reporting.code}</small></h2>
+      <Legend has_loss={@stacks.any(stack => stack.loss() > 0)}/>
+    </figcaption>
+    <div class="plot">
+      <svg viewBox="0 0 {@stacks.size * 100} 100" preserveAspectRatio="none" aria-hidden="true">
+        for i in 1..@stacks.size {
+          for ribbon in ribbons(@stacks[i - 1], @stacks[i]) key ribbon.source {
+            <Flow ribbon={ribbon} into={i} top={@top}/>
+          }
+        }
+      </svg>
+      for i, stack in @stacks key i {
+        <Bar stack={stack} top={@top} title={title_of(i)}/>
+      }
+    </div>
+    if @sample.delivered.outlay.total() == 0 {
+      <p class="nothing">
+        "Add a material or a service to the cost sheet, and its price builds up here."
+      </p>
+    }
+  </figure>
+}
+
+fn title_of(position: Int) -> Text {
+  stop = desk.sheet.chain.get(position) else return "As one group"
+  "{desk.name_of(stop.company)} invoices"
+}
+
+view Legend(has_loss: Bool) {
+  <ul class="legend">
+    <li><Swatch tint="outside"/>{source_label(:outside)}</li>
+    <li><Swatch tint="passed"/>{source_label(:passed_through)}</li>
+    for id, _ in desk.sheet.companies key id { <li><CompanyName id={id}/></li> }
+    if has_loss { <li><Swatch tint="loss"/>"Loss"</li> }
+  </ul>
+}
+
+fn percent(amount: Int, top: Int) -> F64 { F64(amount) / F64(top) * 100.0 }
+
+fn per_unit(amount: Int) -> Text {
+  figures.rough_price(unit_price(amount, desk.sheet.reporting), desk.sheet.reporting)
+}
+
+view Bar(stack: Stack, top: Int, title: Str) {
+  <div class="column" role="group" aria-label={title}>
+    <p class="total" style.bottom="{percent(stack.height, top)}%">
+      <small>"{title} "</small>
+      <b>{per_unit(stack.total)}</b>
+    </p>
+    for band in stack.bands key band.source {
+      <Slice
+        band={band}
+        top={top}
+        tint={source_tint(band.source)}
+        label={source_label(band.source)}
+      />
+    }
+    if stack.loss() > 0 {
+      loss = Band { source: :group_profit, from: stack.total, amount: stack.loss() }
+      <Slice band={loss} top={top} tint="loss" label="Loss"/>
+    }
+  </div>
+}
+
+view Slice(band: Band, top: Int, tint: Literal, label: Str) {
+  live height = percent(band.amount, top)
+  live words = "{label}: {per_unit(band.amount)}"
+
+  <div
+    class="band"
+    role="img"
+    aria-label={@words}
+    data-tip={@words}
+    data-tint={tint}
+    style.bottom="{percent(band.from, top)}%"
+    style.height="{@height}%"
+  >
+    if @height >= least_labeled { <span>{per_unit(band.amount)}</span> }
+  </div>
+}
+
+view Flow(ribbon: Ribbon, into: Int, top: Int) {
+  (left, middle, right) = (into * 100 - 100 + bar_end, into * 100, into * 100 + bar_start)
+  low = 100.0 - percent(ribbon.from, top)
+  high = low - percent(ribbon.amount, top)
+  low_there = 100.0 - percent(ribbon.to, top)
+  high_there = low_there - percent(ribbon.amount_there, top)
+
+  <path
+    data-tint={source_tint(ribbon.source)}
+    d="M{left} {high} C{middle} {high} {middle} {high_there} {right} {high_there} V{low_there} C{middle} {low_there} {middle} {low} {left} {low} Z"
+  />
+}

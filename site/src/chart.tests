@@ -1,0 +1,51 @@
+import test_tabs { BrowserTab, css }
+import ./fixtures { hub, kettles, kettles_in_stock }
+import ./money { Quote }
+import ./pages { open_with }
+
+with test_tabs
+
+fn bands_of(tab: BrowserTab, title: Str) -> List<Text> {
+  bands = `[aria-label="` + title + `"] .band`
+  List.filled_by(tab.count(css(bands)), i => tab.name_of(css("{bands}:nth-of-type({i + 1})")))
+}
+
+test "each bar has one unit's price, and its parts" {
+  tab = open_with(kettles_in_stock())
+  expect tab.texts(css(".total b")) == ["59.00", "82.00", "110.00", "110.00"]
+  expect bands_of(tab, "Hub invoices") == [
+    "Outside costs: 53.00",
+    "Passed through at cost: 10.00",
+    "Kept by Lab: 2.00",
+    "Kept by Maker: 5.00",
+    "Kept by Hub: 12.00",
+  ]
+  expect bands_of(tab, "As one group")
+    == ["Outside costs: 56.00", "Passed through at cost: 10.00", "Group profit: 44.00"]
+}
+
+test "the bands are drawn to one scale, each on the one before" {
+  tab = open_with(kettles())
+  plot = tab.bounding_box(css(".plot"))
+  band = tab.bounding_box(css(`[aria-label="Hub invoices"] [data-tint="violet"]`))
+  expect (band.height - plot.height * 12.0 / 110.0).abs() < 1.0
+  expect (band.y - plot.y - plot.height * 28.0 / 110.0).abs() < 1.0
+}
+
+test "a principal that sells below its cost shows a loss" {
+  var sheet = kettles()
+  sheet.market_price = Quote { price: 82, currency: :eur }
+  sheet.set_principal(hub)
+  tab = open_with(sheet)
+
+  // Shop pays three quarters of 72, less 3, for what cost Hub 60.
+  expect tab.texts(css(".total b")) == ["59.00", "61.00", "82.00", "82.00"]
+  expect bands_of(tab, "Hub invoices").last() == "Loss: 9.00"
+}
+
+test "a price in yen is for one unit too" {
+  var sheet = kettles()
+  sheet.reporting = :jpy
+  sheet.rates.entered[:jpy] = 100
+  expect open_with(sheet).texts(css(".total b")) == ["5,900", "8,200", "11,000", "11,000"]
+}
