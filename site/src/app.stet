@@ -1,7 +1,7 @@
 // A product's cost sheet, which follows its goods through the companies of one group.
 import widgets/toasts
 import widgets/tooltips
-import ./chart { Chart }
+import ./chain { Chain }
 import ./desk
 import ./summary { Summary }
 
@@ -15,9 +15,7 @@ view Page() {
         <h1>{desk.sheet.product}</h1>
         <Summary/>
       </div>
-      <section class="panel" aria-label="The chain">
-        <Chart/>
-      </section>
+      <Chain/>
     </main>
     <tooltips.Tooltips/>
     <toasts.ToastList/>

@@ -14,7 +14,7 @@ pub fn decimal(units: Int, places: Int, least: Int = 0) -> Text {
   "{sign}{(units.abs() / one).with_commas()}{point}{decimals}"
 }
 
-fn places_of(currency: Currency) -> Int {
+pub fn places_of(currency: Currency) -> Int {
   if currency.coins == 100 { 2 } else { 0 }
 }
 

@@ -17,3 +17,11 @@ pub fn enter(tab: BrowserTab, field: Str, text: Str) {
   tab.type(field, text)
   tab.press("enter")
 }
+
+// The newest one.
+pub fn toast(tab: BrowserTab) -> Text { tab.texts(css(".toast")).first() else "" }
+
+// The figures on a card that aren't in fields.
+pub fn card(tab: BrowserTab, name: Str) -> List<Text> {
+  tab.texts(css(`article[aria-label="` + name + `"] dd`)).filter(text => not text.is_empty())
+}

@@ -92,10 +92,19 @@ fn work_back(links: [Link], last_price: Price, rates: Rates) -> List<Quote> fail
   prices
 }
 
+fn all_passed_through(sheet: Sheet, currency: Currency) -> Price fails TooLarge {
+  unit_total(sheet, sheet.costs.values().filter(cost => cost.is_passed_through), currency)
+}
+
+// What customers pay for a unit, with all that's passed through.
+pub fn customer_price(sheet: Sheet, last_price: Quote) -> Quote fails TooLarge {
+  if sheet.principal is not none { return sheet.market_price }
+  Quote { ..last_price, price: last_price.price + all_passed_through(sheet, last_price.currency) }
+}
+
 // What's left of the market price once it has paid for all that's passed through.
 fn market_price_of_goods(sheet: Sheet, currency: Currency) -> Price fails TooLarge {
-  passed = sheet.costs.values().filter(cost => cost.is_passed_through)
-  sheet.rates.unit_price(sheet.market_price, currency) - unit_total(sheet, passed, currency)
+  sheet.rates.unit_price(sheet.market_price, currency) - all_passed_through(sheet, currency)
 }
 
 // One price for each company on the chain, in that company's currency.

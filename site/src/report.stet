@@ -21,7 +21,22 @@ pub data Leg { trade: Trade, supplies: List<Invoice>, sale: Invoice }
 
 // `sample` has the books for `sample_size` units that all reach customers. It shows what's in one
 // unit's price, even while the real batch has sold none.
-pub data Report { sheet: Sheet, prices: List<Quote>, legs: List<Leg>, books: Books, sample: Books }
+pub data Report {
+  sheet: Sheet,
+  prices: List<Quote>,
+  customer_price: Quote,
+  legs: List<Leg>,
+  books: Books,
+  sample: Books,
+}
+
+pub fn Report.units_delivered(self) -> Int { @sheet.made - @sheet.units_in_stock() }
+
+// Whether working back from the market price left nothing for this company to charge.
+pub fn Report.is_squeezed_out(self, position: Size) -> Bool {
+  principal = @sheet.principal else return false
+  position >= (@sheet.position(principal) else return false) and @prices[position].price == 0
+}
 
 pub fn work_out(sheet: Sheet) -> Report fails TooLarge {
   claim if succeeds { result.legs.size == sheet.chain.size }
@@ -46,7 +61,8 @@ pub fn work_out(sheet: Sheet) -> Report fails TooLarge {
   prices = pricing.prices(sheet)
   legs = legs_of(sheet, prices, movements(sheet.made, sheet.chain.map(stop => stop.in_stock)))
   sample = legs_of(sheet, prices, movements(sample_size, List.filled(sheet.chain.size, Units(0))))
-  Report { sheet, prices, books: books_of(legs), legs, sample: books_of(sample) }
+  customer_price = pricing.customer_price(sheet, prices[prices.size - 1])
+  Report { sheet, prices, customer_price, books: books_of(legs), legs, sample: books_of(sample) }
 }
 
 fn books_of(legs: [Leg]) -> Books fails TooLarge {

@@ -125,16 +125,18 @@ pub fn Sheet.room_at(self, position: Size) -> Int {
   @made - @units_in_stock() + @chain[position].in_stock
 }
 
-pub fn Sheet.set_stock(edit self, id: CompanyId, units: Units) fails Refusal {
+pub fn Sheet.set_stock(edit self, id: CompanyId, count: Int) fails Refusal {
+  require count >= 0
+
   // Stock is refused only if the warehouses would hold more than was made.
   claim if (old self).position(id) is some(at) {
-    spec chain = (old @chain).with_item_at(at, Stop { company: id, in_stock: units })
-    succeeds == (chain.sum(stop => stop.in_stock) <= @made) and (fails or @chain == chain)
+    spec others = (old @chain).sum(stop => stop.in_stock) - (old @chain)[at].in_stock
+    succeeds == (others + count <= @made) and (fails or @chain[at].in_stock == count)
   }
 
   position = @position(id) else fail :no_such_company
-  if units > @room_at(position) { fail :too_much_stock(@room_at(position)) }
-  @chain[position].in_stock = units
+  if count > @room_at(position) { fail :too_much_stock(@room_at(position)) }
+  @chain[position].in_stock = count
 }
 
 // Ids are reused, lowest first, since a company's id also picks its color.

@@ -1,0 +1,22 @@
+.company { display: flex; flex: 1; flex-direction: column; gap: 0.5rem; min-width: 0; padding: 0.625rem 0.875rem 0.75rem; border-top: 3px solid var(--tint); font-size: 0.875rem }
+h3, p, dl, dd { margin: 0 }
+h3 { overflow: hidden; font-size: 1rem; text-overflow: ellipsis; white-space: nowrap }
+header p, .note, dt { color: var(--muted-foreground); font-size: 0.8125rem; font-weight: 400 }
+.note { line-height: 1.25 }
+.warning-note { color: var(--loss); font-size: 0.8125rem; line-height: 1.25 }
+select { width: 100% }
+
+.percent, .price { display: flex; align-items: center; gap: 0.375rem }
+.percent [type="range"] { flex: 1; width: 0; min-width: 0; accent-color: var(--tint); --primary: var(--tint) }
+.percent :global(.number-field) { width: 4.25rem }
+.price :global(select) { flex: none; width: auto }
+.price :global(.number-field) { flex: 1; width: 0; align-self: stretch; font-weight: 600 }
+.built-up { font-size: 1.125rem; font-weight: 600; line-height: 2rem }
+
+dl { display: grid; grid-template-columns: minmax(0, 1fr); gap: 0; margin-top: auto }
+dl > div { display: flex; flex-wrap: wrap; align-items: center; justify-content: space-between; gap: 0 0.5rem; min-height: 2rem }
+dd { margin-inline-start: auto; font-variant-numeric: tabular-nums; white-space: nowrap }
+dd { padding-inline-end: calc(0.5rem + 1px) }
+dd :global(.number-field) { max-width: none; margin-inline-end: calc(-0.5rem - 1px) }
+.profit { margin-top: 0.125rem; border-top: 1px solid var(--border) }
+.profit dd { font-weight: 600 }

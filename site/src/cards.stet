@@ -1,0 +1,161 @@
+// A card for each company, with what it charges and holds, and one for the customers.
+import ./currency_select { CurrencySelect }
+import ./desk
+import ./edits { Role }
+import ./figures
+import ./money { Price, Quote }
+import ./number_field { NumberField }
+import ./policy { Hundredths }
+import ./sheet { CompanyId }
+import ./tints { tint_of }
+
+pub view CompanyCard(id: CompanyId) {
+  company = desk.sheet.companies.get(id) else return
+  role = edits.role_of(id)
+  position = desk.sheet.position(id)
+
+  <article class="company" data-tint={tint_of(id)} aria-label={company.name}>
+    <header>
+      <h3>{company.name}</h3>
+      <p>
+        if not company.country.is_empty() { "{company.country} · " } {company.currency.code}
+      </p>
+    </header>
+    <select
+      aria-label="How {company.name} earns"
+      value={role}
+      on.change={edits.set_role(id, value)}
+    >
+      for choice in Role.all if choice != :principal or position is not none {
+        <option value={choice.name}>{choice.label}</option>
+      }
+    </select>
+    if role == :principal { <PrincipalNote id={id}/> } else { <PercentFields id={id}/> }
+    <dl>
+      if position is some(at) { <Stock id={id} position={at}/> }
+      <Profit label="Profit" amount={desk.report.books.account(id).profit()}/>
+    </dl>
+    if position is some(at) and desk.report.is_squeezed_out(at) {
+      <p class="warning-note" role="status">
+        "Customers pay too little to leave any price for these goods."
+      </p>
+    }
+  </article>
+}
+
+// A principal has no policy for the goods, but still needs one for whatever else it supplies.
+view PrincipalNote(id: CompanyId) {
+  <p class="note">"It gets what customers pay, less all costs and the others’ profits."</p>
+  if desk.sheet.costs.any((_, cost) => cost.supplier == :group(id)) {
+    <p class="note">
+      "On its supplies, {desk.sheet.company(id).policy.method.label.lower_ascii()}:"
+    </p>
+    <PercentFields id={id}/>
+  }
+}
+
+view PercentFields(id: CompanyId) {
+  company = desk.sheet.companies.get(id) else return
+  hundredths = company.policy.percent.units
+
+  <div class="percent">
+    <input
+      type="range"
+      aria-label="Percent for {company.name}, by slider"
+      aria-valuetext="{figures.decimal(hundredths, 2)}%"
+      min="0"
+      max="6000"
+      step="50"
+      value={hundredths}
+      on.input={edits.set_percent(id, Hundredths.units(value))}
+    />
+    <NumberField
+      aria-label="Percent for {company.name}"
+      units={hundredths}
+      places={2}
+      on.enter={edits.set_percent(id, Hundredths.units(value))}
+    />
+    "%"
+  </div>
+}
+
+view Stock(id: CompanyId, position: Size) {
+  movement = (desk.report.legs.get(position) else return).trade.movement
+
+  <div>
+    if position == 0 {
+      <dt>"Made"</dt>
+      <dd>
+        <NumberField
+          aria-label="Units made"
+          units={movement.received}
+          on.enter={edits.set_made(value)}
+        />
+      </dd>
+    } else {
+      <dt>"Received"</dt>
+      <dd>{movement.received.with_commas()}</dd>
+    }
+  </div>
+  <div>
+    <dt>"Still in stock"</dt>
+    <dd>
+      <NumberField
+        aria-label="In stock at {desk.name_of(id)}"
+        units={movement.in_stock}
+        on.enter={edits.set_stock(id, value)}
+      />
+    </dd>
+  </div>
+  <div><dt>"Sold"</dt><dd>{movement.sold.with_commas()}</dd></div>
+}
+
+view Profit(label: Str, amount: Int) {
+  <div class="profit">
+    <dt>{label}</dt>
+    <dd class.loss={amount < 0}>{figures.money(amount, desk.sheet.reporting)}</dd>
+  </div>
+}
+
+pub view CustomersCard() {
+  live price = desk.report.customer_price
+
+  <article class="company" data-tint="group" aria-label="Customers">
+    <header><h3>"Customers"</h3><p>"Outside the group"</p></header>
+    if desk.sheet.principal is some(id) {
+      <div class="price">
+        <CurrencySelect
+          aria-label="Customers’ currency"
+          is_narrow
+          currency={@price.currency}
+          on.pick={edits.set_market_price(Quote { ..@price, currency: value })}
+        />
+        <NumberField
+          aria-label="Customers’ price"
+          units={@price.price.units}
+          places={4}
+          least={figures.places_of(@price.currency)}
+          on.enter={edits.set_market_price(Quote { ..@price, price: Price.units(value) })}
+        />
+      </div>
+      <p class="note">"The market sets this price, so markups only move profit around."</p>
+    } else {
+      <p class="built-up">
+        "{@price.currency.code} {figures.price(@price.price, @price.currency)}"
+      </p>
+      <p class="note">"Built up from cost. To set a price, have a company keep what’s left."</p>
+    }
+    <dl>
+      <div><dt>"Bought"</dt><dd>{desk.report.units_delivered().with_commas()}</dd></div>
+      <div>
+        <dt>"Paid"</dt>
+        <dd>{figures.money(desk.report.books.outside_sales, desk.sheet.reporting)}</dd>
+      </div>
+      <div>
+        <dt>"Real cost"</dt>
+        <dd>{figures.money(desk.report.books.delivered.outlay.total(), desk.sheet.reporting)}</dd>
+      </div>
+      <Profit label="Group profit" amount={desk.report.books.group_profit()}/>
+    </dl>
+  </article>
+}

@@ -1,0 +1,106 @@
+import test_tabs { css }
+import ./fixtures { kettles, kettles_in_stock }
+import ./pages { card, enter, open_with, summary, toast }
+
+with test_tabs
+
+test "each card has its company's units and profit" {
+  tab = open_with(kettles_in_stock())
+  expect (tab.value("Units made"), tab.value("In stock at Hub")) == ("1,000", "200")
+  expect card(tab, "Maker") == ["900", "EUR 4,500.00"]
+  expect card(tab, "Hub") == ["900", "700", "EUR 8,400.00"]
+  expect card(tab, "Customers") == ["400", "EUR 44,000.00", "EUR 26,400.00", "EUR 17,600.00"]
+  expect tab.is_visible("USD 137.50")
+}
+
+test "stock that's entered holds profit back, and is still there after a reload" {
+  tab = open_with(kettles())
+  enter(tab, "In stock at Shop", "250")
+  tab.reload()
+  expect summary(tab) == ["EUR 37,750.00", "EUR 4,750.00", "EUR 33,000.00"]
+}
+
+test "more stock than a company could have is refused" {
+  tab = open_with(kettles_in_stock())
+  enter(tab, "In stock at Shop", each("701", "5,000,000,000"))
+  expect toast(tab).contains("can hold 700 units at most")
+  expect tab.value("In stock at Shop") == "300"
+  enter(tab, "Units made", "599")
+  expect toast(tab).contains("already hold 600 units")
+  expect tab.value("Units made") == "1,000"
+}
+
+test "an entry that isn't a number is refused" {
+  tab = open_with(kettles_in_stock())
+  enter(tab, "In stock at Hub", each("", "-5", "2.5", "lots"))
+  expect toast(tab).contains("Enter a whole number")
+  expect tab.value("In stock at Hub") == "200"
+}
+
+test "a markup and a margin of the same percent give different prices" {
+  tab = open_with(kettles())
+  tab.type("How Hub earns", "Margin on resale")
+  expect card(tab, "Hub").last() == "EUR 15,000.00"
+  tab.type("Percent for Hub, by slider", "4000")
+  expect (tab.value("Percent for Hub"), card(tab, "Hub").last()) == ("40", "EUR 40,000.00")
+}
+
+test "a margin of 100% is refused, however it's reached" {
+  tab = open_with(kettles())
+  enter(tab, "Percent for Shop", "100")
+  expect toast(tab).contains("less than 100%") and tab.value("Percent for Shop") == "25"
+  enter(tab, "Percent for Hub", "150")
+  tab.type("How Hub earns", "Margin on resale")
+  expect tab.value("How Hub earns") == "markup"
+}
+
+test "once the market sets the price, a markup only moves profit around" {
+  tab = open_with(kettles())
+  tab.type("How Hub earns", "Keeps what’s left")
+  expect tab.value("Customers’ price") == "137.50"
+  enter(tab, "Percent for Maker", "20")
+  expect (card(tab, "Maker").last(), card(tab, "Hub").last()) == ("EUR 10,000.00", "EUR 7,000.00")
+  expect summary(tab)[2] == "EUR 44,000.00"
+
+  enter(tab, "Customers’ price", "150")
+  expect summary(tab)[2] == "EUR 54,000.00"
+  tab.type("Customers’ currency", "EUR")
+  expect summary(tab)[2] == "EUR 84,000.00"
+}
+
+test "only one company keeps what's left, and the market price outlasts it" {
+  tab = open_with(kettles())
+  tab.type("How Hub earns", "Keeps what’s left")
+  enter(tab, "Customers’ price", "150")
+  tab.type("How Shop earns", "Keeps what’s left")
+  expect tab.value("How Hub earns") == "markup"
+  tab.type("How Shop earns", "Margin on resale")
+  expect tab.is_visible("USD 137.50")
+  tab.type("How Maker earns", "Keeps what’s left")
+  expect tab.value("Customers’ price") == "150.00"
+}
+
+test "a price that the market can't bear is pointed out" {
+  tab = open_with(kettles())
+  tab.type("How Hub earns", "Keeps what’s left")
+  expect tab.count(css(".warning-note")) == 0
+  enter(tab, "Customers’ price", "15")
+  expect tab.count(css(`[aria-label="Hub"] .warning-note`)) == 1
+}
+
+test "a figure that's too large is refused, and changes nothing" {
+  tab = open_with(kettles())
+  tab.type("How Hub earns", "Keeps what’s left")
+  enter(tab, "Customers’ price", "900,000,000,000,000")
+  expect toast(tab).contains("too large") and tab.value("Customers’ price") == "137.50"
+}
+
+test "a company is moved along the chain" {
+  tab = open_with(kettles())
+  tab.focus(css(".stops > li:first-child > button"))
+  for key in ["space", "right", "space"] { tab.press(key) }
+  expect tab.texts(css(".stops h3")) == ["Hub", "Maker", "Shop"]
+
+  // Hub now marks up only its packing, and Maker marks up that 6 and its own 50.
+  expect tab.texts(css(".total b"))[..2] == ["12.00", "71.60"]
+}

@@ -1,0 +1,15 @@
+.scroller { overflow-x: auto; border-radius: inherit }
+.track { min-width: calc((var(--columns) + 1) * 12.5rem) }
+
+.cards { display: grid; grid-template-columns: calc(100% * var(--columns) / (var(--columns) + 1)) minmax(0, 1fr) }
+.stops { display: grid; grid-template-columns: repeat(var(--columns), minmax(0, 1fr)); gap: 0 }
+.stops > :global(li) { position: relative; display: flex; align-items: stretch; width: auto; padding: 0; border: 0; border-inline-end: 1px solid var(--border); border-radius: 0; box-shadow: none }
+.stops > :global(li > div) { display: flex; flex: 1; min-width: 0; padding: 0 }
+.stops > :global(li > button) { position: absolute; inset: 0.5rem 0.375rem auto auto }
+
+/* On a phone the chart shrinks to fit, and the cards go under one another. */
+@media (width < 46rem) {
+  .track { min-width: calc((var(--columns) + 1) * 4rem) }
+  .cards, .stops { grid-template-columns: minmax(0, 1fr) }
+  .stops > :global(li) { border: 0 }
+}

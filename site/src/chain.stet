@@ -1,0 +1,32 @@
+// The chain of companies, each under its bar of the chart.
+import extra/sortable { Sortable }
+import ./cards { CompanyCard, CustomersCard }
+import ./chart { Chart }
+import ./desk
+
+pub view Chain() {
+  live columns = desk.sheet.chain.size
+
+  <section class="panel" aria-label="The chain">
+    <div class="scroller">
+      <div class="track" style.--columns={@columns}>
+        <Chart/>
+        <div class="cards">
+          <Sortable
+            class="stops"
+            label="Companies on the chain"
+            items={desk.sheet.chain}
+            id={stop => stop.company}
+            name={stop => desk.name_of(stop.company)}
+            flow={:across}
+            by_handle_only
+            on.move={desk.change(sheet => sheet.move(value.id, value.to.index))}
+          >
+            view row(stop) { <CompanyCard id={stop.company}/> }
+          </Sortable>
+          <CustomersCard/>
+        </div>
+      </div>
+    </div>
+  </section>
+}

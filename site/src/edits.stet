@@ -1,0 +1,65 @@
+// What the page's controls do to the open sheet.
+import ./desk
+import ./flow { Units, most_units }
+import ./money { Quote }
+import ./policy { Hundredths, Method, Percent, Policy }
+import ./sheet { Company, CompanyId, Sheet }
+
+// How a company on the chain earns its profit.
+pub table Role | label: Str {
+  markup       | "Markup on cost"
+  margin       | "Margin on resale"
+  principal    | "Keeps what’s left"
+}
+
+pub fn role_of(id: CompanyId) -> Role {
+  if desk.sheet.principal == id { return :principal }
+  if desk.sheet.company(id).policy.method == :markup { :markup } else { :margin }
+}
+
+pub fn set_role(id: CompanyId, role: Role) {
+  if role == :principal { return make_principal(id) }
+
+  method: Method = if role == :markup { :markup } else { :margin }
+  policy = checked_policy(method, desk.sheet.company(id).policy.percent) else return
+  desk.change(sheet => {
+    sheet.set_company(id, Company { ..sheet.company(id), policy })
+    if sheet.principal == id { sheet.set_principal(none) }
+  })
+}
+
+// A sheet that has never had a market price starts from the one that's been built up.
+fn make_principal(id: CompanyId) {
+  built_up = copy desk.report.customer_price
+  desk.change(sheet => {
+    if sheet.market_price.price == 0 { sheet.market_price = built_up }
+    sheet.set_principal(id)
+  })
+}
+
+pub fn set_percent(id: CompanyId, percent: Hundredths) {
+  policy = checked_policy(desk.sheet.company(id).policy.method, percent) else return
+  desk.change(sheet => sheet.set_company(id, Company { ..sheet.company(id), policy }))
+}
+
+fn checked_policy(method: Method, given: Hundredths) -> Policy? {
+  if method == :margin and given >= 100 {
+    desk.refuse("A margin on resale has to be less than 100%.")
+  } else if Percent.of(given) is some(percent) {
+    return Policy { method, percent }
+  } else {
+    desk.refuse("A markup can be 10,000% at most.")
+  }
+
+  none
+}
+
+pub fn set_market_price(quote: Quote) { desk.change(sheet => sheet.market_price = quote) }
+
+pub fn set_made(count: Int) {
+  units = Units.of(count)
+    else return desk.refuse("A batch can have {most_units.with_commas()} units at most.")
+  desk.change(sheet => sheet.set_made(units))
+}
+
+pub fn set_stock(id: CompanyId, count: Int) { desk.change(sheet => sheet.set_stock(id, count)) }
