@@ -1,15 +1,19 @@
 // A product's cost sheet, which follows its goods through the companies of one group.
+import widgets/shortcuts
 import widgets/toasts
 import widgets/tooltips
 import ./chain { Chain }
 import ./desk
 import ./summary { Summary }
+import ./toolbar { Toolbar }
 
 view Page() {
-  <div class="page">
-    <header class="top-bar">
-      <span class="wordmark">"Markups Through the Group"</span>
-    </header>
+  var keys = shortcuts.Listener()
+
+  <div
+    on.keydown={if @keys.press(event, toolbar.commands) is some(command) { toolbar.run(command) }}
+  >
+    <Toolbar/>
     <main>
       <div class="masthead">
         <h1>{desk.sheet.product}</h1>

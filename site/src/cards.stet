@@ -67,7 +67,9 @@ view PercentFields(id: CompanyId) {
       max="6000"
       step="50"
       value={hundredths}
-      on.input={edits.set_percent(id, Hundredths.units(value))}
+      on.input={edits.set_percent(id, Hundredths.units(value), is_drag: true)}
+      on.change={desk.end_drag()}
+      on.blur={desk.end_drag()}
     />
     <NumberField
       aria-label="Percent for {company.name}"

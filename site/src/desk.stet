@@ -1,16 +1,30 @@
 // The sheet that's open, which is kept in the browser, and the one way to change it.
 import json
 import storage
+import extra/undo { History }
 import widgets/toasts
 import ./examples { Example }
 import ./report { Report, work_out }
 import ./rounding { TooLarge }
 import ./sheet { CompanyId, Refusal, Sheet }
 
-live saved = storage.slot("sheet", Example.bikes.sheet(), from_text: read_sheet)
+var history = History<Sheet>.new(max_steps: 200)
+
+// Whether the latest change came from a slider that hasn't been let go.
+var is_dragging = false
+
+live saved = storage.slot(
+  "sheet",
+  Example.bikes.sheet(),
+  from_text: read_sheet,
+  on.outside_change: forget_history(),
+)
 
 pub live sheet: Sheet = @saved.value
 pub live report: Report = work_out(@sheet) catch _ { panic("only a sheet that works out is kept") }
+
+pub live can_undo = @history.can_undo()
+pub live can_redo = @history.can_redo()
 
 pub fn name_of(id: CompanyId) -> Text { @sheet.companies.get(id)?.name else "" }
 
@@ -21,8 +35,13 @@ pub fn read_sheet(text: Str) -> Sheet? {
   found
 }
 
-// Makes the whole change, or else says why it can't and makes none of it.
-pub fn change(make_change: fn(edit Sheet) fails Refusal | TooLarge) -> ignorable Bool {
+// Makes the whole change, or else says why it can't and makes none of it. All the changes of one
+// drag are a single step to undo.
+pub fn change(
+  make_change: fn(edit Sheet) fails Refusal | TooLarge,
+  is_drag: Bool = false,
+) -> ignorable Bool {
+  @saved.read_again()
   var changed = copy @sheet
   {
     make_change(edit changed)
@@ -36,8 +55,31 @@ pub fn change(make_change: fn(edit Sheet) fails Refusal | TooLarge) -> ignorable
     return false
   }
 
+  if changed == @sheet { return true }
+  if not (is_drag and @is_dragging) { @history.record(copy @sheet) }
+  @is_dragging = is_drag
   @saved.set(changed)
   true
+}
+
+pub fn end_drag() { @is_dragging = false }
+
+pub fn undo() {
+  var earlier = copy @sheet
+  if @history.undo(edit earlier) { @saved.set(earlier) }
+  end_drag()
+}
+
+pub fn redo() {
+  var later = copy @sheet
+  if @history.redo(edit later) { @saved.set(later) }
+  end_drag()
+}
+
+// After another tab has changed the sheet, an undo here would erase its work.
+fn forget_history() {
+  @history.clear()
+  end_drag()
 }
 
 pub fn refuse(why: Str) { toasts.show(why, kind: :error, duration: 8s) }

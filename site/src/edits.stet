@@ -37,9 +37,12 @@ fn make_principal(id: CompanyId) {
   })
 }
 
-pub fn set_percent(id: CompanyId, percent: Hundredths) {
+pub fn set_percent(id: CompanyId, percent: Hundredths, is_drag: Bool = false) {
   policy = checked_policy(desk.sheet.company(id).policy.method, percent) else return
-  desk.change(sheet => sheet.set_company(id, Company { ..sheet.company(id), policy }))
+  desk.change(
+    sheet => sheet.set_company(id, Company { ..sheet.company(id), policy }),
+    is_drag: is_drag,
+  )
 }
 
 fn checked_policy(method: Method, given: Hundredths) -> Policy? {
