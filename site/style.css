@@ -23,7 +23,7 @@ main { display: grid; grid-template-columns: minmax(0, 1fr); gap: 1rem; padding-
 
 .loss { color: var(--loss) }
 
-.panel { border: 1px solid var(--border); border-radius: 0.75rem; background: var(--card) }
+.panel { overflow: clip; border: 1px solid var(--border); border-radius: 0.75rem; background: var(--card) }
 
 /* A tint is a plain color. Its fill may be a pattern, and `--on-tint` can be read on either. */
 [data-tint] { --fill: var(--tint); --on-tint: light-dark(#fff, #111); print-color-adjust: exact }
@@ -51,3 +51,5 @@ main { display: grid; grid-template-columns: minmax(0, 1fr); gap: 1rem; padding-
 .company-name { display: inline-flex; align-items: center; gap: 0.4em }
 
 .number-field { width: 6.5rem; height: auto; min-height: 1.75rem; padding: 0 0.5rem; font-size: inherit; font-variant-numeric: tabular-nums; text-align: end }
+
+dialog footer .apart { margin-inline-end: auto; color: var(--loss) }

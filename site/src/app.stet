@@ -3,6 +3,7 @@ import widgets/shortcuts
 import widgets/toasts
 import widgets/tooltips
 import ./chain { Chain }
+import ./company_dialog { CompanyDialog }
 import ./desk
 import ./summary { Summary }
 import ./toolbar { Toolbar }
@@ -21,6 +22,7 @@ view Page() {
       </div>
       <Chain/>
     </main>
+    <CompanyDialog/>
     <tooltips.Tooltips/>
     <toasts.ToastList/>
   </div>

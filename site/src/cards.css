@@ -1,6 +1,10 @@
 .company { display: flex; flex: 1; flex-direction: column; gap: 0.5rem; min-width: 0; padding: 0.625rem 0.875rem 0.75rem; border-top: 3px solid var(--tint); font-size: 0.875rem }
 h3, p, dl, dd { margin: 0 }
-h3 { overflow: hidden; font-size: 1rem; text-overflow: ellipsis; white-space: nowrap }
+h3 { display: flex; padding-inline-end: 1.5rem; font-size: 1rem }
+h3 button { display: flex; align-items: center; gap: 0.375rem; width: auto; min-width: 0; font: inherit }
+h3 span { overflow: hidden; text-overflow: ellipsis; white-space: nowrap }
+h3 :global(svg) { flex: none; width: 0.8125rem; color: var(--muted-foreground) }
+h3 button:hover span { text-decoration: underline }
 header p, .note, dt { color: var(--muted-foreground); font-size: 0.8125rem; font-weight: 400 }
 .note { line-height: 1.25 }
 .warning-note { color: var(--loss); font-size: 0.8125rem; line-height: 1.25 }
@@ -16,7 +20,11 @@ select { width: 100% }
 dl { display: grid; grid-template-columns: minmax(0, 1fr); gap: 0; margin-top: auto }
 dl > div { display: flex; flex-wrap: wrap; align-items: center; justify-content: space-between; gap: 0 0.5rem; min-height: 2rem }
 dd { margin-inline-start: auto; font-variant-numeric: tabular-nums; white-space: nowrap }
-dd { padding-inline-end: calc(0.5rem + 1px) }
-dd :global(.number-field) { max-width: none; margin-inline-end: calc(-0.5rem - 1px) }
 .profit { margin-top: 0.125rem; border-top: 1px solid var(--border) }
 .profit dd { font-weight: 600 }
+
+/* A supplier has no stock, so its card is one low row. */
+@media (width >= 46rem) {
+  .supplier { display: grid; grid-template-columns: repeat(4, minmax(0, 14rem)); align-items: center; gap: 1.5rem; padding-block: 0.375rem; border-top: 0; border-inline-start: 3px solid var(--tint) }
+  .supplier dl, .supplier .profit { margin: 0; border: 0 }
+}

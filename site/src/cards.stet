@@ -1,4 +1,6 @@
 // A card for each company, with what it charges and holds, and one for the customers.
+import icons { Icon }
+import ./company_dialog
 import ./currency_select { CurrencySelect }
 import ./desk
 import ./edits { Role }
@@ -14,10 +16,24 @@ pub view CompanyCard(id: CompanyId) {
   role = edits.role_of(id)
   position = desk.sheet.position(id)
 
-  <article class="company" data-tint={tint_of(id)} aria-label={company.name}>
+  <article
+    class="company"
+    class.supplier={position is none}
+    data-tint={tint_of(id)}
+    aria-label={company.name}
+  >
     <header>
-      <h3>{company.name}</h3>
+      <h3>
+        <button
+          class="plain"
+          aria-label="Edit {company.name}"
+          on.click={company_dialog.open(:existing(id))}
+        >
+          <span>{company.name}</span><Icon name={icons.pencil}/>
+        </button>
+      </h3>
       <p>
+        if position is none { "Supplier · " }
         if not company.country.is_empty() { "{company.country} · " } {company.currency.code}
       </p>
     </header>

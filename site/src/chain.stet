@@ -1,7 +1,9 @@
 // The chain of companies, each under its bar of the chart.
+import icons { Icon }
 import extra/sortable { Sortable }
 import ./cards { CompanyCard, CustomersCard }
 import ./chart { Chart }
+import ./company_dialog
 import ./desk
 
 pub view Chain() {
@@ -28,5 +30,24 @@ pub view Chain() {
         </div>
       </div>
     </div>
+    <Suppliers/>
   </section>
+}
+
+view Suppliers() {
+  <footer>
+    <div class="suppliers" role="group" aria-label="Suppliers in the group">
+      for id, _ in desk.sheet.companies if desk.sheet.position(id) is none key id {
+        <CompanyCard id={id}/>
+      }
+    </div>
+    <div class="buttons">
+      <button class="ghost small" on.click={company_dialog.open(:new_on_chain)}>
+        <Icon name={icons.plus}/>"Add a company"
+      </button>
+      <button class="ghost small" on.click={company_dialog.open(:new_supplier)}>
+        <Icon name={icons.plus}/>"Add a supplier"
+      </button>
+    </div>
+  </footer>
 }

@@ -13,11 +13,14 @@ var history = History<Sheet>.new(max_steps: 200)
 // Whether the latest change came from a slider that hasn't been let go.
 var is_dragging = false
 
+// How often another tab has changed the sheet.
+pub var outside_changes = 0
+
 live saved = storage.slot(
   "sheet",
   Example.bikes.sheet(),
   from_text: read_sheet,
-  on.outside_change: forget_history(),
+  on.outside_change: follow_other_tab(),
 )
 
 pub live sheet: Sheet = @saved.value
@@ -77,7 +80,8 @@ pub fn redo() {
 }
 
 // After another tab has changed the sheet, an undo here would erase its work.
-fn forget_history() {
+fn follow_other_tab() {
+  @outside_changes += 1
   @history.clear()
   end_drag()
 }

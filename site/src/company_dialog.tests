@@ -1,0 +1,73 @@
+import test_tabs { css, open_tab, role }
+import ./examples { Example }
+import ./fixtures { kettles }
+import ./pages { card, enter, open_with, summary, toast }
+
+with test_tabs
+
+test "a company joins the end of the chain, and sells to the customers" {
+  tab = open_with(kettles())
+  tab.click("Add a company")
+  tab.type("Name", " Kiosk ")
+  tab.type("Invoices in", "GBP · Pound sterling")
+  tab.click("Save")
+  expect tab.texts(css(".stops h3")) == ["Maker", "Hub", "Shop", "Kiosk"]
+  expect card(tab, "Kiosk") == ["1,000", "1,000", "EUR 5,000.00"]
+  expect tab.is_visible("GBP 92.00")
+}
+
+test "a supplier stays off the chain, and has a policy of its own" {
+  tab = open_with(kettles())
+  tab.click("Add a supplier")
+  enter(tab, "Name", "Studio")
+  expect tab.texts(css(".suppliers h3")) == ["Lab", "Studio"]
+  tab.type("How Lab earns", "Margin on resale")
+  expect card(tab, "Lab") == ["EUR 2,500.00"]
+}
+
+test "a company needs a name of its own" {
+  tab = open_with(kettles())
+  tab.click("Edit Hub")
+  enter(tab, "Name", " ")
+  expect tab.is_visible("Give the company a name.")
+  enter(tab, "Name", "shop")
+  expect tab.is_visible("Another company has that name.")
+  enter(tab, "Name", "HUB")
+  expect tab.texts(css(".stops h3")) == ["Maker", "HUB", "Shop"]
+}
+
+test "a form that's left half filled changes nothing" {
+  tab = open_with(kettles())
+  tab.click("Edit Hub")
+  tab.type("Name", "Depot")
+  tab.press("escape")
+  tab.click("Edit Hub")
+  expect tab.value("Name") == "Hub"
+}
+
+test "a company is removed with its costs, and undo brings it back" {
+  tab = open_with(kettles())
+  tab.click("Edit Hub")
+  tab.click("Remove company")
+  expect toast(tab).starts_with("Removed Hub and its 2 costs.")
+  expect tab.texts(css(".total b")) == ["59.00", "81.33", "81.33"]
+  tab.click("Undo")
+  expect summary(tab)[2] == "EUR 44,000.00"
+}
+
+test "the only company on the chain can't be removed" {
+  tab = open_with(Example.blank.sheet())
+  tab.click("Edit Factory")
+  tab.click("Remove company")
+  expect toast(tab).starts_with("The chain needs at least one company.")
+}
+
+test "the form closes if another tab changes the sheet" {
+  tab = open_with(kettles())
+  tab.click("Edit Hub")
+  expect tab.is_visible(role(:dialog))
+  other = open_tab("/")
+  other.click("Edit Hub")
+  other.click("Remove company")
+  expect not tab.is_visible(role(:dialog))
+}
