@@ -53,3 +53,14 @@ main { display: grid; grid-template-columns: minmax(0, 1fr); gap: 1rem; padding-
 .number-field { width: 6.5rem; height: auto; min-height: 1.75rem; padding: 0 0.5rem; font-size: inherit; font-variant-numeric: tabular-nums; text-align: end }
 
 dialog footer .apart { margin-inline-end: auto; color: var(--loss) }
+
+.details { min-height: 32rem; padding: 0.5rem 1rem 1rem }
+.details [role="tablist"] { overflow-x: auto }
+.panel-head { display: flex; flex-wrap: wrap; align-items: center; justify-content: space-between; gap: 0.5rem 2rem; margin-block: 1rem }
+.panel-head p { flex: 1 1 20rem; max-width: 52rem; margin: 0; color: var(--muted-foreground); font-size: 0.875rem }
+
+.figures tr { --row-background: var(--card) }
+.figures th { background: var(--card) }
+.figures { font-variant-numeric: tabular-nums }
+.figures .totals td { border-top: 1px solid var(--foreground); font-weight: 600 }
+.figures .figure { text-align: end }

@@ -5,6 +5,7 @@ import widgets/tooltips
 import ./chain { Chain }
 import ./company_dialog { CompanyDialog }
 import ./desk
+import ./details { Details }
 import ./summary { Summary }
 import ./toolbar { Toolbar }
 
@@ -21,6 +22,7 @@ view Page() {
         <Summary/>
       </div>
       <Chain/>
+      <Details/>
     </main>
     <CompanyDialog/>
     <tooltips.Tooltips/>

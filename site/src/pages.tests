@@ -25,3 +25,11 @@ pub fn toast(tab: BrowserTab) -> Text { tab.texts(css(".toast")).first() else ""
 pub fn card(tab: BrowserTab, name: Str) -> List<Text> {
   tab.texts(css(`article[aria-label="` + name + `"] dd`)).filter(text => not text.is_empty())
 }
+
+// Each row of a table, as the texts of its cells that aren't empty.
+pub fn rows(tab: BrowserTab, label: Str) -> List<Text> {
+  row = `table[aria-label="` + label + `"] tbody tr`
+  List.filled_by(tab.count(css(row)), i => {
+    tab.texts(css("{row}:nth-child({i + 1}) td")).filter(text => not text.is_empty()).join(" | ")
+  })
+}

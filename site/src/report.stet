@@ -19,6 +19,10 @@ pub fn unit_price(amount: Int, currency: Currency) -> Price {
 // One company's part of the chain. There's one of `supplies` for each of the trade's.
 pub data Leg { trade: Trade, supplies: List<Invoice>, sale: Invoice }
 
+// One cost in the reporting currency: what leaves the group for a unit, what a supplier in the group
+// adds to that, and what leaves the group for all the units that the buyer handled.
+pub data Costing { outside: Price, markup: Price, batch: Int }
+
 // `sample` has the books for `sample_size` units that all reach customers. It shows what's in one
 // unit's price, even while the real batch has sold none.
 pub data Report {
@@ -26,6 +30,7 @@ pub data Report {
   prices: List<Quote>,
   customer_price: Quote,
   legs: List<Leg>,
+  costings: Map<Int, Costing>,
   books: Books,
   sample: Books,
 }
@@ -62,7 +67,21 @@ pub fn work_out(sheet: Sheet) -> Report fails TooLarge {
   legs = legs_of(sheet, prices, movements(sheet.made, sheet.chain.map(stop => stop.in_stock)))
   sample = legs_of(sheet, prices, movements(sample_size, List.filled(sheet.chain.size, Units(0))))
   customer_price = pricing.customer_price(sheet, prices[prices.size - 1])
-  Report { sheet, prices, customer_price, books: books_of(legs), legs, sample: books_of(sample) }
+  costings = costings_of(sheet, legs)
+  Report { sheet, costings, prices, customer_price, books: books_of(legs), legs, sample: books_of(sample) }
+}
+
+fn costings_of(sheet: Sheet, legs: [Leg]) -> Map<Int, Costing> fails TooLarge {
+  var costings = Map<Int, Costing>()
+  for id, cost in sheet.costs {
+    leg = legs.first_where(it => it.trade.company == cost.buyer) else panic("a buyer is on the chain")
+    outside = sheet.rates.unit_price(cost.quote, sheet.reporting)
+    charged = sheet.rates.unit_price(pricing.charge_for(sheet, cost), sheet.reporting)
+    batch = sheet.rates.amount(cost.quote, leg.trade.movement.received, sheet.reporting)
+    costings[id] = Costing { outside, markup: charged - outside, batch }
+  }
+
+  costings
 }
 
 fn books_of(legs: [Leg]) -> Books fails TooLarge {

@@ -98,6 +98,18 @@ pub fn Sheet.position(self, id: CompanyId) -> Size? {
   @chain.find_where(stop => stop.company == id)
 }
 
+pub fn Sheet.supplier_name(self, cost: Cost) -> Text {
+  match cost.supplier {
+    :outside(name) => if name.is_empty() { "Outside the group" } else { name }
+    :group(id) => @company(id).name
+  }
+}
+
+// Each cost with its id, in the order that the goods meet them.
+pub fn Sheet.costs_in_order(self) -> List<(Int, Cost)> {
+  @costs.map((id, cost) => (id, cost)).sorted_by(((_, cost)) => @position(cost.buyer) else 0)
+}
+
 pub fn Sheet.costs_of(self, buyer: CompanyId) -> List<Cost> {
   @costs.values().filter(cost => cost.buyer == buyer)
 }

@@ -1,0 +1,132 @@
+// The product's materials and services, in the order that the goods meet them.
+import fields
+import icons { Icon }
+import extra/data_table { column }
+import ./desk
+import ./figures
+import ./money { Price, Quote }
+import ./number_field { NumberField }
+import ./sheet { Cost }
+import ./tints { CompanyName }
+import ./totals_table { TotalsTable }
+
+// The figures are in the reporting currency.
+data Row {
+  id: Int,
+  name: Text,
+  buyer: Text,
+  supplier: Text,
+  outside: Price,
+  markup: Price,
+  batch: Int,
+}
+
+Row is fields.Fields
+
+fn row_for(id: Int, cost: Cost) -> Row {
+  costing = desk.report.costings.get(id) else panic("each cost has been worked out")
+  Row {
+    id,
+    name: cost.name,
+    buyer: desk.name_of(cost.buyer),
+    supplier: desk.sheet.supplier_name(cost),
+    outside: costing.outside,
+    markup: costing.markup,
+    batch: costing.batch,
+  }
+}
+
+pub view CostSheet() {
+  live currency = desk.sheet.reporting
+  live rows = desk.sheet.costs_in_order().map(((id, cost)) => row_for(id, cost))
+  live columns = [
+    column("name", "Material or service"),
+    column("buyer", "Bought by"),
+    column("supplier", "Supplied by"),
+    column("quote", "Outside price", has_data: false),
+    column("passed", "Pass through", has_data: false),
+    column("outside", "Cost a unit"),
+    column("markup", "Supplier’s markup"),
+    column("batch", "Cost of the batch"),
+  ]
+
+  <header class="panel-head">
+    <p>
+      "Each company pays its costs on every unit that it makes or receives. A cost that’s passed through is billed on at cost all the way to the customer, and nobody marks it up. The last three columns are in {@currency.code}."
+    </p>
+  </header>
+  if @rows.is_empty() {
+    <p class="empty">
+      "There are no costs yet. Add the first material or service that goes into the product."
+    </p>
+  } else {
+    <TotalsTable rows={@rows} id={row => "{row.id}"} columns={@columns} label="Cost sheet">
+      view cell(row, field) { <Cell row={row} field={field}/> }
+      view total(field) {
+        match field {
+          "name" => "All costs"
+          "outside" => "{figures.price(@rows.sum(row => row.outside), @currency)}"
+          "markup" => "{figures.price(@rows.sum(row => row.markup), @currency)}"
+          "batch" => "{figures.amount(@rows.sum(row => row.batch), @currency)}"
+          else => ""
+        }
+      }
+    </TotalsTable>
+  }
+}
+
+view Cell(row: Row, field: Str) {
+  cost = desk.sheet.costs.get(row.id) else return
+  currency = desk.sheet.reporting
+
+  match field {
+    "name" => <span class="cost-name">
+      <Icon name={if cost.kind == :material { icons.package } else { icons.wrench }}/>{cost.name}
+    </span>
+    "buyer" => <CompanyName id={cost.buyer}/>
+    "supplier" => if cost.supplier is :group(id) {
+      <CompanyName id={id}/>
+    } else {
+      <span class="muted">{row.supplier}</span>
+    }
+    "quote" => <QuoteField id={row.id} cost={cost}/>
+    "passed" => <input
+      type="checkbox"
+      role="switch"
+      aria-label="Pass through {cost.name}"
+      checked={cost.is_passed_through}
+      on.change={set_passed_through(row.id, checked)}
+    />
+    "outside" => "{figures.price(row.outside, currency)}"
+    "markup" => if row.markup == 0 { "–" } else { {figures.price(row.markup, currency)} }
+    else => "{figures.amount(row.batch, currency)}"
+  }
+}
+
+view QuoteField(id: Int, cost: Cost) {
+  <span class="quote">
+    <span class="muted">"{cost.quote.currency.code} "</span>
+    <NumberField
+      aria-label="Price of {cost.name}"
+      units={cost.quote.price.units}
+      places={4}
+      least={figures.places_of(cost.quote.currency)}
+      on.enter={set_price(id, Price.units(value))}
+    />
+    if cost.quote.per > 1 {
+      <span class="muted">" for {cost.quote.per.with_commas()}"</span>
+    }
+  </span>
+}
+
+fn set_price(id: Int, price: Price) {
+  desk.change(sheet => if sheet.costs.get(id) is some(cost) {
+    sheet.set_cost(id, Cost { ..cost, quote: Quote { ..cost.quote, price } })
+  })
+}
+
+fn set_passed_through(id: Int, is_passed_through: Bool) {
+  desk.change(sheet => if sheet.costs.get(id) is some(cost) {
+    sheet.set_cost(id, Cost { ..cost, is_passed_through })
+  })
+}

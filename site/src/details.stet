@@ -1,0 +1,24 @@
+// The tabs under the chain.
+import widgets/tabs
+import ./cost_sheet { CostSheet }
+
+table Part | label: Str {
+  costs | "Cost sheet"
+}
+
+var shown = Part.costs
+
+pub view Details() {
+  <section class="panel details" aria-label="Details">
+    <tabs.Tabs id="details" aria-label="Details" items={Part.all} selected={@shown} on.select={@shown = value}>
+      view label(part) { {part.label} }
+    </tabs.Tabs>
+    <tabs.Panel id="details"><Content part={@shown}/></tabs.Panel>
+  </section>
+}
+
+view Content(part: Part) {
+  match part {
+    :costs => <CostSheet/>
+  }
+}
