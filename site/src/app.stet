@@ -4,6 +4,7 @@ import widgets/toasts
 import widgets/tooltips
 import ./chain { Chain }
 import ./company_dialog { CompanyDialog }
+import ./cost_dialog { CostDialog }
 import ./desk
 import ./details { Details }
 import ./summary { Summary }
@@ -25,6 +26,7 @@ view Page() {
       <Details/>
     </main>
     <CompanyDialog/>
+    <CostDialog/>
     <tooltips.Tooltips/>
     <toasts.ToastList/>
   </div>

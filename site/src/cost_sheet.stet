@@ -2,6 +2,7 @@
 import fields
 import icons { Icon }
 import extra/data_table { column }
+import ./cost_dialog
 import ./desk
 import ./figures
 import ./money { Price, Quote }
@@ -54,6 +55,7 @@ pub view CostSheet() {
     <p>
       "Each company pays its costs on every unit that it makes or receives. A cost that’s passed through is billed on at cost all the way to the customer, and nobody marks it up. The last three columns are in {@currency.code}."
     </p>
+    <button class="primary" on.click={cost_dialog.open(:new)}><Icon name={icons.plus}/>"Add a cost"</button>
   </header>
   if @rows.is_empty() {
     <p class="empty">
@@ -80,9 +82,11 @@ view Cell(row: Row, field: Str) {
   currency = desk.sheet.reporting
 
   match field {
-    "name" => <span class="cost-name">
-      <Icon name={if cost.kind == :material { icons.package } else { icons.wrench }}/>{cost.name}
-    </span>
+    "name" => <button class="plain cost-name" aria-label="Edit {cost.name}" on.click={cost_dialog.open(:existing(row.id))}>
+      <Icon name={if cost.kind == :material { icons.package } else { icons.wrench }}/>
+      <span>{cost.name}</span>
+      <Icon name={icons.pencil}/>
+    </button>
     "buyer" => <CompanyName id={cost.buyer}/>
     "supplier" => if cost.supplier is :group(id) {
       <CompanyName id={id}/>
