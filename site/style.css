@@ -64,3 +64,7 @@ dialog footer .apart { margin-inline-end: auto; color: var(--loss) }
 .figures { font-variant-numeric: tabular-nums }
 .figures .totals td { border-top: 1px solid var(--foreground); font-weight: 600 }
 .figures .figure { text-align: end }
+
+.strip { position: relative; height: 1.25rem }
+.piece { position: absolute; inset-block: 0; background: var(--fill); transition: left 0.2s, width 0.2s }
+.piece[data-tint="loss"] { top: 50% }

@@ -1,9 +1,11 @@
 // The tabs under the chain.
 import widgets/tabs
 import ./cost_sheet { CostSheet }
+import ./invoice_list { InvoiceList }
 
 table Part | label: Str {
   costs | "Cost sheet"
+  invoices | "Invoices"
 }
 
 var shown = Part.costs
@@ -20,5 +22,6 @@ pub view Details() {
 view Content(part: Part) {
   match part {
     :costs => <CostSheet/>
+    :invoices => <InvoiceList/>
   }
 }

@@ -8,7 +8,7 @@ import ./rounding { TooLarge }
 import ./sheet { Cost, Refusal, Sheet }
 
 // All that pricing knows of a company. `own_costs` is for one unit, in the company's currency.
-pub data Link { currency: Currency, policy: Policy, own_costs: Price } where own_costs >= 0
+data Link { currency: Currency, policy: Policy, own_costs: Price } where own_costs >= 0
 
 // What a cost's buyer pays for it.
 pub fn charge_for(sheet: Sheet, cost: Cost) -> Quote fails TooLarge {
@@ -26,14 +26,14 @@ pub fn charge_for(sheet: Sheet, cost: Cost) -> Quote fails TooLarge {
 }
 
 // What these costs come to for one unit, as their buyers pay for them.
-pub fn unit_total(sheet: Sheet, costs: [Cost], currency: Currency) -> Price fails TooLarge {
+fn unit_total(sheet: Sheet, costs: [Cost], currency: Currency) -> Price fails TooLarge {
   claim if succeeds { result >= 0 }
 
   costs.map(cost => sheet.rates.unit_price(charge_for(sheet, cost), currency)).sum()
 }
 
 // The chain as it would be if nothing were passed through.
-pub fn links_of(sheet: Sheet) -> List<Link> fails TooLarge {
+fn links_of(sheet: Sheet) -> List<Link> fails TooLarge {
   links_with_all_costs(sheet.without_passed_through())
 }
 
@@ -46,12 +46,12 @@ fn links_with_all_costs(sheet: Sheet) -> List<Link> fails TooLarge {
 }
 
 // What a unit has cost a company, if it bought the goods for `bought`.
-pub fn Link.cost(self, bought: Quote, rates: Rates) -> Price fails TooLarge {
+fn Link.cost(self, bought: Quote, rates: Rates) -> Price fails TooLarge {
   rates.unit_price(bought, @currency) + @own_costs
 }
 
 // The maker buys no goods from the group.
-pub const nothing = Quote { price: 0, currency: :eur }
+const nothing = Quote { price: 0, currency: :eur }
 
 // Each company's price, worked forward from the maker's costs.
 fn build_up(links: [Link], rates: Rates) -> List<Quote> fails TooLarge {
@@ -90,6 +90,16 @@ fn work_back(links: [Link], last_price: Price, rates: Rates) -> List<Quote> fail
   }
 
   prices
+}
+
+// What a unit costs each company at these prices, apart from what's passed through.
+pub fn unit_costs(sheet: Sheet, charged: [Quote]) -> List<Price> fails TooLarge {
+  var costs = List<Price>()
+  for i, link in links_of(sheet) {
+    costs.push(link.cost(if i == 0 { nothing } else { charged[i - 1] }, sheet.rates))
+  }
+
+  costs
 }
 
 fn all_passed_through(sheet: Sheet, currency: Currency) -> Price fails TooLarge {

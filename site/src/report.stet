@@ -6,7 +6,7 @@ import ./money { Currency, Price, Quote }
 import ./pricing
 import ./rounding { TooLarge }
 import ./sheet { CompanyId, Cost, Sheet }
-import ./worth { Outlay }
+import ./worth { Outlay, Worth }
 
 // A hundred units' cents are one unit's hundredths of a cent, which is as fine as a price goes.
 const sample_size = 100
@@ -28,6 +28,7 @@ pub data Costing { outside: Price, markup: Price, batch: Int }
 pub data Report {
   sheet: Sheet,
   prices: List<Quote>,
+  unit_costs: List<Price>,
   customer_price: Quote,
   legs: List<Leg>,
   costings: Map<Int, Costing>,
@@ -39,8 +40,26 @@ pub fn Report.units_delivered(self) -> Int { @sheet.made - @sheet.units_in_stock
 
 // Whether working back from the market price left nothing for this company to charge.
 pub fn Report.is_squeezed_out(self, position: Size) -> Bool {
-  principal = @sheet.principal else return false
-  position >= (@sheet.position(principal) else return false) and @prices[position].price == 0
+  @sheet.is_worked_back(position) and @prices[position].price == 0
+}
+
+// An invoice, and what's inside its total. `position` is its seller's, if it's for the goods.
+pub data Billing { invoice: Invoice, worth: Worth, position: Size? }
+
+// Every invoice, in the order that they're sent.
+pub fn Report.billings(self) -> List<Billing> {
+  var billings = List<Billing>()
+  for position, leg in @legs {
+    for i, supply in leg.trade.supplies {
+      var worth = Worth { outlay: supply.outlay }
+      worth.add_markup(supply.supplier, supply.invoiced - supply.outlay.total())
+      billings.push(Billing { invoice: leg.supplies[i], worth, position: none })
+    }
+
+    billings.push(Billing { invoice: leg.sale, worth: @books.stages[position].sold, position })
+  }
+
+  billings
 }
 
 pub fn work_out(sheet: Sheet) -> Report fails TooLarge {
@@ -68,7 +87,8 @@ pub fn work_out(sheet: Sheet) -> Report fails TooLarge {
   sample = legs_of(sheet, prices, movements(sample_size, List.filled(sheet.chain.size, Units(0))))
   customer_price = pricing.customer_price(sheet, prices[prices.size - 1])
   costings = costings_of(sheet, legs)
-  Report { sheet, costings, prices, customer_price, books: books_of(legs), legs, sample: books_of(sample) }
+  unit_costs = pricing.unit_costs(sheet, prices)
+  Report { unit_costs, sheet, costings, prices, customer_price, books: books_of(legs), legs, sample: books_of(sample) }
 }
 
 fn costings_of(sheet: Sheet, legs: [Leg]) -> Map<Int, Costing> fails TooLarge {

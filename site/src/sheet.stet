@@ -98,6 +98,11 @@ pub fn Sheet.position(self, id: CompanyId) -> Size? {
   @chain.find_where(stop => stop.company == id)
 }
 
+// Whether the company at this position gets its price from the market, and not from its costs.
+pub fn Sheet.is_worked_back(self, position: Size) -> Bool {
+  @chain[..=position].any(stop => stop.company == @principal)
+}
+
 pub fn Sheet.supplier_name(self, cost: Cost) -> Text {
   match cost.supplier {
     :outside(name) => if name.is_empty() { "Outside the group" } else { name }

@@ -1,0 +1,139 @@
+// Each invoice as a document, with how its price was set and what's inside its total.
+import fields
+import extra/data_table { column }
+import ./bands { by_company }
+import ./desk
+import ./figures
+import ./invoices { Invoice }
+import ./policy { Policy }
+import ./report { Billing }
+import ./strip { Strip }
+import ./tints { CompanyName, Swatch, source_label, tint_of }
+import ./totals_table { TotalsTable }
+import ./worth { Worth }
+
+pub view InvoiceList() {
+  <header class="panel-head">
+    <p>
+      "The invoices for this batch, in the order that they’re sent. Each is for just the units that changed hands."
+    </p>
+  </header>
+  <div class="invoices">
+    for i, billing in desk.report.billings() key i { <Document number={i + 1} billing={billing}/> }
+  </div>
+}
+
+view Document(number: Int, billing: Billing) {
+  invoice = billing.invoice
+
+  <article class="invoice" data-tint={tint_of(invoice.seller)} aria-label="Invoice {number}">
+    <header>
+      <h3>
+        <CompanyName id={invoice.seller}/>
+        <span class="muted">" to "</span>
+        if invoice.buyer is some(id) { <CompanyName id={id}/> } else { "customers" }
+      </h3>
+      <p>"No. {number} · {kind_of(billing)}"</p>
+    </header>
+    <Lines number={number} invoice={invoice}/>
+    <p class="basis">{basis_of(billing)}</p>
+    <Contents worth={billing.worth}/>
+  </article>
+}
+
+fn kind_of(billing: Billing) -> Str {
+  if billing.position is none { return "Supplies" }
+  if billing.invoice.buyer is none { "Outside sale" } else { "Goods" }
+}
+
+// Says how the invoice's price came about.
+fn basis_of(billing: Billing) -> Text {
+  seller = desk.sheet.company(billing.invoice.seller)
+  position = billing.position else return supplies_basis(billing.invoice, seller.policy)
+  cost = "{seller.currency.code} {figures.price(desk.report.unit_costs[position], seller.currency)}"
+  spent = "{seller.name} spends {cost} a unit, apart from what’s passed through."
+  if not desk.sheet.is_worked_back(position) {
+    return "{spent} It earns {in_words(seller.policy)}."
+  }
+
+  buyer = desk.sheet.company(
+    billing.invoice.buyer else return "{spent} The market sets the price, which covers everything."
+  )
+  if desk.report.is_squeezed_out(position) {
+    return "{spent} Even at no charge, {buyer.name} can’t earn {in_words(buyer.policy)}."
+  }
+
+  "{spent} The price is worked back, so that {buyer.name} earns {in_words(buyer.policy)}."
+}
+
+fn supplies_basis(invoice: Invoice, policy: Policy) -> Text {
+  if invoice.lines.all(line => line.is_at_cost) { return "All of it is passed through at cost." }
+  "{desk.name_of(invoice.seller)} earns {in_words(policy)}, apart from what’s passed through."
+}
+
+fn in_words(policy: Policy) -> Text {
+  "{figures.decimal(policy.percent.units, 2)}% {policy.method.base}"
+}
+
+data Row { index: Int }
+Row is fields.Fields
+
+view Lines(number: Int, invoice: Invoice) {
+  live currency = invoice.currency
+  live columns = [
+    column("item", "Item", cell_class: "wrap", has_data: false),
+    column("units", "Units", numeric: true, has_data: false),
+    column("price", "Each", numeric: true, has_data: false),
+    column("amount", "Amount", numeric: true, has_data: false),
+  ]
+
+  <TotalsTable
+    rows={List.filled_by(invoice.lines.size, index => Row { index })}
+    id={row => "{row.index}"}
+    columns={@columns}
+    label="Lines of invoice {number}"
+  >
+    view cell(row, field) {
+      line = invoice.lines.get(row.index) else return
+      match field {
+        "item" => {
+          "{line.description} "
+          if line.is_at_cost { <span class="badge">"at cost"</span> }
+        }
+        "units" => "{line.units.with_commas()}"
+        "price" => "{figures.price(line.unit_price, @currency)}"
+        else => "{figures.amount(line.amount, @currency)}"
+      }
+    }
+    view total(field) {
+      if field == "item" { "Total in {@currency.code}" }
+      if field == "amount" { {figures.amount(invoice.total(), @currency)} }
+    }
+  </TotalsTable>
+}
+
+view Contents(worth: Worth) {
+  live currency = desk.sheet.reporting
+  live stack = by_company(worth)
+
+  <footer>
+    <h4>"Inside its " <b>{figures.money(worth.total(), @currency)}</b></h4>
+    <Strip stack={@stack} top={@stack.height}/>
+    <dl>
+      <div>
+        <dt><Swatch tint="outside"/>{source_label(:outside)}</dt>
+        <dd>{figures.amount(worth.outlay.markable, @currency)}</dd>
+      </div>
+      <div>
+        <dt><Swatch tint="passed"/>"Passed through"</dt>
+        <dd>{figures.amount(worth.outlay.passed_through, @currency)}</dd>
+      </div>
+      <div>
+        <dt>"The group’s markups"</dt>
+        <dd class.loss={worth.all_markups() < 0}>
+          {figures.amount(worth.all_markups(), @currency)}
+        </dd>
+      </div>
+    </dl>
+  </footer>
+}

@@ -1,0 +1,56 @@
+import test_tabs { BrowserTab, css }
+import ./fixtures { kettles, kettles_in_stock }
+import ./pages { enter, open_with, rows }
+
+with test_tabs
+
+fn part(tab: BrowserTab, number: Int, selector: Str) -> List<Text> {
+  tab.texts(css("[aria-label=\"Invoice {number}\"] {selector}"))
+}
+
+test "each invoice is in its seller's currency, for the units that changed hands" {
+  tab = open_with(kettles_in_stock())
+  tab.click("Invoices")
+  expect tab.texts(css(".invoice h3"))
+    == ["Lab to Maker", "Maker to Hub", "Hub to Shop", "Shop to customers"]
+  expect rows(tab, "Lines of invoice 1")
+    == ["Design | 1,000 | 9.60 | 9,600.00", "Total in GBP | 9,600.00"]
+  expect rows(tab, "Lines of invoice 2") == [
+    "Kettle | 900 | 440.00 | 396,000.00",
+    "License at cost | 900 | 32.00 | 28,800.00",
+    "Total in CNY | 424,800.00",
+  ]
+  expect rows(tab, "Lines of invoice 4") == [
+    "Kettle | 400 | 125.00 | 50,000.00",
+    "License at cost | 400 | 5.00 | 2,000.00",
+    "Freight at cost | 400 | 7.50 | 3,000.00",
+    "Total in USD | 55,000.00",
+  ]
+}
+
+test "each total is taken apart into outside costs and the group's markups" {
+  tab = open_with(kettles_in_stock())
+  tab.click("Invoices")
+  expect part(tab, 1, "dd") == ["10,000.00", "0.00", "2,000.00"]
+  expect part(tab, 3, "h4") == ["Inside its EUR 57,400.00"]
+  expect part(tab, 3, "dd") == ["37,100.00", "7,000.00", "13,300.00"]
+}
+
+test "each invoice says how its price was set" {
+  tab = open_with(kettles())
+  tab.click("Invoices")
+  expect part(tab, 1, ".basis") == ["Lab earns 20% on cost, apart from what’s passed through."]
+  expect part(tab, 4, ".basis") == [
+    "Shop spends USD 93.75 a unit, apart from what’s passed through. It earns 25% of the resale price.",
+  ]
+
+  tab.type("How Hub earns", "Keeps what’s left")
+  expect part(tab, 2, ".basis")[0]
+    .ends_with("CNY 400.00 a unit, apart from what’s passed through. It earns 10% on cost.")
+  expect part(tab, 3, ".basis")[0]
+    .ends_with("worked back, so that Shop earns 25% of the resale price.")
+  expect rows(tab, "Lines of invoice 4")[0] == "Kettle | 1,000 | 137.50 | 137,500.00"
+  enter(tab, "Customers’ price", "15")
+  expect part(tab, 3, ".basis")[0]
+    .ends_with("Even at no charge, Shop can’t earn 25% of the resale price.")
+}
