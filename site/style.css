@@ -68,3 +68,4 @@ dialog footer .apart { margin-inline-end: auto; color: var(--loss) }
 .strip { position: relative; height: 1.25rem }
 .piece { position: absolute; inset-block: 0; background: var(--fill); transition: left 0.2s, width 0.2s }
 .piece[data-tint="loss"] { top: 50% }
+.subhead { margin: 1.75rem 0 0.25rem; font-size: 1rem }

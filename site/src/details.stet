@@ -2,10 +2,12 @@
 import widgets/tabs
 import ./cost_sheet { CostSheet }
 import ./invoice_list { InvoiceList }
+import ./profits { Profits }
 
 table Part | label: Str {
   costs | "Cost sheet"
   invoices | "Invoices"
+  profits | "Where the profit lands"
 }
 
 var shown = Part.costs
@@ -23,5 +25,6 @@ view Content(part: Part) {
   match part {
     :costs => <CostSheet/>
     :invoices => <InvoiceList/>
+    :profits => <Profits/>
   }
 }

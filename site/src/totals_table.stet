@@ -1,5 +1,7 @@
 import extra/data_table { Column, Query }
 import fields
+import ./desk
+import ./figures
 
 // A table that people can sort, whose last row has the totals. `total` draws that row's cell for a
 // field.
@@ -20,4 +22,9 @@ pub view TotalsTable<T: fields.Fields + Owned + Copy>(rows: List<T>, id: fn(T) -
     }
   </data_table.Table>
   if @table.page_count > 1 { <data_table.Footer table={@table}/> }
+}
+
+// An amount in the reporting currency, which stands out if it's a loss.
+pub view Amount(amount: Int) {
+  <span class.loss={amount < 0}>{figures.amount(amount, desk.sheet.reporting)}</span>
 }

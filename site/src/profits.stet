@@ -1,0 +1,137 @@
+// Where the profit lands, and how the companies' books come to the group's.
+import extra/data_table { column }
+import ./desk
+import ./figures
+import ./sheet { CompanyId }
+import ./statements { CompanyResult, Consolidated }
+import ./strip { Piece }
+import ./tints { CompanyName, tint_of }
+import ./totals_table { Amount, TotalsTable }
+
+pub view Profits() {
+  live results = statements.company_results(desk.report)
+
+  <header class="panel-head">
+    <p>
+      "A company books its profit when it invoices, but the group earns nothing until a customer buys. The pale part of each bar is still in a warehouse. Amounts are in {desk.sheet.reporting.code}."
+    </p>
+  </header>
+  <ProfitBars results={@results}/>
+  <h3 class="subhead">"Each company’s books"</h3>
+  <ResultTable results={@results}/>
+  <h3 class="subhead">"From the companies to the group"</h3>
+  <Consolidation/>
+}
+
+// Losses reach to the left of a shared zero, and profits to the right.
+view ProfitBars(results: [CompanyResult]) {
+  live zero = max(-(results.map(it => it.profit).min() else 0), 0)
+  live top = @zero + max(results.map(it => it.profit).max() else 0, 0)
+  live has_loss = @zero > 0
+  live total = results.sum(it => it.profit)
+
+  <ul class="profit-bars">
+    for result in results key result.id {
+      id = CompanyId(result.id)
+      <li>
+        <CompanyName id={id}/>
+        <div class="strip">
+          <Piece
+            from={@zero + min(result.earned, 0)}
+            amount={result.earned.abs()}
+            top={@top}
+            tint={tint_of(id)}
+            label={
+              if result.earned < 0 { "Lost on outside sales" } else { "Earned from customers" }
+            }
+          />
+          <Piece
+            class="unearned"
+            from={@zero + min(result.earned, result.profit)}
+            amount={result.in_stock.abs()}
+            top={@top}
+            tint={tint_of(id)}
+            label={if result.in_stock < 0 { "Loss in unsold stock" } else { "In unsold stock" }}
+          />
+          <span class="zero" style.left="{F64(@zero) / F64(max(@top, 1)) * 100.0}%"></span>
+        </div>
+        <b><Amount amount={result.profit}/></b>
+        // Shares of a total say little once some of its parts are negative.
+        <small>
+          if not @has_loss { {figures.share(result.profit, @total)} }
+        </small>
+      </li>
+    }
+  </ul>
+}
+
+view ResultTable(results: List<CompanyResult>) {
+  live columns = [
+    column("name", "Company"),
+    column("sales", "Sales"),
+    column("cost_of_sales", "Cost of sales"),
+    column("profit", "Profit"),
+    column("in_stock", "In unsold stock"),
+    column("earned", "Earned from customers"),
+  ]
+
+  <TotalsTable rows={results} id={row => "{row.id}"} columns={@columns} label="Company results">
+    view cell(row, field) {
+      if field == "name" {
+        <CompanyName id={CompanyId(row.id)}/>
+      } else {
+        <Amount amount={figure_of(row, field)}/>
+      }
+    }
+    view total(field) {
+      if field == "name" {
+        "All companies"
+      } else {
+        <Amount amount={results.sum(row => figure_of(row, field))}/>
+      }
+    }
+  </TotalsTable>
+}
+
+fn figure_of(result: CompanyResult, field: Str) -> Int {
+  match field {
+    "sales" => result.sales
+    "cost_of_sales" => result.cost_of_sales
+    "profit" => result.profit
+    "in_stock" => result.in_stock
+    else => result.earned
+  }
+}
+
+view Consolidation() {
+  live books = desk.report.books
+  live columns = [
+    column("item", "Item", sortable: false),
+    column("companies", "Companies added up", sortable: false),
+    column("eliminated", "Eliminated", numeric: true, has_data: false),
+    column("group", "Group", sortable: false),
+  ]
+
+  <TotalsTable
+    rows={statements.consolidation(@books)}
+    id={row => row.item}
+    columns={@columns}
+    label="Consolidation"
+  >
+    view cell(row, field) { <ConsolidatedCell row={row} field={field}/> }
+    view total(field) {
+      <ConsolidatedCell row={statements.consolidated_profit(@books)} field={field}/>
+    }
+  </TotalsTable>
+}
+
+view ConsolidatedCell(row: Consolidated, field: Str) {
+  currency = desk.sheet.reporting
+
+  match field {
+    "item" => "{row.item}"
+    "companies" => "{figures.amount(row.companies, currency)}"
+    "eliminated" => "{figures.amount(row.eliminated(), currency)}"
+    else => "{figures.amount(row.group, currency)}"
+  }
+}

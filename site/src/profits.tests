@@ -1,0 +1,45 @@
+import test_tabs { css }
+import ./fixtures { kettles_in_stock }
+import ./pages { enter, open_with, rows }
+
+with test_tabs
+
+test "each company's profit is split into what's earned and what's in stock" {
+  tab = open_with(kettles_in_stock())
+  tab.click("Where the profit lands")
+  expect rows(tab, "Company results") == [
+    "Maker | 53,100.00 | 48,600.00 | 4,500.00 | 2,500.00 | 2,000.00",
+    "Hub | 57,400.00 | 49,000.00 | 8,400.00 | 3,600.00 | 4,800.00",
+    "Shop | 44,000.00 | 34,000.00 | 10,000.00 | 0.00 | 10,000.00",
+    "Lab | 12,000.00 | 10,000.00 | 2,000.00 | 1,200.00 | 800.00",
+    "All companies | 166,500.00 | 141,600.00 | 24,900.00 | 7,300.00 | 17,600.00",
+  ]
+  expect tab.texts(css(".profit-bars b")) == ["4,500.00", "8,400.00", "10,000.00", "2,000.00"]
+  expect tab.texts(css(".profit-bars small")) == ["18.1%", "33.7%", "40.2%", "8.0%"]
+}
+
+test "the consolidation eliminates the internal invoices, and the profit in stock" {
+  tab = open_with(kettles_in_stock())
+  tab.click("Where the profit lands")
+  expect rows(tab, "Consolidation") == [
+    "Sales | 166,500.00 | −122,500.00 | 44,000.00",
+    "Bought inside the group | −122,500.00 | 122,500.00 | 0.00",
+    "Bought outside | −64,000.00 | 0.00 | −64,000.00",
+    "Closing stock | 44,900.00 | −7,300.00 | 37,600.00",
+    "Profit | 24,900.00 | −7,300.00 | 17,600.00",
+  ]
+}
+
+test "a loss is drawn to the left of zero, with its unsold part outermost" {
+  tab = open_with(kettles_in_stock())
+  tab.type("How Hub earns", "Keeps what’s left")
+  enter(tab, "Customers’ price", "102.50")
+  tab.click("Where the profit lands")
+
+  // Hub loses 9 on each of 700 units, of which 300 are unsold. Shop earns 18 on each of 400.
+  expect tab.texts(css(".profit-bars b"))[1..3] == ["−6,300.00", "7,200.00"]
+  strip = tab.bounding_box(css(".profit-bars li:nth-child(2) .strip"))
+  pieces = tab.bounding_boxes(css(".profit-bars li:nth-child(2) .piece"))
+  edges = pieces.flat_map(box => [box.x, box.x + box.width])
+  expect edges.map(x => ((x - strip.x) / strip.width * 135.0).round()) == [27.0, 63.0, 0.0, 27.0]
+}

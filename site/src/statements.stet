@@ -1,0 +1,57 @@
+// The books, laid out in the rows that the page shows. Amounts are in the reporting currency.
+import fields
+import ./books { Books }
+import ./report { Report }
+import ./sheet { CompanyId }
+
+// `earned` is the part of `profit` that customers have paid for, and `in_stock` is the rest.
+pub data CompanyResult { id: Int, name: Text, sales: Int, cost_of_sales: Int, profit: Int, in_stock: Int, earned: Int }
+pub CompanyResult is fields.Fields
+
+// The companies on the chain come first, and then their suppliers.
+pub fn company_results(report: Report) -> List<CompanyResult> {
+  sheet = report.sheet
+  ids = sheet.companies.keys().sorted_by(id => sheet.position(id) else sheet.chain.size)
+  ids.map(id => company_result(report.books, id, sheet.company(id).name))
+}
+
+fn company_result(books: Books, id: CompanyId, name: Str) -> CompanyResult {
+  claim result.profit - result.in_stock == result.earned
+
+  account = books.account(id)
+  CompanyResult {
+    id: Int(id),
+    name,
+    sales: account.sales,
+    cost_of_sales: account.cost_of_sales(),
+    profit: account.profit(),
+    in_stock: books.profit_in_stock_of(id),
+    earned: books.delivered.markup_of(id),
+  }
+}
+
+// One line of the consolidation. The companies' figure and the group's are worked out separately.
+pub data Consolidated { item: Text, companies: Int, group: Int }
+pub Consolidated is fields.Fields
+
+pub fn Consolidated.eliminated(self) -> Int { @group - @companies }
+
+// Each column's lines add up to its profit, so costs are negative.
+pub fn consolidation(books: Books) -> List<Consolidated> {
+  accounts = books.accounts.values()
+  real_stock = books.stages.sum(stage => stage.stock.outlay.total())
+  [
+    Consolidated { item: "Sales", companies: accounts.sum(it => it.sales), group: books.outside_sales },
+    Consolidated { item: "Bought inside the group", companies: -accounts.sum(it => it.bought_inside), group: 0 },
+    Consolidated {
+      item: "Bought outside",
+      companies: -accounts.sum(it => it.bought_outside),
+      group: -(books.delivered.outlay.total() + real_stock),
+    },
+    Consolidated { item: "Closing stock", companies: accounts.sum(it => it.stock), group: real_stock },
+  ]
+}
+
+pub fn consolidated_profit(books: Books) -> Consolidated {
+  Consolidated { item: "Profit", companies: books.company_profits(), group: books.group_profit() }
+}
