@@ -64,8 +64,10 @@ dialog footer .apart { margin-inline-end: auto; color: var(--loss) }
 .figures { font-variant-numeric: tabular-nums }
 .figures .totals td { border-top: 1px solid var(--foreground); font-weight: 600 }
 .figures .figure { text-align: end }
+.figures td.roomy { width: 32%; min-width: 9rem }
 
 .strip { position: relative; height: 1.25rem }
 .piece { position: absolute; inset-block: 0; background: var(--fill); transition: left 0.2s, width 0.2s }
 .piece[data-tint="loss"] { top: 50% }
 .subhead { margin: 1.75rem 0 0.25rem; font-size: 1rem }
+.verdict { margin: 0 0 0.75rem; font: 1.25rem / 1.35 var(--font-heading) }

@@ -3,11 +3,13 @@ import widgets/tabs
 import ./cost_sheet { CostSheet }
 import ./invoice_list { InvoiceList }
 import ./profits { Profits }
+import ./unsold_stock { UnsoldStock }
 
 table Part | label: Str {
   costs | "Cost sheet"
   invoices | "Invoices"
   profits | "Where the profit lands"
+  stock | "Unsold stock"
 }
 
 var shown = Part.costs
@@ -26,5 +28,6 @@ view Content(part: Part) {
     :costs => <CostSheet/>
     :invoices => <InvoiceList/>
     :profits => <Profits/>
+    :stock => <UnsoldStock/>
   }
 }

@@ -55,3 +55,21 @@ pub fn consolidation(books: Books) -> List<Consolidated> {
 pub fn consolidated_profit(books: Books) -> Consolidated {
   Consolidated { item: "Profit", companies: books.company_profits(), group: books.group_profit() }
 }
+
+// `position` is the warehouse's on the chain.
+pub data Warehouse { position: Int, name: Text, units: Int, book_value: Int, real_cost: Int, internal_profit: Int }
+pub Warehouse is fields.Fields
+
+pub fn warehouses(report: Report) -> List<Warehouse> {
+  List.filled_by(report.books.stages.size, position => {
+    stage = report.books.stages[position]
+    Warehouse {
+      position,
+      name: report.sheet.company(stage.company).name,
+      units: stage.movement.in_stock,
+      book_value: stage.stock.total(),
+      real_cost: stage.stock.outlay.total(),
+      internal_profit: stage.stock.all_markups(),
+    }
+  })
+}
