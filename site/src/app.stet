@@ -7,6 +7,7 @@ import ./company_dialog { CompanyDialog }
 import ./cost_dialog { CostDialog }
 import ./desk
 import ./details { Details }
+import ./exchange_rates { PlaceholderNotice }
 import ./summary { Summary }
 import ./toolbar { Toolbar }
 
@@ -22,6 +23,7 @@ view Page() {
         <h1>{desk.sheet.product}</h1>
         <Summary/>
       </div>
+      <PlaceholderNotice on.mend={details.show_rates()}/>
       <Chain/>
       <Details/>
     </main>

@@ -1,6 +1,7 @@
 // The tabs under the chain.
 import widgets/tabs
 import ./cost_sheet { CostSheet }
+import ./exchange_rates { ExchangeRates }
 import ./invoice_list { InvoiceList }
 import ./profits { Profits }
 import ./unsold_stock { UnsoldStock }
@@ -10,12 +11,18 @@ table Part | label: Str {
   invoices | "Invoices"
   profits | "Where the profit lands"
   stock | "Unsold stock"
+  rates | "Exchange rates"
 }
 
 var shown = Part.costs
 
+pub fn show_rates() {
+  @shown = :rates
+  Window.scroll_to("detail-tabs")
+}
+
 pub view Details() {
-  <section class="panel details" aria-label="Details">
+  <section id="detail-tabs" class="panel details" aria-label="Details">
     <tabs.Tabs id="details" aria-label="Details" items={Part.all} selected={@shown} on.select={@shown = value}>
       view label(part) { {part.label} }
     </tabs.Tabs>
@@ -29,5 +36,6 @@ view Content(part: Part) {
     :invoices => <InvoiceList/>
     :profits => <Profits/>
     :stock => <UnsoldStock/>
+    :rates => <ExchangeRates/>
   }
 }

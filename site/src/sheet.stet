@@ -125,6 +125,19 @@ pub fn Sheet.without_passed_through(self) -> Sheet {
   sheet
 }
 
+// The currencies that some figure depends on, in the order of their codes.
+pub fn Sheet.currencies(self) -> List<Currency> {
+  Currency.all.filter(currency => currency == @reporting
+    or (@principal is not none and currency == @market_price.currency)
+    or @companies.any((_, company) => company.currency == currency)
+    or @costs.any((_, cost) => cost.quote.currency == currency))
+}
+
+pub fn Sheet.currencies_without_rates(self) -> List<Currency> {
+  used = @currencies()
+  if used.size == 1 { [] } else { used.filter(currency => @rates.is_placeholder(currency)) }
+}
+
 pub fn Sheet.units_in_stock(self) -> Int { @chain.sum(stop => stop.in_stock) }
 
 pub fn Sheet.set_made(edit self, units: Units) fails Refusal {
