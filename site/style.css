@@ -19,7 +19,15 @@ main { display: grid; grid-template-columns: minmax(0, 1fr); gap: 1rem; padding-
 .wordmark { margin-inline-end: auto; color: var(--primary-text); font: 600 1.0625rem var(--font-heading) }
 
 .masthead { display: flex; flex-wrap: wrap; align-items: end; justify-content: space-between; gap: 0.75rem 2rem }
-.masthead h1 { margin: 0; font-size: 1.875rem }
+.masthead h1 { flex: 1 1 14rem; min-width: 0; margin: 0; font-size: 1.875rem }
+.masthead input { width: 100%; height: auto; margin-inline-start: -0.375rem; padding: 0 0.375rem; border-color: transparent; background: none; box-shadow: none; font: inherit; text-overflow: ellipsis }
+.masthead input:hover { border-color: var(--border) }
+
+/* Where there's room, the totals stay in sight while the costs below are changed. */
+@media screen and (width >= 64rem) and (height >= 40rem) {
+  html { scroll-padding-top: 5.5rem }
+  .masthead { position: sticky; top: 0; z-index: 5; margin-block: -0.5rem; padding-block: 0.5rem; background: var(--paper) }
+}
 
 .loss { color: var(--loss) }
 

@@ -1,4 +1,5 @@
 // A product's cost sheet, which follows its goods through the companies of one group.
+import widgets/dialog
 import widgets/shortcuts
 import widgets/toasts
 import widgets/tooltips
@@ -7,6 +8,7 @@ import ./company_dialog { CompanyDialog }
 import ./cost_dialog { CostDialog }
 import ./desk
 import ./details { Details }
+import ./documents
 import ./exchange_rates { PlaceholderNotice }
 import ./summary { Summary }
 import ./toolbar { Toolbar }
@@ -18,9 +20,16 @@ view Page() {
     on.keydown={if @keys.press(event, toolbar.commands) is some(command) { toolbar.run(command) }}
   >
     <Toolbar/>
-    <main>
+    <main on.drop={for file in event.files { documents.open(file) }}>
       <div class="masthead">
-        <h1>{desk.sheet.product}</h1>
+        <h1>
+          <input
+            aria-label="Product"
+            autocomplete="off"
+            value={desk.sheet.product}
+            on.change={documents.rename(value)}
+          />
+        </h1>
         <Summary/>
       </div>
       <PlaceholderNotice on.mend={details.show_rates()}/>
@@ -29,6 +38,7 @@ view Page() {
     </main>
     <CompanyDialog/>
     <CostDialog/>
+    <dialog.ConfirmDialog/>
     <tooltips.Tooltips/>
     <toasts.ToastList/>
   </div>

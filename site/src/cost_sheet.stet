@@ -55,7 +55,9 @@ pub view CostSheet() {
     <p>
       "Each company pays its costs on every unit that it makes or receives. A cost that’s passed through is billed on at cost all the way to the customer, and nobody marks it up. The last three columns are in {@currency.code}."
     </p>
-    <button class="primary" on.click={cost_dialog.open(:new)}><Icon name={icons.plus}/>"Add a cost"</button>
+    <button class="primary" on.click={cost_dialog.open(:new)}>
+      <Icon name={icons.plus}/>"Add a cost"
+    </button>
   </header>
   if @rows.is_empty() {
     <p class="empty">
@@ -82,7 +84,11 @@ view Cell(row: Row, field: Str) {
   currency = desk.sheet.reporting
 
   match field {
-    "name" => <button class="plain cost-name" aria-label="Edit {cost.name}" on.click={cost_dialog.open(:existing(row.id))}>
+    "name" => <button
+      class="plain cost-name"
+      aria-label="Edit {cost.name}"
+      on.click={cost_dialog.open(:existing(row.id))}
+    >
       <Icon name={if cost.kind == :material { icons.package } else { icons.wrench }}/>
       <span>{cost.name}</span>
       <Icon name={icons.pencil}/>

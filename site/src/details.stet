@@ -7,11 +7,11 @@ import ./profits { Profits }
 import ./unsold_stock { UnsoldStock }
 
 table Part | label: Str {
-  costs | "Cost sheet"
+  costs    | "Cost sheet"
   invoices | "Invoices"
-  profits | "Where the profit lands"
-  stock | "Unsold stock"
-  rates | "Exchange rates"
+  profits  | "Where the profit lands"
+  stock    | "Unsold stock"
+  rates    | "Exchange rates"
 }
 
 var shown = Part.costs
@@ -23,7 +23,13 @@ pub fn show_rates() {
 
 pub view Details() {
   <section id="detail-tabs" class="panel details" aria-label="Details">
-    <tabs.Tabs id="details" aria-label="Details" items={Part.all} selected={@shown} on.select={@shown = value}>
+    <tabs.Tabs
+      id="details"
+      aria-label="Details"
+      items={Part.all}
+      selected={@shown}
+      on.select={@shown = value}
+    >
       view label(part) { {part.label} }
     </tabs.Tabs>
     <tabs.Panel id="details"><Content part={@shown}/></tabs.Panel>

@@ -69,8 +69,8 @@ fn cross(rate: Rate, base_rate: Rate) -> Rate? {
   Rate.of(Millionths.units(units))
 }
 
-// The same rates against another base, to six decimals. Nothing is known against a base that had only
-// a placeholder.
+// The same rates against another base, to six decimals. Nothing is known against a base that had
+// only a placeholder.
 pub fn Rates.quoted_against(self, base: Currency) -> Rates fails TooLarge {
   if @is_placeholder(base) { return Rates { base } }
 

@@ -19,8 +19,8 @@ pub fn unit_price(amount: Int, currency: Currency) -> Price {
 // One company's part of the chain. There's one of `supplies` for each of the trade's.
 pub data Leg { trade: Trade, supplies: List<Invoice>, sale: Invoice }
 
-// One cost in the reporting currency: what leaves the group for a unit, what a supplier in the group
-// adds to that, and what leaves the group for all the units that the buyer handled.
+// One cost in the reporting currency: what leaves the group for a unit, what a supplier in the
+// group adds to that, and what leaves the group for all the units that the buyer handled.
 pub data Costing { outside: Price, markup: Price, batch: Int }
 
 // `sample` has the books for `sample_size` units that all reach customers. It shows what's in one
@@ -88,13 +88,23 @@ pub fn work_out(sheet: Sheet) -> Report fails TooLarge {
   customer_price = pricing.customer_price(sheet, prices[prices.size - 1])
   costings = costings_of(sheet, legs)
   unit_costs = pricing.unit_costs(sheet, prices)
-  Report { unit_costs, sheet, costings, prices, customer_price, books: books_of(legs), legs, sample: books_of(sample) }
+  Report {
+    unit_costs,
+    sheet,
+    costings,
+    prices,
+    customer_price,
+    books: books_of(legs),
+    legs,
+    sample: books_of(sample),
+  }
 }
 
 fn costings_of(sheet: Sheet, legs: [Leg]) -> Map<Int, Costing> fails TooLarge {
   var costings = Map<Int, Costing>()
   for id, cost in sheet.costs {
-    leg = legs.first_where(it => it.trade.company == cost.buyer) else panic("a buyer is on the chain")
+    leg = legs.first_where(it => it.trade.company == cost.buyer)
+      else panic("a buyer is on the chain")
     outside = sheet.rates.unit_price(cost.quote, sheet.reporting)
     charged = sheet.rates.unit_price(pricing.charge_for(sheet, cost), sheet.reporting)
     batch = sheet.rates.amount(cost.quote, leg.trade.movement.received, sheet.reporting)

@@ -17,6 +17,8 @@ pub table Kind | label: Str {
   service      | "Service"
 }
 
+pub type Offer = Quote where it.price >= 0
+
 pub type Supplier = outside(name: Text) | group(CompanyId)
 
 // Something that a company on the chain buys for each unit that it makes or receives. The quote is
@@ -26,9 +28,9 @@ pub data Cost {
   kind: Kind,
   buyer: CompanyId,
   supplier: Supplier,
-  quote: Quote,
+  quote: Offer,
   is_passed_through: Bool = false,
-} where quote.price >= 0
+}
 
 pub type Refusal =
   | too_much_stock(most: Int)
@@ -46,7 +48,7 @@ pub type Sheet {
   pub product: Text,
   pub reporting: Currency,
   pub rates: Rates,
-  pub market_price: Quote,
+  pub market_price: Offer,
   pub readonly made: Units,
   pub readonly companies: Map<CompanyId, Company>,
   pub readonly chain: List<Stop>,
@@ -127,10 +129,12 @@ pub fn Sheet.without_passed_through(self) -> Sheet {
 
 // The currencies that some figure depends on, in the order of their codes.
 pub fn Sheet.currencies(self) -> List<Currency> {
-  Currency.all.filter(currency => currency == @reporting
-    or (@principal is not none and currency == @market_price.currency)
-    or @companies.any((_, company) => company.currency == currency)
-    or @costs.any((_, cost) => cost.quote.currency == currency))
+  Currency.all.filter(
+    currency => currency == @reporting
+      or (@principal is not none and currency == @market_price.currency)
+      or @companies.any((_, company) => company.currency == currency)
+      or @costs.any((_, cost) => cost.quote.currency == currency)
+  )
 }
 
 pub fn Sheet.currencies_without_rates(self) -> List<Currency> {

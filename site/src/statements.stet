@@ -5,7 +5,16 @@ import ./report { Report }
 import ./sheet { CompanyId }
 
 // `earned` is the part of `profit` that customers have paid for, and `in_stock` is the rest.
-pub data CompanyResult { id: Int, name: Text, sales: Int, cost_of_sales: Int, profit: Int, in_stock: Int, earned: Int }
+pub data CompanyResult {
+  id: Int,
+  name: Text,
+  sales: Int,
+  cost_of_sales: Int,
+  profit: Int,
+  in_stock: Int,
+  earned: Int,
+}
+
 pub CompanyResult is fields.Fields
 
 // The companies on the chain come first, and then their suppliers.
@@ -41,14 +50,26 @@ pub fn consolidation(books: Books) -> List<Consolidated> {
   accounts = books.accounts.values()
   real_stock = books.stages.sum(stage => stage.stock.outlay.total())
   [
-    Consolidated { item: "Sales", companies: accounts.sum(it => it.sales), group: books.outside_sales },
-    Consolidated { item: "Bought inside the group", companies: -accounts.sum(it => it.bought_inside), group: 0 },
+    Consolidated {
+      item: "Sales",
+      companies: accounts.sum(it => it.sales),
+      group: books.outside_sales,
+    },
+    Consolidated {
+      item: "Bought inside the group",
+      companies: -accounts.sum(it => it.bought_inside),
+      group: 0,
+    },
     Consolidated {
       item: "Bought outside",
       companies: -accounts.sum(it => it.bought_outside),
       group: -(books.delivered.outlay.total() + real_stock),
     },
-    Consolidated { item: "Closing stock", companies: accounts.sum(it => it.stock), group: real_stock },
+    Consolidated {
+      item: "Closing stock",
+      companies: accounts.sum(it => it.stock),
+      group: real_stock,
+    },
   ]
 }
 
@@ -57,7 +78,15 @@ pub fn consolidated_profit(books: Books) -> Consolidated {
 }
 
 // `position` is the warehouse's on the chain.
-pub data Warehouse { position: Int, name: Text, units: Int, book_value: Int, real_cost: Int, internal_profit: Int }
+pub data Warehouse {
+  position: Int,
+  name: Text,
+  units: Int,
+  book_value: Int,
+  real_cost: Int,
+  internal_profit: Int,
+}
+
 pub Warehouse is fields.Fields
 
 pub fn warehouses(report: Report) -> List<Warehouse> {

@@ -7,9 +7,17 @@ import ./tints { source_label, source_tint }
 pub view Strip(stack: Stack, top: Int) {
   <div class="strip">
     for band in stack.bands key band.source {
-      <Piece from={band.from} amount={band.amount} top={top} tint={source_tint(band.source)} label={source_label(band.source)}/>
+      <Piece
+        from={band.from}
+        amount={band.amount}
+        top={top}
+        tint={source_tint(band.source)}
+        label={source_label(band.source)}
+      />
     }
-    if stack.loss() > 0 { <Piece from={stack.total} amount={stack.loss()} top={top} tint="loss" label="Loss"/> }
+    if stack.loss() > 0 {
+      <Piece from={stack.total} amount={stack.loss()} top={top} tint="loss" label="Loss"/>
+    }
   </div>
 }
 
@@ -17,5 +25,14 @@ pub view Piece(from: Int, amount: Int, top: Int, tint: Literal, label: Str, ...s
   live words = "{label}: {figures.money(amount, desk.sheet.reporting)}"
   live scale = 100.0 / F64(max(top, 1))
 
-  <span class="piece" role="img" aria-label={@words} data-tip={@words} data-tint={tint} style.left="{F64(from) * @scale}%" style.width="{F64(amount) * @scale}%" ...></span>
+  <span
+    class="piece"
+    role="img"
+    aria-label={@words}
+    data-tip={@words}
+    data-tint={tint}
+    style.left="{F64(from) * @scale}%"
+    style.width="{F64(amount) * @scale}%"
+    ...
+  ></span>
 }

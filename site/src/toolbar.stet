@@ -1,7 +1,11 @@
 // The bar at the top of the page, and the keys that do the same as its buttons.
 import icons { Icon }
+import uploads
+import widgets/menus { Menu, MenuItem }
 import widgets/shortcuts
 import ./desk
+import ./documents
+import ./examples { Example }
 
 pub type Command = undo | redo
 
@@ -38,5 +42,28 @@ pub view Toolbar() {
     >
       <Icon name={icons.redo_2}/>
     </button>
+    <Menu class="ghost" aria-label="New">
+      view label() {
+        <Icon name={icons.file_plus}/><span class="wide-only">"New"</span>
+      }
+      for example in Example.all {
+        <MenuItem on.click={documents.start_from(example)}>{example.label}</MenuItem>
+      }
+    </Menu>
+    <uploads.FileButton
+      class="ghost"
+      aria-label="Open"
+      accept=".json,application/json"
+      multiple={false}
+      on.files={for file in value { documents.open(file) }}
+    >
+      <Icon name={icons.folder_open}/><span class="wide-only">"Open"</span>
+    </uploads.FileButton>
+    <Menu class="ghost" aria-label="Export">
+      view label() {
+        <Icon name={icons.download}/><span class="wide-only">"Export"</span>
+      }
+      <MenuItem on.click={documents.save()}>"Save the sheet to a file"</MenuItem>
+    </Menu>
   </header>
 }

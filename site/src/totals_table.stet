@@ -1,18 +1,27 @@
-import extra/data_table { Column, Query }
 import fields
+import extra/data_table { Column, Query }
 import ./desk
 import ./figures
 
 // A table that people can sort, whose last row has the totals. `total` draws that row's cell for a
 // field.
-pub view TotalsTable<T: fields.Fields + Owned + Copy>(rows: List<T>, id: fn(T) -> Text, columns: [Column], label: Str, cell: view(T, Text), total: view(Text)) {
+pub view TotalsTable<T: fields.Fields + Owned + Copy>(
+  rows: List<T>,
+  id: fn(T) -> Text,
+  columns: [Column],
+  label: Str,
+  cell: view(T, Text),
+  total: view(Text),
+) {
   var query = Query { page_size: 500 }
   live table = data_table.table(rows, id, columns, @query, on.query: @query = value)
 
   <data_table.Table class="figures" table={@table} label={label} cards={false}>
     view body() {
       <data_table.Rows table={@table}>
-        view row(index, row) { <data_table.TableRow table={@table} index={index} row={row} cell={cell}/> }
+        view row(index, row) {
+          <data_table.TableRow table={@table} index={index} row={row} cell={cell}/>
+        }
       </data_table.Rows>
       <tr class="totals">
         for i, column in @table.visible_columns key column.field {

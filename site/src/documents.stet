@@ -1,0 +1,62 @@
+// Starting a new sheet, and keeping sheets in files.
+import browser
+import json
+import unicode
+import widgets/dialog
+import widgets/toasts
+import ./desk
+import ./examples { Example }
+import ./sheet { Sheet }
+
+// The sheet as it was last saved to a file or opened from one.
+var filed: Sheet? = none
+
+pub action start_from(example: Example) {
+  skip if running
+
+  if await may_replace() { desk.change(sheet => sheet = example.sheet()) }
+}
+
+pub action open(file: File) {
+  queue if running
+
+  text = (await Files.read_text(file)) else ""
+  opened = desk.read_sheet(text) else return desk.refuse(
+    "{Files.name(file)} isn’t a sheet that this page saved, or has been damaged."
+  )
+  if not await may_replace() { return }
+
+  desk.change(sheet => sheet = copy opened)
+  toasts.show("Opened {opened.product}.")
+  @filed = opened
+}
+
+// The browser keeps only one sheet, so work that isn't in a file would be lost.
+fn may_replace() -> Bool {
+  if @filed == desk.sheet or Example.all.any(example => example.sheet() == desk.sheet) {
+    return true
+  }
+
+  await dialog.confirm(
+    "Replace {desk.sheet.product}?",
+    detail: "It has changes that you haven’t saved to a file. Undo can bring it back only until you leave this page.",
+    accept: "Replace",
+    is_destructive: true,
+  )
+}
+
+pub fn save() {
+  Files.download(File([json.pretty(json.encode(desk.sheet))], file_name("json")))
+  @filed = copy desk.sheet
+}
+
+fn file_name(extension: Str) -> Text { "{desk.sheet.product}.{extension}" }
+
+pub fn rename(typed: Str) {
+  product = unicode.trim(typed)
+  if product.is_empty() {
+    return desk.refuse("The product needs a name, which goes on its invoices.")
+  }
+
+  desk.change(sheet => sheet.product = product)
+}

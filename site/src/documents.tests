@@ -1,0 +1,71 @@
+import test_tabs { BrowserTab, css, open_tab }
+import ./fixtures { kettles, kettles_in_stock }
+import ./pages { enter, open_with, summary, toast }
+
+with test_tabs
+
+fn open_file(tab: BrowserTab, name: Str, text: Str) {
+  tab.add_file(name, "application/json", text.bytes)
+  tab.drop_files(css("main"), [name])
+}
+
+fn start(tab: BrowserTab, example: Example) {
+  tab.click("New")
+  tab.click(example.label)
+}
+
+test "a sheet is saved to a file, and opened in another browser" {
+  tab = open_with(kettles_in_stock())
+  enter(tab, "Product", " Kettle Mk II ")
+  tab.click("Export")
+  tab.click("Save the sheet to a file")
+  file = tab.downloads()[0]
+  expect file.name == "Kettle Mk II.json"
+
+  other = open_tab("/", browser: "other")
+  open_file(other, file.name, file.text())
+  expect other.value("Product") == "Kettle Mk II"
+  expect summary(other) == ["EUR 24,900.00", "EUR 7,300.00", "EUR 17,600.00"]
+}
+
+test "a file that isn't a sheet, or that breaks a rule, is refused" {
+  saved = json.encode(kettles_in_stock())
+  tab = open_tab("/")
+  text = each(
+    "hello",
+    saved.replace(`"made":1000`, `"made":599`),
+    saved.replace(`"market_price":{"price":0`, `"market_price":{"price":-1`),
+    saved.replace(`"price":304`, `"price":900000000000000`),
+  )
+  open_file(tab, "odd.json", text)
+  expect toast(tab).starts_with("odd.json isn’t a sheet")
+  expect tab.value("Product") == "Tern city e-bike"
+}
+
+test "work that isn't in a file is replaced only after a question, and can be brought back" {
+  tab = open_with(kettles())
+  start(tab, :blank)
+  tab.click("Cancel")
+  expect tab.value("Product") == "Kettle"
+  start(tab, :blank)
+  tab.click("Replace")
+  expect tab.value("Product") == "New product"
+  tab.click("Undo")
+  expect summary(tab)[2] == "EUR 44,000.00"
+}
+
+test "an untouched example, or a sheet that was just saved, is replaced at once" {
+  tab = open_tab("/")
+  start(tab, :coffee)
+  enter(tab, "Units made", "50,000")
+  tab.click("Export")
+  tab.click("Save the sheet to a file")
+  start(tab, :blank)
+  expect tab.value("Product") == "New product"
+}
+
+test "the product needs a name" {
+  tab = open_with(kettles())
+  enter(tab, "Product", "  ")
+  expect toast(tab).starts_with("The product needs a name") and tab.value("Product") == "Kettle"
+}
