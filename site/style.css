@@ -79,3 +79,16 @@ dialog footer .apart { margin-inline-end: auto; color: var(--loss) }
 .piece[data-tint="loss"] { top: 50% }
 .subhead { margin: 1.75rem 0 0.25rem; font-size: 1rem }
 .verdict { margin: 0 0 0.75rem; font: 1.25rem / 1.35 var(--font-heading) }
+
+@page { size: landscape; margin: 12mm }
+
+@media print {
+  :root { --paper: #fff; --font-size: 13px }
+  main { display: block; padding: 0 }
+  .masthead { margin-bottom: 0.75rem }
+  .top-bar, .panel-head button, [type="range"], .lucide-pencil { display: none }
+  .details { overflow: visible; padding: 0; border: 0 }
+  .part-title { break-before: page }
+  .subhead { break-after: avoid }
+  .number-field { border-color: transparent }
+}

@@ -140,7 +140,7 @@ pub view CustomersCard() {
 
   <article class="company" data-tint="group" aria-label="Customers">
     <header><h3>"Customers"</h3><p>"Outside the group"</p></header>
-    if desk.sheet.principal is some(id) {
+    if desk.sheet.principal is not none {
       <div class="price">
         <CurrencySelect
           aria-label="Customers’ currency"

@@ -11,8 +11,13 @@ footer { display: flex; flex-wrap: wrap; align-items: center; border-top: 1px so
 .suppliers { display: grid; flex: 1 1 44rem; grid-template-columns: minmax(0, 1fr); min-width: 0 }
 .buttons { display: flex; margin-inline-start: auto; padding: 0.5rem }
 
+@media print {
+  .track { min-width: 0 }
+  .buttons, .stops > :global(li > button) { display: none }
+}
+
 /* On a phone the chart shrinks to fit, and the cards go under one another. */
-@media (width < 46rem) {
+@media screen and (width < 46rem) {
   .track { min-width: calc((var(--columns) + 1) * 4rem) }
   .cards, .stops { grid-template-columns: minmax(0, 1fr) }
   .stops > :global(li) { border: 0 }

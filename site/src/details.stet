@@ -21,19 +21,41 @@ pub fn show_rates() {
   Window.scroll_to("detail-tabs")
 }
 
+var is_printing = false
+
+task follow_printing {
+  loop {
+    await Window.wait_for(["beforeprint"])
+    @is_printing = true
+    await Window.wait_for(["afterprint"])
+    @is_printing = false
+  }
+}
+
 pub view Details() {
   <section id="detail-tabs" class="panel details" aria-label="Details">
-    <tabs.Tabs
-      id="details"
-      aria-label="Details"
-      items={Part.all}
-      selected={@shown}
-      on.select={@shown = value}
-    >
-      view label(part) { {part.label} }
-    </tabs.Tabs>
-    <tabs.Panel id="details"><Content part={@shown}/></tabs.Panel>
+    if @is_printing { <AllParts/> } else { <ChosenPart/> }
   </section>
+}
+
+view ChosenPart() {
+  <tabs.Tabs
+    id="details"
+    aria-label="Details"
+    items={Part.all}
+    selected={@shown}
+    on.select={@shown = value}
+  >
+    view label(part) { {part.label} }
+  </tabs.Tabs>
+  <tabs.Panel id="details"><Content part={@shown}/></tabs.Panel>
+}
+
+view AllParts() {
+  for part in Part.all {
+    <h2 class="part-title">{part.label}</h2>
+    <Content part={part}/>
+  }
 }
 
 view Content(part: Part) {

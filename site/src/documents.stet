@@ -7,6 +7,7 @@ import widgets/toasts
 import ./desk
 import ./examples { Example }
 import ./sheet { Sheet }
+import ./spreadsheet { to_csv }
 
 // The sheet as it was last saved to a file or opened from one.
 var filed: Sheet? = none
@@ -48,6 +49,10 @@ fn may_replace() -> Bool {
 pub fn save() {
   Files.download(File([json.pretty(json.encode(desk.sheet))], file_name("json")))
   @filed = copy desk.sheet
+}
+
+pub fn download_figures() {
+  Files.download(File([to_csv(desk.report)], file_name("csv")))
 }
 
 fn file_name(extension: Str) -> Text { "{desk.sheet.product}.{extension}" }

@@ -69,3 +69,11 @@ test "the product needs a name" {
   enter(tab, "Product", "  ")
   expect toast(tab).starts_with("The product needs a name") and tab.value("Product") == "Kettle"
 }
+
+test "the figures are downloaded for a spreadsheet" {
+  tab = open_with(kettles_in_stock())
+  tab.click("Export")
+  tab.click("Download the figures as CSV")
+  file = tab.downloads()[0]
+  expect file.name == "Kettle.csv" and file.text().contains("24900.00,7300.00,17600.00")
+}

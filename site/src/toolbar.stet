@@ -21,6 +21,14 @@ pub fn run(command: Command) {
   }
 }
 
+// The menu has to close first, or it would be printed.
+action print() {
+  skip if running
+
+  await next_draw()
+  Window.print()
+}
+
 pub view Toolbar() {
   <header class="top-bar">
     <span class="wordmark">"Markups Through the Group"</span>
@@ -64,6 +72,8 @@ pub view Toolbar() {
         <Icon name={icons.download}/><span class="wide-only">"Export"</span>
       }
       <MenuItem on.click={documents.save()}>"Save the sheet to a file"</MenuItem>
+      <MenuItem on.click={documents.download_figures()}>"Download the figures as CSV"</MenuItem>
+      <MenuItem on.click={print()}>"Print the whole report"</MenuItem>
     </Menu>
   </header>
 }
