@@ -16,7 +16,10 @@ html, body { background: var(--paper) }
 main { display: grid; grid-template-columns: minmax(0, 1fr); gap: 1rem; padding-bottom: 4rem }
 
 .top-bar { display: flex; align-items: center; gap: 0.25rem; min-height: 3.25rem }
-.wordmark { margin-inline-end: auto; color: var(--primary-text); font: 600 1.0625rem var(--font-heading) }
+.wordmark { color: var(--primary-text); font: 600 1.0625rem var(--font-heading) }
+
+.about { display: flex; flex: 1; align-items: baseline; gap: 1rem; min-width: 0 }
+.tagline { flex: 1; overflow: hidden; color: var(--muted-foreground); font-size: 0.8125rem; text-overflow: ellipsis; white-space: nowrap }
 
 .masthead { display: flex; flex-wrap: wrap; align-items: end; justify-content: space-between; gap: 0.75rem 2rem }
 .masthead h1 { flex: 1 1 14rem; min-width: 0; margin: 0; font-size: 1.875rem }
@@ -30,6 +33,7 @@ main { display: grid; grid-template-columns: minmax(0, 1fr); gap: 1rem; padding-
 }
 
 .loss { color: var(--loss) }
+.pencil { flex: none; width: 0.8125rem; color: var(--muted-foreground) }
 
 .panel { overflow: clip; border: 1px solid var(--border); border-radius: 0.75rem; background: var(--card) }
 
@@ -62,17 +66,22 @@ main { display: grid; grid-template-columns: minmax(0, 1fr); gap: 1rem; padding-
 
 dialog footer .apart { margin-inline-end: auto; color: var(--loss) }
 
-.details { min-height: 32rem; padding: 0.5rem 1rem 1rem }
-.details [role="tablist"] { overflow-x: auto }
+.details { min-height: 24rem; padding: 0.5rem 1rem 1rem }
+.details [role="tablist"] { flex-wrap: wrap; row-gap: 0 }
 .panel-head { display: flex; flex-wrap: wrap; align-items: center; justify-content: space-between; gap: 0.5rem 2rem; margin-block: 1rem }
 .panel-head p { flex: 1 1 20rem; max-width: 52rem; margin: 0; color: var(--muted-foreground); font-size: 0.875rem }
 
 .figures tr { --row-background: var(--card) }
 .figures th { background: var(--card) }
+.figures :is(th, td) { font-size: 0.875rem }
+@media (width >= 46rem) {
+  .figures :is(th, td) { padding-inline: 0.4rem }
+}
 .figures { font-variant-numeric: tabular-nums }
-.figures .totals td { border-top: 1px solid var(--foreground); font-weight: 600 }
-.figures .figure { text-align: end }
-.figures td.roomy { width: 32%; min-width: 9rem }
+.figures .totals { border-top: 1px solid var(--foreground) }
+.figures .totals td { font-weight: 600 }
+.figures tr:has(+ .totals) td { border-bottom-color: var(--foreground) }
+.figures .strip { width: clamp(9rem, 26vw, 24rem); max-width: 100% }
 
 .strip { position: relative; height: 1.25rem }
 .piece { position: absolute; inset-block: 0; background: var(--fill); transition: left 0.2s, width 0.2s }
@@ -86,9 +95,10 @@ dialog footer .apart { margin-inline-end: auto; color: var(--loss) }
   :root { --paper: #fff; --font-size: 13px }
   main { display: block; padding: 0 }
   .masthead { margin-bottom: 0.75rem }
-  .top-bar, .panel-head button, [type="range"], .lucide-pencil { display: none }
-  .details { overflow: visible; padding: 0; border: 0 }
+  .top-bar, .panel-head button, [type="range"], .pencil { display: none }
+  .details { overflow: visible; min-height: 0; padding: 0; border: 0 }
   .part-title { break-before: page }
   .subhead { break-after: avoid }
   .number-field { border-color: transparent }
+  [role="switch"] { print-color-adjust: exact }
 }

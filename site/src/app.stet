@@ -32,6 +32,11 @@ view Page() {
         </h1>
         <Summary/>
       </div>
+      if desk.is_unreadable {
+        <p class="alert warning" role="alert">
+          "The sheet that this browser had kept couldn’t be read, so here’s an example in its place."
+        </p>
+      }
       <PlaceholderNotice on.mend={details.show_rates()}/>
       <Chain/>
       <Details/>

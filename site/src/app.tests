@@ -1,6 +1,7 @@
 import test_tabs { css, open_blank_tab, open_tab }
+import ./examples { Example }
 import ./fixtures { kettles_in_stock }
-import ./pages { open_with, summary }
+import ./pages { enter, open_with, summary }
 
 with test_tabs
 
@@ -18,5 +19,51 @@ test "a saved sheet that can't be read gives way to the example" {
   tab = open_blank_tab()
   tab.store(:local, "sheet", `{"product":"Kettle"}`)
   tab.visit("/")
+  expect tab.has_text(css("main"), "couldn’t be read")
   expect summary(tab) == summary(open_tab("/", browser: "other"))
+}
+
+test "a sheet is built from nothing" {
+  tab = open_with(Example.blank.sheet())
+  tab.click("Add the first cost")
+  tab.type("Name", "Oak")
+  enter(tab, "Price", "40")
+  tab.click("Add a company")
+  enter(tab, "Name", "Showroom")
+  tab.type("How Showroom earns", "Margin on resale")
+  enter(tab, "Percent for Showroom", "30")
+  enter(tab, "In stock at Showroom", "400")
+
+  // The factory earns 2 on each of 1,000, and the showroom sells 600 of them for 60.
+  expect summary(tab) == ["EUR 12,800.00", "EUR 800.00", "EUR 12,000.00"]
+}
+
+test "every part fits a phone" {
+  tab = open_tab("/")
+  tab.resize(360, 800)
+  for part in [
+    "Cost sheet",
+    "Invoices",
+    "Where the profit lands",
+    "Unsold stock",
+    "Exchange rates",
+  ] {
+    tab.click(part)
+    expect not tab.overflows_horizontally(css("html"))
+  }
+}
+
+test "the summary adds up whatever is clicked or typed" {
+  set_time_limit(2m)
+  tab = open_with(kettles_in_stock())
+  for _ in 0..15 {
+    tab.run_random_steps(10)
+    [companies, in_stock, group] = summary(tab).map(coins_in) else panic("there are three figures")
+    expect companies - in_stock == group
+  }
+}
+
+fn coins_in(money: Str) -> Int {
+  digits = money.cut(' ').1 else ""
+  digits.replace("−", "-").replace(",", "").replace(".", "").to_int() else panic("it's an amount")
 }

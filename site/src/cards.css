@@ -3,7 +3,6 @@ h3, p, dl, dd { margin: 0 }
 h3 { display: flex; padding-inline-end: 1.5rem; font-size: 1rem }
 h3 button { display: flex; align-items: center; gap: 0.375rem; width: auto; min-width: 0; font: inherit }
 h3 span { overflow: hidden; text-overflow: ellipsis; white-space: nowrap }
-h3 :global(svg) { flex: none; width: 0.8125rem; color: var(--muted-foreground) }
 h3 button:hover span { text-decoration: underline }
 header p, .note, dt { color: var(--muted-foreground); font-size: 0.8125rem; font-weight: 400 }
 .note { line-height: 1.25 }
@@ -11,14 +10,14 @@ header p, .note, dt { color: var(--muted-foreground); font-size: 0.8125rem; font
 select { width: 100% }
 
 .percent, .price { display: flex; align-items: center; gap: 0.375rem }
-.percent [type="range"] { flex: 1; width: 0; min-width: 0; accent-color: var(--tint); --primary: var(--tint) }
+.percent [type="range"] { flex: 1; width: 0; min-width: 0 }
 .percent :global(.number-field) { width: 4.25rem }
 .price :global(select) { flex: none; width: auto }
 .price :global(.number-field) { flex: 1; width: 0; align-self: stretch; font-weight: 600 }
 .built-up { font-size: 1.125rem; font-weight: 600; line-height: 2rem }
 
 dl { display: grid; grid-template-columns: minmax(0, 1fr); gap: 0; margin-top: auto }
-dl > div { display: flex; flex-wrap: wrap; align-items: center; justify-content: space-between; gap: 0 0.5rem; min-height: 2rem }
+dl > div { display: flex; flex-wrap: wrap; align-items: center; justify-content: space-between; gap: 0 0.25rem; min-height: 2rem }
 dd { margin-inline-start: auto; font-variant-numeric: tabular-nums; white-space: nowrap }
 .profit { margin-top: 0.125rem; border-top: 1px solid var(--border) }
 .profit dd { font-weight: 600 }

@@ -29,7 +29,7 @@ pub view CompanyCard(id: CompanyId) {
           aria-label="Edit {company.name}"
           on.click={company_dialog.open(:existing(id))}
         >
-          <span>{company.name}</span><Icon name={icons.pencil}/>
+          <span>{company.name}</span><Icon class="pencil" name={icons.pencil}/>
         </button>
       </h3>
       <p>
@@ -116,7 +116,7 @@ view Stock(id: CompanyId, position: Size) {
     }
   </div>
   <div>
-    <dt>"Still in stock"</dt>
+    <dt>"In stock"</dt>
     <dd>
       <NumberField
         aria-label="In stock at {desk.name_of(id)}"

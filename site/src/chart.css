@@ -33,7 +33,7 @@ path { fill: var(--tint); opacity: 0.3; transition: d 0.2s }
 .total small { overflow: hidden; color: var(--muted-foreground); font-size: 0.75rem; text-overflow: ellipsis; white-space: nowrap }
 .total b { font-size: 1.0625rem; font-variant-numeric: tabular-nums }
 
-.nothing { position: absolute; inset: 40% 1rem auto; color: var(--muted-foreground); text-align: center }
+.nothing { position: absolute; inset: 32% 1rem auto; display: grid; justify-items: center; gap: 0.75rem; color: var(--muted-foreground); text-align: center }
 
 @media (width < 46rem) {
   .plot { height: 12rem; margin-top: 4.25rem }

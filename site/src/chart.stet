@@ -1,5 +1,6 @@
 // One unit's price on each invoice along the chain, taken apart into outside costs and markups.
 import ./bands { Band, Ribbon, Stack, as_one_group, by_company, ribbons }
+import ./cost_dialog
 import ./desk
 import ./figures
 import ./report { unit_price }
@@ -35,10 +36,11 @@ pub view Chart() {
         <Bar stack={stack} top={@top} title={title_of(i)}/>
       }
     </div>
-    if @sample.delivered.outlay.total() == 0 {
-      <p class="nothing">
-        "Add a material or a service to the cost sheet, and its price builds up here."
-      </p>
+    if desk.sheet.costs.is_empty() and @sample.outside_sales == 0 {
+      <div class="nothing">
+        <p>"List what goes into the product, and its price builds up here."</p>
+        <button on.click={cost_dialog.open(:new)}>"Add the first cost"</button>
+      </div>
     }
   </figure>
 }
@@ -97,7 +99,7 @@ view Slice(band: Band, top: Int, tint: Literal, label: Str) {
     style.bottom="{percent(band.from, top)}%"
     style.height="{@height}%"
   >
-    if @height >= least_labeled { <span>{per_unit(band.amount)}</span> }
+    if @height >= least_labeled or tint == "loss" { <span>{per_unit(band.amount)}</span> }
   </div>
 }
 

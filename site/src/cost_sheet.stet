@@ -43,17 +43,17 @@ pub view CostSheet() {
   live columns = [
     column("name", "Material or service"),
     column("buyer", "Bought by"),
-    column("supplier", "Supplied by"),
+    column("supplier", "Supplied by", cell_class: "wrap"),
     column("quote", "Outside price", has_data: false),
     column("passed", "Pass through", has_data: false),
-    column("outside", "Cost a unit"),
-    column("markup", "Supplier’s markup"),
-    column("batch", "Cost of the batch"),
+    column("outside", "A unit"),
+    column("markup", "Markup"),
+    column("batch", "The batch"),
   ]
 
   <header class="panel-head">
     <p>
-      "Each company pays its costs on every unit that it makes or receives. A cost that’s passed through is billed on at cost all the way to the customer, and nobody marks it up. The last three columns are in {@currency.code}."
+      "Each company pays its costs on every unit that it makes or receives. A cost that’s passed through is billed on at cost all the way to the customer, and nobody marks it up. The last three columns are in {@currency.code}, and the markup is that of a supplier in the group."
     </p>
     <button class="primary" on.click={cost_dialog.open(:new)}>
       <Icon name={icons.plus}/>"Add a cost"
@@ -91,7 +91,7 @@ view Cell(row: Row, field: Str) {
     >
       <Icon name={if cost.kind == :material { icons.package } else { icons.wrench }}/>
       <span>{cost.name}</span>
-      <Icon name={icons.pencil}/>
+      <Icon class="pencil" name={icons.pencil}/>
     </button>
     "buyer" => <CompanyName id={cost.buyer}/>
     "supplier" => if cost.supplier is :group(id) {

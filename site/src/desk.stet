@@ -26,6 +26,7 @@ live saved = storage.slot(
 pub live sheet: Sheet = @saved.value
 pub live report: Report = work_out(@sheet) catch _ { panic("only a sheet that works out is kept") }
 
+pub live is_unreadable = @saved.is_unreadable
 pub live can_undo = @history.can_undo()
 pub live can_redo = @history.can_redo()
 

@@ -12,5 +12,5 @@ h4 b { color: var(--foreground) }
 dl { display: flex; flex-wrap: wrap; justify-content: space-between; gap: 0.25rem 1rem }
 dt { display: flex; align-items: center; gap: 0.4em }
 dd { font-variant-numeric: tabular-nums }
-dl > :last-child dd { font-weight: 600; text-align: end }
+dl > :last-child dd { font-weight: 600 }
 .badge { margin-inline: 0.25rem 0; font-size: 0.75rem }

@@ -31,7 +31,12 @@ action print() {
 
 pub view Toolbar() {
   <header class="top-bar">
-    <span class="wordmark">"Markups Through the Group"</span>
+    <div class="about">
+      <span class="wordmark">"Markups Through the Group"</span>
+      <span class="tagline wide-only">
+        "Follow a product through related companies, and see where its profit lands."
+      </span>
+    </div>
     <button
       class="ghost icon"
       aria-label="Undo"

@@ -16,18 +16,19 @@ pub view TotalsTable<T: fields.Fields + Owned + Copy>(
   var query = Query { page_size: 500 }
   live table = data_table.table(rows, id, columns, @query, on.query: @query = value)
 
-  <data_table.Table class="figures" table={@table} label={label} cards={false}>
+  <data_table.Table class="figures" table={@table} label={label}>
     view body() {
       <data_table.Rows table={@table}>
         view row(index, row) {
           <data_table.TableRow table={@table} index={index} row={row} cell={cell}/>
         }
       </data_table.Rows>
-      <tr class="totals">
-        for i, column in @table.visible_columns key column.field {
-          <td class.figure={i > 0}>total(column.field)</td>
-        }
-      </tr>
+      // The totals borrow a row, so that they're laid out as the others are, on a phone too.
+      if @table.page.last() is some(last) {
+        <data_table.TableRow class="totals" table={@table} index={@table.page.size} row={last}>
+          view cell(_, field) { total(field) }
+        </data_table.TableRow>
+      }
     }
   </data_table.Table>
   if @table.page_count > 1 { <data_table.Footer table={@table}/> }

@@ -51,7 +51,7 @@ view WarehouseTable(warehouses: List<Warehouse>) {
   live columns = [
     column("name", "Warehouse"),
     column("units", "Units"),
-    column("strip", "What’s in its value", cell_class: "roomy", has_data: false),
+    column("strip", "What’s in its value", has_data: false),
     column("book_value", "On its books"),
     column("real_cost", "Real cost"),
     column("internal_profit", "Internal profit"),
