@@ -1,7 +1,7 @@
 .company { display: flex; flex: 1; flex-direction: column; gap: 0.5rem; min-width: 0; padding: 0.625rem 0.875rem 0.75rem; border-top: 3px solid var(--tint); font-size: 0.875rem }
 h3, p, dl, dd { margin: 0 }
 h3 { display: flex; padding-inline-end: 1.5rem; font-size: 1rem }
-h3 button { display: flex; align-items: center; gap: 0.375rem; width: auto; min-width: 0; font: inherit }
+h3 button { display: flex; flex: 0 1 auto; max-width: 100%; align-items: center; gap: 0.375rem; width: auto; min-width: 0; font: inherit }
 h3 span { overflow: hidden; text-overflow: ellipsis; white-space: nowrap }
 h3 button:hover span { text-decoration: underline }
 header p, .note, dt { color: var(--muted-foreground); font-size: 0.8125rem; font-weight: 400 }

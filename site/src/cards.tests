@@ -1,5 +1,5 @@
 import test_tabs { css }
-import ./fixtures { kettles, kettles_in_stock }
+import ./fixtures { company, kettles, kettles_in_stock }
 import ./pages { card, enter, open_with, summary, toast }
 
 with test_tabs
@@ -103,4 +103,27 @@ test "a company is moved along the chain" {
 
   // Hub now marks up only its packing, and Maker marks up that 6 and its own 50.
   expect tab.texts(css(".total b"))[..2] == ["12.00", "71.60"]
+}
+
+test "a principal that also supplies another company keeps a policy for that" {
+  tab = open_with(kettles())
+  tab.type("How Hub earns", "Keeps what’s left")
+  expect not tab.is_visible("Percent for Hub")
+  tab.click("Edit Design")
+  tab.type("Supplier", "Hub")
+  tab.click("Save")
+  enter(tab, "Percent for Hub", "120")
+
+  // The design now costs Maker 22, which raises its markup by 1.
+  expect (card(tab, "Maker").last(), card(tab, "Hub").last()) == ("EUR 6,000.00", "EUR 13,000.00")
+}
+
+test "a long name stays on its card" {
+  var sheet = kettles()
+  _ = sheet.add_to_chain(
+    company("Internationale Vertriebsgesellschaft für Hausgeräte", :eur, :markup, 3)
+  )
+  tab = open_with(sheet)
+  name = tab.bounding_box(css(".stops > li:last-child h3 span"))
+  expect not name.overlaps(tab.bounding_box(css(".stops > li:last-child > button")))
 }

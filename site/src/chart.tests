@@ -49,3 +49,13 @@ test "a price in yen is for one unit too" {
   sheet.rates.entered[:jpy] = 100
   expect open_with(sheet).texts(css(".total b")) == ["5,900", "8,200", "11,000", "11,000"]
 }
+
+test "a ribbon joins a band to the same band in the next bar" {
+  tab = open_with(kettles())
+  plot = tab.bounding_box(css(".plot"))
+  ribbon = tab.bounding_box(css(`path[data-tint="rose"]:nth-child(3)`))
+
+  // Lab's 2 sits on 52 in the first bar, and on 63 in the second.
+  edges = [ribbon.y, ribbon.y + ribbon.height]
+  expect edges.map(y => (110.0 - (y - plot.y) / plot.height * 110.0).round()) == [65.0, 52.0]
+}

@@ -25,9 +25,10 @@ pub view Profits() {
 
 // Losses reach to the left of a shared zero, and profits to the right.
 view ProfitBars(results: [CompanyResult]) {
-  live zero = max(-(results.map(it => it.profit).min() else 0), 0)
-  live top = @zero + max(results.map(it => it.profit).max() else 0, 0)
-  live has_loss = @zero > 0
+  live ends = results.flat_map(it => [0, it.earned, it.profit])
+  live zero = -(@ends.min() else 0)
+  live top = @zero + (@ends.max() else 0)
+  live has_loss = results.any(it => it.profit < 0)
   live total = results.sum(it => it.profit)
 
   <ul class="profit-bars">

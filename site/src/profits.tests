@@ -1,5 +1,7 @@
 import test_tabs { css }
-import ./fixtures { kettles_in_stock }
+import ./fixtures { company, cost, hub, kettles, kettles_in_stock, maker, shop }
+import ./money { Quote }
+import ./sheet { Cost }
 import ./pages { enter, open_with, rows }
 
 with test_tabs
@@ -42,4 +44,20 @@ test "a loss is drawn to the left of zero, with its unsold part outermost" {
   pieces = tab.bounding_boxes(css(".profit-bars li:nth-child(2) .piece"))
   edges = pieces.flat_map(box => [box.x, box.x + box.width])
   expect edges.map(x => ((x - strip.x) / strip.width * 135.0).round()) == [27.0, 63.0, 0.0, 27.0]
+}
+
+test "a bar stays in its strip when a company has profit in stock and a loss from customers" {
+  var sheet = kettles()
+  sheet.set_company(shop, company("Shop", :usd, :markup, 100))
+  sheet.add_cost(Cost { ..cost("Parts", maker, 100, :eur), supplier: :group(shop) })
+  sheet.set_principal(shop)
+  sheet.market_price = Quote { price: 200, currency: :eur }
+  sheet.set_stock(hub, 500)
+  tab = open_with(sheet)
+  tab.click("Where the profit lands")
+
+  // Shop earns 100 on each of 1,000 parts, and loses 149 on each of the 500 kettles that it sells.
+  expect rows(tab, "Company results")[2].ends_with("25,500.00 | 50,000.00 | −24,500.00")
+  strip = tab.bounding_box(css(".profit-bars li:nth-child(3) .strip"))
+  expect tab.bounding_boxes(css(".profit-bars .piece")).all(box => box.x >= strip.x - 1.0)
 }
