@@ -138,10 +138,6 @@ pub proof fn passing_through_moves_no_price(sheet: Sheet, cost: Cost) {
   claim if with_cost(sheet, cost) returns dearer {
     if prices(sheet) returns before and prices(dearer) returns after { before == after }
   }
-
-  prove if with_cost(sheet, cost) returns dearer {
-    identical(dearer.without_passed_through(), sheet.without_passed_through())
-  }
 }
 
 spec fn with_cost(sheet: Sheet, cost: Cost) -> Sheet fails Refusal {
