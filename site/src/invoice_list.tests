@@ -54,3 +54,17 @@ test "each invoice says how its price was set" {
   expect part(tab, 3, ".basis")[0]
     .ends_with("Even at no charge, Shop can’t earn 25% of the resale price.")
 }
+
+test "an invoice's strip has the parts of that invoice" {
+  tab = open_with(kettles_in_stock())
+  tab.click("Invoices")
+  pieces = `[aria-label="Invoice 2"] .piece`
+  labels =
+    List.filled_by(tab.count(css(pieces)), i => tab.name_of(css("{pieces}:nth-child({i + 1})")))
+  expect labels == [
+    "Outside costs: EUR 43,200.00",
+    "Passed through at cost: EUR 3,600.00",
+    "Kept by Lab: EUR 1,800.00",
+    "Kept by Maker: EUR 4,500.00",
+  ]
+}

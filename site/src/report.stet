@@ -85,17 +85,14 @@ pub fn work_out(sheet: Sheet) -> Report fails TooLarge {
   prices = pricing.prices(sheet)
   legs = legs_of(sheet, prices, movements(sheet.made, sheet.chain.map(stop => stop.in_stock)))
   sample = legs_of(sheet, prices, movements(sample_size, List.filled(sheet.chain.size, Units(0))))
-  customer_price = pricing.customer_price(sheet, prices[prices.size - 1])
-  costings = costings_of(sheet, legs)
-  unit_costs = pricing.unit_costs(sheet, prices)
   Report {
-    unit_costs,
     sheet,
-    costings,
     prices,
-    customer_price,
-    books: books_of(legs),
+    unit_costs: pricing.unit_costs(sheet, prices),
+    customer_price: pricing.customer_price(sheet, prices[prices.size - 1]),
     legs,
+    costings: costings_of(sheet, legs),
+    books: books_of(legs),
     sample: books_of(sample),
   }
 }
