@@ -146,7 +146,8 @@ pub fn Sheet.units_in_stock(self) -> Int { @chain.sum(stop => stop.in_stock) }
 
 pub fn Sheet.set_made(edit self, units: Units) fails Refusal {
   claim succeeds == (units >= old @units_in_stock())
-  claim if succeeds { @made == units }
+  claim if succeeds { @made == units } else { @made == old @made }
+  claim identical(self, Sheet { ..old self, made: @made })
 
   if units < @units_in_stock() { fail :too_few_made(@units_in_stock()) }
   @made = units
@@ -167,6 +168,15 @@ pub fn Sheet.set_stock(edit self, id: CompanyId, count: Int) fails Refusal {
     spec others = (old @chain).sum(stop => stop.in_stock) - (old @chain)[at].in_stock
     succeeds == (others + count <= @made) and (fails or @chain[at].in_stock == count)
   }
+
+  // The other warehouses are unchanged, and so is the rest of the sheet.
+  claim @chain.size == old @chain.size
+  claim every at, stop in old @chain {
+    spec units = if succeeds and stop.company == id { count } else { stop.in_stock }
+    @chain[at].company == stop.company and @chain[at].in_stock == units
+  }
+
+  claim identical(self, Sheet { ..old self, chain: @chain })
 
   position = @position(id) else fail :no_such_company
   if count > @room_at(position) { fail :too_much_stock(@room_at(position)) }
@@ -200,6 +210,9 @@ pub fn Sheet.set_principal(edit self, principal: CompanyId?) fails Refusal {
 
 // Moves a company to another place on the chain, with its stock and its costs.
 pub fn Sheet.move(edit self, id: CompanyId, to: Size) fails Refusal {
+  claim is_permutation(@chain, old @chain)
+  claim identical(self, Sheet { ..old self, chain: @chain })
+
   var at = @position(id) else fail :no_such_company
   while at > to {
     @chain.swap(at, at - 1)
