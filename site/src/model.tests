@@ -1,10 +1,11 @@
 // Compares the report, on generated sheets, with a plain model that works in floats on one unit.
-// The model shares no code with it.
+// The model shares no code with it, and never rounds, so this shows that rounding moves no figure
+// far. ledger.tests compares larger sheets to the coin.
 import ./fixtures { company }
 import ./money { Currency, Price, Quote }
 import ./policy { Hundredths, Method, Policy }
 import ./report { work_out }
-import ./sheet { Company, CompanyId, Cost, Sheet }
+import ./sheet { Company, CompanyId, Cost, Kind, Sheet }
 
 type Few = Int where 0 <= it <= 20
 type Cents = Int where 0 <= it <= 50_000
@@ -12,7 +13,16 @@ type Share = Int where 0 <= it <= 4000
 type Coin = eur | usd | jpy
 
 data Firm { coin: Coin, method: Method, share: Share, in_stock: Few }
-data Item { buyer: Few, supplier: Few?, cents: Cents, coin: Coin, per: Few, is_passed: Bool }
+
+data Item {
+  kind: Kind,
+  buyer: Few,
+  supplier: Few?,
+  cents: Cents,
+  coin: Coin,
+  per: Few,
+  is_passed: Bool,
+}
 
 data World {
   firms: [Firm; 5],
@@ -64,7 +74,7 @@ fn World.sheet(self) -> Sheet {
 fn World.cost(self, item: Item) -> Cost {
   Cost {
     name: "",
-    kind: :service,
+    kind: item.kind,
     buyer: CompanyId(@buyer(item)),
     supplier: if @supplier(item) is some(at) { :group(CompanyId(at)) } else { :outside("") },
     quote: Quote {

@@ -1,0 +1,286 @@
+// Compares the report, on sheets of a real size, with a plain ledger that rounds where README.md
+// says to. The two have to agree to the coin. The ledger only reads the sheet's fields, and works
+// in numbers that can't overflow.
+import big { Integer }
+import ./drawn { Reach, drawn_sheet }
+import ./money { Currency, Price, Quote }
+import ./policy { Policy }
+import ./report { Report, work_out }
+import ./rounding { TooLarge }
+import ./sheet { CompanyId, Cost, Sheet }
+
+data OverTheLimit {}
+
+fn product(factors: [Int]) -> Integer {
+  var total = Integer.from_int(1)
+  for factor in factors { total = total.mul_int(factor) }
+  total
+}
+
+fn rounded(top: [Int], bottom: [Int]) -> Int {
+  quotient = product(top).div_rounded(product(bottom), :half_up) else panic("no rate is zero")
+  figure = quotient.to_int() else fail OverTheLimit {}
+  if figure.abs() > 1_000_000_000_000_000 { fail OverTheLimit {} }
+  figure
+}
+
+fn with_profit(cost: Int, policy: Policy) -> Int {
+  share = policy.percent.units
+  if policy.method == :markup { return rounded([cost, 100_00 + share], [100_00]) }
+  rounded([cost, 100_00], [100_00 - share])
+}
+
+fn without_profit(price: Int, policy: Policy) -> Int {
+  share = policy.percent.units
+  if policy.method == :markup { return rounded([price, 100_00], [100_00 + share]) }
+  rounded([price, 100_00 - share], [100_00])
+}
+
+fn quoted(units: Int, currency: Currency) -> Quote { Quote { price: Price.units(units), currency } }
+
+// One line of an invoice. `reported` is what both sides book.
+data Entry {
+  seller: Int,
+  buyer: Int,
+  item: Text,
+  units: Int,
+  currency: Text,
+  each: Int,
+  amount: Int,
+  reported: Int,
+  is_at_cost: Bool,
+}
+
+Entry is Ordered
+
+const customers = -1
+
+// A sheet, and a batch that may be other than its own.
+data Ledger { sheet: Sheet, made: Int, stock: List<Int> }
+
+fn Ledger.rate(self, currency: Currency) -> Int {
+  base = @sheet.rates.base
+  if currency == base { return 1_000_000 }
+  if @sheet.rates.entered.get(currency) is some(rate) { return rate.units }
+  rounded([currency.per_euro.units, 1_000_000], [base.per_euro.units])
+}
+
+fn Ledger.each(self, quote: Quote, to: Currency) -> Int {
+  rounded([quote.price.units, @rate(to)], [@rate(quote.currency), quote.per])
+}
+
+fn Ledger.amount(self, quote: Quote, units: Int, to: Currency) -> Int {
+  rounded(
+    [quote.price.units, units, @rate(to), to.coins],
+    [@rate(quote.currency), quote.per, 10_000],
+  )
+}
+
+fn Ledger.id(self, at: Int) -> CompanyId { @sheet.chain[at].company }
+
+fn Ledger.currency(self, id: CompanyId) -> Currency { @sheet.companies[id].currency }
+
+fn Ledger.place(self, id: CompanyId) -> Int {
+  @sheet.chain.find_where(stop => stop.company == id) else panic("it's on the chain")
+}
+
+fn Ledger.received(self, at: Int) -> Int { @made - @stock[..at].sum() }
+
+fn Ledger.charge(self, cost: Cost) -> Quote {
+  :group(id) = cost.supplier else return cost.quote
+  if cost.is_passed_through { return cost.quote }
+  at_cost = @each(cost.quote, @currency(id))
+  quoted(with_profit(at_cost, @sheet.companies[id].policy), @currency(id))
+}
+
+fn Ledger.own_costs(self, at: Int) -> Int {
+  own = @sheet.costs.values().filter(cost => cost.buyer == @id(at) and not cost.is_passed_through)
+  own.map(cost => @each(@charge(cost), @currency(@id(at)))).sum()
+}
+
+fn Ledger.passed_by(self, at: Int) -> List<Cost> {
+  @sheet.costs.values().filter(cost => cost.is_passed_through and @place(cost.buyer) <= at)
+}
+
+fn Ledger.price(self, at: Int) -> Quote {
+  company = @sheet.companies[@id(at)]
+  currency = company.currency
+  if @sheet.principal is none or at < @place(@sheet.principal else @id(0)) {
+    bought = if at == 0 { 0 } else { @each(@price(at - 1), currency) }
+    return quoted(with_profit(bought + @own_costs(at), company.policy), currency)
+  }
+
+  if at == @stock.size - 1 {
+    passed = @passed_by(at).map(cost => @each(cost.quote, currency)).sum()
+    return quoted(max(@each(@sheet.market_price, currency) - passed, 0), currency)
+  }
+
+  buyer = @sheet.companies[@id(at + 1)]
+  left = without_profit(@price(at + 1).price.units, buyer.policy) - @own_costs(at + 1)
+  quoted(@each(quoted(max(left, 0), buyer.currency), currency), currency)
+}
+
+// The line is at cost if `at_cost_in` gives a currency, and is otherwise in the quote's own.
+fn Ledger.entry(
+  self,
+  seller: CompanyId,
+  buyer: Int,
+  item: Str,
+  quote: Quote,
+  units: Int,
+  at_cost_in: Currency? = none,
+) -> Entry {
+  (currency, reporting) = (at_cost_in else quote.currency, @sheet.reporting)
+  amount = @amount(quote, units, currency)
+  reported = if at_cost_in is none {
+    rounded([amount, @rate(reporting), reporting.coins], [@rate(currency), currency.coins])
+  } else {
+    @amount(quote, units, reporting)
+  }
+
+  Entry {
+    seller: Int(seller),
+    buyer,
+    item,
+    units,
+    currency: currency.code,
+    each: @each(quote, currency),
+    amount,
+    reported,
+    is_at_cost: at_cost_in is not none,
+  }
+}
+
+// The line for a cost, if it comes from a supplier in the group.
+fn Ledger.supply(self, cost: Cost) -> Entry? {
+  :group(id) = cost.supplier else return none
+  units = @received(@place(cost.buyer))
+  at_cost_in = if cost.is_passed_through { some(@currency(id)) } else { none }
+  @entry(id, Int(cost.buyer), cost.name, @charge(cost), units, at_cost_in: at_cost_in)
+}
+
+fn Ledger.sale(self, at: Int) -> List<Entry> {
+  (seller, units) = (@id(at), @received(at + 1))
+  buyer = if at + 1 < @stock.size { Int(@id(at + 1)) } else { customers }
+  if buyer == customers and @sheet.principal is not none {
+    return [@entry(seller, buyer, @sheet.product, @sheet.market_price, units)]
+  }
+
+  [@entry(seller, buyer, @sheet.product, @price(at), units)] + @passed_by(at)
+    .map(cost => @entry(seller, buyer, cost.name, cost.quote, units, at_cost_in: @currency(seller)))
+}
+
+// What some goods hold: outside costs, costs that are passed through, and each company's markup.
+data Parts { markable: Int, passed: Int, markups: List<Int> }
+
+fn Parts.total(self) -> Int { @markable + @passed + @markups.sum() }
+
+// The lists of profits and markups go by company id.
+data Figures {
+  entries: List<Entry>,
+  profits: List<Int>,
+  warehouses: List<Parts>,
+  group_profit: Int,
+}
+
+fn Ledger.figures(self) -> Figures {
+  var profits = List.filled(@sheet.companies.size, 0)
+  var entries = List<Entry>(), warehouses = List<Parts>()
+  var goods = Parts { markable: 0, passed: 0, markups: profits }
+  for at, in_stock in @stock {
+    (id, received) = (Int(@id(at)), @received(at))
+    for cost in @sheet.costs.values().filter(it => it.buyer == @id(at)) {
+      paid = @amount(cost.quote, received, @sheet.reporting)
+      if cost.is_passed_through { goods.passed += paid } else { goods.markable += paid }
+      if @supply(cost) is some(entry) {
+        entries.push(entry)
+        profits[entry.seller] -= paid
+        goods.markups[entry.seller] += entry.reported - paid
+      } else {
+        profits[id] -= paid
+      }
+    }
+
+    sold = received - in_stock
+    passed_on = @passed_by(at).map(cost => @amount(cost.quote, sold, @sheet.reporting)).sum()
+    kept = Parts {
+      markable: rounded([goods.markable, in_stock], [max(received, 1)]),
+      passed: goods.passed - passed_on,
+      markups: goods.markups.map(markup => rounded([markup, in_stock], [max(received, 1)])),
+    }
+
+    goods.markable -= kept.markable
+    goods.passed -= kept.passed
+    for i, markup in kept.markups { goods.markups[i] -= markup }
+    sale = @sale(at)
+    goods.markups[id] += sale.sum(entry => entry.reported) - goods.total()
+    profits[id] += kept.total()
+    entries.extend(sale)
+    warehouses.push(kept)
+  }
+
+  for entry in entries {
+    profits[entry.seller] += entry.reported
+    if entry.buyer != customers { profits[entry.buyer] -= entry.reported }
+  }
+
+  Figures { entries: entries.sorted(), profits, warehouses, group_profit: goods.markups.sum() }
+}
+
+fn ledger_of(sheet: Sheet) -> Ledger {
+  Ledger { sheet, made: sheet.made, stock: sheet.chain.map(stop => Int(stop.in_stock)) }
+}
+
+// The chart is drawn from a hundred units that all reach customers.
+fn sample_of(sheet: Sheet) -> Ledger {
+  Ledger { sheet, made: 100, stock: List.filled(sheet.chain.size, 0) }
+}
+
+fn entries_in(report: Report) -> List<Entry> {
+  report.billings().flat_map(billing => billing.invoice.lines.map(line => Entry {
+    seller: Int(billing.invoice.seller),
+    buyer: billing.invoice.buyer.map(id => Int(id)) else customers,
+    item: line.description,
+    units: line.units,
+    currency: billing.invoice.currency.code,
+    each: line.unit_price.units,
+    amount: line.amount,
+    reported: line.reported,
+    is_at_cost: line.is_at_cost,
+  }))
+}
+
+fn expect_agreement(report: Report) {
+  (ledger, books) = (ledger_of(report.sheet), report.books)
+  ids = List.filled_by(report.sheet.companies.size, id => CompanyId(id))
+  figures = ledger.figures()
+  expect report.prices == List.filled_by(ledger.stock.size, at => ledger.price(at))
+  expect entries_in(report).sorted() == figures.entries
+  expect ids.map(id => books.account(id).profit()) == figures.profits
+  expect books.group_profit() == figures.group_profit
+  expect figures.warehouses == books.stages.map(stage => Parts {
+    markable: stage.stock.outlay.markable,
+    passed: stage.stock.outlay.passed_through,
+    markups: ids.map(id => stage.stock.markup_of(id)),
+  })
+
+  expect ids.map(id => report.sample.account(id).profit())
+    == sample_of(report.sheet).figures().profits
+}
+
+test "an ordinary sheet is the ledger's to the coin, and is refused only if a figure is too large" (
+  seed: u64,
+) {
+  sheet = drawn_sheet(seed, :ordinary)
+  report = work_out(sheet) catch TooLarge(_) {
+    expect [ledger_of(sheet), sample_of(sheet)].map(it => it.figures()) fails OverTheLimit {}
+    return
+  }
+
+  expect_agreement(report)
+}
+
+test "an extreme sheet is the ledger's to the coin, or else is refused" (seed: u64) {
+  report = work_out(drawn_sheet(seed, :extreme)) catch TooLarge(_) { return }
+  expect_agreement(report)
+}
