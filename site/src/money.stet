@@ -56,8 +56,19 @@ pub data Rates { base: Currency = :eur, entered: Map<Currency, Rate> = Map() }
 pub Rates is Json
 
 pub fn Rates.of(self, currency: Currency) -> Rate {
+  claim result.units == @exact_rate(currency)
+
   if currency == @base { return 1 }
   @entered.get(currency) else (cross(currency.per_euro, @base.per_euro) else panic("it's in range"))
+}
+
+// The rate that was entered, or else the placeholder, in millionths.
+pub spec fn Rates.exact_rate(self, currency: Currency) -> Int {
+  claim result > 0
+
+  if currency == @base { return 1_000_000 }
+  if @entered.get(currency) is some(rate) { return rate.units }
+  nearest(currency.per_euro.units * 1_000_000, @base.per_euro.units)
 }
 
 pub fn Rates.is_placeholder(self, currency: Currency) -> Bool {
@@ -84,7 +95,14 @@ pub fn Rates.quoted_against(self, base: Currency) -> Rates fails TooLarge {
 }
 
 pub fn Rates.convert_amount(self, amount: Int, from: Currency, to: Currency) -> Int fails TooLarge {
+  claim if succeeds { result == @exact_conversion(amount, from, to) }
+
   scale(amount, i128(@of(to).units) * to.coins, i128(@of(from).units) * from.coins)
+}
+
+// An amount at the two currencies' rates, to the nearest coin.
+pub spec fn Rates.exact_conversion(self, amount: Int, from: Currency, to: Currency) -> Int {
+  nearest(amount * @exact_rate(to) * to.coins, @exact_rate(from) * from.coins)
 }
 
 // A price in some currency, which may be for several units, as in "USD 4,800 for 4,000".
@@ -92,8 +110,15 @@ pub data Quote { price: Price, currency: Currency, per: Int where it >= 1 = 1 }
 
 // What one unit costs.
 pub fn Rates.unit_price(self, quote: Quote, to: Currency) -> Price fails TooLarge {
+  claim if succeeds { result.units == @exact_unit_price(quote, to) }
+
   over = i128(@of(quote.currency).units) * quote.per
   Price.units(scale(quote.price.units, @of(to).units, over))
+}
+
+// The price of one unit at the two currencies' rates, in a Price's units.
+pub spec fn Rates.exact_unit_price(self, quote: Quote, to: Currency) -> Int {
+  nearest(quote.price.units * @exact_rate(to), quote.per * @exact_rate(quote.currency))
 }
 
 // What a number of units cost. It's rounded only once, and so isn't always `units` times the price
@@ -107,6 +132,6 @@ pub fn Rates.amount(self, quote: Quote, units: Int, to: Currency) -> Int fails T
 
 // The price of that many units at the two currencies' rates, to the nearest coin.
 pub spec fn Rates.exact_amount(self, quote: Quote, units: Int, to: Currency) -> Int {
-  top = quote.price.units * units * @of(to).units * to.coins
-  nearest(top, 10_000 * quote.per * @of(quote.currency).units)
+  top = quote.price.units * units * @exact_rate(to) * to.coins
+  nearest(top, 10_000 * quote.per * @exact_rate(quote.currency))
 }

@@ -20,6 +20,11 @@ pub fn scale(value: Int, times: i128, over: i128) -> Int fails TooLarge {
     result == nearest(value * times, over) and -largest <= result <= largest
   }
 
+  // It refuses only a figure that's too large, or a product that has more than 38 digits.
+  claim if i128.min_value() <= value * times <= i128.max_value() {
+    succeeds == (-largest <= nearest(value * times, over) <= largest)
+  }
+
   product = i128(value).checked_mul(times) else fail TooLarge {}
   whole = product / over
   if not (-largest <= whole <= largest) { fail TooLarge {} }
