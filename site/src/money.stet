@@ -121,6 +121,11 @@ pub spec fn Rates.exact_unit_price(self, quote: Quote, to: Currency) -> Int {
   nearest(quote.price.units * @exact_rate(to), quote.per * @exact_rate(quote.currency))
 }
 
+// The same, for a price that a claim has worked out.
+pub spec fn Rates.exact_price(self, price: Int, from: Currency, to: Currency) -> Int {
+  nearest(price * @exact_rate(to), @exact_rate(from))
+}
+
 // What a number of units cost. It's rounded only once, and so isn't always `units` times the price
 // of one.
 pub fn Rates.amount(self, quote: Quote, units: Int, to: Currency) -> Int fails TooLarge {

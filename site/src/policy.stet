@@ -26,14 +26,23 @@ fn Policy.ratio(self) -> (Int, Int) {
   }
 }
 
-pub fn Policy.price_for(self, cost: Price) -> Price fails TooLarge {
-  claim if succeeds and @method == :markup {
-    result.units == nearest(cost.units * (100_00 + @percent.units), 100_00)
+// The usual formulas, on a Price's units and rounded once.
+pub spec fn Policy.exact_price(self, cost: Int) -> Int {
+  match @method {
+    :markup => nearest(cost * (100_00 + @percent.units), 100_00)
+    :margin => nearest(cost * 100_00, 100_00 - @percent.units)
   }
+}
 
-  claim if succeeds and @method == :margin {
-    result.units == nearest(cost.units * 100_00, 100_00 - @percent.units)
+pub spec fn Policy.exact_cost(self, price: Int) -> Int {
+  match @method {
+    :markup => nearest(price * 100_00, 100_00 + @percent.units)
+    :margin => nearest(price * (100_00 - @percent.units), 100_00)
   }
+}
+
+pub fn Policy.price_for(self, cost: Price) -> Price fails TooLarge {
+  claim if succeeds { result.units == @exact_price(cost.units) }
 
   // No policy makes a company sell at a loss.
   claim if succeeds and cost >= 0 { result >= cost }
@@ -44,14 +53,7 @@ pub fn Policy.price_for(self, cost: Price) -> Price fails TooLarge {
 
 // The cost at which a company that sells for `price` earns just what its policy says.
 pub fn Policy.cost_for(self, price: Price) -> Price fails TooLarge {
-  claim if succeeds and @method == :markup {
-    result.units == nearest(price.units * 100_00, 100_00 + @percent.units)
-  }
-
-  claim if succeeds and @method == :margin {
-    result.units == nearest(price.units * (100_00 - @percent.units), 100_00)
-  }
-
+  claim if succeeds { result.units == @exact_cost(price.units) }
   claim if succeeds and price >= 0 { 0 <= result <= price }
 
   (cost_parts, price_parts) = @ratio()

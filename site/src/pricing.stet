@@ -2,13 +2,20 @@
 //
 // These prices leave out the costs that are passed through. Those have invoice lines of their own,
 // all the way to the customer, so that no later company marks them up either.
+import ./due_prices {
+  are_prices_of, company_at, markable_costs, passed_costs, supplier_price, unit_charge,
+}
 import ./money { Currency, Price, Quote, Rates }
 import ./policy { Policy }
 import ./rounding { TooLarge }
-import ./sheet { Cost, Refusal, Sheet }
+import ./sheet { Company, Cost, Offer, Refusal, Sheet }
 
 // All that pricing knows of a company. `own_costs` is for one unit, in the company's currency.
 data Link { currency: Currency, policy: Policy, own_costs: Price } where own_costs >= 0
+
+spec fn Link.stands_for(self, company: Company, own_costs: Int) -> Bool {
+  @currency == company.currency and @policy == company.policy and @own_costs.units == own_costs
+}
 
 // What a cost's buyer pays for it.
 pub fn charge_for(sheet: Sheet, cost: Cost) -> Quote fails TooLarge {
@@ -17,6 +24,12 @@ pub fn charge_for(sheet: Sheet, cost: Cost) -> Quote fails TooLarge {
   }
 
   claim if succeeds { result.price >= 0 }
+  claim if succeeds and cost.supplier is :group(id) and not cost.is_passed_through {
+    spec supplier = sheet.companies[id]
+    result.price.units == supplier_price(sheet, supplier, cost)
+      and result.per == 1
+      and result.currency == supplier.currency
+  }
 
   if cost.is_passed_through { return cost.quote }
   :group(id) = cost.supplier else return cost.quote
@@ -28,16 +41,42 @@ pub fn charge_for(sheet: Sheet, cost: Cost) -> Quote fails TooLarge {
 // What these costs come to for one unit, as their buyers pay for them.
 fn unit_total(sheet: Sheet, costs: [Cost], currency: Currency) -> Price fails TooLarge {
   claim if succeeds { result >= 0 }
+  claim if succeeds {
+    result.units == costs.sum(cost => unit_charge(sheet, cost, currency))
+  }
 
-  costs.map(cost => sheet.rates.unit_price(charge_for(sheet, cost), currency)).sum()
+  var total: Price = 0
+  for at, cost in costs {
+    invariant total.units == costs[..at].sum(it => unit_charge(sheet, it, currency))
+
+    total += sheet.rates.unit_price(charge_for(sheet, cost), currency)
+  }
+
+  total
 }
 
 // The chain as it would be if nothing were passed through.
 fn links_of(sheet: Sheet) -> List<Link> fails TooLarge {
+  claim if succeeds { result.size == sheet.chain.size }
+  claim if succeeds {
+    every at, link in result {
+      link.stands_for(company_at(sheet, at), markable_costs(sheet, at))
+    }
+  }
+
   links_with_all_costs(sheet.without_passed_through())
 }
 
 fn links_with_all_costs(sheet: Sheet) -> List<Link> fails TooLarge {
+  claim if succeeds { result.size == sheet.chain.size }
+  claim if succeeds {
+    every at, link in result {
+      spec company = company_at(sheet, at)
+      spec own = sheet.costs.values().filter(cost => cost.buyer == sheet.chain[at].company)
+      link.stands_for(company, own.sum(cost => unit_charge(sheet, cost, company.currency)))
+    }
+  }
+
   sheet.chain.map(stop => {
     company = sheet.company(stop.company)
     own_costs = unit_total(sheet, sheet.costs_of(stop.company), company.currency)
@@ -59,6 +98,15 @@ fn build_up(links: [Link], rates: Rates) -> List<Quote> fails TooLarge {
     result.size == links.size and result.all(quote => quote.price >= 0)
   }
 
+  claim if succeeds {
+    every at, link in links {
+      spec bought = if at == 0 { 0 } else { rates.exact_unit_price(result[at - 1], link.currency) }
+      result[at].currency == link.currency
+        and result[at].per == 1
+        and result[at].price.units == link.policy.exact_price(bought + link.own_costs.units)
+    }
+  }
+
   var prices = List<Quote>()
   for link in links {
     cost = link.cost(prices.last() else nothing, rates)
@@ -75,8 +123,36 @@ fn work_back(links: [Link], last_price: Price, rates: Rates) -> List<Quote> fail
     result.size == links.size and result.all(quote => quote.price >= 0)
   }
 
+  claim if succeeds {
+    every at, link in links { result[at].currency == link.currency and result[at].per == 1 }
+  }
+
+  claim if succeeds and links.size > 0 { result[links.size - 1].price == max(last_price, 0) }
+  claim if succeeds {
+    every at in 1..links.size {
+      result[at - 1].price.units
+        == affordable_price(rates, links[at], result[at], links[at - 1].currency)
+    }
+  }
+
   var prices = List<Quote>(), price = last_price
   for i, link in reverse links {
+    invariant prices.size == links.size - i
+    invariant if i == links.size {
+      price == last_price
+    } else {
+      prices[prices.size - 1].price == max(last_price, 0)
+    }
+
+    invariant if 0 < i < links.size {
+      max(price.units, 0) == affordable_price(rates, links[i], prices[0], links[i - 1].currency)
+    }
+
+    invariant every at in i + 1..links.size {
+      prices[at - i - 1].price.units
+        == affordable_price(rates, links[at], prices[at - i], links[at - 1].currency)
+    }
+
     // However little customers pay, no company pays another to take the goods.
     prices.insert(0, Quote { price: max(price, 0), currency: link.currency })
     if i > 0 {
@@ -92,6 +168,11 @@ fn work_back(links: [Link], last_price: Price, rates: Rates) -> List<Quote> fail
   prices
 }
 
+spec fn affordable_price(rates: Rates, buyer: Link, resale: Quote, currency: Currency) -> Int {
+  left = buyer.policy.exact_cost(resale.price.units) - buyer.own_costs.units
+  max(rates.exact_price(left, buyer.currency, currency), 0)
+}
+
 // What a unit costs each company at these prices, apart from what's passed through.
 pub fn unit_costs(sheet: Sheet, charged: [Quote]) -> List<Price> fails TooLarge {
   var costs = List<Price>()
@@ -103,11 +184,18 @@ pub fn unit_costs(sheet: Sheet, charged: [Quote]) -> List<Price> fails TooLarge 
 }
 
 fn all_passed_through(sheet: Sheet, currency: Currency) -> Price fails TooLarge {
+  claim if succeeds { result.units == passed_costs(sheet, currency) }
+
   unit_total(sheet, sheet.costs.values().filter(cost => cost.is_passed_through), currency)
 }
 
 // What customers pay for a unit, with all that's passed through.
 pub fn customer_price(sheet: Sheet, last_price: Quote) -> Quote fails TooLarge {
+  claim if sheet.principal is not none { succeeds and result == sheet.market_price }
+  claim if sheet.principal is none and succeeds {
+    result.price.units == last_price.price.units + passed_costs(sheet, last_price.currency)
+  }
+
   if sheet.principal is not none { return sheet.market_price }
   Quote { ..last_price, price: last_price.price + all_passed_through(sheet, last_price.currency) }
 }
@@ -124,6 +212,8 @@ pub fn prices(sheet: Sheet) -> List<Quote> fails TooLarge {
     every quote in result { quote.price >= 0 }
   }
 
+  claim if succeeds { are_prices_of(sheet, result) }
+
   links = links_of(sheet)
   principal = sheet.principal else return build_up(links, sheet.rates)
   at = sheet.position(principal) else panic("the principal is on the chain")
@@ -135,13 +225,32 @@ pub fn prices(sheet: Sheet) -> List<Quote> fails TooLarge {
 // neither its buyer nor any later company has marked it up.
 pub proof fn passing_through_moves_no_price(sheet: Sheet, cost: Cost) {
   require cost.is_passed_through and sheet.principal is none
-  claim if with_cost(sheet, cost) returns dearer {
+  claim if with_cost(sheet, cost, sheet.market_price) returns dearer {
     if prices(sheet) returns before and prices(dearer) returns after { before == after }
   }
 }
 
-spec fn with_cost(sheet: Sheet, cost: Cost) -> Sheet fails Refusal {
+// If they're worked back from the market, and customers pay just that much more for it, then it
+// moves none of them either. So no reseller has taken its margin on it.
+pub proof fn paying_back_moves_no_price(sheet: Sheet, cost: Cost, raised: Offer) {
+  require cost.is_passed_through and sheet.principal is not none
+  require pays_back(sheet, cost, raised)
+  claim if with_cost(sheet, cost, raised) returns dearer {
+    if prices(sheet) returns before and prices(dearer) returns after { before == after }
+  }
+}
+
+// The prices are compared in the currency of the company that sells to customers.
+spec fn pays_back(sheet: Sheet, cost: Cost, raised: Offer) -> Bool {
+  (rates, currency) = (sheet.rates, company_at(sheet, sheet.chain.size - 1).currency)
+  rates.exact_unit_price(raised, currency)
+    == rates.exact_unit_price(sheet.market_price, currency)
+      + rates.exact_unit_price(cost.quote, currency)
+}
+
+spec fn with_cost(sheet: Sheet, cost: Cost, market_price: Offer) -> Sheet fails Refusal {
   var dearer = sheet
   dearer.add_cost(cost)
+  dearer.market_price = market_price
   dearer
 }

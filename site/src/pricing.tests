@@ -1,5 +1,5 @@
 import ./fixtures { company, cost, hub, kettles, lab, maker, shop }
-import ./sheet { CompanyId }
+import ./sheet { CompanyId, Kind, Supplier }
 
 fn figures(sheet: Sheet) -> List<Price> { prices(sheet).map(quote => quote.price) }
 
@@ -39,7 +39,13 @@ test "at the built-up price, it doesn't matter which company is the principal" {
 
 test "a resale margin isn't taken on a cost that customers pay back" {
   var sheet = sold_at(150, maker)
-  sheet.add_cost(Cost { ..cost("Duty", shop, 20, :eur), is_passed_through: true })
+  sheet.add_cost(Cost {
+    ..cost("Lids", each(maker, hub, shop), 20, :eur),
+    kind: each(Kind.all),
+    supplier: each(Supplier.outside("Acme"), Supplier.group(lab)),
+    is_passed_through: true,
+  })
+
   expect figures(sheet) == figures(sold_at(130, maker))
 }
 

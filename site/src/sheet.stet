@@ -122,6 +122,13 @@ pub fn Sheet.costs_of(self, buyer: CompanyId) -> List<Cost> {
 }
 
 pub fn Sheet.without_passed_through(self) -> Sheet {
+  claim identical(
+    result.costs.entry_list(),
+    @costs.entry_list().filter(entry => not entry.value.is_passed_through),
+  )
+  claim identical(result.costs.values(), @costs.values().filter(cost => not cost.is_passed_through))
+  claim identical(result, Sheet { ..self, costs: result.costs })
+
   var sheet = copy self
   sheet.costs.retain((_, cost) => not cost.is_passed_through)
   sheet
@@ -247,6 +254,9 @@ pub fn Sheet.add_cost(edit self, cost: Cost) fails Refusal {
   claim if cost.is_passed_through {
     identical(@without_passed_through(), (old self).without_passed_through())
   }
+
+  claim if succeeds { identical(@costs.values(), (old @costs).values() + [cost]) }
+  claim identical(self, Sheet { ..old self, costs: @costs })
 
   proof maps_go_by_entries()
   var id = 0
