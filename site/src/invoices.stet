@@ -1,9 +1,12 @@
 // The invoices that the companies send each other, and the one that customers get.
+import ./due_invoices {
+  as_due, due_at_cost, due_at_price, due_from, is_bought_by, is_sale, passed_up_to,
+}
 import ./flow { Units }
 import ./money { Currency, Price, Quote }
 import ./pricing { charge_for }
-import ./rounding { TooLarge }
-import ./sheet { CompanyId, Cost, Sheet }
+import ./rounding { TooLarge, common_factor_cancels }
+import ./sheet { CompanyId, Cost, Sheet, Stop }
 
 // `amount` is in the invoice's currency, and `reported` in the group's. The seller and the buyer
 // both book the same `reported`, so no difference in rounding opens up between them.
@@ -24,6 +27,10 @@ pub fn Invoice.total(self) -> Int { @lines.sum(line => line.amount) }
 pub fn Invoice.reported(self) -> Int { @lines.sum(line => line.reported) }
 
 fn priced_line(sheet: Sheet, description: Str, quote: Quote, units: Units) -> Line fails TooLarge {
+  claim if succeeds {
+    as_due(result) == due_at_price(sheet, description, quote, units)
+  }
+
   unit_price = sheet.rates.unit_price(quote, quote.currency)
   amount = sheet.rates.amount(quote, units, quote.currency)
   reported = sheet.rates.convert_amount(amount, quote.currency, sheet.reporting)
@@ -33,6 +40,8 @@ fn priced_line(sheet: Sheet, description: Str, quote: Quote, units: Units) -> Li
 // Both amounts come straight from what the outside supplier charged, so not even rounding builds up
 // along the chain.
 fn line_at_cost(sheet: Sheet, cost: Cost, units: Units, currency: Currency) -> Line fails TooLarge {
+  claim if succeeds { as_due(result) == due_at_cost(sheet, cost, units, currency) }
+
   Line {
     description: cost.name,
     units,
@@ -46,14 +55,28 @@ fn line_at_cost(sheet: Sheet, cost: Cost, units: Units, currency: Currency) -> L
 // The line on which a supplier in the group bills a cost.
 pub fn supply_line(sheet: Sheet, cost: Cost, units: Units, currency: Currency) -> Line
     fails TooLarge {
-  claim if succeeds and cost.is_passed_through { bills_just(sheet, cost, result, currency) }
+  claim if succeeds and cost.is_passed_through {
+    as_due(result) == due_at_cost(sheet, cost, units, currency)
+  }
+
+  claim if succeeds and cost.supplier is :group(id) and sheet.companies.get(id) is some(supplier) {
+    if currency == supplier.currency { as_due(result) == due_from(sheet, supplier, cost, units) }
+  }
 
   if cost.is_passed_through { return line_at_cost(sheet, cost, units, currency) }
-  priced_line(sheet, cost.name, charge_for(sheet, cost), units)
+  charge = charge_for(sheet, cost)
+  spec rate = sheet.rates.exact_rate(charge.currency)
+  proof common_factor_cancels(charge.price.units, 1, rate)
+  proof common_factor_cancels(charge.price.units * units * charge.currency.coins, 10_000, rate)
+  priced_line(sheet, cost.name, charge, units)
 }
 
 // The costs that are passed through by the company at `position`, or by one before it.
 pub fn passed_on_at(sheet: Sheet, position: Size) -> List<Cost> {
+  require position < sheet.chain.size
+  claim is_permutation(result, passed_up_to(sheet, position))
+
+  proof each_cost_is_met_once(sheet, position + 1)
   costs = sheet.chain[..=position].flat_map(stop => sheet.costs_of(stop.company))
   costs.filter(cost => cost.is_passed_through)
 }
@@ -63,14 +86,7 @@ pub fn goods_invoice(sheet: Sheet, position: Size, price: Quote, units: Units) -
     fails TooLarge {
   require position < sheet.chain.size
   claim if succeeds { result.lines.all(line => line.units == units) }
-
-  // Inside the group, each cost that's passed through has a line of its own, at cost.
-  claim if succeeds and result.buyer is not none {
-    spec passed = passed_on_at(sheet, position)
-    result.lines.size == passed.size + 1 and every i in 0..passed.size {
-      bills_just(sheet, passed[i], result.lines[i + 1], result.currency)
-    }
-  }
+  claim if succeeds { is_sale(sheet, position, price, units, result) }
 
   seller = sheet.chain[position].company
   buyer = sheet.chain.get(position + 1)?.company
@@ -81,15 +97,33 @@ pub fn goods_invoice(sheet: Sheet, position: Size, price: Quote, units: Units) -
   }
 
   var lines: List<Line> = [priced_line(sheet, sheet.product, price, units)]
-  for cost in passed_on_at(sheet, position) {
+  passed = passed_on_at(sheet, position)
+  for at, cost in passed {
+    invariant lines.size == at + 1
+      and as_due(lines[0]) == due_at_price(sheet, sheet.product, price, units)
+    invariant identical(
+      lines[1..].map(as_due),
+      passed[..at].map(it => due_at_cost(sheet, it, units, price.currency)),
+    )
+
     lines.push(line_at_cost(sheet, cost, units, price.currency))
   }
 
+  proof permutation_map(
+    passed,
+    passed_up_to(sheet, position),
+    it => due_at_cost(sheet, it, units, price.currency),
+  )
   Invoice { seller, buyer, currency: price.currency, lines }
 }
 
-// The line bills what its units cost the group, and no more.
-spec fn bills_just(sheet: Sheet, cost: Cost, line: Line, currency: Currency) -> Bool {
-  line.amount == sheet.rates.exact_amount(cost.quote, line.units, currency)
-    and line.reported == sheet.rates.exact_amount(cost.quote, line.units, sheet.reporting)
+// No company is on the chain twice, so going along it meets each of their costs once.
+proof fn each_cost_is_met_once(sheet: Sheet, count: Int) {
+  require 0 <= count <= sheet.chain.size
+  claim is_permutation(
+    sheet.chain[..count].flat_map(stop => sheet.costs_of(stop.company)),
+    sheet.costs.values().filter(cost => is_bought_by(sheet.chain[..count], cost)),
+  )
+
+  if count > 0 { each_cost_is_met_once(sheet, count - 1) }
 }

@@ -1,4 +1,4 @@
-import ./fixtures { cost, hub, kettles, lab, maker, shop }
+import ./fixtures { company, cost, hub, kettles, lab, maker, shop }
 
 fn summary(line: Line) -> (Text, Price, Int, Int) {
   (line.description, line.unit_price, line.amount, line.reported)
@@ -14,6 +14,14 @@ test "an invoice for goods carries each cost that's been passed through so far, 
   last = goods_invoice(sheet, 2, Quote { price: 125, currency: :usd }, 10)
   expect last.lines.map(line => line.description) == ["Kettle", "License", "Freight"]
   expect (last.seller, last.buyer, last.total(), last.reported()) == (shop, none, 1375_00, 1100_00)
+}
+
+test "a cost that's passed through is still at cost many companies on" {
+  var sheet = kettles()
+  for _ in 0..5 { _ = sheet.add_to_chain(company("Agent", :eur, :markup, 10)) }
+  invoice = goods_invoice(sheet, each(3..8), Quote { price: 200, currency: :eur }, 10)
+  expect invoice.lines[1..].map(summary)
+    == [("License", 4, 40_00, 40_00), ("Freight", 6, 60_00, 60_00)]
 }
 
 test "where the market sets the price, customers get one line in the market's currency" {

@@ -1,5 +1,7 @@
 // Works a sheet out: its units, then its prices, then its invoices, and from those its books.
 import ./books { Books, Supply, Trade }
+import ./due_invoices { is_sale }
+import ./due_prices { are_prices_of }
 import ./flow { Movement, Units, movements }
 import ./invoices { Invoice, goods_invoice, passed_on_at, supply_line }
 import ./money { Currency, Price, Quote }
@@ -82,6 +84,17 @@ pub fn work_out(sheet: Sheet) -> Report fails TooLarge {
     }
   }
 
+  // It's at the price that the sheet calls for, with all that's passed through at cost.
+  claim if succeeds {
+    identical(result.sheet, sheet) and are_prices_of(sheet, result.prices)
+  }
+
+  claim if succeeds {
+    every i, leg in result.legs {
+      is_sale(sheet, i, result.prices[i], leg.trade.movement.sold, leg.sale)
+    }
+  }
+
   prices = pricing.prices(sheet)
   legs = legs_of(sheet, prices, movements(sheet.made, sheet.chain.map(stop => stop.in_stock)))
   sample = legs_of(sheet, prices, movements(sample_size, List.filled(sheet.chain.size, Units(0))))
@@ -118,11 +131,16 @@ fn books_of(legs: [Leg]) -> Books fails TooLarge {
 }
 
 fn legs_of(sheet: Sheet, prices: [Quote], moved: [Movement]) -> List<Leg> fails TooLarge {
+  require moved.size == sheet.chain.size and prices.size == sheet.chain.size
   claim if succeeds { result.size == moved.size }
   claim if succeeds {
     every i, leg in result {
       leg.trade.movement == moved[i] and leg.sale.lines.all(line => line.units == moved[i].sold)
     }
+  }
+
+  claim if succeeds {
+    every i, leg in result { is_sale(sheet, i, prices[i], moved[i].sold, leg.sale) }
   }
 
   var legs = List<Leg>()
@@ -134,6 +152,13 @@ fn legs_of(sheet: Sheet, prices: [Quote], moved: [Movement]) -> List<Leg> fails 
 }
 
 fn leg_of(sheet: Sheet, position: Size, price: Quote, movement: Movement) -> Leg fails TooLarge {
+  require position < sheet.chain.size
+  claim if succeeds {
+    result.trade.movement == movement and result.sale.lines.all(line => line.units == movement.sold)
+  }
+
+  claim if succeeds { is_sale(sheet, position, price, movement.sold, result.sale) }
+
   company = sheet.chain[position].company
   costs = sheet.costs_of(company)
   var supplies = List<Supply>(), supply_invoices = List<Invoice>()

@@ -13,6 +13,11 @@ pub spec fn nearest(top: Int, bottom: Int) -> Int {
   if top >= 0 { (2 * top + bottom) / (2 * bottom) } else { -((bottom - 2 * top) / (2 * bottom)) }
 }
 
+pub proof fn common_factor_cancels(top: Int, bottom: Int, factor: Int) {
+  require bottom > 0 and factor > 0
+  claim nearest(top * factor, bottom * factor) == nearest(top, bottom)
+}
+
 // Multiplies a value by a fraction, and rounds once.
 pub fn scale(value: Int, times: i128, over: i128) -> Int fails TooLarge {
   require over > 0
