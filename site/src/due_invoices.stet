@@ -100,3 +100,34 @@ pub spec fn is_sale(sheet: Sheet, at: Int, price: Quote, units: Int, invoice: In
     and goods == due_at_price(sheet, sheet.product, price, units)
     and is_permutation(invoice.lines[1..].map(as_due), passed)
 }
+
+// The invoices that the company at `at` gets for its costs, when it has made or received so many
+// units. Each supplier in the group sends it just one.
+pub spec fn are_supplies(sheet: Sheet, at: Int, units: Int, invoices: [Invoice]) -> Bool {
+  require 0 <= at < sheet.chain.size
+
+  invoices.all(invoice => is_supply(sheet, at, units, invoice))
+    and every cost in bought_at(sheet, at) {
+      if cost.supplier is :group(id) { invoices.count(invoice => invoice.seller == id) == 1 }
+    }
+}
+
+pub spec fn is_supply(sheet: Sheet, at: Int, units: Int, invoice: Invoice) -> Bool {
+  require 0 <= at < sheet.chain.size
+
+  supplier = sheet.companies.get(invoice.seller) else return false
+  supplied = bought_at(sheet, at).filter(cost => cost.supplier == :group(invoice.seller))
+  invoice.buyer == sheet.chain[at].company
+    and invoice.currency == supplier.currency
+    and invoice.lines.all(line => line.units == units)
+    and invoice.lines.size == supplied.size
+    and every i, cost in supplied {
+      as_due(invoice.lines[i]) == due_from(sheet, supplier, cost, units)
+    }
+}
+
+pub spec fn bought_at(sheet: Sheet, at: Int) -> [Cost] {
+  require 0 <= at < sheet.chain.size
+
+  sheet.costs.values().filter(cost => cost.buyer == sheet.chain[at].company)
+}

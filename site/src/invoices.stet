@@ -1,6 +1,7 @@
 // The invoices that the companies send each other, and the one that customers get.
 import ./due_invoices {
-  as_due, due_at_cost, due_at_price, due_from, is_bought_by, is_sale, passed_up_to,
+  are_supplies, as_due, due_at_cost, due_at_price, due_from, is_bought_by, is_sale, is_supply,
+  passed_up_to,
 }
 import ./flow { Units }
 import ./money { Currency, Price, Quote }
@@ -53,8 +54,7 @@ fn line_at_cost(sheet: Sheet, cost: Cost, units: Units, currency: Currency) -> L
 }
 
 // The line on which a supplier in the group bills a cost.
-pub fn supply_line(sheet: Sheet, cost: Cost, units: Units, currency: Currency) -> Line
-    fails TooLarge {
+fn supply_line(sheet: Sheet, cost: Cost, units: Units, currency: Currency) -> Line fails TooLarge {
   claim if succeeds and cost.is_passed_through {
     as_due(result) == due_at_cost(sheet, cost, units, currency)
   }
@@ -69,6 +69,34 @@ pub fn supply_line(sheet: Sheet, cost: Cost, units: Units, currency: Currency) -
   proof common_factor_cancels(charge.price.units, 1, rate)
   proof common_factor_cancels(charge.price.units * units * charge.currency.coins, 10_000, rate)
   priced_line(sheet, cost.name, charge, units)
+}
+
+// What the company at `position` is billed by suppliers in the group, for so many units.
+pub fn supply_invoices(sheet: Sheet, position: Size, units: Units) -> List<Invoice> fails TooLarge {
+  require position < sheet.chain.size
+  claim if succeeds { are_supplies(sheet, position, units, result) }
+
+  buyer = sheet.chain[position].company
+  costs = sheet.costs_of(buyer)
+  var invoices = List<Invoice>()
+  for seller, supplier in sheet.companies {
+    invariant every invoice in invoices {
+      is_supply(sheet, position, units, invoice) and not _rest.has(invoice.seller)
+    }
+
+    invariant every cost in costs {
+      if cost.supplier is :group(id) and not _rest.has(id) {
+        invoices.count(invoice => invoice.seller == id) == 1
+      }
+    }
+
+    supplied = costs.filter(cost => cost.supplier == :group(seller))
+    if supplied.is_empty() { continue }
+    lines = supplied.map(cost => supply_line(sheet, cost, units, supplier.currency))
+    invoices.push(Invoice { seller, buyer, currency: supplier.currency, lines })
+  }
+
+  invoices
 }
 
 // The costs that are passed through by the company at `position`, or by one before it.

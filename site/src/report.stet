@@ -1,9 +1,9 @@
 // Works a sheet out: its units, then its prices, then its invoices, and from those its books.
 import ./books { Books, Supply, Trade }
-import ./due_invoices { is_sale }
+import ./due_invoices { are_supplies, is_sale }
 import ./due_prices { are_prices_of }
 import ./flow { Movement, Units, movements }
-import ./invoices { Invoice, goods_invoice, passed_on_at, supply_line }
+import ./invoices { Invoice, goods_invoice, passed_on_at, supply_invoices }
 import ./money { Currency, Price, Quote }
 import ./pricing
 import ./rounding { TooLarge }
@@ -95,6 +95,21 @@ pub fn work_out(sheet: Sheet) -> Report fails TooLarge {
     }
   }
 
+  // A supplier in the group bills each of its costs once, for just the units that its buyer had.
+  claim if succeeds {
+    every i, leg in result.legs {
+      are_supplies(sheet, i, leg.trade.movement.received, leg.supplies)
+    }
+  }
+
+  claim if succeeds {
+    every leg in result.legs {
+      every invoice in leg.supplies {
+        invoice.lines.all(line => line.units == leg.trade.movement.received)
+      }
+    }
+  }
+
   prices = pricing.prices(sheet)
   legs = legs_of(sheet, prices, movements(sheet.made, sheet.chain.map(stop => stop.in_stock)))
   sample = legs_of(sheet, prices, movements(sample_size, List.filled(sheet.chain.size, Units(0))))
@@ -140,7 +155,10 @@ fn legs_of(sheet: Sheet, prices: [Quote], moved: [Movement]) -> List<Leg> fails 
   }
 
   claim if succeeds {
-    every i, leg in result { is_sale(sheet, i, prices[i], moved[i].sold, leg.sale) }
+    every i, leg in result {
+      is_sale(sheet, i, prices[i], moved[i].sold, leg.sale)
+        and are_supplies(sheet, i, moved[i].received, leg.supplies)
+    }
   }
 
   var legs = List<Leg>()
@@ -158,21 +176,14 @@ fn leg_of(sheet: Sheet, position: Size, price: Quote, movement: Movement) -> Leg
   }
 
   claim if succeeds { is_sale(sheet, position, price, movement.sold, result.sale) }
+  claim if succeeds {
+    are_supplies(sheet, position, movement.received, result.supplies)
+  }
 
   company = sheet.chain[position].company
   costs = sheet.costs_of(company)
-  var supplies = List<Supply>(), supply_invoices = List<Invoice>()
-  for supplier, _ in sheet.companies {
-    supplied = costs.filter(cost => cost.supplier == :group(supplier))
-    if supplied.is_empty() { continue }
-    currency = sheet.company(supplier).currency
-    lines = supplied.map(cost => supply_line(sheet, cost, movement.received, currency))
-    invoice = Invoice { seller: supplier, buyer: company, currency, lines }
-    outlay = outlay_for(sheet, supplied, movement.received)
-    supplies.push(Supply { supplier, outlay, invoiced: invoice.reported() })
-    supply_invoices.push(invoice)
-  }
-
+  invoices = supply_invoices(sheet, position, movement.received)
+  supplies = invoices.map(invoice => supply_of(sheet, costs, invoice, movement.received))
   sale = goods_invoice(sheet, position, price, movement.sold)
   trade = Trade {
     company,
@@ -187,7 +198,13 @@ fn leg_of(sheet: Sheet, position: Size, price: Quote, movement: Movement) -> Leg
     passed_on: outlay_for(sheet, passed_on_at(sheet, position), movement.sold).passed_through,
   }
 
-  Leg { trade, supplies: supply_invoices, sale }
+  Leg { trade, supplies: invoices, sale }
+}
+
+fn supply_of(sheet: Sheet, costs: [Cost], invoice: Invoice, units: Units) -> Supply fails TooLarge {
+  supplied = costs.filter(cost => cost.supplier == :group(invoice.seller))
+  outlay = outlay_for(sheet, supplied, units)
+  Supply { supplier: invoice.seller, outlay, invoiced: invoice.reported() }
 }
 
 // What leaves the group when these costs are paid for so many units.

@@ -1,4 +1,4 @@
-import ./fixtures { hub, kettles, kettles_in_stock, lab, maker, shop }
+import ./fixtures { cost, hub, kettles, kettles_in_stock, lab, maker, shop }
 
 test "the kettles' profit, with stock in every warehouse" {
   books = work_out(kettles_in_stock()).books
@@ -10,6 +10,13 @@ test "the kettles' profit, with stock in every warehouse" {
   // The warehouses hold 100 units with 2 of markup, 200 with 7 and 300 with 19.
   expect books.stages.map(stage => stage.stock.all_markups()) == [200_00, 1400_00, 5700_00]
   expect books.group_profit() == 400 * (110_00 - 66_00)
+}
+
+test "a supplier in the group bills only the units that its buyer received" {
+  var sheet = kettles_in_stock()
+  sheet.add_cost(Cost { ..cost("Manual", shop, 1, :gbp), supplier: :group(lab) })
+  lines = work_out(sheet).legs[2].supplies.flat_map(invoice => invoice.lines)
+  expect lines.map(line => (line.units, line.amount)) == [(700, 840_00)]
 }
 
 test "with nothing sold outside, the group has earned nothing" {
