@@ -5,7 +5,7 @@
 import ./flow { Movement }
 import ./rounding { TooLarge }
 import ./sheet { CompanyId }
-import ./worth { Outlay, Worth, markups_in, outlay_in }
+import ./worth { Outlay, Worth, due_share, markups_in, outlay_in }
 
 // What a supplier in the group spent, and what it invoiced for that.
 pub data Supply { supplier: CompanyId, outlay: Outlay, invoiced: Int }
@@ -91,6 +91,14 @@ pub fn Books.group_profit(self) -> Int { @outside_sales - @delivered.outlay.tota
 // Adds the next company on the chain, which buys all that the one before it sold.
 pub fn Books.post(take self, trade: Trade) -> Books fails TooLarge {
   claim if succeeds { result.outside_sales == trade.invoiced }
+  claim if succeeds {
+    result.stages.size == (old @stages).size + 1
+      and identical(result.stages[..(old @stages).size], old @stages)
+  }
+
+  claim if succeeds and result.stages.last() is some(stage) {
+    is_outcome(old @delivered, trade, stage) and identical(result.delivered, stage.sold)
+  }
 
   id = trade.company
   var accounts = @accounts, goods = @delivered
@@ -111,6 +119,37 @@ pub fn Books.post(take self, trade: Trade) -> Books fails TooLarge {
   Books { accounts, stages: @stages + [stage], outside_sales: trade.invoiced, delivered: goods }
 }
 
+// What a trade makes of the goods that arrived. The warehouse keeps its units' share of the outside
+// costs and of every company's markup, and the seller's own markup is on the sold units alone.
+pub spec fn is_outcome(arrived: Worth, trade: Trade, stage: Stage) -> Bool {
+  (stock, sold) = (stage.stock, stage.sold)
+  markable =
+    arrived.outlay.markable + trade.outlay.markable + trade.supplies.sum(it => it.outlay.markable)
+  passed = arrived.outlay.passed_through
+    + trade.outlay.passed_through
+    + trade.supplies.sum(it => it.outlay.passed_through)
+  stage.company == trade.company
+    and stage.movement == trade.movement
+    and stock.outlay.markable == due_share(markable, trade.movement)
+    and sold.outlay.markable == markable - stock.outlay.markable
+    and sold.outlay.passed_through == trade.passed_on
+    and stock.outlay.passed_through == passed - trade.passed_on
+    and outlay_in(sold) + markups_in(sold) == trade.invoiced
+    and every id: CompanyId {
+      markup = arrived.markup_of(id) + markup_on(trade.supplies, id)
+      stock.markup_of(id) == due_share(markup, trade.movement)
+        and (id == trade.company or sold.markup_of(id) == markup - stock.markup_of(id))
+    }
+}
+
+pub spec fn markup_on(supplies: [Supply], id: CompanyId) -> Int {
+  supplies.sum(it => if it.supplier == id {
+    it.invoiced - it.outlay.markable - it.outlay.passed_through
+  } else {
+    0
+  })
+}
+
 fn enter(edit accounts: Accounts, id: CompanyId, entry: Account) {
   claim accounts.values().sum(profit_of)
     == (old accounts).values().sum(profit_of) + profit_of(entry)
@@ -124,9 +163,11 @@ fn enter(edit accounts: Accounts, id: CompanyId, entry: Account) {
 
 fn post_supplies(edit accounts: Accounts, edit goods: Worth, buyer: CompanyId, supplies: [Supply]) {
   claim is_balanced_change(old accounts, old goods, accounts, goods, buyer)
+  claim has_gained(old goods, goods, supplies)
 
-  for supply in supplies {
+  for at, supply in supplies {
     invariant is_balanced_change(old accounts, old goods, accounts, goods, buyer)
+    invariant has_gained(old goods, goods, supplies[..at])
 
     sale = Account { sales: supply.invoiced, bought_outside: supply.outlay.total() }
     enter(edit accounts, supply.supplier, sale)
@@ -134,6 +175,15 @@ fn post_supplies(edit accounts: Accounts, edit goods: Worth, buyer: CompanyId, s
     goods.add_outlay(supply.outlay)
     goods.add_markup(supply.supplier, supply.invoiced - supply.outlay.total())
   }
+}
+
+spec fn has_gained(was: Worth, now: Worth, supplies: [Supply]) -> Bool {
+  now.outlay.markable == was.outlay.markable + supplies.sum(it => it.outlay.markable)
+    and now.outlay.passed_through
+      == was.outlay.passed_through + supplies.sum(it => it.outlay.passed_through)
+    and every id: CompanyId {
+      now.markup_of(id) == was.markup_of(id) + markup_on(supplies, id)
+    }
 }
 
 // The goods have gained just what the buyer paid, and each supplier's profit is its markup on them.
