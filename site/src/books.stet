@@ -2,10 +2,11 @@
 //
 // A company's profit comes from its own sales, purchases and stock. The group's comes only from
 // what crossed its border. The claims on Books say that the two always agree.
+import ./due_books { is_outcome, markup_on, paid_outside_by, sold_by, spent_by, supplied_by }
 import ./flow { Movement }
 import ./rounding { TooLarge }
 import ./sheet { CompanyId }
-import ./worth { Outlay, Worth, due_share, markups_in, outlay_in }
+import ./worth { Outlay, Worth, markups_in, outlay_in }
 
 // What a supplier in the group spent, and what it invoiced for that.
 pub data Supply { supplier: CompanyId, outlay: Outlay, invoiced: Int }
@@ -60,6 +61,14 @@ pub type Books {
   claim @accounts.values().sum(account => account.bought_outside)
     == outlay_in(@delivered) + @stages.sum(stage => outlay_in(stage.stock))
   claim @outside_sales == outlay_in(@delivered) + markups_in(@delivered)
+  // A company's closing stock is what's in its warehouse.
+  claim every id: CompanyId {
+    @account(id).stock == @stages.sum(stage => if stage.company == id {
+      outlay_in(stage.stock) + markups_in(stage.stock)
+    } else {
+      0
+    })
+  }
 
 // The same rule, for the three figures that the page shows.
 pub proof fn figures_add_up(books: Books) {
@@ -100,6 +109,14 @@ pub fn Books.post(take self, trade: Trade) -> Books fails TooLarge {
     is_outcome(old @delivered, trade, stage) and identical(result.delivered, stage.sold)
   }
 
+  claim if succeeds {
+    every id: CompanyId {
+      spec (was, now) = ((old self).account(id), result.account(id))
+      now.sales == was.sales + sold_by(trade, id)
+        and now.bought_outside == was.bought_outside + paid_outside_by(trade, id)
+    }
+  }
+
   id = trade.company
   var accounts = @accounts, goods = @delivered
   goods.add_outlay(trade.outlay)
@@ -119,37 +136,6 @@ pub fn Books.post(take self, trade: Trade) -> Books fails TooLarge {
   Books { accounts, stages: @stages + [stage], outside_sales: trade.invoiced, delivered: goods }
 }
 
-// What a trade makes of the goods that arrived. The warehouse keeps its units' share of the outside
-// costs and of every company's markup, and the seller's own markup is on the sold units alone.
-pub spec fn is_outcome(arrived: Worth, trade: Trade, stage: Stage) -> Bool {
-  (stock, sold) = (stage.stock, stage.sold)
-  markable =
-    arrived.outlay.markable + trade.outlay.markable + trade.supplies.sum(it => it.outlay.markable)
-  passed = arrived.outlay.passed_through
-    + trade.outlay.passed_through
-    + trade.supplies.sum(it => it.outlay.passed_through)
-  stage.company == trade.company
-    and stage.movement == trade.movement
-    and stock.outlay.markable == due_share(markable, trade.movement)
-    and sold.outlay.markable == markable - stock.outlay.markable
-    and sold.outlay.passed_through == trade.passed_on
-    and stock.outlay.passed_through == passed - trade.passed_on
-    and outlay_in(sold) + markups_in(sold) == trade.invoiced
-    and every id: CompanyId {
-      markup = arrived.markup_of(id) + markup_on(trade.supplies, id)
-      stock.markup_of(id) == due_share(markup, trade.movement)
-        and (id == trade.company or sold.markup_of(id) == markup - stock.markup_of(id))
-    }
-}
-
-pub spec fn markup_on(supplies: [Supply], id: CompanyId) -> Int {
-  supplies.sum(it => if it.supplier == id {
-    it.invoiced - it.outlay.markable - it.outlay.passed_through
-  } else {
-    0
-  })
-}
-
 fn enter(edit accounts: Accounts, id: CompanyId, entry: Account) {
   claim accounts.values().sum(profit_of)
     == (old accounts).values().sum(profit_of) + profit_of(entry)
@@ -164,16 +150,27 @@ fn enter(edit accounts: Accounts, id: CompanyId, entry: Account) {
 fn post_supplies(edit accounts: Accounts, edit goods: Worth, buyer: CompanyId, supplies: [Supply]) {
   claim is_balanced_change(old accounts, old goods, accounts, goods, buyer)
   claim has_gained(old goods, goods, supplies)
+  claim has_entered(old accounts, accounts, supplies)
 
   for at, supply in supplies {
     invariant is_balanced_change(old accounts, old goods, accounts, goods, buyer)
     invariant has_gained(old goods, goods, supplies[..at])
+    invariant has_entered(old accounts, accounts, supplies[..at])
 
     sale = Account { sales: supply.invoiced, bought_outside: supply.outlay.total() }
     enter(edit accounts, supply.supplier, sale)
     enter(edit accounts, buyer, Account { bought_inside: supply.invoiced })
     goods.add_outlay(supply.outlay)
     goods.add_markup(supply.supplier, supply.invoiced - supply.outlay.total())
+  }
+}
+
+spec fn has_entered(before: Accounts, after: Accounts, supplies: [Supply]) -> Bool {
+  every id: CompanyId {
+    (was, now) = (before.get(id) else Account {}, after.get(id) else Account {})
+    now.sales == was.sales + supplied_by(supplies, id)
+      and now.bought_outside == was.bought_outside + spent_by(supplies, id)
+      and now.stock == was.stock
   }
 }
 

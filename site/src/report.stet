@@ -1,5 +1,6 @@
 // Works a sheet out: its units, then its prices, then its invoices, and from those its books.
 import ./books { Books, Supply, Trade }
+import ./due_books { are_entered, are_posted, is_outlay, is_true_supply, is_true_trade }
 import ./due_invoices { are_supplies, is_sale }
 import ./due_prices { are_prices_of }
 import ./flow { Movement, Units, movements }
@@ -110,6 +111,17 @@ pub fn work_out(sheet: Sheet) -> Report fails TooLarge {
     }
   }
 
+  // The books have just those invoices, and the sheet's costs.
+  claim if succeeds {
+    every i, leg in result.legs {
+      is_true_trade(sheet, i, leg) and leg.trade.movement.in_stock == sheet.chain[i].in_stock
+    }
+  }
+
+  claim if succeeds {
+    are_posted(result.legs, result.books) and are_entered(result.legs, result.books)
+  }
+
   prices = pricing.prices(sheet)
   legs = legs_of(sheet, prices, movements(sheet.made, sheet.chain.map(stop => stop.in_stock)))
   sample = legs_of(sheet, prices, movements(sample_size, List.filled(sheet.chain.size, Units(0))))
@@ -140,8 +152,15 @@ fn costings_of(sheet: Sheet, legs: [Leg]) -> Map<Int, Costing> fails TooLarge {
 }
 
 fn books_of(legs: [Leg]) -> Books fails TooLarge {
+  claim if succeeds { are_posted(legs, result) and are_entered(legs, result) }
+
   var books = Books()
-  for leg in legs { books = books.post(leg.trade) }
+  for at, leg in legs {
+    invariant are_posted(legs[..at], books) and are_entered(legs[..at], books)
+
+    books = books.post(leg.trade)
+  }
+
   books
 }
 
@@ -149,16 +168,7 @@ fn legs_of(sheet: Sheet, prices: [Quote], moved: [Movement]) -> List<Leg> fails 
   require moved.size == sheet.chain.size and prices.size == sheet.chain.size
   claim if succeeds { result.size == moved.size }
   claim if succeeds {
-    every i, leg in result {
-      leg.trade.movement == moved[i] and leg.sale.lines.all(line => line.units == moved[i].sold)
-    }
-  }
-
-  claim if succeeds {
-    every i, leg in result {
-      is_sale(sheet, i, prices[i], moved[i].sold, leg.sale)
-        and are_supplies(sheet, i, moved[i].received, leg.supplies)
-    }
+    every i, leg in result { is_true_leg(sheet, i, prices[i], moved[i], leg) }
   }
 
   var legs = List<Leg>()
@@ -171,14 +181,7 @@ fn legs_of(sheet: Sheet, prices: [Quote], moved: [Movement]) -> List<Leg> fails 
 
 fn leg_of(sheet: Sheet, position: Size, price: Quote, movement: Movement) -> Leg fails TooLarge {
   require position < sheet.chain.size
-  claim if succeeds {
-    result.trade.movement == movement and result.sale.lines.all(line => line.units == movement.sold)
-  }
-
-  claim if succeeds { is_sale(sheet, position, price, movement.sold, result.sale) }
-  claim if succeeds {
-    are_supplies(sheet, position, movement.received, result.supplies)
-  }
+  claim if succeeds { is_true_leg(sheet, position, price, movement, result) }
 
   company = sheet.chain[position].company
   costs = sheet.costs_of(company)
@@ -201,7 +204,19 @@ fn leg_of(sheet: Sheet, position: Size, price: Quote, movement: Movement) -> Leg
   Leg { trade, supplies: invoices, sale }
 }
 
+spec fn is_true_leg(sheet: Sheet, at: Int, price: Quote, movement: Movement, leg: Leg) -> Bool {
+  require 0 <= at < sheet.chain.size
+
+  leg.trade.movement == movement
+    and leg.sale.lines.all(line => line.units == movement.sold)
+    and is_sale(sheet, at, price, movement.sold, leg.sale)
+    and are_supplies(sheet, at, movement.received, leg.supplies)
+    and is_true_trade(sheet, at, leg)
+}
+
 fn supply_of(sheet: Sheet, costs: [Cost], invoice: Invoice, units: Units) -> Supply fails TooLarge {
+  claim if succeeds { is_true_supply(sheet, costs, units, invoice, result) }
+
   supplied = costs.filter(cost => cost.supplier == :group(invoice.seller))
   outlay = outlay_for(sheet, supplied, units)
   Supply { supplier: invoice.seller, outlay, invoiced: invoice.reported() }
@@ -209,8 +224,12 @@ fn supply_of(sheet: Sheet, costs: [Cost], invoice: Invoice, units: Units) -> Sup
 
 // What leaves the group when these costs are paid for so many units.
 fn outlay_for(sheet: Sheet, costs: [Cost], units: Units) -> Outlay fails TooLarge {
+  claim if succeeds { is_outlay(sheet, costs, units, result) }
+
   var outlay = Outlay {}
-  for cost in costs {
+  for at, cost in costs {
+    invariant is_outlay(sheet, costs[..at], units, outlay)
+
     amount = sheet.rates.amount(cost.quote, units, sheet.reporting)
     if cost.is_passed_through { outlay.passed_through += amount } else { outlay.markable += amount }
   }
