@@ -85,24 +85,7 @@ pub fn work_out(sheet: Sheet) -> Report fails TooLarge {
     }
   }
 
-  // It's at the price that the sheet calls for, with all that's passed through at cost.
-  claim if succeeds {
-    identical(result.sheet, sheet) and are_prices_of(sheet, result.prices)
-  }
-
-  claim if succeeds {
-    every i, leg in result.legs {
-      is_sale(sheet, i, result.prices[i], leg.trade.movement.sold, leg.sale)
-    }
-  }
-
-  // A supplier in the group bills each of its costs once, for just the units that its buyer had.
-  claim if succeeds {
-    every i, leg in result.legs {
-      are_supplies(sheet, i, leg.trade.movement.received, leg.supplies)
-    }
-  }
-
+  // A supplier in the group bills just the units that its buyer made or received.
   claim if succeeds {
     every leg in result.legs {
       every invoice in leg.supplies {
@@ -111,16 +94,7 @@ pub fn work_out(sheet: Sheet) -> Report fails TooLarge {
     }
   }
 
-  // The books have just those invoices, and the sheet's costs.
-  claim if succeeds {
-    every i, leg in result.legs {
-      is_true_trade(sheet, i, leg) and leg.trade.movement.in_stock == sheet.chain[i].in_stock
-    }
-  }
-
-  claim if succeeds {
-    are_posted(result.legs, result.books) and are_entered(result.legs, result.books)
-  }
+  claim if succeeds { identical(result.sheet, sheet) and is_worked_out(result) }
 
   prices = pricing.prices(sheet)
   legs = legs_of(sheet, prices, movements(sheet.made, sheet.chain.map(stop => stop.in_stock)))
@@ -135,6 +109,23 @@ pub fn work_out(sheet: Sheet) -> Report fails TooLarge {
     books: books_of(legs),
     sample: books_of(sample),
   }
+}
+
+// The prices, the invoices and the books are all what the sheet calls for. safeguards.stet says
+// what follows from that.
+pub spec fn is_worked_out(report: Report) -> Bool {
+  (sheet, legs) = (report.sheet, report.legs)
+  legs.size == sheet.chain.size
+    and are_prices_of(sheet, report.prices)
+    and are_posted(legs, report.books)
+    and are_entered(legs, report.books)
+    and every at, leg in legs {
+      movement = leg.trade.movement
+      movement.in_stock == sheet.chain[at].in_stock
+        and movement.received
+          == (if at == 0 { sheet.made } else { legs[at - 1].trade.movement.sold })
+        and is_true_leg(sheet, at, report.prices[at], movement, leg)
+    }
 }
 
 fn costings_of(sheet: Sheet, legs: [Leg]) -> Map<Int, Costing> fails TooLarge {
