@@ -24,7 +24,7 @@ pub data Trade {
 
 pub data Account { sales: Int = 0, bought_inside: Int = 0, bought_outside: Int = 0, stock: Int = 0 }
 
-spec fn profit_of(account: Account) -> Int {
+pub spec fn profit_of(account: Account) -> Int {
   account.sales - (account.bought_inside + account.bought_outside - account.stock)
 }
 

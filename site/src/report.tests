@@ -1,4 +1,6 @@
+import ./drawn { Reach, drawn_sheet }
 import ./fixtures { cost, hub, kettles, kettles_in_stock, lab, maker, shop }
+import ./statements
 
 test "the kettles' profit, with stock in every warehouse" {
   books = work_out(kettles_in_stock()).books
@@ -38,4 +40,62 @@ test "the largest batch of an ordinary product can be worked out" {
   var sheet = kettles()
   sheet.set_made(1_000_000_000)
   expect work_out(sheet).books.group_profit() == 44_00 * 1_000_000_000
+}
+
+test "at any size, what's passed through moves no profit by a coin if prices are built up" (
+  seed: u64,
+  reach: Reach,
+) {
+  var sheet = drawn_sheet(seed, reach)
+  sheet.set_principal(none)
+  books = (work_out(sheet) catch TooLarge(_) { return }).books
+  without = work_out(sheet.without_passed_through()).books
+  for id, _ in sheet.companies {
+    expect books.account(id).profit() == without.account(id).profit()
+    expect books.profit_in_stock_of(id) == without.profit_in_stock_of(id)
+  }
+}
+
+test "at any size, what customers pay back moves no profit but the last seller's, by rounding" (
+  seed: u64,
+) {
+  var sheet = drawn_sheet(seed, :ordinary)
+  last = sheet.chain[sheet.chain.size - 1].company
+  currency = sheet.company(last).currency
+  sheet.set_principal(sheet.principal else sheet.chain[0].company)
+  sheet.reporting = currency
+  sheet.market_price = Quote {
+    price: sheet.rates.unit_price(sheet.market_price, currency),
+    currency,
+  }
+
+  plain = sheet.without_passed_through()
+
+  passed = sheet.costs.values().filter(it => it.is_passed_through)
+  for it in passed {
+    sheet.market_price.price += sheet.rates.unit_price(it.quote, currency)
+  }
+
+  report = work_out(sheet) catch TooLarge(_) { return }
+  without = work_out(plain).books
+
+  // Each cost's unit price is off by up to half of a ten-thousandth, and its amount by half a coin.
+  // The two invoices to customers are each rounded too.
+  rounding = passed.size * (report.units_delivered() * currency.coins + 10_000) / 20_000 + 1
+  for id, _ in sheet.companies {
+    moved = report.books.account(id).profit() - without.account(id).profit()
+    expect moved.abs() <= if id == last { rounding } else { 0 }
+    expect report.books.profit_in_stock_of(id) == without.profit_in_stock_of(id)
+  }
+}
+
+test "at any size, the rows that the page shows add up to the books" (seed: u64, reach: Reach) {
+  report = work_out(drawn_sheet(seed, reach)) catch TooLarge(_) { return }
+  results = statements.company_results(report)
+  expect results.sum(it => it.profit) == report.books.company_profits()
+  expect results.sum(it => it.in_stock) == report.books.profit_in_stock()
+  expect results.sum(it => it.earned) == report.books.group_profit()
+  expect report.costings.values().sum(it => it.batch)
+    == report.books.accounts.values().sum(it => it.bought_outside)
+  for billing in report.billings() { expect billing.worth.total() == billing.invoice.reported() }
 }

@@ -217,6 +217,8 @@ pub fn Sheet.set_principal(edit self, principal: CompanyId?) fails Refusal {
 
 // Moves a company to another place on the chain, with its stock and its costs.
 pub fn Sheet.move(edit self, id: CompanyId, to: Size) fails Refusal {
+  claim succeeds == is_on(old @chain, id)
+  claim if succeeds { @chain[min(to, @chain.size - 1)].company == id }
   claim is_permutation(@chain, old @chain)
   claim identical(self, Sheet { ..old self, chain: @chain })
 

@@ -1,8 +1,9 @@
 // The books, laid out in the rows that the page shows. Amounts are in the reporting currency.
 import fields
-import ./books { Books }
+import ./books { Books, profit_of }
 import ./report { Report }
 import ./sheet { CompanyId }
+import ./worth { markups_in, outlay_in }
 
 // `earned` is the part of `profit` that customers have paid for, and `in_stock` is the rest.
 pub data CompanyResult {
@@ -26,6 +27,9 @@ pub fn company_results(report: Report) -> List<CompanyResult> {
 
 fn company_result(books: Books, id: CompanyId, name: Str) -> CompanyResult {
   claim result.profit - result.in_stock == result.earned
+  claim result.sales - result.cost_of_sales == result.profit
+  claim result.sales == books.account(id).sales and result.earned == books.delivered.markup_of(id)
+  claim result.in_stock == books.stages.sum(stage => stage.stock.markup_of(id))
 
   account = books.account(id)
   CompanyResult {
@@ -47,6 +51,9 @@ pub fn Consolidated.eliminated(self) -> Int { @group - @companies }
 
 // Each column's lines add up to its profit, so costs are negative.
 pub fn consolidation(books: Books) -> List<Consolidated> {
+  claim result.sum(line => line.companies) == books.accounts.values().sum(profit_of)
+  claim result.sum(line => line.group) == books.outside_sales - outlay_in(books.delivered)
+
   accounts = books.accounts.values()
   real_stock = books.stages.sum(stage => stage.stock.outlay.total())
   [
@@ -90,6 +97,16 @@ pub data Warehouse {
 pub Warehouse is fields.Fields
 
 pub fn warehouses(report: Report) -> List<Warehouse> {
+  claim result.size == report.books.stages.size
+  claim every at, row in result {
+    spec stage = report.books.stages[at]
+    row.position == at
+      and row.units == stage.movement.in_stock
+      and row.real_cost == outlay_in(stage.stock)
+      and row.internal_profit == markups_in(stage.stock)
+      and row.book_value == row.real_cost + row.internal_profit
+  }
+
   List.filled_by(report.books.stages.size, position => {
     stage = report.books.stages[position]
     Warehouse {
