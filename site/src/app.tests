@@ -15,6 +15,19 @@ test "the summary takes the profit in stock from the companies' profits" {
     == ["EUR 24,900.00", "EUR 7,300.00", "EUR 17,600.00"]
 }
 
+test "a batch of a billion units is shown to the cent" {
+  tab = open_with(kettles_in_stock())
+  enter(tab, "Units made", "1,000,000,000")
+  enter(tab, "In stock at Shop", "123,456,789")
+  tab.click("Exchange rates")
+  tab.type("Reporting currency", "CNY · Chinese yuan")
+
+  // In euros, the warehouses hold 100 units with 2 of markup, 200 with 7 and the rest with 19.
+  // The group earns 44 on each of the 876,542,911 that were sold. A euro is 8 yuan.
+  expect summary(tab)
+    == ["CNY 327,308,549,400.00", "CNY 18,765,444,728.00", "CNY 308,543,104,672.00"]
+}
+
 test "a saved sheet that can't be read gives way to the example" {
   tab = open_blank_tab()
   tab.store(:local, "sheet", `{"product":"Kettle"}`)

@@ -42,6 +42,29 @@ test "the largest batch of an ordinary product can be worked out" {
   expect work_out(sheet).books.group_profit() == 44_00 * 1_000_000_000
 }
 
+test "the limit on a figure is in coins, so it's lowest in rupiah" {
+  var sheet = kettles()
+  sheet.reporting = :idr
+  sheet.rates.entered[:idr] = 20_000
+
+  // Shop's line for the goods is 100 euros a unit, so five million come to ten trillion rupiah.
+  sheet.set_made(5_000_000)
+  expect work_out(sheet).books.group_profit() == 44_00 * 20_000 * 5_000_000
+  sheet.set_made(5_000_001)
+  expect work_out(sheet) fails TooLarge {}
+}
+
+test "what a cost has beyond four decimals a unit stays with its buyer, unless it's passed through" {
+  var sheet = kettles()
+  sheet.set_made(10_000_000)
+  before = work_out(sheet).books
+  quote = Quote { price: 40, currency: :eur, per: 1_000_000 }
+  is_passed_through = each(false, true)
+  sheet.add_cost(Cost { ..cost("Glue", hub, 0, :eur), quote, is_passed_through })
+  lost = before.account(hub).profit() - work_out(sheet).books.account(hub).profit()
+  expect lost == if is_passed_through { 0 } else { 400_00 }
+}
+
 test "at any size, what's passed through moves no profit by a coin if prices are built up" (
   seed: u64,
   reach: Reach,
