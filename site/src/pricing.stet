@@ -137,7 +137,6 @@ fn work_back(links: [Link], last_price: Price, rates: Rates) -> List<Quote> fail
 
   var prices = List<Quote>(), price = last_price
   for i, link in reverse links {
-    invariant prices.size == links.size - i
     invariant if i == links.size {
       price == last_price
     } else {

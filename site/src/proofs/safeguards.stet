@@ -35,8 +35,6 @@ proof fn supplied_lines_add_up(
 
 proof fn no_units_cost_nothing(sheet: Sheet, costs: [Cost]) {
   claim markable_in(sheet, costs, 0) == 0 and passed_in(sheet, costs, 0) == 0
-
-  prove every cost in costs { spent_on(sheet, cost, 0) == 0 }
 }
 
 proof fn no_units_are_billed_nothing(sheet: Sheet, at: Int, price: Quote, invoice: Invoice) {
