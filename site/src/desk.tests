@@ -54,6 +54,15 @@ test "a change is made to the newest sheet, even if this tab hasn't heard of it"
   expect (tab.value("In stock at Hub"), tab.value("In stock at Shop")) == ("10", "300")
 }
 
+test "Undo doesn't erase what another tab did while this one was asleep" {
+  tab = open_with(kettles())
+  enter(tab, "In stock at Hub", "10")
+  tab.store(:local, "sheet", json.encode(kettles_in_stock()), is_heard: false)
+  tab.click("Undo")
+  tab.reload()
+  expect tab.value("In stock at Shop") == "300"
+}
+
 test "two tabs share the sheet, and neither undoes the other's work" {
   first = open_with(kettles())
   second = open_tab("/")

@@ -54,6 +54,15 @@ test "work that isn't in a file is replaced only after a question, and can be br
   expect summary(tab)[2] == "EUR 44,000.00"
 }
 
+test "a yes to replacing one sheet doesn't replace what another tab has made since" {
+  tab = open_with(kettles())
+  start(tab, :blank)
+  other = open_tab("/")
+  enter(other, "Product", "Toaster")
+  tab.click("Replace")
+  expect other.value("Product") == "Toaster"
+}
+
 test "an untouched example, or a sheet that was just saved, is replaced at once" {
   tab = open_tab("/")
   start(tab, :coffee)
