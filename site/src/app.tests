@@ -34,6 +34,8 @@ test "a saved sheet that can't be read gives way to the example" {
   tab.visit("/")
   expect tab.has_text(css("main"), "couldn’t be read")
   expect summary(tab) == summary(open_tab("/", browser: "other"))
+  enter(tab, "Units made", "6,000")
+  expect tab.value("Units made") == "6,000"
 }
 
 test "a sheet is built from nothing" {

@@ -2,6 +2,7 @@
 import json
 import storage
 import extra/undo { History }
+import widgets/dialog
 import widgets/toasts
 import ./examples { Example }
 import ./report { Report, work_out }
@@ -45,7 +46,7 @@ pub fn change(
   make_change: fn(edit Sheet) fails Refusal | TooLarge,
   is_drag: Bool = false,
 ) -> ignorable Bool {
-  @saved.read_again()
+  if not is_unchanged_since(@outside_changes) { return false }
   var changed = copy @sheet
   {
     make_change(edit changed)
@@ -69,15 +70,33 @@ pub fn change(
 pub fn end_drag() { @is_dragging = false }
 
 pub fn undo() {
+  if not is_unchanged_since(@outside_changes) { return }
   var earlier = copy @sheet
   if @history.undo(edit earlier) { @saved.set(earlier) }
   end_drag()
 }
 
 pub fn redo() {
+  if not is_unchanged_since(@outside_changes) { return }
   var later = copy @sheet
   if @history.redo(edit later) { @saved.set(later) }
   end_drag()
+}
+
+// Asks before a change that loses something. A yes counts only for the sheet that it was about.
+pub fn confirm(title: Str, detail: Str, accept: Str) -> Bool {
+  seen = @outside_changes
+  is_accepted = await dialog.confirm(title, detail: detail, accept: accept, is_destructive: true)
+  is_accepted and is_unchanged_since(seen)
+}
+
+// Catches up with the other tabs, and says so if one has changed the sheet since `outside_changes`
+// was `seen`. What was asked for here was then meant for other figures, or even another product.
+fn is_unchanged_since(take seen: Int) -> Bool {
+  @saved.read_again()
+  if @outside_changes == seen { return true }
+  refuse("Another tab has changed the sheet, so that wasn’t done. Here it is as it now stands.")
+  false
 }
 
 // After another tab has changed the sheet, an undo here would erase its work.

@@ -47,9 +47,11 @@ test "each drag of a slider is one step" {
   expect tab.value("Percent for Hub") == "20" and tab.is_disabled("Undo")
 }
 
-test "a change is made to the newest sheet, even if this tab hasn't heard of it" {
+test "a change is made to the newest sheet, once this tab has shown it" {
   tab = open_with(kettles())
   tab.store(:local, "sheet", json.encode(kettles_in_stock()), is_heard: false)
+  enter(tab, "In stock at Hub", "10")
+  expect (tab.value("In stock at Hub"), tab.value("In stock at Shop")) == ("200", "300")
   enter(tab, "In stock at Hub", "10")
   expect (tab.value("In stock at Hub"), tab.value("In stock at Shop")) == ("10", "300")
 }

@@ -2,7 +2,6 @@
 import browser
 import json
 import unicode
-import widgets/dialog
 import widgets/toasts
 import ./desk
 import ./examples { Example }
@@ -26,8 +25,8 @@ pub action open(file: File) {
     "{Files.name(file)} isn’t a sheet that this page saved, or has been damaged."
   )
   if not await may_replace() { return }
+  if not desk.change(sheet => sheet = copy opened) { return }
 
-  desk.change(sheet => sheet = copy opened)
   toasts.show("Opened {opened.product}.")
   @filed = opened
 }
@@ -38,11 +37,10 @@ fn may_replace() -> Bool {
     return true
   }
 
-  await dialog.confirm(
+  await desk.confirm(
     "Replace {desk.sheet.product}?",
-    detail: "It has changes that you haven’t saved to a file. Undo can bring it back only until you leave this page.",
-    accept: "Replace",
-    is_destructive: true,
+    "It has changes that you haven’t saved to a file. Undo can bring it back only until you leave this page.",
+    "Replace",
   )
 }
 

@@ -23,7 +23,7 @@ fn Way.begin(self) -> BrowserTab {
     :new => tab.click("A blank sheet")
     :open => {
       tab.add_file("a.json", "application/json", json.encode(kettles_in_stock()).bytes)
-      tab.drop_files(css("main"), ["a.json"])
+      tab.type(css(`[type="file"]`), "a.json")
     }
     else => {}
   }
