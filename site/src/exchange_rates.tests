@@ -55,3 +55,12 @@ test "a sheet in one currency needs no rates" {
   tab.type("Reporting currency", "USD · US dollar")
   expect tab.has_text(css(".placeholder-notice"), "the rate of EUR.")
 }
+
+test "quoting the rates against the dong doesn't quietly move the profit" {
+  var sheet = Example.bikes.sheet()
+  sheet.rates.entered[:vnd] = 28_000
+  tab = open_with(sheet)
+  tab.click("Exchange rates")
+  tab.type("Rates are quoted against", "VND · Vietnamese dong")
+  expect summary(tab)[2] == "EUR 1,929,890.91"
+}
