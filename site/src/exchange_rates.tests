@@ -1,7 +1,12 @@
+import json
 import test_tabs { css }
+import ./drawn { drawn_sheet }
 import ./examples { Example }
 import ./fixtures { kettles }
 import ./pages { enter, open_with, rows, summary, toast }
+import ./report { work_out }
+import ./rounding { TooLarge }
+import ./sheet { Sheet }
 
 with test_tabs
 
@@ -63,4 +68,25 @@ test "quoting the rates against the dong doesn't quietly move the profit" {
   tab.click("Exchange rates")
   tab.type("Rates are quoted against", "VND · Vietnamese dong")
   expect summary(tab)[2] == "EUR 1,929,890.91"
+}
+
+test "until the adviser agrees, no choice of base changes what one currency buys of another" (
+  seed: u64,
+  base: Currency,
+) {
+  var sheet = kettles()
+  sheet.rates = drawn_sheet(seed, :ordinary).rates
+  _ = work_out(sheet) catch TooLarge(_) { return }
+  tab = open_with(sheet)
+  tab.click("Exchange rates")
+  tab.type("Rates are quoted against", "{base.code} · {base.title}")
+
+  (was, now) = (sheet.rates, json.decode<Sheet>(tab.stored(:local, "sheet") else "").rates)
+  entered = Currency.all.filter(currency => not was.is_placeholder(currency))
+  for from in entered {
+    for to in entered {
+      expect i128(now.of(to).units) * was.of(from).units
+        == i128(was.of(to).units) * now.of(from).units
+    }
+  }
 }
