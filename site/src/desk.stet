@@ -9,6 +9,8 @@ import ./report { Report, work_out }
 import ./rounding { TooLarge }
 import ./sheet { CompanyId, Refusal, Sheet }
 
+pub const too_large = "That would make a figure too large to work out."
+
 var history = History<Sheet>.new(max_steps: 200)
 
 // Whether the latest change came from a slider that hasn't been let go.
@@ -54,7 +56,7 @@ pub fn change(
   } catch problem {
     match problem {
       Refusal(refusal) => refuse(explain(refusal))
-      TooLarge(_) => refuse("That would make a figure too large to work out.")
+      TooLarge(_) => refuse(too_large)
     }
 
     return false

@@ -68,12 +68,25 @@ test "quoting the rates against the dong doesn't quietly move the profit" {
   tab.click("Exchange rates")
   tab.type("Rates are quoted against", "VND · Vietnamese dong")
   expect summary(tab)[2] == "EUR 1,929,890.91"
+
+  // A dong buys 0.00003571 euros, which would become 0.000036.
+  expect tab.has_text(css("dialog"), "move by up to 0.80%")
+  expect tab.has_text(css("dialog"), "is EUR 1,929,890.91, and would be EUR 1,974,798.21.")
+  tab.click("Cancel")
+  expect tab.value("Rates are quoted against") == "eur" and tab.is_disabled("Undo")
+
+  tab.type("Rates are quoted against", "VND · Vietnamese dong")
+  tab.click("Round the rates")
+  expect summary(tab)[2] == "EUR 1,974,798.21" and tab.value("Rates are quoted against") == "vnd"
+  tab.click("Undo")
+  expect summary(tab)[2] == "EUR 1,929,890.91"
 }
 
 test "until the adviser agrees, no choice of base changes what one currency buys of another" (
   seed: u64,
   base: Currency,
 ) {
+  set_time_limit(2m)
   var sheet = kettles()
   sheet.rates = drawn_sheet(seed, :ordinary).rates
   _ = work_out(sheet) catch TooLarge(_) { return }

@@ -94,6 +94,17 @@ pub fn Rates.quoted_against(self, base: Currency) -> Rates fails TooLarge {
   Rates { base, entered }
 }
 
+// The most that quoting `original` against this base has moved any entered rate, as a share of that
+// rate. It's zero only if they were all kept exactly.
+pub fn Rates.rounding_from(self, original: Rates) -> F64 {
+  moves = @entered.map((currency, rate) => {
+    exact = i128(original.of(currency).units) * 1_000_000
+    F64((i128(rate.units) * original.of(@base).units - exact).abs()) / F64(exact)
+  })
+
+  moves.max() else 0.0
+}
+
 pub fn Rates.convert_amount(self, amount: Int, from: Currency, to: Currency) -> Int fails TooLarge {
   claim if succeeds { result == @exact_conversion(amount, from, to) }
 

@@ -9,7 +9,18 @@ import ./sheet { Sheet }
 with test_tabs
 
 // Each way in which the page comes to save the sheet.
-type Way = undo | redo | stock | percent | price | cost_form | removal | new_at_once | new | open
+type Way =
+  | undo
+  | redo
+  | stock
+  | percent
+  | price
+  | cost_form
+  | removal
+  | new_at_once
+  | new
+  | open
+  | base
 
 // Takes every step but the one that saves.
 fn Way.begin(self) -> BrowserTab {
@@ -24,6 +35,11 @@ fn Way.begin(self) -> BrowserTab {
     :open => {
       tab.add_file("a.json", "application/json", json.encode(kettles_in_stock()).bytes)
       tab.type(css(`[type="file"]`), "a.json")
+    }
+    :base => {
+      tab.click("Exchange rates")
+      enter(tab, "Rate for USD", "1.1")
+      tab.type("Rates are quoted against", "USD · US dollar")
     }
     else => {}
   }
@@ -42,6 +58,7 @@ fn Way.finish(self, tab: BrowserTab) {
     :removal => tab.click("Remove company")
     :new_at_once => tab.click("A blank sheet")
     :new | :open => tab.click("Replace")
+    :base => tab.click("Round the rates")
   }
 }
 
@@ -64,7 +81,7 @@ test "a tab that has missed a change shows it, says so, and saves nothing over i
 }
 
 test "an answer counts only for the sheet that the question was about" {
-  way = each(Way.new, Way.open)
+  way = each(Way.new, Way.open, Way.base)
   theirs = json.encode(Example.coffee.sheet())
   tab = way.begin()
   tab.store(:local, "sheet", theirs)
