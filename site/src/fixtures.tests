@@ -51,3 +51,12 @@ pub fn kettles_in_stock() -> Sheet {
   sheet.set_stock(shop, 300)
   sheet
 }
+
+// Ten million bottle caps, whose resin is priced by the thousand.
+pub fn caps(resin: Price) -> Sheet {
+  var sheet = Sheet("Cap", company("Maker", :eur, :markup, 5), 10_000_000)
+  _ = sheet.add_to_chain(company("Hub", :eur, :margin, 10))
+  quote = Quote { price: resin, currency: :eur, per: 1000 }
+  sheet.add_cost(Cost { ..cost("Resin", maker, 0, :eur), quote })
+  sheet
+}

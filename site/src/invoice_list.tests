@@ -1,6 +1,6 @@
 import test_tabs { BrowserTab, css }
-import ./fixtures { kettles, kettles_in_stock }
-import ./pages { enter, open_with, rows }
+import ./fixtures { caps, kettles, kettles_in_stock }
+import ./pages { card, enter, open_with, rows }
 
 with test_tabs
 
@@ -67,4 +67,12 @@ test "an invoice's strip has the parts of that invoice" {
     "Kept by Lab: EUR 1,800.00",
     "Kept by Maker: EUR 4,500.00",
   ]
+}
+
+test "an invoice on which rounding leaves a loss doesn't just say that it earns 5%" {
+  // A cap costs 0.00084, and is priced at 0.0008 with or without its markup.
+  tab = open_with(caps(0.84))
+  tab.click("Invoices")
+  expect card(tab, "Maker").last() == "EUR −400.00"
+  expect tab.has_text(css(`[aria-label="Invoice 1"]`), "After rounding")
 }
