@@ -1,6 +1,10 @@
 import test_tabs { css }
+import ./drawn { drawn_sheet }
 import ./fixtures { company, kettles, kettles_in_stock }
 import ./pages { card, enter, open_with, summary, toast }
+import ./report { Report, work_out }
+import ./rounding { TooLarge }
+import ./sheet { Company, Cost }
 
 with test_tabs
 
@@ -126,4 +130,39 @@ test "a long name stays on its card" {
   tab = open_with(sheet)
   name = tab.bounding_box(css(".stops > li:last-child h3 span"))
   expect not name.overlaps(tab.bounding_box(css(".stops > li:last-child > button")))
+}
+
+// Whether the company's books show its percent, to within a tenth of a point.
+fn earns_its_policy(report: Report, id: CompanyId) -> Bool {
+  (account, policy) = (report.books.account(id), report.sheet.company(id).policy)
+  passed = report.billings()
+    .filter(billing => billing.invoice.seller == id)
+    .sum(billing => billing.worth.outlay.passed_through)
+  base = (if policy.method == :markup { account.cost_of_sales() } else { account.sales }) - passed
+  due = F64(base) * F64(policy.percent.units) / 10_000.0
+  (F64(account.profit()) - due).abs() <= F64(base).abs() * 0.001_000_1
+}
+
+test "however cheap the product, a company earns its percent or its card has a warning" {
+  set_time_limit(2m)
+  seed = each(0..40)
+  var sheet = drawn_sheet(u64(seed), :ordinary)
+  cheaper = Int(10).pow(seed % 8)
+  sheet.market_price.per *= cheaper
+  for id, cost in copy sheet.costs {
+    sheet.set_cost(id, Cost {
+      ..cost,
+      quote: Quote { ..cost.quote, per: cost.quote.per * cheaper },
+    })
+  }
+
+  for id, it in copy sheet.companies { sheet.set_company(id, Company { ..it, name: "C{Int(id)}" }) }
+  report = work_out(sheet) catch TooLarge(_) { return }
+  tab = open_with(sheet)
+  for id, it in sheet.companies {
+    // A market that pays too little is pointed out on the card of the company that gets nothing.
+    is_squeezed = sheet.position(id) is some(at) and at > 0 and report.is_squeezed_out(at - 1)
+    if id == sheet.principal or is_squeezed or earns_its_policy(report, id) { continue }
+    expect tab.count(css("[aria-label=\"{it.name}\"] .warning-note")) > 0
+  }
 }
