@@ -25,5 +25,6 @@ dd { margin-inline-start: auto; font-variant-numeric: tabular-nums; white-space:
 /* A supplier has no stock, so its card is one low row. */
 @media (width >= 46rem) {
   .supplier { display: grid; grid-template-columns: repeat(4, minmax(0, 14rem)); align-items: center; gap: 1.5rem; padding-block: 0.375rem; border-top: 0; border-inline-start: 3px solid var(--tint) }
+  .supplier .warning-note { grid-column: 1 / -1; margin-top: -1.25rem }
   .supplier dl, .supplier .profit { margin: 0; border: 0 }
 }

@@ -3,6 +3,7 @@ import icons { Icon }
 import ./company_dialog
 import ./currency_select { CurrencySelect }
 import ./desk
+import ./earnings { off_policy }
 import ./edits { Role }
 import ./figures
 import ./money { Price, Quote }
@@ -56,7 +57,17 @@ pub view CompanyCard(id: CompanyId) {
         "Customers pay too little to leave any price for these goods."
       </p>
     }
+    if is_off_policy(id) {
+      <p class="warning-note" role="status">
+        "Rounding keeps it from earning this percent. Its invoices say what it does earn."
+      </p>
+    }
   </article>
+}
+
+fn is_off_policy(id: CompanyId) -> Bool {
+  desk.report.billings()
+    .any(it => it.invoice.seller == id and off_policy(desk.report, it) is not none)
 }
 
 // A principal has no policy for the goods, but still needs one for whatever else it supplies.

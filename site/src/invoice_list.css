@@ -6,6 +6,7 @@ h3, h4, p, dl, dd { margin: 0 }
 h3 { display: flex; flex-wrap: wrap; gap: 0 0.5rem; font-size: 1rem }
 h3 .muted { font-weight: 400 }
 header p, .basis, dt, h4 { color: var(--muted-foreground); font-size: 0.8125rem; font-weight: 400 }
+.basis.loss { color: var(--loss) }
 
 footer { display: grid; gap: 0.375rem; margin-top: auto; padding-top: 0.25rem }
 h4 b { color: var(--foreground) }

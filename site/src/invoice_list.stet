@@ -3,6 +3,7 @@ import fields
 import extra/data_table { column }
 import ./bands { by_company }
 import ./desk
+import ./earnings { Earning, off_policy }
 import ./figures
 import ./invoices { Invoice }
 import ./policy { Policy }
@@ -37,6 +38,9 @@ view Document(number: Int, billing: Billing) {
     </header>
     <Lines number={number} invoice={invoice}/>
     <p class="basis">{basis_of(billing)}</p>
+    if off_policy(desk.report, billing) is some(earning) {
+      <p class="basis loss">{rounding_note(invoice, earning)}</p>
+    }
     <Contents worth={billing.worth}/>
   </article>
 }
@@ -69,6 +73,13 @@ fn basis_of(billing: Billing) -> Text {
 fn supplies_basis(invoice: Invoice, policy: Policy) -> Text {
   if invoice.lines.all(line => line.is_at_cost) { return "All of it is passed through at cost." }
   "{desk.name_of(invoice.seller)} earns {in_words(policy)}, apart from what’s passed through."
+}
+
+fn rounding_note(invoice: Invoice, earning: Earning) -> Text {
+  seller = desk.sheet.company(invoice.seller)
+  profit = figures.money(earning.profit, desk.sheet.reporting)
+  share = if earning.base > 0 { ", or {figures.share(earning.profit, earning.base)}," } else { "" }
+  "After rounding, {seller.name} earns {profit}{share} in place of {in_words(seller.policy)}."
 }
 
 fn in_words(policy: Policy) -> Text {

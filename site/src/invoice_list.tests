@@ -74,5 +74,6 @@ test "an invoice on which rounding leaves a loss doesn't just say that it earns 
   tab = open_with(caps(0.84))
   tab.click("Invoices")
   expect card(tab, "Maker").last() == "EUR −400.00"
-  expect tab.has_text(css(`[aria-label="Invoice 1"]`), "After rounding")
+  expect part(tab, 1, ".basis").last()
+    == "After rounding, Maker earns EUR −400.00, or −4.8%, in place of 5% on cost."
 }

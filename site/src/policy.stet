@@ -44,7 +44,7 @@ pub spec fn Policy.exact_cost(self, price: Int) -> Int {
 pub fn Policy.price_for(self, cost: Price) -> Price fails TooLarge {
   claim if succeeds { result.units == @exact_price(cost.units) }
 
-  // No policy makes a company sell at a loss.
+  // No price is below the cost that it's given. That cost has been rounded (see earnings.stet).
   claim if succeeds and cost >= 0 { result >= cost }
 
   (cost_parts, price_parts) = @ratio()
