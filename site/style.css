@@ -62,7 +62,7 @@ main { display: grid; grid-template-columns: minmax(0, 1fr); gap: 1rem; padding-
 .swatch { display: inline-block; flex: none; width: 0.75em; height: 0.75em; border-radius: 0.2em; background: var(--fill) }
 .company-name { display: inline-flex; align-items: center; gap: 0.4em }
 
-.number-field { width: 6.5rem; height: auto; min-height: 1.75rem; padding: 0 0.5rem; font-size: inherit; font-variant-numeric: tabular-nums; text-align: end }
+.number-field { width: 6.5rem; min-width: calc(var(--characters) * 1ch + 1.125rem); height: auto; min-height: 1.75rem; padding: 0 0.5rem; font-size: inherit; font-variant-numeric: tabular-nums; text-align: end }
 
 dialog footer .apart { margin-inline-end: auto; color: var(--loss) }
 

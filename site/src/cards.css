@@ -12,6 +12,7 @@ select { width: 100% }
 .percent, .price { display: flex; align-items: center; gap: 0.375rem }
 .percent [type="range"] { flex: 1; width: 0; min-width: 0 }
 .percent :global(.number-field) { width: 4.25rem }
+.price { flex-wrap: wrap }
 .price :global(select) { flex: none; width: auto }
 .price :global(.number-field) { flex: 1; width: 0; align-self: stretch; font-weight: 600 }
 .built-up { font-size: 1.125rem; font-weight: 600; line-height: 2rem }

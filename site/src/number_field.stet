@@ -4,6 +4,8 @@ import ./figures
 // A field for a number that isn't negative, which is counted in its last decimal. An entry takes
 // effect at Enter or on leaving the field. If it's refused, the field goes back to `units`.
 pub view NumberField(units: Int, places: Int = 0, least: Int = 0, on.enter: Int, ...input) {
+  live text = figures.decimal(units, places, least: least)
+
   fn enter(typed: Str) {
     if figures.read(typed, places) is some(number) {
       on.enter(number)
@@ -16,7 +18,8 @@ pub view NumberField(units: Int, places: Int = 0, least: Int = 0, on.enter: Int,
     class="number-field"
     inputmode={if places == 0 { "numeric" } else { "decimal" }}
     autocomplete="off"
-    value={figures.decimal(units, places, least: least)}
+    value={@text}
+    style.--characters={@text.size}
     on.change={enter(value)}
     ...
   />
