@@ -1,4 +1,4 @@
-import test_tabs { BrowserTab, css }
+import test_tabs { BrowserTab, css, role }
 import ./fixtures { hub, kettles, kettles_in_stock }
 import ./money { Quote }
 import ./pages { open_with }
@@ -58,4 +58,12 @@ test "a ribbon joins a band to the same band in the next bar" {
   // Lab's 2 sits on 52 in the first bar, and on 63 in the second.
   edges = [ribbon.y, ribbon.y + ribbon.height]
   expect edges.map(y => (110.0 - (y - plot.y) / plot.height * 110.0).round()) == [65.0, 52.0]
+}
+
+test "the keyboard can bring up the figure of a band that's too thin to have it written on" {
+  tab = open_with(kettles())
+  tab.focus("Product")
+  tab.press("tab")
+  expect tab.texts(role(:tooltip))
+    == ["Outside costs: 48.00 Passed through at cost: 4.00 Kept by Lab: 2.00 Kept by Maker: 5.00"]
 }
