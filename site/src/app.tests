@@ -82,3 +82,14 @@ fn coins_in(money: Str) -> Int {
   digits = money.cut(' ').1 else ""
   digits.replace("−", "-").replace(",", "").replace(".", "").to_int() else panic("it's an amount")
 }
+
+// The profit bars are left out, since the table under them has their figures.
+test "every tooltip is on something that the keyboard reaches, or inside one that it does" {
+  tab = open_with(kettles_in_stock())
+  tab.click(
+    each("Cost sheet", "Invoices", "Where the profit lands", "Unsold stock", "Exchange rates")
+  )
+  reached = `button, [tabindex="0"], [tabindex="0"][data-tip] *`
+  expect tab.count(css(".band[data-tip]")) == 18
+  expect tab.count(css("[data-tip]:not({reached}, .profit-bars *)")) == 0
+}
