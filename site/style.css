@@ -86,6 +86,7 @@ dialog footer .apart { margin-inline-end: auto; color: var(--loss) }
 .strip { position: relative; height: 1.25rem }
 .piece { position: absolute; inset-block: 0; background: var(--fill); transition: left 0.2s, width 0.2s }
 .piece[data-tint="loss"] { top: 50% }
+.in-lines { white-space: pre-line }
 .subhead { margin: 1.75rem 0 0.25rem; font-size: 1rem }
 .verdict { margin: 0 0 0.75rem; font: 1.25rem / 1.35 var(--font-heading) }
 

@@ -1,5 +1,6 @@
 // A product's cost sheet, which follows its goods through the companies of one group.
 import widgets/dialog
+import widgets/floating
 import widgets/shortcuts
 import widgets/toasts
 import widgets/tooltips
@@ -44,7 +45,11 @@ view Page() {
     <CompanyDialog/>
     <CostDialog/>
     <dialog.ConfirmDialog/>
-    <tooltips.Tooltips/>
+    // Below a bar of the chart, a tooltip would cover its company's controls.
+    <tooltips.Tooltips
+      placement={floating.Placement { side: :top, align: :center }}
+      popup_class="in-lines"
+    />
     <toasts.ToastList/>
   </div>
 }

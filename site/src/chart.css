@@ -10,7 +10,7 @@ h2 small { color: var(--muted-foreground); font: 500 0.75rem var(--font-sans) }
 svg { position: absolute; inset: 0; width: 100%; height: 100%; max-width: none }
 path { fill: var(--tint); opacity: 0.3; transition: d 0.2s }
 
-.column { position: relative; flex: 1; min-width: 0 }
+.column { position: relative; flex: 1; min-width: 0; outline-offset: -2px }
 .band {
   position: absolute;
   inset-inline: 27%;

@@ -4,7 +4,7 @@ import ./cost_dialog
 import ./desk
 import ./figures
 import ./report { unit_price }
-import ./tints { CompanyName, Swatch, source_label, source_tint }
+import ./tints { CompanyName, Swatch, parts_in_words, source_label, source_tint }
 
 // A bar takes the middle of its column, which is 100 wide. chart.css has the same figures.
 const bar_start = 27
@@ -66,7 +66,13 @@ fn per_unit(amount: Int) -> Text {
 }
 
 view Bar(stack: Stack, top: Int, title: Str) {
-  <div class="column" role="group" aria-label={title}>
+  <div
+    class="column"
+    role="group"
+    aria-label={title}
+    tabindex="0"
+    data-tip={parts_in_words(stack, per_unit)}
+  >
     <p class="total" style.bottom="{percent(stack.height, top)}%">
       <small>"{title} "</small>
       <b>{per_unit(stack.total)}</b>

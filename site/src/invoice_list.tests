@@ -1,4 +1,4 @@
-import test_tabs { BrowserTab, css }
+import test_tabs { BrowserTab, css, role }
 import ./fixtures { caps, kettles, kettles_in_stock }
 import ./pages { card, enter, open_with, rows }
 
@@ -67,6 +67,10 @@ test "an invoice's strip has the parts of that invoice" {
     "Kept by Lab: EUR 1,800.00",
     "Kept by Maker: EUR 4,500.00",
   ]
+
+  tab.focus(css(`[aria-label="Invoice 2"] .data-table`))
+  tab.press("tab")
+  expect tab.texts(role(:tooltip)) == [labels.join(" ")]
 }
 
 test "an invoice on which rounding leaves a loss doesn't just say that it earns 5%" {

@@ -1,11 +1,13 @@
 import ./bands { Stack }
 import ./desk
 import ./figures
-import ./tints { source_label, source_tint }
+import ./tints { parts_in_words, source_label, source_tint }
 
 // A stack that lies on its side, drawn so that `top` would fill the width.
 pub view Strip(stack: Stack, top: Int) {
-  <div class="strip">
+  live parts = parts_in_words(stack, amount => figures.money(amount, desk.sheet.reporting))
+
+  <div class="strip" role="group" aria-label="What’s in it" tabindex="0" data-tip={@parts}>
     for band in stack.bands key band.source {
       <Piece
         from={band.from}

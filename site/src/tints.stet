@@ -1,6 +1,6 @@
 // Each company has a color, and so has each kind of outside cost. An element gets one through its
 // `data-tint`, which style.css turns into the variable `--tint`.
-import ./bands { Source }
+import ./bands { Source, Stack }
 import ./desk
 import ./sheet { CompanyId }
 
@@ -26,6 +26,13 @@ pub fn source_label(source: Source) -> Text {
     :markup(id) => "Kept by {desk.name_of(id)}"
     :group_profit => "Group profit"
   }
+}
+
+// Every part of a stack, a line each. It's the tooltip that the keyboard gets for the whole stack.
+pub fn parts_in_words(stack: Stack, write: fn(Int) -> Text) -> Text {
+  var lines = stack.bands.map(band => "{source_label(band.source)}: {write(band.amount)}")
+  if stack.loss() > 0 { lines.push("Loss: {write(stack.loss())}") }
+  if lines.is_empty() { "Nothing" } else { lines.join("\n") }
 }
 
 pub view Swatch(tint: Literal) { <span class="swatch" data-tint={tint}></span> }
