@@ -86,3 +86,10 @@ test "the figures are downloaded for a spreadsheet" {
   file = tab.downloads()[0]
   expect file.name == "Kettle.csv" and file.text().contains("24900.00,7300.00,17600.00")
 }
+
+test "a file that's dropped on the top bar is opened as a sheet" {
+  tab = open_tab("/")
+  tab.add_file("Kettle.json", "application/json", json.encode(kettles()).bytes)
+  tab.drop_files(css(".wordmark"), ["Kettle.json"])
+  expect tab.value("Product") == "Kettle"
+}
