@@ -93,3 +93,22 @@ test "a file that's dropped on the top bar is opened as a sheet" {
   tab.drop_files(css(".wordmark"), ["Kettle.json"])
   expect tab.value("Product") == "Kettle"
 }
+
+test "wherever a file is dropped, the page keeps it from the browser" {
+  tab = open_tab("/")
+  tab.resize(2000, 4000)
+  tab.add_file("Kettle.json", "application/json", json.encode(kettles()).bytes)
+
+  // The page's outermost element fills the window, and its middle is below the sheet.
+  for target in [css(".wordmark"), "Open", "Product", css(".details"), css("body > div")] {
+    tab.drop_files(target, ["Kettle.json"])
+    expect tab.value("Product") == "Kettle"
+    tab.click("Undo")
+    expect tab.is_disabled("Undo")
+  }
+
+  // A form belongs to the sheet that's open, so that isn't replaced behind it.
+  tab.click("Edit Assembly")
+  tab.drop_files(css("dialog h2"), ["Kettle.json"])
+  expect tab.value("Name") == "Assembly" and tab.value("Product") == "Tern city e-bike"
+}
