@@ -12,6 +12,9 @@
 
 html, body { background: var(--paper) }
 
+/* It fills the window, so that a file can be dropped anywhere. */
+@media screen { .workspace { min-height: 100dvh } }
+
 .top-bar, main { max-width: 88rem; margin-inline: auto; padding-inline: clamp(0.75rem, 2.5vw, 2rem) }
 main { display: grid; grid-template-columns: minmax(0, 1fr); gap: 1rem; padding-bottom: 4rem }
 

@@ -20,31 +20,35 @@ view Page() {
   <div
     on.keydown={if @keys.press(event, toolbar.commands) is some(command) { toolbar.run(command) }}
   >
-    <Toolbar/>
-    <main on.drop={for file in event.files { documents.open(file) }}>
-      <div class="masthead">
-        <h1>
-          <input
-            aria-label="Product"
-            autocomplete="off"
-            value={desk.sheet.product}
-            on.change={documents.rename(value)}
-          />
-        </h1>
-        <Summary/>
-      </div>
-      if desk.is_unreadable {
-        <p class="alert warning" role="alert">
-          "The sheet that this browser had kept couldn’t be read, so here’s an example in its place."
-        </p>
-      }
-      <PlaceholderNotice on.mend={details.show_rates()}/>
-      <Chain/>
-      <Details/>
-    </main>
-    <CompanyDialog/>
-    <CostDialog/>
-    <dialog.ConfirmDialog/>
+    <div class="workspace" on.drop={for file in event.files { documents.open(file) }}>
+      <Toolbar/>
+      <main>
+        <div class="masthead">
+          <h1>
+            <input
+              aria-label="Product"
+              autocomplete="off"
+              value={desk.sheet.product}
+              on.change={documents.rename(value)}
+            />
+          </h1>
+          <Summary/>
+        </div>
+        if desk.is_unreadable {
+          <p class="alert warning" role="alert">
+            "The sheet that this browser had kept couldn’t be read, so here’s an example in its place."
+          </p>
+        }
+        <PlaceholderNotice on.mend={details.show_rates()}/>
+        <Chain/>
+        <Details/>
+      </main>
+    </div>
+    <div on.drop={if not event.files.is_empty() { documents.refuse_drop() }}>
+      <CompanyDialog/>
+      <CostDialog/>
+      <dialog.ConfirmDialog/>
+    </div>
     // Below a bar of the chart, a tooltip would cover its company's controls.
     <tooltips.Tooltips
       placement={floating.Placement { side: :top, align: :center }}

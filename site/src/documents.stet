@@ -31,6 +31,11 @@ pub action open(file: File) {
   @filed = opened
 }
 
+// A form or a question is about the sheet that's open, so no file may replace that behind it.
+pub fn refuse_drop() {
+  desk.refuse("Close the dialog first, and then drop the file.")
+}
+
 // The browser keeps only one sheet, so work that isn't in a file would be lost.
 fn may_replace() -> Bool {
   if @filed == desk.sheet or Example.all.any(example => example.sheet() == desk.sheet) {
