@@ -82,13 +82,11 @@ test "quoting the rates against the dong doesn't quietly move the profit" {
   expect summary(tab)[2] == "EUR 1,929,890.91"
 }
 
-test "until the adviser agrees, no choice of base changes what one currency buys of another" (
-  seed: u64,
-  base: Currency,
-) {
+test "until the adviser agrees, no choice of base changes what one currency buys of another" {
   set_time_limit(2m)
+  base = each(Currency.all)
   var sheet = kettles()
-  sheet.rates = drawn_sheet(seed, :ordinary).rates
+  sheet.rates = drawn_sheet(u64(Int(base)), :ordinary).rates
   _ = work_out(sheet) catch TooLarge(_) { return }
   tab = open_with(sheet)
   tab.click("Exchange rates")
