@@ -1,7 +1,9 @@
+import json
 import test_tabs { css, open_tab, role }
 import ./examples { Example }
-import ./fixtures { kettles }
+import ./fixtures { kettles, pumps }
 import ./pages { card, enter, open_with, summary, toast }
+import ./sheet { Sheet }
 
 with test_tabs
 
@@ -53,6 +55,30 @@ test "a company is removed with its costs, and undo brings it back" {
   expect tab.texts(css(".total b")) == ["59.00", "81.33", "81.33"]
   tab.click("Undo")
   expect summary(tab)[2] == "EUR 44,000.00"
+}
+
+test "a removed company's stock stays unsold, and one undo brings it back" {
+  tab = open_with(pumps())
+  tab.click("Edit Hub")
+  tab.click("Remove company")
+  expect card(tab, "Customers")[0] == "400"
+  expect (tab.value("In stock at Plant"), tab.value("In stock at Shop")) == ("400", "200")
+  expect (card(tab, "Plant").last(), card(tab, "Shop").last()) == ("EUR 18,000.00", "EUR 8,000.00")
+  expect summary(tab) == ["EUR 26,000.00", "EUR 6,000.00", "EUR 20,000.00"]
+  expect toast(tab).starts_with("Removed Hub. Its 300 units went to the warehouse of Plant.")
+
+  tab.click("Undo")
+  expect json.decode<Sheet>(tab.stored(:local, "sheet") else "") == pumps()
+}
+
+test "the maker's stock goes to the next warehouse, and the last company's to the one before" {
+  (name, moved, other, stock) =
+    each(("Plant", 100, "Shop", ("400", "200")), ("Shop", 200, "Plant", ("500", "100")))
+  tab = open_with(pumps())
+  tab.click("Edit {name}")
+  tab.click("Remove company")
+  expect (tab.value("In stock at Hub"), tab.value("In stock at {other}")) == stock
+  expect toast(tab).contains("Its {moved} units went to the warehouse of Hub.")
 }
 
 test "the only company on the chain can't be removed" {

@@ -60,3 +60,15 @@ pub fn caps(resin: Price) -> Sheet {
   sheet.add_cost(Cost { ..cost("Resin", maker, 0, :eur), quote })
   sheet
 }
+
+// Plant makes 1,000 pumps and keeps what's left of 100. The warehouses hold 100, 300 and 200.
+pub fn pumps() -> Sheet {
+  var sheet = Sheet("Pump", company("Plant", :eur, :markup, 10), 1000)
+  _ = sheet.add_to_chain(company("Hub", :eur, :markup, 5))
+  _ = sheet.add_to_chain(company("Shop", :eur, :margin, 20))
+  sheet.add_cost(cost("Parts", maker, 50, :eur))
+  sheet.market_price = Quote { price: 100, currency: :eur }
+  sheet.set_principal(maker)
+  for (id, units) in [(maker, 100), (hub, 300), (shop, 200)] { sheet.set_stock(id, units) }
+  sheet
+}
