@@ -151,6 +151,9 @@ pub fn Sheet.currencies_without_rates(self) -> List<Currency> {
 
 pub fn Sheet.units_in_stock(self) -> Int { @chain.sum(stop => stop.in_stock) }
 
+// Customers have bought all that isn't in a warehouse. No change to the companies may move this.
+spec fn Sheet.units_bought(self) -> Int { @made - @chain.sum(stop => stop.in_stock) }
+
 pub fn Sheet.set_made(edit self, units: Units) fails Refusal {
   claim succeeds == (units >= old @units_in_stock())
   claim if succeeds { @made == units } else { @made == old @made }
@@ -200,6 +203,8 @@ pub fn Sheet.add_supplier(edit self, company: Company) -> CompanyId {
 
 // Adds a company at the end of the chain.
 pub fn Sheet.add_to_chain(edit self, company: Company) -> CompanyId {
+  claim @units_bought() == (old self).units_bought()
+
   id = @add_supplier(company)
   @chain.push(Stop { company: id })
   id
@@ -220,6 +225,7 @@ pub fn Sheet.move(edit self, id: CompanyId, to: Size) fails Refusal {
   claim succeeds == is_on(old @chain, id)
   claim if succeeds { @chain[min(to, @chain.size - 1)].company == id }
   claim is_permutation(@chain, old @chain)
+  claim @units_bought() == (old self).units_bought()
   claim identical(self, Sheet { ..old self, chain: @chain })
 
   var at = @position(id) else fail :no_such_company
@@ -237,6 +243,8 @@ pub fn Sheet.move(edit self, id: CompanyId, to: Size) fails Refusal {
 // What the company bought goes with it. What it supplied is still a real cost, and so comes from
 // outside the group from now on.
 pub fn Sheet.remove_company(edit self, id: CompanyId) fails Refusal {
+  claim @units_bought() == (old self).units_bought()
+
   name = copy (@companies.get(id) else fail :no_such_company).name
   if @position(id) is some(position) {
     if @chain.size == 1 { fail :last_on_chain }

@@ -1,3 +1,4 @@
+import ./drawn { drawn_sheet }
 import ./fixtures { cost, hub, kettles, kettles_in_stock, lab, maker, shop }
 
 test "a warehouse can't keep units that a later one has received" {
@@ -33,6 +34,16 @@ test "a company's purchases are removed with it, and its supplies come from outs
 
   sheet.remove_company(shop)
   expect sheet.remove_company(maker) fails :last_on_chain
+}
+
+test "customers have bought as many units, whichever companies are removed" (seed: u64, first: u8) {
+  var sheet = drawn_sheet(seed, :ordinary)
+  bought = sheet.made - sheet.units_in_stock()
+  while sheet.chain.size > 1 {
+    ids = sheet.companies.keys()
+    sheet.remove_company(ids[Int(first) % ids.size])
+    expect sheet.made - sheet.units_in_stock() == bought
+  }
 }
 
 test "a cost needs a buyer on the chain, and a supplier that isn't the buyer" {
