@@ -48,6 +48,21 @@ fn name_problem(name: Str, opened: Target) -> Text? {
   if is_taken { "Another company has that name." } else { none }
 }
 
+// It has to be worded while the sheet still has the company.
+fn removal_message(id: CompanyId) -> Text {
+  sheet = desk.sheet
+  bought = sheet.costs_of(id).size
+  with_costs = if bought == 0 { "" } else { " and its {bought.with_noun("cost", "costs")}" }
+  removed = "Removed {desk.name_of(id)}{with_costs}."
+  position = sheet.position(id) else return removed
+  heir = sheet.heir_of(position) else return removed
+  units = sheet.chain[position].in_stock
+  if units == 0 { return removed }
+
+  name = desk.name_of(sheet.chain[heir].company)
+  "{removed} Its {units.with_noun("unit", "units")} went to the warehouse of {name}."
+}
+
 view Form(target: Target, on.close) {
   var draft = first_draft(target)
   var problem: Text? = none
@@ -72,10 +87,9 @@ view Form(target: Target, on.close) {
   }
 
   fn remove(id: CompanyId) {
-    (name, bought) = (desk.name_of(id), desk.sheet.costs_of(id).size)
+    message = removal_message(id)
     if not desk.change(sheet => sheet.remove_company(id)) { return }
-    with_costs = if bought == 0 { "" } else { " and its {bought.with_noun("cost", "costs")}" }
-    toasts.show("Removed {name}{with_costs}.")
+    toasts.show(message)
     on.close()
   }
 

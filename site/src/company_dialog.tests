@@ -51,7 +51,7 @@ test "a company is removed with its costs, and undo brings it back" {
   tab = open_with(kettles())
   tab.click("Edit Hub")
   tab.click("Remove company")
-  expect toast(tab).starts_with("Removed Hub and its 2 costs.")
+  expect toast(tab).starts_with("Removed Hub and its 2 costs.") and not toast(tab).contains("went")
   expect tab.texts(css(".total b")) == ["59.00", "81.33", "81.33"]
   tab.click("Undo")
   expect summary(tab)[2] == "EUR 44,000.00"

@@ -240,14 +240,31 @@ pub fn Sheet.move(edit self, id: CompanyId, to: Size) fails Refusal {
   }
 }
 
-// What the company bought goes with it. What it supplied is still a real cost, and so comes from
-// outside the group from now on.
+// Whose warehouse takes the stock at this position if its company is removed. That's the one before
+// it, or the next if it's the maker, and none if it's alone on the chain.
+pub fn Sheet.heir_of(self, position: Size) -> Size? {
+  if position > 0 { position - 1 } else if @chain.size > 1 { 1 } else { none }
+}
+
+// What the company bought goes with it, and its stock stays unsold. What it supplied is still a
+// real cost, and so comes from outside the group from now on.
 pub fn Sheet.remove_company(edit self, id: CompanyId) fails Refusal {
   claim @units_bought() == (old self).units_bought()
 
+  // Its units go to the warehouse before it, or to the next if it was the maker, and no others
+  // move.
+  claim if succeeds and (old self).position(id) is some(gone) {
+    @chain.size == old @chain.size - 1 and every at, stop in @chain {
+      spec was = (old @chain)[if at < gone { at } else { at + 1 }]
+      spec moved = if at == max(gone - 1, 0) { (old @chain)[gone].in_stock } else { 0 }
+      stop.company == was.company and stop.in_stock == was.in_stock + moved
+    }
+  }
+
   name = copy (@companies.get(id) else fail :no_such_company).name
   if @position(id) is some(position) {
-    if @chain.size == 1 { fail :last_on_chain }
+    heir = @heir_of(position) else fail :last_on_chain
+    @chain[heir].in_stock += @chain[position].in_stock
     _ = @chain.remove(position)
   }
 
