@@ -1,8 +1,8 @@
 import json
 import test_tabs { css, open_tab, role }
 import ./examples { Example }
-import ./fixtures { kettles, pumps }
-import ./pages { card, enter, open_with, summary, toast }
+import ./fixtures { kettles, pumps, valves }
+import ./pages { card, enter, open_with, profits, summary, toast }
 import ./sheet { Sheet }
 
 with test_tabs
@@ -79,6 +79,25 @@ test "the maker's stock goes to the next warehouse, and the last company's to th
   tab.click("Remove company")
   expect (tab.value("In stock at Hub"), tab.value("In stock at {other}")) == stock
   expect toast(tab).contains("Its {moved} units went to the warehouse of Hub.")
+}
+
+test "what a removed supplier passed through is still passed through" {
+  tab = open_with(valves())
+  expect profits(tab, ["Plant", "Shop", "Lab"]) == ["EUR 5,000.00", "EUR 13,750.00", "EUR 0.00"]
+  tab.click("Edit Lab")
+  tab.click("Remove company")
+  expect profits(tab, ["Plant", "Shop"]) == ["EUR 5,000.00", "EUR 13,750.00"]
+  expect tab.is_checked("Pass through Testing")
+}
+
+test "the company that keeps what's left still does after another is removed" {
+  tab = open_with(valves())
+  tab.type("How Plant earns", "Keeps what’s left")
+  enter(tab, "Customers’ price", "100")
+  expect profits(tab, ["Plant", "Shop"]) == ["EUR 22,000.00", "EUR 18,000.00"]
+  tab.click("Edit Lab")
+  tab.click("Remove company")
+  expect profits(tab, ["Plant", "Shop"]) == ["EUR 22,000.00", "EUR 18,000.00"]
 }
 
 test "the only company on the chain can't be removed" {

@@ -1,7 +1,7 @@
 import test_tabs { css }
 import ./examples { Example }
-import ./fixtures { kettles, kettles_in_stock }
-import ./pages { enter, open_with, rows, summary }
+import ./fixtures { kettles, kettles_in_stock, valves }
+import ./pages { enter, open_with, profits, rows, summary }
 
 with test_tabs
 
@@ -26,6 +26,12 @@ test "a cost that's passed through loses every markup that it had" {
   // Maker marks up only the steel: 38, 41.80, then 56.16 and 78.88, with 14, 20 and 20 at cost.
   expect tab.texts(css(".total b")) == ["55.80", "76.16", "98.88", "98.88"]
   expect rows(tab, "Cost sheet")[1] == "Design | Maker | Lab | GBP | 10.00 | – | 10,000.00"
+}
+
+test "a cost that's no longer passed through is marked up by each company" {
+  tab = open_with(valves())
+  tab.click("Pass through Testing")
+  expect profits(tab, ["Lab", "Plant", "Shop"]) == ["EUR 500.00", "EUR 6,050.00", "EUR 16,637.50"]
 }
 
 test "a dearer pass-through cost raises the price by as much, and no profit" {

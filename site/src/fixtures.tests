@@ -72,3 +72,13 @@ pub fn pumps() -> Sheet {
   for (id, units) in [(maker, 100), (hub, 300), (shop, 200)] { sheet.set_stock(id, units) }
   sheet
 }
+
+// Plant sells 1,000 valves to Shop, and passes through the testing that it buys from Lab.
+pub fn valves() -> Sheet {
+  var sheet = Sheet("Valve", company("Plant", :eur, :markup, 10), 1000)
+  _ = sheet.add_to_chain(company("Shop", :eur, :margin, 20))
+  supplier = Supplier.group(sheet.add_supplier(company("Lab", :eur, :markup, 5)))
+  sheet.add_cost(cost("Parts", maker, 50, :eur))
+  sheet.add_cost(Cost { ..cost("Testing", maker, 10, :eur), supplier, is_passed_through: true })
+  sheet
+}

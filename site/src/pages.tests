@@ -26,6 +26,11 @@ pub fn card(tab: BrowserTab, name: Str) -> List<Text> {
   tab.texts(css(`article[aria-label="` + name + `"] dd`)).filter(text => not text.is_empty())
 }
 
+// The profit on each of these companies' cards.
+pub fn profits(tab: BrowserTab, names: [Str]) -> List<Text> {
+  names.map(name => card(tab, name).last() else panic("a card has a profit"))
+}
+
 // Each row of a table, as the texts of its cells that aren't empty.
 pub fn rows(tab: BrowserTab, label: Str) -> List<Text> {
   row = `table[aria-label="` + label + `"] tbody tr`

@@ -261,6 +261,34 @@ pub fn Sheet.remove_company(edit self, id: CompanyId) fails Refusal {
     }
   }
 
+  // The other companies' costs all stay, and change only in who supplies them.
+  claim if succeeds {
+    every number, cost in old @costs {
+      spec supplier = if cost.supplier == :group(id) {
+        Supplier.outside((old @companies)[id].name)
+      } else {
+        cost.supplier
+      }
+
+      if cost.buyer == id {
+        not @costs.has(number)
+      } else {
+        @costs.get(number) == Cost { ..cost, supplier }
+      }
+    }
+  }
+
+  // Any other company that keeps what's left still does, and nothing else on the sheet changes.
+  claim @principal == if succeeds and old @principal == id { none } else { old @principal }
+  claim every other, company in old @companies {
+    if succeeds and other == id { not @companies.has(id) } else { @companies.get(other) == company }
+  }
+
+  claim identical(
+    self,
+    Sheet { ..old self, companies: @companies, chain: @chain, costs: @costs, principal: @principal },
+  )
+
   name = copy (@companies.get(id) else fail :no_such_company).name
   if @position(id) is some(position) {
     heir = @heir_of(position) else fail :last_on_chain
@@ -292,6 +320,11 @@ pub fn Sheet.add_cost(edit self, cost: Cost) fails Refusal {
 }
 
 pub fn Sheet.set_cost(edit self, id: Int, cost: Cost) fails Refusal {
+  // The cost is kept just as it was entered, and nothing else changes.
+  claim if succeeds { @costs.get(id) == cost } else { identical(self, old self) }
+  claim every other: Int { other == id or @costs.get(other) == (old @costs).get(other) }
+  claim identical(self, Sheet { ..old self, costs: @costs })
+
   if not is_on(@chain, cost.buyer) { fail :no_such_company }
   if cost.supplier is :group(supplier) {
     if not @companies.has(supplier) { fail :no_such_company }
