@@ -1,12 +1,14 @@
 import test_tabs { css }
 import ./drawn { drawn_sheet }
-import ./fixtures { company, kettles, kettles_in_stock }
+import ./fixtures { company, kettles, kettles_in_stock, pumps }
 import ./pages { card, enter, open_with, summary, toast }
 import ./report { Report, work_out }
 import ./rounding { TooLarge }
 import ./sheet { Company, Cost }
 
 with test_tabs
+
+const priced_units = "Units that the customers’ price is for"
 
 test "each card has its company's units and profit" {
   tab = open_with(kettles_in_stock())
@@ -70,6 +72,15 @@ test "once the market sets the price, a markup only moves profit around" {
   expect summary(tab)[2] == "EUR 54,000.00"
   tab.type("Customers’ currency", "EUR")
   expect summary(tab)[2] == "EUR 84,000.00"
+}
+
+test "a market price for a hundred units isn't shown as the price of one" {
+  var sheet = pumps()
+  sheet.market_price = Quote { price: 850, currency: :eur, per: 100 }
+  tab = open_with(sheet)
+  expect (tab.value("Customers’ price"), tab.value(priced_units)) == ("850.00", "100")
+  enter(tab, "Customers’ price", "900")
+  expect card(tab, "Customers")[..2] == ["400", "EUR 3,600.00"]
 }
 
 test "only one company keeps what's left, and the market price outlasts it" {
