@@ -83,6 +83,27 @@ test "a market price for a hundred units isn't shown as the price of one" {
   expect card(tab, "Customers")[..2] == ["400", "EUR 3,600.00"]
 }
 
+test "customers are billed just what their card says, however many units its price is for" {
+  seed = each(0..12)
+  var sheet = drawn_sheet(u64(seed), :ordinary)
+  sheet.market_price.per *= Int(10).pow(seed % 4)
+  sheet.set_principal(sheet.chain[0].company)
+  report = work_out(sheet) catch TooLarge(_) { return }
+  tab = open_with(sheet)
+
+  // A price that doesn't say how many units it's for reads as the price of one.
+  per = if tab.is_visible(priced_units) { tab.value(priced_units) } else { "1" }
+  [price, units, bought] = [
+    figures.read(tab.value("Customers’ price"), 4),
+    figures.read(per, 0),
+    figures.read(card(tab, "Customers")[0], 0),
+  ].map(it => i128(it else panic("it's a number"))) else panic("there are three")
+  invoice = report.legs[sheet.chain.size - 1].sale
+  expect tab.value("Customers’ currency") == invoice.currency.name
+  expect (price * bought * invoice.currency.coins).div_round(units * 10_000, :half_up)
+    == i128(invoice.total())
+}
+
 test "only one company keeps what's left, and the market price outlasts it" {
   tab = open_with(kettles())
   tab.type("How Hub earns", "Keeps what’s left")
