@@ -9,12 +9,14 @@ header p, .note, dt { color: var(--muted-foreground); font-size: 0.8125rem; font
 .warning-note { color: var(--loss); font-size: 0.8125rem; line-height: 1.25 }
 select { width: 100% }
 
-.percent, .price { display: flex; align-items: center; gap: 0.375rem }
+.percent, .price, .per { display: flex; align-items: center; gap: 0.375rem }
 .percent [type="range"] { flex: 1; width: 0; min-width: 0 }
 .percent :global(.number-field) { width: 4.25rem }
 .price { flex-wrap: wrap }
 .price :global(select) { flex: none; width: auto }
 .price :global(.number-field) { flex: 1; width: 0; align-self: stretch; font-weight: 600 }
+.per { flex-wrap: wrap; justify-content: end; color: var(--muted-foreground) }
+.per :global(.number-field) { width: 4.25rem; color: var(--foreground) }
 .built-up { font-size: 1.125rem; font-weight: 600; line-height: 2rem }
 
 dl { display: grid; grid-template-columns: minmax(0, 1fr); gap: 0; margin-top: auto }

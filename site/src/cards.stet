@@ -152,21 +152,7 @@ pub view CustomersCard() {
   <article class="company" data-tint="group" aria-label="Customers">
     <header><h3>"Customers"</h3><p>"Outside the group"</p></header>
     if desk.sheet.principal is not none {
-      <div class="price">
-        <CurrencySelect
-          aria-label="Customers’ currency"
-          is_narrow
-          currency={@price.currency}
-          on.pick={edits.set_market_price(Quote { ..@price, currency: value })}
-        />
-        <NumberField
-          aria-label="Customers’ price"
-          units={@price.price.units}
-          places={4}
-          least={figures.places_of(@price.currency)}
-          on.enter={edits.set_market_price(Quote { ..@price, price: Price.units(value) })}
-        />
-      </div>
+      <MarketPriceFields/>
       <p class="note">"The market sets this price, so markups only move profit around."</p>
     } else {
       <p class="built-up">
@@ -187,4 +173,33 @@ pub view CustomersCard() {
       <Profit label="Group profit" amount={desk.report.books.group_profit()}/>
     </dl>
   </article>
+}
+
+view MarketPriceFields() {
+  live quote = desk.sheet.market_price
+
+  <div class="price">
+    <CurrencySelect
+      aria-label="Customers’ currency"
+      is_narrow
+      currency={@quote.currency}
+      on.pick={edits.set_market_price(Quote { ..@quote, currency: value })}
+    />
+    <NumberField
+      aria-label="Customers’ price"
+      units={@quote.price.units}
+      places={4}
+      least={figures.places_of(@quote.currency)}
+      on.enter={edits.set_market_price(Quote { ..@quote, price: Price.units(value) })}
+    />
+  </div>
+  <div class="per">
+    "for"
+    <NumberField
+      aria-label="Units that the customers’ price is for"
+      units={@quote.per}
+      on.enter={edits.set_market_units(value)}
+    />
+    if @quote.per == 1 { "unit" } else { "units" }
+  </div>
 }

@@ -83,6 +83,19 @@ test "a market price for a hundred units isn't shown as the price of one" {
   expect card(tab, "Customers")[..2] == ["400", "EUR 3,600.00"]
 }
 
+test "the units that a market price is for start at 1, and changing them leaves the price alone" {
+  tab = open_with(kettles())
+  tab.type("How Hub earns", "Keeps what’s left")
+  expect tab.value(priced_units) == "1"
+  enter(tab, priced_units, "2")
+  expect (tab.value("Customers’ price"), card(tab, "Customers")[1]) == ("137.50", "EUR 55,000.00")
+
+  enter(tab, priced_units, "0")
+  expect toast(tab).contains("a whole number from 1 up") and tab.value(priced_units) == "2"
+  tab.type("Customers’ currency", "EUR")
+  expect (tab.value(priced_units), card(tab, "Customers")[1]) == ("2", "EUR 68,750.00")
+}
+
 test "customers are billed just what their card says, however many units its price is for" {
   seed = each(0..12)
   var sheet = drawn_sheet(u64(seed), :ordinary)
@@ -90,12 +103,9 @@ test "customers are billed just what their card says, however many units its pri
   sheet.set_principal(sheet.chain[0].company)
   report = work_out(sheet) catch TooLarge(_) { return }
   tab = open_with(sheet)
-
-  // A price that doesn't say how many units it's for reads as the price of one.
-  per = if tab.is_visible(priced_units) { tab.value(priced_units) } else { "1" }
   [price, units, bought] = [
     figures.read(tab.value("Customers’ price"), 4),
-    figures.read(per, 0),
+    figures.read(tab.value(priced_units), 0),
     figures.read(card(tab, "Customers")[0], 0),
   ].map(it => i128(it else panic("it's a number"))) else panic("there are three")
   invoice = report.legs[sheet.chain.size - 1].sale

@@ -1,4 +1,5 @@
 // What the page's controls do to the open sheet.
+import ./cost_draft { Mistake }
 import ./desk
 import ./flow { Units, most_units }
 import ./money { Quote }
@@ -58,6 +59,11 @@ fn checked_policy(method: Method, given: Hundredths) -> Policy? {
 }
 
 pub fn set_market_price(quote: Quote) { desk.change(sheet => sheet.market_price = quote) }
+
+pub fn set_market_units(per: Int) {
+  if per < 1 { return desk.refuse(Mistake.bad_per.message) }
+  desk.change(sheet => sheet.market_price.per = per)
+}
 
 pub fn set_made(count: Int) {
   units = Units.of(count)

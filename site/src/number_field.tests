@@ -15,7 +15,7 @@ fn long_numbers() -> Sheet {
   sheet.set_company(maker, Company { ..sheet.company(maker), policy })
   quote = Quote { price: 88_888_888_888.8888, currency: :idr, per: 1_000_000 }
   sheet.set_cost(0, Cost { ..sheet.costs[0], quote })
-  sheet.market_price = Quote { price: 8_888_888.8888, currency: :vnd }
+  sheet.market_price = Quote { price: 8_888_888.8888, currency: :vnd, per: 888_888_888 }
   sheet.set_principal(hub)
   sheet.rates.entered[:idr] = 888_888.888888
   sheet.rates.entered[:vnd] = 888_888.888888
