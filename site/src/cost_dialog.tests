@@ -1,6 +1,6 @@
 import test_tabs { css, role }
 import ./fixtures { kettles }
-import ./pages { card, enter, open_with, rows, toast }
+import ./pages { card, click_outside, enter, open_with, rows, toast }
 
 with test_tabs
 
@@ -33,6 +33,17 @@ test "the form says what's missing, and keeps what was typed" {
   enter(tab, "For how many units", "1")
   expect rows(tab, "Cost sheet")[3]
     == "Cord | Maker | Outside the group | CNY | 0.1875 | – | 187.50"
+}
+
+test "a click outside the form keeps what was typed, and Escape drops it" {
+  tab = open_with(kettles())
+  before = tab.stored(:local, "sheet")
+  tab.click("Add a cost")
+  tab.type("Name", "Freight")
+  click_outside(tab)
+  expect tab.is_visible(role(:dialog)) and tab.value("Name") == "Freight"
+  tab.press("escape")
+  expect not tab.is_visible(role(:dialog)) and tab.stored(:local, "sheet") == before
 }
 
 test "a supplier that's picked as the buyer no longer supplies the cost" {

@@ -18,6 +18,13 @@ pub fn enter(tab: BrowserTab, field: Str, text: Str) {
   tab.press("enter")
 }
 
+// Clicks on the backdrop, just outside the open dialog.
+pub fn click_outside(tab: BrowserTab) {
+  tab.point_at(css("dialog"), -20.0, 10.0)
+  tab.pointer_down()
+  tab.pointer_up()
+}
+
 // The newest one.
 pub fn toast(tab: BrowserTab) -> Text { tab.texts(css(".toast")).first() else "" }
 
