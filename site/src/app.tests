@@ -1,7 +1,7 @@
-import test_tabs { css, open_blank_tab, open_tab }
+import test_tabs { css, open_blank_tab, open_tab, role }
 import ./examples { Example }
 import ./fixtures { kettles_in_stock }
-import ./pages { enter, open_with, summary }
+import ./pages { click_outside, enter, open_with, summary }
 
 with test_tabs
 
@@ -51,6 +51,27 @@ test "a sheet is built from nothing" {
 
   // The factory earns 2 on each of 1,000, and the showroom sells 600 of them for 60.
   expect summary(tab) == ["EUR 12,800.00", "EUR 800.00", "EUR 12,000.00"]
+}
+
+test "no form closes at a click outside it, and each does at Escape, Cancel or another tab's change" {
+  set_time_limit(2m)
+  tab = open_with(kettles_in_stock())
+  other = open_tab("/")
+  for i, form in ["Add a cost", "Edit Steel", "Add a company", "Add a supplier", "Edit Hub"] {
+    for close in ["escape", "Cancel", "other tab"] {
+      tab.click(form)
+      tab.type("Name", "Half typed")
+      click_outside(tab)
+      expect tab.is_visible(role(:dialog)) and tab.value("Name") == "Half typed"
+      match close {
+        "escape" => tab.press(close)
+        "Cancel" => tab.click(close)
+        else => enter(other, "Product", "Kettle {i}")
+      }
+
+      expect not tab.is_visible(role(:dialog)) and tab.is_disabled("Undo")
+    }
+  }
 }
 
 test "every part fits a phone" {
