@@ -93,7 +93,8 @@ view Form(target: Target, on.close) {
     on.close()
   }
 
-  <dialog.Dialog aria-label={title_for(target)} on.close={on.close()}>
+  // Unlike a Dialog, this stays open at a click outside. It's still a form, and not an alert.
+  <dialog.AlertDialog role="dialog" aria-label={title_for(target)} on.close={on.close()}>
     <form on.submit={save()}>
       <h2>{title_for(target)}</h2>
       if target == :new_on_chain {
@@ -115,5 +116,5 @@ view Form(target: Target, on.close) {
         <button class="primary">"Save"</button>
       </footer>
     </form>
-  </dialog.Dialog>
+  </dialog.AlertDialog>
 }

@@ -55,7 +55,8 @@ view Form(target: Target, on.close) {
     on.close()
   }
 
-  <dialog.Dialog class="roomy" aria-label={@title} on.close={on.close()}>
+  // Unlike a Dialog, this stays open at a click outside. It's still a form, and not an alert.
+  <dialog.AlertDialog role="dialog" class="roomy" aria-label={@title} on.close={on.close()}>
     <form on.submit={save()}>
       <h2>{@title}</h2>
       <div class="fields">
@@ -84,7 +85,7 @@ view Form(target: Target, on.close) {
         <button class="primary">"Save"</button>
       </footer>
     </form>
-  </dialog.Dialog>
+  </dialog.AlertDialog>
 }
 
 view PartyFields(edit draft: Draft) {
