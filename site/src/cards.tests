@@ -4,7 +4,7 @@ import ./fixtures { company, kettles, kettles_in_stock, pumps }
 import ./pages { card, enter, open_with, summary, toast }
 import ./report { Report, work_out }
 import ./rounding { TooLarge }
-import ./sheet { Company, Cost }
+import ./sheet { Company, Cost, Sheet }
 
 with test_tabs
 
@@ -172,6 +172,21 @@ test "a long name stays on its card" {
   tab = open_with(sheet)
   name = tab.bounding_box(css(".stops > li:last-child h3 span"))
   expect not name.overlaps(tab.bounding_box(css(".stops > li:last-child > button")))
+}
+
+fn chain_of_ten(name: Str) -> Sheet {
+  var sheet = Sheet("Kettle", company("{name} 1", :eur, :markup, 5), 1000)
+  for number in 2..=10 {
+    _ = sheet.add_to_chain(company("{name} {number}", :eur, :markup, 5))
+  }
+
+  sheet
+}
+
+test "on a chain of ten, names that differ only at the end can be told apart" {
+  tab = open_with(chain_of_ten("Company Number"))
+  expect tab.texts(css(".stops h3"))[..2] == ["Company Number 1", "Company Number 2"]
+  expect not tab.overflows_horizontally(css(".stops h3 span"))
 }
 
 // Whether the company's books show its percent, to within a tenth of a point.
