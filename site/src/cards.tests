@@ -189,6 +189,23 @@ test "on a chain of ten, names that differ only at the end can be told apart" {
   expect not tab.overflows_horizontally(css(".stops h3 span"))
 }
 
+test "every card shows its whole name and country, on a screen, a phone and paper" {
+  name = each("Tern Brands International Holdings", "Hausgerätevertriebsgesellschaft".repeat(3))
+  var sheet = chain_of_ten(name)
+  _ = sheet.add_supplier(Company { ..company(name, :eur, :markup, 5), country: name })
+  tab = open_with(sheet)
+  for (width, is_printing) in [(1280, false), (360, false), (1030, true)] {
+    tab.resize(width, 800)
+    tab.set_printing(is_printing)
+    expect not tab.overflows_horizontally(css(".company header, .company header *"))
+    for number in 1..=10 {
+      header = "[aria-label=\"{name} {number}\"] header"
+      (text, room) = (tab.bounding_box(css("{header} span")), tab.bounding_box(css("{header} h3")))
+      expect text.y >= room.y and text.y + text.height <= room.y + room.height
+    }
+  }
+}
+
 // Whether the company's books show its percent, to within a tenth of a point.
 fn earns_its_policy(report: Report, id: CompanyId) -> Bool {
   (account, policy) = (report.books.account(id), report.sheet.company(id).policy)
