@@ -1,8 +1,8 @@
 .company { display: flex; flex: 1; flex-direction: column; gap: 0.5rem; min-width: 0; padding: 0.625rem 0.875rem 0.75rem; border-top: 3px solid var(--tint); font-size: 0.875rem }
 h3, p, dl, dd { margin: 0 }
 h3 { display: flex; padding-inline-end: 1.5rem; font-size: 1rem }
-h3 button { display: flex; flex: 0 1 auto; max-width: 100%; align-items: center; gap: 0.375rem; width: auto; min-width: 0; font: inherit }
-h3 span { overflow: hidden; text-overflow: ellipsis; white-space: nowrap }
+h3 button { display: flex; flex: 0 1 auto; max-width: 100%; align-items: center; gap: 0.375rem; width: auto; min-width: 0; height: auto; font: inherit; text-align: start }
+header, h3 span { overflow-wrap: anywhere; white-space: normal }
 h3 button:hover span { text-decoration: underline }
 header p, .note, dt { color: var(--muted-foreground); font-size: 0.8125rem; font-weight: 400 }
 .note { line-height: 1.25 }
@@ -30,4 +30,10 @@ dd { margin-inline-start: auto; font-variant-numeric: tabular-nums; white-space:
   .supplier { display: grid; grid-template-columns: repeat(4, minmax(0, 14rem)); align-items: center; gap: 1.5rem; padding-block: 0.375rem; border-top: 0; border-inline-start: 3px solid var(--tint) }
   .supplier .warning-note { grid-column: 1 / -1; margin-top: -1.25rem }
   .supplier dl, .supplier .profit { margin: 0; border: 0 }
+}
+
+/* On paper a long chain's cards are narrow, and have no handle to keep clear of. */
+@media print {
+  .company { padding-inline: 0.5rem }
+  h3 { padding: 0; font-size: 0.875rem }
 }
