@@ -1,0 +1,64 @@
+// Goods that cost under a cent, in batches so large that a price's last decimals are real money.
+import test_tabs { css }
+import ./fixtures { caps, company, cost, hub, maker }
+import ./money { Price, Quote }
+import ./pages { card, enter, open_with, profits, summary }
+import ./sheet { Cost, Sheet }
+
+with test_tabs
+
+fn plant_and_dist(product: Str, made: Int) -> Sheet {
+  var sheet = Sheet(product, company("Plant", :eur, :markup, 5), made)
+  _ = sheet.add_to_chain(company("Dist", :eur, :margin, 4))
+  sheet
+}
+
+fn bulk(name: Str, price: Price, per: Int) -> Cost {
+  Cost { ..cost(name, maker, 0, :eur), quote: Quote { price, currency: :eur, per } }
+}
+
+fn lined_caps() -> Sheet {
+  var sheet = plant_and_dist("Cap", 200_000_000)
+  costs: List<(Text, Price)> = [("Resin", 6.45), ("Liner", 0.84), ("Ink", 0.04), ("Molding", 1.13)]
+  for (name, price) in costs { sheet.add_cost(bulk(name, price, 1000)) }
+  sheet.set_stock(hub, 10_000_000)
+  sheet
+}
+
+fn shipped_lids() -> Sheet {
+  var sheet = plant_and_dist("Lid", 10_000_000)
+  sheet.add_cost(bulk("Resin", 6, 1000))
+  sheet.add_cost(Cost { ..bulk("Freight", 2500, 10_000_000), is_passed_through: true })
+  sheet.market_price = Quote { price: 0.01, currency: :eur }
+  sheet.set_principal(maker)
+  sheet
+}
+
+test "ten million at 0.84 a thousand earn their 5%" {
+  expect profits(open_with(caps(0.84)), ["Maker"]) == ["EUR 420.00"]
+}
+
+test "each company earns its percent on costs that are finer than four decimals a unit" {
+  tab = open_with(lined_caps())
+  expect profits(tab, ["Plant", "Dist"]) == ["EUR 84,600.00", "EUR 70,323.75"]
+  expect summary(tab) == ["EUR 154,923.75", "EUR 4,230.00", "EUR 150,693.75"]
+  expect tab.count(css(".warning-note")) == 0
+}
+
+test "at a market price, the last company earns nothing on freight that's passed through" {
+  expect profits(open_with(shipped_lids()), ["Plant", "Dist"]) == ["EUR 33,600.00", "EUR 3,900.00"]
+}
+
+test "a market price that pays the freight back leaves the profits that there'd be without it" {
+  tab = open_with(shipped_lids())
+  enter(tab, "Customers’ price", "10.25")
+  enter(tab, "Units that the customers’ price is for", "1,000")
+  tab.reload()
+  expect tab.value("Customers’ price") == "10.25"
+  expect tab.value("Units that the customers’ price is for") == "1,000"
+  expect card(tab, "Customers")[1] == "EUR 102,500.00"
+  expect profits(tab, ["Plant", "Dist"]) == ["EUR 36,000.00", "EUR 4,000.00"]
+
+  without = open_with(shipped_lids().without_passed_through())
+  expect profits(without, ["Plant", "Dist"]) == ["EUR 36,000.00", "EUR 4,000.00"]
+}
