@@ -9,13 +9,15 @@ import ./rounding { TooLarge }
 import ./sheet { Company, Cost, Kind, Sheet }
 
 // An ordinary sheet has rates, prices and percentages that an adviser might meet. An extreme one
-// also has a few of any that the page lets you type.
-pub type Reach = ordinary | extreme
+// also has a few of any that the page lets you type. A cheap one is ordinary, but its prices are for
+// up to ten million times as many units.
+pub type Reach = ordinary | extreme | cheap
 
-type Dice { rng: Rng, reach: Reach }
+type Dice { rng: Rng, reach: Reach, cheaper: Int = 1 }
 
 pub fn drawn_sheet(seed: u64, reach: Reach) -> Sheet {
   var dice = Dice { rng: random.new(seed), reach }
+  if reach == :cheap { dice.cheaper = Int(10).pow(2 + dice.up_to(5)) }
   made = if dice.is_one_in(2) { dice.up_to(20_000_000) } else { dice.of_any_length(most_units) }
   var sheet = Sheet("Goods", dice.company(), made)
   for _ in 0..dice.up_to(7) {
@@ -85,7 +87,7 @@ fn Dice.quote(edit self, most_euros: Int) -> Quote {
   per = if @is_one_in(3) { 1 + @of_any_length(100_000) } else { 1 }
   most = most_euros * currency.per_euro.units / 100 * per
   units = if @is_one_in(4) { @of_any_length(most) } else { @up_to(most) }
-  Quote { price: Price.units(units), currency, per }
+  Quote { price: Price.units(units), currency, per: per * @cheaper }
 }
 
 fn Dice.cost(edit self, sheet: Sheet, name: Str) -> Cost {

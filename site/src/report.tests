@@ -112,6 +112,40 @@ test "at any size, what customers pay back moves no profit but the last seller's
   }
 }
 
+// The most that rounding amounts to coins can move a company's sales and costs, in the reporting
+// currency's coins. Each line is rounded in its own currency and then translated. Each cost that
+// the company pays is rounded, and so is each part of its stock.
+fn coin_rounding(report: Report, id: CompanyId) -> F64 {
+  sheet = report.sheet
+  coins_to_base = Map.of(Currency.all, it => (it, F64(sheet.rates.of(it).units * it.coins)))
+  invoices = report.billings().map(it => it.invoice).filter(it => it.seller == id or it.buyer == id)
+  lines = invoices.sum(
+    it => F64(it.lines.size) * (coins_to_base[sheet.reporting] / coins_to_base[it.currency] + 1.0)
+  )
+  paid = sheet.costs.count((_, it) => it.buyer == id or it.supplier == :group(id))
+  (lines + F64(paid + sheet.companies.size + 1)) / 2.0
+}
+
+test "at any size, a company earns its percent on all but what's passed through, to a few coins" (
+  seed: u64,
+  reach: Reach,
+) {
+  sheet = drawn_sheet(seed, reach)
+  report = work_out(sheet) catch TooLarge(_) { return }
+  for id, company in sheet.companies {
+    is_squeezed = sheet.position(id) is some(at) and at > 0 and report.is_squeezed_out(at - 1)
+    if id == sheet.principal or is_squeezed { continue }
+
+    (account, percent) = (report.books.account(id), company.policy.percent.units)
+    passed = report.billings()
+      .filter(billing => billing.invoice.seller == id)
+      .sum(billing => billing.worth.outlay.passed_through)
+    base = if company.policy.method == :markup { account.cost_of_sales() } else { account.sales }
+    miss = i128(account.profit()) * 100_00 - i128(base - passed) * percent
+    expect F64(miss.abs()) <= coin_rounding(report, id) * F64(100_00 + percent)
+  }
+}
+
 test "at any size, the rows that the page shows add up to the books" (seed: u64, reach: Reach) {
   report = work_out(drawn_sheet(seed, reach)) catch TooLarge(_) { return }
   results = statements.company_results(report)
