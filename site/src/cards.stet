@@ -156,7 +156,7 @@ pub view CustomersCard() {
       <p class="note">"The market sets this price, so markups only move profit around."</p>
     } else {
       <p class="built-up">
-        "{@price.currency.code} {figures.price(@price.price, @price.currency)}"
+        "{@price.currency.code} {figures.per_unit(@price.price, @price.currency)}"
       </p>
       <p class="note">"Built up from cost. To set a price, have a company keep what’s left."</p>
     }

@@ -3,7 +3,7 @@ import ./bands { Band, Ribbon, Stack, as_one_group, by_company, ribbons }
 import ./cost_dialog
 import ./desk
 import ./figures
-import ./report { unit_price }
+import ./report { sample_price }
 import ./tints { CompanyName, Swatch, parts_in_words, source_label, source_tint }
 
 // A bar takes the middle of its column, which is 100 wide. chart.css has the same figures.
@@ -62,7 +62,7 @@ view Legend(has_loss: Bool) {
 fn percent(amount: Int, top: Int) -> F64 { F64(amount) / F64(top) * 100.0 }
 
 fn per_unit(amount: Int) -> Text {
-  figures.rough_price(unit_price(amount, desk.sheet.reporting), desk.sheet.reporting)
+  figures.rough_price(sample_price(amount, desk.sheet.reporting), desk.sheet.reporting)
 }
 
 view Bar(stack: Stack, top: Int, title: Str) {

@@ -10,6 +10,7 @@ import ./number_field { NumberField }
 import ./sheet { Cost }
 import ./tints { CompanyName }
 import ./totals_table { TotalsTable }
+import ./unit_price { UnitPrice }
 
 // The figures are in the reporting currency.
 data Row {
@@ -17,8 +18,8 @@ data Row {
   name: Text,
   buyer: Text,
   supplier: Text,
-  outside: Price,
-  markup: Price,
+  outside: UnitPrice,
+  markup: UnitPrice,
   batch: Int,
 }
 
@@ -69,8 +70,8 @@ pub view CostSheet() {
       view total(field) {
         match field {
           "name" => "All costs"
-          "outside" => "{figures.price(@rows.sum(row => row.outside), @currency)}"
-          "markup" => "{figures.price(@rows.sum(row => row.markup), @currency)}"
+          "outside" => "{figures.per_unit(@rows.sum(row => row.outside), @currency)}"
+          "markup" => "{figures.per_unit(@rows.sum(row => row.markup), @currency)}"
           "batch" => "{figures.amount(@rows.sum(row => row.batch), @currency)}"
           else => ""
         }
@@ -107,8 +108,12 @@ view Cell(row: Row, field: Str) {
       checked={cost.is_passed_through}
       on.change={set_passed_through(row.id, checked)}
     />
-    "outside" => "{figures.price(row.outside, currency)}"
-    "markup" => if row.markup == 0 { "–" } else { {figures.price(row.markup, currency)} }
+    "outside" => "{figures.per_unit(row.outside, currency)}"
+    "markup" => if row.markup.is_negligible() {
+      "–"
+    } else {
+      {figures.per_unit(row.markup, currency)}
+    }
     else => "{figures.amount(row.batch, currency)}"
   }
 }

@@ -9,8 +9,8 @@ import ./rounding { TooLarge }
 import ./sheet { Company, Cost, Kind, Sheet }
 
 // An ordinary sheet has rates, prices and percentages that an adviser might meet. An extreme one
-// also has a few of any that the page lets you type. A cheap one is ordinary, but its prices are for
-// up to ten million times as many units.
+// also has a few of any that the page lets you type. A cheap one is ordinary, but its prices are
+// for up to ten million times as many units.
 pub type Reach = ordinary | extreme | cheap
 
 type Dice { rng: Rng, reach: Reach, cheaper: Int = 1 }

@@ -2,9 +2,10 @@
 // none of the code that it judges.
 import ./due_prices { supplier_price }
 import ./invoices { Invoice, Line }
-import ./money { Currency, Quote }
+import ./money { Charge, Currency }
 import ./rounding { nearest }
 import ./sheet { Company, Cost, Sheet, Stop }
+import ./unit_price { unit_steps }
 
 // A Line, with figures that a claim can work out.
 pub spec data DueLine {
@@ -20,7 +21,7 @@ pub spec fn as_due(line: Line) -> DueLine {
   DueLine {
     description: line.description,
     units: line.units,
-    unit_price: line.unit_price.units,
+    unit_price: i128(line.unit_price),
     amount: line.amount,
     reported: line.reported,
     is_at_cost: line.is_at_cost,
@@ -44,10 +45,24 @@ pub spec fn due_at_cost(sheet: Sheet, cost: Cost, units: Int, currency: Currency
   }
 }
 
-pub spec fn due_at_price(sheet: Sheet, description: Text, price: Quote, units: Int) -> DueLine {
+// The amount comes from the price with all its decimals, and is rounded once.
+pub spec fn due_at_price(
+  sheet: Sheet,
+  description: Text,
+  unit_price: Int,
+  currency: Currency,
+  units: Int,
+) -> DueLine {
+  amount = nearest(unit_price * units * currency.coins, unit_steps)
+  reported = sheet.rates.exact_conversion(amount, currency, sheet.reporting)
+  DueLine { description, units, unit_price, amount, reported, is_at_cost: false }
+}
+
+pub spec fn due_at_market(sheet: Sheet, units: Int) -> DueLine {
+  price = sheet.market_price
   amount = sheet.rates.exact_amount(price, units, price.currency)
   DueLine {
-    description,
+    description: sheet.product,
     units,
     unit_price: sheet.rates.exact_unit_price(price, price.currency),
     amount,
@@ -59,11 +74,7 @@ pub spec fn due_at_price(sheet: Sheet, description: Text, price: Quote, units: I
 // The line on which a supplier in the group bills so many units of a cost.
 pub spec fn due_from(sheet: Sheet, supplier: Company, cost: Cost, units: Int) -> DueLine {
   if cost.is_passed_through { return due_at_cost(sheet, cost, units, supplier.currency) }
-
-  unit_price = supplier_price(sheet, supplier, cost)
-  amount = nearest(unit_price * units * supplier.currency.coins, 10_000)
-  reported = sheet.rates.exact_conversion(amount, supplier.currency, sheet.reporting)
-  DueLine { description: cost.name, units, unit_price, amount, reported, is_at_cost: false }
+  due_at_price(sheet, cost.name, supplier_price(sheet, supplier, cost), supplier.currency, units)
 }
 
 pub spec fn is_bought_by(stops: [Stop], cost: Cost) -> Bool {
@@ -80,7 +91,7 @@ pub spec fn passed_up_to(sheet: Sheet, at: Int) -> [Cost] {
 }
 
 // The invoice on which the company at `at` sells so many units at its price.
-pub spec fn is_sale(sheet: Sheet, at: Int, price: Quote, units: Int, invoice: Invoice) -> Bool {
+pub spec fn is_sale(sheet: Sheet, at: Int, price: Charge, units: Int, invoice: Invoice) -> Bool {
   require 0 <= at < sheet.chain.size
 
   if invoice.seller != sheet.chain[at].company or invoice.lines.is_empty() { return false }
@@ -91,13 +102,13 @@ pub spec fn is_sale(sheet: Sheet, at: Int, price: Quote, units: Int, invoice: In
   if invoice.buyer is none and sheet.principal is not none {
     return invoice.currency == sheet.market_price.currency
       and invoice.lines.size == 1
-      and goods == due_at_price(sheet, sheet.product, sheet.market_price, units)
+      and goods == due_at_market(sheet, units)
   }
 
   // Any other has the goods, and then just one line for each cost that's been passed through.
   passed = passed_up_to(sheet, at).map(cost => due_at_cost(sheet, cost, units, price.currency))
   invoice.currency == price.currency
-    and goods == due_at_price(sheet, sheet.product, price, units)
+    and goods == due_at_price(sheet, sheet.product, i128(price.price), price.currency, units)
     and is_permutation(invoice.lines[1..].map(as_due), passed)
 }
 

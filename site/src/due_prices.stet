@@ -1,23 +1,22 @@
 // What each price has to be, in terms of the sheet alone. This is only for claims, and calls none
-// of the code that it judges. Each figure is in a Price's units.
-import ./money { Currency, Quote }
+// of the code that it judges. Each figure is in a UnitPrice's steps.
+import ./money { Charge, Currency, Rates }
 import ./sheet { Company, Cost, Sheet }
 
-pub spec fn are_prices_of(sheet: Sheet, prices: [Quote]) -> Bool {
-  prices.size == sheet.chain.size and every at, quote in prices {
-    quote.currency == company_at(sheet, at).currency
-      and quote.per == 1
-      and quote.price.units == due_price(sheet, prices, at)
+pub spec fn are_prices_of(sheet: Sheet, prices: [Charge]) -> Bool {
+  prices.size == sheet.chain.size and every at, charge in prices {
+    charge.currency == company_at(sheet, at).currency
+      and i128(charge.price) == due_price(sheet, prices, at)
   }
 }
 
 // What a company's price has to be, given those of its neighbors.
-spec fn due_price(sheet: Sheet, prices: [Quote], at: Int) -> Int {
+spec fn due_price(sheet: Sheet, prices: [Charge], at: Int) -> Int {
   require prices.size == sheet.chain.size and 0 <= at < prices.size
 
   (seller, rates) = (company_at(sheet, at), sheet.rates)
   if every earlier in 0..=at { sheet.chain[earlier].company != sheet.principal } {
-    bought = if at == 0 { 0 } else { rates.exact_unit_price(prices[at - 1], seller.currency) }
+    bought = if at == 0 { 0 } else { price_in(rates, prices[at - 1], seller.currency) }
     return seller.policy.exact_price(bought + markable_costs(sheet, at))
   }
 
@@ -28,8 +27,12 @@ spec fn due_price(sheet: Sheet, prices: [Quote], at: Int) -> Int {
   }
 
   buyer = company_at(sheet, at + 1)
-  left = buyer.policy.exact_cost(prices[at + 1].price.units) - markable_costs(sheet, at + 1)
+  left = buyer.policy.exact_cost(i128(prices[at + 1].price)) - markable_costs(sheet, at + 1)
   max(rates.exact_price(left, buyer.currency, seller.currency), 0)
+}
+
+pub spec fn price_in(rates: Rates, charge: Charge, currency: Currency) -> Int {
+  rates.exact_price(i128(charge.price), charge.currency, currency)
 }
 
 pub spec fn company_at(sheet: Sheet, at: Int) -> Company {

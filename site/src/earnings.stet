@@ -1,5 +1,5 @@
 // Finds the invoices on which rounding has left the seller with other than its percent. That
-// happens to a product that costs so little that four decimals are too few for its price.
+// happens when an invoice is so small that one coin matters.
 import ./policy { Policy }
 import ./report { Billing, Report }
 

@@ -14,10 +14,15 @@ test "an ordinary product has nothing to point out" {
   expect misses(sheet).all(miss => miss is none)
 }
 
+test "cheap goods have nothing to point out in a large batch" {
+  expect misses(caps(each(0.04, 0.84, 4.24))).all(miss => miss is none)
+}
+
 test "a markup is held against the cost, and a margin against the price" {
-  // A cap costs 0.00424, and is sold for 0.0044 and then for 0.0049.
-  expect misses(caps(4.24))
-    == [Earning { profit: 1600_00, base: 42_400_00 }, Earning { profit: 5000_00, base: 49_000_00 }]
+  // A hundred caps cost 0.424, and are sold for 0.4452 and then for 0.4947.
+  var sheet = caps(4.24)
+  sheet.set_made(100)
+  expect misses(sheet) == [Earning { profit: 3, base: 42 }, Earning { profit: 4, base: 49 }]
 }
 
 test "what the last company keeps of a passed-through cost's rounding is pointed out" {
@@ -31,9 +36,12 @@ test "what the last company keeps of a passed-through cost's rounding is pointed
 
   sheet.market_price = Quote { price: 0.0203, currency: :eur }
   sheet.set_principal(maker)
+  expect misses(sheet) == [none, none]
 
-  // The freight comes off the market price as 0.0003, so Hub gets 500 on top of its 20,000.
-  expect misses(sheet) == [none, Earning { profit: 20_500_00, base: 200_500_00 }]
+  // Customers pay 0.3654 for 18, whose freight of 0.0045 is billed as nothing. The goods are
+  // 0.3248.
+  sheet.set_made(18)
+  expect misses(sheet) == [none, Earning { profit: 5, base: 37 }]
 }
 
 test "a company that the market can't pay isn't put down to rounding" {

@@ -31,7 +31,7 @@ pub fn set_role(id: CompanyId, role: Role) {
 
 // A sheet that has never had a market price starts from the one that's been built up.
 fn make_principal(id: CompanyId) {
-  built_up = copy desk.report.customer_price
+  built_up = desk.report.customer_price.as_typed()
   desk.change(sheet => {
     if sheet.market_price.price == 0 { sheet.market_price = built_up }
     sheet.set_principal(id)

@@ -1,17 +1,19 @@
 // Writes figures, and reads those that people type. The page is in English, so commas group the
 // thousands and a point comes before the decimals.
 import ./money { Currency, Price }
+import ./rounding { power_of_ten }
+import ./unit_price { UnitPrice, unit_places }
 
 // `units` counts steps of the last of `places` decimals. Zeros at the end are left out, down to
 // `least` decimals.
-pub fn decimal(units: Int, places: Int, least: Int = 0) -> Text {
-  one = Int(10).pow(places)
-  var decimals = if places == 0 { "" } else { (units.abs() % one).zero_pad(places) }
+pub fn decimal(units: i128, places: Int, least: Int = 0) -> Text {
+  one = power_of_ten(places)
+  var decimals = if places == 0 { "" } else { "{units.abs() % one}".pad_start(places, fill: '0') }
   while decimals.size > least and decimals.ends_with("0") { decimals.truncate(decimals.size - 1) }
 
   sign = if units < 0 { "−" } else { "" }
   point = if decimals.is_empty() { "" } else { "." }
-  "{sign}{(units.abs() / one).with_commas()}{point}{decimals}"
+  "{sign}{Int(units.abs() / one).with_commas()}{point}{decimals}"
 }
 
 pub fn places_of(currency: Currency) -> Int {
@@ -26,6 +28,10 @@ pub fn money(coins: Int, currency: Currency) -> Text { "{currency.code} {amount(
 
 pub fn price(value: Price, currency: Currency) -> Text {
   decimal(value.units, 4, least: places_of(currency))
+}
+
+pub fn per_unit(value: UnitPrice, currency: Currency) -> Text {
+  decimal(i128(value.rounded(4)), unit_places, least: places_of(currency))
 }
 
 // A price to the nearest coin, unless it's so small that this would hide most of it.

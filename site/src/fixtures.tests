@@ -1,7 +1,8 @@
 // Sheets for the other tests, with figures that are easy to follow by hand.
-import ./money { Currency, Price, Quote }
+import ./money { Charge, Currency, Price, Quote }
 import ./policy { Method, Percent, Policy }
 import ./sheet { Company, CompanyId, Cost, Sheet, Supplier }
+import ./unit_price { UnitPrice }
 
 pub const maker = CompanyId(0)
 pub const hub = CompanyId(1)
@@ -15,6 +16,12 @@ pub fn company(name: Str, currency: Currency, method: Method, percent: Percent) 
 pub fn cost(name: Str, buyer: CompanyId, price: Price, currency: Currency) -> Cost {
   quote = Quote { price, currency }
   Cost { name, kind: :material, buyer, supplier: :outside("Acme"), quote }
+}
+
+pub fn exactly(price: Price) -> UnitPrice { UnitPrice(i128(price.units) * 10_000_000_000_000_000) }
+
+pub fn charge(price: Price, currency: Currency) -> Charge {
+  Charge { price: exactly(price), currency }
 }
 
 // One euro is 8 yuan, 1.25 dollars or 0.8 pounds. In euros, a kettle's price builds up like this:

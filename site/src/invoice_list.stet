@@ -54,7 +54,8 @@ fn kind_of(billing: Billing) -> Str {
 fn basis_of(billing: Billing) -> Text {
   seller = desk.sheet.company(billing.invoice.seller)
   position = billing.position else return supplies_basis(billing.invoice, seller.policy)
-  cost = "{seller.currency.code} {figures.price(desk.report.unit_costs[position], seller.currency)}"
+  cost =
+    "{seller.currency.code} {figures.per_unit(desk.report.unit_costs[position], seller.currency)}"
   spent = "{seller.name} spends {cost} a unit, apart from what’s passed through."
   if not desk.sheet.is_worked_back(position) {
     return "{spent} It earns {in_words(seller.policy)}."
@@ -112,7 +113,7 @@ view Lines(number: Int, invoice: Invoice) {
           if line.is_at_cost { <span class="badge">"at cost"</span> }
         }
         "units" => "{line.units.with_commas()}"
-        "price" => "{figures.price(line.unit_price, @currency)}"
+        "price" => "{figures.per_unit(line.unit_price, @currency)}"
         else => "{figures.amount(line.amount, @currency)}"
       }
     }

@@ -73,11 +73,13 @@ test "an invoice's strip has the parts of that invoice" {
   expect tab.texts(role(:tooltip)) == [labels.join(" ")]
 }
 
-test "an invoice on which rounding leaves a loss doesn't just say that it earns 5%" {
-  // A cap costs 0.00084, and is priced at 0.0008 with or without its markup.
+test "an invoice so small that one coin matters doesn't just say that it earns 5%" {
+  // A hundred caps cost 0.084 and are sold for 0.0882, which are billed as 0.08 and 0.09.
   tab = open_with(caps(0.84))
+  enter(tab, "Units made", "100")
   tab.click("Invoices")
-  expect card(tab, "Maker").last() == "EUR −400.00"
+  expect card(tab, "Maker").last() == "EUR 0.01"
   expect part(tab, 1, ".basis").last()
-    == "After rounding, Maker earns EUR −400.00, or −4.8%, in place of 5% on cost."
+    == "After rounding, Maker earns EUR 0.01, or 12.5%, in place of 5% on cost."
+  expect tab.count(css(`[aria-label="Maker"] .warning-note`)) == 1
 }

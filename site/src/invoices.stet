@@ -1,20 +1,21 @@
 // The invoices that the companies send each other, and the one that customers get.
 import ./due_invoices {
-  are_supplies, as_due, due_at_cost, due_at_price, due_from, is_bought_by, is_sale, is_supply,
-  passed_up_to,
+  are_supplies, as_due, due_at_cost, due_at_market, due_at_price, due_from, is_bought_by, is_sale,
+  is_supply, passed_up_to,
 }
 import ./flow { Units }
-import ./money { Currency, Price, Quote }
+import ./money { Charge, Currency }
 import ./pricing { charge_for }
-import ./rounding { TooLarge, common_factor_cancels }
+import ./rounding { TooLarge }
 import ./sheet { CompanyId, Cost, Sheet, Stop }
+import ./unit_price { UnitPrice }
 
 // `amount` is in the invoice's currency, and `reported` in the group's. The seller and the buyer
 // both book the same `reported`, so no difference in rounding opens up between them.
 pub data Line {
   description: Text,
   units: Units,
-  unit_price: Price,
+  unit_price: UnitPrice,
   amount: Int,
   reported: Int,
   is_at_cost: Bool,
@@ -27,15 +28,25 @@ pub fn Invoice.total(self) -> Int { @lines.sum(line => line.amount) }
 
 pub fn Invoice.reported(self) -> Int { @lines.sum(line => line.reported) }
 
-fn priced_line(sheet: Sheet, description: Str, quote: Quote, units: Units) -> Line fails TooLarge {
+fn priced_line(sheet: Sheet, description: Str, charge: Charge, units: Units) -> Line
+    fails TooLarge {
   claim if succeeds {
-    as_due(result) == due_at_price(sheet, description, quote, units)
+    as_due(result) == due_at_price(sheet, description, i128(charge.price), charge.currency, units)
   }
 
+  amount = charge.amount(units)
+  reported = sheet.rates.convert_amount(amount, charge.currency, sheet.reporting)
+  Line { description, units, unit_price: charge.price, amount, reported, is_at_cost: false }
+}
+
+fn market_line(sheet: Sheet, units: Units) -> Line fails TooLarge {
+  claim if succeeds { as_due(result) == due_at_market(sheet, units) }
+
+  quote = sheet.market_price
   unit_price = sheet.rates.unit_price(quote, quote.currency)
   amount = sheet.rates.amount(quote, units, quote.currency)
   reported = sheet.rates.convert_amount(amount, quote.currency, sheet.reporting)
-  Line { description, units, unit_price, amount, reported, is_at_cost: false }
+  Line { description: sheet.product, units, unit_price, amount, reported, is_at_cost: false }
 }
 
 // Both amounts come straight from what the outside supplier charged, so not even rounding builds up
@@ -64,10 +75,7 @@ fn supply_line(sheet: Sheet, cost: Cost, units: Units, currency: Currency) -> Li
   }
 
   if cost.is_passed_through { return line_at_cost(sheet, cost, units, currency) }
-  charge = charge_for(sheet, cost)
-  spec rate = sheet.rates.exact_rate(charge.currency)
-  proof common_factor_cancels(charge.price.units, 1, rate)
-  proof common_factor_cancels(charge.price.units * units * charge.currency.coins, 10_000, rate)
+  charge = Charge { price: charge_for(sheet, cost, currency), currency }
   priced_line(sheet, cost.name, charge, units)
 }
 
@@ -110,7 +118,7 @@ pub fn passed_on_at(sheet: Sheet, position: Size) -> List<Cost> {
 }
 
 // The invoice for the goods that the company at `position` has sold, at its `price`.
-pub fn goods_invoice(sheet: Sheet, position: Size, price: Quote, units: Units) -> Invoice
+pub fn goods_invoice(sheet: Sheet, position: Size, price: Charge, units: Units) -> Invoice
     fails TooLarge {
   require position < sheet.chain.size
   claim if succeeds { result.lines.all(line => line.units == units) }
@@ -120,7 +128,7 @@ pub fn goods_invoice(sheet: Sheet, position: Size, price: Quote, units: Units) -
   buyer = sheet.chain.get(position + 1)?.company
   if buyer is none and sheet.principal is not none {
     // The market's price is for everything.
-    line = priced_line(sheet, sheet.product, sheet.market_price, units)
+    line = market_line(sheet, units)
     return Invoice { seller, buyer, currency: sheet.market_price.currency, lines: [line] }
   }
 
@@ -128,7 +136,8 @@ pub fn goods_invoice(sheet: Sheet, position: Size, price: Quote, units: Units) -
   passed = passed_on_at(sheet, position)
   for at, cost in passed {
     invariant lines.size == at + 1
-      and as_due(lines[0]) == due_at_price(sheet, sheet.product, price, units)
+      and as_due(lines[0])
+        == due_at_price(sheet, sheet.product, i128(price.price), price.currency, units)
     invariant identical(
       lines[1..].map(as_due),
       passed[..at].map(it => due_at_cost(sheet, it, units, price.currency)),

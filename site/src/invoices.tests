@@ -1,17 +1,18 @@
-import ./fixtures { company, cost, hub, kettles, lab, maker, shop }
+import ./fixtures { charge, company, cost, exactly, hub, kettles, lab, maker, shop }
+import ./money { Quote }
 
-fn summary(line: Line) -> (Text, Price, Int, Int) {
+fn summary(line: Line) -> (Text, UnitPrice, Int, Int) {
   (line.description, line.unit_price, line.amount, line.reported)
 }
 
 test "an invoice for goods carries each cost that's been passed through so far, at cost" {
   sheet = kettles()
-  first = goods_invoice(sheet, 0, Quote { price: 440, currency: :cny }, 10)
+  first = goods_invoice(sheet, 0, charge(440, :cny), 10)
   expect (first.seller, first.buyer, first.currency) == (maker, hub, :cny)
   expect first.lines.map(summary)
-    == [("Kettle", 440, 4400_00, 550_00), ("License", 32, 320_00, 40_00)]
+    == [("Kettle", exactly(440), 4400_00, 550_00), ("License", exactly(32), 320_00, 40_00)]
 
-  last = goods_invoice(sheet, 2, Quote { price: 125, currency: :usd }, 10)
+  last = goods_invoice(sheet, 2, charge(125, :usd), 10)
   expect last.lines.map(line => line.description) == ["Kettle", "License", "Freight"]
   expect (last.seller, last.buyer, last.total(), last.reported()) == (shop, none, 1375_00, 1100_00)
 }
@@ -19,23 +20,24 @@ test "an invoice for goods carries each cost that's been passed through so far, 
 test "a cost that's passed through is still at cost many companies on" {
   var sheet = kettles()
   for _ in 0..5 { _ = sheet.add_to_chain(company("Agent", :eur, :markup, 10)) }
-  invoice = goods_invoice(sheet, each(3..8), Quote { price: 200, currency: :eur }, 10)
+  invoice = goods_invoice(sheet, each(3..8), charge(200, :eur), 10)
   expect invoice.lines[1..].map(summary)
-    == [("License", 4, 40_00, 40_00), ("Freight", 6, 60_00, 60_00)]
+    == [("License", exactly(4), 40_00, 40_00), ("Freight", exactly(6), 60_00, 60_00)]
 }
 
 test "where the market sets the price, customers get one line in the market's currency" {
   var sheet = kettles()
   sheet.set_principal(hub)
   sheet.market_price = Quote { price: 104, currency: :gbp }
-  invoice = goods_invoice(sheet, 2, Quote { price: 150, currency: :usd }, 10)
+  invoice = goods_invoice(sheet, 2, charge(150, :usd), 10)
   expect invoice.currency == :gbp
-  expect invoice.lines.map(summary) == [("Kettle", 104, 1040_00, 1300_00)]
+  expect invoice.lines.map(summary) == [("Kettle", exactly(104), 1040_00, 1300_00)]
 }
 
 test "a supplier bills its markup only on what isn't passed through" {
   design = Cost { ..cost("Design", maker, 10, :eur), supplier: :group(lab) }
   passed = Cost { ..design, is_passed_through: true }
-  expect summary(supply_line(kettles(), design, 10, :gbp)) == ("Design", 9.6, 96_00, 120_00)
-  expect summary(supply_line(kettles(), passed, 10, :gbp)) == ("Design", 8, 80_00, 100_00)
+  expect summary(supply_line(kettles(), design, 10, :gbp))
+    == ("Design", exactly(9.6), 96_00, 120_00)
+  expect summary(supply_line(kettles(), passed, 10, :gbp)) == ("Design", exactly(8), 80_00, 100_00)
 }

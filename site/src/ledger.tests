@@ -3,7 +3,7 @@
 // in numbers that can't overflow.
 import big { Integer }
 import ./drawn { Reach, drawn_sheet }
-import ./money { Currency, Price, Quote }
+import ./money { Currency, Quote }
 import ./policy { Policy }
 import ./report { Report, work_out }
 import ./rounding { TooLarge }
@@ -11,32 +11,47 @@ import ./sheet { CompanyId, Cost, Sheet }
 
 data OverTheLimit {}
 
-fn product(factors: [Int]) -> Integer {
+fn product(factors: [i128]) -> Integer {
   var total = Integer.from_int(1)
-  for factor in factors { total = total.mul_int(factor) }
+  for factor in factors { total = total.mul(Integer.from_i128(factor)) }
   total
 }
 
-fn rounded(top: [Int], bottom: [Int]) -> Int {
+fn within(most: i128, top: [i128], bottom: [i128]) -> i128 {
   quotient = product(top).div_rounded(product(bottom), :half_up) else panic("no rate is zero")
-  figure = quotient.to_int() else fail OverTheLimit {}
-  if figure.abs() > 1_000_000_000_000_000 { fail OverTheLimit {} }
+  figure = quotient.to_i128() else fail OverTheLimit {}
+  if figure.abs() > most { fail OverTheLimit {} }
   figure
 }
 
-fn with_profit(cost: Int, policy: Policy) -> Int {
+// An amount, to its coin.
+fn rounded(top: [i128], bottom: [i128]) -> Int { Int(within(1_000_000_000_000_000, top, bottom)) }
+
+// A price for one unit is carried to twenty decimals.
+const one: i128 = 100_000_000_000_000_000_000
+
+fn carried(top: [i128], bottom: [i128]) -> i128 { within(100_000_000_000 * one, top, bottom) }
+
+fn with_profit(cost: i128, policy: Policy) -> i128 {
   share = policy.percent.units
-  if policy.method == :markup { return rounded([cost, 100_00 + share], [100_00]) }
-  rounded([cost, 100_00], [100_00 - share])
+  if policy.method == :markup { return carried([cost, 100_00 + share], [100_00]) }
+  carried([cost, 100_00], [100_00 - share])
 }
 
-fn without_profit(price: Int, policy: Policy) -> Int {
+fn without_profit(price: i128, policy: Policy) -> i128 {
   share = policy.percent.units
-  if policy.method == :markup { return rounded([price, 100_00], [100_00 + share]) }
-  rounded([price, 100_00 - share], [100_00])
+  if policy.method == :markup { return carried([price, 100_00], [100_00 + share]) }
+  carried([price, 100_00 - share], [100_00])
 }
 
-fn quoted(units: Int, currency: Currency) -> Quote { Quote { price: Price.units(units), currency } }
+// A price that's been typed or worked out, with twenty decimals.
+data Tag { price: i128, currency: Currency, per: Int = 1 }
+
+fn quoted(price: i128, currency: Currency) -> Tag { Tag { price, currency } }
+
+fn typed(quote: Quote) -> Tag {
+  Tag { price: quote.price.units * (one / 10_000), currency: quote.currency, per: quote.per }
+}
 
 // One line of an invoice. `reported` is what both sides book.
 data Entry {
@@ -45,7 +60,7 @@ data Entry {
   item: Text,
   units: Int,
   currency: Text,
-  each: Int,
+  each: i128,
   amount: Int,
   reported: Int,
   is_at_cost: Bool,
@@ -65,15 +80,12 @@ fn Ledger.rate(self, currency: Currency) -> Int {
   rounded([currency.per_euro.units, 1_000_000], [base.per_euro.units])
 }
 
-fn Ledger.each(self, quote: Quote, to: Currency) -> Int {
-  rounded([quote.price.units, @rate(to)], [@rate(quote.currency), quote.per])
+fn Ledger.each(self, quote: Tag, to: Currency) -> i128 {
+  carried([quote.price, @rate(to)], [@rate(quote.currency), quote.per])
 }
 
-fn Ledger.amount(self, quote: Quote, units: Int, to: Currency) -> Int {
-  rounded(
-    [quote.price.units, units, @rate(to), to.coins],
-    [@rate(quote.currency), quote.per, 10_000],
-  )
+fn Ledger.amount(self, quote: Tag, units: Int, to: Currency) -> Int {
+  rounded([quote.price, units, @rate(to), to.coins], [@rate(quote.currency), quote.per, one])
 }
 
 fn Ledger.id(self, at: Int) -> CompanyId { @sheet.chain[at].company }
@@ -86,14 +98,14 @@ fn Ledger.place(self, id: CompanyId) -> Int {
 
 fn Ledger.received(self, at: Int) -> Int { @made - @stock[..at].sum() }
 
-fn Ledger.charge(self, cost: Cost) -> Quote {
-  :group(id) = cost.supplier else return cost.quote
-  if cost.is_passed_through { return cost.quote }
-  at_cost = @each(cost.quote, @currency(id))
+fn Ledger.charge(self, cost: Cost) -> Tag {
+  :group(id) = cost.supplier else return typed(cost.quote)
+  if cost.is_passed_through { return typed(cost.quote) }
+  at_cost = @each(typed(cost.quote), @currency(id))
   quoted(with_profit(at_cost, @sheet.companies[id].policy), @currency(id))
 }
 
-fn Ledger.own_costs(self, at: Int) -> Int {
+fn Ledger.own_costs(self, at: Int) -> i128 {
   own = @sheet.costs.values().filter(cost => cost.buyer == @id(at) and not cost.is_passed_through)
   own.map(cost => @each(@charge(cost), @currency(@id(at)))).sum()
 }
@@ -102,7 +114,7 @@ fn Ledger.passed_by(self, at: Int) -> List<Cost> {
   @sheet.costs.values().filter(cost => cost.is_passed_through and @place(cost.buyer) <= at)
 }
 
-fn Ledger.price(self, at: Int) -> Quote {
+fn Ledger.price(self, at: Int) -> Tag {
   company = @sheet.companies[@id(at)]
   currency = company.currency
   if @sheet.principal is none or at < @place(@sheet.principal else @id(0)) {
@@ -111,12 +123,12 @@ fn Ledger.price(self, at: Int) -> Quote {
   }
 
   if at == @stock.size - 1 {
-    passed = @passed_by(at).map(cost => @each(cost.quote, currency)).sum()
-    return quoted(max(@each(@sheet.market_price, currency) - passed, 0), currency)
+    passed = @passed_by(at).map(cost => @each(typed(cost.quote), currency)).sum()
+    return quoted(max(@each(typed(@sheet.market_price), currency) - passed, 0), currency)
   }
 
   buyer = @sheet.companies[@id(at + 1)]
-  left = without_profit(@price(at + 1).price.units, buyer.policy) - @own_costs(at + 1)
+  left = without_profit(@price(at + 1).price, buyer.policy) - @own_costs(at + 1)
   quoted(@each(quoted(max(left, 0), buyer.currency), currency), currency)
 }
 
@@ -126,7 +138,7 @@ fn Ledger.entry(
   seller: CompanyId,
   buyer: Int,
   item: Str,
-  quote: Quote,
+  quote: Tag,
   units: Int,
   at_cost_in: Currency? = none,
 ) -> Entry {
@@ -163,11 +175,19 @@ fn Ledger.sale(self, at: Int) -> List<Entry> {
   (seller, units) = (@id(at), @received(at + 1))
   buyer = if at + 1 < @stock.size { Int(@id(at + 1)) } else { customers }
   if buyer == customers and @sheet.principal is not none {
-    return [@entry(seller, buyer, @sheet.product, @sheet.market_price, units)]
+    return [@entry(seller, buyer, @sheet.product, typed(@sheet.market_price), units)]
   }
 
-  [@entry(seller, buyer, @sheet.product, @price(at), units)] + @passed_by(at)
-    .map(cost => @entry(seller, buyer, cost.name, cost.quote, units, at_cost_in: @currency(seller)))
+  [@entry(seller, buyer, @sheet.product, @price(at), units)] + @passed_by(at).map(
+    cost => @entry(
+      seller,
+      buyer,
+      cost.name,
+      typed(cost.quote),
+      units,
+      at_cost_in: @currency(seller),
+    )
+  )
 }
 
 // What some goods hold: outside costs, costs that are passed through, and each company's markup.
@@ -190,7 +210,7 @@ fn Ledger.figures(self) -> Figures {
   for at, in_stock in @stock {
     (id, received) = (Int(@id(at)), @received(at))
     for cost in @sheet.costs.values().filter(it => it.buyer == @id(at)) {
-      paid = @amount(cost.quote, received, @sheet.reporting)
+      paid = @amount(typed(cost.quote), received, @sheet.reporting)
       if cost.is_passed_through { goods.passed += paid } else { goods.markable += paid }
       if @supply(cost) is some(entry) {
         entries.push(entry)
@@ -202,7 +222,7 @@ fn Ledger.figures(self) -> Figures {
     }
 
     sold = received - in_stock
-    passed_on = @passed_by(at).map(cost => @amount(cost.quote, sold, @sheet.reporting)).sum()
+    passed_on = @passed_by(at).map(cost => @amount(typed(cost.quote), sold, @sheet.reporting)).sum()
     kept = Parts {
       markable: rounded([goods.markable, in_stock], [max(received, 1)]),
       passed: goods.passed - passed_on,
@@ -243,7 +263,7 @@ fn entries_in(report: Report) -> List<Entry> {
     item: line.description,
     units: line.units,
     currency: billing.invoice.currency.code,
-    each: line.unit_price.units,
+    each: i128(line.unit_price),
     amount: line.amount,
     reported: line.reported,
     is_at_cost: line.is_at_cost,
@@ -254,7 +274,8 @@ fn expect_agreement(report: Report) {
   (ledger, books) = (ledger_of(report.sheet), report.books)
   ids = List.filled_by(report.sheet.companies.size, id => CompanyId(id))
   figures = ledger.figures()
-  expect report.prices == List.filled_by(ledger.stock.size, at => ledger.price(at))
+  expect report.prices.map(it => quoted(i128(it.price), it.currency))
+    == List.filled_by(ledger.stock.size, at => ledger.price(at))
   expect entries_in(report).sorted() == figures.entries
   expect ids.map(id => books.account(id).profit()) == figures.profits
   expect books.group_profit() == figures.group_profit
@@ -271,7 +292,7 @@ fn expect_agreement(report: Report) {
 test "an ordinary sheet is the ledger's to the coin, and is refused only if a figure is too large" (
   seed: u64,
 ) {
-  sheet = drawn_sheet(seed, :ordinary)
+  sheet = drawn_sheet(seed, each(Reach.ordinary, Reach.cheap))
   report = work_out(sheet) catch TooLarge(_) {
     expect [ledger_of(sheet), sample_of(sheet)].map(it => it.figures()) fails OverTheLimit {}
     return

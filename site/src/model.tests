@@ -135,10 +135,10 @@ fn World.profit(self, earner: Int, of_stock_only: Bool) -> F64 {
   total
 }
 
-// Rounding a few dozen figures to cents and unit prices to four decimals can move a total this far.
+// Rounding a few dozen figures to cents can move a total this far.
 fn World.is_near(self, amount: Int, euros: F64) -> Bool {
   reported = F64(amount) / F64(@reporting.currency().coins) / per_euro(@reporting)
-  (reported - euros).abs() <= 0.1 + 0.005 * F64(@received(0))
+  (reported - euros).abs() <= 0.1
 }
 
 test "each company's profit, and how much of it is in stock, is the model's" (world: World) {

@@ -1,9 +1,11 @@
 // Currencies, and the rates between them.
 //
 // An amount, such as an invoice's total, is an Int that counts its currency's smallest coin. A
-// price is for one unit of the product, and has four decimals in every currency.
+// Price is one that's typed, and has four decimals in every currency. One that's worked out is a
+// UnitPrice.
 import json { Json }
 import ./rounding { TooLarge, nearest, scale }
+import ./unit_price { UnitPrice, scaled_price, unit_steps }
 
 pub type Price = Decimal(4)
 pub type Millionths = Decimal(6)
@@ -119,26 +121,52 @@ pub spec fn Rates.exact_conversion(self, amount: Int, from: Currency, to: Curren
 // A price in some currency, which may be for several units, as in "USD 4,800 for 4,000".
 pub data Quote { price: Price, currency: Currency, per: Int where it >= 1 = 1 }
 
+// What a company charges for one unit.
+pub data Charge { price: UnitPrice, currency: Currency }
+
 // What one unit costs.
-pub fn Rates.unit_price(self, quote: Quote, to: Currency) -> Price fails TooLarge {
-  claim if succeeds { result.units == @exact_unit_price(quote, to) }
+pub fn Rates.unit_price(self, quote: Quote, to: Currency) -> UnitPrice fails TooLarge {
+  claim if succeeds { i128(result) == @exact_unit_price(quote, to) }
 
-  over = i128(@of(quote.currency).units) * quote.per
-  Price.units(scale(quote.price.units, @of(to).units, over))
+  times = i128(@of(to).units) * (unit_steps / price_steps)
+  scaled_price(quote.price.units, times, i128(@of(quote.currency).units) * quote.per)
 }
 
-// The price of one unit at the two currencies' rates, in a Price's units.
+// The price of one unit at the two currencies' rates, in a UnitPrice's steps.
 pub spec fn Rates.exact_unit_price(self, quote: Quote, to: Currency) -> Int {
-  nearest(quote.price.units * @exact_rate(to), quote.per * @exact_rate(quote.currency))
+  top = quote.price.units * 10_000_000_000_000_000 * @exact_rate(to)
+  nearest(top, quote.per * @exact_rate(quote.currency))
 }
 
-// The same, for a price that a claim has worked out.
+pub fn Rates.convert_price(self, charge: Charge, to: Currency) -> UnitPrice fails TooLarge {
+  claim if succeeds {
+    i128(result) == @exact_price(i128(charge.price), charge.currency, to)
+  }
+
+  scaled_price(i128(charge.price), @of(to).units, @of(charge.currency).units)
+}
+
+// A price in a UnitPrice's steps, at the two currencies' rates.
 pub spec fn Rates.exact_price(self, price: Int, from: Currency, to: Currency) -> Int {
   nearest(price * @exact_rate(to), @exact_rate(from))
 }
 
-// What a number of units cost. It's rounded only once, and so isn't always `units` times the price
-// of one.
+// What so many units come to. This is the only rounding that a worked-out price's line gets.
+pub fn Charge.amount(self, units: Int) -> Int fails TooLarge {
+  claim if succeeds {
+    result == nearest(i128(@price) * units * @currency.coins, unit_steps)
+  }
+
+  scale(i128(@price), i128(units) * @currency.coins, unit_steps)
+}
+
+// The nearest price that could be typed.
+pub fn Charge.as_typed(self) -> Quote {
+  units = Int(i128(@price.rounded(4)) / (unit_steps / price_steps))
+  Quote { price: Price.units(units), currency: @currency }
+}
+
+// What a number of units cost. It comes straight from the quote, and is rounded only once.
 pub fn Rates.amount(self, quote: Quote, units: Int, to: Currency) -> Int fails TooLarge {
   claim if succeeds { result == @exact_amount(quote, units, to) }
 

@@ -16,8 +16,8 @@ test "an amount is converted between currencies whose coins differ" {
 test "a price for several units is spread over them, and its total is rounded only once" {
   rates = sample_rates()
   freight = Quote { price: 1000, currency: :usd, per: 3000 }
-  expect rates.unit_price(freight, :usd) == 0.3333
-  expect rates.unit_price(freight, :eur) == 0.2667
+  expect rates.unit_price(freight, :usd) == 33_333_333_333_333_333_333
+  expect rates.unit_price(freight, :eur) == 26_666_666_666_666_666_667
   expect rates.amount(freight, 3000, :usd) == 1000_00
   expect rates.amount(freight, 1500, :jpy) == 64_000
 }

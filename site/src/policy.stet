@@ -1,7 +1,7 @@
 // How a company prices what it sells.
 import json { Json }
-import ./money { Price }
-import ./rounding { TooLarge, nearest, scale }
+import ./rounding { TooLarge, nearest }
+import ./unit_price { UnitPrice, scaled_price }
 
 pub type Hundredths = Decimal(2)
 pub type Percent = Hundredths where 0 <= it <= 10_000
@@ -26,7 +26,7 @@ fn Policy.ratio(self) -> (Int, Int) {
   }
 }
 
-// The usual formulas, on a Price's units and rounded once.
+// The usual formulas, on a UnitPrice's steps and rounded once.
 pub spec fn Policy.exact_price(self, cost: Int) -> Int {
   match @method {
     :markup => nearest(cost * (100_00 + @percent.units), 100_00)
@@ -41,23 +41,23 @@ pub spec fn Policy.exact_cost(self, price: Int) -> Int {
   }
 }
 
-pub fn Policy.price_for(self, cost: Price) -> Price fails TooLarge {
-  claim if succeeds { result.units == @exact_price(cost.units) }
+pub fn Policy.price_for(self, cost: UnitPrice) -> UnitPrice fails TooLarge {
+  claim if succeeds { i128(result) == @exact_price(i128(cost)) }
 
-  // No price is below the cost that it's given. That cost has been rounded (see earnings.stet).
+  // No price is below its cost.
   claim if succeeds and cost >= 0 { result >= cost }
 
   (cost_parts, price_parts) = @ratio()
-  Price.units(scale(cost.units, price_parts, cost_parts))
+  scaled_price(i128(cost), price_parts, cost_parts)
 }
 
 // The cost at which a company that sells for `price` earns just what its policy says.
-pub fn Policy.cost_for(self, price: Price) -> Price fails TooLarge {
-  claim if succeeds { result.units == @exact_cost(price.units) }
+pub fn Policy.cost_for(self, price: UnitPrice) -> UnitPrice fails TooLarge {
+  claim if succeeds { i128(result) == @exact_cost(i128(price)) }
   claim if succeeds and price >= 0 { 0 <= result <= price }
 
   (cost_parts, price_parts) = @ratio()
-  Price.units(scale(price.units, cost_parts, price_parts))
+  scaled_price(i128(price), cost_parts, price_parts)
 }
 
 test "a markup is a share of the cost, and a margin a share of the price" {

@@ -3,53 +3,52 @@
 // These prices leave out the costs that are passed through. Those have invoice lines of their own,
 // all the way to the customer, so that no later company marks them up either.
 import ./due_prices {
-  are_prices_of, company_at, markable_costs, passed_costs, supplier_price, unit_charge,
+  are_prices_of, company_at, markable_costs, passed_costs, price_in, unit_charge,
 }
-import ./money { Currency, Price, Quote, Rates }
+import ./money { Charge, Currency, Rates }
 import ./policy { Policy }
 import ./rounding { TooLarge }
 import ./sheet { Company, Cost, Offer, Refusal, Sheet }
+import ./unit_price { UnitPrice }
 
 // All that pricing knows of a company. `own_costs` is for one unit, in the company's currency.
-data Link { currency: Currency, policy: Policy, own_costs: Price } where own_costs >= 0
+data Link { currency: Currency, policy: Policy, own_costs: UnitPrice } where own_costs >= 0
 
 spec fn Link.stands_for(self, company: Company, own_costs: Int) -> Bool {
-  @currency == company.currency and @policy == company.policy and @own_costs.units == own_costs
+  @currency == company.currency and @policy == company.policy and i128(@own_costs) == own_costs
 }
 
-// What a cost's buyer pays for it.
-pub fn charge_for(sheet: Sheet, cost: Cost) -> Quote fails TooLarge {
-  claim if cost.is_passed_through or cost.supplier is :outside(_) {
-    succeeds and result == cost.quote
+// What a cost's buyer pays for it, on one unit.
+pub fn charge_for(sheet: Sheet, cost: Cost, currency: Currency) -> UnitPrice fails TooLarge {
+  claim if succeeds {
+    result >= 0 and i128(result) == unit_charge(sheet, cost, currency)
   }
 
-  claim if succeeds { result.price >= 0 }
-  claim if succeeds and cost.supplier is :group(id) and not cost.is_passed_through {
-    spec supplier = sheet.companies[id]
-    result.price.units == supplier_price(sheet, supplier, cost)
-      and result.per == 1
-      and result.currency == supplier.currency
+  claim if succeeds and (cost.is_passed_through or cost.supplier is :outside(_)) {
+    i128(result) == sheet.rates.exact_unit_price(cost.quote, currency)
   }
 
-  if cost.is_passed_through { return cost.quote }
-  :group(id) = cost.supplier else return cost.quote
-  supplier = sheet.company(id)
-  at_cost = sheet.rates.unit_price(cost.quote, supplier.currency)
-  Quote { price: supplier.policy.price_for(at_cost), currency: supplier.currency }
+  if cost.supplier is :group(id) and not cost.is_passed_through {
+    supplier = sheet.company(id)
+    price = supplier.policy.price_for(sheet.rates.unit_price(cost.quote, supplier.currency))
+    return sheet.rates.convert_price(Charge { price, currency: supplier.currency }, currency)
+  }
+
+  sheet.rates.unit_price(cost.quote, currency)
 }
 
 // What these costs come to for one unit, as their buyers pay for them.
-fn unit_total(sheet: Sheet, costs: [Cost], currency: Currency) -> Price fails TooLarge {
+fn unit_total(sheet: Sheet, costs: [Cost], currency: Currency) -> UnitPrice fails TooLarge {
   claim if succeeds { result >= 0 }
   claim if succeeds {
-    result.units == costs.sum(cost => unit_charge(sheet, cost, currency))
+    i128(result) == costs.sum(cost => unit_charge(sheet, cost, currency))
   }
 
-  var total: Price = 0
+  var total: UnitPrice = 0
   for at, cost in costs {
-    invariant total.units == costs[..at].sum(it => unit_charge(sheet, it, currency))
+    invariant i128(total) == costs[..at].sum(it => unit_charge(sheet, it, currency))
 
-    total += sheet.rates.unit_price(charge_for(sheet, cost), currency)
+    total += charge_for(sheet, cost, currency)
   }
 
   total
@@ -85,32 +84,31 @@ fn links_with_all_costs(sheet: Sheet) -> List<Link> fails TooLarge {
 }
 
 // What a unit has cost a company, if it bought the goods for `bought`.
-fn Link.cost(self, bought: Quote, rates: Rates) -> Price fails TooLarge {
-  rates.unit_price(bought, @currency) + @own_costs
+fn Link.cost(self, bought: Charge, rates: Rates) -> UnitPrice fails TooLarge {
+  rates.convert_price(bought, @currency) + @own_costs
 }
 
 // The maker buys no goods from the group.
-const nothing = Quote { price: 0, currency: :eur }
+const nothing = Charge { price: 0, currency: :eur }
 
 // Each company's price, worked forward from the maker's costs.
-fn build_up(links: [Link], rates: Rates) -> List<Quote> fails TooLarge {
+fn build_up(links: [Link], rates: Rates) -> List<Charge> fails TooLarge {
   claim if succeeds {
-    result.size == links.size and result.all(quote => quote.price >= 0)
+    result.size == links.size and result.all(charge => charge.price >= 0)
   }
 
   claim if succeeds {
     every at, link in links {
-      spec bought = if at == 0 { 0 } else { rates.exact_unit_price(result[at - 1], link.currency) }
+      spec bought = if at == 0 { 0 } else { price_in(rates, result[at - 1], link.currency) }
       result[at].currency == link.currency
-        and result[at].per == 1
-        and result[at].price.units == link.policy.exact_price(bought + link.own_costs.units)
+        and i128(result[at].price) == link.policy.exact_price(bought + i128(link.own_costs))
     }
   }
 
-  var prices = List<Quote>()
+  var prices = List<Charge>()
   for link in links {
     cost = link.cost(prices.last() else nothing, rates)
-    prices.push(Quote { price: link.policy.price_for(cost), currency: link.currency })
+    prices.push(Charge { price: link.policy.price_for(cost), currency: link.currency })
   }
 
   prices
@@ -118,24 +116,24 @@ fn build_up(links: [Link], rates: Rates) -> List<Quote> fails TooLarge {
 
 // Each company's price, worked back from the last one's. The first of `links` is the principal,
 // whose policy isn't used.
-fn work_back(links: [Link], last_price: Price, rates: Rates) -> List<Quote> fails TooLarge {
+fn work_back(links: [Link], last_price: UnitPrice, rates: Rates) -> List<Charge> fails TooLarge {
   claim if succeeds {
-    result.size == links.size and result.all(quote => quote.price >= 0)
+    result.size == links.size and result.all(charge => charge.price >= 0)
   }
 
   claim if succeeds {
-    every at, link in links { result[at].currency == link.currency and result[at].per == 1 }
+    every at, link in links { result[at].currency == link.currency }
   }
 
   claim if succeeds and links.size > 0 { result[links.size - 1].price == max(last_price, 0) }
   claim if succeeds {
     every at in 1..links.size {
-      result[at - 1].price.units
+      i128(result[at - 1].price)
         == affordable_price(rates, links[at], result[at], links[at - 1].currency)
     }
   }
 
-  var prices = List<Quote>(), price = last_price
+  var prices = List<Charge>(), price = last_price
   for i, link in reverse links {
     invariant if i == links.size {
       price == last_price
@@ -144,37 +142,37 @@ fn work_back(links: [Link], last_price: Price, rates: Rates) -> List<Quote> fail
     }
 
     invariant if 0 < i < links.size {
-      max(price.units, 0) == affordable_price(rates, links[i], prices[0], links[i - 1].currency)
+      max(i128(price), 0) == affordable_price(rates, links[i], prices[0], links[i - 1].currency)
     }
 
     invariant every at in i + 1..links.size {
-      prices[at - i - 1].price.units
+      i128(prices[at - i - 1].price)
         == affordable_price(rates, links[at], prices[at - i], links[at - 1].currency)
     }
 
     // However little customers pay, no company pays another to take the goods.
-    prices.insert(0, Quote { price: max(price, 0), currency: link.currency })
+    prices.insert(0, Charge { price: max(price, 0), currency: link.currency })
     if i > 0 {
-      affordable = Quote {
+      affordable = Charge {
         price: link.policy.cost_for(price) - link.own_costs,
         currency: link.currency,
       }
 
-      price = rates.unit_price(affordable, links[i - 1].currency)
+      price = rates.convert_price(affordable, links[i - 1].currency)
     }
   }
 
   prices
 }
 
-spec fn affordable_price(rates: Rates, buyer: Link, resale: Quote, currency: Currency) -> Int {
-  left = buyer.policy.exact_cost(resale.price.units) - buyer.own_costs.units
+spec fn affordable_price(rates: Rates, buyer: Link, resale: Charge, currency: Currency) -> Int {
+  left = buyer.policy.exact_cost(i128(resale.price)) - i128(buyer.own_costs)
   max(rates.exact_price(left, buyer.currency, currency), 0)
 }
 
 // What a unit costs each company at these prices, apart from what's passed through.
-pub fn unit_costs(sheet: Sheet, charged: [Quote]) -> List<Price> fails TooLarge {
-  var costs = List<Price>()
+pub fn unit_costs(sheet: Sheet, charged: [Charge]) -> List<UnitPrice> fails TooLarge {
+  var costs = List<UnitPrice>()
   for i, link in links_of(sheet) {
     costs.push(link.cost(if i == 0 { nothing } else { charged[i - 1] }, sheet.rates))
   }
@@ -182,33 +180,41 @@ pub fn unit_costs(sheet: Sheet, charged: [Quote]) -> List<Price> fails TooLarge 
   costs
 }
 
-fn all_passed_through(sheet: Sheet, currency: Currency) -> Price fails TooLarge {
-  claim if succeeds { result.units == passed_costs(sheet, currency) }
+fn all_passed_through(sheet: Sheet, currency: Currency) -> UnitPrice fails TooLarge {
+  claim if succeeds { i128(result) == passed_costs(sheet, currency) }
 
   unit_total(sheet, sheet.costs.values().filter(cost => cost.is_passed_through), currency)
 }
 
 // What customers pay for a unit, with all that's passed through.
-pub fn customer_price(sheet: Sheet, last_price: Quote) -> Quote fails TooLarge {
-  claim if sheet.principal is not none { succeeds and result == sheet.market_price }
-  claim if sheet.principal is none and succeeds {
-    result.price.units == last_price.price.units + passed_costs(sheet, last_price.currency)
+pub fn customer_price(sheet: Sheet, last_price: Charge) -> Charge fails TooLarge {
+  claim if sheet.principal is not none and succeeds {
+    result.currency == sheet.market_price.currency
+      and i128(result.price) == sheet.rates.exact_unit_price(sheet.market_price, result.currency)
   }
 
-  if sheet.principal is not none { return sheet.market_price }
-  Quote { ..last_price, price: last_price.price + all_passed_through(sheet, last_price.currency) }
+  claim if sheet.principal is none and succeeds {
+    i128(result.price) == i128(last_price.price) + passed_costs(sheet, last_price.currency)
+  }
+
+  if sheet.principal is not none {
+    currency = sheet.market_price.currency
+    return Charge { price: sheet.rates.unit_price(sheet.market_price, currency), currency }
+  }
+
+  Charge { ..last_price, price: last_price.price + all_passed_through(sheet, last_price.currency) }
 }
 
 // What's left of the market price once it has paid for all that's passed through.
-fn market_price_of_goods(sheet: Sheet, currency: Currency) -> Price fails TooLarge {
+fn market_price_of_goods(sheet: Sheet, currency: Currency) -> UnitPrice fails TooLarge {
   sheet.rates.unit_price(sheet.market_price, currency) - all_passed_through(sheet, currency)
 }
 
 // One price for each company on the chain, in that company's currency.
-pub fn prices(sheet: Sheet) -> List<Quote> fails TooLarge {
+pub fn prices(sheet: Sheet) -> List<Charge> fails TooLarge {
   claim if succeeds { result.size == sheet.chain.size }
   claim if succeeds {
-    every quote in result { quote.price >= 0 }
+    every charge in result { charge.price >= 0 }
   }
 
   claim if succeeds { are_prices_of(sheet, result) }

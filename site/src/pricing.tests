@@ -1,7 +1,10 @@
-import ./fixtures { company, cost, hub, kettles, lab, maker, shop }
+import ./fixtures { charge, company, cost, exactly, hub, kettles, lab, maker, shop }
+import ./money { Price, Quote }
 import ./sheet { CompanyId, Kind, Supplier }
 
-fn figures(sheet: Sheet) -> List<Price> { prices(sheet).map(quote => quote.price) }
+fn figures(sheet: Sheet) -> List<UnitPrice> { prices(sheet).map(it => it.price) }
+
+fn all_exactly(typed: [Price]) -> List<UnitPrice> { typed.map(exactly) }
 
 fn sold_at(price: Price, principal: CompanyId) -> Sheet {
   var sheet = kettles()
@@ -11,26 +14,22 @@ fn sold_at(price: Price, principal: CompanyId) -> Sheet {
 }
 
 test "prices build up from cost, each in its seller's currency" {
-  expect prices(kettles()) == [
-    Quote { price: 440, currency: :cny },
-    Quote { price: 72, currency: :eur },
-    Quote { price: 125, currency: :usd },
-  ]
+  expect prices(kettles()) == [charge(440, :cny), charge(72, :eur), charge(125, :usd)]
 }
 
 test "a supplier in the group marks up its cost, unless that's passed through" {
   design = Cost { ..cost("Design", maker, 10, :eur), supplier: :group(lab) }
-  expect charge_for(kettles(), design) == Quote { price: 9.6, currency: :gbp }
-  expect charge_for(kettles(), Cost { ..design, is_passed_through: true }) == design.quote
+  expect charge_for(kettles(), design, :gbp) == exactly(9.6)
+  expect charge_for(kettles(), Cost { ..design, is_passed_through: true }, :eur) == exactly(10)
 }
 
 test "after the principal, prices are worked back from what customers pay" {
   // Of 130, 10 is passed through. Shop keeps a quarter of 120, and spends 3 on delivery.
-  expect figures(sold_at(130, hub)) == [440, 87, 150]
+  expect figures(sold_at(130, hub)) == all_exactly([440, 87, 150])
 
   // Hub's 87 is 72.50 and 20%, of which 5 is packing.
-  expect figures(sold_at(130, maker)) == [540, 87, 150]
-  expect figures(sold_at(130, shop)) == [440, 72, 150]
+  expect figures(sold_at(130, maker)) == all_exactly([540, 87, 150])
+  expect figures(sold_at(130, shop)) == all_exactly([440, 72, 150])
 }
 
 test "at the built-up price, it doesn't matter which company is the principal" {
@@ -50,8 +49,8 @@ test "a resale margin isn't taken on a cost that customers pay back" {
 }
 
 test "no price is below zero, however little customers pay" {
-  expect figures(sold_at(12, maker)) == [0, 0, 2.5]
-  expect figures(sold_at(0, maker)) == [0, 0, 0]
+  expect figures(sold_at(12, maker)) == all_exactly([0, 0, 2.5])
+  expect figures(sold_at(0, maker)) == all_exactly([0, 0, 0])
 }
 
 test "prices that grow beyond any real figure are refused" {

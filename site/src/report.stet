@@ -5,17 +5,18 @@ import ./due_invoices { are_supplies, is_sale }
 import ./due_prices { are_prices_of }
 import ./flow { Movement, Units, movements }
 import ./invoices { Invoice, goods_invoice, passed_on_at, supply_invoices }
-import ./money { Currency, Price, Quote }
+import ./money { Charge, Currency, Price }
 import ./pricing
 import ./rounding { TooLarge }
 import ./sheet { CompanyId, Cost, Sheet }
+import ./unit_price { UnitPrice }
 import ./worth { Outlay, Worth }
 
-// A hundred units' cents are one unit's hundredths of a cent, which is as fine as a price goes.
+// A hundred units' cents are one unit's hundredths of a cent.
 const sample_size = 100
 
 // One unit's part of an amount in the sample.
-pub fn unit_price(amount: Int, currency: Currency) -> Price {
+pub fn sample_price(amount: Int, currency: Currency) -> Price {
   Price.units(amount * (100 / currency.coins))
 }
 
@@ -24,15 +25,15 @@ pub data Leg { trade: Trade, supplies: List<Invoice>, sale: Invoice }
 
 // One cost in the reporting currency: what leaves the group for a unit, what a supplier in the
 // group adds to that, and what leaves the group for all the units that the buyer handled.
-pub data Costing { outside: Price, markup: Price, batch: Int }
+pub data Costing { outside: UnitPrice, markup: UnitPrice, batch: Int }
 
 // `sample` has the books for `sample_size` units that all reach customers. It shows what's in one
 // unit's price, even while the real batch has sold none.
 pub data Report {
   sheet: Sheet,
-  prices: List<Quote>,
-  unit_costs: List<Price>,
-  customer_price: Quote,
+  prices: List<Charge>,
+  unit_costs: List<UnitPrice>,
+  customer_price: Charge,
   legs: List<Leg>,
   costings: Map<Int, Costing>,
   books: Books,
@@ -134,7 +135,7 @@ fn costings_of(sheet: Sheet, legs: [Leg]) -> Map<Int, Costing> fails TooLarge {
     leg = legs.first_where(it => it.trade.company == cost.buyer)
       else panic("a buyer is on the chain")
     outside = sheet.rates.unit_price(cost.quote, sheet.reporting)
-    charged = sheet.rates.unit_price(pricing.charge_for(sheet, cost), sheet.reporting)
+    charged = pricing.charge_for(sheet, cost, sheet.reporting)
     batch = sheet.rates.amount(cost.quote, leg.trade.movement.received, sheet.reporting)
     costings[id] = Costing { outside, markup: charged - outside, batch }
   }
@@ -155,7 +156,7 @@ fn books_of(legs: [Leg]) -> Books fails TooLarge {
   books
 }
 
-fn legs_of(sheet: Sheet, prices: [Quote], moved: [Movement]) -> List<Leg> fails TooLarge {
+fn legs_of(sheet: Sheet, prices: [Charge], moved: [Movement]) -> List<Leg> fails TooLarge {
   require moved.size == sheet.chain.size and prices.size == sheet.chain.size
   claim if succeeds { result.size == moved.size }
   claim if succeeds {
@@ -170,7 +171,7 @@ fn legs_of(sheet: Sheet, prices: [Quote], moved: [Movement]) -> List<Leg> fails 
   legs
 }
 
-fn leg_of(sheet: Sheet, position: Size, price: Quote, movement: Movement) -> Leg fails TooLarge {
+fn leg_of(sheet: Sheet, position: Size, price: Charge, movement: Movement) -> Leg fails TooLarge {
   require position < sheet.chain.size
   claim if succeeds { is_true_leg(sheet, position, price, movement, result) }
 
@@ -195,7 +196,7 @@ fn leg_of(sheet: Sheet, position: Size, price: Quote, movement: Movement) -> Leg
   Leg { trade, supplies: invoices, sale }
 }
 
-spec fn is_true_leg(sheet: Sheet, at: Int, price: Quote, movement: Movement, leg: Leg) -> Bool {
+spec fn is_true_leg(sheet: Sheet, at: Int, price: Charge, movement: Movement, leg: Leg) -> Bool {
   require 0 <= at < sheet.chain.size
 
   leg.trade.movement == movement

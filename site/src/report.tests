@@ -1,5 +1,6 @@
 import ./drawn { Reach, drawn_sheet }
 import ./fixtures { cost, hub, kettles, kettles_in_stock, lab, maker, shop }
+import ./money { Quote }
 import ./statements
 
 test "the kettles' profit, with stock in every warehouse" {
@@ -54,15 +55,15 @@ test "the limit on a figure is in coins, so it's lowest in rupiah" {
   expect work_out(sheet) fails TooLarge {}
 }
 
-test "what a cost has beyond four decimals a unit stays with its buyer, unless it's passed through" {
+test "a cost that's finer than four decimals a unit is marked up, unless it's passed through" {
   var sheet = kettles()
   sheet.set_made(10_000_000)
   before = work_out(sheet).books
   quote = Quote { price: 40, currency: :eur, per: 1_000_000 }
   is_passed_through = each(false, true)
   sheet.add_cost(Cost { ..cost("Glue", hub, 0, :eur), quote, is_passed_through })
-  lost = before.account(hub).profit() - work_out(sheet).books.account(hub).profit()
-  expect lost == if is_passed_through { 0 } else { 400_00 }
+  gained = work_out(sheet).books.account(hub).profit() - before.account(hub).profit()
+  expect gained == if is_passed_through { 0 } else { 80_00 }
 }
 
 test "at any size, what's passed through moves no profit by a coin if prices are built up" (
@@ -87,24 +88,25 @@ test "at any size, what customers pay back moves no profit but the last seller's
   currency = sheet.company(last).currency
   sheet.set_principal(sheet.principal else sheet.chain[0].company)
   sheet.reporting = currency
-  sheet.market_price = Quote {
-    price: sheet.rates.unit_price(sheet.market_price, currency),
-    currency,
-  }
-
+  market = Charge { price: sheet.rates.unit_price(sheet.market_price, currency), currency }
+  sheet.market_price = market.as_typed()
   plain = sheet.without_passed_through()
 
-  passed = sheet.costs.values().filter(it => it.is_passed_through)
-  for it in passed {
-    sheet.market_price.price += sheet.rates.unit_price(it.quote, currency)
-  }
+  // One more cost tops them up to four decimals a unit, so that a typed price can pay them all
+  // back.
+  step = 10_000_000_000_000_000
+  due = sheet.costs.values()
+    .filter(it => it.is_passed_through)
+    .sum(it => i128(sheet.rates.unit_price(it.quote, currency)))
+  quote = Quote { price: Price.units(Int(step - due % step)), currency, per: step }
+  sheet.add_cost(Cost { ..cost("Top-up", last, 0, currency), quote, is_passed_through: true })
+  sheet.market_price.price += Price.units(Int(due / step) + 1)
 
   report = work_out(sheet) catch TooLarge(_) { return }
   without = work_out(plain).books
 
-  // Each cost's unit price is off by up to half of a ten-thousandth, and its amount by half a coin.
-  // The two invoices to customers are each rounded too.
-  rounding = passed.size * (report.units_delivered() * currency.coins + 10_000) / 20_000 + 1
+  // Each cost's amount is off by up to half a coin, and so are the two invoices to customers.
+  rounding = sheet.costs.count((_, it) => it.is_passed_through) / 2 + 1
   for id, _ in sheet.companies {
     moved = report.books.account(id).profit() - without.account(id).profit()
     expect moved.abs() <= if id == last { rounding } else { 0 }

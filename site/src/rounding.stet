@@ -1,6 +1,6 @@
 // The one place where a figure is rounded.
 
-// No figure may be larger than this many of its smallest unit, which is ten trillion euros. That
+// No amount may be larger than this many of its smallest coin, which is ten trillion euros. That
 // leaves room to add up thousands of them in an Int.
 pub const largest = 1_000_000_000_000_000
 
@@ -18,27 +18,29 @@ pub proof fn common_factor_cancels(top: Int, bottom: Int, factor: Int) {
   claim nearest(top * factor, bottom * factor) == nearest(top, bottom)
 }
 
-// Multiplies a value by a fraction, and rounds once.
-pub fn scale(value: Int, times: i128, over: i128) -> Int fails TooLarge {
-  require over > 0
-  claim if succeeds {
-    result == nearest(value * times, over) and -largest <= result <= largest
-  }
+// Multiplies a value by a fraction, and rounds once. It refuses only a result that's beyond `most`.
+pub fn scale_within(value: i128, times: i128, over: i128, most: i128) -> i128 fails TooLarge {
+  require over > 0 and most >= 0
+  claim succeeds == (-most <= nearest(value * times, over) <= most)
+  claim if succeeds { result == nearest(value * times, over) }
 
-  // It refuses only a figure that's too large, or a product that has more than 38 digits.
-  claim if i128.min_value() <= value * times <= i128.max_value() {
-    succeeds == (-largest <= nearest(value * times, over) <= largest)
-  }
-
-  product = i128(value).checked_mul(times) else fail TooLarge {}
-  whole = product / over
-  if not (-largest <= whole <= largest) { fail TooLarge {} }
-
-  rest = (product % over).abs()
-  away = if rest < over - rest { 0 } else if product < 0 { -1 } else { 1 }
-  rounded = Int(whole) + away
-  if rounded.abs() > largest { fail TooLarge {} }
+  rounded = value.mul_div(times, over, :half_up) else fail TooLarge {}
+  if not (-most <= rounded <= most) { fail TooLarge {} }
   rounded
+}
+
+pub fn scale(value: i128, times: i128, over: i128) -> Int fails TooLarge {
+  require over > 0
+  claim succeeds == (-largest <= nearest(value * times, over) <= largest)
+  claim if succeeds { result == nearest(value * times, over) }
+
+  Int(scale_within(value, times, over, largest))
+}
+
+pub fn power_of_ten(exponent: Int) -> i128 {
+  var power: i128 = 1
+  for _ in 0..exponent { power *= 10 }
+  power
 }
 
 expect scale(10, 1, 3) == 3

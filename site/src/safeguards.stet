@@ -10,7 +10,7 @@ import ./due_invoices {
   passed_up_to, spent_on,
 }
 import ./invoices { Invoice, Line }
-import ./money { Currency, Quote }
+import ./money { Charge, Currency }
 import ./report { Leg, Report, is_worked_out }
 import ./sheet { Company, CompanyId, Cost, Sheet }
 import ./worth { markups_in }

@@ -284,10 +284,13 @@ pub fn Sheet.remove_company(edit self, id: CompanyId) fails Refusal {
     if succeeds and other == id { not @companies.has(id) } else { @companies.get(other) == company }
   }
 
-  claim identical(
-    self,
-    Sheet { ..old self, companies: @companies, chain: @chain, costs: @costs, principal: @principal },
-  )
+  claim identical(self, Sheet {
+    ..old self,
+    companies: @companies,
+    chain: @chain,
+    costs: @costs,
+    principal: @principal,
+  })
 
   name = copy (@companies.get(id) else fail :no_such_company).name
   if @position(id) is some(position) {

@@ -37,7 +37,7 @@ proof fn no_units_cost_nothing(sheet: Sheet, costs: [Cost]) {
   claim markable_in(sheet, costs, 0) == 0 and passed_in(sheet, costs, 0) == 0
 }
 
-proof fn no_units_are_billed_nothing(sheet: Sheet, at: Int, price: Quote, invoice: Invoice) {
+proof fn no_units_are_billed_nothing(sheet: Sheet, at: Int, price: Charge, invoice: Invoice) {
   require 0 <= at < sheet.chain.size and is_sale(sheet, at, price, 0, invoice)
   claim reported_on(invoice) == 0
 
