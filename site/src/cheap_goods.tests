@@ -2,7 +2,7 @@
 import test_tabs { css }
 import ./fixtures { caps, company, cost, hub, maker }
 import ./money { Price, Quote }
-import ./pages { card, enter, open_with, profits, summary }
+import ./pages { card, enter, open_with, profits, rows, summary }
 import ./sheet { Cost, Sheet }
 
 with test_tabs
@@ -45,6 +45,22 @@ test "each company earns its percent on costs that are finer than four decimals 
   expect tab.count(css(".warning-note")) == 0
 }
 
+test "an invoice gives each price with the decimals that its amount needs" {
+  tab = open_with(lined_caps())
+  tab.click("Invoices")
+  expect rows(tab, "Lines of invoice 1")[0] == "Cap | 200,000,000 | 0.008883 | 1,776,600.00"
+  expect rows(tab, "Lines of invoice 2")[0] == "Cap | 190,000,000 | 0.009253125 | 1,758,093.75"
+}
+
+test "a line at cost has those decimals too" {
+  tab = open_with(shipped_lids())
+  tab.click("Invoices")
+  expect rows(tab, "Lines of invoice 1")[..2] == [
+    "Lid | 10,000,000 | 0.00936 | 93,600.00",
+    "Freight at cost | 10,000,000 | 0.00025 | 2,500.00",
+  ]
+}
+
 test "at a market price, the last company earns nothing on freight that's passed through" {
   expect profits(open_with(shipped_lids()), ["Plant", "Dist"]) == ["EUR 33,600.00", "EUR 3,900.00"]
 }
@@ -58,6 +74,8 @@ test "a market price that pays the freight back leaves the profits that there'd 
   expect tab.value("Units that the customers’ price is for") == "1,000"
   expect card(tab, "Customers")[1] == "EUR 102,500.00"
   expect profits(tab, ["Plant", "Dist"]) == ["EUR 36,000.00", "EUR 4,000.00"]
+  tab.click("Invoices")
+  expect rows(tab, "Lines of invoice 2")[0] == "Lid | 10,000,000 | 0.01025 | 102,500.00"
 
   without = open_with(shipped_lids().without_passed_through())
   expect profits(without, ["Plant", "Dist"]) == ["EUR 36,000.00", "EUR 4,000.00"]

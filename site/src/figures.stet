@@ -30,9 +30,12 @@ pub fn price(value: Price, currency: Currency) -> Text {
   decimal(value.units, 4, least: places_of(currency))
 }
 
-pub fn per_unit(value: UnitPrice, currency: Currency) -> Text {
-  decimal(i128(value.rounded(4)), unit_places, least: places_of(currency))
+// A price that has already been rounded, with all the decimals that it has left.
+pub fn in_full(value: UnitPrice, currency: Currency) -> Text {
+  decimal(i128(value), unit_places, least: places_of(currency))
 }
+
+pub fn per_unit(value: UnitPrice, currency: Currency) -> Text { in_full(value.rounded(4), currency) }
 
 // A price to the nearest coin, unless it's so small that this would hide most of it.
 pub fn rough_price(value: Price, currency: Currency) -> Text {

@@ -113,7 +113,7 @@ view Lines(number: Int, invoice: Invoice) {
           if line.is_at_cost { <span class="badge">"at cost"</span> }
         }
         "units" => "{line.units.with_commas()}"
-        "price" => "{figures.per_unit(line.unit_price, @currency)}"
+        "price" => "{figures.in_full(line.stated_price(@currency), @currency)}"
         else => "{figures.amount(line.amount, @currency)}"
       }
     }

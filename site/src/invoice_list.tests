@@ -1,6 +1,6 @@
-import test_tabs { BrowserTab, css, role }
+import test_tabs { BrowserTab, css, open_tab, role }
 import ./fixtures { caps, kettles, kettles_in_stock }
-import ./pages { card, enter, open_with, rows }
+import ./pages { card, enter, open_with, rows, summary }
 
 with test_tabs
 
@@ -26,6 +26,15 @@ test "each invoice is in its seller's currency, for the units that changed hands
     "Freight at cost | 400 | 7.50 | 3,000.00",
     "Total in USD | 55,000.00",
   ]
+}
+
+test "the e-bikes' prices have more than four decimals only where their amounts need them" {
+  tab = open_tab("/")
+  tab.click("Invoices")
+  expect rows(tab, "Lines of invoice 3")[0] == "Tern city e-bike | 4,500 | 944.6808 | 4,251,063.60"
+  expect rows(tab, "Lines of invoice 4")[0]
+    == "Tern city e-bike | 4,000 | 981.505455 | 3,926,021.82"
+  expect summary(tab)[2] == "EUR 1,929,890.91"
 }
 
 test "each total is taken apart into outside costs and the group's markups" {

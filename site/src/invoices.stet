@@ -8,7 +8,7 @@ import ./money { Charge, Currency }
 import ./pricing { charge_for }
 import ./rounding { TooLarge }
 import ./sheet { CompanyId, Cost, Sheet, Stop }
-import ./unit_price { UnitPrice }
+import ./unit_price { UnitPrice, unit_steps }
 
 // `amount` is in the invoice's currency, and `reported` in the group's. The seller and the buyer
 // both book the same `reported`, so no difference in rounding opens up between them.
@@ -19,6 +19,25 @@ pub data Line {
   amount: Int,
   reported: Int,
   is_at_cost: Bool,
+}
+
+// The unit price as an invoice states it, with the fewest decimals, from four to twelve, at which
+// units times price rounds to the amount.
+pub fn Line.stated_price(self, currency: Currency) -> UnitPrice {
+  for places in 4..=12 {
+    price = @unit_price.rounded(places)
+    if @excess_at(price, currency) == 0 { return price }
+  }
+
+  // The amount was so near half a coin that only the other way of rounding the twelfth gives it.
+  price = @unit_price.rounded(12)
+  price - UnitPrice(@excess_at(price, currency).sign() * (unit_steps / 1_000_000_000_000))
+}
+
+// How many coins more than its amount the line would come to at another price.
+fn Line.excess_at(self, price: UnitPrice, currency: Currency) -> i128 {
+  coins = i128(price).mul_div(@units * currency.coins, unit_steps, :half_up)
+  (coins else panic("a price has a limit")) - @amount
 }
 
 // The buyer is none for customers outside the group.

@@ -34,6 +34,20 @@ test "where the market sets the price, customers get one line in the market's cu
   expect invoice.lines.map(summary) == [("Kettle", exactly(104), 1040_00, 1300_00)]
 }
 
+test "a stated price gives its amount, even when that's exactly half a coin before it's rounded" {
+  // Three units at 0.05 for 6 are 0.025, but at 0.008333333333 they'd round down.
+  var sheet = kettles()
+  sheet.market_price = Quote { price: 0.05, currency: :eur, per: 6 }
+  line = market_line(sheet, 3)
+  expect line.amount == 3 and line.stated_price(:eur) == 8_333_333_334 * 100_000_000
+}
+
+test "a line for no units has its price to four decimals" {
+  var sheet = kettles()
+  sheet.market_price = Quote { price: 1, currency: :eur, per: 3 }
+  expect market_line(sheet, 0).stated_price(:eur) == exactly(0.3333)
+}
+
 test "a supplier bills its markup only on what isn't passed through" {
   design = Cost { ..cost("Design", maker, 10, :eur), supplier: :group(lab) }
   passed = Cost { ..design, is_passed_through: true }

@@ -69,7 +69,7 @@ fn write_invoices(edit out: Writer, report: Report) {
         yes_or_no(line.is_at_cost),
         "{line.units}",
         invoice.currency.code,
-        plain(figures.per_unit(line.unit_price, invoice.currency)),
+        plain(figures.in_full(line.stated_price(invoice.currency), invoice.currency)),
         plain(figures.amount(line.amount, invoice.currency)),
         plain(figures.amount(line.reported, sheet.reporting)),
       ])

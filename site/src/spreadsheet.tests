@@ -1,6 +1,8 @@
-import ./fixtures { hub, kettles, kettles_in_stock }
+import ./drawn { Reach, drawn_sheet }
+import ./fixtures { caps, hub, kettles, kettles_in_stock }
 import ./money { Quote }
 import ./report { work_out }
+import ./rounding { TooLarge, power_of_ten }
 
 test "each table has its figures as plain numbers" {
   lines = to_csv(work_out(kettles_in_stock())).lines()
@@ -11,6 +13,41 @@ test "each table has its figures as plain numbers" {
   expect lines.has("All companies,,,24900.00,7300.00,17600.00")
   expect lines.has("Shop,300,25500.00,19800.00,5700.00")
   expect lines.has("USD,1.25,No")
+}
+
+test "a price has the decimals that its amount needs" {
+  lines = to_csv(work_out(caps(0.84))).lines()
+  expect lines.has("1,Maker,Hub,Cap,No,10000000,EUR,0.000882,8820.00,8820.00")
+}
+
+// A figure that has no sign, as a count of its last decimal, and how many decimals that is.
+fn digits_of(figure: Str) -> (i128, Int) {
+  (i128.parse(figure.replace(".", "")), (figure.cut('.').1 else "").size)
+}
+
+test "at any size, units times price rounds to the amount, and wouldn't with fewer decimals" (
+  seed: u64,
+  reach: Reach,
+) {
+  report = work_out(drawn_sheet(seed, reach)) catch TooLarge(_) { return }
+  written = to_csv(report).replace(`"`, "").lines()
+  first = (written.find("Invoices") else panic("there's such a table")) + 2
+  for i, line in report.billings().flat_map(billing => billing.invoice.lines) {
+    [_, _, _, _, _, units, _, price, amount, _] =
+      written[first + i].split(',').list() else panic("a line has ten cells")
+    (count, (digits, places), (coins, coin_places)) =
+      (i128.parse(units), digits_of(price), digits_of(amount))
+    times = count * power_of_ten(coin_places)
+    expect digits.mul_div(times, power_of_ten(places), :half_up) == coins
+
+    step = power_of_ten(20 - max(places, 4))
+    expect places <= 12
+      and (digits * power_of_ten(20 - places) - i128(line.unit_price)).abs() <= step
+    for fewer in 4..places {
+      shorter = i128(line.unit_price).div_round(power_of_ten(20 - fewer), :half_up) else never
+      expect shorter.mul_div(times, power_of_ten(fewer), :half_up) != coins
+    }
+  }
 }
 
 test "a loss is a negative number, and a name can't run as a formula" {
