@@ -52,6 +52,18 @@ test "an invoice gives each price with the decimals that its amount needs" {
   expect rows(tab, "Lines of invoice 2")[0] == "Cap | 190,000,000 | 0.009253125 | 1,758,093.75"
 }
 
+test "the cost sheet, the customers' card and an invoice's basis show what one unit comes to" {
+  tab = open_with(lined_caps())
+  expect rows(tab, "Cost sheet")[2..] == [
+    "Ink | Plant | Acme | EUR for 1,000 | 0.00004 | – | 8,000.00",
+    "Molding | Plant | Acme | EUR for 1,000 | 0.00113 | – | 226,000.00",
+    "All costs | 0.00846 | 0.00 | 1,692,000.00",
+  ]
+  expect tab.texts(css(".built-up")) == ["EUR 0.009253"]
+  tab.click("Invoices")
+  expect tab.texts(css(".basis"))[0].starts_with("Plant spends EUR 0.00846 a unit")
+}
+
 test "a line at cost has those decimals too" {
   tab = open_with(shipped_lids())
   tab.click("Invoices")

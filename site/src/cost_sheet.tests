@@ -41,6 +41,13 @@ test "a dearer pass-through cost raises the price by as much, and no profit" {
   expect summary(tab)[0] == "EUR 44,000.00"
 }
 
+test "costs are sorted by what a unit comes to" {
+  tab = open_with(kettles())
+  tab.click("A unit")
+  names = rows(tab, "Cost sheet").map(row => Text(row.cut(' ').0))
+  expect names == ["Delivery", "License", "Packing", "Freight", "Design", "Steel", "All"]
+}
+
 test "an empty cost sheet says what to do" {
   tab = open_with(Example.blank.sheet())
   expect tab.has_text(css(".details"), "There are no costs yet.")

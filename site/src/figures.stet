@@ -35,7 +35,12 @@ pub fn in_full(value: UnitPrice, currency: Currency) -> Text {
   decimal(i128(value), unit_places, least: places_of(currency))
 }
 
-pub fn per_unit(value: UnitPrice, currency: Currency) -> Text { in_full(value.rounded(4), currency) }
+// A figure for one unit has four decimals, or up to eight if that gives four significant digits.
+pub fn per_unit(value: UnitPrice, currency: Currency) -> Text {
+  var places = 4
+  while places < 8 and i128(value).abs() < 1000 * power_of_ten(unit_places - places) { places += 1 }
+  in_full(value.rounded(places), currency)
+}
 
 // A price to the nearest coin, unless it's so small that this would hide most of it.
 pub fn rough_price(value: Price, currency: Currency) -> Text {

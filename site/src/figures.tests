@@ -1,3 +1,5 @@
+import ./fixtures { exactly }
+
 expect money(1_234_567_80, :eur) == "EUR 1,234,567.80"
 expect money(-5, :usd) == "USD −0.05"
 expect money(1200, :jpy) == "JPY 1,200"
@@ -7,6 +9,15 @@ expect price(12.3456, :eur) == "12.3456"
 expect price(1200, :jpy) == "1,200"
 expect rough_price(12.3456, :eur) == "12.35"
 expect rough_price(0.0042, :eur) == "0.0042"
+
+test "a figure for one unit that's below 1 has four significant digits, within eight decimals" {
+  sevenths = [1, 10, 100, 1000, 10_000, 100_000, 10_000_000_000].map(per => exactly(10) / (7 * per))
+  expect sevenths.map(it => per_unit(it, :eur))
+    == ["1.4286", "0.1429", "0.01429", "0.001429", "0.0001429", "0.00001429", "0.00"]
+  expect per_unit(exactly(1) / 7_000_000, :eur) == "0.00000014"
+  expect per_unit(exactly(-0.1) / 7, :jpy) == "−0.01429"
+  expect per_unit(exactly(0.04) / 1000, :eur) == "0.00004"
+}
 
 expect share(1, 8) == "12.5%"
 expect share(-1, 8) == "−12.5%"
