@@ -1,20 +1,22 @@
-// Stacks the parts of a Worth on one another, for drawing.
+// Stacks the parts of a Worth or a UnitWorth on one another, for drawing.
 import ./sheet { CompanyId }
+import ./unit_price { UnitPrice }
+import ./unit_worth { UnitWorth }
 import ./worth { Worth }
 
 pub type Source = outside | passed_through | markup(CompanyId) | group_profit
 
 // A band reaches from `from` to `from + amount`.
-pub data Band { source: Source, from: Int, amount: Int }
+pub data Band { source: Source, from: i128, amount: i128 }
 
 // A loss can't be stacked, so `bands` has only what's above zero, and reaches to `height`. The
 // losses are what lies between that and `total`.
-pub data Stack { bands: List<Band>, height: Int, total: Int }
+pub data Stack { bands: List<Band>, height: i128, total: i128 }
 
-pub fn Stack.loss(self) -> Int { @height - @total }
+pub fn Stack.loss(self) -> i128 { @height - @total }
 
-fn stack(parts: [(Source, Int)]) -> Stack {
-  var bands = List<Band>(), height = 0
+fn stack(parts: [(Source, i128)]) -> Stack {
+  var bands = List<Band>(), height: i128 = 0
   for (source, amount) in parts {
     if amount <= 0 { continue }
     bands.push(Band { source, from: height, amount })
@@ -24,21 +26,36 @@ fn stack(parts: [(Source, Int)]) -> Stack {
   Stack { bands, height, total: parts.sum(part => part.1) }
 }
 
-fn outlay_parts(worth: Worth) -> List<(Source, Int)> {
-  [(:outside, worth.outlay.markable), (:passed_through, worth.outlay.passed_through)]
+// The figures are coins.
+pub fn by_company(worth: Worth) -> Stack {
+  outlay: List<(Source, i128)> = [
+    (:outside, worth.outlay.markable),
+    (:passed_through, worth.outlay.passed_through),
+  ]
+  stack(outlay + worth.markups.map((id, amount) => (Source.markup(id), i128(amount))))
 }
 
-pub fn by_company(worth: Worth) -> Stack {
-  stack(outlay_parts(worth) + worth.markups.map((id, amount) => (Source.markup(id), amount)))
+// The figures are a UnitPrice's steps.
+fn unit_stack(worth: UnitWorth, markups: List<(Source, UnitPrice)>) -> Stack {
+  outlay: List<(Source, UnitPrice)> = [
+    (:outside, worth.markable),
+    (:passed_through, worth.passed_through),
+  ]
+  parts = (outlay + markups).filter(((_, price)) => not price.is_negligible())
+  stack(parts.map(((source, price)) => (source, i128(price))))
+}
+
+pub fn unit_by_company(worth: UnitWorth) -> Stack {
+  unit_stack(worth, worth.markups.map((id, price) => (Source.markup(id), price)))
 }
 
 // To the group as a whole, all the markups are one profit.
-pub fn as_one_group(worth: Worth) -> Stack {
-  stack(outlay_parts(worth) + [(Source.group_profit, worth.all_markups())])
+pub fn unit_as_one_group(worth: UnitWorth) -> Stack {
+  unit_stack(worth, [(Source.group_profit, worth.all_markups())])
 }
 
 // A band on its way from one stack to the next, where it may start higher up or be cut short.
-pub data Ribbon { source: Source, from: Int, amount: Int, to: Int, amount_there: Int }
+pub data Ribbon { source: Source, from: i128, amount: i128, to: i128, amount_there: i128 }
 
 pub fn ribbons(left: Stack, right: Stack) -> List<Ribbon> {
   left.bands.map(band => {

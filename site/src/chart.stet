@@ -1,10 +1,10 @@
 // One unit's price on each invoice along the chain, taken apart into outside costs and markups.
-import ./bands { Band, Ribbon, Stack, as_one_group, by_company, ribbons }
+import ./bands { Band, Ribbon, Stack, ribbons, unit_as_one_group, unit_by_company }
 import ./cost_dialog
 import ./desk
 import ./figures
-import ./report { sample_price }
 import ./tints { CompanyName, Swatch, parts_in_words, source_label, source_tint }
+import ./unit_price { UnitPrice }
 
 // A bar takes the middle of its column, which is 100 wide. chart.css has the same figures.
 const bar_start = 27
@@ -14,9 +14,9 @@ const bar_end = 73
 const least_labeled = 6.5
 
 pub view Chart() {
-  live sample = desk.report.sample
-  live stacks =
-    @sample.stages.map(stage => by_company(stage.sold)) + [as_one_group(@sample.delivered)]
+  live worths = desk.report.unit_worths
+  live delivered = @worths[@worths.size - 1]
+  live stacks = @worths.map(unit_by_company) + [unit_as_one_group(@delivered)]
   live top = max(@stacks.map(stack => stack.height).max() else 0, 1)
 
   <figure class="chart">
@@ -36,7 +36,7 @@ pub view Chart() {
         <Bar stack={stack} top={@top} title={title_of(i)}/>
       }
     </div>
-    if desk.sheet.costs.is_empty() and @sample.outside_sales == 0 {
+    if desk.sheet.costs.is_empty() and @delivered.total() == 0 {
       <div class="nothing">
         <p>"List what goes into the product, and its price builds up here."</p>
         <button on.click={cost_dialog.open(:new)}>"Add the first cost"</button>
@@ -59,13 +59,11 @@ view Legend(has_loss: Bool) {
   </ul>
 }
 
-fn percent(amount: Int, top: Int) -> F64 { F64(amount) / F64(top) * 100.0 }
+fn percent(amount: i128, top: i128) -> F64 { F64(amount) / F64(top) * 100.0 }
 
-fn per_unit(amount: Int) -> Text {
-  figures.rough_price(sample_price(amount, desk.sheet.reporting), desk.sheet.reporting)
-}
+fn per_unit(amount: i128) -> Text { figures.rough_price(UnitPrice(amount), desk.sheet.reporting) }
 
-view Bar(stack: Stack, top: Int, title: Str) {
+view Bar(stack: Stack, top: i128, title: Str) {
   <div
     class="column"
     role="group"
@@ -92,7 +90,7 @@ view Bar(stack: Stack, top: Int, title: Str) {
   </div>
 }
 
-view Slice(band: Band, top: Int, tint: Literal, label: Str) {
+view Slice(band: Band, top: i128, tint: Literal, label: Str) {
   live height = percent(band.amount, top)
   live words = "{label}: {per_unit(band.amount)}"
 
@@ -109,7 +107,7 @@ view Slice(band: Band, top: Int, tint: Literal, label: Str) {
   </div>
 }
 
-view Flow(ribbon: Ribbon, into: Int, top: Int) {
+view Flow(ribbon: Ribbon, into: Int, top: i128) {
   (left, middle, right) = (into * 100 - 100 + bar_end, into * 100, into * 100 + bar_start)
   low = 100.0 - percent(ribbon.from, top)
   high = low - percent(ribbon.amount, top)

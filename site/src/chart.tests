@@ -1,5 +1,5 @@
 import test_tabs { BrowserTab, css, role }
-import ./fixtures { hub, kettles, kettles_in_stock }
+import ./fixtures { caps, company, hub, kettles, kettles_in_stock }
 import ./money { Quote }
 import ./pages { open_with }
 
@@ -48,6 +48,27 @@ test "a price in yen is for one unit too" {
   sheet.reporting = :jpy
   sheet.rates.entered[:jpy] = 100
   expect open_with(sheet).texts(css(".total b")) == ["5,900", "8,200", "11,000", "11,000"]
+}
+
+test "a cheap unit's parts have four significant digits, in yen too" {
+  var sheet = caps(0.84)
+  expect bands_of(open_with(sheet), "Hub invoices")
+    == ["Outside costs: 0.00084", "Kept by Maker: 0.000042", "Kept by Hub: 0.000098"]
+
+  sheet.reporting = :jpy
+  sheet.rates.entered[:jpy] = 163.41
+  tab = open_with(sheet)
+  expect tab.texts(css(".total b")) == ["0.1441", "0.1601", "0.1601"]
+  expect bands_of(tab, "Maker invoices") == ["Outside costs: 0.1373", "Kept by Maker: 0.006863"]
+}
+
+test "a company that adds nothing has no band and no loss, whatever its currency" {
+  var sheet = kettles()
+  _ = sheet.add_to_chain(company("Agent", :chf, :markup, 0))
+  sheet.rates.entered[:usd] = 1.0873
+  sheet.rates.entered[:chf] = each(0.000007, 0.000013, 0.93)
+  tab = open_with(sheet)
+  expect bands_of(tab, "Agent invoices") == bands_of(tab, "Shop invoices")
 }
 
 test "a ribbon joins a band to the same band in the next bar" {

@@ -2,7 +2,7 @@
 // thousands and a point comes before the decimals.
 import ./money { Currency, Price }
 import ./rounding { power_of_ten }
-import ./unit_price { UnitPrice, unit_places }
+import ./unit_price { UnitPrice, unit_places, unit_steps }
 
 // `units` counts steps of the last of `places` decimals. Zeros at the end are left out, down to
 // `least` decimals.
@@ -43,9 +43,9 @@ pub fn per_unit(value: UnitPrice, currency: Currency) -> Text {
 }
 
 // A price to the nearest coin, unless it's so small that this would hide most of it.
-pub fn rough_price(value: Price, currency: Currency) -> Text {
-  if value.abs() < 1 { return price(value, currency) }
-  price(value.round(places_of(currency), :half_up) else value, currency)
+pub fn rough_price(value: UnitPrice, currency: Currency) -> Text {
+  if i128(value).abs() < unit_steps { return per_unit(value, currency) }
+  in_full(value.rounded(places_of(currency)), currency)
 }
 
 // A part of a whole, as in "12.5%". It's a dash unless the whole is more than zero.

@@ -7,8 +7,8 @@ expect money(1200, :jpy) == "JPY 1,200"
 expect price(12.5, :eur) == "12.50"
 expect price(12.3456, :eur) == "12.3456"
 expect price(1200, :jpy) == "1,200"
-expect rough_price(12.3456, :eur) == "12.35"
-expect rough_price(0.0042, :eur) == "0.0042"
+expect rough_price(exactly(12.3456), :eur) == "12.35"
+expect rough_price(exactly(0.0042), :eur) == "0.0042"
 
 test "a figure for one unit that's below 1 has four significant digits, within eight decimals" {
   sevenths = [1, 10, 100, 1000, 10_000, 100_000, 10_000_000_000].map(per => exactly(10) / (7 * per))

@@ -247,11 +247,49 @@ fn Ledger.figures(self) -> Figures {
   Figures { entries: entries.sorted(), profits, warehouses, group_profit: goods.markups.sum() }
 }
 
+// The chart's figures are for one unit as it's sold by the company at `at`.
+fn Ledger.unit_outlay(self, at: Int, is_passed_through: Bool = false) -> i128 {
+  @sheet.costs.values()
+    .filter(cost => cost.is_passed_through == is_passed_through and @place(cost.buyer) <= at)
+    .map(cost => @each(typed(cost.quote), @sheet.reporting))
+    .sum()
+}
+
+// What the goods sell for, apart from what's passed through.
+fn Ledger.unit_sale(self, at: Int) -> i128 {
+  is_market = at == @stock.size - 1 and @sheet.principal is not none
+  currency = if is_market { @sheet.market_price.currency } else { @currency(@id(at)) }
+  price = @each(if is_market { typed(@sheet.market_price) } else { @price(at) }, currency)
+  reported = within(i128.max_value(), [price, @rate(@sheet.reporting)], [@rate(currency)])
+  reported - if is_market { @unit_outlay(at, is_passed_through: true) } else { 0 }
+}
+
+fn Ledger.unit_markup(self, id: CompanyId, at: Int) -> i128 {
+  var markup: i128 = 0
+  for cost in @sheet.costs.values() {
+    if cost.is_passed_through or @place(cost.buyer) > at { continue }
+    charged = @each(@charge(cost), @sheet.reporting)
+    if cost.supplier == :group(id) {
+      markup += charged - @each(typed(cost.quote), @sheet.reporting)
+    }
+
+    if cost.buyer == id { markup -= charged }
+  }
+
+  for sold in 0..=at {
+    if @id(sold) == id {
+      markup += @unit_sale(sold) - if sold > 0 { @unit_sale(sold - 1) } else { 0 }
+    }
+  }
+
+  markup
+}
+
 fn ledger_of(sheet: Sheet) -> Ledger {
   Ledger { sheet, made: sheet.made, stock: sheet.chain.map(stop => Int(stop.in_stock)) }
 }
 
-// The chart is drawn from a hundred units that all reach customers.
+// However small the batch, a sheet is refused if a hundred units would be over the limit.
 fn sample_of(sheet: Sheet) -> Ledger {
   Ledger { sheet, made: 100, stock: List.filled(sheet.chain.size, 0) }
 }
@@ -285,8 +323,12 @@ fn expect_agreement(report: Report) {
     markups: ids.map(id => stage.stock.markup_of(id)),
   })
 
-  expect ids.map(id => report.sample.account(id).profit())
-    == sample_of(report.sheet).figures().profits
+  for at, worth in report.unit_worths {
+    expect i128(worth.markable) == ledger.unit_outlay(at, is_passed_through: false)
+    expect i128(worth.passed_through) == ledger.unit_outlay(at, is_passed_through: true)
+    expect ids.map(id => i128(worth.markups.get(id) else 0))
+      == ids.map(id => ledger.unit_markup(id, at))
+  }
 }
 
 test "an ordinary sheet is the ledger's to the coin, and is refused only if a figure is too large" (

@@ -5,20 +5,13 @@ import ./due_invoices { are_supplies, is_sale }
 import ./due_prices { are_prices_of }
 import ./flow { Movement, Units, movements }
 import ./invoices { Invoice, goods_invoice, passed_on_at, supply_invoices }
-import ./money { Charge, Currency, Price }
+import ./money { Charge }
 import ./pricing
 import ./rounding { TooLarge }
 import ./sheet { CompanyId, Cost, Sheet }
 import ./unit_price { UnitPrice }
+import ./unit_worth { UnitWorth, unit_worths }
 import ./worth { Outlay, Worth }
-
-// A hundred units' cents are one unit's hundredths of a cent.
-const sample_size = 100
-
-// One unit's part of an amount in the sample.
-pub fn sample_price(amount: Int, currency: Currency) -> Price {
-  Price.units(amount * (100 / currency.coins))
-}
 
 // One company's part of the chain. There's one of `supplies` for each of the trade's.
 pub data Leg { trade: Trade, supplies: List<Invoice>, sale: Invoice }
@@ -27,8 +20,6 @@ pub data Leg { trade: Trade, supplies: List<Invoice>, sale: Invoice }
 // group adds to that, and what leaves the group for all the units that the buyer handled.
 pub data Costing { outside: UnitPrice, markup: UnitPrice, batch: Int }
 
-// `sample` has the books for `sample_size` units that all reach customers. It shows what's in one
-// unit's price, even while the real batch has sold none.
 pub data Report {
   sheet: Sheet,
   prices: List<Charge>,
@@ -37,7 +28,7 @@ pub data Report {
   legs: List<Leg>,
   costings: Map<Int, Costing>,
   books: Books,
-  sample: Books,
+  unit_worths: List<UnitWorth>,
 }
 
 pub fn Report.units_delivered(self) -> Int { @sheet.made - @sheet.units_in_stock() }
@@ -99,7 +90,6 @@ pub fn work_out(sheet: Sheet) -> Report fails TooLarge {
 
   prices = pricing.prices(sheet)
   legs = legs_of(sheet, prices, movements(sheet.made, sheet.chain.map(stop => stop.in_stock)))
-  sample = legs_of(sheet, prices, movements(sample_size, List.filled(sheet.chain.size, Units(0))))
   Report {
     sheet,
     prices,
@@ -108,7 +98,7 @@ pub fn work_out(sheet: Sheet) -> Report fails TooLarge {
     legs,
     costings: costings_of(sheet, legs),
     books: books_of(legs),
-    sample: books_of(sample),
+    unit_worths: unit_worths(sheet, prices),
   }
 }
 

@@ -1,6 +1,6 @@
 import ./drawn { Reach, drawn_sheet }
-import ./fixtures { cost, hub, kettles, kettles_in_stock, lab, maker, shop }
-import ./money { Quote }
+import ./fixtures { cost, exactly, hub, kettles, kettles_in_stock, lab, maker, shop }
+import ./money { Currency, Price, Quote }
 import ./statements
 
 test "the kettles' profit, with stock in every warehouse" {
@@ -34,7 +34,7 @@ test "with nothing made, there's still a price to take apart" {
   sheet.set_made(0)
   report = work_out(sheet)
   expect report.books.company_profits() == 0
-  expect report.sample.stages.map(stage => stage.sold.total()) == [59_00_00, 82_00_00, 110_00_00]
+  expect report.unit_worths.map(it => it.total()) == [exactly(59), exactly(82), exactly(110)]
 }
 
 test "the largest batch of an ordinary product can be worked out" {
@@ -52,6 +52,19 @@ test "the limit on a figure is in coins, so it's lowest in rupiah" {
   sheet.set_made(5_000_000)
   expect work_out(sheet).books.group_profit() == 44_00 * 20_000 * 5_000_000
   sheet.set_made(5_000_001)
+  expect work_out(sheet) fails TooLarge {}
+}
+
+test "the limit on one unit's price, once it's reported, is a hundredth of that on an amount" {
+  (currency, most) = each((Currency.idr, Price(5_000_000)), (Currency.vnd, Price(500_000_000)))
+  var sheet = kettles()
+  sheet.set_made(1)
+  sheet.set_principal(hub)
+  sheet.reporting = currency
+  sheet.rates.entered[currency] = 20_000
+  sheet.market_price = Quote { price: most, currency: :eur }
+  expect work_out(sheet) succeeds
+  sheet.market_price.price += 0.0001
   expect work_out(sheet) fails TooLarge {}
 }
 

@@ -4,8 +4,8 @@ import ./figures
 import ./tints { parts_in_words, source_label, source_tint }
 
 // A stack that lies on its side, drawn so that `top` would fill the width.
-pub view Strip(stack: Stack, top: Int) {
-  live parts = parts_in_words(stack, amount => figures.money(amount, desk.sheet.reporting))
+pub view Strip(stack: Stack, top: i128) {
+  live parts = parts_in_words(stack, amount => figures.money(Int(amount), desk.sheet.reporting))
 
   <div class="strip" role="group" aria-label="What’s in it" tabindex="0" data-tip={@parts}>
     for band in stack.bands key band.source {
@@ -23,8 +23,8 @@ pub view Strip(stack: Stack, top: Int) {
   </div>
 }
 
-pub view Piece(from: Int, amount: Int, top: Int, tint: Literal, label: Str, ...span) {
-  live words = "{label}: {figures.money(amount, desk.sheet.reporting)}"
+pub view Piece(from: i128, amount: i128, top: i128, tint: Literal, label: Str, ...span) {
+  live words = "{label}: {figures.money(Int(amount), desk.sheet.reporting)}"
   live scale = 100.0 / F64(max(top, 1))
 
   <span

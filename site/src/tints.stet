@@ -29,7 +29,7 @@ pub fn source_label(source: Source) -> Text {
 }
 
 // Every part of a stack, a line each. It's the tooltip that the keyboard gets for the whole stack.
-pub fn parts_in_words(stack: Stack, write: fn(Int) -> Text) -> Text {
+pub fn parts_in_words(stack: Stack, write: fn(i128) -> Text) -> Text {
   var lines = stack.bands.map(band => "{source_label(band.source)}: {write(band.amount)}")
   if stack.loss() > 0 { lines.push("Loss: {write(stack.loss())}") }
   if lines.is_empty() { "Nothing" } else { lines.join("\n") }
