@@ -86,7 +86,7 @@ test "a market price for a hundred units isn't shown as the price of one" {
 test "the units that a market price is for start at 1, and changing them leaves the price alone" {
   tab = open_with(kettles())
   tab.type("How Hub earns", "Keeps what’s left")
-  expect tab.value(priced_units) == "1"
+  expect tab.value(priced_units) == "1" and toast(tab).is_empty()
   enter(tab, priced_units, "2")
   expect (tab.value("Customers’ price"), card(tab, "Customers")[1]) == ("137.50", "EUR 55,000.00")
 

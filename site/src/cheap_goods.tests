@@ -2,7 +2,7 @@
 import test_tabs { css }
 import ./fixtures { caps, company, cost, hub, maker }
 import ./money { Price, Quote }
-import ./pages { card, enter, open_with, profits, rows, summary }
+import ./pages { card, enter, open_with, profits, rows, summary, toast }
 import ./sheet { Cost, Sheet }
 
 with test_tabs
@@ -71,6 +71,14 @@ test "a line at cost has those decimals too" {
     "Lid | 10,000,000 | 0.00936 | 93,600.00",
     "Freight at cost | 10,000,000 | 0.00025 | 2,500.00",
   ]
+}
+
+test "a first market price is for one unit, and the page says so if that rounds it" {
+  tab = open_with(lined_caps())
+  tab.type("How Plant earns", "Keeps what’s left")
+  expect tab.value("Customers’ price") == "0.0093"
+  expect tab.value("Units that the customers’ price is for") == "1"
+  expect toast(tab).starts_with("The customers’ price starts at EUR 0.0093, since")
 }
 
 test "at a market price, the last company earns nothing on freight that's passed through" {

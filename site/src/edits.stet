@@ -1,6 +1,8 @@
 // What the page's controls do to the open sheet.
+import widgets/toasts
 import ./cost_draft { Mistake }
 import ./desk
+import ./figures
 import ./flow { Units, most_units }
 import ./money { Quote }
 import ./policy { Hundredths, Method, Percent, Policy }
@@ -29,13 +31,23 @@ pub fn set_role(id: CompanyId, role: Role) {
   })
 }
 
-// A sheet that has never had a market price starts from the one that's been built up.
+// A sheet that has never had a market price starts from the one that's been built up, as nearly as
+// that can be typed for one unit.
 fn make_principal(id: CompanyId) {
-  built_up = desk.report.customer_price.as_typed()
-  desk.change(sheet => {
-    if sheet.market_price.price == 0 { sheet.market_price = built_up }
+  (built_up, is_first) = (copy desk.report.customer_price, desk.sheet.market_price.price == 0)
+  start = built_up.as_typed()
+  is_changed = desk.change(sheet => {
+    if is_first { sheet.market_price = start }
     sheet.set_principal(id)
   })
+
+  if is_changed and is_first and not (built_up.price.rounded(4) - built_up.price).is_negligible() {
+    price = "{start.currency.code} {figures.price(start.price, start.currency)}"
+    toasts.show(
+      "The customers’ price starts at {price}, since a typed price has four decimals. For a finer one, enter it for several units.",
+      duration: 8s,
+    )
+  }
 }
 
 pub fn set_percent(id: CompanyId, percent: Hundredths, is_drag: Bool = false) {

@@ -3,10 +3,11 @@ import ./due_invoices {
   are_supplies, as_due, due_at_cost, due_at_market, due_at_price, due_from, is_bought_by, is_sale,
   is_supply, passed_up_to,
 }
+import ./due_prices { supplier_price }
 import ./flow { Units }
 import ./money { Charge, Currency }
 import ./pricing { charge_for }
-import ./rounding { TooLarge }
+import ./rounding { TooLarge, common_factor_cancels }
 import ./sheet { CompanyId, Cost, Sheet, Stop }
 import ./unit_price { UnitPrice, unit_steps }
 
@@ -95,6 +96,14 @@ fn supply_line(sheet: Sheet, cost: Cost, units: Units, currency: Currency) -> Li
 
   if cost.is_passed_through { return line_at_cost(sheet, cost, units, currency) }
   charge = Charge { price: charge_for(sheet, cost, currency), currency }
+  proof if cost.supplier is :group(id) {
+    common_factor_cancels(
+      supplier_price(sheet, sheet.companies[id], cost),
+      1,
+      sheet.rates.exact_rate(currency),
+    )
+  }
+
   priced_line(sheet, cost.name, charge, units)
 }
 

@@ -18,21 +18,43 @@ pub proof fn common_factor_cancels(top: Int, bottom: Int, factor: Int) {
   claim nearest(top * factor, bottom * factor) == nearest(top, bottom)
 }
 
-// Multiplies a value by a fraction, and rounds once. It refuses only a result that's beyond `most`.
+proof fn only_nearest_is_within_half(whole: Int, top: Int, bottom: Int) {
+  spec error = whole * bottom - top
+
+  require bottom > 0
+  require if top >= 0 { -bottom < 2 * error <= bottom } else { -bottom <= 2 * error < bottom }
+
+  claim whole == nearest(top, bottom)
+}
+
+// Multiplies a value by a fraction, and rounds once.
 pub fn scale_within(value: i128, times: i128, over: i128, most: i128) -> i128 fails TooLarge {
   require over > 0 and most >= 0
-  claim succeeds == (-most <= nearest(value * times, over) <= most)
-  claim if succeeds { result == nearest(value * times, over) }
+  claim if succeeds {
+    result == nearest(value * times, over) and -most <= result <= most
+  }
+
+  // It refuses only a figure that's too large. That's proved for a product of up to 38 digits.
+  tested claim succeeds == (-most <= nearest(value * times, over) <= most)
+  claim if i128.min_value() <= value * times <= i128.max_value() {
+    succeeds == (-most <= nearest(value * times, over) <= most)
+  }
 
   rounded = value.mul_div(times, over, :half_up) else fail TooLarge {}
+  proof only_nearest_is_within_half(rounded, value * times, over)
   if not (-most <= rounded <= most) { fail TooLarge {} }
   rounded
 }
 
 pub fn scale(value: i128, times: i128, over: i128) -> Int fails TooLarge {
   require over > 0
-  claim succeeds == (-largest <= nearest(value * times, over) <= largest)
-  claim if succeeds { result == nearest(value * times, over) }
+  claim if succeeds {
+    result == nearest(value * times, over) and -largest <= result <= largest
+  }
+
+  claim if i128.min_value() <= value * times <= i128.max_value() {
+    succeeds == (-largest <= nearest(value * times, over) <= largest)
+  }
 
   Int(scale_within(value, times, over, largest))
 }

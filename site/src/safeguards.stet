@@ -9,13 +9,55 @@ import ./due_invoices {
   are_supplies, as_due, bought_at, due_at_cost, due_from, is_bought_by, is_sale, is_supply,
   passed_up_to, spent_on,
 }
+import ./due_prices { are_prices_of, company_at, markable_costs, price_in }
 import ./invoices { Invoice, Line }
 import ./money { Charge, Currency }
+import ./policy { Policy }
 import ./report { Leg, Report, is_worked_out }
+import ./rounding { nearest }
 import ./sheet { Company, CompanyId, Cost, Sheet }
 import ./worth { markups_in }
 
 part proofs/safeguards
+
+// Each company on the chain that has a percent earns it on one unit, before amounts are rounded,
+// unless customers pay too little to leave a price for the goods that it buys.
+pub proof fn each_price_earns_its_percent(report: Report, at: Size) {
+  require is_worked_out(report) and at < report.sheet.chain.size
+  require report.sheet.chain[at].company != report.sheet.principal
+
+  spec (sheet, own, price) = (report.sheet, markable_costs(report.sheet, at), report.prices[at])
+  spec bought = if at == 0 { Charge { ..price, price: 0 } } else { report.prices[at - 1] }
+  spec is_built_up = every earlier in 0..at { sheet.chain[earlier].company != sheet.principal }
+
+  require is_built_up or bought.price > 0
+
+  spec (policy, from, to) = (
+    company_at(sheet, at).policy,
+    sheet.rates.exact_rate(bought.currency),
+    sheet.rates.exact_rate(price.currency),
+  )
+  claim earns(policy, i128(bought.price), from, to, own, i128(price.price))
+
+  if is_built_up {
+    price_is_built_up(sheet, report.prices, at, bought)
+    built_up_price_earns(policy, i128(bought.price), from, to, own)
+  } else {
+    price_is_worked_back(sheet, report.prices, at)
+    worked_back_price_earns(policy, i128(price.price), from, to, own)
+  }
+}
+
+// A company pays `bought` for the goods, in a currency whose rate is `from`, and `own` for its
+// other costs. Its profit is its percent, but for one step of a UnitPrice in each of the two
+// currencies. Every figure is multiplied by `from`, so that nothing here is rounded.
+spec fn earns(policy: Policy, bought: Int, from: Int, to: Int, own: Int, price: Int) -> Bool {
+  (cost, sales) = (bought * to + own * from, price * from)
+  base = if policy.method == :markup { cost } else { sales }
+  miss = (sales - cost) * 100_00 - base * policy.percent.units
+  most = (from + to) * (100_00 + policy.percent.units)
+  -most <= miss <= most
+}
 
 // The group has paid each cost once, for the units that its buyer made or received.
 pub proof fn no_cost_is_lost_or_paid_twice(report: Report, at: Size) {

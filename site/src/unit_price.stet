@@ -17,8 +17,9 @@ const dearest: i128 = 100_000_000_000 * unit_steps
 // The price that has `value * times / over` steps.
 pub fn scaled_price(value: i128, times: i128, over: i128) -> UnitPrice fails TooLarge {
   require over > 0
-  claim succeeds == (-dearest <= nearest(value * times, over) <= dearest)
-  claim if succeeds { i128(result) == nearest(value * times, over) }
+  claim if succeeds {
+    i128(result) == nearest(value * times, over) and -dearest <= i128(result) <= dearest
+  }
 
   // On a billion units, in cents, it's out by less than a billionth of one.
   claim if succeeds {

@@ -174,3 +174,85 @@ proof fn parts_add_up(
   claim passed_in(sheet, costs.filter(whole), units)
     == passed_in(sheet, costs.filter(first), units) + passed_in(sheet, costs.filter(second), units)
 }
+
+proof fn price_is_built_up(sheet: Sheet, prices: [Charge], at: Int, bought: Charge) {
+  require are_prices_of(sheet, prices) and 0 <= at < prices.size
+  require every earlier in 0..=at { sheet.chain[earlier].company != sheet.principal }
+  require if at == 0 { bought.price == 0 } else { bought == prices[at - 1] }
+
+  spec cost = price_in(sheet.rates, bought, prices[at].currency) + markable_costs(sheet, at)
+  claim i128(prices[at].price) == company_at(sheet, at).policy.exact_price(cost)
+}
+
+proof fn price_is_worked_back(sheet: Sheet, prices: [Charge], at: Int) {
+  require are_prices_of(sheet, prices) and 0 < at < prices.size and prices[at - 1].price > 0
+  require any earlier in 0..at { sheet.chain[earlier].company == sheet.principal }
+
+  spec (bought, sold) = (prices[at - 1], prices[at])
+  spec left = company_at(sheet, at).policy.exact_cost(i128(sold.price)) - markable_costs(sheet, at)
+  claim i128(bought.price) == sheet.rates.exact_price(left, sold.currency, bought.currency)
+}
+
+proof fn built_up_price_earns(policy: Policy, bought: Int, from: Int, to: Int, own: Int) {
+  require from > 0 and to > 0
+
+  spec cost = nearest(bought * to, from) + own
+  claim earns(policy, bought, from, to, own, policy.exact_price(cost))
+
+  spec (cost_parts, price_parts) = parts_of(policy)
+  nearest_is_close(bought * to, from)
+  nearest_is_close(cost * price_parts, cost_parts)
+  close_price_earns(policy, bought, from, to, own, cost, policy.exact_price(cost))
+}
+
+proof fn worked_back_price_earns(policy: Policy, price: Int, from: Int, to: Int, own: Int) {
+  require from > 0 and to > 0
+
+  spec cost = policy.exact_cost(price)
+  spec bought = nearest((cost - own) * from, to)
+  claim earns(policy, bought, from, to, own, price)
+
+  spec (cost_parts, price_parts) = parts_of(policy)
+  nearest_is_close((cost - own) * from, to)
+  nearest_is_close(price * cost_parts, price_parts)
+  close_price_earns(policy, bought, from, to, own, cost, price)
+}
+
+spec fn parts_of(policy: Policy) -> (Int, Int) {
+  percent = policy.percent.units
+  if policy.method == :markup { (100_00, 100_00 + percent) } else { (100_00 - percent, 100_00) }
+}
+
+proof fn nearest_is_close(top: Int, bottom: Int) {
+  require bottom > 0
+  claim -bottom <= 2 * (nearest(top, bottom) * bottom - top) <= bottom
+}
+
+// One rounding lies between what was bought and `cost`, and one between that and the price.
+proof fn close_price_earns(
+  policy: Policy,
+  bought: Int,
+  from: Int,
+  to: Int,
+  own: Int,
+  cost: Int,
+  price: Int,
+) {
+  spec (cost_parts, price_parts) = (parts_of(policy).0, parts_of(policy).1)
+  spec (rates, parts) = (from + to, 100_00 + policy.percent.units)
+  spec translating = (cost - own) * from - bought * to
+  spec pricing = price * cost_parts - cost * price_parts
+
+  require from > 0 and to > 0
+  require -rates <= 2 * translating <= rates and -parts <= 2 * pricing <= parts
+
+  claim earns(policy, bought, from, to, own, price)
+
+  product_is_within(2 * translating, rates, price_parts, parts)
+  product_is_within(2 * pricing, parts, from, rates)
+}
+
+proof fn product_is_within(error: Int, most: Int, factor: Int, largest_factor: Int) {
+  require -most <= error <= most and 0 <= factor <= largest_factor
+  claim -most * largest_factor <= error * factor <= most * largest_factor
+}
