@@ -145,6 +145,7 @@ fn work_back(links: [Link], last_price: UnitPrice, rates: Rates) -> List<Charge>
       max(i128(price), 0) == affordable_price(rates, links[i], prices[0], links[i - 1].currency)
     }
 
+    // Each price so far is what the next company can afford to pay.
     invariant every at in i + 1..links.size {
       i128(prices[at - i - 1].price)
         == affordable_price(rates, links[at], prices[at - i], links[at - 1].currency)

@@ -199,9 +199,6 @@ proof fn built_up_price_earns(policy: Policy, bought: Int, from: Int, to: Int, o
   spec cost = nearest(bought * to, from) + own
   claim earns(policy, bought, from, to, own, policy.exact_price(cost))
 
-  spec (cost_parts, price_parts) = parts_of(policy)
-  nearest_is_close(bought * to, from)
-  nearest_is_close(cost * price_parts, cost_parts)
   close_price_earns(policy, bought, from, to, own, cost, policy.exact_price(cost))
 }
 
@@ -212,20 +209,12 @@ proof fn worked_back_price_earns(policy: Policy, price: Int, from: Int, to: Int,
   spec bought = nearest((cost - own) * from, to)
   claim earns(policy, bought, from, to, own, price)
 
-  spec (cost_parts, price_parts) = parts_of(policy)
-  nearest_is_close((cost - own) * from, to)
-  nearest_is_close(price * cost_parts, price_parts)
   close_price_earns(policy, bought, from, to, own, cost, price)
 }
 
 spec fn parts_of(policy: Policy) -> (Int, Int) {
   percent = policy.percent.units
   if policy.method == :markup { (100_00, 100_00 + percent) } else { (100_00 - percent, 100_00) }
-}
-
-proof fn nearest_is_close(top: Int, bottom: Int) {
-  require bottom > 0
-  claim -bottom <= 2 * (nearest(top, bottom) * bottom - top) <= bottom
 }
 
 // One rounding lies between what was bought and `cost`, and one between that and the price.
@@ -248,6 +237,7 @@ proof fn close_price_earns(
 
   claim earns(policy, bought, from, to, own, price)
 
+  // The miss is the sum of these two products, halved.
   product_is_within(2 * translating, rates, price_parts, parts)
   product_is_within(2 * pricing, parts, from, rates)
 }
