@@ -47,8 +47,8 @@ pub view CostSheet() {
     column("supplier", "Supplied by", cell_class: "wrap"),
     column("quote", "Outside price", has_data: false),
     column("passed", "Pass through", has_data: false),
-    column("outside", "A unit"),
-    column("markup", "Markup"),
+    column("outside", "A unit", numeric: true),
+    column("markup", "Markup", numeric: true),
     column("batch", "The batch"),
   ]
 

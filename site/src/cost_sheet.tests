@@ -1,6 +1,6 @@
 import test_tabs { css }
 import ./examples { Example }
-import ./fixtures { kettles, kettles_in_stock, valves }
+import ./fixtures { cost, kettles, kettles_in_stock, maker, valves }
 import ./pages { enter, open_with, profits, rows, summary }
 
 with test_tabs
@@ -41,11 +41,19 @@ test "a dearer pass-through cost raises the price by as much, and no profit" {
   expect summary(tab)[0] == "EUR 44,000.00"
 }
 
-test "costs are sorted by what a unit comes to" {
-  tab = open_with(kettles())
+test "costs are sorted by what a unit comes to, and its figures line up as numbers do" {
+  var sheet = kettles()
+  sheet.add_cost(cost("Glue", maker, 0.0009, :cny))
+  sheet.add_cost(cost("Mold", maker, 12_000, :eur))
+  tab = open_with(sheet)
   tab.click("A unit")
   names = rows(tab, "Cost sheet").map(row => Text(row.cut(' ').0))
-  expect names == ["Delivery", "License", "Packing", "Freight", "Design", "Steel", "All"]
+  expect names
+    == ["Glue", "Delivery", "License", "Packing", "Freight", "Design", "Steel", "Mold", "All"]
+
+  classes =
+    [6, 7, 8].map(at => tab.attribute(css("tbody tr:first-child td:nth-child({at})"), "class"))
+  expect classes[0] is not none and classes.all(it => it == classes[2])
 }
 
 test "an empty cost sheet says what to do" {
