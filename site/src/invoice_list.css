@@ -1,5 +1,6 @@
 .invoices { display: grid; grid-template-columns: repeat(auto-fill, minmax(min(30rem, 100%), 1fr)); gap: 1rem }
 .invoice { display: flex; flex-direction: column; gap: 0.5rem; min-width: 0; padding: 0.875rem 1rem; border: 1px solid var(--border); border-top: 3px solid var(--tint); border-radius: 0.25rem; font-size: 0.875rem; break-inside: avoid }
+.wide { grid-column: 1 / -1 }
 h3, h4, p, dl, dd { margin: 0 }
 
 .invoice > header { display: flex; flex-wrap: wrap; align-items: baseline; justify-content: space-between; gap: 0 1rem }

@@ -5,7 +5,8 @@ import ./bands { by_company }
 import ./desk
 import ./earnings { Earning, off_policy }
 import ./figures
-import ./invoices { Invoice }
+import ./invoices { Invoice, Line }
+import ./money { Currency }
 import ./policy { Policy }
 import ./report { Billing }
 import ./strip { Strip }
@@ -27,7 +28,12 @@ pub view InvoiceList() {
 view Document(number: Int, billing: Billing) {
   invoice = billing.invoice
 
-  <article class="invoice" data-tint={tint_of(invoice.seller)} aria-label="Invoice {number}">
+  <article
+    class="invoice"
+    class.wide={is_wide(invoice)}
+    data-tint={tint_of(invoice.seller)}
+    aria-label="Invoice {number}"
+  >
     <header>
       <h3>
         <CompanyName id={invoice.seller}/>
@@ -43,6 +49,16 @@ view Document(number: Int, billing: Billing) {
     }
     <Contents worth={billing.worth}/>
   </article>
+}
+
+fn each_of(line: Line, currency: Currency) -> Text {
+  figures.in_full(line.stated_price(currency), currency)
+}
+
+// Whether its figures would be cut off if it shared a row with another invoice.
+fn is_wide(invoice: Invoice) -> Bool {
+  total = figures.amount(invoice.total(), invoice.currency)
+  invoice.lines.any(line => each_of(line, invoice.currency).size + total.size > 28)
 }
 
 fn kind_of(billing: Billing) -> Str {
@@ -113,7 +129,7 @@ view Lines(number: Int, invoice: Invoice) {
           if line.is_at_cost { <span class="badge">"at cost"</span> }
         }
         "units" => "{line.units.with_commas()}"
-        "price" => "{figures.in_full(line.stated_price(@currency), @currency)}"
+        "price" => "{each_of(line, @currency)}"
         else => "{figures.amount(line.amount, @currency)}"
       }
     }

@@ -1,5 +1,7 @@
 import test_tabs { BrowserTab, css, open_tab, role }
+import ./examples { Example }
 import ./fixtures { caps, kettles, kettles_in_stock }
+import ./money { Quote }
 import ./pages { card, enter, open_with, rows, summary }
 
 with test_tabs
@@ -35,6 +37,17 @@ test "the e-bikes' prices have more than four decimals only where their amounts 
   expect rows(tab, "Lines of invoice 4")[0]
     == "Tern city e-bike | 4,000 | 981.505455 | 3,926,021.82"
   expect summary(tab)[2] == "EUR 1,929,890.91"
+}
+
+test "a printed invoice has room for a price with many decimals" {
+  var sheet = Example.bikes.sheet()
+  sheet.set_made(each(9_999_937, 39_999_937, 399_999_937))
+  sheet.market_price = Quote { price: 1_490_000.25, currency: :usd, per: 1003 }
+  tab = open_with(sheet)
+  tab.resize(1030, 800)
+  tab.set_printing(true)
+  expect tab.value("Units made") == sheet.made.with_commas()
+  expect not tab.overflows_horizontally(css(".invoice, .invoice .data-table"))
 }
 
 test "each total is taken apart into outside costs and the group's markups" {

@@ -30,7 +30,7 @@ pub fn scaled_price(value: i128, times: i128, over: i128) -> UnitPrice fails Too
   UnitPrice(scale_within(value, times, over, dearest))
 }
 
-// It's only for showing, and no other figure is worked out from it.
+// It's for showing a price, or for offering it as a typed one. No amount is worked out from it.
 pub fn UnitPrice.rounded(self, places: Int) -> UnitPrice {
   step = power_of_ten(unit_places - places)
   UnitPrice((i128(self).div_round(step, :half_up) else panic("a step isn't zero")) * step)
