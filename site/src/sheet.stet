@@ -249,6 +249,8 @@ pub fn Sheet.heir_of(self, position: Size) -> Size? {
 // What the company bought goes with it, and its stock stays unsold. What it supplied is still a
 // real cost, and so comes from outside the group from now on.
 pub fn Sheet.remove_company(edit self, id: CompanyId) fails Refusal {
+  spec is_alone = old @chain.size == 1 and is_on(old @chain, id)
+  claim succeeds == ((old @companies).has(id) and not is_alone)
   claim @units_bought() == (old self).units_bought()
 
   // Its units go to the warehouse before it, or to the next if it was the maker, and no others
