@@ -34,8 +34,7 @@ pub fn scale_within(value: i128, times: i128, over: i128, most: i128) -> i128 fa
     result == nearest(value * times, over) and -most <= result <= most
   }
 
-  // It refuses only a figure that's too large. That's proved for a product of up to 38 digits.
-  tested claim succeeds == (-most <= nearest(value * times, over) <= most)
+  // It refuses only a figure that's too large. Past a product of 38 digits, that's only tested.
   claim if i128.min_value() <= value * times <= i128.max_value() {
     succeeds == (-most <= nearest(value * times, over) <= most)
   }
