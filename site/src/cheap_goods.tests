@@ -73,12 +73,27 @@ test "a line at cost has those decimals too" {
   ]
 }
 
-test "a first market price is for one unit, and the page says so if that rounds it" {
-  tab = open_with(lined_caps())
+fn resin_caps(price: Price, per: Int) -> Sheet {
+  var sheet = plant_and_dist("Cap", 200_000_000)
+  sheet.add_cost(bulk("Resin", price, per))
+  sheet.set_stock(hub, 10_000_000)
+  sheet
+}
+
+test "a first market price that's below 1 is for enough units to keep the group's profit" {
+  tab = open_with(resin_caps(8.46, 1000))
   tab.type("How Plant earns", "Keeps what’s left")
-  expect tab.value("Customers’ price") == "0.0093"
-  expect tab.value("Units that the customers’ price is for") == "1"
-  expect toast(tab).starts_with("The customers’ price starts at EUR 0.0093, since")
+  expect tab.value("Customers’ price") == "925.3125"
+  expect tab.value("Units that the customers’ price is for") == "100,000"
+  expect toast(tab).is_empty() and summary(tab)[2] == "EUR 150,693.75"
+}
+
+test "the page says so if a first market price is rounded" {
+  // The price is 1.09375 times the cost.
+  (per, start) = each((1, "EUR 9.2531"), (11, "EUR 841.1932 for 1,000 units"))
+  tab = open_with(resin_caps(8.46, per))
+  tab.type("How Plant earns", "Keeps what’s left")
+  expect toast(tab).starts_with("The customers’ price starts at {start}, since")
 }
 
 test "at a market price, the last company earns nothing on freight that's passed through" {

@@ -32,19 +32,21 @@ pub fn set_role(id: CompanyId, role: Role) {
 }
 
 // A sheet that has never had a market price starts from the one that's been built up, as nearly as
-// that can be typed for one unit.
+// that can be typed.
 fn make_principal(id: CompanyId) {
   (built_up, is_first) = (copy desk.report.customer_price, desk.sheet.market_price.price == 0)
-  start = built_up.as_typed()
+  start = built_up.as_typed(per: built_up.handy_units())
   is_changed = desk.change(sheet => {
     if is_first { sheet.market_price = start }
     sheet.set_principal(id)
   })
 
-  if is_changed and is_first and not (built_up.price.rounded(4) - built_up.price).is_negligible() {
+  exact = built_up.price * start.per
+  if is_changed and is_first and not (exact.rounded(4) - exact).is_negligible() {
     price = "{start.currency.code} {figures.price(start.price, start.currency)}"
+    units = if start.per == 1 { "" } else { " for {start.per.with_commas()} units" }
     toasts.show(
-      "The customers’ price starts at {price}, since a typed price has four decimals. For a finer one, enter it for several units.",
+      "The customers’ price starts at {price}{units}, since a typed price has four decimals. For a finer one, enter it for more units.",
       duration: 8s,
     )
   }

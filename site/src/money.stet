@@ -160,10 +160,21 @@ pub fn Charge.amount(self, units: Int) -> Int fails TooLarge {
   scale(i128(@price), i128(units) * @currency.coins, unit_steps)
 }
 
-// The nearest price that could be typed.
-pub fn Charge.as_typed(self) -> Quote {
-  units = Int(i128(@price.rounded(4)) / (unit_steps / price_steps))
-  Quote { price: Price.units(units), currency: @currency }
+// The nearest price that could be typed for so many units.
+pub fn Charge.as_typed(self, per: Int = 1) -> Quote {
+  units = Int(i128((@price * per).rounded(4)) / (unit_steps / price_steps))
+  Quote { price: Price.units(units), currency: @currency, per }
+}
+
+// How many units to quote it for, so that four decimals lose little of a price that's below 1.
+pub fn Charge.handy_units(self) -> Int {
+  // A change of currency can leave a round price a few steps short.
+  steps = i128(@price.rounded(12))
+  if @price <= 0 or steps >= unit_steps { return 1 }
+
+  var per = 1
+  while per < 1_000_000_000 and steps * per < 100 * unit_steps { per *= 10 }
+  per
 }
 
 // What a number of units cost. It comes straight from the quote, and is rounded only once.
