@@ -3,4 +3,4 @@
 .cost-name:hover span { text-decoration: underline }
 .cost-name :global(svg) { margin: 0; color: var(--muted-foreground) }
 .quote { min-width: 9.25rem; flex-wrap: wrap; row-gap: 0 }
-.quote > :first-child { width: 2.25em }
+.quote > :first-child { min-width: 2.5em; white-space: nowrap }

@@ -1,6 +1,7 @@
 import test_tabs { css }
 import ./examples { Example }
 import ./fixtures { cost, kettles, kettles_in_stock, maker, valves }
+import ./money { Currency }
 import ./pages { enter, open_with, profits, rows, summary }
 
 with test_tabs
@@ -60,4 +61,14 @@ test "an empty cost sheet says what to do" {
   tab = open_with(Example.blank.sheet())
   expect tab.has_text(css(".details"), "There are no costs yet.")
   expect summary(tab) == ["EUR 0.00", "EUR 0.00", "EUR 0.00"]
+}
+
+test "on a phone, every currency's code stays on one line and clear of its price" {
+  var sheet = Example.blank.sheet()
+  for currency in Currency.all { sheet.add_cost(cost(currency.title, maker, 6300, currency)) }
+  tab = open_with(sheet)
+  tab.resize(390, 800)
+  codes = tab.bounding_boxes(css(".quote > :first-child"))
+  expect codes.size == Currency.all.size and codes.all(box => box.height < 30.0)
+  expect not tab.overflows_horizontally(css(".quote > :first-child"))
 }
