@@ -2,7 +2,7 @@
 import icons { Icon }
 import extra/sortable { Sortable }
 import ./cards { CompanyCard, CustomersCard }
-import ./chart { Chart }
+import ./chart { Chart, ChartHeading }
 import ./company_dialog
 import ./desk
 
@@ -10,6 +10,7 @@ pub view Chain() {
   live columns = desk.sheet.chain.size
 
   <section class="panel" aria-label="The chain">
+    <ChartHeading/>
     <div class="scroller">
       <div class="track" style.--columns={@columns}>
         <Chart/>

@@ -1,12 +1,12 @@
-.chart { position: relative; margin: 0; padding: 0.875rem 0 0 }
-figcaption { display: flex; flex-wrap: wrap; align-items: baseline; justify-content: space-between; gap: 0.25rem 2rem; padding-inline: 1rem; color: inherit }
+.chart { position: relative; margin: 0; padding: 3.5rem 0 0 }
+header { display: flex; flex-wrap: wrap; align-items: baseline; justify-content: space-between; gap: 0.25rem 2rem; padding: 0.875rem 1rem 0 }
 h2 { margin: 0; font-size: 1.125rem }
 h2 small { color: var(--muted-foreground); font: 500 0.75rem var(--font-sans) }
 
 .legend { display: flex; flex-wrap: wrap; gap: 0.125rem 1rem; margin: 0; padding: 0; list-style: none; color: var(--muted-foreground); font-size: 0.8125rem }
 .legend li { display: flex; align-items: center; gap: 0.4em; margin: 0 }
 
-.plot { position: relative; display: flex; height: 15.5rem; margin-top: 3.5rem }
+.plot { position: relative; display: flex; height: 15.5rem }
 svg { position: absolute; inset: 0; width: 100%; height: 100%; max-width: none }
 path { fill: var(--tint); opacity: 0.3; transition: d 0.2s }
 
@@ -33,10 +33,11 @@ path { fill: var(--tint); opacity: 0.3; transition: d 0.2s }
 .total small { overflow: hidden; color: var(--muted-foreground); font-size: 0.75rem; text-overflow: ellipsis; white-space: nowrap }
 .total b { font-size: 1.0625rem; font-variant-numeric: tabular-nums }
 
-.nothing { position: absolute; inset: 32% 1rem auto; display: grid; justify-items: center; gap: 0.75rem; color: var(--muted-foreground); text-align: center }
+.nothing { position: absolute; inset: 22% 1rem auto; display: grid; justify-items: center; gap: 0.75rem; color: var(--muted-foreground); text-align: center }
 
 @media (width < 46rem) {
-  .plot { height: 12rem; margin-top: 4.25rem }
+  .chart { padding-top: 4.25rem }
+  .plot { height: 12rem }
   .total small { font-size: 0.6875rem; white-space: normal }
   .total b { font-size: 0.8125rem }
   .band span { display: none }

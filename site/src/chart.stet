@@ -13,17 +13,24 @@ const bar_end = 73
 // A band that's a smaller percentage of the chart's height has no room for its figure.
 const least_labeled = 6.5
 
+live worths = desk.report.unit_worths
+live delivered = @worths[@worths.size - 1]
+live stacks = @worths.map(unit_by_company) + [unit_as_one_group(@delivered)]
+
+// It's apart from the chart, so that it fits the window when a long chain has to scroll.
+pub view ChartHeading() {
+  <header>
+    <h2 id="chart-title">
+      "What’s in the price of one unit " <small>{desk.sheet.reporting.code}</small>
+    </h2>
+    <Legend has_loss={@stacks.any(stack => stack.loss() > 0)}/>
+  </header>
+}
+
 pub view Chart() {
-  live worths = desk.report.unit_worths
-  live delivered = @worths[@worths.size - 1]
-  live stacks = @worths.map(unit_by_company) + [unit_as_one_group(@delivered)]
   live top = max(@stacks.map(stack => stack.height).max() else 0, 1)
 
-  <figure class="chart">
-    <figcaption>
-      <h2>"What’s in the price of one unit " <small>{desk.sheet.reporting.code}</small></h2>
-      <Legend has_loss={@stacks.any(stack => stack.loss() > 0)}/>
-    </figcaption>
+  <figure class="chart" aria-labelledby="chart-title">
     <div class="plot">
       <svg viewBox="0 0 {@stacks.size * 100} 100" preserveAspectRatio="none" aria-hidden="true">
         for i in 1..@stacks.size {

@@ -88,3 +88,18 @@ test "the keyboard can bring up the figure of a band that's too thin to have it 
   expect tab.texts(role(:tooltip))
     == ["Outside costs: 48.00 Passed through at cost: 4.00 Kept by Lab: 2.00 Kept by Maker: 5.00"]
 }
+
+test "on a chain of ten, the whole legend is in sight" {
+  var sheet = kettles()
+  for number in 4..=10 {
+    _ = sheet.add_to_chain(company("Company Number {number}", :eur, :markup, 5))
+  }
+
+  tab = open_with(sheet)
+  for width in [1280, 800, 390] {
+    tab.resize(width, 800)
+    panel = tab.bounding_box(css(`[aria-label="The chain"]`))
+    entries = tab.bounding_boxes(css(".legend li"))
+    expect entries.size == 13 and entries.all(box => box.x + box.width <= panel.x + panel.width)
+  }
+}
