@@ -1,7 +1,7 @@
 // Each company's books and the group's, in the reporting currency.
 //
-// A company's profit comes from its own sales, purchases and stock. The group's comes only from
-// what crossed its border. The claims on Books say that the two always agree.
+// A company's profit comes from its own sales, purchases, stock and expenses. The group's comes
+// only from what crossed its border. The claims on Books say that the two always agree.
 import ./due_books { is_outcome, markup_on, paid_outside_by, sold_by, spent_by, supplied_by }
 import ./flow { Movement }
 import ./rounding { TooLarge }
@@ -22,10 +22,18 @@ pub data Trade {
   passed_on: Int,
 }
 
-pub data Account { sales: Int = 0, bought_inside: Int = 0, bought_outside: Int = 0, stock: Int = 0 }
+pub data Account {
+  sales: Int = 0,
+  bought_inside: Int = 0,
+  bought_outside: Int = 0,
+  stock: Int = 0,
+  expenses: Int = 0,
+}
 
 pub spec fn profit_of(account: Account) -> Int {
-  account.sales - (account.bought_inside + account.bought_outside - account.stock)
+  account.sales
+    - (account.bought_inside + account.bought_outside - account.stock)
+    - account.expenses
 }
 
 pub fn Account.cost_of_sales(self) -> Int { @bought_inside + @bought_outside - @stock }
@@ -33,7 +41,7 @@ pub fn Account.cost_of_sales(self) -> Int { @bought_inside + @bought_outside - @
 pub fn Account.profit(self) -> Int {
   claim result == profit_of(self)
 
-  @sales - @cost_of_sales()
+  @sales - @cost_of_sales() - @expenses
 }
 
 pub type Accounts = Map<CompanyId, Account>
@@ -48,16 +56,19 @@ pub type Books {
   pub readonly stages: List<Stage> = [],
   pub readonly outside_sales: Int = 0,
   pub readonly delivered: Worth = Worth {},
+  pub readonly expenses: Int = 0,
 }
   // Company profits, less internal profit in unsold stock, are exactly the group's profit.
   claim @accounts.values().sum(profit_of) - @stages.sum(stage => markups_in(stage.stock))
-    == @outside_sales - outlay_in(@delivered)
-  // Each company's profit has been earned from customers, or else is in some warehouse.
+    == @outside_sales - outlay_in(@delivered) - @expenses
+  claim @accounts.values().sum(account => account.expenses) == @expenses
+  // Each company's profit before its expenses has been earned from customers, or else is in some
+  // warehouse.
   claim every id: CompanyId {
-    profit_of(@account(id))
+    profit_of(@account(id)) + @account(id).expenses
       == @delivered.markup_of(id) + @stages.sum(stage => stage.stock.markup_of(id))
   }
-  // Every cent that left the group is in what customers got, or in some warehouse.
+  // Every other cent that left the group is in what customers got, or in some warehouse.
   claim @accounts.values().sum(account => account.bought_outside)
     == outlay_in(@delivered) + @stages.sum(stage => outlay_in(stage.stock))
   claim @outside_sales == outlay_in(@delivered) + markups_in(@delivered)
@@ -95,7 +106,22 @@ pub fn Books.profit_in_stock_of(self, id: CompanyId) -> Int {
   @stages.sum(stage => stage.stock.markup_of(id))
 }
 
-pub fn Books.group_profit(self) -> Int { @outside_sales - @delivered.outlay.total() }
+pub fn Books.group_profit(self) -> Int { @outside_sales - @delivered.outlay.total() - @expenses }
+
+// Books an operating expense, which goes nowhere near the goods.
+pub fn Books.pay(edit self, payer: CompanyId, amount: Int) fails TooLarge {
+  claim identical(self, Books { ..old self, accounts: @accounts, expenses: @expenses })
+  claim if succeeds {
+    every id: CompanyId {
+      spec was = (old self).account(id)
+      @account(id).expenses == was.expenses + (if id == payer { amount } else { 0 })
+        and @account(id) == Account { ..was, expenses: @account(id).expenses }
+    }
+  }
+
+  @expenses = @expenses.checked_add(amount) else fail TooLarge {}
+  enter(edit @accounts, payer, Account { expenses: amount })
+}
 
 // Adds the next company on the chain, which buys all that the one before it sold.
 pub fn Books.post(take self, trade: Trade) -> Books fails TooLarge {
@@ -114,6 +140,7 @@ pub fn Books.post(take self, trade: Trade) -> Books fails TooLarge {
       spec (was, now) = ((old self).account(id), result.account(id))
       now.sales == was.sales + sold_by(trade, id)
         and now.bought_outside == was.bought_outside + paid_outside_by(trade, id)
+        and now.expenses == was.expenses
     }
   }
 
@@ -133,7 +160,13 @@ pub fn Books.post(take self, trade: Trade) -> Books fails TooLarge {
 
   enter(edit accounts, id, entry)
   stage = Stage { company: id, movement: trade.movement, stock, sold: goods }
-  Books { accounts, stages: @stages + [stage], outside_sales: trade.invoiced, delivered: goods }
+  Books {
+    accounts,
+    stages: @stages + [stage],
+    outside_sales: trade.invoiced,
+    delivered: goods,
+    expenses: @expenses,
+  }
 }
 
 fn enter(edit accounts: Accounts, id: CompanyId, entry: Account) {
@@ -145,6 +178,7 @@ fn enter(edit accounts: Accounts, id: CompanyId, entry: Account) {
   account.bought_inside += entry.bought_inside
   account.bought_outside += entry.bought_outside
   account.stock += entry.stock
+  account.expenses += entry.expenses
 }
 
 fn post_supplies(edit accounts: Accounts, edit goods: Worth, buyer: CompanyId, supplies: [Supply]) {
@@ -171,6 +205,7 @@ spec fn has_entered(before: Accounts, after: Accounts, supplies: [Supply]) -> Bo
     now.sales == was.sales + supplied_by(supplies, id)
       and now.bought_outside == was.bought_outside + spent_by(supplies, id)
       and now.stock == was.stock
+      and now.expenses == was.expenses
   }
 }
 
@@ -195,6 +230,7 @@ spec fn is_balanced_change(
   paid = spent + markups_in(now) - markups_in(was)
   after.values().sum(it => it.bought_outside)
       == before.values().sum(it => it.bought_outside) + spent
+    and after.values().sum(it => it.expenses) == before.values().sum(it => it.expenses)
     and after.values().sum(profit_of) == before.values().sum(profit_of) - spent
     and every id: CompanyId {
       gain = profit_of(after.get(id) else Account {}) - profit_of(before.get(id) else Account {})

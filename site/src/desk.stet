@@ -117,5 +117,6 @@ fn explain(refusal: Refusal) -> Text {
     :last_on_chain => "The chain needs at least one company."
     :supplies_itself => "A company can’t invoice itself."
     :no_such_company => "That company is no longer on the sheet."
+    :no_such_expense => "That expense is no longer on the sheet."
   }
 }

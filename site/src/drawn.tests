@@ -5,8 +5,8 @@ import ./flow { most_units }
 import ./money { Currency, Millionths, Price, Quote }
 import ./policy { Hundredths, Method, Policy }
 import ./report { work_out }
-import ./rounding { TooLarge }
-import ./sheet { Company, Cost, Kind, Sheet }
+import ./rounding { TooLarge, largest }
+import ./sheet { Company, Cost, Expense, Kind, Sheet }
 
 // An ordinary sheet has rates, prices and percentages that an adviser might meet. An extreme one
 // also has a few of any that the page lets you type. A cheap one is ordinary, but its prices are
@@ -50,6 +50,16 @@ pub fn drawn_sheet(seed: u64, reach: Reach) -> Sheet {
 
   sheet.market_price = dice.quote(most_euros: 2000)
   if dice.is_one_in(2) { sheet.set_principal(dice.pick(sheet.chain).company) }
+  sheet
+}
+
+// The same sheet, ready for the year's end.
+pub fn drawn_year(seed: u64, reach: Reach) -> Sheet {
+  var sheet = drawn_sheet(seed, reach), dice = Dice { rng: random.new(~seed), reach }
+  for id in sheet.companies.keys() {
+    for _ in 0..dice.up_to(3) { sheet.add_expense(id, dice.expense()) }
+  }
+
   sheet
 }
 
@@ -101,6 +111,12 @@ fn Dice.cost(edit self, sheet: Sheet, name: Str) -> Cost {
     quote: @quote(most_euros: 100),
     is_passed_through: @is_one_in(2),
   }
+}
+
+fn Dice.expense(edit self) -> Expense {
+  currency = @pick(Currency.all)
+  most = if @is_wild() { largest } else { 100 * currency.per_euro.units * currency.coins }
+  Expense { name: "Expense", currency, coins: @of_any_length(most) }
 }
 
 // Tests on these sheets would show little if most of them were small, or were refused.

@@ -1,7 +1,7 @@
 // Sheets for the other tests, with figures that are easy to follow by hand.
 import ./money { Charge, Currency, Price, Quote }
 import ./policy { Method, Percent, Policy }
-import ./sheet { Company, CompanyId, Cost, Sheet, Supplier }
+import ./sheet { Company, CompanyId, Cost, Expense, Sheet, Supplier }
 import ./unit_price { UnitPrice }
 
 pub const maker = CompanyId(0)
@@ -87,5 +87,28 @@ pub fn valves() -> Sheet {
   supplier = Supplier.group(sheet.add_supplier(company("Lab", :eur, :markup, 5)))
   sheet.add_cost(cost("Parts", maker, 50, :eur))
   sheet.add_cost(Cost { ..cost("Testing", maker, 10, :eur), supplier, is_passed_through: true })
+  sheet
+}
+
+// Plant makes 1,000 lamps, and Brand keeps what's left of 110. A euro is 1.25 dollars. The three
+// earn 5,000, 22,500 and 16,000, and 3,500 of that is in the warehouses of Brand and Shop.
+pub fn lamps() -> Sheet {
+  var sheet = Sheet("Lamp", company("Plant", :eur, :markup, 10), 1000)
+  sheet.rates.entered[:usd] = 1.25
+  _ = sheet.add_to_chain(company("Brand", :eur, :markup, 5))
+  _ = sheet.add_to_chain(company("Shop", :usd, :margin, 20))
+  sheet.add_cost(cost("Parts", maker, 50, :eur))
+  sheet.add_cost(Cost { ..cost("Freight", maker, 10, :eur), is_passed_through: true })
+  sheet.market_price = Quote { price: 110, currency: :eur }
+  sheet.set_principal(hub)
+  for id in [hub, shop] { sheet.set_stock(id, 100) }
+  sheet
+}
+
+// After these the three earn 2,000, 22,500 and 600.
+pub fn lamps_with_expenses() -> Sheet {
+  var sheet = lamps()
+  sheet.add_expense(maker, Expense { name: "Rent", currency: :eur, coins: 3000_00 })
+  sheet.add_expense(shop, Expense { name: "Sales staff", currency: :usd, coins: 19_250_00 })
   sheet
 }

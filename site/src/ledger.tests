@@ -2,7 +2,7 @@
 // says to. The two have to agree to the coin. The ledger only reads the sheet's fields, and works
 // in numbers that can't overflow.
 import big { Integer }
-import ./drawn { Reach, drawn_sheet }
+import ./drawn { Reach, drawn_sheet, drawn_year }
 import ./money { Currency, Quote }
 import ./policy { Policy }
 import ./report { Report, work_out }
@@ -88,6 +88,16 @@ fn Ledger.amount(self, quote: Tag, units: Int, to: Currency) -> Int {
   rounded([quote.price, units, @rate(to), to.coins], [@rate(quote.currency), quote.per, one])
 }
 
+fn Ledger.translated(self, coins: Int, from: Currency, to: Currency) -> Int {
+  rounded([coins, @rate(to), to.coins], [@rate(from), from.coins])
+}
+
+fn Ledger.expenses(self, id: CompanyId) -> Int {
+  @sheet.companies[id].expenses
+    .map(it => @translated(it.coins, it.currency, @sheet.reporting))
+    .sum()
+}
+
 fn Ledger.id(self, at: Int) -> CompanyId { @sheet.chain[at].company }
 
 fn Ledger.currency(self, id: CompanyId) -> Currency { @sheet.companies[id].currency }
@@ -145,7 +155,7 @@ fn Ledger.entry(
   (currency, reporting) = (at_cost_in else quote.currency, @sheet.reporting)
   amount = @amount(quote, units, currency)
   reported = if at_cost_in is none {
-    rounded([amount, @rate(reporting), reporting.coins], [@rate(currency), currency.coins])
+    @translated(amount, currency, reporting)
   } else {
     @amount(quote, units, reporting)
   }
@@ -244,7 +254,13 @@ fn Ledger.figures(self) -> Figures {
     if entry.buyer != customers { profits[entry.buyer] -= entry.reported }
   }
 
-  Figures { entries: entries.sorted(), profits, warehouses, group_profit: goods.markups.sum() }
+  var group_profit = goods.markups.sum()
+  for id, _ in @sheet.companies {
+    profits[Int(id)] -= @expenses(id)
+    group_profit -= @expenses(id)
+  }
+
+  Figures { entries: entries.sorted(), profits, warehouses, group_profit }
 }
 
 // The chart's figures are for one unit as it's sold by the company at `at`.
@@ -345,5 +361,16 @@ test "an ordinary sheet is the ledger's to the coin, and is refused only if a fi
 
 test "an extreme sheet is the ledger's to the coin, or else is refused" (seed: u64) {
   report = work_out(drawn_sheet(seed, :extreme)) catch TooLarge(_) { return }
+  expect_agreement(report)
+}
+
+test "a sheet at the year's end is the ledger's to the coin" (seed: u64, reach: Reach) {
+  sheet = drawn_year(seed, reach)
+  report = work_out(sheet) catch TooLarge(_) {
+    _ = work_out(drawn_sheet(seed, reach)) catch TooLarge(_) { return }
+    expect ledger_of(sheet).figures() fails OverTheLimit {}
+    return
+  }
+
   expect_agreement(report)
 }

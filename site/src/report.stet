@@ -90,6 +90,8 @@ pub fn work_out(sheet: Sheet) -> Report fails TooLarge {
 
   prices = pricing.prices(sheet)
   legs = legs_of(sheet, prices, movements(sheet.made, sheet.chain.map(stop => stop.in_stock)))
+  var books = books_of(legs)
+  pay_expenses(edit books, sheet)
   Report {
     sheet,
     prices,
@@ -97,7 +99,7 @@ pub fn work_out(sheet: Sheet) -> Report fails TooLarge {
     customer_price: pricing.customer_price(sheet, prices[prices.size - 1]),
     legs,
     costings: costings_of(sheet, legs),
-    books: books_of(legs),
+    books,
     unit_worths: unit_worths(sheet, prices),
   }
 }
@@ -144,6 +146,12 @@ fn books_of(legs: [Leg]) -> Books fails TooLarge {
   }
 
   books
+}
+
+fn pay_expenses(edit books: Books, sheet: Sheet) fails TooLarge {
+  for id, company in sheet.companies {
+    for expense in company.expenses { books.pay(id, sheet.reported(expense)) }
+  }
 }
 
 fn legs_of(sheet: Sheet, prices: [Charge], moved: [Movement]) -> List<Leg> fails TooLarge {

@@ -1,6 +1,10 @@
-import ./drawn { Reach, drawn_sheet }
-import ./fixtures { cost, exactly, hub, kettles, kettles_in_stock, lab, maker, shop }
+import ./drawn { Reach, drawn_sheet, drawn_year }
+import ./fixtures {
+  cost, exactly, hub, kettles, kettles_in_stock, lab, lamps_with_expenses, maker, shop,
+}
 import ./money { Currency, Price, Quote }
+import ./rounding { largest }
+import ./sheet { Company, Expense }
 import ./statements
 
 test "the kettles' profit, with stock in every warehouse" {
@@ -162,7 +166,8 @@ test "at any size, a company earns its percent on all but what's passed through,
 }
 
 test "at any size, the rows that the page shows add up to the books" (seed: u64, reach: Reach) {
-  report = work_out(drawn_sheet(seed, reach)) catch TooLarge(_) { return }
+  sheet = each(drawn_sheet(seed, reach), drawn_year(seed, reach))
+  report = work_out(sheet) catch TooLarge(_) { return }
   results = statements.company_results(report)
   expect results.sum(it => it.profit) == report.books.company_profits()
   expect results.sum(it => it.in_stock) == report.books.profit_in_stock()
@@ -170,4 +175,52 @@ test "at any size, the rows that the page shows add up to the books" (seed: u64,
   expect report.costings.values().sum(it => it.batch)
     == report.books.accounts.values().sum(it => it.bought_outside)
   for billing in report.billings() { expect billing.worth.total() == billing.invoice.reported() }
+}
+
+test "expenses come off their companies' profits and the group's" {
+  books = work_out(lamps_with_expenses()).books
+  expect [maker, hub, shop].map(id => books.account(id).profit()) == [2000_00, 22_500_00, 600_00]
+  expect (books.profit_in_stock(), books.group_profit()) == (3500_00, 21_600_00)
+}
+
+test "an expense is paid in full with nothing made, and each is translated by itself" {
+  var sheet = kettles()
+  sheet.set_made(0)
+
+  // Four fen are half a cent.
+  for _ in 0..3 {
+    sheet.add_expense(lab, Expense { name: "Stamp", currency: :cny, coins: 4 })
+  }
+
+  books = work_out(sheet).books
+  expect (books.account(lab).profit(), books.group_profit()) == (-3, -3)
+}
+
+test "an expense is refused if it's over the limit once it's translated, or they can't be added up" {
+  var sheet = kettles()
+  expense = Expense { name: "Rent", currency: :eur, coins: largest }
+  sheet.add_expense(hub, expense)
+  expect work_out(sheet).books.expenses == largest
+  if each(false, true) {
+    sheet.reporting = :usd
+  } else {
+    sheet.set_company(hub, Company { ..sheet.company(hub), expenses: List.filled(10_000, expense) })
+  }
+
+  expect work_out(sheet) fails TooLarge {}
+}
+
+test "at any size, the year's end moves no price, no invoice for goods and no stock" (
+  seed: u64,
+  reach: Reach,
+) {
+  closed = work_out(drawn_year(seed, reach)) catch TooLarge(_) { return }
+  plain = work_out(drawn_sheet(seed, reach))
+  expect closed.prices == plain.prices and closed.unit_worths == plain.unit_worths
+  expect closed.legs == plain.legs and closed.books.stages == plain.books.stages
+  for id, _ in plain.sheet.companies {
+    (now, was) = (closed.books.account(id), plain.books.account(id))
+    expect (now.sales, now.cost_of_sales(), now.stock)
+      == (was.sales, was.cost_of_sales(), was.stock)
+  }
 }

@@ -98,12 +98,13 @@ pub proof fn full_warehouse_holds_every_markup(report: Report, at: Size, id: Com
     == arrived_at(report.books, at).markup_of(id) + markup_on(trade.supplies, id)
 }
 
-// Until a customer buys, the group has earned nothing, and all the companies' profit is in stock.
+// Until a customer buys, the group has earned nothing to pay its expenses with, and all the
+// companies' profit before those is in stock.
 pub proof fn nothing_is_earned_without_a_sale(report: Report) {
   require is_worked_out(report)
   require report.sheet.chain.sum(stop => stop.in_stock) == report.sheet.made
-  claim report.books.group_profit() == 0
-  claim report.books.profit_in_stock() == report.books.company_profits()
+  claim report.books.group_profit() == -report.books.expenses
+  claim report.books.profit_in_stock() == report.books.company_profits() + report.books.expenses
 
   units_run_out(report, report.sheet.chain.size - 1)
   no_units_are_worth_nothing(report, report.sheet.chain.size - 1)

@@ -3,11 +3,24 @@ import json { Json }
 import ./flow { Units }
 import ./money { Currency, Price, Quote, Rates }
 import ./policy { Policy }
+import ./rounding { TooLarge, largest }
 
 pub type CompanyId = distinct Int
 
+// An amount in a currency's smallest coin.
+pub type FixedSum = Int where 0 <= it <= largest
+
+// An operating expense. It's paid outside the group, in full, whatever the units.
+pub data Expense { name: Text, currency: Currency, coins: FixedSum }
+
 // A company sends its invoices in its `currency`.
-pub data Company { name: Text, country: Text = "", currency: Currency, policy: Policy }
+pub data Company {
+  name: Text,
+  country: Text = "",
+  currency: Currency,
+  policy: Policy,
+  expenses: List<Expense> = [],
+}
 
 // A company that the goods pass through, and the units that are still in its warehouse.
 pub data Stop { company: CompanyId, in_stock: Units = 0 }
@@ -38,6 +51,7 @@ pub type Refusal =
   | last_on_chain
   | supplies_itself
   | no_such_company
+  | no_such_expense
 
 // The first company on the chain makes the product, and the last sells it to outside customers. A
 // company that isn't on the chain only supplies the others.
@@ -117,6 +131,15 @@ pub fn Sheet.costs_in_order(self) -> List<(Int, Cost)> {
   @costs.map((id, cost) => (id, cost)).sorted_by(((_, cost)) => @position(cost.buyer) else 0)
 }
 
+// The companies on the chain come first, and then their suppliers.
+pub fn Sheet.companies_in_order(self) -> List<CompanyId> {
+  @companies.keys().sorted_by(id => @position(id) else @chain.size)
+}
+
+pub fn Sheet.has_expenses(self) -> Bool {
+  @companies.any((_, company) => not company.expenses.is_empty())
+}
+
 pub fn Sheet.costs_of(self, buyer: CompanyId) -> List<Cost> {
   @costs.values().filter(cost => cost.buyer == buyer)
 }
@@ -140,6 +163,7 @@ pub fn Sheet.currencies(self) -> List<Currency> {
     currency => currency == @reporting
       or (@principal is not none and currency == @market_price.currency)
       or @companies.any((_, company) => company.currency == currency)
+      or @companies.any((_, company) => company.expenses.any(it => it.currency == currency))
       or @costs.any((_, cost) => cost.quote.currency == currency)
   )
 }
@@ -340,3 +364,37 @@ pub fn Sheet.set_cost(edit self, id: Int, cost: Cost) fails Refusal {
 }
 
 pub fn Sheet.remove_cost(edit self, id: Int) { @costs.retain((other, _) => other != id) }
+
+// Which of its payer's expenses one is.
+pub data ExpenseId { payer: CompanyId, index: Size }
+
+pub fn Sheet.expense(self, id: ExpenseId) -> read Expense? {
+  (try @companies.get(id.payer)).expenses.get(id.index)
+}
+
+// What an expense comes to in the reporting currency.
+pub fn Sheet.reported(self, expense: Expense) -> Int fails TooLarge {
+  @rates.convert_amount(expense.coins, expense.currency, @reporting)
+}
+
+pub fn Sheet.add_expense(edit self, payer: CompanyId, expense: Expense) fails Refusal {
+  edit company = @companies.get(payer) else fail :no_such_company
+  company.expenses.push(expense)
+}
+
+// The expense keeps its place, unless it goes to another payer.
+pub fn Sheet.set_expense(edit self, id: ExpenseId, payer: CompanyId, expense: Expense)
+    fails Refusal {
+  if @expense(id) is none { fail :no_such_expense }
+  if payer == id.payer {
+    @companies[payer].expenses[id.index] = expense
+  } else {
+    @add_expense(payer, expense)
+    @remove_expense(id)
+  }
+}
+
+pub fn Sheet.remove_expense(edit self, id: ExpenseId) fails Refusal {
+  if @expense(id) is none { fail :no_such_expense }
+  _ = @companies[id.payer].expenses.remove(id.index)
+}

@@ -1,5 +1,7 @@
 import ./drawn { drawn_sheet }
-import ./fixtures { cost, hub, kettles, kettles_in_stock, lab, maker, shop }
+import ./fixtures {
+  cost, hub, kettles, kettles_in_stock, lab, lamps, lamps_with_expenses, maker, shop,
+}
 
 test "a warehouse can't keep units that a later one has received" {
   var sheet = kettles_in_stock()
@@ -60,4 +62,35 @@ test "a saved sheet reads back, unless it breaks a rule" {
   expect json.try_decode<Sheet>(saved) == kettles_in_stock()
   expect json.try_decode<Sheet>(saved.replace(`"made":1000`, `"made":599`)) is none
   expect json.try_decode<Sheet>(saved.replace(`"buyer":2`, `"buyer":9`)) is none
+}
+
+fn expense_names(sheet: Sheet) -> List<Text> {
+  sheet.companies.values().map(company => company.expenses.map(it => it.name).join(" "))
+}
+
+test "an expense is changed in its place, moved to another payer, and removed" {
+  var sheet = lamps()
+  [rent, power, heat] = ["Rent", "Power", "Heat"].map(name => Expense {
+    name,
+    currency: :eur,
+    coins: 1,
+  }) else panic("there are three")
+
+  for expense in [rent, power] { sheet.add_expense(maker, expense) }
+  first = ExpenseId { payer: maker, index: 0 }
+  sheet.set_expense(first, maker, heat)
+  expect expense_names(sheet) == ["Heat Power", "", ""]
+  expect sheet.set_expense(first, lab, rent) fails :no_such_company
+  sheet.set_expense(first, shop, rent)
+  expect expense_names(sheet) == ["Power", "", "Rent"]
+  sheet.remove_expense(first)
+  expect expense_names(sheet) == ["", "", "Rent"]
+  expect sheet.remove_expense(first) fails :no_such_expense
+}
+
+test "a saved expense reads back, unless it's negative or over the limit" {
+  saved = json.encode(lamps_with_expenses())
+  expect json.try_decode<Sheet>(saved) == lamps_with_expenses()
+  odd = saved.replace(`"coins":300000`, each(`"coins":-1`, `"coins":1000000000000001`))
+  expect json.try_decode<Sheet>(odd) is none
 }

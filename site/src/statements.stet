@@ -5,12 +5,13 @@ import ./report { Report }
 import ./sheet { CompanyId }
 import ./worth { markups_in, outlay_in }
 
-// `earned` is the part of `profit` that customers have paid for, and `in_stock` is the rest.
+// `in_stock` is the part of `profit` that no customer has paid for, and `earned` is the rest.
 pub data CompanyResult {
   id: Int,
   name: Text,
   sales: Int,
   cost_of_sales: Int,
+  expenses: Int,
   profit: Int,
   in_stock: Int,
   earned: Int,
@@ -18,17 +19,16 @@ pub data CompanyResult {
 
 pub CompanyResult is fields.Fields
 
-// The companies on the chain come first, and then their suppliers.
 pub fn company_results(report: Report) -> List<CompanyResult> {
   sheet = report.sheet
-  ids = sheet.companies.keys().sorted_by(id => sheet.position(id) else sheet.chain.size)
-  ids.map(id => company_result(report.books, id, sheet.company(id).name))
+  sheet.companies_in_order().map(id => company_result(report.books, id, sheet.company(id).name))
 }
 
 fn company_result(books: Books, id: CompanyId, name: Str) -> CompanyResult {
   claim result.profit - result.in_stock == result.earned
-  claim result.sales - result.cost_of_sales == result.profit
-  claim result.sales == books.account(id).sales and result.earned == books.delivered.markup_of(id)
+  claim result.sales - result.cost_of_sales - result.expenses == result.profit
+  claim result.sales == books.account(id).sales and result.expenses == books.account(id).expenses
+  claim result.earned == books.delivered.markup_of(id) - result.expenses
   claim result.in_stock == books.stages.sum(stage => stage.stock.markup_of(id))
 
   account = books.account(id)
@@ -37,9 +37,10 @@ fn company_result(books: Books, id: CompanyId, name: Str) -> CompanyResult {
     name,
     sales: account.sales,
     cost_of_sales: account.cost_of_sales(),
+    expenses: account.expenses,
     profit: account.profit(),
     in_stock: books.profit_in_stock_of(id),
-    earned: books.delivered.markup_of(id),
+    earned: books.delivered.markup_of(id) - account.expenses,
   }
 }
 
@@ -52,11 +53,11 @@ pub fn Consolidated.eliminated(self) -> Int { @group - @companies }
 // Each column's lines add up to its profit, so costs are negative.
 pub fn consolidation(books: Books) -> List<Consolidated> {
   claim result.sum(line => line.companies) == books.accounts.values().sum(profit_of)
-  claim result.sum(line => line.group) == books.outside_sales - outlay_in(books.delivered)
+  claim result.sum(line => line.group) == books.outside_sales - outlay_in(books.delivered) - books.expenses
 
   accounts = books.accounts.values()
   real_stock = books.stages.sum(stage => stage.stock.outlay.total())
-  [
+  var lines: List<Consolidated> = [
     Consolidated {
       item: "Sales",
       companies: accounts.sum(it => it.sales),
@@ -78,6 +79,16 @@ pub fn consolidation(books: Books) -> List<Consolidated> {
       group: real_stock,
     },
   ]
+
+  if books.expenses != 0 {
+    lines.push(Consolidated {
+      item: "Operating expenses",
+      companies: -accounts.sum(it => it.expenses),
+      group: -books.expenses,
+    })
+  }
+
+  lines
 }
 
 pub fn consolidated_profit(books: Books) -> Consolidated {
