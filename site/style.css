@@ -67,12 +67,21 @@ main { display: grid; grid-template-columns: minmax(0, 1fr); gap: 1rem; padding-
 
 .number-field { width: 6.5rem; min-width: calc(var(--characters) * 1ch + 1.125rem); height: auto; min-height: 1.75rem; padding: 0 0.5rem; font-size: inherit; font-variant-numeric: tabular-nums; text-align: end }
 
+.roomy { width: min(34rem, 100%); max-width: calc(100vw - 1.5rem) }
+dialog .fields { display: flex; flex-wrap: wrap; align-items: end; gap: 0.75rem }
+dialog .fields > label { flex: 1 1 8rem; min-width: 0 }
+dialog .fields > .longer { flex-grow: 3 }
 dialog footer .apart { margin-inline-end: auto; color: var(--loss) }
 
 .details { min-height: 24rem; padding: 0.5rem 1rem 1rem }
 .details [role="tablist"] { flex-wrap: wrap; row-gap: 0 }
 .panel-head { display: flex; flex-wrap: wrap; align-items: center; justify-content: space-between; gap: 0.5rem 2rem; margin-block: 1rem }
 .panel-head p { flex: 1 1 20rem; max-width: 52rem; margin: 0; color: var(--muted-foreground); font-size: 0.875rem }
+
+/* A cell's text that opens its row's form. */
+.opener { display: inline-flex; align-items: center; gap: 0.5rem; width: auto; font-weight: 500; vertical-align: middle }
+.opener:hover span { text-decoration: underline }
+.opener svg { margin: 0; color: var(--muted-foreground) }
 
 .figures tr { --row-background: var(--card) }
 .figures th { background: var(--card) }

@@ -11,6 +11,7 @@ import ./desk
 import ./details { Details }
 import ./documents
 import ./exchange_rates { PlaceholderNotice }
+import ./expense_dialog { ExpenseDialog }
 import ./summary { Summary }
 import ./toolbar { Toolbar }
 
@@ -47,6 +48,7 @@ view Page() {
     <div on.drop={if not event.files.is_empty() { documents.refuse_drop() }}>
       <CompanyDialog/>
       <CostDialog/>
+      <ExpenseDialog/>
       <dialog.ConfirmDialog/>
     </div>
     // Below a bar of the chart, a tooltip would cover its company's controls.

@@ -48,12 +48,20 @@ fn name_problem(name: Str, opened: Target) -> Text? {
   if is_taken { "Another company has that name." } else { none }
 }
 
+// What goes with a company, as in " and its 2 costs and 1 expense".
+fn belongings(id: CompanyId) -> Text {
+  (bought, paid) = (desk.sheet.costs_of(id).size, desk.sheet.company(id).expenses.size)
+  var parts = List<Text>()
+  if bought > 0 { parts.push(bought.with_noun("cost", "costs")) }
+  if paid > 0 { parts.push(paid.with_noun("expense", "expenses")) }
+  last = parts.pop() else return ""
+  if parts.is_empty() { " and its {last}" } else { " and its {parts.join(", ")} and {last}" }
+}
+
 // It has to be worded while the sheet still has the company.
 fn removal_message(id: CompanyId) -> Text {
   sheet = desk.sheet
-  bought = sheet.costs_of(id).size
-  with_costs = if bought == 0 { "" } else { " and its {bought.with_noun("cost", "costs")}" }
-  removed = "Removed {desk.name_of(id)}{with_costs}."
+  removed = "Removed {desk.name_of(id)}{belongings(id)}."
   position = sheet.position(id) else return removed
   heir = sheet.heir_of(position) else return removed
   units = sheet.chain[position].in_stock

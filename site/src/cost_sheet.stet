@@ -86,7 +86,7 @@ view Cell(row: Row, field: Str) {
 
   match field {
     "name" => <button
-      class="plain cost-name"
+      class="plain opener"
       aria-label="Edit {cost.name}"
       on.click={cost_dialog.open(:existing(row.id))}
     >

@@ -2,6 +2,7 @@
 import widgets/tabs
 import ./cost_sheet { CostSheet }
 import ./exchange_rates { ExchangeRates }
+import ./expense_list { ExpenseList }
 import ./invoice_list { InvoiceList }
 import ./profits { Profits }
 import ./unsold_stock { UnsoldStock }
@@ -60,7 +61,10 @@ view AllParts() {
 
 view Content(part: Part) {
   match part {
-    :costs => <CostSheet/>
+    :costs => {
+      <CostSheet/>
+      <ExpenseList/>
+    }
     :invoices => <InvoiceList/>
     :profits => <Profits/>
     :stock => <UnsoldStock/>

@@ -2,7 +2,7 @@
 import fields
 import ./books { Books, profit_of }
 import ./report { Report }
-import ./sheet { CompanyId }
+import ./sheet { CompanyId, Expense, ExpenseId }
 import ./worth { markups_in, outlay_in }
 
 // `in_stock` is the part of `profit` that no customer has paid for, and `earned` is the rest.
@@ -129,4 +129,19 @@ pub fn warehouses(report: Report) -> List<Warehouse> {
       internal_profit: stage.stock.all_markups(),
     }
   })
+}
+
+// `reported` is in the reporting currency.
+pub data Payment { id: ExpenseId, expense: Expense, reported: Int }
+
+pub fn payments(report: Report) -> List<Payment> {
+  var listed = List<Payment>()
+  for payer in report.sheet.companies_in_order() {
+    for index, expense in report.sheet.company(payer).expenses {
+      reported = report.sheet.reported(expense) catch _ { panic("it's on the books") }
+      listed.push(Payment { id: ExpenseId { payer, index }, expense, reported })
+    }
+  }
+
+  listed
 }
