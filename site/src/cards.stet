@@ -106,6 +106,7 @@ view PercentFields(id: CompanyId) {
     />
     "%"
   </div>
+  if desk.sheet.has_expenses() { <p class="note caveat">"Before operating expenses"</p> }
 }
 
 view Stock(id: CompanyId, position: Size) {
@@ -170,6 +171,12 @@ pub view CustomersCard() {
         <dt>"Real cost"</dt>
         <dd>{figures.money(desk.report.books.delivered.outlay.total(), desk.sheet.reporting)}</dd>
       </div>
+      if desk.sheet.has_expenses() {
+        <div>
+          <dt>"Expenses"</dt>
+          <dd>{figures.money(desk.report.books.expenses, desk.sheet.reporting)}</dd>
+        </div>
+      }
       <Profit label="Group profit" amount={desk.report.books.group_profit()}/>
     </dl>
   </article>

@@ -21,7 +21,10 @@ live stacks = @worths.map(unit_by_company) + [unit_as_one_group(@delivered)]
 pub view ChartHeading() {
   <header>
     <h2 id="chart-title">
-      "What’s in the price of one unit " <small>{desk.sheet.reporting.code}</small>
+      "What’s in the price of one unit " <small>
+        {desk.sheet.reporting.code}
+        if desk.sheet.has_expenses() { " · before operating expenses" }
+      </small>
     </h2>
     <Legend has_loss={@stacks.any(stack => stack.loss() > 0)}/>
   </header>

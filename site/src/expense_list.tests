@@ -1,6 +1,6 @@
 import test_tabs { BrowserTab, css, role }
 import ./fixtures { kettles, lamps, lamps_with_expenses }
-import ./pages { enter, open_with, profits, rows, summary, toast }
+import ./pages { card, enter, open_with, profits, rows, summary, toast }
 
 with test_tabs
 
@@ -111,4 +111,16 @@ test "a company keeps its expenses when it's edited, and takes them along when i
   tab.click("Add a supplier")
   enter(tab, "Name", "Lab")
   expect rows(tab, "Operating expenses").size == 2 and profits(tab, ["Lab"]) == ["EUR 0.00"]
+}
+
+test "the percents and the chart are before expenses, and say so once there are any" {
+  tab = open_with(lamps())
+  bars = tab.texts(css(".plot"))
+  expect tab.count(css(".caveat")) == 0 and not tab.has_text(css("#chart-title"), "before")
+  add_expense(tab, "Rent", "Plant", "3,000")
+  expect tab.texts(css(".caveat")) == List.filled(2, Text("Before operating expenses"))
+  expect tab.has_text(css("#chart-title"), "before operating expenses")
+  expect tab.texts(css(".plot")) == bars and tab.value("Percent for Plant") == "10"
+  expect card(tab, "Customers")[1..]
+    == ["EUR 88,000.00", "EUR 48,000.00", "EUR 3,000.00", "EUR 37,000.00"]
 }

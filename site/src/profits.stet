@@ -3,7 +3,7 @@ import extra/data_table { column }
 import ./desk
 import ./figures
 import ./sheet { CompanyId }
-import ./statements { CompanyResult, Consolidated }
+import ./statements { CompanyResult, Consolidated, Figure }
 import ./strip { Piece }
 import ./tints { CompanyName, tint_of }
 import ./totals_table { Amount, TotalsTable }
@@ -42,9 +42,7 @@ view ProfitBars(results: [CompanyResult]) {
             amount={result.earned.abs()}
             top={@top}
             tint={tint_of(id)}
-            label={
-              if result.earned < 0 { "Lost on outside sales" } else { "Earned from customers" }
-            }
+            label={earned_label(result)}
           />
           <Piece
             class="unearned"
@@ -66,15 +64,14 @@ view ProfitBars(results: [CompanyResult]) {
   </ul>
 }
 
+fn earned_label(result: CompanyResult) -> Str {
+  if result.earned >= 0 { return "Earned from customers" }
+  if result.expenses == 0 { "Lost on outside sales" } else { "Lost, apart from unsold stock" }
+}
+
 view ResultTable(results: List<CompanyResult>) {
-  live columns = [
-    column("name", "Company"),
-    column("sales", "Sales"),
-    column("cost_of_sales", "Cost of sales"),
-    column("profit", "Profit"),
-    column("in_stock", "In unsold stock"),
-    column("earned", "Earned from customers"),
-  ]
+  live columns = [column("name", "Company")]
+    + statements.figures_in(results).map(figure => column(figure.name, figure.label))
 
   <TotalsTable rows={results} id={row => "{row.id}"} columns={@columns} label="Company results">
     view cell(row, field) {
@@ -95,13 +92,7 @@ view ResultTable(results: List<CompanyResult>) {
 }
 
 fn figure_of(result: CompanyResult, field: Str) -> Int {
-  match field {
-    "sales" => result.sales
-    "cost_of_sales" => result.cost_of_sales
-    "profit" => result.profit
-    "in_stock" => result.in_stock
-    else => result.earned
-  }
+  result.figure(Figure.from_name(field) else panic("the other columns are figures"))
 }
 
 view Consolidation() {

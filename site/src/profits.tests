@@ -1,5 +1,7 @@
 import test_tabs { css }
-import ./fixtures { company, cost, hub, kettles, kettles_in_stock, maker, shop }
+import ./fixtures {
+  company, cost, hub, kettles, kettles_in_stock, lamps_with_expenses, maker, shop,
+}
 import ./money { Quote }
 import ./sheet { Cost }
 import ./pages { enter, open_with, rows }
@@ -60,4 +62,22 @@ test "a bar stays in its strip when a company has profit in stock and a loss fro
   expect rows(tab, "Company results")[2].ends_with("25,500.00 | 50,000.00 | −24,500.00")
   strip = tab.bounding_box(css(".profit-bars li:nth-child(3) .strip"))
   expect tab.bounding_boxes(css(".profit-bars .piece")).all(box => box.x >= strip.x - 1.0)
+}
+
+test "expenses have a figure of their own, in the companies' books and in the consolidation" {
+  tab = open_with(lamps_with_expenses())
+  tab.click("Where the profit lands")
+  expect tab.texts(css(`[aria-label="Company results"] th`))[3] == "Operating expenses"
+  expect rows(tab, "Company results") == [
+    "Plant | 65,000.00 | 60,000.00 | 3,000.00 | 2,000.00 | 1,000.00 | 1,000.00",
+    "Brand | 81,000.00 | 58,500.00 | 0.00 | 22,500.00 | 2,500.00 | 20,000.00",
+    "Shop | 88,000.00 | 72,000.00 | 15,400.00 | 600.00 | 0.00 | 600.00",
+    "All companies | 234,000.00 | 190,500.00 | 18,400.00 | 25,100.00 | 3,500.00 | 21,600.00",
+  ]
+  expect tab.texts(css(".profit-bars b")) == ["2,000.00", "22,500.00", "600.00"]
+  expect rows(tab, "Consolidation")[3..] == [
+    "Closing stock | 15,500.00 | −3,500.00 | 12,000.00",
+    "Operating expenses | −18,400.00 | 0.00 | −18,400.00",
+    "Profit | 25,100.00 | −3,500.00 | 21,600.00",
+  ]
 }

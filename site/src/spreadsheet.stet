@@ -8,6 +8,7 @@ pub fn to_csv(report: Report) -> Text {
   var out = Writer.for_people(',')
   out.write_row([report.sheet.product, "Reported in {report.sheet.reporting.code}"])
   write_costs(edit out, report)
+  if report.sheet.has_expenses() { write_expenses(edit out, report) }
   write_invoices(edit out, report)
   write_results(edit out, report)
   write_warehouses(edit out, report)
@@ -53,6 +54,22 @@ fn write_costs(edit out: Writer, report: Report) {
   }
 }
 
+fn write_expenses(edit out: Writer, report: Report) {
+  begin_table(edit out, "Operating expenses", [
+    "Name", "Paid by", "Currency", "Fixed sum", "Reported",
+  ])
+  for payment in statements.payments(report) {
+    expense = payment.expense
+    out.write_row([
+      expense.name,
+      report.sheet.company(payment.id.payer).name,
+      expense.currency.code,
+      plain(figures.amount(expense.coins, expense.currency)),
+      plain(figures.amount(payment.reported, report.sheet.reporting)),
+    ])
+  }
+}
+
 fn write_invoices(edit out: Writer, report: Report) {
   sheet = report.sheet
   begin_table(edit out, "Invoices", [
@@ -78,23 +95,14 @@ fn write_invoices(edit out: Writer, report: Report) {
 }
 
 fn write_results(edit out: Writer, report: Report) {
-  begin_table(edit out, "Profit", [
-    "Company",
-    "Sales",
-    "Cost of sales",
-    "Profit",
-    "In unsold stock",
-    "Earned from customers",
-  ])
-  for it in statements.company_results(report) {
-    out.write_row(
-      [it.name] + reported(report, [it.sales, it.cost_of_sales, it.profit, it.in_stock, it.earned])
-    )
+  results = statements.company_results(report)
+  columns = statements.figures_in(results)
+  begin_table(edit out, "Profit", ["Company"] + columns.map(figure => Text(figure.label)))
+  for it in results {
+    out.write_row([it.name] + reported(report, columns.map(figure => it.figure(figure))))
   }
 
-  books = report.books
-  totals =
-    reported(report, [books.company_profits(), books.profit_in_stock(), books.group_profit()])
+  totals = reported(report, columns[2..].map(figure => results.sum(it => it.figure(figure))))
   out.write_row(["All companies", "", ""] + totals)
 }
 

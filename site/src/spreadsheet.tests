@@ -1,5 +1,5 @@
 import ./drawn { Reach, drawn_sheet }
-import ./fixtures { caps, hub, kettles, kettles_in_stock }
+import ./fixtures { caps, hub, kettles, kettles_in_stock, lamps_with_expenses }
 import ./money { Quote }
 import ./report { work_out }
 import ./rounding { TooLarge, power_of_ten }
@@ -60,4 +60,14 @@ test "a loss is a negative number, and a name can't run as a formula" {
   text = to_csv(work_out(sheet)).replace(`"`, "")
   expect text.lines().has("Hub,61000.00,70000.00,-9000.00,0.00,-9000.00")
   expect text.contains("'=1+1") and not text.contains(",=1+1")
+}
+
+test "expenses have a table, and a column in the profit table" {
+  lines = to_csv(work_out(lamps_with_expenses())).lines()
+  expect lines.has("Sales staff,Shop,USD,19250.00,15400.00")
+  expect lines.has(
+    "Company,Sales,Cost of sales,Operating expenses,Profit,In unsold stock,Earned from customers"
+  )
+  expect lines.has("Plant,65000.00,60000.00,3000.00,2000.00,1000.00,1000.00")
+  expect lines.has("All companies,,,18400.00,25100.00,3500.00,21600.00")
 }

@@ -19,6 +19,32 @@ pub data CompanyResult {
 
 pub CompanyResult is fields.Fields
 
+// Each has the name of its field in a CompanyResult.
+pub table Figure | label: Str {
+  sales          | "Sales"
+  cost_of_sales  | "Cost of sales"
+  expenses       | "Operating expenses"
+  profit         | "Profit"
+  in_stock       | "In unsold stock"
+  earned         | "Earned from customers"
+}
+
+pub fn CompanyResult.figure(self, figure: Figure) -> Int {
+  match figure {
+    :sales => @sales
+    :cost_of_sales => @cost_of_sales
+    :expenses => @expenses
+    :profit => @profit
+    :in_stock => @in_stock
+    :earned => @earned
+  }
+}
+
+// The profit table's columns. It has one for expenses only if some company has paid any.
+pub fn figures_in(results: [CompanyResult]) -> List<Figure> {
+  Figure.all.filter(figure => figure != :expenses or results.any(it => it.figure(figure) != 0))
+}
+
 pub fn company_results(report: Report) -> List<CompanyResult> {
   sheet = report.sheet
   sheet.companies_in_order().map(id => company_result(report.books, id, sheet.company(id).name))
