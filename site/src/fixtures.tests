@@ -1,4 +1,5 @@
 // Sheets for the other tests, with figures that are easy to follow by hand.
+import ./arms_length { Bound, Measure, Range }
 import ./money { Charge, Currency, Price, Quote }
 import ./policy { Method, Percent, Policy }
 import ./sheet { Company, CompanyId, Cost, Expense, Sheet, Supplier }
@@ -110,5 +111,29 @@ pub fn lamps_with_expenses() -> Sheet {
   var sheet = lamps()
   sheet.add_expense(maker, Expense { name: "Rent", currency: :eur, coins: 3000_00 })
   sheet.add_expense(shop, Expense { name: "Sales staff", currency: :usd, coins: 19_250_00 })
+  sheet
+}
+
+pub fn range(measure: Measure, lower: Bound, median: Bound, upper: Bound) -> Range {
+  Range { measure, lower, median, upper }
+}
+
+// Plant and Shop are both below their ranges, and are due 1,180 and 1,800.
+pub fn lamps_with_ranges() -> Sheet {
+  var sheet = lamps_with_expenses()
+  sheet.set_range(maker, range(:total_costs, 4, 6, 8))
+  sheet.set_range(shop, range(:operating_margin, 2, 3, 4))
+  sheet
+}
+
+// Lab supplies Brand, and is above its range by 537.50.
+pub fn lamps_with_lab() -> Sheet {
+  var sheet = lamps_with_ranges()
+  supplier = Supplier.group(sheet.add_supplier(company("Lab", :eur, :markup, 25)))
+  sheet.add_expense(lab, Expense { name: "Rent", currency: :eur, coins: 250_00 })
+  sheet.set_range(lab, range(:total_costs, 3, 5, 7))
+  sheet.add_cost(Cost { ..cost("Testing", hub, 4, :eur), supplier })
+  sheet.add_cost(Cost { ..cost("Fee", hub, 1, :eur), supplier, is_passed_through: true })
+  sheet.market_price.price = 111
   sheet
 }

@@ -12,6 +12,7 @@ import ./sheet { CompanyId, Cost, Sheet }
 import ./unit_price { UnitPrice }
 import ./unit_worth { UnitWorth, unit_worths }
 import ./worth { Outlay, Worth }
+import ./year_end { Assessments, assessments_of }
 
 // One company's part of the chain. There's one of `supplies` for each of the trade's.
 pub data Leg { trade: Trade, supplies: List<Invoice>, sale: Invoice }
@@ -28,6 +29,7 @@ pub data Report {
   legs: List<Leg>,
   costings: Map<Int, Costing>,
   books: Books,
+  assessments: Assessments,
   unit_worths: List<UnitWorth>,
 }
 
@@ -92,6 +94,7 @@ pub fn work_out(sheet: Sheet) -> Report fails TooLarge {
   legs = legs_of(sheet, prices, movements(sheet.made, sheet.chain.map(stop => stop.in_stock)))
   var books = books_of(legs)
   pay_expenses(edit books, sheet)
+  assessments = assessments_of(sheet, legs, books)
   Report {
     sheet,
     prices,
@@ -100,6 +103,7 @@ pub fn work_out(sheet: Sheet) -> Report fails TooLarge {
     legs,
     costings: costings_of(sheet, legs),
     books,
+    assessments,
     unit_worths: unit_worths(sheet, prices),
   }
 }

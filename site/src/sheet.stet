@@ -1,5 +1,6 @@
 // All that the adviser enters. Everything else is worked out from it.
 import json { Json }
+import ./arms_length { Range }
 import ./flow { Units }
 import ./money { Currency, Price, Quote, Rates }
 import ./policy { Policy }
@@ -20,6 +21,7 @@ pub data Company {
   currency: Currency,
   policy: Policy,
   expenses: List<Expense> = [],
+  range: Range? = none,
 }
 
 // A company that the goods pass through, and the units that are still in its warehouse.
@@ -237,6 +239,11 @@ pub fn Sheet.add_to_chain(edit self, company: Company) -> CompanyId {
 pub fn Sheet.set_company(edit self, id: CompanyId, company: Company) fails Refusal {
   if not @companies.has(id) { fail :no_such_company }
   @companies[id] = company
+}
+
+pub fn Sheet.set_range(edit self, id: CompanyId, range: Range?) fails Refusal {
+  edit company = @companies.get(id) else fail :no_such_company
+  company.range = range
 }
 
 pub fn Sheet.set_principal(edit self, principal: CompanyId?) fails Refusal {

@@ -1,6 +1,7 @@
 import ./drawn { drawn_sheet }
 import ./fixtures {
-  cost, hub, kettles, kettles_in_stock, lab, lamps, lamps_with_expenses, maker, shop,
+  cost, hub, kettles, kettles_in_stock, lab, lamps, lamps_with_expenses, lamps_with_ranges, maker,
+  shop,
 }
 
 test "a warehouse can't keep units that a later one has received" {
@@ -93,4 +94,17 @@ test "a saved expense reads back, unless it's negative or over the limit" {
   expect json.try_decode<Sheet>(saved) == lamps_with_expenses()
   odd = saved.replace(`"coins":300000`, each(`"coins":-1`, `"coins":1000000000000001`))
   expect json.try_decode<Sheet>(odd) is none
+}
+
+test "a saved range reads back, unless it's out of order or past 100%" {
+  saved = json.encode(lamps_with_ranges())
+  expect json.try_decode<Sheet>(saved) == lamps_with_ranges()
+  (sound, odd) = each(
+    (`"median":6`, `"median":3`),
+    (`"median":6`, `"median":9`),
+    (`"upper":8.00`, `"upper":100.01`),
+    (`"lower":4.00`, `"lower":-100.01`),
+    (`"lower":4.00`, `"lower":4.001`),
+  )
+  expect json.try_decode<Sheet>(saved.replace(sound, odd)) is none
 }

@@ -1,0 +1,86 @@
+// Tests each company's profit against its range, and works out what would bring it to the median.
+import ./arms_length { Measure, Verdict, percent_of }
+import ./books { Account, Books }
+import ./report { Leg }
+import ./rounding { TooLarge }
+import ./sheet { Company, CompanyId, Sheet }
+
+// Why a company isn't tested.
+pub table Reason | words: Str {
+  is_principal   | "It keeps what’s left"
+  no_range       | "It has no range"
+  no_sales       | "It has no sales, apart from any that are passed through"
+  no_costs       | "It has no costs, apart from any that are passed through"
+}
+
+pub type Finding = tested(Verdict) | untested(Reason)
+
+// `profit` is after expenses, and before any adjustment. There's a `base` only if there's a range
+// to give the measure, and a `percent`, in hundredths, only if that base is above zero. The company
+// that keeps what's left has no `adjustment` of its own, since it bears those of the others.
+pub data Assessment {
+  profit: Int,
+  base: Int? = none,
+  percent: i128? = none,
+  finding: Finding,
+  adjustment: Int = 0,
+}
+
+pub type Assessments = Map<CompanyId, Assessment>
+
+pub fn assessments_of(sheet: Sheet, legs: [Leg], books: Books) -> Assessments fails TooLarge {
+  var assessments = Assessments()
+  for id, company in sheet.companies {
+    assessments[id] = assess(sheet, id, company, books.account(id), passed_on_by(legs, id))
+  }
+
+  assessments
+}
+
+// What's passed through in all that a company sold. It's in its sales and in their cost alike.
+fn passed_on_by(legs: [Leg], id: CompanyId) -> Int {
+  legs.sum(leg => {
+    in_goods = if leg.trade.company == id { leg.trade.passed_on } else { 0 }
+    in_goods
+      + leg.trade.supplies.sum(it => if it.supplier == id { it.outlay.passed_through } else { 0 })
+  })
+}
+
+fn assess(
+  sheet: Sheet,
+  id: CompanyId,
+  company: Company,
+  account: Account,
+  passed_on: Int,
+) -> Assessment fails TooLarge {
+  (profit, is_principal) = (account.profit(), sheet.principal == id)
+  range = company.range else return Assessment {
+    profit,
+    finding: :untested(if is_principal { :is_principal } else { :no_range }),
+  }
+
+  base = match range.measure {
+    :operating_margin => account.sales - passed_on
+    :total_costs => account.cost_of_sales() - passed_on + account.expenses
+  }
+
+  if base <= 0 {
+    reason = if is_principal { Reason.is_principal } else { lack_of(range.measure) }
+    return Assessment { profit, base, finding: :untested(reason) }
+  }
+
+  percent = percent_of(profit, base)
+  if is_principal {
+    return Assessment { profit, base, percent, finding: :untested(:is_principal) }
+  }
+
+  verdict = range.verdict(percent)
+  is_adjusted = verdict != :within and sheet.principal is not none
+  adjustment = if is_adjusted { range.adjustment(profit, base) } else { 0 }
+  Assessment { profit, base, percent, finding: :tested(verdict), adjustment }
+}
+
+table lack_of(measure: Measure) -> Reason {
+  :operating_margin => :no_sales
+  :total_costs      => :no_costs
+}
