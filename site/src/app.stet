@@ -12,6 +12,7 @@ import ./details { Details }
 import ./documents
 import ./exchange_rates { PlaceholderNotice }
 import ./expense_dialog { ExpenseDialog }
+import ./range_dialog { RangeDialog }
 import ./summary { Summary }
 import ./toolbar { Toolbar }
 
@@ -49,6 +50,7 @@ view Page() {
       <CompanyDialog/>
       <CostDialog/>
       <ExpenseDialog/>
+      <RangeDialog/>
       <dialog.ConfirmDialog/>
     </div>
     // Below a bar of the chart, a tooltip would cover its company's controls.

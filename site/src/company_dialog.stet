@@ -54,6 +54,7 @@ fn belongings(id: CompanyId) -> Text {
   var parts = List<Text>()
   if bought > 0 { parts.push(bought.with_noun("cost", "costs")) }
   if paid > 0 { parts.push(paid.with_noun("expense", "expenses")) }
+  if desk.sheet.company(id).range is not none { parts.push("range") }
   last = parts.pop() else return ""
   if parts.is_empty() { " and its {last}" } else { " and its {parts.join(", ")} and {last}" }
 }

@@ -6,12 +6,14 @@ import ./expense_list { ExpenseList }
 import ./invoice_list { InvoiceList }
 import ./profits { Profits }
 import ./unsold_stock { UnsoldStock }
+import ./year_end_tab { YearEnd }
 
 table Part | label: Str {
   costs    | "Cost sheet"
   invoices | "Invoices"
   profits  | "Where the profit lands"
   stock    | "Unsold stock"
+  year_end | "Year end"
   rates    | "Exchange rates"
 }
 
@@ -68,6 +70,7 @@ view Content(part: Part) {
     :invoices => <InvoiceList/>
     :profits => <Profits/>
     :stock => <UnsoldStock/>
+    :year_end => <YearEnd/>
     :rates => <ExchangeRates/>
   }
 }

@@ -13,7 +13,13 @@ pub fn decimal(units: i128, places: Int, least: Int = 0) -> Text {
 
   sign = if units < 0 { "−" } else { "" }
   point = if decimals.is_empty() { "" } else { "." }
-  "{sign}{Int(units.abs() / one).with_commas()}{point}{decimals}"
+  "{sign}{with_commas(units.abs() / one)}{point}{decimals}"
+}
+
+// A percent of a tiny base can be too large for an Int.
+fn with_commas(whole: i128) -> Text {
+  if Int.of(whole) is some(small) { return small.with_commas() }
+  "{with_commas(whole / 1000)},{Int(whole % 1000).zero_pad(3)}"
 }
 
 pub fn places_of(currency: Currency) -> Int {
@@ -52,6 +58,16 @@ pub fn rough_price(value: UnitPrice, currency: Currency) -> Text {
 pub fn share(part: Int, whole: Int) -> Text {
   if whole <= 0 { return "–" }
   "{(F64(part) / F64(whole) * 100.0).to_fixed(1).replace("-", "−")}%"
+}
+
+// A count of hundredths of a percent, as in "3.50%".
+pub fn percent(hundredths: i128) -> Text { "{decimal(hundredths, 2, least: 2)}%" }
+
+// Reads a number that may have a minus sign, as a keyboard types it or as this page writes it.
+pub fn read_signed(typed: Str, places: Int) -> Int? {
+  text = typed.trim()
+  unsigned = (text.strip_prefix("-") else text.strip_prefix("−")) else return read(text, places)
+  -(try read(unsigned, places))
 }
 
 // Reads a number that isn't negative, as a count of its last decimal. A comma that isn't between

@@ -37,3 +37,9 @@ test "a figure reads back as it's written" (units: u32) {
   places = each(0, 2, 4, 6)
   expect read(decimal(units, places), places) == Int(units)
 }
+
+expect percent(-8_00) == "−8.00%"
+expect percent(100_000_000_000_000_000_000_00) == "100,000,000,000,000,000,000.00%"
+
+expect ["-1.5", " −1.5", "1.5"].map(typed => read_signed(typed, 2)) == [-1_50, -1_50, 1_50]
+expect ["-", "--1", "1-", "-1,5"].all(typed => read_signed(typed, 2) is none)

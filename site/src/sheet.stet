@@ -142,6 +142,8 @@ pub fn Sheet.has_expenses(self) -> Bool {
   @companies.any((_, company) => not company.expenses.is_empty())
 }
 
+pub fn Sheet.has_ranges(self) -> Bool { @companies.any((_, company) => company.range is not none) }
+
 pub fn Sheet.costs_of(self, buyer: CompanyId) -> List<Cost> {
   @costs.values().filter(cost => cost.buyer == buyer)
 }

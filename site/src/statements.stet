@@ -4,6 +4,7 @@ import ./books { Books, profit_of }
 import ./report { Report }
 import ./sheet { CompanyId, Expense, ExpenseId }
 import ./worth { markups_in, outlay_in }
+import ./year_end { Assessment }
 
 // `in_stock` is the part of `profit` that no customer has paid for, and `earned` is the rest.
 pub data CompanyResult {
@@ -170,4 +171,19 @@ pub fn payments(report: Report) -> List<Payment> {
   }
 
   listed
+}
+
+// A company's row at the year's end. `adjustment` is what it gains, whether or not that's booked,
+// so the company that keeps what's left has the opposite of all the others'.
+pub data Closing { id: CompanyId, assessment: Assessment, adjustment: Int }
+
+pub fn Closing.profit_afterwards(self) -> Int { @assessment.profit + @adjustment }
+
+pub fn closings(report: Report) -> List<Closing> {
+  borne = -report.assessments.values().sum(it => it.adjustment)
+  report.sheet.companies_in_order().map(id => {
+    assessment = report.assessments[id]
+    adjustment = if id == report.sheet.principal { borne } else { assessment.adjustment }
+    Closing { id, assessment, adjustment }
+  })
 }

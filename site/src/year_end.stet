@@ -15,6 +15,10 @@ pub table Reason | words: Str {
 
 pub type Finding = tested(Verdict) | untested(Reason)
 
+pub fn Finding.label(self) -> Str {
+  if self is :tested(verdict) { verdict.label } else { "Not tested" }
+}
+
 // `profit` is after expenses, and before any adjustment. There's a `base` only if there's a range
 // to give the measure, and a `percent`, in hundredths, only if that base is above zero. The company
 // that keeps what's left has no `adjustment` of its own, since it bears those of the others.

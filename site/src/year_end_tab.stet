@@ -1,0 +1,137 @@
+// Each company's profit against its arm's length range, and the adjustments that follow.
+import fields
+import icons { Icon }
+import extra/data_table { column }
+import ./arms_length { Range }
+import ./desk
+import ./figures
+import ./range_dialog
+import ./sheet { CompanyId }
+import ./statements { Closing }
+import ./tints { CompanyName }
+import ./totals_table { Amount, TotalsTable }
+import ./year_end { Finding }
+
+pub view YearEnd() {
+  live closings = statements.closings(desk.report)
+
+  <header class="panel-head">
+    <p>
+      "Each company’s profit after operating expenses is tested against its arm’s length range. One that’s outside it is brought to the median, by the company that keeps what’s left. No base includes what’s passed through. Amounts are in {desk.sheet.reporting.code}."
+    </p>
+  </header>
+  <p class="verdict" role="status">{outcome(@closings)}</p>
+  <ClosingTable closings={@closings}/>
+}
+
+fn outcome(closings: [Closing]) -> Text {
+  if not desk.sheet.has_ranges() { return "Set a range to test a company." }
+  principal = closings.first_where(it => it.id == desk.sheet.principal)
+    else return "No company keeps what’s left, so there’s nobody to pay or receive an adjustment, and nothing is adjusted."
+  count = closings.count(it => it.assessment.adjustment != 0)
+  if count == 0 { return "No company needs an adjustment." }
+
+  adjustments = count.with_noun("adjustment is", "adjustments are")
+  verb = if principal.adjustment > 0 { "receive" } else { "pay" }
+  net = figures.money(principal.adjustment.abs(), desk.sheet.reporting)
+  "{adjustments} only proposed. {desk.name_of(principal.id)} would {verb} {net} in all."
+}
+
+data Row { index: Int }
+Row is fields.Fields
+
+view ClosingTable(closings: List<Closing>) {
+  live columns = [
+    column("name", "Company", has_data: false),
+    column("base", "Base", numeric: true, has_data: false),
+    column("profit", "Profit before", numeric: true, has_data: false),
+    column("percent", "Percent", numeric: true, has_data: false),
+    column("range", "Range", has_data: false),
+    column("verdict", "Verdict", cell_class: "wrap", has_data: false),
+    column("adjustment", "Adjustment", numeric: true, has_data: false),
+    column("after", "Profit afterwards", numeric: true, has_data: false),
+  ]
+
+  <TotalsTable
+    rows={List.filled_by(closings.size, index => Row { index })}
+    id={row => "{row.index}"}
+    columns={@columns}
+    label="Year end"
+  >
+    view cell(row, field) {
+      if closings.get(row.index) is some(closing) { <Cell closing={closing} field={field}/> }
+    }
+    view total(field) {
+      match field {
+        "name" => "All companies"
+        "profit" => <Amount amount={closings.sum(it => it.assessment.profit)}/>
+        "adjustment" => <Amount amount={closings.sum(it => it.adjustment)}/>
+        "after" => <Amount amount={closings.sum(it => it.profit_afterwards())}/>
+        else => ""
+      }
+    }
+  </TotalsTable>
+}
+
+view Cell(closing: Closing, field: Str) {
+  found = closing.assessment
+
+  match field {
+    "name" => <CompanyName id={closing.id}/>
+    "base" => if found.base is some(base) { <Amount amount={base}/> } else { "–" }
+    "profit" => <Amount amount={found.profit}/>
+    "percent" => if found.percent is some(percent) { {figures.percent(percent)} } else { "–" }
+    "range" => <RangeButton id={closing.id}/>
+    "verdict" => <Badge finding={found.finding}/>
+    "adjustment" => if closing.adjustment == 0 {
+      "–"
+    } else {
+      <Amount amount={closing.adjustment}/>
+    }
+    else => <Amount amount={closing.profit_afterwards()}/>
+  }
+}
+
+fn in_words(range: Range) -> Text {
+  (lower, upper) = (figures.percent(range.lower.units), figures.percent(range.upper.units))
+  "{lower} to {upper}, median {figures.percent(range.median.units)}"
+}
+
+view RangeButton(id: CompanyId) {
+  company = desk.sheet.companies.get(id) else return
+
+  if company.range is some(range) {
+    <div class="lines">
+      <button
+        class="plain opener"
+        aria-label="Edit the range for {company.name}"
+        aria-description={in_words(range)}
+        on.click={range_dialog.open(id)}
+      >
+        <span>"{in_words(range)} "</span><Icon class="pencil" name={icons.pencil}/>
+      </button>
+      <small>{range.measure.label}</small>
+    </div>
+  } else {
+    <button
+      class="small"
+      aria-label="Set a range for {company.name}"
+      on.click={range_dialog.open(id)}
+    >
+      "Set a range"
+    </button>
+  }
+}
+
+view Badge(finding: Finding) {
+  <div class="lines">
+    <span
+      class="badge"
+      class.success={finding == :tested(:within)}
+      class.warning={finding is :tested(:below | :above)}
+    >
+      {finding.label()}
+    </span>
+    if finding is :untested(reason) { <small>" {reason.words}"</small> }
+  </div>
+}
