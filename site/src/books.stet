@@ -1,6 +1,6 @@
 // Each company's books and the group's, in the reporting currency.
 //
-// A company's profit comes from its own sales, purchases, stock and expenses. The group's comes
+// A company's profit comes from its own sales, purchases, stock, expenses and adjustment. The group's comes
 // only from what crossed its border. The claims on Books say that the two always agree.
 import ./due_books { is_outcome, markup_on, paid_outside_by, sold_by, spent_by, supplied_by }
 import ./flow { Movement }
@@ -28,12 +28,14 @@ pub data Account {
   bought_outside: Int = 0,
   stock: Int = 0,
   expenses: Int = 0,
+  adjustment: Int = 0,
 }
 
 pub spec fn profit_of(account: Account) -> Int {
   account.sales
     - (account.bought_inside + account.bought_outside - account.stock)
     - account.expenses
+    + account.adjustment
 }
 
 pub fn Account.cost_of_sales(self) -> Int { @bought_inside + @bought_outside - @stock }
@@ -41,7 +43,7 @@ pub fn Account.cost_of_sales(self) -> Int { @bought_inside + @bought_outside - @
 pub fn Account.profit(self) -> Int {
   claim result == profit_of(self)
 
-  @sales - @cost_of_sales() - @expenses
+  @sales - @cost_of_sales() - @expenses + @adjustment
 }
 
 pub type Accounts = Map<CompanyId, Account>
@@ -62,10 +64,12 @@ pub type Books {
   claim @accounts.values().sum(profit_of) - @stages.sum(stage => markups_in(stage.stock))
     == @outside_sales - outlay_in(@delivered) - @expenses
   claim @accounts.values().sum(account => account.expenses) == @expenses
-  // Each company's profit before its expenses has been earned from customers, or else is in some
-  // warehouse.
+  // What one company gains by an adjustment, another pays.
+  claim @accounts.values().sum(account => account.adjustment) == 0
+  // Each company's profit before its expenses and its adjustment has been earned from customers, or
+  // else is in some warehouse.
   claim every id: CompanyId {
-    profit_of(@account(id)) + @account(id).expenses
+    profit_of(@account(id)) + @account(id).expenses - @account(id).adjustment
       == @delivered.markup_of(id) + @stages.sum(stage => stage.stock.markup_of(id))
   }
   // Every other cent that left the group is in what customers got, or in some warehouse.
@@ -123,6 +127,20 @@ pub fn Books.pay(edit self, payer: CompanyId, amount: Int) fails TooLarge {
   enter(edit @accounts, payer, Account { expenses: amount })
 }
 
+// Books a year-end adjustment, which `buyer` pays to `seller`.
+pub fn Books.adjust(edit self, seller: CompanyId, buyer: CompanyId, amount: Int) {
+  claim identical(self, Books { ..old self, accounts: @accounts })
+  claim every id: CompanyId {
+    spec was = (old self).account(id)
+    spec gain = (if id == seller { amount } else { 0 }) - (if id == buyer { amount } else { 0 })
+    @account(id).adjustment == was.adjustment + gain
+      and @account(id) == Account { ..was, adjustment: @account(id).adjustment }
+  }
+
+  enter(edit @accounts, seller, Account { adjustment: amount })
+  enter(edit @accounts, buyer, Account { adjustment: -amount })
+}
+
 // Adds the next company on the chain, which buys all that the one before it sold.
 pub fn Books.post(take self, trade: Trade) -> Books fails TooLarge {
   claim if succeeds { result.outside_sales == trade.invoiced }
@@ -141,6 +159,7 @@ pub fn Books.post(take self, trade: Trade) -> Books fails TooLarge {
       now.sales == was.sales + sold_by(trade, id)
         and now.bought_outside == was.bought_outside + paid_outside_by(trade, id)
         and now.expenses == was.expenses
+        and now.adjustment == was.adjustment
     }
   }
 
@@ -179,6 +198,7 @@ fn enter(edit accounts: Accounts, id: CompanyId, entry: Account) {
   account.bought_outside += entry.bought_outside
   account.stock += entry.stock
   account.expenses += entry.expenses
+  account.adjustment += entry.adjustment
 }
 
 fn post_supplies(edit accounts: Accounts, edit goods: Worth, buyer: CompanyId, supplies: [Supply]) {
@@ -206,6 +226,7 @@ spec fn has_entered(before: Accounts, after: Accounts, supplies: [Supply]) -> Bo
       and now.bought_outside == was.bought_outside + spent_by(supplies, id)
       and now.stock == was.stock
       and now.expenses == was.expenses
+      and now.adjustment == was.adjustment
   }
 }
 
@@ -231,6 +252,7 @@ spec fn is_balanced_change(
   after.values().sum(it => it.bought_outside)
       == before.values().sum(it => it.bought_outside) + spent
     and after.values().sum(it => it.expenses) == before.values().sum(it => it.expenses)
+    and after.values().sum(it => it.adjustment) == before.values().sum(it => it.adjustment)
     and after.values().sum(profit_of) == before.values().sum(profit_of) - spent
     and every id: CompanyId {
       gain = profit_of(after.get(id) else Account {}) - profit_of(before.get(id) else Account {})

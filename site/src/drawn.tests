@@ -1,6 +1,7 @@
 // Sheets of a real size for the other tests, drawn from a seed. They have up to a billion units,
 // eight companies on the chain in any order, both kinds of cost, and any of the currencies.
 import random { Rng }
+import ./arms_length { Measure, Range }
 import ./flow { most_units }
 import ./money { Currency, Millionths, Price, Quote }
 import ./policy { Hundredths, Method, Policy }
@@ -58,8 +59,10 @@ pub fn drawn_year(seed: u64, reach: Reach) -> Sheet {
   var sheet = drawn_sheet(seed, reach), dice = Dice { rng: random.new(~seed), reach }
   for id in sheet.companies.keys() {
     for _ in 0..dice.up_to(3) { sheet.add_expense(id, dice.expense()) }
+    if not dice.is_one_in(4) { sheet.set_range(id, dice.range()) }
   }
 
+  sheet.are_adjustments_booked = not dice.is_one_in(4)
   sheet
 }
 
@@ -119,6 +122,12 @@ fn Dice.expense(edit self) -> Expense {
   Expense { name: "Expense", currency, coins: @of_any_length(most) }
 }
 
+fn Dice.range(edit self) -> Range {
+  (least, most) = if @is_one_in(6) { (-100_00, 100_00) } else { (-5_00, 40_00) }
+  ends = List.filled_by(3, _ => Hundredths.units(least + @up_to(most - least))).sorted()
+  Range { measure: @pick(Measure.all), lower: ends[0], median: ends[1], upper: ends[2] }
+}
+
 // Tests on these sheets would show little if most of them were small, or were refused.
 test "many of the sheets are large, and can be worked out" {
   reach = each(Reach.all)
@@ -131,4 +140,20 @@ test "many of the sheets are large, and can be worked out" {
   expect large.count(sheet => sheet.principal is none) >= 15
   expect large.count(sheet => sheet.principal is not none) >= 15
   expect Currency.all.all(currency => large.any(sheet => sheet.currencies().has(currency)))
+}
+
+test "at the year's end, many companies get each verdict, and many adjustments are booked" {
+  reach = each(Reach.all)
+  var findings = List<Text>(), booked = 0
+  for seed in 0..100 {
+    report = work_out(drawn_year(u64(seed), reach)) catch TooLarge(_) { continue }
+    findings += report.assessments.values().map(it => Text(it.finding.label()))
+    booked += report.adjustments.size
+  }
+
+  for label in ["Below", "Within", "Above", "Not tested"] {
+    expect findings.count(it => it == label) >= 20
+  }
+
+  expect booked >= 30
 }

@@ -137,3 +137,8 @@ pub fn lamps_with_lab() -> Sheet {
   sheet.market_price.price = 111
   sheet
 }
+
+pub fn booked(take sheet: Sheet) -> Sheet {
+  sheet.are_adjustments_booked = true
+  sheet
+}

@@ -8,6 +8,7 @@ import ./policy { Policy }
 import ./report { Report, work_out }
 import ./rounding { TooLarge }
 import ./sheet { CompanyId, Cost, Sheet }
+import ./year_end { adjustment_item }
 
 data OverTheLimit {}
 
@@ -205,10 +206,54 @@ data Parts { markable: Int, passed: Int, markups: List<Int> }
 
 fn Parts.total(self) -> Int { @markable + @passed + @markups.sum() }
 
-// The lists of profits and markups go by company id.
+// What the year's end makes of a company. It has a verdict only if it's tested.
+data Review { base: Int?, percent: i128?, verdict: Text? = none, adjustment: Int = 0 }
+
+// `sales` and `costs` leave out what's passed through, and `costs` has the expenses.
+fn Ledger.review(self, id: CompanyId, sales: Int, costs: Int) -> Review {
+  range = @sheet.companies[id].range else return Review { base: none, percent: none }
+  base = if range.measure == :operating_margin { sales } else { costs }
+  if base <= 0 { return Review { base, percent: none } }
+  percent = within(i128.max_value(), [sales - costs, 100, 100], [base])
+  if id == @sheet.principal { return Review { base, percent } }
+  if range.lower.units <= percent <= range.upper.units {
+    return Review { base, percent, verdict: "Within" }
+  }
+
+  verdict = if percent > range.upper.units { "Above" } else { "Below" }
+  if @sheet.principal is none { return Review { base, percent, verdict } }
+  due = within(i128.max_value(), [range.median.units, base], [100, 100])
+  Review { base, percent, verdict, adjustment: rounded([due - (sales - costs)], [1]) }
+}
+
+// A company's sales, less what it paid outside for the passed-through costs in them.
+fn Ledger.own_sales(self, id: CompanyId, entries: [Entry]) -> Int {
+  sold = entries.filter(it => it.seller == Int(id) and not it.is_at_cost).sum(it => it.reported)
+  last = @stock.size - 1
+  if @sheet.principal is none or id != @id(last) { return sold }
+  units = @received(last + 1)
+  sold - @passed_by(last).map(cost => @amount(typed(cost.quote), units, @sheet.reporting)).sum()
+}
+
+fn Ledger.adjustment_entry(self, seller: CompanyId, buyer: CompanyId, reported: Int) -> Entry {
+  Entry {
+    seller: Int(seller),
+    buyer: Int(buyer),
+    item: "Year-end adjustment",
+    units: 0,
+    currency: @currency(seller).code,
+    each: 0,
+    amount: @translated(reported, @sheet.reporting, @currency(seller)),
+    reported,
+    is_at_cost: false,
+  }
+}
+
+// The lists of profits, reviews and markups go by company id.
 data Figures {
   entries: List<Entry>,
   profits: List<Int>,
+  reviews: List<Review>,
   warehouses: List<Parts>,
   group_profit: Int,
 }
@@ -260,7 +305,26 @@ fn Ledger.figures(self) -> Figures {
     group_profit -= @expenses(id)
   }
 
-  Figures { entries: entries.sorted(), profits, warehouses, group_profit }
+  reviews = List.filled_by(profits.size, id => {
+    sales = @own_sales(CompanyId(id), entries)
+    @review(CompanyId(id), sales, sales - profits[id])
+  })
+
+  for id, review in reviews {
+    if not @sheet.are_adjustments_booked or review.adjustment == 0 { continue }
+    principal = @sheet.principal else panic("someone bears it")
+    profits[id] += review.adjustment
+    profits[Int(principal)] -= review.adjustment
+    entries.push(
+      if review.adjustment > 0 {
+        @adjustment_entry(CompanyId(id), principal, review.adjustment)
+      } else {
+        @adjustment_entry(principal, CompanyId(id), -review.adjustment)
+      }
+    )
+  }
+
+  Figures { entries: entries.sorted(), profits, reviews, warehouses, group_profit }
 }
 
 // The chart's figures are for one unit as it's sold by the company at `at`.
@@ -324,13 +388,34 @@ fn entries_in(report: Report) -> List<Entry> {
   }))
 }
 
+fn adjustments_in(report: Report) -> List<Entry> {
+  report.adjustments.map(it => Entry {
+    seller: Int(it.seller),
+    buyer: Int(it.buyer),
+    item: adjustment_item,
+    units: 0,
+    currency: it.currency.code,
+    each: 0,
+    amount: it.amount,
+    reported: it.reported,
+    is_at_cost: false,
+  })
+}
+
 fn expect_agreement(report: Report) {
   (ledger, books) = (ledger_of(report.sheet), report.books)
   ids = List.filled_by(report.sheet.companies.size, id => CompanyId(id))
   figures = ledger.figures()
   expect report.prices.map(it => quoted(i128(it.price), it.currency))
     == List.filled_by(ledger.stock.size, at => ledger.price(at))
-  expect entries_in(report).sorted() == figures.entries
+  expect (entries_in(report) + adjustments_in(report)).sorted() == figures.entries
+  expect figures.reviews == ids.map(id => report.assessments[id]).map(it => Review {
+    base: it.base,
+    percent: it.percent,
+    verdict: if it.finding is :tested(verdict) { verdict.label } else { none },
+    adjustment: it.adjustment,
+  })
+
   expect ids.map(id => books.account(id).profit()) == figures.profits
   expect books.group_profit() == figures.group_profit
   expect figures.warehouses == books.stages.map(stage => Parts {

@@ -1,4 +1,5 @@
-// Works a sheet out: its units, then its prices, then its invoices, and from those its books.
+// Works a sheet out: its units, then its prices, then its invoices, from those its books, and last
+// its year's end.
 import ./books { Books, Supply, Trade }
 import ./due_books { are_entered, are_posted, is_outlay, is_true_supply, is_true_trade }
 import ./due_invoices { are_supplies, is_sale }
@@ -12,7 +13,7 @@ import ./sheet { CompanyId, Cost, Sheet }
 import ./unit_price { UnitPrice }
 import ./unit_worth { UnitWorth, unit_worths }
 import ./worth { Outlay, Worth }
-import ./year_end { Assessments, assessments_of }
+import ./year_end { Adjustment, Assessments, adjustments_of, assessments_of }
 
 // One company's part of the chain. There's one of `supplies` for each of the trade's.
 pub data Leg { trade: Trade, supplies: List<Invoice>, sale: Invoice }
@@ -30,6 +31,7 @@ pub data Report {
   costings: Map<Int, Costing>,
   books: Books,
   assessments: Assessments,
+  adjustments: List<Adjustment>,
   unit_worths: List<UnitWorth>,
 }
 
@@ -43,7 +45,7 @@ pub fn Report.is_squeezed_out(self, position: Size) -> Bool {
 // An invoice, and what's inside its total. `position` is its seller's, if it's for the goods.
 pub data Billing { invoice: Invoice, worth: Worth, position: Size? }
 
-// Every invoice, in the order that they're sent.
+// Every invoice for goods or supplies, in the order that they're sent.
 pub fn Report.billings(self) -> List<Billing> {
   var billings = List<Billing>()
   for position, leg in @legs {
@@ -95,6 +97,8 @@ pub fn work_out(sheet: Sheet) -> Report fails TooLarge {
   var books = books_of(legs)
   pay_expenses(edit books, sheet)
   assessments = assessments_of(sheet, legs, books)
+  adjustments = adjustments_of(sheet, assessments)
+  for it in adjustments { books.adjust(it.seller, it.buyer, it.reported) }
   Report {
     sheet,
     prices,
@@ -104,6 +108,7 @@ pub fn work_out(sheet: Sheet) -> Report fails TooLarge {
     costings: costings_of(sheet, legs),
     books,
     assessments,
+    adjustments,
     unit_worths: unit_worths(sheet, prices),
   }
 }

@@ -100,7 +100,8 @@ test "at any size, what's passed through moves no profit by a coin if prices are
 test "at any size, what customers pay back moves no profit but the last seller's, by rounding" (
   seed: u64,
 ) {
-  var sheet = drawn_sheet(seed, :ordinary)
+  var sheet = each(drawn_sheet(seed, :ordinary), drawn_year(seed, :ordinary))
+  sheet.are_adjustments_booked = false
   last = sheet.chain[sheet.chain.size - 1].company
   currency = sheet.company(last).currency
   sheet.set_principal(sheet.principal else sheet.chain[0].company)
@@ -120,13 +121,17 @@ test "at any size, what customers pay back moves no profit but the last seller's
   sheet.market_price.price += Price.units(Int(due / step) + 1)
 
   report = work_out(sheet) catch TooLarge(_) { return }
-  without = work_out(plain).books
+  plain_report = work_out(plain)
+  without = plain_report.books
 
   // Each cost's amount is off by up to half a coin, and so are the two invoices to customers.
   rounding = sheet.costs.count((_, it) => it.is_passed_through) / 2 + 1
   for id, _ in sheet.companies {
     moved = report.books.account(id).profit() - without.account(id).profit()
     expect moved.abs() <= if id == last { rounding } else { 0 }
+    (found, was) = (report.assessments[id], plain_report.assessments[id])
+    expect id == last or found == was
+    expect ((found.base else 0) - (was.base else 0)).abs() <= rounding
     expect report.books.profit_in_stock_of(id) == without.profit_in_stock_of(id)
   }
 }

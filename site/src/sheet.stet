@@ -70,6 +70,7 @@ pub type Sheet {
   pub readonly chain: List<Stop>,
   pub readonly costs: Map<Int, Cost> = Map(),
   pub readonly principal: CompanyId? = none,
+  pub are_adjustments_booked: Bool = false,
 }
   // The warehouses never hold more units than were made.
   claim @chain.sum(stop => stop.in_stock) <= @made

@@ -13,6 +13,7 @@ pub data CompanyResult {
   sales: Int,
   cost_of_sales: Int,
   expenses: Int,
+  adjustment: Int,
   profit: Int,
   in_stock: Int,
   earned: Int,
@@ -25,6 +26,7 @@ pub table Figure | label: Str {
   sales          | "Sales"
   cost_of_sales  | "Cost of sales"
   expenses       | "Operating expenses"
+  adjustment     | "Adjustment"
   profit         | "Profit"
   in_stock       | "In unsold stock"
   earned         | "Earned from customers"
@@ -35,15 +37,16 @@ pub fn CompanyResult.figure(self, figure: Figure) -> Int {
     :sales => @sales
     :cost_of_sales => @cost_of_sales
     :expenses => @expenses
+    :adjustment => @adjustment
     :profit => @profit
     :in_stock => @in_stock
     :earned => @earned
   }
 }
 
-// The profit table's columns. It has one for expenses only if some company has paid any.
+// The profit table's columns. Those for expenses and adjustments are left out if they're empty.
 pub fn figures_in(results: [CompanyResult]) -> List<Figure> {
-  Figure.all.filter(figure => figure != :expenses or results.any(it => it.figure(figure) != 0))
+  Figure.all.filter(figure => figure is not (:expenses | :adjustment) or results.any(it => it.figure(figure) != 0))
 }
 
 pub fn company_results(report: Report) -> List<CompanyResult> {
@@ -53,9 +56,10 @@ pub fn company_results(report: Report) -> List<CompanyResult> {
 
 fn company_result(books: Books, id: CompanyId, name: Str) -> CompanyResult {
   claim result.profit - result.in_stock == result.earned
-  claim result.sales - result.cost_of_sales - result.expenses == result.profit
+  claim result.sales - result.cost_of_sales - result.expenses + result.adjustment == result.profit
   claim result.sales == books.account(id).sales and result.expenses == books.account(id).expenses
-  claim result.earned == books.delivered.markup_of(id) - result.expenses
+  claim result.adjustment == books.account(id).adjustment
+  claim result.earned == books.delivered.markup_of(id) - result.expenses + result.adjustment
   claim result.in_stock == books.stages.sum(stage => stage.stock.markup_of(id))
 
   account = books.account(id)
@@ -65,9 +69,10 @@ fn company_result(books: Books, id: CompanyId, name: Str) -> CompanyResult {
     sales: account.sales,
     cost_of_sales: account.cost_of_sales(),
     expenses: account.expenses,
+    adjustment: account.adjustment,
     profit: account.profit(),
     in_stock: books.profit_in_stock_of(id),
-    earned: books.delivered.markup_of(id) - account.expenses,
+    earned: books.delivered.markup_of(id) - account.expenses + account.adjustment,
   }
 }
 

@@ -1,6 +1,7 @@
 // Tests each company's profit against its range, and works out what would bring it to the median.
 import ./arms_length { Measure, Verdict, percent_of }
 import ./books { Account, Books }
+import ./money { Currency }
 import ./report { Leg }
 import ./rounding { TooLarge }
 import ./sheet { Company, CompanyId, Sheet }
@@ -87,4 +88,34 @@ fn assess(
 table lack_of(measure: Measure) -> Reason {
   :operating_margin => :no_sales
   :total_costs      => :no_costs
+}
+
+pub const adjustment_item = "Year-end adjustment"
+
+// The invoice for an adjustment, from the company that gains. It has one line, and no units. Both
+// companies book `reported`, and `amount` is that in the invoice's currency.
+pub data Adjustment {
+  seller: CompanyId,
+  buyer: CompanyId,
+  currency: Currency,
+  amount: Int,
+  reported: Int,
+}
+
+// They're in the order of the companies that are adjusted. There are none until they're booked.
+pub fn adjustments_of(sheet: Sheet, assessments: Assessments) -> List<Adjustment> fails TooLarge {
+  if not sheet.are_adjustments_booked { return [] }
+  principal = sheet.principal else return []
+
+  var adjustments = List<Adjustment>()
+  for id in sheet.companies_in_order() {
+    gain = assessments[id].adjustment
+    if gain == 0 { continue }
+    (seller, buyer) = if gain > 0 { (id, principal) } else { (principal, id) }
+    (currency, reported) = (sheet.company(seller).currency, gain.abs())
+    amount = sheet.rates.convert_amount(reported, sheet.reporting, currency)
+    adjustments.push(Adjustment { seller, buyer, currency, amount, reported })
+  }
+
+  adjustments
 }

@@ -1,5 +1,10 @@
-import ./fixtures { company, hub, lab, lamps_with_lab, lamps_with_ranges, maker, range, shop }
+import ./drawn { Reach, drawn_year }
+import ./fixtures {
+  booked, company, cost, hub, lab, lamps_with_lab, lamps_with_ranges, maker, range, shop,
+}
 import ./report { work_out }
+import ./sheet { Cost }
+import ./statements
 
 fn assessed(sheet: Sheet, id: CompanyId) -> Assessment { work_out(sheet).assessments[id] }
 
@@ -63,4 +68,63 @@ test "a company isn't tested without a range, or without a base above zero" {
   sheet.market_price.price = 9
   expect assessed(sheet, shop)
     == Assessment { profit: -16_200_00, base: -800_00, finding: :untested(:no_sales) }
+}
+
+test "each booked adjustment is an invoice from the company that gains, in its currency" {
+  expect work_out(lamps_with_lab()).adjustments.is_empty()
+  report = work_out(booked(lamps_with_lab()))
+  expect report.adjustments == [
+    Adjustment { seller: maker, buyer: hub, currency: :eur, amount: 1180_00, reported: 1180_00 },
+    Adjustment { seller: shop, buyer: hub, currency: :usd, amount: 2250_00, reported: 1800_00 },
+    Adjustment { seller: hub, buyer: lab, currency: :eur, amount: 537_50, reported: 537_50 },
+  ]
+  expect [maker, hub, shop, lab].map(id => report.books.account(id).profit())
+    == [3180_00, 15_557_50, 2400_00, 212_50]
+}
+
+test "a company that's outside its range by less than a coin gets no invoice" {
+  var sheet = booked(lamps_with_ranges())
+  tiny = sheet.add_supplier(company("Tiny", :eur, :markup, 0))
+  sheet.add_cost(Cost { ..cost("Ink", hub, 0.0001, :eur), supplier: :group(tiny) })
+  sheet.set_range(tiny, range(:total_costs, 1, 2, 3))
+  report = work_out(sheet)
+  expect report.assessments[tiny].finding == :tested(:below) and report.adjustments.size == 2
+}
+
+test "at any size, booking brings each adjusted company to its median, at no cost to the group" (
+  seed: u64,
+  reach: Reach,
+) {
+  var sheet = drawn_year(seed, reach)
+  sheet.are_adjustments_booked = false
+  report = work_out(booked(sheet)) catch TooLarge(_) { return }
+  proposed = work_out(sheet)
+  expect report.books.group_profit() == proposed.books.group_profit()
+  expect report.books.company_profits() == proposed.books.company_profits()
+  for closing in statements.closings(proposed) {
+    (found, profit) = (closing.assessment, report.books.account(closing.id).profit())
+    expect found.profit == proposed.books.account(closing.id).profit()
+    expect profit == closing.profit_afterwards()
+    if found.finding is :tested(:below | :above) and sheet.principal is not none {
+      median = sheet.company(closing.id).range?.median else panic("it has a range")
+      base = found.base else panic("it has a base")
+      expect (i128(profit) * 100_00 - i128(base) * median.units).abs() <= 50_00
+    } else if closing.id != sheet.principal {
+      expect profit == found.profit
+    }
+  }
+}
+
+// With the last company keeping what's left, every other price is built up. report.tests has the
+// prices that are worked back.
+test "at any size, what's passed through moves no base and no adjustment by a coin" (seed: u64) {
+  var sheet = booked(drawn_year(seed, :ordinary))
+  last = sheet.chain[sheet.chain.size - 1].company
+  sheet.set_principal(last)
+  report = work_out(sheet) catch TooLarge(_) { return }
+  without = work_out(sheet.without_passed_through())
+  expect report.adjustments == without.adjustments
+  for id, _ in sheet.companies {
+    expect id == last or report.assessments[id] == without.assessments[id]
+  }
 }
