@@ -106,7 +106,7 @@ view PercentFields(id: CompanyId) {
     />
     "%"
   </div>
-  if desk.sheet.has_expenses() { <p class="note caveat">"Before operating expenses"</p> }
+  if desk.left_out is some(words) { <p class="note caveat">"Before {words}"</p> }
 }
 
 view Stock(id: CompanyId, position: Size) {

@@ -23,7 +23,7 @@ pub view ChartHeading() {
     <h2 id="chart-title">
       "What’s in the price of one unit " <small>
         {desk.sheet.reporting.code}
-        if desk.sheet.has_expenses() { " · before operating expenses" }
+        if desk.left_out is some(words) { " · before {words}" }
       </small>
     </h2>
     <Legend has_loss={@stacks.any(stack => stack.loss() > 0)}/>

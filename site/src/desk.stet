@@ -29,6 +29,14 @@ live saved = storage.slot(
 pub live sheet: Sheet = @saved.value
 pub live report: Report = work_out(@sheet) catch _ { panic("only a sheet that works out is kept") }
 
+// What the profits have in them that the cards' percents and the chart don't.
+pub live left_out: Text? = match (@sheet.has_expenses(), not @report.adjustments.is_empty()) {
+  (true, true) => "operating expenses and adjustments"
+  (true, false) => "operating expenses"
+  (false, true) => "adjustments"
+  (false, false) => none
+}
+
 pub live is_unreadable = @saved.is_unreadable
 pub live can_undo = @history.can_undo()
 pub live can_redo = @history.can_redo()

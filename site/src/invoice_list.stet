@@ -9,19 +9,29 @@ import ./invoices { Invoice, Line }
 import ./money { Currency }
 import ./policy { Policy }
 import ./report { Billing }
+import ./sheet { CompanyId }
 import ./strip { Strip }
 import ./tints { CompanyName, Swatch, source_label, tint_of }
 import ./totals_table { TotalsTable }
 import ./worth { Worth }
+import ./year_end { Adjustment, adjustment_item }
 
 pub view InvoiceList() {
+  live billings = desk.report.billings()
+
   <header class="panel-head">
     <p>
       "The invoices for this batch, in the order that they’re sent. Each is for just the units that changed hands."
+      if not desk.report.adjustments.is_empty() {
+        " The year-end adjustments come last, and have no units."
+      }
     </p>
   </header>
   <div class="invoices">
-    for i, billing in desk.report.billings() key i { <Document number={i + 1} billing={billing}/> }
+    for i, billing in @billings key i { <Document number={i + 1} billing={billing}/> }
+    for i, adjustment in desk.report.adjustments key i {
+      <AdjustmentDocument number={@billings.size + i + 1} adjustment={adjustment}/>
+    }
   </div>
 }
 
@@ -34,14 +44,7 @@ view Document(number: Int, billing: Billing) {
     data-tint={tint_of(invoice.seller)}
     aria-label="Invoice {number}"
   >
-    <header>
-      <h3>
-        <CompanyName id={invoice.seller}/>
-        <span class="muted">" to "</span>
-        if invoice.buyer is some(id) { <CompanyName id={id}/> } else { "customers" }
-      </h3>
-      <p>"No. {number} · {kind_of(billing)}"</p>
-    </header>
+    <Heading number={number} seller={invoice.seller} buyer={invoice.buyer} kind={kind_of(billing)}/>
     <Lines number={number} invoice={invoice}/>
     <p class="basis">{basis_of(billing)}</p>
     if off_policy(desk.report, billing) is some(earning) {
@@ -49,6 +52,17 @@ view Document(number: Int, billing: Billing) {
     }
     <Contents worth={billing.worth}/>
   </article>
+}
+
+view Heading(number: Int, seller: CompanyId, buyer: CompanyId?, kind: Str) {
+  <header>
+    <h3>
+      <CompanyName id={seller}/>
+      <span class="muted">" to "</span>
+      if buyer is some(id) { <CompanyName id={id}/> } else { "customers" }
+    </h3>
+    <p>"No. {number} · {kind}"</p>
+  </header>
 }
 
 fn each_of(line: Line, currency: Currency) -> Text {
@@ -164,4 +178,38 @@ view Contents(worth: Worth) {
       </div>
     </dl>
   </footer>
+}
+
+view AdjustmentDocument(number: Int, adjustment: Adjustment) {
+  live amount = figures.amount(adjustment.amount, adjustment.currency)
+  live adjusted = if adjustment.seller == desk.sheet.principal {
+    adjustment.buyer
+  } else {
+    adjustment.seller
+  }
+
+  live columns = [
+    column("item", "Item", has_data: false),
+    column("amount", "Amount", numeric: true, has_data: false),
+  ]
+
+  <article class="invoice" data-tint={tint_of(adjustment.seller)} aria-label="Invoice {number}">
+    <Heading number={number} seller={adjustment.seller} buyer={adjustment.buyer} kind="Adjustment"/>
+    <TotalsTable
+      rows={[Row { index: 0 }]}
+      id={row => "{row.index}"}
+      columns={@columns}
+      label="Lines of invoice {number}"
+    >
+      view cell(_, field) {
+        if field == "item" { {adjustment_item} } else { {@amount} }
+      }
+      view total(field) {
+        if field == "item" { "Total in {adjustment.currency.code}" } else { {@amount} }
+      }
+    </TotalsTable>
+    <p class="basis">
+      "It brings {desk.name_of(@adjusted)} to the median of its range. Both companies book {figures.money(adjustment.reported, desk.sheet.reporting)}."
+    </p>
+  </article>
 }

@@ -1,8 +1,10 @@
 // The report as CSV: one table under another, each with a title.
 import csv { Writer }
+import ./arms_length { Range }
 import ./figures
 import ./report { Report }
 import ./statements
+import ./year_end { adjustment_item }
 
 pub fn to_csv(report: Report) -> Text {
   var out = Writer.for_people(',')
@@ -12,6 +14,7 @@ pub fn to_csv(report: Report) -> Text {
   write_invoices(edit out, report)
   write_results(edit out, report)
   write_warehouses(edit out, report)
+  if report.sheet.has_ranges() { write_year_end(edit out, report) }
   write_rates(edit out, report)
 
   // Without the byte-order mark, Excel misreads letters that aren't ASCII.
@@ -75,7 +78,8 @@ fn write_invoices(edit out: Writer, report: Report) {
   begin_table(edit out, "Invoices", [
     "No.", "Seller", "Buyer", "Item", "At cost", "Units", "Currency", "Each", "Amount", "Reported",
   ])
-  for i, billing in report.billings() {
+  billings = report.billings()
+  for i, billing in billings {
     invoice = billing.invoice
     for line in invoice.lines {
       out.write_row([
@@ -91,6 +95,21 @@ fn write_invoices(edit out: Writer, report: Report) {
         plain(figures.amount(line.reported, sheet.reporting)),
       ])
     }
+  }
+
+  for i, adjustment in report.adjustments {
+    out.write_row([
+      "{billings.size + i + 1}",
+      sheet.company(adjustment.seller).name,
+      sheet.company(adjustment.buyer).name,
+      adjustment_item,
+      yes_or_no(false),
+      "",
+      adjustment.currency.code,
+      "",
+      plain(figures.amount(adjustment.amount, adjustment.currency)),
+      plain(figures.amount(adjustment.reported, sheet.reporting)),
+    ])
   }
 }
 
@@ -114,6 +133,42 @@ fn write_warehouses(edit out: Writer, report: Report) {
     out.write_row(
       [it.name, "{it.units}"] + reported(report, [it.book_value, it.real_cost, it.internal_profit])
     )
+  }
+}
+
+fn percent(hundredths: i128) -> Text { plain(figures.decimal(hundredths, 2, least: 2)) }
+
+fn range_cells(range: Range) -> List<Text> {
+  [Text(range.measure.label)]
+    + [range.lower, range.median, range.upper].map(it => percent(it.units))
+}
+
+fn write_year_end(edit out: Writer, report: Report) {
+  begin_table(edit out, "Year end", [
+    "Company", "Base", "Profit before", "Percent", "Measure", "Lower end", "Median", "Upper end",
+    "Verdict", "Reason", "Adjustment", "Profit afterwards",
+  ])
+  for closing in statements.closings(report) {
+    (company, found) = (report.sheet.company(closing.id), closing.assessment)
+    out.write_row(
+      [
+        company.name,
+        found.base.map(base => plain(figures.amount(base, report.sheet.reporting))) else "",
+        plain(figures.amount(found.profit, report.sheet.reporting)),
+        found.percent.map(percent) else "",
+      ]
+        + (company.range.map(range_cells) else List.filled(4, Text("")))
+        + [
+          Text(found.finding.label()),
+          if found.finding is :untested(why) { why.words } else { "" },
+        ]
+        + reported(report, [closing.adjustment, closing.profit_afterwards()])
+    )
+  }
+
+  out.write_row(["Book the adjustments", yes_or_no(report.sheet.are_adjustments_booked)])
+  if report.sheet.principal is none {
+    out.write_row(["No company keeps what’s left, so nothing is adjusted."])
   }
 }
 

@@ -1,5 +1,7 @@
 import ./drawn { Reach, drawn_sheet }
-import ./fixtures { caps, hub, kettles, kettles_in_stock, lamps_with_expenses }
+import ./fixtures {
+  booked, caps, hub, kettles, kettles_in_stock, lamps_with_expenses, lamps_with_ranges,
+}
 import ./money { Quote }
 import ./report { work_out }
 import ./rounding { TooLarge, power_of_ten }
@@ -70,4 +72,22 @@ test "expenses have a table, and a column in the profit table" {
   )
   expect lines.has("Plant,65000.00,60000.00,3000.00,2000.00,1000.00,1000.00")
   expect lines.has("All companies,,,18400.00,25100.00,3500.00,21600.00")
+}
+
+test "the year's end has a table, and a booked adjustment has an invoice with no units" {
+  proposed = to_csv(work_out(lamps_with_ranges())).replace(`"`, "")
+  expect proposed.lines().has("Book the adjustments,No")
+  expect not proposed.contains("Year-end adjustment")
+
+  lines = to_csv(work_out(booked(lamps_with_ranges()))).replace(`"`, "").lines()
+  first = (lines.find("Year end") else panic("there's such a table")) + 2
+  expect lines[first..first + 4] == [
+    "Plant,53000.00,2000.00,3.77,Markup on total costs,4.00,6.00,8.00,Below,,1180.00,3180.00",
+    "Brand,,22500.00,,,,,,Not tested,It keeps what’s left,-2980.00,19520.00",
+    "Shop,80000.00,600.00,0.75,Operating margin,2.00,3.00,4.00,Below,,1800.00,2400.00",
+    "Book the adjustments,Yes",
+  ]
+  expect lines.has("5,Shop,Brand,Year-end adjustment,No,,USD,,2250.00,1800.00")
+  expect lines.has("Shop,88000.00,72000.00,15400.00,1800.00,2400.00,0.00,2400.00")
+  expect lines.has("All companies,,,18400.00,0.00,25100.00,3500.00,21600.00")
 }

@@ -19,6 +19,15 @@ pub view YearEnd() {
     <p>
       "Each company’s profit after operating expenses is tested against its arm’s length range. One that’s outside it is brought to the median, by the company that keeps what’s left. No base includes what’s passed through. Amounts are in {desk.sheet.reporting.code}."
     </p>
+    <label>
+      <input
+        type="checkbox"
+        role="switch"
+        checked={desk.sheet.are_adjustments_booked}
+        on.change={desk.change(sheet => sheet.are_adjustments_booked = checked)}
+      />
+      "Book the adjustments"
+    </label>
   </header>
   <p class="verdict" role="status">{outcome(@closings)}</p>
   <ClosingTable closings={@closings}/>
@@ -34,7 +43,9 @@ fn outcome(closings: [Closing]) -> Text {
   adjustments = count.with_noun("adjustment is", "adjustments are")
   verb = if principal.adjustment > 0 { "receive" } else { "pay" }
   net = figures.money(principal.adjustment.abs(), desk.sheet.reporting)
-  "{adjustments} only proposed. {desk.name_of(principal.id)} would {verb} {net} in all."
+  name = desk.name_of(principal.id)
+  if desk.sheet.are_adjustments_booked { return "{adjustments} booked. {name} {verb}s {net} in all." }
+  "{adjustments} only proposed. {name} would {verb} {net} in all."
 }
 
 data Row { index: Int }
