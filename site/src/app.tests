@@ -75,13 +75,14 @@ test "no form closes at a click outside it, and each does at Escape, Cancel or a
 }
 
 test "every part fits a phone" {
-  tab = open_tab("/")
+  tab = open_with(each(Example.bikes, Example.heat_pumps).sheet())
   tab.resize(360, 800)
   for part in [
     "Cost sheet",
     "Invoices",
     "Where the profit lands",
     "Unsold stock",
+    "Year end",
     "Exchange rates",
   ] {
     tab.click(part)
@@ -90,8 +91,8 @@ test "every part fits a phone" {
 }
 
 test "the summary adds up whatever is clicked or typed" {
-  set_time_limit(2m)
-  tab = open_with(kettles_in_stock())
+  set_time_limit(4m)
+  tab = open_with(each(kettles_in_stock(), Example.heat_pumps.sheet()))
   for _ in 0..15 {
     tab.run_random_steps(10)
     [companies, in_stock, group] = summary(tab).map(coins_in) else panic("there are three figures")

@@ -1,6 +1,6 @@
 import test_tabs { BrowserTab, css, open_tab }
-import ./fixtures { kettles, kettles_in_stock }
-import ./pages { enter, open_with, summary, toast }
+import ./fixtures { booked, kettles, kettles_in_stock, lamps_with_ranges }
+import ./pages { enter, open_with, profits, summary, toast }
 
 with test_tabs
 
@@ -111,4 +111,27 @@ test "wherever a file is dropped, the page keeps it from the browser" {
   tab.click("Edit Assembly")
   tab.drop_files(css("dialog h2"), ["Kettle.json"])
   expect tab.value("Name") == "Assembly" and tab.value("Product") == "Tern city e-bike"
+}
+
+test "a file keeps the expenses, the ranges and the booking" {
+  tab = open_tab("/")
+  start(tab, :heat_pumps)
+  tab.click("Export")
+  tab.click("Save the sheet to a file")
+  other = open_tab("/", browser: "other")
+  open_file(other, "pumps.json", tab.downloads()[0].text())
+  expect profits(other, ["Thames Heating", "Porto Lab"]) == ["EUR 100,800.00", "EUR 6,800.00"]
+}
+
+test "a file with a range or an expense that the forms would refuse is refused too" {
+  saved = json.encode(booked(lamps_with_ranges()))
+  tab = open_tab("/")
+  text = each(
+    saved.replace(`"median":6`, `"median":3`),
+    saved.replace(`"upper":8.00`, `"upper":100.01`),
+    saved.replace(`"coins":300000`, `"coins":-100`),
+  )
+  open_file(tab, "odd.json", text)
+  expect toast(tab).starts_with("odd.json isn’t a sheet")
+  expect tab.value("Product") == "Tern city e-bike"
 }

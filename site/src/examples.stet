@@ -1,11 +1,13 @@
 // Sheets to start from. The companies and their figures are made up.
+import ./arms_length { Range }
 import ./money { Currency, Price, Quote, Rate, Rates }
 import ./policy { Percent, Policy }
-import ./sheet { Company, CompanyId, Cost, Kind, Refusal, Sheet, Supplier }
+import ./sheet { Company, CompanyId, Cost, Expense, Kind, Refusal, Sheet, Supplier }
 
 pub table Example | label: Str {
   bikes           | "Example: e-bikes at a market price"
   coffee          | "Example: coffee priced up from cost"
+  heat_pumps      | "Example: heat pumps at the year’s end"
   blank           | "A blank sheet"
 }
 
@@ -13,6 +15,7 @@ pub fn Example.sheet(self) -> Sheet {
   match self {
     :bikes => bikes()
     :coffee => coffee()
+    :heat_pumps => heat_pumps()
     :blank => Sheet("New product", at_markup("Factory", "", :eur, 5), 1000)
   } catch _ {
     panic("the examples keep the rules")
@@ -91,6 +94,41 @@ fn coffee() -> Sheet fails Refusal {
   sheet
 }
 
+// One company is within its range, one is below and one is above.
+fn heat_pumps() -> Sheet fails Refusal {
+  var sheet = Sheet("Föhn heat pump", at_markup("Brno Works", "Czechia", :czk, 12), 2000)
+  works = CompanyId(0)
+  brands = sheet.add_to_chain(at_markup("Föhn Brands", "Switzerland", :chf, 10))
+  shops = sheet.add_to_chain(at_margin("Thames Heating", "United Kingdom", :gbp, 20))
+  lab = sheet.add_supplier(at_markup("Porto Lab", "Portugal", :eur, 25))
+
+  sheet.reporting = :eur
+  sheet.rates = per_euro([(:czk, 25), (:chf, 0.95), (:gbp, 0.85)])
+  sheet.market_price = quote(2091, :gbp)
+  sheet.set_principal(brands)
+
+  costs = [
+    material("Compressor and casing", works, :outside("Morava Metal"), quote(20_000, :czk)),
+    service("Assembly", works, :outside("Payroll"), quote(5000, :czk)),
+    service("Control software", works, :group(lab), quote(40, :eur)),
+    passed(service("Road freight", works, :outside("Channel Haulage"), quote(60, :eur))),
+  ]
+  for cost in costs { sheet.add_cost(cost) }
+  for (id, units) in [(works, 100), (brands, 200), (shops, 300)] { sheet.set_stock(id, units) }
+
+  sheet.add_expense(works, expense("Plant management", 3_000_000, :czk))
+  sheet.add_expense(brands, expense("Advertising", 380_000, :chf))
+  sheet.add_expense(shops, expense("Sales staff", 425_000, :gbp))
+  sheet.add_expense(shops, expense("Showroom rent", 119_000, :gbp))
+  sheet.add_expense(lab, expense("Office rent", 5000, :eur))
+
+  sheet.set_range(works, Range { measure: :total_costs, lower: 4, median: 6, upper: 8 })
+  sheet.set_range(shops, Range { measure: :operating_margin, lower: 2, median: 3, upper: 4.5 })
+  sheet.set_range(lab, Range { measure: :total_costs, lower: 5, median: 8, upper: 10 })
+  sheet.are_adjustments_booked = true
+  sheet
+}
+
 fn at_markup(name: Str, country: Str, currency: Currency, percent: Percent) -> Company {
   Company { name, country, currency, policy: Policy { method: :markup, percent } }
 }
@@ -112,3 +150,7 @@ fn service(name: Str, buyer: CompanyId, supplier: Supplier, paid: Quote) -> Cost
 }
 
 fn passed(cost: Cost) -> Cost { Cost { ..cost, is_passed_through: true } }
+
+fn expense(name: Str, sum: Int, currency: Currency) -> Expense {
+  Expense { name, currency, coins: sum * currency.coins }
+}
