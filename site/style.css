@@ -112,6 +112,7 @@ dialog footer .apart { margin-inline-end: auto; color: var(--loss) }
   .details { overflow: visible; min-height: 0; padding: 0; border: 0 }
   .part-title { break-before: page }
   .subhead { break-after: avoid }
+  .crowded :is(th, td) { padding-inline: 0.25rem; font-size: 0.75rem }
   .number-field { border-color: transparent }
   [role="switch"] { print-color-adjust: exact }
 }

@@ -57,7 +57,9 @@ test "no form closes at a click outside it, and each does at Escape, Cancel or a
   set_time_limit(2m)
   tab = open_with(kettles_in_stock())
   other = open_tab("/")
-  for i, form in ["Add a cost", "Edit Steel", "Add a company", "Add a supplier", "Edit Hub", "Add an expense"] {
+  for i, form in [
+    "Add a cost", "Edit Steel", "Add a company", "Add a supplier", "Edit Hub", "Add an expense",
+  ] {
     for close in ["escape", "Cancel", "other tab"] {
       tab.click(form)
       tab.type("Name", "Half typed")

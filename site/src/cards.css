@@ -6,7 +6,7 @@ header, h3 span { overflow-wrap: anywhere; white-space: normal }
 h3 button:hover span { text-decoration: underline }
 header p, .note, dt { color: var(--muted-foreground); font-size: 0.8125rem; font-weight: 400 }
 .note { line-height: 1.25 }
-.caveat { margin-top: -0.25rem; text-align: end }
+.caveat { margin-top: -0.25rem }
 .warning-note { color: var(--loss); font-size: 0.8125rem; line-height: 1.25 }
 select { width: 100% }
 
@@ -29,7 +29,7 @@ dd { margin-inline-start: auto; font-variant-numeric: tabular-nums; white-space:
 /* A supplier has no stock, so its card is one low row. */
 @media (width >= 46rem) {
   .supplier { display: grid; grid-template-columns: repeat(4, minmax(0, 14rem)); align-items: center; gap: 1.5rem; padding-block: 0.375rem; border-top: 0; border-inline-start: 3px solid var(--tint) }
-  .supplier .caveat { grid-area: 2 / 3; margin-top: -1.75rem }
+  .supplier .caveat { grid-area: 2 / 3 / auto / -1; margin-top: -1.75rem }
   .supplier .warning-note { grid-column: 1 / -1; margin-top: -1.25rem }
   .supplier dl, .supplier .profit { margin: 0; border: 0 }
 }

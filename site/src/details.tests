@@ -1,4 +1,5 @@
 import test_tabs { css }
+import ./examples { Example }
 import ./fixtures { cost, kettles_in_stock, maker }
 import ./pages { open_with, rows }
 
@@ -18,4 +19,19 @@ test "a printout has every digit of a price in rupiah" with test_tabs {
   tab = open_with(sheet)
   tab.set_printing(true)
   expect not tab.overflows_horizontally("Price of Mold")
+}
+
+test "a printout has the expenses, the year's end and the adjustments, with nothing cut off"
+    with test_tabs {
+  var sheet = Example.heat_pumps.sheet()
+
+  // In rupiah, this many pumps have sales of trillions.
+  sheet.reporting = :idr
+  sheet.set_made(100_000)
+  tab = open_with(sheet)
+  tab.resize(1030, 800)
+  tab.set_printing(true)
+  expect ["Operating expenses", "Year end", "Lines of invoice 6"].map(it => rows(tab, it).size)
+    == [6, 5, 2]
+  expect tab.bounding_boxes(css("table")).all(box => box.x + box.width <= 1030.0)
 }

@@ -4,7 +4,7 @@ import ./desk
 import ./figures
 
 // A table that people can sort, whose last row has the totals. `total` draws that row's cell for a
-// field.
+// field. One that `is_crowded` is printed in smaller type.
 pub view TotalsTable<T: fields.Fields + Owned + Copy>(
   rows: List<T>,
   id: fn(T) -> Text,
@@ -12,11 +12,12 @@ pub view TotalsTable<T: fields.Fields + Owned + Copy>(
   label: Str,
   cell: view(T, Text),
   total: view(Text),
+  is_crowded: Bool = false,
 ) {
   var query = Query { page_size: 500 }
   live table = data_table.table(rows, id, columns, @query, on.query: @query = value)
 
-  <data_table.Table class="figures" table={@table} label={label}>
+  <data_table.Table class="figures" class.crowded={is_crowded} table={@table} label={label}>
     view body() {
       <data_table.Rows table={@table}>
         view row(index, row) {

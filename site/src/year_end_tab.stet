@@ -2,7 +2,6 @@
 import fields
 import icons { Icon }
 import extra/data_table { column }
-import ./arms_length { Range }
 import ./desk
 import ./figures
 import ./range_dialog
@@ -44,7 +43,10 @@ fn outcome(closings: [Closing]) -> Text {
   verb = if principal.adjustment > 0 { "receive" } else { "pay" }
   net = figures.money(principal.adjustment.abs(), desk.sheet.reporting)
   name = desk.name_of(principal.id)
-  if desk.sheet.are_adjustments_booked { return "{adjustments} booked. {name} {verb}s {net} in all." }
+  if desk.sheet.are_adjustments_booked {
+    return "{adjustments} booked. {name} {verb}s {net} in all."
+  }
+
   "{adjustments} only proposed. {name} would {verb} {net} in all."
 }
 
@@ -68,6 +70,7 @@ view ClosingTable(closings: List<Closing>) {
     id={row => "{row.index}"}
     columns={@columns}
     label="Year end"
+    is_crowded
   >
     view cell(row, field) {
       if closings.get(row.index) is some(closing) { <Cell closing={closing} field={field}/> }
@@ -103,23 +106,21 @@ view Cell(closing: Closing, field: Str) {
   }
 }
 
-fn in_words(range: Range) -> Text {
-  (lower, upper) = (figures.percent(range.lower.units), figures.percent(range.upper.units))
-  "{lower} to {upper}, median {figures.percent(range.median.units)}"
-}
-
 view RangeButton(id: CompanyId) {
   company = desk.sheet.companies.get(id) else return
 
   if company.range is some(range) {
+    ends = "{figures.percent(range.lower.units)} to {figures.percent(range.upper.units)}"
+    median = "median {figures.percent(range.median.units)}"
     <div class="lines">
       <button
         class="plain opener"
         aria-label="Edit the range for {company.name}"
-        aria-description={in_words(range)}
+        aria-description="{ends}, {median}"
         on.click={range_dialog.open(id)}
       >
-        <span>"{in_words(range)} "</span><Icon class="pencil" name={icons.pencil}/>
+        <span>"{ends}, " <span class="median">{median}</span>" "</span>
+        <Icon class="pencil" name={icons.pencil}/>
       </button>
       <small>{range.measure.label}</small>
     </div>
