@@ -15,6 +15,7 @@ pub type Bound = Hundredths where -100 <= it <= 100
 
 pub data Range { measure: Measure, lower: Bound, median: Bound, upper: Bound }
   where lower <= median <= upper
+
 pub Range is Json
 
 pub table Verdict | label: Str {

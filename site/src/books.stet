@@ -1,7 +1,8 @@
 // Each company's books and the group's, in the reporting currency.
 //
-// A company's profit comes from its own sales, purchases, stock, expenses and adjustment. The group's comes
-// only from what crossed its border. The claims on Books say that the two always agree.
+// A company's profit comes from its own sales, purchases, stock, expenses and adjustment. The
+// group's comes only from what crossed its border. The claims on Books say that the two always
+// agree.
 import ./due_books { is_outcome, markup_on, paid_outside_by, sold_by, spent_by, supplied_by }
 import ./flow { Movement }
 import ./rounding { TooLarge }
@@ -115,6 +116,7 @@ pub fn Books.group_profit(self) -> Int { @outside_sales - @delivered.outlay.tota
 // Books an operating expense, which goes nowhere near the goods.
 pub fn Books.pay(edit self, payer: CompanyId, amount: Int) fails TooLarge {
   claim identical(self, Books { ..old self, accounts: @accounts, expenses: @expenses })
+  claim if succeeds { @expenses == old @expenses + amount }
   claim if succeeds {
     every id: CompanyId {
       spec was = (old self).account(id)
@@ -143,7 +145,10 @@ pub fn Books.adjust(edit self, seller: CompanyId, buyer: CompanyId, amount: Int)
 
 // Adds the next company on the chain, which buys all that the one before it sold.
 pub fn Books.post(take self, trade: Trade) -> Books fails TooLarge {
-  claim if succeeds { result.outside_sales == trade.invoiced }
+  claim if succeeds {
+    result.outside_sales == trade.invoiced and result.expenses == old @expenses
+  }
+
   claim if succeeds {
     result.stages.size == (old @stages).size + 1
       and identical(result.stages[..(old @stages).size], old @stages)

@@ -21,7 +21,8 @@ live stacks = @worths.map(unit_by_company) + [unit_as_one_group(@delivered)]
 pub view ChartHeading() {
   <header>
     <h2 id="chart-title">
-      "What’s in the price of one unit " <small>
+      "What’s in the price of one unit "
+      <small>
         {desk.sheet.reporting.code}
         if desk.left_out is some(words) { " · before {words}" }
       </small>

@@ -74,7 +74,13 @@ view ResultTable(results: List<CompanyResult>) {
   live columns = [column("name", "Company")]
     + statements.figures_in(results).map(figure => column(figure.name, figure.label))
 
-  <TotalsTable rows={results} id={row => "{row.id}"} columns={@columns} label="Company results" is_crowded={@columns.size > 6}>
+  <TotalsTable
+    rows={results}
+    id={row => "{row.id}"}
+    columns={@columns}
+    label="Company results"
+    is_crowded={@columns.size > 6}
+  >
     view cell(row, field) {
       if field == "name" {
         <CompanyName id={CompanyId(row.id)}/>

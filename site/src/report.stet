@@ -4,12 +4,15 @@ import ./books { Books, Supply, Trade }
 import ./due_books { are_entered, are_posted, is_outlay, is_true_supply, is_true_trade }
 import ./due_invoices { are_supplies, is_sale }
 import ./due_prices { are_prices_of }
+import ./due_year_end {
+  are_assessed, are_booked, are_invoiced, are_paid, due_expenses, has_only_trades, have_same_trades,
+}
 import ./flow { Movement, Units, movements }
 import ./invoices { Invoice, goods_invoice, passed_on_at, supply_invoices }
 import ./money { Charge }
 import ./pricing
 import ./rounding { TooLarge }
-import ./sheet { CompanyId, Cost, Sheet }
+import ./sheet { Company, CompanyId, Cost, Sheet }
 import ./unit_price { UnitPrice }
 import ./unit_worth { UnitWorth, unit_worths }
 import ./worth { Outlay, Worth }
@@ -98,7 +101,7 @@ pub fn work_out(sheet: Sheet) -> Report fails TooLarge {
   pay_expenses(edit books, sheet)
   assessments = assessments_of(sheet, legs, books)
   adjustments = adjustments_of(sheet, assessments)
-  for it in adjustments { books.adjust(it.seller, it.buyer, it.reported) }
+  book_adjustments(edit books, adjustments)
   Report {
     sheet,
     prices,
@@ -113,14 +116,18 @@ pub fn work_out(sheet: Sheet) -> Report fails TooLarge {
   }
 }
 
-// The prices, the invoices and the books are all what the sheet calls for. safeguards.stet says
-// what follows from that.
+// The prices, the invoices, the books and the year's end are all what the sheet calls for.
+// safeguards.stet says what follows from that.
 pub spec fn is_worked_out(report: Report) -> Bool {
   (sheet, legs) = (report.sheet, report.legs)
   legs.size == sheet.chain.size
     and are_prices_of(sheet, report.prices)
     and are_posted(legs, report.books)
     and are_entered(legs, report.books)
+    and are_paid(sheet, report.books)
+    and are_assessed(sheet, legs, report.books, report.assessments)
+    and are_invoiced(sheet, report.assessments, report.adjustments)
+    and are_booked(report.adjustments, report.books)
     and every at, leg in legs {
       movement = leg.trade.movement
       movement.in_stock == sheet.chain[at].in_stock
@@ -146,10 +153,12 @@ fn costings_of(sheet: Sheet, legs: [Leg]) -> Map<Int, Costing> fails TooLarge {
 
 fn books_of(legs: [Leg]) -> Books fails TooLarge {
   claim if succeeds { are_posted(legs, result) and are_entered(legs, result) }
+  claim if succeeds { has_only_trades(result) }
 
   var books = Books()
   for at, leg in legs {
     invariant are_posted(legs[..at], books) and are_entered(legs[..at], books)
+    invariant has_only_trades(books)
 
     books = books.post(leg.trade)
   }
@@ -158,9 +167,48 @@ fn books_of(legs: [Leg]) -> Books fails TooLarge {
 }
 
 fn pay_expenses(edit books: Books, sheet: Sheet) fails TooLarge {
-  for id, company in sheet.companies {
-    for expense in company.expenses { books.pay(id, sheet.reported(expense)) }
+  proved require has_only_trades(books)
+  claim if succeeds {
+    are_paid(sheet, books) and have_same_trades(old books, books)
   }
+
+  claim if succeeds {
+    every id: CompanyId { books.account(id).adjustment == 0 }
+  }
+
+  for payer, company in sheet.companies {
+    invariant have_same_trades(old books, books)
+    invariant books.expenses + _rest.entry_list().sum(it => due_expenses(sheet, it.value))
+      == sheet.companies.values().sum(it => due_expenses(sheet, it))
+    invariant every id, it in sheet.companies {
+      books.account(id).expenses == if _rest.has(id) { 0 } else { due_expenses(sheet, it) }
+    }
+
+    books.pay(payer, expenses_of(sheet, company))
+  }
+}
+
+fn expenses_of(sheet: Sheet, company: Company) -> Int fails TooLarge {
+  claim if succeeds { result == due_expenses(sheet, company) }
+
+  var total = 0
+  for expense in company.expenses {
+    total = total.checked_add(sheet.reported(expense)) else fail TooLarge {}
+  }
+
+  total
+}
+
+fn book_adjustments(edit books: Books, adjustments: [Adjustment]) {
+  proved require every id: CompanyId { books.account(id).adjustment == 0 }
+  claim are_booked(adjustments, books) and have_same_trades(old books, books)
+  claim every id: CompanyId {
+    books.account(id).expenses == (old books).account(id).expenses
+  }
+
+  claim books.expenses == old books.expenses
+
+  for it in adjustments { books.adjust(it.seller, it.buyer, it.reported) }
 }
 
 fn legs_of(sheet: Sheet, prices: [Charge], moved: [Movement]) -> List<Leg> fails TooLarge {

@@ -1,22 +1,23 @@
 // What an adviser relies on, worded without the rules for working a sheet out. Each lemma holds for
 // any report that work_out returns, since that claims `is_worked_out`.
-import ./books { Supply }
+import ./books { Supply, profit_of }
 import ./due_books {
   arrived_at, is_outlay, is_true_supply, is_true_trade, markable_in, markup_on, passed_in,
-  reported_on,
+  reported_on, sold_by,
 }
 import ./due_invoices {
   are_supplies, as_due, bought_at, due_at_cost, due_from, is_bought_by, is_sale, is_supply,
   passed_up_to, spent_on,
 }
 import ./due_prices { are_prices_of, company_at, markable_costs, price_in }
+import ./due_year_end { due_base, due_expenses, passed_on_in, total_costs }
 import ./invoices { Invoice, Line }
 import ./money { Charge, Currency }
 import ./policy { Policy }
 import ./report { Leg, Report, is_worked_out }
 import ./rounding { nearest }
 import ./sheet { Company, CompanyId, Cost, Sheet }
-import ./worth { markups_in }
+import ./worth { markups_in, outlay_in }
 
 part proofs/safeguards
 
@@ -152,4 +153,68 @@ pub proof fn suppliers_earn_nothing_on_passed_costs(report: Report, at: Size, i:
     supply,
   )
   supplied_lines_add_up(report.sheet, report.sheet.companies[seller], supplied, units, lines)
+}
+
+// Once the adjustments are booked, a company that was outside its range earns its median, to half a
+// coin.
+pub proof fn booking_reaches_the_median(report: Report, id: CompanyId) {
+  require is_worked_out(report) and report.sheet.companies.has(id)
+  require report.sheet.are_adjustments_booked and report.sheet.principal is not none
+  require report.assessments.get(id)?.finding is some(:tested(:below | :above))
+
+  spec (account, passed_on) =
+    (report.books.account(id), report.legs.sum(leg => passed_on_in(leg, id)))
+  claim report.sheet.companies[id].range is some(range)
+    and -50_00
+      <= profit_of(account) * 100_00
+        - range.median.units * due_base(range.measure, account, passed_on)
+      <= 50_00
+}
+
+// No adjustment moves a profit before it's booked, or while nobody keeps what's left. Then it still
+// moves only that company's, and those that are outside their ranges.
+pub proof fn no_other_profit_is_adjusted(report: Report, id: CompanyId) {
+  require is_worked_out(report) and report.sheet.companies.has(id)
+
+  spec (sheet, account) = (report.sheet, report.books.account(id))
+  spec is_outside = report.assessments.get(id)?.finding is some(:tested(:below | :above))
+
+  require not sheet.are_adjustments_booked
+    or sheet.principal is none
+    or (id != sheet.principal and not is_outside)
+
+  claim profit_of(account) == account.sales - total_costs(account)
+}
+
+// A company that's too low is never made to pay, and one that's too high is never paid more.
+pub proof fn no_adjustment_goes_the_wrong_way(report: Report, id: CompanyId) {
+  require is_worked_out(report) and report.sheet.companies.has(id)
+  claim report.assessments.get(id) is some(found)
+    and (found.finding != :tested(:below) or found.adjustment >= 0)
+    and (found.finding != :tested(:above) or found.adjustment <= 0)
+}
+
+// Whatever is adjusted, the group earns what customers paid, less the outside costs of their goods
+// and every expense.
+pub proof fn no_adjustment_is_in_the_groups_profit(report: Report) {
+  require is_worked_out(report)
+
+  spec (sheet, last) = (report.sheet, report.legs.size - 1)
+  claim report.books.group_profit()
+    == reported_on(report.legs[last].sale)
+      - outlay_in(report.books.stages[last].sold)
+      - sheet.companies.values().sum(company => due_expenses(sheet, company))
+}
+
+// All that a leg adds to a company's base for a margin is costs that can be marked up, and markups.
+// That holds at a market price too. The base for a markup is that, less the profit.
+pub proof fn no_base_has_a_passed_cost(report: Report, at: Size, id: CompanyId) {
+  require is_worked_out(report) and at < report.sheet.chain.size
+
+  spec (leg, sold) = (report.legs[at], report.books.stages[at].sold)
+  spec in_goods = if leg.trade.company == id { sold.outlay.markable + markups_in(sold) } else { 0 }
+  spec in_supplies =
+    leg.trade.supplies.sum(it => if it.supplier == id { it.outlay.markable } else { 0 })
+  claim sold_by(leg.trade, id) - passed_on_in(leg, id)
+    == in_goods + in_supplies + markup_on(leg.trade.supplies, id)
 }

@@ -135,8 +135,12 @@ pub fn Sheet.costs_in_order(self) -> List<(Int, Cost)> {
 }
 
 // The companies on the chain come first, and then their suppliers.
+pub fn Sheet.rank(self, id: CompanyId) -> Size { @position(id) else @chain.size }
+
 pub fn Sheet.companies_in_order(self) -> List<CompanyId> {
-  @companies.keys().sorted_by(id => @position(id) else @chain.size)
+  claim is_permutation(result, @companies.keys())
+
+  @companies.keys().sorted_by(id => @rank(id))
 }
 
 pub fn Sheet.has_expenses(self) -> Bool {
@@ -245,6 +249,13 @@ pub fn Sheet.set_company(edit self, id: CompanyId, company: Company) fails Refus
 }
 
 pub fn Sheet.set_range(edit self, id: CompanyId, range: Range?) fails Refusal {
+  claim succeeds == (old @companies).has(id)
+  claim every other, was in old @companies {
+    @companies.get(other) == if other == id { Company { ..was, range } } else { was }
+  }
+
+  claim identical(self, Sheet { ..old self, companies: @companies })
+
   edit company = @companies.get(id) else fail :no_such_company
   company.range = range
 }
@@ -388,6 +399,15 @@ pub fn Sheet.reported(self, expense: Expense) -> Int fails TooLarge {
 }
 
 pub fn Sheet.add_expense(edit self, payer: CompanyId, expense: Expense) fails Refusal {
+  claim succeeds == (old @companies).has(payer)
+  claim every id, was in old @companies {
+    @companies.get(id) is some(now)
+      and now == Company { ..was, expenses: now.expenses }
+      and now.expenses == if id == payer { was.expenses + [expense] } else { was.expenses }
+  }
+
+  claim identical(self, Sheet { ..old self, companies: @companies })
+
   edit company = @companies.get(payer) else fail :no_such_company
   company.expenses.push(expense)
 }

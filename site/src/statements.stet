@@ -46,7 +46,9 @@ pub fn CompanyResult.figure(self, figure: Figure) -> Int {
 
 // The profit table's columns. Those for expenses and adjustments are left out if they're empty.
 pub fn figures_in(results: [CompanyResult]) -> List<Figure> {
-  Figure.all.filter(figure => figure is not (:expenses | :adjustment) or results.any(it => it.figure(figure) != 0))
+  Figure.all.filter(
+    figure => figure is not (:expenses | :adjustment) or results.any(it => it.figure(figure) != 0)
+  )
 }
 
 pub fn company_results(report: Report) -> List<CompanyResult> {
@@ -85,7 +87,8 @@ pub fn Consolidated.eliminated(self) -> Int { @group - @companies }
 // Each column's lines add up to its profit, so costs are negative.
 pub fn consolidation(books: Books) -> List<Consolidated> {
   claim result.sum(line => line.companies) == books.accounts.values().sum(profit_of)
-  claim result.sum(line => line.group) == books.outside_sales - outlay_in(books.delivered) - books.expenses
+  claim result.sum(line => line.group)
+    == books.outside_sales - outlay_in(books.delivered) - books.expenses
 
   accounts = books.accounts.values()
   real_stock = books.stages.sum(stage => stage.stock.outlay.total())

@@ -1,6 +1,9 @@
 // Tests each company's profit against its range, and works out what would bring it to the median.
 import ./arms_length { Measure, Verdict, percent_of }
 import ./books { Account, Books }
+import ./due_year_end {
+  are_assessed, are_invoiced, gain_from, is_adjustment, is_assessment, passed_on_in,
+}
 import ./money { Currency }
 import ./report { Leg }
 import ./rounding { TooLarge }
@@ -34,6 +37,9 @@ pub data Assessment {
 pub type Assessments = Map<CompanyId, Assessment>
 
 pub fn assessments_of(sheet: Sheet, legs: [Leg], books: Books) -> Assessments fails TooLarge {
+  proved require every id: CompanyId { books.account(id).adjustment == 0 }
+  claim if succeeds { are_assessed(sheet, legs, books, result) }
+
   var assessments = Assessments()
   for id, company in sheet.companies {
     assessments[id] = assess(sheet, id, company, books.account(id), passed_on_by(legs, id))
@@ -44,6 +50,8 @@ pub fn assessments_of(sheet: Sheet, legs: [Leg], books: Books) -> Assessments fa
 
 // What's passed through in all that a company sold. It's in its sales and in their cost alike.
 fn passed_on_by(legs: [Leg], id: CompanyId) -> Int {
+  claim result == legs.sum(leg => passed_on_in(leg, id))
+
   legs.sum(leg => {
     in_goods = if leg.trade.company == id { leg.trade.passed_on } else { 0 }
     in_goods
@@ -58,6 +66,11 @@ fn assess(
   account: Account,
   passed_on: Int,
 ) -> Assessment fails TooLarge {
+  proved require account.adjustment == 0
+  claim if succeeds {
+    is_assessment(sheet, id, company, account, passed_on, result)
+  }
+
   (profit, is_principal) = (account.profit(), sheet.principal == id)
   range = company.range else return Assessment {
     profit,
@@ -104,18 +117,26 @@ pub data Adjustment {
 
 // They're in the order of the companies that are adjusted. There are none until they're booked.
 pub fn adjustments_of(sheet: Sheet, assessments: Assessments) -> List<Adjustment> fails TooLarge {
+  claim if succeeds { are_invoiced(sheet, assessments, result) }
+
   if not sheet.are_adjustments_booked { return [] }
   principal = sheet.principal else return []
 
   var adjustments = List<Adjustment>()
-  for id in sheet.companies_in_order() {
-    gain = assessments[id].adjustment
-    if gain == 0 { continue }
-    (seller, buyer) = if gain > 0 { (id, principal) } else { (principal, id) }
-    (currency, reported) = (sheet.company(seller).currency, gain.abs())
+  for id, found in assessments {
+    invariant adjustments.all(it => is_adjustment(sheet, it))
+    invariant every other: CompanyId {
+      spec due = if _rest.has(other) { 0 } else { assessments.get(other)?.adjustment else 0 }
+      other == principal or adjustments.sum(it => gain_from(it, other)) == due
+    }
+
+    if id == principal or found.adjustment == 0 { continue }
+    (seller, buyer) = if found.adjustment > 0 { (id, principal) } else { (principal, id) }
+    (currency, reported) = (sheet.company(seller).currency, found.adjustment.abs())
     amount = sheet.rates.convert_amount(reported, sheet.reporting, currency)
     adjustments.push(Adjustment { seller, buyer, currency, amount, reported })
   }
 
+  adjustments.sort_by(it => sheet.rank(if it.seller == principal { it.buyer } else { it.seller }))
   adjustments
 }
