@@ -1,6 +1,6 @@
 // What an adviser relies on, worded without the rules for working a sheet out. Each lemma holds for
 // any report that work_out returns, since that claims `is_worked_out`.
-import ./books { Supply, profit_of }
+import ./books { Account, Supply, profit_of }
 import ./due_books {
   arrived_at, is_outlay, is_true_supply, is_true_trade, markable_in, markup_on, passed_in,
   reported_on, sold_by,
@@ -10,7 +10,7 @@ import ./due_invoices {
   passed_up_to, spent_on,
 }
 import ./due_prices { are_prices_of, company_at, markable_costs, price_in }
-import ./due_year_end { due_base, due_expenses, passed_on_in, total_costs }
+import ./due_year_end { due_base, due_expenses, is_assessment, passed_on_in, total_costs }
 import ./invoices { Invoice, Line }
 import ./money { Charge, Currency }
 import ./policy { Policy }
@@ -18,6 +18,7 @@ import ./report { Leg, Report, is_worked_out }
 import ./rounding { nearest }
 import ./sheet { Company, CompanyId, Cost, Sheet }
 import ./worth { markups_in, outlay_in }
+import ./year_end { Assessment }
 
 part proofs/safeguards
 
@@ -217,4 +218,27 @@ pub proof fn no_base_has_a_passed_cost(report: Report, at: Size, id: CompanyId) 
     leg.trade.supplies.sum(it => if it.supplier == id { it.outlay.markable } else { 0 })
   claim sold_by(leg.trade, id) - passed_on_in(leg, id)
     == in_goods + in_supplies + markup_on(leg.trade.supplies, id)
+}
+
+// If a company bills on more at cost, so that its sales and its costs both grow by that much, its
+// base, its percent and its adjustment stay as they were.
+pub proof fn passing_more_through_moves_no_adjustment(
+  sheet: Sheet,
+  id: CompanyId,
+  company: Company,
+  account: Account,
+  passed_on: Int,
+  found: Assessment,
+  dearer: Account,
+  more: Int,
+  refound: Assessment,
+) {
+  require is_assessment(sheet, id, company, account, passed_on, found)
+  require is_assessment(sheet, id, company, dearer, passed_on + more, refound)
+  require dearer.sales == account.sales + more
+    and total_costs(dearer) == total_costs(account) + more
+
+  claim refound.base == found.base
+    and refound.percent == found.percent
+    and refound.adjustment == found.adjustment
 }

@@ -415,6 +415,11 @@ pub fn Sheet.add_expense(edit self, payer: CompanyId, expense: Expense) fails Re
 // The expense keeps its place, unless it goes to another payer.
 pub fn Sheet.set_expense(edit self, id: ExpenseId, payer: CompanyId, expense: Expense)
     fails Refusal {
+  claim succeeds == ((old self).expense(id) is not none and (old @companies).has(payer))
+  claim if succeeds and payer == id.payer { @expense(id) == expense }
+  claim if succeeds and payer != id.payer { @companies.get(payer)?.expenses.last() == expense }
+  claim identical(self, Sheet { ..old self, companies: @companies })
+
   if @expense(id) is none { fail :no_such_expense }
   if payer == id.payer {
     @companies[payer].expenses[id.index] = expense

@@ -188,6 +188,14 @@ pub data Closing { id: CompanyId, assessment: Assessment, adjustment: Int }
 pub fn Closing.profit_afterwards(self) -> Int { @assessment.profit + @adjustment }
 
 pub fn closings(report: Report) -> List<Closing> {
+  claim is_permutation(result.map(row => row.id), report.sheet.companies.keys())
+  claim every row in result {
+    spec others = report.assessments.values().sum(it => it.adjustment)
+    report.assessments.get(row.id) == row.assessment
+      and row.adjustment
+        == if row.id == report.sheet.principal { -others } else { row.assessment.adjustment }
+  }
+
   borne = -report.assessments.values().sum(it => it.adjustment)
   report.sheet.companies_in_order().map(id => {
     assessment = report.assessments[id]
