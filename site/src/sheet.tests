@@ -1,7 +1,7 @@
 import ./drawn { drawn_sheet }
 import ./fixtures {
   cost, hub, kettles, kettles_in_stock, lab, lamps, lamps_with_expenses, lamps_with_ranges, maker,
-  shop,
+  pumps, shop,
 }
 
 test "a warehouse can't keep units that a later one has received" {
@@ -107,4 +107,18 @@ test "a saved range reads back, unless it's out of order or past 100%" {
     (`"lower":4.00`, `"lower":4.001`),
   )
   expect json.try_decode<Sheet>(saved.replace(sound, odd)) is none
+}
+
+test "a sheet that was saved before there were expenses and ranges reads as it did" {
+  saved = [
+    `{"product":"Pump","reporting":"eur","rates":{"base":"eur","entered":[]},`,
+    `"market_price":{"price":100.0000,"currency":"eur","per":1},"made":1000,"companies":[`,
+    `[0,{"name":"Plant","country":"","currency":"eur","policy":{"method":"markup","percent":10.00}}],`,
+    `[1,{"name":"Hub","country":"","currency":"eur","policy":{"method":"markup","percent":5.00}}],`,
+    `[2,{"name":"Shop","country":"","currency":"eur","policy":{"method":"margin","percent":20.00}}]],`,
+    `"chain":[{"company":0,"in_stock":100},{"company":1,"in_stock":300},{"company":2,"in_stock":200}],`,
+    `"costs":[[0,{"name":"Parts","kind":"material","buyer":0,"supplier":{"outside":"Acme"},`,
+    `"quote":{"price":50.0000,"currency":"eur","per":1},"is_passed_through":false}]],"principal":0}`,
+  ]
+  expect json.try_decode<Sheet>(saved.join("")) == pumps()
 }
