@@ -239,6 +239,8 @@ proof fn close_price_earns(
 
   // The miss is the sum of these two products, halved.
   product_is_within(2 * translating, rates, price_parts, parts)
+
+  // This one is from rounding the price, as the first is from translating the cost.
   product_is_within(2 * pricing, parts, from, rates)
 }
 
