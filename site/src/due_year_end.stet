@@ -2,10 +2,11 @@
 // claims, and calls none of the code that it judges.
 import ./arms_length { Measure }
 import ./books { Account, Books }
+import ./invoices { LumpSum }
 import ./report { Leg }
 import ./rounding { nearest }
 import ./sheet { Company, CompanyId, Sheet }
-import ./year_end { Adjustment, Assessment, Assessments }
+import ./year_end { Assessment, Assessments }
 
 // Each expense is paid in full, and is translated by itself.
 pub spec fn due_expenses(sheet: Sheet, company: Company) -> Int {
@@ -70,13 +71,13 @@ pub spec fn are_assessed(sheet: Sheet, legs: [Leg], books: Books, all: Assessmen
   }
 }
 
-pub spec fn gain_from(invoice: Adjustment, id: CompanyId) -> Int {
+pub spec fn gain_from(invoice: LumpSum, id: CompanyId) -> Int {
   (if invoice.seller == id { invoice.reported } else { 0 })
     - if invoice.buyer == id { invoice.reported } else { 0 }
 }
 
 // It's to or from the company that keeps what's left, in the currency of the one that gains.
-pub spec fn is_adjustment(sheet: Sheet, invoice: Adjustment) -> Bool {
+pub spec fn is_adjustment(sheet: Sheet, invoice: LumpSum) -> Bool {
   (sheet.principal == invoice.seller) != (sheet.principal == invoice.buyer)
     and invoice.reported > 0
     and sheet.companies.get(invoice.seller)?.currency == invoice.currency
@@ -85,7 +86,7 @@ pub spec fn is_adjustment(sheet: Sheet, invoice: Adjustment) -> Bool {
 }
 
 // Once they're booked, each other company's invoices come to just its adjustment.
-pub spec fn are_invoiced(sheet: Sheet, all: Assessments, invoices: [Adjustment]) -> Bool {
+pub spec fn are_invoiced(sheet: Sheet, all: Assessments, invoices: [LumpSum]) -> Bool {
   if not sheet.are_adjustments_booked or sheet.principal is none { return invoices.is_empty() }
   invoices.all(invoice => is_adjustment(sheet, invoice)) and every id, found in all {
     id == sheet.principal or invoices.sum(it => gain_from(it, id)) == found.adjustment
@@ -93,7 +94,7 @@ pub spec fn are_invoiced(sheet: Sheet, all: Assessments, invoices: [Adjustment])
 }
 
 // Both companies book an invoice's reporting figure, and nothing else is an adjustment.
-pub spec fn are_booked(invoices: [Adjustment], books: Books) -> Bool {
+pub spec fn are_booked(invoices: [LumpSum], books: Books) -> Bool {
   every id: CompanyId {
     books.account(id).adjustment == invoices.sum(it => gain_from(it, id))
   }

@@ -5,7 +5,7 @@ import ./bands { by_company }
 import ./desk
 import ./earnings { Earning, off_policy }
 import ./figures
-import ./invoices { Invoice, Line }
+import ./invoices { Invoice, Line, LumpSum }
 import ./money { Currency }
 import ./policy { Policy }
 import ./report { Billing }
@@ -14,7 +14,7 @@ import ./strip { Strip }
 import ./tints { CompanyName, Swatch, source_label, tint_of }
 import ./totals_table { TotalsTable }
 import ./worth { Worth }
-import ./year_end { Adjustment, adjustment_item }
+import ./year_end { adjustment_item }
 
 pub view InvoiceList() {
   live billings = desk.report.billings()
@@ -30,7 +30,13 @@ pub view InvoiceList() {
   <div class="invoices">
     for i, billing in @billings key i { <Document number={i + 1} billing={billing}/> }
     for i, adjustment in desk.report.adjustments key i {
-      <AdjustmentDocument number={@billings.size + i + 1} adjustment={adjustment}/>
+      <LumpSumDocument
+        number={@billings.size + i + 1}
+        invoice={adjustment}
+        kind="Adjustment"
+        item={adjustment_item}
+        basis={adjustment_basis(adjustment)}
+      />
     }
   </div>
 }
@@ -180,21 +186,20 @@ view Contents(worth: Worth) {
   </footer>
 }
 
-view AdjustmentDocument(number: Int, adjustment: Adjustment) {
-  live amount = figures.amount(adjustment.amount, adjustment.currency)
-  live adjusted = if adjustment.seller == desk.sheet.principal {
-    adjustment.buyer
-  } else {
-    adjustment.seller
-  }
+fn adjustment_basis(invoice: LumpSum) -> Text {
+  adjusted = if invoice.seller == desk.sheet.principal { invoice.buyer } else { invoice.seller }
+  "It brings {desk.name_of(adjusted)} to the median of its range."
+}
 
+view LumpSumDocument(number: Int, invoice: LumpSum, kind: Str, item: Str, basis: Str) {
+  live amount = figures.amount(invoice.amount, invoice.currency)
   live columns = [
     column("item", "Item", has_data: false),
     column("amount", "Amount", numeric: true, has_data: false),
   ]
 
-  <article class="invoice" data-tint={tint_of(adjustment.seller)} aria-label="Invoice {number}">
-    <Heading number={number} seller={adjustment.seller} buyer={adjustment.buyer} kind="Adjustment"/>
+  <article class="invoice" data-tint={tint_of(invoice.seller)} aria-label="Invoice {number}">
+    <Heading number={number} seller={invoice.seller} buyer={invoice.buyer} kind={kind}/>
     <TotalsTable
       rows={[Row { index: 0 }]}
       id={row => "{row.index}"}
@@ -202,14 +207,14 @@ view AdjustmentDocument(number: Int, adjustment: Adjustment) {
       label="Lines of invoice {number}"
     >
       view cell(_, field) {
-        if field == "item" { {adjustment_item} } else { {@amount} }
+        if field == "item" { {item} } else { {@amount} }
       }
       view total(field) {
-        if field == "item" { "Total in {adjustment.currency.code}" } else { {@amount} }
+        if field == "item" { "Total in {invoice.currency.code}" } else { {@amount} }
       }
     </TotalsTable>
     <p class="basis">
-      "It brings {desk.name_of(@adjusted)} to the median of its range. Both companies book {figures.money(adjustment.reported, desk.sheet.reporting)}."
+      "{basis} Both companies book {figures.money(invoice.reported, desk.sheet.reporting)}."
     </p>
   </article>
 }

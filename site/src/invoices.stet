@@ -48,6 +48,23 @@ pub fn Invoice.total(self) -> Int { @lines.sum(line => line.amount) }
 
 pub fn Invoice.reported(self) -> Int { @lines.sum(line => line.reported) }
 
+// An invoice that has one line, and no units. Both companies book `reported`, and `amount` is that
+// in the seller's currency.
+pub data LumpSum {
+  seller: CompanyId,
+  buyer: CompanyId,
+  currency: Currency,
+  amount: Int,
+  reported: Int,
+}
+
+pub fn lump_sum(sheet: Sheet, seller: CompanyId, buyer: CompanyId, reported: Int) -> LumpSum
+    fails TooLarge {
+  currency = sheet.company(seller).currency
+  amount = sheet.rates.convert_amount(reported, sheet.reporting, currency)
+  LumpSum { seller, buyer, currency, amount, reported }
+}
+
 fn priced_line(sheet: Sheet, description: Str, charge: Charge, units: Units) -> Line
     fails TooLarge {
   claim if succeeds {

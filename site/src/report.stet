@@ -8,7 +8,7 @@ import ./due_year_end {
   are_assessed, are_booked, are_invoiced, are_paid, due_expenses, has_only_trades, have_same_trades,
 }
 import ./flow { Movement, Units, movements }
-import ./invoices { Invoice, goods_invoice, passed_on_at, supply_invoices }
+import ./invoices { Invoice, LumpSum, goods_invoice, passed_on_at, supply_invoices }
 import ./money { Charge }
 import ./pricing
 import ./rounding { TooLarge }
@@ -16,7 +16,7 @@ import ./sheet { Company, CompanyId, Cost, Sheet }
 import ./unit_price { UnitPrice }
 import ./unit_worth { UnitWorth, unit_worths }
 import ./worth { Outlay, Worth }
-import ./year_end { Adjustment, Assessments, adjustments_of, assessments_of }
+import ./year_end { Assessments, adjustments_of, assessments_of }
 
 // One company's part of the chain. There's one of `supplies` for each of the trade's.
 pub data Leg { trade: Trade, supplies: List<Invoice>, sale: Invoice }
@@ -34,7 +34,7 @@ pub data Report {
   costings: Map<Int, Costing>,
   books: Books,
   assessments: Assessments,
-  adjustments: List<Adjustment>,
+  adjustments: List<LumpSum>,
   unit_worths: List<UnitWorth>,
 }
 
@@ -199,7 +199,7 @@ fn expenses_of(sheet: Sheet, company: Company) -> Int fails TooLarge {
   total
 }
 
-fn book_adjustments(edit books: Books, adjustments: [Adjustment]) {
+fn book_adjustments(edit books: Books, adjustments: [LumpSum]) {
   proved require every id: CompanyId { books.account(id).adjustment == 0 }
   claim are_booked(adjustments, books) and have_same_trades(old books, books)
   claim every id: CompanyId {

@@ -2,7 +2,9 @@
 import csv { Writer }
 import ./arms_length { Range }
 import ./figures
+import ./invoices { LumpSum }
 import ./report { Report }
+import ./sheet { Sheet }
 import ./statements
 import ./year_end { adjustment_item }
 
@@ -98,19 +100,23 @@ fn write_invoices(edit out: Writer, report: Report) {
   }
 
   for i, adjustment in report.adjustments {
-    out.write_row([
-      "{billings.size + i + 1}",
-      sheet.company(adjustment.seller).name,
-      sheet.company(adjustment.buyer).name,
-      adjustment_item,
-      yes_or_no(false),
-      "",
-      adjustment.currency.code,
-      "",
-      plain(figures.amount(adjustment.amount, adjustment.currency)),
-      plain(figures.amount(adjustment.reported, sheet.reporting)),
-    ])
+    write_lump_sum(edit out, sheet, billings.size + i + 1, adjustment_item, adjustment)
   }
+}
+
+fn write_lump_sum(edit out: Writer, sheet: Sheet, number: Int, item: Str, invoice: LumpSum) {
+  out.write_row([
+    "{number}",
+    sheet.company(invoice.seller).name,
+    sheet.company(invoice.buyer).name,
+    item,
+    yes_or_no(false),
+    "",
+    invoice.currency.code,
+    "",
+    plain(figures.amount(invoice.amount, invoice.currency)),
+    plain(figures.amount(invoice.reported, sheet.reporting)),
+  ])
 }
 
 fn write_results(edit out: Writer, report: Report) {

@@ -4,7 +4,7 @@ import ./books { Account, Books }
 import ./due_year_end {
   are_assessed, are_invoiced, gain_from, is_adjustment, is_assessment, passed_on_in,
 }
-import ./money { Currency }
+import ./invoices { LumpSum, lump_sum }
 import ./report { Leg }
 import ./rounding { TooLarge }
 import ./sheet { Company, CompanyId, Sheet }
@@ -105,24 +105,15 @@ table lack_of(measure: Measure) -> Reason {
 
 pub const adjustment_item = "Year-end adjustment"
 
-// The invoice for an adjustment, from the company that gains. It has one line, and no units. Both
-// companies book `reported`, and `amount` is that in the invoice's currency.
-pub data Adjustment {
-  seller: CompanyId,
-  buyer: CompanyId,
-  currency: Currency,
-  amount: Int,
-  reported: Int,
-}
-
-// They're in the order of the companies that are adjusted. There are none until they're booked.
-pub fn adjustments_of(sheet: Sheet, assessments: Assessments) -> List<Adjustment> fails TooLarge {
+// Each is from the company that gains, and they're in the order of the companies that are adjusted.
+// There are none until they're booked.
+pub fn adjustments_of(sheet: Sheet, assessments: Assessments) -> List<LumpSum> fails TooLarge {
   claim if succeeds { are_invoiced(sheet, assessments, result) }
 
   if not sheet.are_adjustments_booked { return [] }
   principal = sheet.principal else return []
 
-  var adjustments = List<Adjustment>()
+  var adjustments = List<LumpSum>()
   for id, found in assessments {
     invariant adjustments.all(it => is_adjustment(sheet, it))
     invariant every other: CompanyId {
@@ -132,9 +123,7 @@ pub fn adjustments_of(sheet: Sheet, assessments: Assessments) -> List<Adjustment
 
     if id == principal or found.adjustment == 0 { continue }
     (seller, buyer) = if found.adjustment > 0 { (id, principal) } else { (principal, id) }
-    (currency, reported) = (sheet.company(seller).currency, found.adjustment.abs())
-    amount = sheet.rates.convert_amount(reported, sheet.reporting, currency)
-    adjustments.push(Adjustment { seller, buyer, currency, amount, reported })
+    adjustments.push(lump_sum(sheet, seller, buyer, found.adjustment.abs()))
   }
 
   adjustments.sort_by(it => sheet.rank(if it.seller == principal { it.buyer } else { it.seller }))

@@ -74,9 +74,9 @@ test "each booked adjustment is an invoice from the company that gains, in its c
   expect work_out(lamps_with_lab()).adjustments.is_empty()
   report = work_out(booked(lamps_with_lab()))
   expect report.adjustments == [
-    Adjustment { seller: maker, buyer: hub, currency: :eur, amount: 1180_00, reported: 1180_00 },
-    Adjustment { seller: shop, buyer: hub, currency: :usd, amount: 2250_00, reported: 1800_00 },
-    Adjustment { seller: hub, buyer: lab, currency: :eur, amount: 537_50, reported: 537_50 },
+    LumpSum { seller: maker, buyer: hub, currency: :eur, amount: 1180_00, reported: 1180_00 },
+    LumpSum { seller: shop, buyer: hub, currency: :usd, amount: 2250_00, reported: 1800_00 },
+    LumpSum { seller: hub, buyer: lab, currency: :eur, amount: 537_50, reported: 537_50 },
   ]
   expect [maker, hub, shop, lab].map(id => report.books.account(id).profit())
     == [3180_00, 15_557_50, 2400_00, 212_50]
