@@ -138,6 +138,29 @@ pub fn lamps_with_lab() -> Sheet {
   sheet
 }
 
+// Plant makes 1,000 chairs, and Brand keeps what's left of 100. A euro is 1.25 dollars or 0.95
+// francs. The three earn 5,000, 22,500 and 16,000, and 3,500 of that is in the warehouses.
+pub fn chairs() -> Sheet {
+  var sheet = Sheet("Chair", company("Plant", :eur, :markup, 10), 1000)
+  sheet.rates.entered[:usd] = 1.25
+  sheet.rates.entered[:chf] = 0.95
+  _ = sheet.add_to_chain(company("Brand", :chf, :markup, 5))
+  _ = sheet.add_to_chain(company("Shop", :usd, :margin, 20))
+  sheet.add_cost(cost("Parts", maker, 50, :eur))
+  sheet.market_price = Quote { price: 100, currency: :eur }
+  sheet.set_principal(hub)
+  for id in [hub, shop] { sheet.set_stock(id, 100) }
+  sheet
+}
+
+// Plant pays 2% of 55,000, and Shop 5% of 80,000, so the three earn 3,900, 27,600 and 12,000.
+pub fn chairs_with_royalties() -> Sheet {
+  var sheet = chairs()
+  sheet.set_royalty(maker, 2)
+  sheet.set_royalty(shop, 5)
+  sheet
+}
+
 pub fn booked(take sheet: Sheet) -> Sheet {
   sheet.are_adjustments_booked = true
   sheet

@@ -3,7 +3,7 @@ import json { Json }
 import ./arms_length { Range }
 import ./flow { Units }
 import ./money { Currency, Price, Quote, Rates }
-import ./policy { Policy }
+import ./policy { Hundredths, Policy }
 import ./rounding { TooLarge, largest }
 
 pub type CompanyId = distinct Int
@@ -24,8 +24,12 @@ pub data Company {
   range: Range? = none,
 }
 
-// A company that the goods pass through, and the units that are still in its warehouse.
-pub data Stop { company: CompanyId, in_stock: Units = 0 }
+// The percent of its sales of the goods that a company pays to the one that keeps what's left.
+pub type Royalty = Hundredths where 0 <= it <= 100
+
+// A company that the goods pass through, the units that are still in its warehouse, and its
+// royalty.
+pub data Stop { company: CompanyId, in_stock: Units = 0, royalty: Royalty = 0 }
 
 pub table Kind | label: Str {
   material     | "Material"
@@ -216,7 +220,9 @@ pub fn Sheet.set_stock(edit self, id: CompanyId, count: Int) fails Refusal {
   claim @chain.size == old @chain.size
   claim every at, stop in old @chain {
     spec units = if succeeds and stop.company == id { count } else { stop.in_stock }
-    @chain[at].company == stop.company and @chain[at].in_stock == units
+    @chain[at].company == stop.company
+      and @chain[at].in_stock == units
+      and @chain[at].royalty == stop.royalty
   }
 
   claim identical(self, Sheet { ..old self, chain: @chain })
@@ -224,6 +230,19 @@ pub fn Sheet.set_stock(edit self, id: CompanyId, count: Int) fails Refusal {
   position = @position(id) else fail :no_such_company
   if count > @room_at(position) { fail :too_much_stock(@room_at(position)) }
   @chain[position].in_stock = count
+}
+
+pub fn Sheet.set_royalty(edit self, id: CompanyId, royalty: Royalty) fails Refusal {
+  claim succeeds == is_on(old @chain, id)
+  claim @chain.size == old @chain.size
+  claim every at, was in old @chain {
+    @chain[at] == if was.company == id { Stop { ..was, royalty } } else { was }
+  }
+
+  claim identical(self, Sheet { ..old self, chain: @chain })
+
+  position = @position(id) else fail :no_such_company
+  @chain[position].royalty = royalty
 }
 
 // Ids are reused, lowest first, since a company's id also picks its color.
@@ -265,7 +284,7 @@ pub fn Sheet.set_principal(edit self, principal: CompanyId?) fails Refusal {
   @principal = principal
 }
 
-// Moves a company to another place on the chain, with its stock and its costs.
+// Moves a company to another place on the chain, with its stock, its royalty and its costs.
 pub fn Sheet.move(edit self, id: CompanyId, to: Size) fails Refusal {
   claim succeeds == is_on(old @chain, id)
   claim if succeeds { @chain[min(to, @chain.size - 1)].company == id }
@@ -304,7 +323,9 @@ pub fn Sheet.remove_company(edit self, id: CompanyId) fails Refusal {
     @chain.size == old @chain.size - 1 and every at, stop in @chain {
       spec was = (old @chain)[if at < gone { at } else { at + 1 }]
       spec moved = if at == max(gone - 1, 0) { (old @chain)[gone].in_stock } else { 0 }
-      stop.company == was.company and stop.in_stock == was.in_stock + moved
+      stop.company == was.company
+        and stop.in_stock == was.in_stock + moved
+        and stop.royalty == was.royalty
     }
   }
 

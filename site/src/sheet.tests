@@ -1,7 +1,7 @@
 import ./drawn { drawn_sheet }
 import ./fixtures {
-  cost, hub, kettles, kettles_in_stock, lab, lamps, lamps_with_expenses, lamps_with_ranges, maker,
-  pumps, shop,
+  chairs_with_royalties, cost, hub, kettles, kettles_in_stock, lab, lamps, lamps_with_expenses,
+  lamps_with_ranges, maker, pumps, shop,
 }
 
 test "a warehouse can't keep units that a later one has received" {
@@ -109,7 +109,25 @@ test "a saved range reads back, unless it's out of order or past 100%" {
   expect json.try_decode<Sheet>(saved.replace(sound, odd)) is none
 }
 
-test "a sheet that was saved before there were expenses and ranges reads as it did" {
+test "only a company on the chain has a royalty, which moves with it and goes with it" {
+  var sheet = kettles()
+  expect sheet.set_royalty(lab, 5) fails :no_such_company
+  sheet.set_royalty(maker, 2)
+  sheet.set_royalty(shop, 5)
+  sheet.move(maker, 1)
+  sheet.remove_company(shop)
+  expect sheet.chain == [Stop { company: hub }, Stop { company: maker, royalty: 2 }]
+}
+
+test "a saved royalty reads back, unless it's negative, past 100% or has three decimals" {
+  saved = json.encode(chairs_with_royalties())
+  expect json.try_decode<Sheet>(saved) == chairs_with_royalties()
+  (royalty, is_sound) = each(("-1", false), ("100.01", false), ("2.555", false), ("100", true))
+  found = json.try_decode<Sheet>(saved.replace(`"royalty":5.00`, `"royalty":` + royalty))
+  expect (found is not none) == is_sound
+}
+
+test "a sheet that was saved before there were expenses, ranges and royalties reads as it did" {
   saved = [
     `{"product":"Pump","reporting":"eur","rates":{"base":"eur","entered":[]},`,
     `"market_price":{"price":100.0000,"currency":"eur","per":1},"made":1000,"companies":[`,
