@@ -1,8 +1,8 @@
 // Each company's books and the group's, in the reporting currency.
 //
-// A company's profit comes from its own sales, purchases, stock, expenses and adjustment. The
-// group's comes only from what crossed its border. The claims on Books say that the two always
-// agree.
+// A company's profit comes from its own sales, purchases, stock, expenses, royalties and
+// adjustment. The group's comes only from what crossed its border. The claims on Books say that the
+// two always agree.
 import ./due_books { is_outcome, markup_on, paid_outside_by, sold_by, spent_by, supplied_by }
 import ./flow { Movement }
 import ./rounding { TooLarge }
@@ -29,6 +29,8 @@ pub data Account {
   bought_outside: Int = 0,
   stock: Int = 0,
   expenses: Int = 0,
+  royalty_paid: Int = 0,
+  royalties_received: Int = 0,
   adjustment: Int = 0,
 }
 
@@ -36,15 +38,22 @@ pub spec fn profit_of(account: Account) -> Int {
   account.sales
     - (account.bought_inside + account.bought_outside - account.stock)
     - account.expenses
+    + net_royalties(account)
     + account.adjustment
+}
+
+pub spec fn net_royalties(account: Account) -> Int {
+  account.royalties_received - account.royalty_paid
 }
 
 pub fn Account.cost_of_sales(self) -> Int { @bought_inside + @bought_outside - @stock }
 
+pub fn Account.royalties(self) -> Int { @royalties_received - @royalty_paid }
+
 pub fn Account.profit(self) -> Int {
   claim result == profit_of(self)
 
-  @sales - @cost_of_sales() - @expenses + @adjustment
+  @sales - @cost_of_sales() - @expenses + @royalties() + @adjustment
 }
 
 pub type Accounts = Map<CompanyId, Account>
@@ -65,12 +74,16 @@ pub type Books {
   claim @accounts.values().sum(profit_of) - @stages.sum(stage => markups_in(stage.stock))
     == @outside_sales - outlay_in(@delivered) - @expenses
   claim @accounts.values().sum(account => account.expenses) == @expenses
-  // What one company gains by an adjustment, another pays.
+  // What one company gains by a royalty or an adjustment, another pays.
+  claim @accounts.values().sum(net_royalties) == 0
   claim @accounts.values().sum(account => account.adjustment) == 0
-  // Each company's profit before its expenses and its adjustment has been earned from customers, or
-  // else is in some warehouse.
+  // Each company's profit before its expenses, its royalties and its adjustment has been earned
+  // from customers, or else is in some warehouse.
   claim every id: CompanyId {
-    profit_of(@account(id)) + @account(id).expenses - @account(id).adjustment
+    profit_of(@account(id))
+        + @account(id).expenses
+        - net_royalties(@account(id))
+        - @account(id).adjustment
       == @delivered.markup_of(id) + @stages.sum(stage => stage.stock.markup_of(id))
   }
   // Every other cent that left the group is in what customers got, or in some warehouse.
@@ -130,6 +143,24 @@ pub fn Books.pay(edit self, payer: CompanyId, amount: Int) fails TooLarge {
   enter(edit @accounts, payer, Account { expenses: amount })
 }
 
+// Books a royalty, which `buyer` pays to `seller`.
+pub fn Books.pay_royalty(edit self, seller: CompanyId, buyer: CompanyId, amount: Int) {
+  claim identical(self, Books { ..old self, accounts: @accounts })
+  claim every id: CompanyId {
+    spec (was, now) = ((old self).account(id), @account(id))
+    now.royalties_received == was.royalties_received + (if id == seller { amount } else { 0 })
+      and now.royalty_paid == was.royalty_paid + (if id == buyer { amount } else { 0 })
+      and now == Account {
+        ..was,
+        royalty_paid: now.royalty_paid,
+        royalties_received: now.royalties_received,
+      }
+  }
+
+  enter(edit @accounts, seller, Account { royalties_received: amount })
+  enter(edit @accounts, buyer, Account { royalty_paid: amount })
+}
+
 // Books a year-end adjustment, which `buyer` pays to `seller`.
 pub fn Books.adjust(edit self, seller: CompanyId, buyer: CompanyId, amount: Int) {
   claim identical(self, Books { ..old self, accounts: @accounts })
@@ -165,6 +196,8 @@ pub fn Books.post(take self, trade: Trade) -> Books fails TooLarge {
       now.sales == was.sales + sold_by(trade, id)
         and now.bought_outside == was.bought_outside + paid_outside_by(trade, id)
         and now.expenses == was.expenses
+        and now.royalty_paid == was.royalty_paid
+        and now.royalties_received == was.royalties_received
         and now.adjustment == was.adjustment
     }
   }
@@ -204,6 +237,8 @@ fn enter(edit accounts: Accounts, id: CompanyId, entry: Account) {
   account.bought_outside += entry.bought_outside
   account.stock += entry.stock
   account.expenses += entry.expenses
+  account.royalty_paid += entry.royalty_paid
+  account.royalties_received += entry.royalties_received
   account.adjustment += entry.adjustment
 }
 
@@ -232,6 +267,8 @@ spec fn has_entered(before: Accounts, after: Accounts, supplies: [Supply]) -> Bo
       and now.bought_outside == was.bought_outside + spent_by(supplies, id)
       and now.stock == was.stock
       and now.expenses == was.expenses
+      and now.royalty_paid == was.royalty_paid
+      and now.royalties_received == was.royalties_received
       and now.adjustment == was.adjustment
   }
 }
@@ -258,6 +295,7 @@ spec fn is_balanced_change(
   after.values().sum(it => it.bought_outside)
       == before.values().sum(it => it.bought_outside) + spent
     and after.values().sum(it => it.expenses) == before.values().sum(it => it.expenses)
+    and after.values().sum(net_royalties) == before.values().sum(net_royalties)
     and after.values().sum(it => it.adjustment) == before.values().sum(it => it.adjustment)
     and after.values().sum(profit_of) == before.values().sum(profit_of) - spent
     and every id: CompanyId {

@@ -66,6 +66,18 @@ pub fn drawn_year(seed: u64, reach: Reach) -> Sheet {
   sheet
 }
 
+// The same again, with royalties.
+pub fn drawn_royalties(seed: u64, reach: Reach) -> Sheet {
+  var sheet = drawn_year(seed, reach), dice = Dice { rng: random.new(seed +% 1), reach }
+  for stop in copy sheet.chain {
+    if dice.is_one_in(4) { continue }
+    most = if dice.is_one_in(6) { 100_00 } else { 10_00 }
+    sheet.set_royalty(stop.company, Hundredths.units(dice.up_to(most)))
+  }
+
+  sheet
+}
+
 fn Dice.up_to(edit self, most: Int) -> Int { @rng.below(most + 1) }
 
 fn Dice.is_one_in(edit self, count: Int) -> Bool { @rng.below(count) == 0 }
@@ -156,4 +168,16 @@ test "at the year's end, many companies get each verdict, and many adjustments a
   }
 
   expect booked >= 30
+}
+
+test "many royalties are paid, and many of those by a company that's then adjusted" {
+  reach = each(Reach.all)
+  var paid = 0, adjusted = 0
+  for seed in 0..100 {
+    report = work_out(drawn_royalties(u64(seed), reach)) catch TooLarge(_) { continue }
+    paid += report.royalties.size
+    adjusted += report.royalties.count(it => report.books.account(it.buyer).adjustment != 0)
+  }
+
+  expect paid >= 30 and adjusted >= 10
 }

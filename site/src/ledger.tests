@@ -2,11 +2,13 @@
 // says to. The two have to agree to the coin. The ledger only reads the sheet's fields, and works
 // in numbers that can't overflow.
 import big { Integer }
-import ./drawn { Reach, drawn_sheet, drawn_year }
+import ./drawn { Reach, drawn_royalties, drawn_sheet, drawn_year }
+import ./invoices { LumpSum }
 import ./money { Currency, Quote }
 import ./policy { Policy }
 import ./report { Report, work_out }
 import ./rounding { TooLarge }
+import ./royalties { royalty_item }
 import ./sheet { CompanyId, Cost, Sheet }
 import ./year_end { adjustment_item }
 
@@ -209,12 +211,13 @@ fn Parts.total(self) -> Int { @markable + @passed + @markups.sum() }
 // What the year's end makes of a company. It has a verdict only if it's tested.
 data Review { base: Int?, percent: i128?, verdict: Text? = none, adjustment: Int = 0 }
 
-// `sales` and `costs` leave out what's passed through, and `costs` has the expenses.
-fn Ledger.review(self, id: CompanyId, sales: Int, costs: Int) -> Review {
+// `sales` and `costs` leave out what's passed through, and `costs` has the expenses and any royalty
+// that the company pays.
+fn Ledger.review(self, id: CompanyId, sales: Int, costs: Int, profit: Int) -> Review {
   range = @sheet.companies[id].range else return Review { base: none, percent: none }
   base = if range.measure == :operating_margin { sales } else { costs }
   if base <= 0 { return Review { base, percent: none } }
-  percent = within(i128.max_value(), [sales - costs, 100, 100], [base])
+  percent = within(i128.max_value(), [profit, 100, 100], [base])
   if id == @sheet.principal { return Review { base, percent } }
   if range.lower.units <= percent <= range.upper.units {
     return Review { base, percent, verdict: "Within" }
@@ -223,7 +226,7 @@ fn Ledger.review(self, id: CompanyId, sales: Int, costs: Int) -> Review {
   verdict = if percent > range.upper.units { "Above" } else { "Below" }
   if @sheet.principal is none { return Review { base, percent, verdict } }
   due = within(i128.max_value(), [range.median.units, base], [100, 100])
-  Review { base, percent, verdict, adjustment: rounded([due - (sales - costs)], [1]) }
+  Review { base, percent, verdict, adjustment: rounded([due - profit], [1]) }
 }
 
 // A company's sales, less what it paid outside for the passed-through costs in them.
@@ -235,11 +238,23 @@ fn Ledger.own_sales(self, id: CompanyId, entries: [Entry]) -> Int {
   sold - @passed_by(last).map(cost => @amount(typed(cost.quote), units, @sheet.reporting)).sum()
 }
 
-fn Ledger.adjustment_entry(self, seller: CompanyId, buyer: CompanyId, reported: Int) -> Entry {
+// The royalty of the company at `at`, which is on its invoice for the goods, less what it paid
+// outside for the passed-through costs in that.
+fn Ledger.royalty(self, at: Int) -> Entry? {
+  principal = try @sheet.principal
+  if principal == @id(at) { return none }
+  units = @received(at + 1)
+  passed = @passed_by(at).map(cost => @amount(typed(cost.quote), units, @sheet.reporting)).sum()
+  base = max(@sale(at).sum(it => it.reported) - passed, 0)
+  due = rounded([base, @sheet.chain[at].royalty.units], [100, 100])
+  if due < 1 { none } else { @lump_entry("Royalty", principal, @id(at), due) }
+}
+
+fn Ledger.lump_entry(self, item: Str, seller: CompanyId, buyer: CompanyId, reported: Int) -> Entry {
   Entry {
     seller: Int(seller),
     buyer: Int(buyer),
-    item: "Year-end adjustment",
+    item,
     units: 0,
     currency: @currency(seller).code,
     each: 0,
@@ -252,6 +267,7 @@ fn Ledger.adjustment_entry(self, seller: CompanyId, buyer: CompanyId, reported: 
 // The lists of profits, reviews and markups go by company id.
 data Figures {
   entries: List<Entry>,
+  royalties: List<Entry>,
   profits: List<Int>,
   reviews: List<Review>,
   warehouses: List<Parts>,
@@ -294,7 +310,8 @@ fn Ledger.figures(self) -> Figures {
     warehouses.push(kept)
   }
 
-  for entry in entries {
+  royalties = List.filled_by(@stock.size, at => @royalty(at)).filter_map(it => it)
+  for entry in entries + royalties {
     profits[entry.seller] += entry.reported
     if entry.buyer != customers { profits[entry.buyer] -= entry.reported }
   }
@@ -307,7 +324,8 @@ fn Ledger.figures(self) -> Figures {
 
   reviews = List.filled_by(profits.size, id => {
     sales = @own_sales(CompanyId(id), entries)
-    @review(CompanyId(id), sales, sales - profits[id])
+    received = royalties.filter(it => it.seller == id).sum(it => it.reported)
+    @review(CompanyId(id), sales, sales + received - profits[id], profits[id])
   })
 
   for id, review in reviews {
@@ -317,14 +335,14 @@ fn Ledger.figures(self) -> Figures {
     profits[Int(principal)] -= review.adjustment
     entries.push(
       if review.adjustment > 0 {
-        @adjustment_entry(CompanyId(id), principal, review.adjustment)
+        @lump_entry("Year-end adjustment", CompanyId(id), principal, review.adjustment)
       } else {
-        @adjustment_entry(principal, CompanyId(id), -review.adjustment)
+        @lump_entry("Year-end adjustment", principal, CompanyId(id), -review.adjustment)
       }
     )
   }
 
-  Figures { entries: entries.sorted(), profits, reviews, warehouses, group_profit }
+  Figures { entries: entries.sorted(), royalties, profits, reviews, warehouses, group_profit }
 }
 
 // The chart's figures are for one unit as it's sold by the company at `at`.
@@ -388,11 +406,11 @@ fn entries_in(report: Report) -> List<Entry> {
   }))
 }
 
-fn adjustments_in(report: Report) -> List<Entry> {
-  report.adjustments.map(it => Entry {
+fn lumps_in(invoices: [LumpSum], item: Str) -> List<Entry> {
+  invoices.map(it => Entry {
     seller: Int(it.seller),
     buyer: Int(it.buyer),
-    item: adjustment_item,
+    item,
     units: 0,
     currency: it.currency.code,
     each: 0,
@@ -408,7 +426,9 @@ fn expect_agreement(report: Report) {
   figures = ledger.figures()
   expect report.prices.map(it => quoted(i128(it.price), it.currency))
     == List.filled_by(ledger.stock.size, at => ledger.price(at))
-  expect (entries_in(report) + adjustments_in(report)).sorted() == figures.entries
+  expect (entries_in(report) + lumps_in(report.adjustments, adjustment_item)).sorted()
+    == figures.entries
+  expect lumps_in(report.royalties, royalty_item) == figures.royalties
   expect figures.reviews == ids.map(id => report.assessments[id]).map(it => Review {
     base: it.base,
     percent: it.percent,
@@ -451,6 +471,17 @@ test "an extreme sheet is the ledger's to the coin, or else is refused" (seed: u
 
 test "a sheet at the year's end is the ledger's to the coin" (seed: u64, reach: Reach) {
   sheet = drawn_year(seed, reach)
+  report = work_out(sheet) catch TooLarge(_) {
+    _ = work_out(drawn_sheet(seed, reach)) catch TooLarge(_) { return }
+    expect ledger_of(sheet).figures() fails OverTheLimit {}
+    return
+  }
+
+  expect_agreement(report)
+}
+
+test "a sheet with royalties is the ledger's to the coin" (seed: u64, reach: Reach) {
+  sheet = drawn_royalties(seed, reach)
   report = work_out(sheet) catch TooLarge(_) {
     _ = work_out(drawn_sheet(seed, reach)) catch TooLarge(_) { return }
     expect ledger_of(sheet).figures() fails OverTheLimit {}

@@ -1,5 +1,5 @@
-// Works a sheet out: its units, then its prices, then its invoices, from those its books, and last
-// its year's end.
+// Works a sheet out: its units, then its prices, then its invoices, from those its books and its
+// royalties, and last its year's end.
 import ./books { Books, Supply, Trade }
 import ./due_books { are_entered, are_posted, is_outlay, is_true_supply, is_true_trade }
 import ./due_invoices { are_supplies, is_sale }
@@ -12,6 +12,7 @@ import ./invoices { Invoice, LumpSum, goods_invoice, passed_on_at, supply_invoic
 import ./money { Charge }
 import ./pricing
 import ./rounding { TooLarge }
+import ./royalties { royalties_of }
 import ./sheet { Company, CompanyId, Cost, Sheet }
 import ./unit_price { UnitPrice }
 import ./unit_worth { UnitWorth, unit_worths }
@@ -33,6 +34,7 @@ pub data Report {
   legs: List<Leg>,
   costings: Map<Int, Costing>,
   books: Books,
+  royalties: List<LumpSum>,
   assessments: Assessments,
   adjustments: List<LumpSum>,
   unit_worths: List<UnitWorth>,
@@ -99,6 +101,8 @@ pub fn work_out(sheet: Sheet) -> Report fails TooLarge {
   legs = legs_of(sheet, prices, movements(sheet.made, sheet.chain.map(stop => stop.in_stock)))
   var books = books_of(legs)
   pay_expenses(edit books, sheet)
+  royalties = royalties_of(sheet, legs)
+  pay_royalties(edit books, royalties)
   assessments = assessments_of(sheet, legs, books)
   adjustments = adjustments_of(sheet, assessments)
   book_adjustments(edit books, adjustments)
@@ -110,6 +114,7 @@ pub fn work_out(sheet: Sheet) -> Report fails TooLarge {
     legs,
     costings: costings_of(sheet, legs),
     books,
+    royalties,
     assessments,
     adjustments,
     unit_worths: unit_worths(sheet, prices),
@@ -197,6 +202,10 @@ fn expenses_of(sheet: Sheet, company: Company) -> Int fails TooLarge {
   }
 
   total
+}
+
+fn pay_royalties(edit books: Books, royalties: [LumpSum]) {
+  for it in royalties { books.pay_royalty(it.seller, it.buyer, it.reported) }
 }
 
 fn book_adjustments(edit books: Books, adjustments: [LumpSum]) {

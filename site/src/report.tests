@@ -1,4 +1,4 @@
-import ./drawn { Reach, drawn_sheet, drawn_year }
+import ./drawn { Reach, drawn_royalties, drawn_sheet, drawn_year }
 import ./fixtures {
   cost, exactly, hub, kettles, kettles_in_stock, lab, lamps_with_expenses, maker, shop,
 }
@@ -100,12 +100,19 @@ test "at any size, what's passed through moves no profit by a coin if prices are
 test "at any size, what customers pay back moves no profit but the last seller's, by rounding" (
   seed: u64,
 ) {
-  var sheet = each(drawn_sheet(seed, :ordinary), drawn_year(seed, :ordinary))
+  var sheet = each(
+    drawn_sheet(seed, :ordinary),
+    drawn_year(seed, :ordinary),
+    drawn_royalties(seed, :ordinary),
+  )
   sheet.are_adjustments_booked = false
   last = sheet.chain[sheet.chain.size - 1].company
   currency = sheet.company(last).currency
   sheet.set_principal(sheet.principal else sheet.chain[0].company)
   sheet.reporting = currency
+
+  // The last seller's royalty would hand a part of its rounding on.
+  sheet.set_royalty(last, 0)
   market = Charge { price: sheet.rates.unit_price(sheet.market_price, currency), currency }
   sheet.market_price = market.as_typed()
   plain = sheet.without_passed_through()

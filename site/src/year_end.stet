@@ -23,9 +23,10 @@ pub fn Finding.label(self) -> Str {
   if self is :tested(verdict) { verdict.label } else { "Not tested" }
 }
 
-// `profit` is after expenses, and before any adjustment. There's a `base` only if there's a range
-// to give the measure, and a `percent`, in hundredths, only if that base is above zero. The company
-// that keeps what's left has no `adjustment` of its own, since it bears those of the others.
+// `profit` is after expenses and royalties, and before any adjustment. There's a `base` only if
+// there's a range to give the measure, and a `percent`, in hundredths, only if that base is above
+// zero. The company that keeps what's left has no `adjustment` of its own, since it bears those of
+// the others.
 pub data Assessment {
   profit: Int,
   base: Int? = none,
@@ -79,7 +80,7 @@ fn assess(
 
   base = match range.measure {
     :operating_margin => account.sales - passed_on
-    :total_costs => account.cost_of_sales() - passed_on + account.expenses
+    :total_costs => account.cost_of_sales() - passed_on + account.expenses + account.royalty_paid
   }
 
   if base <= 0 {

@@ -1,4 +1,4 @@
-import ./drawn { Reach, drawn_year }
+import ./drawn { Reach, drawn_royalties, drawn_year }
 import ./fixtures {
   booked, company, cost, hub, lab, lamps_with_lab, lamps_with_ranges, maker, range, shop,
 }
@@ -95,7 +95,7 @@ test "at any size, booking brings each adjusted company to its median, at no cos
   seed: u64,
   reach: Reach,
 ) {
-  var sheet = drawn_year(seed, reach)
+  var sheet = each(drawn_year(seed, reach), drawn_royalties(seed, reach))
   sheet.are_adjustments_booked = false
   report = work_out(booked(sheet)) catch TooLarge(_) { return }
   proposed = work_out(sheet)
@@ -117,13 +117,15 @@ test "at any size, booking brings each adjusted company to its median, at no cos
 
 // With the last company keeping what's left, every other price is built up. report.tests has the
 // prices that are worked back.
-test "at any size, what's passed through moves no base and no adjustment by a coin" (seed: u64) {
-  var sheet = booked(drawn_year(seed, :ordinary))
+test "at any size, what's passed through moves no royalty, base or adjustment by a coin" (
+  seed: u64,
+) {
+  var sheet = booked(each(drawn_year(seed, :ordinary), drawn_royalties(seed, :ordinary)))
   last = sheet.chain[sheet.chain.size - 1].company
   sheet.set_principal(last)
   report = work_out(sheet) catch TooLarge(_) { return }
   without = work_out(sheet.without_passed_through())
-  expect report.adjustments == without.adjustments
+  expect report.royalties == without.royalties and report.adjustments == without.adjustments
   for id, _ in sheet.companies {
     expect id == last or report.assessments[id] == without.assessments[id]
   }
