@@ -84,6 +84,16 @@ test "without expenses, the percents and the chart say that they're before adjus
   expect tab.has_text(css("#chart-title"), "before adjustments")
 }
 
+test "the percents and the chart say that they're before royalties, once any is paid" {
+  var sheet = booked(lamps_with_ranges())
+  sheet.set_royalty(shop, 5)
+  tab = open_with(sheet)
+  expect tab.texts(css(".caveat"))[0] == "Before operating expenses, royalties and adjustments"
+  expect tab.has_text(css("#chart-title"), "before operating expenses, royalties and adjustments")
+  enter(tab, "In stock at Shop", "900")
+  expect tab.texts(css(".caveat"))[0] == "Before operating expenses and adjustments"
+}
+
 fn set_shop_expense(tab: BrowserTab, sum: Str) {
   tab.click("Cost sheet")
   tab.click("Edit Sales staff of Shop")

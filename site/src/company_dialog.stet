@@ -4,6 +4,7 @@ import widgets/dialog
 import widgets/toasts
 import ./currency_select { CurrencySelect }
 import ./desk
+import ./figures
 import ./policy { Policy }
 import ./sheet { Company, CompanyId }
 
@@ -54,9 +55,9 @@ fn belongings(id: CompanyId) -> Text {
   var parts = List<Text>()
   if bought > 0 { parts.push(bought.with_noun("cost", "costs")) }
   if paid > 0 { parts.push(paid.with_noun("expense", "expenses")) }
+  if desk.sheet.chain.any(stop => stop.company == id and stop.royalty > 0) { parts.push("royalty") }
   if desk.sheet.company(id).range is not none { parts.push("range") }
-  last = parts.pop() else return ""
-  if parts.is_empty() { " and its {last}" } else { " and its {parts.join(", ")} and {last}" }
+  figures.listed(parts).map(words => " and its {words}") else ""
 }
 
 // It has to be worded while the sheet still has the company.

@@ -1,7 +1,7 @@
 import json
 import test_tabs { css, open_tab, role }
 import ./examples { Example }
-import ./fixtures { kettles, pumps, valves }
+import ./fixtures { chairs_with_royalties, kettles, pumps, valves }
 import ./pages { card, enter, open_with, profits, summary, toast }
 import ./sheet { Sheet }
 
@@ -98,6 +98,14 @@ test "the company that keeps what's left still does after another is removed" {
   tab.click("Edit Lab")
   tab.click("Remove company")
   expect profits(tab, ["Plant", "Shop"]) == ["EUR 22,000.00", "EUR 18,000.00"]
+}
+
+test "a company is removed with its royalty" {
+  tab = open_with(chairs_with_royalties())
+  tab.click("Edit Plant")
+  tab.click("Remove company")
+  expect toast(tab).starts_with("Removed Plant and its 1 cost and royalty.")
+  expect profits(tab, ["Brand", "Shop"]) == ["EUR 76,000.00", "EUR 12,000.00"]
 }
 
 test "the only company on the chain can't be removed" {

@@ -5,6 +5,7 @@ import extra/undo { History }
 import widgets/dialog
 import widgets/toasts
 import ./examples { Example }
+import ./figures
 import ./report { Report, work_out }
 import ./rounding { TooLarge }
 import ./sheet { CompanyId, Refusal, Sheet }
@@ -30,12 +31,13 @@ pub live sheet: Sheet = @saved.value
 pub live report: Report = work_out(@sheet) catch _ { panic("only a sheet that works out is kept") }
 
 // What the profits have in them that the cards' percents and the chart don't.
-pub live left_out: Text? = match (@sheet.has_expenses(), not @report.adjustments.is_empty()) {
-  (true, true) => "operating expenses and adjustments"
-  (true, false) => "operating expenses"
-  (false, true) => "adjustments"
-  (false, false) => none
-}
+pub live left_out: Text? = figures.listed(
+  [
+    ("operating expenses", @sheet.has_expenses()),
+    ("royalties", not @report.royalties.is_empty()),
+    ("adjustments", not @report.adjustments.is_empty()),
+  ].filter_map(((name, is_there)) => if is_there { Text(name) } else { none })
+)
 
 pub live is_unreadable = @saved.is_unreadable
 pub live can_undo = @history.can_undo()

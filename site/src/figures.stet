@@ -63,6 +63,12 @@ pub fn share(part: Int, whole: Int) -> Text {
 // A count of hundredths of a percent, as in "3.50%".
 pub fn percent(hundredths: i128) -> Text { "{decimal(hundredths, 2, least: 2)}%" }
 
+// Some things in a sentence, as in "costs, expenses and range". It's none if there are none.
+pub fn listed(take things: List<Text>) -> Text? {
+  last = try things.pop()
+  if things.is_empty() { last } else { "{things.join(", ")} and {last}" }
+}
+
 // Reads a number that may have a minus sign, as a keyboard types it or as this page writes it.
 pub fn read_signed(typed: Str, places: Int) -> Int? {
   text = typed.trim()

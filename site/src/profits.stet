@@ -66,7 +66,7 @@ view ProfitBars(results: [CompanyResult]) {
 
 fn earned_label(result: CompanyResult) -> Str {
   if result.earned >= 0 { return "Earned from customers" }
-  is_from_sales = result.expenses == 0 and result.adjustment == 0
+  is_from_sales = result.expenses == 0 and result.royalties == 0 and result.adjustment == 0
   if is_from_sales { "Lost on outside sales" } else { "Lost, apart from unsold stock" }
 }
 

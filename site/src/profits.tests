@@ -1,6 +1,7 @@
 import test_tabs { css }
 import ./fixtures {
-  company, cost, hub, kettles, kettles_in_stock, lamps_with_expenses, maker, shop,
+  chairs_with_royalties, company, cost, hub, kettles, kettles_in_stock, lamps_with_expenses, maker,
+  shop,
 }
 import ./money { Quote }
 import ./sheet { Cost }
@@ -80,4 +81,31 @@ test "expenses have a figure of their own, in the companies' books and in the co
     "Operating expenses | −18,400.00 | 0.00 | −18,400.00",
     "Profit | 25,100.00 | −3,500.00 | 21,600.00",
   ]
+}
+
+test "royalties have a figure of their own, and are in no sales, cost of sales or stock" {
+  tab = open_with(chairs_with_royalties())
+  tab.click("Where the profit lands")
+  expect tab.texts(css(`[aria-label="Company results"] th`))[3] == "Royalties"
+  expect rows(tab, "Company results") == [
+    "Plant | 55,000.00 | 50,000.00 | −1,100.00 | 3,900.00 | 1,000.00 | 2,900.00",
+    "Brand | 72,000.00 | 49,500.00 | 5,100.00 | 27,600.00 | 2,500.00 | 25,100.00",
+    "Shop | 80,000.00 | 64,000.00 | −4,000.00 | 12,000.00 | 0.00 | 12,000.00",
+    "All companies | 207,000.00 | 163,500.00 | 0.00 | 43,500.00 | 3,500.00 | 40,000.00",
+  ]
+  expect rows(tab, "Consolidation") == [
+    "Sales | 207,000.00 | −127,000.00 | 80,000.00",
+    "Bought inside the group | −127,000.00 | 127,000.00 | 0.00",
+    "Bought outside | −50,000.00 | 0.00 | −50,000.00",
+    "Closing stock | 13,500.00 | −3,500.00 | 10,000.00",
+    "Profit | 43,500.00 | −3,500.00 | 40,000.00",
+  ]
+}
+
+test "a royalty on goods that no customer has bought isn't called a loss on outside sales" {
+  tab = open_with(chairs_with_royalties())
+  enter(tab, "In stock at Shop", "900")
+  tab.click("Where the profit lands")
+  expect tab.name_of(css(".profit-bars li:first-child .piece:first-child"))
+    == "Lost, apart from unsold stock: EUR 1,100.00"
 }

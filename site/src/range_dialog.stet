@@ -54,8 +54,8 @@ fn Draft.range(self) -> Range fails Mistake {
 }
 
 table meaning_of(measure: Measure) -> Str {
-  :operating_margin => "Profit after expenses, over sales."
-  :total_costs      => "Profit after expenses, over cost of sales plus expenses."
+  :operating_margin => "Profit after expenses and royalties, over sales."
+  :total_costs      => "Profit after expenses and royalties, over cost of sales plus expenses and any royalty paid."
 }
 
 view Form(id: CompanyId, on.close) {

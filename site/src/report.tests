@@ -178,7 +178,7 @@ test "at any size, a company earns its percent on all but what's passed through,
 }
 
 test "at any size, the rows that the page shows add up to the books" (seed: u64, reach: Reach) {
-  sheet = each(drawn_sheet(seed, reach), drawn_year(seed, reach))
+  sheet = each(drawn_sheet(seed, reach), drawn_year(seed, reach), drawn_royalties(seed, reach))
   report = work_out(sheet) catch TooLarge(_) { return }
   results = statements.company_results(report)
   expect results.sum(it => it.profit) == report.books.company_profits()

@@ -1,18 +1,19 @@
 // The books, laid out in the rows that the page shows. Amounts are in the reporting currency.
 import fields
-import ./books { Books, profit_of }
+import ./books { Books, net_royalties, profit_of }
 import ./report { Report }
 import ./sheet { CompanyId, Expense, ExpenseId }
 import ./worth { markups_in, outlay_in }
 import ./year_end { Assessment }
 
-// `in_stock` is the part of `profit` that no customer has paid for, and `earned` is the rest.
+// `royalties` is negative for a company that pays one. `in_stock` is the part of `profit` that no customer has paid for, and `earned` is the rest.
 pub data CompanyResult {
   id: Int,
   name: Text,
   sales: Int,
   cost_of_sales: Int,
   expenses: Int,
+  royalties: Int,
   adjustment: Int,
   profit: Int,
   in_stock: Int,
@@ -26,6 +27,7 @@ pub table Figure | label: Str {
   sales          | "Sales"
   cost_of_sales  | "Cost of sales"
   expenses       | "Operating expenses"
+  royalties      | "Royalties"
   adjustment     | "Adjustment"
   profit         | "Profit"
   in_stock       | "In unsold stock"
@@ -37,6 +39,7 @@ pub fn CompanyResult.figure(self, figure: Figure) -> Int {
     :sales => @sales
     :cost_of_sales => @cost_of_sales
     :expenses => @expenses
+    :royalties => @royalties
     :adjustment => @adjustment
     :profit => @profit
     :in_stock => @in_stock
@@ -44,10 +47,10 @@ pub fn CompanyResult.figure(self, figure: Figure) -> Int {
   }
 }
 
-// The profit table's columns. Those for expenses and adjustments are left out if they're empty.
+// The profit table's columns. Those for expenses, royalties and adjustments are left out if empty.
 pub fn figures_in(results: [CompanyResult]) -> List<Figure> {
   Figure.all.filter(
-    figure => figure is not (:expenses | :adjustment) or results.any(it => it.figure(figure) != 0)
+    figure => figure is not (:expenses | :royalties | :adjustment) or results.any(it => it.figure(figure) != 0)
   )
 }
 
@@ -58,10 +61,11 @@ pub fn company_results(report: Report) -> List<CompanyResult> {
 
 fn company_result(books: Books, id: CompanyId, name: Str) -> CompanyResult {
   claim result.profit - result.in_stock == result.earned
-  claim result.sales - result.cost_of_sales - result.expenses + result.adjustment == result.profit
+  claim result.sales - result.cost_of_sales - result.expenses + result.royalties + result.adjustment == result.profit
   claim result.sales == books.account(id).sales and result.expenses == books.account(id).expenses
+  claim result.royalties == net_royalties(books.account(id))
   claim result.adjustment == books.account(id).adjustment
-  claim result.earned == books.delivered.markup_of(id) - result.expenses + result.adjustment
+  claim result.earned == books.delivered.markup_of(id) - result.expenses + result.royalties + result.adjustment
   claim result.in_stock == books.stages.sum(stage => stage.stock.markup_of(id))
 
   account = books.account(id)
@@ -71,10 +75,11 @@ fn company_result(books: Books, id: CompanyId, name: Str) -> CompanyResult {
     sales: account.sales,
     cost_of_sales: account.cost_of_sales(),
     expenses: account.expenses,
+    royalties: account.royalties(),
     adjustment: account.adjustment,
     profit: account.profit(),
     in_stock: books.profit_in_stock_of(id),
-    earned: books.delivered.markup_of(id) - account.expenses + account.adjustment,
+    earned: books.delivered.markup_of(id) - account.expenses + account.royalties() + account.adjustment,
   }
 }
 

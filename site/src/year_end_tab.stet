@@ -16,7 +16,7 @@ pub view YearEnd() {
 
   <header class="panel-head">
     <p>
-      "Each company’s profit after operating expenses is tested against its arm’s length range. One that’s outside it is brought to the median, by the company that keeps what’s left. No base includes what’s passed through. Amounts are in {desk.sheet.reporting.code}."
+      "Each company’s profit after operating expenses and royalties is tested against its arm’s length range. One that’s outside it is brought to the median, by the company that keeps what’s left. No base includes what’s passed through. Amounts are in {desk.sheet.reporting.code}."
     </p>
     <label>
       <input
