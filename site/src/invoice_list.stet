@@ -9,7 +9,9 @@ import ./invoices { Invoice, Line, LumpSum }
 import ./money { Currency }
 import ./policy { Policy }
 import ./report { Billing }
+import ./royalties { royalty_item }
 import ./sheet { CompanyId }
+import ./statements { royalty_row }
 import ./strip { Strip }
 import ./tints { CompanyName, Swatch, source_label, tint_of }
 import ./totals_table { TotalsTable }
@@ -22,6 +24,9 @@ pub view InvoiceList() {
   <header class="panel-head">
     <p>
       "The invoices for this batch, in the order that they’re sent. Each is for just the units that changed hands."
+      if not desk.report.royalties.is_empty() {
+        " The royalties come after the customers’ invoice, and have no units."
+      }
       if not desk.report.adjustments.is_empty() {
         " The year-end adjustments come last, and have no units."
       }
@@ -29,9 +34,18 @@ pub view InvoiceList() {
   </header>
   <div class="invoices">
     for i, billing in @billings key i { <Document number={i + 1} billing={billing}/> }
-    for i, adjustment in desk.report.adjustments key i {
+    for i, royalty in desk.report.royalties key i {
       <LumpSumDocument
         number={@billings.size + i + 1}
+        invoice={royalty}
+        kind="Royalty"
+        item={royalty_item}
+        basis={royalty_basis(royalty)}
+      />
+    }
+    for i, adjustment in desk.report.adjustments key i {
+      <LumpSumDocument
+        number={@billings.size + desk.report.royalties.size + i + 1}
         invoice={adjustment}
         kind="Adjustment"
         item={adjustment_item}
@@ -184,6 +198,12 @@ view Contents(worth: Worth) {
       </div>
     </dl>
   </footer>
+}
+
+fn royalty_basis(invoice: LumpSum) -> Text {
+  row = royalty_row(desk.report, invoice.buyer) else panic("it pays a royalty")
+  base = figures.money(row.base, desk.sheet.reporting)
+  "It’s {figures.decimal(row.percent.units, 2)}% of the {base} that {desk.name_of(row.payer)} invoices for the goods, apart from what’s passed through."
 }
 
 fn adjustment_basis(invoice: LumpSum) -> Text {

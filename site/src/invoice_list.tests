@@ -1,6 +1,6 @@
 import test_tabs { BrowserTab, css, open_tab, role }
 import ./examples { Example }
-import ./fixtures { caps, kettles, kettles_in_stock }
+import ./fixtures { caps, kettles, kettles_in_stock, lamps, shop }
 import ./money { Quote }
 import ./pages { card, enter, open_with, rows, summary }
 
@@ -104,4 +104,17 @@ test "an invoice so small that one coin matters doesn't just say that it earns 5
   expect part(tab, 1, ".basis").last()
     == "After rounding, Maker earns EUR 0.01, or 12.5%, in place of 5% on cost."
   expect tab.count(css(`[aria-label="Maker"] .warning-note`)) == 1
+}
+
+test "a royalty's invoice has no units, and says what it's a percent of" {
+  var sheet = lamps()
+  sheet.set_royalty(shop, 2.5)
+  tab = open_with(sheet)
+  tab.click("Invoices")
+  expect rows(tab, "Lines of invoice 3").last() == "Total in EUR | 88,000.00"
+  expect part(tab, 4, "header > *") == ["Brand to Shop", "No. 4 · Royalty"]
+  expect rows(tab, "Lines of invoice 4") == ["Royalty | 2,000.00", "Total in EUR | 2,000.00"]
+  expect part(tab, 4, ".basis") == [
+    "It’s 2.5% of the EUR 80,000.00 that Shop invoices for the goods, apart from what’s passed through. Both companies book EUR 2,000.00.",
+  ]
 }

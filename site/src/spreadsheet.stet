@@ -4,6 +4,7 @@ import ./arms_length { Range }
 import ./figures
 import ./invoices { LumpSum }
 import ./report { Report }
+import ./royalties { royalty_item }
 import ./sheet { Sheet }
 import ./statements
 import ./year_end { adjustment_item }
@@ -13,6 +14,7 @@ pub fn to_csv(report: Report) -> Text {
   out.write_row([report.sheet.product, "Reported in {report.sheet.reporting.code}"])
   write_costs(edit out, report)
   if report.sheet.has_expenses() { write_expenses(edit out, report) }
+  write_royalties(edit out, report)
   write_invoices(edit out, report)
   write_results(edit out, report)
   write_warehouses(edit out, report)
@@ -75,6 +77,20 @@ fn write_expenses(edit out: Writer, report: Report) {
   }
 }
 
+fn write_royalties(edit out: Writer, report: Report) {
+  rows = report.sheet.chain.filter_map(stop => statements.royalty_row(report, stop.company))
+  if rows.is_empty() { return }
+
+  begin_table(edit out, "Royalties", ["Company", "Percent", "Base", "Paid", "Reason"])
+  for row in rows {
+    out.write_row(
+      [report.sheet.company(row.payer).name, percent(row.percent.units)]
+        + reported(report, [row.base, row.paid])
+        + [Text(row.unpaid?.words else "")]
+    )
+  }
+}
+
 fn write_invoices(edit out: Writer, report: Report) {
   sheet = report.sheet
   begin_table(edit out, "Invoices", [
@@ -99,8 +115,13 @@ fn write_invoices(edit out: Writer, report: Report) {
     }
   }
 
+  for i, royalty in report.royalties {
+    write_lump_sum(edit out, sheet, billings.size + i + 1, royalty_item, royalty)
+  }
+
   for i, adjustment in report.adjustments {
-    write_lump_sum(edit out, sheet, billings.size + i + 1, adjustment_item, adjustment)
+    number = billings.size + report.royalties.size + i + 1
+    write_lump_sum(edit out, sheet, number, adjustment_item, adjustment)
   }
 }
 

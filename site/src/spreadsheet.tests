@@ -1,6 +1,7 @@
 import ./drawn { Reach, drawn_sheet }
 import ./fixtures {
-  booked, caps, hub, kettles, kettles_in_stock, lamps_with_expenses, lamps_with_ranges,
+  booked, caps, chairs, chairs_with_royalties, hub, range, shop, kettles, kettles_in_stock,
+  lamps_with_expenses, lamps_with_ranges,
 }
 import ./money { Quote }
 import ./report { work_out }
@@ -90,4 +91,40 @@ test "the year's end has a table, and a booked adjustment has an invoice with no
   expect lines.has("5,Shop,Brand,Year-end adjustment,No,,USD,,2250.00,1800.00")
   expect lines.has("Shop,88000.00,72000.00,15400.00,1800.00,2400.00,0.00,2400.00")
   expect lines.has("All companies,,,18400.00,0.00,25100.00,3500.00,21600.00")
+}
+
+test "royalties have a table, an invoice each and a column, once there are any" {
+  expect not to_csv(work_out(chairs())).contains("Royalt")
+  lines = to_csv(work_out(chairs_with_royalties())).replace(`"`, "").lines()
+  first = (lines.find("Royalties") else panic("there's such a table")) + 1
+  expect lines[first..first + 4] == [
+    "Company,Percent,Base,Paid,Reason",
+    "Plant,2.00,55000.00,1100.00,",
+    "Shop,5.00,80000.00,4000.00,",
+    "",
+  ]
+  expect lines.has("4,Brand,Plant,Royalty,No,,CHF,,1045.00,1100.00")
+  expect lines.has("5,Brand,Shop,Royalty,No,,CHF,,3800.00,4000.00")
+  profits = (lines.find("Profit") else panic("there's such a table")) + 1
+  expect lines[profits..profits + 5] == [
+    "Company,Sales,Cost of sales,Royalties,Profit,In unsold stock,Earned from customers",
+    "Plant,55000.00,50000.00,-1100.00,3900.00,1000.00,2900.00",
+    "Brand,72000.00,49500.00,5100.00,27600.00,2500.00,25100.00",
+    "Shop,80000.00,64000.00,-4000.00,12000.00,0.00,12000.00",
+    "All companies,,,0.00,43500.00,3500.00,40000.00",
+  ]
+}
+
+test "an adjustment's number comes after those of the royalties" {
+  var sheet = booked(chairs_with_royalties())
+  sheet.set_range(shop, range(:operating_margin, 2, 3, 4))
+  lines = to_csv(work_out(sheet)).replace(`"`, "").lines()
+  expect lines.has("6,Brand,Shop,Year-end adjustment,No,,CHF,,9120.00,9600.00")
+}
+
+test "a royalty that isn't paid keeps its percent, and has the reason" {
+  var sheet = chairs_with_royalties()
+  sheet.set_principal(shop)
+  lines = to_csv(work_out(sheet)).replace(`"`, "").lines()
+  expect lines.has("Shop,5.00,80000.00,0.00,Not paid, since it keeps what’s left")
 }

@@ -2,7 +2,8 @@
 import fields
 import ./books { Books, net_royalties, profit_of }
 import ./report { Report }
-import ./sheet { CompanyId, Expense, ExpenseId }
+import ./royalties { royalty_base }
+import ./sheet { CompanyId, Expense, ExpenseId, Royalty }
 import ./worth { markups_in, outlay_in }
 import ./year_end { Assessment }
 
@@ -184,6 +185,35 @@ pub fn payments(report: Report) -> List<Payment> {
   }
 
   listed
+}
+
+// Why a royalty isn't paid.
+pub table Unpaid | words: Str {
+  is_principal   | "Not paid, since it keeps what’s left"
+  no_principal   | "Not paid, since no company keeps what’s left"
+  under_a_coin   | "Not paid, since it comes to less than a coin"
+}
+
+pub data RoyaltyRow { payer: CompanyId, percent: Royalty, base: Int, paid: Int, unpaid: Unpaid? }
+
+// It's none unless the company has a royalty.
+pub fn royalty_row(report: Report, payer: CompanyId) -> RoyaltyRow? {
+  at = try report.sheet.position(payer)
+  (percent, principal) = (report.sheet.chain[at].royalty, report.sheet.principal)
+  if percent == 0 { return none }
+
+  paid = report.books.account(payer).royalty_paid
+  unpaid: Unpaid? = if paid > 0 {
+    none
+  } else if principal is none {
+    :no_principal
+  } else if principal == payer {
+    :is_principal
+  } else {
+    :under_a_coin
+  }
+
+  RoyaltyRow { payer, percent, base: royalty_base(report.legs[at].trade), paid, unpaid }
 }
 
 // A company's row at the year's end. `adjustment` is what it gains, whether or not that's booked,
