@@ -4,15 +4,18 @@ h3 { display: flex; padding-inline-end: 1.5rem; font-size: 1rem }
 h3 button { display: flex; flex: 0 1 auto; max-width: 100%; align-items: center; gap: 0.375rem; width: auto; min-width: 0; height: auto; font: inherit; text-align: start }
 header, h3 span { overflow-wrap: anywhere; white-space: normal }
 h3 button:hover span { text-decoration: underline }
-header p, .note, dt { color: var(--muted-foreground); font-size: 0.8125rem; font-weight: 400 }
+header p, .note, dt, .royalty span { color: var(--muted-foreground); font-size: 0.8125rem; font-weight: 400 }
 .note { line-height: 1.25 }
 .caveat { margin-top: -0.25rem }
 .warning-note { color: var(--loss); font-size: 0.8125rem; line-height: 1.25 }
 select { width: 100% }
 
-.percent, .price, .per { display: flex; align-items: center; gap: 0.375rem }
+.percent, .royalty, .price, .per { display: flex; align-items: center; gap: 0.375rem }
 .percent [type="range"] { flex: 1; width: 0; min-width: 0 }
-.percent :global(.number-field) { width: 4.25rem }
+.percent :global(.number-field), .royalty :global(.number-field) { width: 4.25rem }
+.royalty { flex-wrap: wrap; row-gap: 0.25rem }
+.royalty span { flex: 1 }
+.royalty .note { flex-basis: 100% }
 .price { flex-wrap: wrap }
 .price :global(select) { flex: none; width: auto }
 .price :global(.number-field) { flex: 1; width: 0; align-self: stretch; font-weight: 600 }

@@ -10,6 +10,7 @@ import ./money { Price, Quote }
 import ./number_field { NumberField }
 import ./policy { Hundredths }
 import ./sheet { CompanyId }
+import ./statements { royalty_row }
 import ./tints { tint_of }
 
 pub view CompanyCard(id: CompanyId) {
@@ -48,6 +49,7 @@ pub view CompanyCard(id: CompanyId) {
       }
     </select>
     if role == :principal { <PrincipalNote id={id}/> } else { <PercentFields id={id}/> }
+    if position is some(at) { <RoyaltyField id={id} position={at}/> }
     <dl>
       if position is some(at) { <Stock id={id} position={at}/> }
       <Profit label="Profit" amount={desk.report.books.account(id).profit()}/>
@@ -107,6 +109,31 @@ view PercentFields(id: CompanyId) {
     "%"
   </div>
   if desk.left_out is some(words) { <p class="note caveat">"Before {words}"</p> }
+}
+
+view RoyaltyField(id: CompanyId, position: Size) {
+  stop = desk.sheet.chain.get(position) else return
+
+  <div class="royalty">
+    <span>"Royalty"</span>
+    <NumberField
+      aria-label="Royalty for {desk.name_of(id)}"
+      units={stop.royalty.units}
+      places={2}
+      is_optional
+      on.enter={edits.set_royalty(id, Hundredths.units(value))}
+    />
+    "%"
+    if royalty_row(desk.report, id) is some(row) {
+      <p class="note">
+        if row.unpaid is some(why) {
+          {why.words}
+        } else {
+          "It pays {figures.money(row.paid, desk.sheet.reporting)}"
+        }
+      </p>
+    }
+  </div>
 }
 
 view Stock(id: CompanyId, position: Size) {

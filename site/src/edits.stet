@@ -6,7 +6,7 @@ import ./figures
 import ./flow { Units, most_units }
 import ./money { Quote }
 import ./policy { Hundredths, Method, Percent, Policy }
-import ./sheet { Company, CompanyId, Sheet }
+import ./sheet { Company, CompanyId, Royalty, Sheet }
 
 // How a company on the chain earns its profit.
 pub table Role | label: Str {
@@ -70,6 +70,11 @@ fn checked_policy(method: Method, given: Hundredths) -> Policy? {
   }
 
   none
+}
+
+pub fn set_royalty(id: CompanyId, percent: Hundredths) {
+  royalty = Royalty.of(percent) else return desk.refuse("A royalty can be 100% at most.")
+  desk.change(sheet => sheet.set_royalty(id, royalty))
 }
 
 pub fn set_market_price(quote: Quote) { desk.change(sheet => sheet.market_price = quote) }
