@@ -113,6 +113,7 @@ dialog footer .apart { margin-inline-end: auto; color: var(--loss) }
   .part-title { break-before: page }
   .subhead { break-after: avoid }
   .crowded :is(th, td) { padding-inline: 0.25rem; font-size: 0.75rem }
+  .crowded:has(th:nth-child(9)) :is(th, td) { font-size: 0.66rem }
   .number-field { border-color: transparent }
   [role="switch"] { print-color-adjust: exact }
 }

@@ -35,3 +35,18 @@ test "a printout has the expenses, the year's end and the adjustments, with noth
     == [6, 5, 2]
   expect tab.bounding_boxes(css("table")).all(box => box.x + box.width <= 1030.0)
 }
+
+test "a printout has the royalties too, with nothing cut off" with test_tabs {
+  var sheet = Example.heat_pumps.sheet()
+  sheet.reporting = :idr
+  sheet.set_made(100_000)
+  for stop in copy sheet.chain { sheet.set_royalty(stop.company, 12.25) }
+  tab = open_with(sheet)
+  tab.resize(1030, 800)
+  tab.set_printing(true)
+  expect tab.value("Royalty for Brno Works") == "12.25" and tab.count(css(".royalty .note")) == 3
+  expect [5, 6].all(number => rows(tab, "Lines of invoice {number}")[0].starts_with("Royalty | "))
+  expect tab.texts(css(`[aria-label="Company results"] th`))[4] == "Royalties"
+  expect tab.bounding_boxes(css("table")).all(box => box.x + box.width <= 1030.0)
+  expect not tab.overflows_horizontally(css(".data-table, .royalty"))
+}

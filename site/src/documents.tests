@@ -1,5 +1,5 @@
 import test_tabs { BrowserTab, css, open_tab }
-import ./fixtures { booked, kettles, kettles_in_stock, lamps_with_ranges }
+import ./fixtures { booked, chairs_with_royalties, kettles, kettles_in_stock, lamps_with_ranges }
 import ./pages { enter, open_with, profits, summary, toast }
 
 with test_tabs
@@ -134,4 +134,20 @@ test "a file with a range or an expense that the forms would refuse is refused t
   open_file(tab, "odd.json", text)
   expect toast(tab).starts_with("odd.json isn’t a sheet")
   expect tab.value("Product") == "Tern city e-bike"
+}
+
+test "a file keeps the royalties, and is refused if it has one that a card would refuse" {
+  tab = open_with(chairs_with_royalties())
+  tab.click("Export")
+  tab.click("Save the sheet to a file")
+  saved = tab.downloads()[0].text()
+  other = open_tab("/", browser: "other")
+  for odd in ["-1", "100.01", "2.555"] {
+    open_file(other, "{odd}.json", saved.replace(`"royalty": 5.00`, `"royalty": ` + odd))
+    expect toast(other).starts_with("{odd}.json isn’t a sheet") and other.is_disabled("Undo")
+  }
+
+  open_file(other, "chairs.json", saved)
+  expect profits(other, ["Plant", "Brand", "Shop"])
+    == ["EUR 3,900.00", "EUR 27,600.00", "EUR 12,000.00"]
 }

@@ -23,3 +23,7 @@ test "the heat pumps have every verdict, and an adjustment each way" {
   // 1,400 pumps sell for 2,460 euros, and each cost 1,100.
   expect report.books.group_profit() == 1400 * 1360_00 - 1_165_000_00
 }
+
+test "no example has a royalty" {
+  expect each(Example.all).sheet().chain.all(stop => stop.royalty == 0)
+}
