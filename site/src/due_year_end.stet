@@ -27,7 +27,16 @@ pub spec fn passed_on_in(leg: Leg, id: CompanyId) -> Int {
 }
 
 pub spec fn total_costs(account: Account) -> Int {
-  account.bought_inside + account.bought_outside - account.stock + account.expenses
+  account.bought_inside
+    + account.bought_outside
+    - account.stock
+    + account.expenses
+    + account.royalty_paid
+}
+
+// A royalty that's received is no sale, and lowers no cost.
+pub spec fn tested_profit(account: Account) -> Int {
+  account.sales - total_costs(account) + account.royalties_received
 }
 
 pub spec fn due_base(measure: Measure, account: Account, passed_on: Int) -> Int {
@@ -42,7 +51,7 @@ pub spec fn is_assessment(
   passed_on: Int,
   found: Assessment,
 ) -> Bool {
-  if found.profit != account.sales - total_costs(account) { return false }
+  if found.profit != tested_profit(account) { return false }
   is_left_alone = found.finding is :untested(_) and found.adjustment == 0
   range = company.range else return is_left_alone and found.base is none and found.percent is none
 
@@ -100,19 +109,31 @@ pub spec fn are_booked(invoices: [LumpSum], books: Books) -> Bool {
   }
 }
 
-// The books differ in nothing but their expenses and adjustments.
+// The books differ in nothing but their expenses, royalties and adjustments.
 pub spec fn have_same_trades(was: Books, now: Books) -> Bool {
   identical(now.stages, was.stages)
     and identical(now.delivered, was.delivered)
     and now.outside_sales == was.outside_sales
     and every id: CompanyId {
       (before, after) = (was.account(id), now.account(id))
-      after == Account { ..before, expenses: after.expenses, adjustment: after.adjustment }
+      after == Account {
+        ..before,
+        expenses: after.expenses,
+        royalty_paid: after.royalty_paid,
+        royalties_received: after.royalties_received,
+        adjustment: after.adjustment,
+      }
     }
 }
 
+pub spec fn has_no_royalties(books: Books) -> Bool {
+  every id: CompanyId {
+    books.account(id).royalty_paid == 0 and books.account(id).royalties_received == 0
+  }
+}
+
 pub spec fn has_only_trades(books: Books) -> Bool {
-  books.expenses == 0 and every id: CompanyId {
+  books.expenses == 0 and has_no_royalties(books) and every id: CompanyId {
     books.account(id).expenses == 0 and books.account(id).adjustment == 0
   }
 }

@@ -1,11 +1,13 @@
 // Works a sheet out: its units, then its prices, then its invoices, from those its books and its
 // royalties, and last its year's end.
-import ./books { Books, Supply, Trade }
+import ./books { Account, Books, Supply, Trade }
 import ./due_books { are_entered, are_posted, is_outlay, is_true_supply, is_true_trade }
 import ./due_invoices { are_supplies, is_sale }
 import ./due_prices { are_prices_of }
+import ./due_royalties { are_royalties, are_royalties_booked }
 import ./due_year_end {
-  are_assessed, are_booked, are_invoiced, are_paid, due_expenses, has_only_trades, have_same_trades,
+  are_assessed, are_booked, are_invoiced, are_paid, due_expenses, has_no_royalties, has_only_trades,
+  have_same_trades,
 }
 import ./flow { Movement, Units, movements }
 import ./invoices { Invoice, LumpSum, goods_invoice, passed_on_at, supply_invoices }
@@ -121,8 +123,8 @@ pub fn work_out(sheet: Sheet) -> Report fails TooLarge {
   }
 }
 
-// The prices, the invoices, the books and the year's end are all what the sheet calls for.
-// safeguards.stet says what follows from that.
+// The prices, the invoices, the books, the royalties and the year's end are all what the sheet
+// calls for. safeguards.stet says what follows from that.
 pub spec fn is_worked_out(report: Report) -> Bool {
   (sheet, legs) = (report.sheet, report.legs)
   legs.size == sheet.chain.size
@@ -130,6 +132,8 @@ pub spec fn is_worked_out(report: Report) -> Bool {
     and are_posted(legs, report.books)
     and are_entered(legs, report.books)
     and are_paid(sheet, report.books)
+    and are_royalties(sheet, sheet.chain, legs, report.royalties)
+    and are_royalties_booked(report.royalties, report.books)
     and are_assessed(sheet, legs, report.books, report.assessments)
     and are_invoiced(sheet, report.assessments, report.adjustments)
     and are_booked(report.adjustments, report.books)
@@ -174,7 +178,7 @@ fn books_of(legs: [Leg]) -> Books fails TooLarge {
 fn pay_expenses(edit books: Books, sheet: Sheet) fails TooLarge {
   proved require has_only_trades(books)
   claim if succeeds {
-    are_paid(sheet, books) and have_same_trades(old books, books)
+    are_paid(sheet, books) and have_same_trades(old books, books) and has_no_royalties(books)
   }
 
   claim if succeeds {
@@ -182,7 +186,7 @@ fn pay_expenses(edit books: Books, sheet: Sheet) fails TooLarge {
   }
 
   for payer, company in sheet.companies {
-    invariant have_same_trades(old books, books)
+    invariant have_same_trades(old books, books) and has_no_royalties(books)
     invariant books.expenses + _rest.entry_list().sum(it => due_expenses(sheet, it.value))
       == sheet.companies.values().sum(it => due_expenses(sheet, it))
     invariant every id, it in sheet.companies {
@@ -205,6 +209,15 @@ fn expenses_of(sheet: Sheet, company: Company) -> Int fails TooLarge {
 }
 
 fn pay_royalties(edit books: Books, royalties: [LumpSum]) {
+  proved require has_no_royalties(books)
+  claim are_royalties_booked(royalties, books) and have_same_trades(old books, books)
+  claim every id: CompanyId {
+    spec (was, now) = ((old books).account(id), books.account(id))
+    now.expenses == was.expenses and now.adjustment == was.adjustment
+  }
+
+  claim books.expenses == old books.expenses
+
   for it in royalties { books.pay_royalty(it.seller, it.buyer, it.reported) }
 }
 
@@ -212,7 +225,8 @@ fn book_adjustments(edit books: Books, adjustments: [LumpSum]) {
   proved require every id: CompanyId { books.account(id).adjustment == 0 }
   claim are_booked(adjustments, books) and have_same_trades(old books, books)
   claim every id: CompanyId {
-    books.account(id).expenses == (old books).account(id).expenses
+    spec now = books.account(id)
+    now == Account { ..(old books).account(id), adjustment: now.adjustment }
   }
 
   claim books.expenses == old books.expenses

@@ -1,5 +1,6 @@
 // What the companies on the chain pay to the one that keeps what's left.
 import ./books { Trade }
+import ./due_royalties { are_royalties }
 import ./invoices { LumpSum, lump_sum }
 import ./report { Leg }
 import ./rounding { TooLarge, scale }
@@ -17,11 +18,14 @@ pub fn royalty_base(trade: Trade) -> Int { trade.invoiced - trade.passed_on }
 // An invoice for each royalty that comes to a coin or more, in the chain's order.
 pub fn royalties_of(sheet: Sheet, legs: [Leg]) -> List<LumpSum> fails TooLarge {
   require legs.size == sheet.chain.size
+  claim if succeeds { are_royalties(sheet, sheet.chain, legs, result) }
 
   principal = sheet.principal else return []
 
   var invoices = List<LumpSum>()
   for at, stop in sheet.chain {
+    invariant are_royalties(sheet, sheet.chain[..at], legs, invoices)
+
     base = royalty_base(legs[at].trade)
     if stop.company == principal or base <= 0 { continue }
     reported = scale(base, stop.royalty.units, whole)

@@ -10,8 +10,11 @@ import ./due_invoices {
   passed_up_to, spent_on,
 }
 import ./due_prices { are_prices_of, company_at, markable_costs, price_in }
-import ./due_year_end { due_base, due_expenses, is_assessment, passed_on_in, total_costs }
-import ./invoices { Invoice, Line }
+import ./due_royalties { billed_by, billed_to }
+import ./due_year_end {
+  due_base, due_expenses, is_assessment, passed_on_in, tested_profit, total_costs,
+}
+import ./invoices { Invoice, Line, LumpSum }
 import ./money { Charge, Currency }
 import ./policy { Policy }
 import ./report { Leg, Report, is_worked_out }
@@ -156,8 +159,34 @@ pub proof fn suppliers_earn_nothing_on_passed_costs(report: Report, at: Size, i:
   supplied_lines_add_up(report.sheet, report.sheet.companies[seller], supplied, units, lines)
 }
 
+// A royalty is never negative, and never more than its percent of what's charged for the goods
+// themselves, to half a coin. So what a company bills on at cost comes back to it whole.
+pub proof fn no_royalty_is_on_a_passed_cost(report: Report, at: Size) {
+  require is_worked_out(report) and at < report.sheet.chain.size
+
+  spec (stop, sold) = (report.sheet.chain[at], report.books.stages[at].sold)
+  spec paid = report.books.account(stop.company).royalty_paid
+  spec goods = max(sold.outlay.markable + markups_in(sold), 0)
+  claim 0 <= paid <= goods
+  claim paid * 100_00 <= goods * stop.royalty.units + 50_00
+}
+
+// Only the company that keeps what's left receives royalties, and only the others on the chain pay
+// them. If there's no such company, nobody does either.
+pub proof fn royalties_go_only_to_the_principal(report: Report, id: CompanyId) {
+  require is_worked_out(report)
+
+  spec (sheet, account) = (report.sheet, report.books.account(id))
+  claim sheet.principal == id or account.royalties_received == 0
+  claim if sheet.principal is none or sheet.principal == id or sheet.position(id) is none {
+    account.royalty_paid == 0
+  }
+
+  only_parties_are_billed(report.royalties, id)
+}
+
 // Once the adjustments are booked, a company that was outside its range earns its median, to half a
-// coin.
+// coin, after its royalty.
 pub proof fn booking_reaches_the_median(report: Report, id: CompanyId) {
   require is_worked_out(report) and report.sheet.companies.has(id)
   require report.sheet.are_adjustments_booked and report.sheet.principal is not none
@@ -184,7 +213,7 @@ pub proof fn no_other_profit_is_adjusted(report: Report, id: CompanyId) {
     or sheet.principal is none
     or (id != sheet.principal and not is_outside)
 
-  claim profit_of(account) == account.sales - total_costs(account)
+  claim profit_of(account) == tested_profit(account)
 }
 
 // A company that's too low is never made to pay, and one that's too high is never paid more.
@@ -195,8 +224,8 @@ pub proof fn no_adjustment_goes_the_wrong_way(report: Report, id: CompanyId) {
     and (found.finding != :tested(:above) or found.adjustment <= 0)
 }
 
-// Whatever is adjusted, the group earns what customers paid, less the outside costs of their goods
-// and every expense.
+// Whatever is adjusted or paid in royalties, the group earns what customers paid, less the outside
+// costs of their goods and every expense.
 pub proof fn no_adjustment_is_in_the_groups_profit(report: Report) {
   require is_worked_out(report)
 
@@ -237,6 +266,7 @@ pub proof fn passing_more_through_moves_no_adjustment(
   require is_assessment(sheet, id, company, dearer, passed_on + more, refound)
   require dearer.sales == account.sales + more
     and total_costs(dearer) == total_costs(account) + more
+    and dearer.royalties_received == account.royalties_received
 
   claim refound.base == found.base
     and refound.percent == found.percent

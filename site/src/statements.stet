@@ -1,13 +1,14 @@
 // The books, laid out in the rows that the page shows. Amounts are in the reporting currency.
 import fields
-import ./books { Books, net_royalties, profit_of }
+import ./books { Account, Books, net_royalties, profit_of }
 import ./report { Report }
 import ./royalties { royalty_base }
 import ./sheet { CompanyId, Expense, ExpenseId, Royalty }
 import ./worth { markups_in, outlay_in }
 import ./year_end { Assessment }
 
-// `royalties` is negative for a company that pays one. `in_stock` is the part of `profit` that no customer has paid for, and `earned` is the rest.
+// `royalties` is negative for a company that pays one. `in_stock` is the part of `profit` that no
+// customer has paid for, and `earned` is the rest.
 pub data CompanyResult {
   id: Int,
   name: Text,
@@ -51,7 +52,8 @@ pub fn CompanyResult.figure(self, figure: Figure) -> Int {
 // The profit table's columns. Those for expenses, royalties and adjustments are left out if empty.
 pub fn figures_in(results: [CompanyResult]) -> List<Figure> {
   Figure.all.filter(
-    figure => figure is not (:expenses | :royalties | :adjustment) or results.any(it => it.figure(figure) != 0)
+    figure => figure is not (:expenses | :royalties | :adjustment)
+      or results.any(it => it.figure(figure) != 0)
   )
 }
 
@@ -62,11 +64,13 @@ pub fn company_results(report: Report) -> List<CompanyResult> {
 
 fn company_result(books: Books, id: CompanyId, name: Str) -> CompanyResult {
   claim result.profit - result.in_stock == result.earned
-  claim result.sales - result.cost_of_sales - result.expenses + result.royalties + result.adjustment == result.profit
+  claim result.sales - result.cost_of_sales - result.expenses + result.royalties + result.adjustment
+    == result.profit
   claim result.sales == books.account(id).sales and result.expenses == books.account(id).expenses
   claim result.royalties == net_royalties(books.account(id))
   claim result.adjustment == books.account(id).adjustment
-  claim result.earned == books.delivered.markup_of(id) - result.expenses + result.royalties + result.adjustment
+  claim result.earned
+    == books.delivered.markup_of(id) - result.expenses + result.royalties + result.adjustment
   claim result.in_stock == books.stages.sum(stage => stage.stock.markup_of(id))
 
   account = books.account(id)
@@ -80,7 +84,10 @@ fn company_result(books: Books, id: CompanyId, name: Str) -> CompanyResult {
     adjustment: account.adjustment,
     profit: account.profit(),
     in_stock: books.profit_in_stock_of(id),
-    earned: books.delivered.markup_of(id) - account.expenses + account.royalties() + account.adjustment,
+    earned: books.delivered.markup_of(id)
+      - account.expenses
+      + account.royalties()
+      + account.adjustment,
   }
 }
 
@@ -97,6 +104,7 @@ pub fn consolidation(books: Books) -> List<Consolidated> {
     == books.outside_sales - outlay_in(books.delivered) - books.expenses
 
   accounts = books.accounts.values()
+  proof profits_add_up_by_line(accounts)
   real_stock = books.stages.sum(stage => stage.stock.outlay.total())
   var lines: List<Consolidated> = [
     Consolidated {
@@ -130,6 +138,19 @@ pub fn consolidation(books: Books) -> List<Consolidated> {
   }
 
   lines
+}
+
+proof fn profits_add_up_by_line(accounts: [Account]) {
+  claim accounts.sum(profit_of)
+    == accounts.sum(it => it.sales)
+      - accounts.sum(it => it.bought_inside)
+      - accounts.sum(it => it.bought_outside)
+      + accounts.sum(it => it.stock)
+      - accounts.sum(it => it.expenses)
+      + accounts.sum(net_royalties)
+      + accounts.sum(it => it.adjustment)
+
+  if accounts.size > 0 { profits_add_up_by_line(accounts[..accounts.size - 1]) }
 }
 
 pub fn consolidated_profit(books: Books) -> Consolidated {
@@ -198,6 +219,11 @@ pub data RoyaltyRow { payer: CompanyId, percent: Royalty, base: Int, paid: Int, 
 
 // It's none unless the company has a royalty.
 pub fn royalty_row(report: Report, payer: CompanyId) -> RoyaltyRow? {
+  claim (result is not none) == report.sheet.chain.any(it => it.company == payer and it.royalty > 0)
+  claim if result is some(row) {
+    row.paid == report.books.account(payer).royalty_paid and (row.unpaid is none) == (row.paid > 0)
+  }
+
   at = try report.sheet.position(payer)
   (percent, principal) = (report.sheet.chain[at].royalty, report.sheet.principal)
   if percent == 0 { return none }

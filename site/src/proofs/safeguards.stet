@@ -49,6 +49,13 @@ proof fn no_units_are_billed_nothing(sheet: Sheet, at: Int, price: Charge, invoi
   }
 }
 
+proof fn only_parties_are_billed(invoices: [LumpSum], id: CompanyId) {
+  claim invoices.any(it => it.seller == id) or billed_by(invoices, id) == 0
+  claim invoices.any(it => it.buyer == id) or billed_to(invoices, id) == 0
+
+  if invoices.size > 0 { only_parties_are_billed(invoices[..invoices.size - 1], id) }
+}
+
 proof fn passed_costs_gather(sheet: Sheet, at: Int, units: Int) {
   require 0 <= at < sheet.chain.size
 
