@@ -116,6 +116,7 @@ pub fn adjustments_of(sheet: Sheet, assessments: Assessments) -> List<LumpSum> f
 
   var adjustments = List<LumpSum>()
   for id, found in assessments {
+    // Each invoice so far is sound, and they come to the adjustments of the companies so far.
     invariant adjustments.all(it => is_adjustment(sheet, it))
     invariant every other: CompanyId {
       spec due = if _rest.has(other) { 0 } else { assessments.get(other)?.adjustment else 0 }
