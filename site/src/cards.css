@@ -12,8 +12,9 @@ select { width: 100% }
 
 .percent, .royalty, .price, .per { display: flex; align-items: center; gap: 0.375rem }
 .percent [type="range"] { flex: 1; width: 0; min-width: 0 }
-.percent :global(.number-field), .royalty :global(.number-field) { width: 4.25rem }
-.royalty { flex-wrap: wrap; row-gap: 0.25rem }
+.percent :global(.number-field) { width: 4.25rem }
+.royalty { flex-wrap: wrap; justify-content: end; row-gap: 0.25rem }
+.royalty .percent { min-width: 0 }
 .royalty span { flex: 1 }
 .royalty .note { flex-basis: 100% }
 .price { flex-wrap: wrap }

@@ -116,14 +116,16 @@ view RoyaltyField(id: CompanyId, position: Size) {
 
   <div class="royalty">
     <span>"Royalty"</span>
-    <NumberField
-      aria-label="Royalty for {desk.name_of(id)}"
-      units={stop.royalty.units}
-      places={2}
-      is_optional
-      on.enter={edits.set_royalty(id, Hundredths.units(value))}
-    />
-    "%"
+    <div class="percent">
+      <NumberField
+        aria-label="Royalty for {desk.name_of(id)}"
+        units={stop.royalty.units}
+        places={2}
+        is_optional
+        on.enter={edits.set_royalty(id, Hundredths.units(value))}
+      />
+      "%"
+    </div>
     if royalty_row(desk.report, id) is some(row) {
       <p class="note">
         if row.unpaid is some(why) {
