@@ -195,7 +195,13 @@ pub fn Books.post(take self, trade: Trade) -> Books fails TooLarge {
       spec (was, now) = ((old self).account(id), result.account(id))
       now.sales == was.sales + sold_by(trade, id)
         and now.bought_outside == was.bought_outside + paid_outside_by(trade, id)
-        and now.expenses == was.expenses
+    }
+  }
+
+  claim if succeeds {
+    every id: CompanyId {
+      spec (was, now) = ((old self).account(id), result.account(id))
+      now.expenses == was.expenses
         and now.royalty_paid == was.royalty_paid
         and now.royalties_received == was.royalties_received
         and now.adjustment == was.adjustment
