@@ -47,3 +47,42 @@ These follow from choices or limits in README.md. Each was tried, and could hurt
 - **A kept sheet that can't be read can't be got back from the page.** After one edit the notice goes too, and it never says that a copy was set aside.
 - **The limit on amounts is low in rupiah.** The e-bikes, reported in IDR, refuse a batch of 500,000.
 - **A printout stops at 500 rows of a table.** With 501 costs, the total includes one that isn't printed, and only the pager's "1–500 of 501" says so.
+
+## 2027-01-09, a second look (31855fa)
+
+This looked where the review above didn't, and "the chairs" is the same sheet. The code hasn't changed since, so that review's five bugs are still open. The released page was tried in headless Chromium. Phones were emulated, with touch, and no other browser was tried.
+
+- **Figures that are only tested.** On 150 drawn sheets, with losses and with companies on the chain that also supply one another, the chart and the cost sheet's columns agreed with a separate model, to within their rounding. The tabs' totals agreed with one another to the coin. On all 865 invoice lines, units times the stated price came to the amount.
+- **Also tried, with nothing wrong:** Back, with and without the browser's page cache, and after another tab's change; a double click on a form's buttons; Ctrl+Z in a form and after a removal; dragging cards by touch; screens from 360 wide; printing in dark mode and with long names of costs; a file without the newer fields and with a byte-order mark; dropping several files, or a folder; and punctuation in a file's name. A killed browser lost an entry that had just been made, as README.md warns, and kept one that was ten seconds old.
+
+### Bugs, worst first
+
+**1. Scrolling on a phone changes a company's percent.**
+- *Input:* open the chairs on a touch screen of 390 by 844. Scroll down by swiping straight up, with a finger that happens to land on the middle of Plant's slider. The slider takes up over half of the screen's width.
+- *Right:* the page scrolls and the sheet is unchanged, since nobody dragged the slider. The three earn 5,000.00, 22,500.00 and 16,000.00.
+- *Seen:* Plant's markup goes from 10% to 30% as its card scrolls away, with no message, and the three earn 15,000.00, 13,500.00 and 16,000.00. Further to the right it becomes 49.5%. The group's profit is still 40,000.00, so that gives no hint. The change is saved, and is still there after a reload, when Undo is gone.
+
+**2. A number that was typed for one sheet ends up in another.**
+- *Input:* save the coffee example to a file, and open the e-bikes. Type 33 as the percent for Taichung Works, and don't press Enter. Drop the coffee file on the page, and then click on an empty part of it. The page has to keep the focus until the drop, since leaving it first enters the 33 on the e-bikes.
+- *Right:* the coffee is as it was saved, with Cerrado Mill at 12% and a group profit of 145,860.00. The 33 was meant for another company and another product.
+- *Seen:* the page says "Opened Coffee, 1 kg bag.", and Cerrado Mill's card shows 33% beside the profits for 12%. The click saves the 33 with no message, and the group's profit becomes 189,172.50. In the same way, a price for "Frame and wheels" replaces that of "Coffee cherries", a royalty goes to Cerrado Mill, and a product's name replaces the coffee's.
+
+**3. A printout can show a percent that its figures don't use.**
+- *Input:* on the chairs, type 25 as Plant's percent. Without pressing Enter, print from the browser, and not from Export. This was done with Chromium's PDF output, and not its print dialog.
+- *Right:* the paper agrees with itself. Either Plant has 25% and invoices 62.50 a unit, or it has 10% and invoices 55.00.
+- *Seen:* Plant's card says "Markup on cost" and 25%, under a bar of 55.00, and the totals are those for 10%. If it's 60 that was typed as the price of Parts, printing throws it away, and the field is back at 50.00 with no message.
+
+**4. In a sorted cost sheet, the click after a new price is lost.** It's like bug 4 above, but needs no royalty.
+- *Input:* on the chairs, have four costs of 10, 20, 25 and 30, and sort by "A unit". Type 99 as the first one's price. Without pressing Enter, click the Pass through switch of the second.
+- *Right:* the price is entered, and that switch goes on.
+- *Seen:* the price is entered and the rows move. No switch goes on, so the cost is still marked up.
+
+### For the owner to decide
+
+Each was tried, and could hurt a user.
+
+- **An old customers' price comes back with no word.** On the coffee, have Maas Roastery keep what's left, and then give it its markup back. Raise the cherries from 27 to 54, so that the price builds up to JPY 4,205.1429, and have Maas keep what's left again. The price returns to JPY 2,720.1429, which nobody typed, and the group's profit falls from 240,360.00 to 51,360.01. README.md does say that only the first time starts from the built-up price.
+- **Passing over "Keeps what's left" takes that role from the company that had it.** On the chairs, tab to Shop's role, and press Down and then Up. Shop is as it was, but Brand is now on a markup that its card hadn't shown, and the market price is no longer used. There's no message.
+- **A save that doesn't happen counts as one.** With the download blocked, choose "Save the sheet to a file" and then New. The sheet is replaced without the usual question, though there's no file, and only Undo has it. Cancelling the browser's Save dialog wasn't tried.
+- **A slider stops at 60%, though a percent can be more.** With a markup of 80% or 150%, one press of Left on the slider makes it 59.5%.
+- **Typing a currency's code acts on each letter.** On the chairs, typing CHF in "Rates are quoted against" first brings the error "The sheet has no rate for CAD yet", and then asks about CHF.
