@@ -25,6 +25,13 @@ pub fn click_outside(tab: BrowserTab) {
   tab.pointer_up()
 }
 
+// Clicks where there's no control. Pointing moves the test to Chromium, which has an undo of its own.
+pub fn click_empty(tab: BrowserTab) {
+  tab.point_at(css(".wordmark"), 5.0, 5.0)
+  tab.pointer_down()
+  tab.pointer_up()
+}
+
 // The newest one.
 pub fn toast(tab: BrowserTab) -> Text { tab.texts(css(".toast")).first() else "" }
 
@@ -44,4 +51,9 @@ pub fn rows(tab: BrowserTab, label: Str) -> List<Text> {
   List.filled_by(tab.count(css(row)), i => {
     tab.texts(css("{row}:nth-child({i + 1}) td")).filter(text => not text.is_empty()).join(" | ")
   })
+}
+
+// What Plant, Brand and Shop earn, in euros.
+pub fn the_three(tab: BrowserTab) -> List<Text> {
+  profits(tab, ["Plant", "Brand", "Shop"]).map(profit => profit.replace("EUR ", ""))
 }
