@@ -57,3 +57,26 @@ pub fn rows(tab: BrowserTab, label: Str) -> List<Text> {
 pub fn the_three(tab: BrowserTab) -> List<Text> {
   profits(tab, ["Plant", "Brand", "Shop"]).map(profit => profit.replace("EUR ", ""))
 }
+
+// The label of each field, select and slider that shows, and what's in it.
+pub fn fields(tab: BrowserTab) -> List<(Text, Text)> {
+  tab.screen().split('<').list()[1..].map(piece => {
+    (label, rest) = piece.cut_text(": \"")
+    (Text(label), Text((rest else panic("a field has a value")).cut('"').0))
+  })
+}
+
+// The labels of those that are typed in.
+pub fn text_fields(tab: BrowserTab) -> List<Text> {
+  fields(tab)
+    .map(((label, _)) => label)
+    .filter(label => tab.count(css("input:not([type])[aria-label=\"{label}\"]")) == 1)
+}
+
+// All that has been entered, as it's saved and as it's shown.
+pub fn entries(tab: BrowserTab) -> (Text?, List<(Text, Text)>) {
+  (tab.stored(:local, "sheet"), fields(tab))
+}
+
+// Each of these has fields of its own.
+pub const parts_with_fields: List<Text> = ["Cost sheet", "Unsold stock", "Exchange rates"]
