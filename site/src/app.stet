@@ -1,7 +1,6 @@
 // A product's cost sheet, which follows its goods through the companies of one group.
 import widgets/dialog
 import widgets/floating
-import widgets/shortcuts
 import widgets/toasts
 import widgets/tooltips
 import ./chain { Chain }
@@ -15,24 +14,16 @@ import ./expense_dialog { ExpenseDialog }
 import ./range_dialog { RangeDialog }
 import ./summary { Summary }
 import ./toolbar { Toolbar }
+import ./typing { EntryField }
 
 view Page() {
-  var keys = shortcuts.Listener()
-
-  <div
-    on.keydown={if @keys.press(event, toolbar.commands) is some(command) { toolbar.run(command) }}
-  >
+  <div on.keydown={toolbar.press(event)}>
     <div class="workspace" on.drop={for file in event.files { documents.open(file) }}>
       <Toolbar/>
       <main>
         <div class="masthead">
           <h1>
-            <input
-              aria-label="Product"
-              autocomplete="off"
-              value={desk.sheet.product}
-              on.change={documents.rename(value)}
-            />
+            <EntryField aria-label="Product" field={:product} text={desk.sheet.product}/>
           </h1>
           <Summary/>
         </div>

@@ -6,7 +6,6 @@ import ./desk
 import ./earnings { off_policy }
 import ./edits { Role }
 import ./figures
-import ./money { Price, Quote }
 import ./number_field { NumberField }
 import ./policy { Hundredths }
 import ./sheet { CompanyId }
@@ -100,12 +99,7 @@ view PercentFields(id: CompanyId) {
       on.change={desk.end_drag()}
       on.blur={desk.end_drag()}
     />
-    <NumberField
-      aria-label="Percent for {company.name}"
-      units={hundredths}
-      places={2}
-      on.enter={edits.set_percent(id, Hundredths.units(value))}
-    />
+    <NumberField aria-label="Percent for {company.name}" number={:percent(id)} units={hundredths}/>
     "%"
   </div>
   if desk.left_out is some(words) { <p class="note caveat">"Before {words}"</p> }
@@ -119,10 +113,8 @@ view RoyaltyField(id: CompanyId, position: Size) {
     <div class="percent">
       <NumberField
         aria-label="Royalty for {desk.name_of(id)}"
+        number={:royalty(id)}
         units={stop.royalty.units}
-        places={2}
-        is_optional
-        on.enter={edits.set_royalty(id, Hundredths.units(value))}
       />
       "%"
     </div>
@@ -145,11 +137,7 @@ view Stock(id: CompanyId, position: Size) {
     if position == 0 {
       <dt>"Made"</dt>
       <dd>
-        <NumberField
-          aria-label="Units made"
-          units={movement.received}
-          on.enter={edits.set_made(value)}
-        />
+        <NumberField aria-label="Units made" number={:made} units={movement.received}/>
       </dd>
     } else {
       <dt>"Received"</dt>
@@ -161,8 +149,8 @@ view Stock(id: CompanyId, position: Size) {
     <dd>
       <NumberField
         aria-label="In stock at {desk.name_of(id)}"
+        number={:stock(id)}
         units={movement.in_stock}
-        on.enter={edits.set_stock(id, value)}
       />
     </dd>
   </div>
@@ -219,22 +207,21 @@ view MarketPriceFields() {
       aria-label="Customers’ currency"
       is_narrow
       currency={@quote.currency}
-      on.pick={edits.set_market_price(Quote { ..@quote, currency: value })}
+      on.pick={edits.set_market_currency(value)}
     />
     <NumberField
       aria-label="Customers’ price"
+      number={:market_price}
       units={@quote.price.units}
-      places={4}
       least={figures.places_of(@quote.currency)}
-      on.enter={edits.set_market_price(Quote { ..@quote, price: Price.units(value) })}
     />
   </div>
   <div class="per">
     "for"
     <NumberField
       aria-label="Units that the customers’ price is for"
+      number={:market_units}
       units={@quote.per}
-      on.enter={edits.set_market_units(value)}
     />
     if @quote.per == 1 { "unit" } else { "units" }
   </div>

@@ -1,6 +1,7 @@
 import test_tabs { css }
 import ./drawn { drawn_sheet }
 import ./fixtures { company, kettles, kettles_in_stock, pumps }
+import ./money { Quote }
 import ./pages { card, enter, open_with, summary, toast }
 import ./report { Report, work_out }
 import ./rounding { TooLarge }

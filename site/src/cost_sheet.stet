@@ -5,7 +5,6 @@ import extra/data_table { column }
 import ./cost_dialog
 import ./desk
 import ./figures
-import ./money { Price, Quote }
 import ./number_field { NumberField }
 import ./sheet { Cost }
 import ./tints { CompanyName }
@@ -123,21 +122,14 @@ view QuoteField(id: Int, cost: Cost) {
     <span class="muted">"{cost.quote.currency.code} "</span>
     <NumberField
       aria-label="Price of {cost.name}"
+      number={:cost_price(id)}
       units={cost.quote.price.units}
-      places={4}
       least={figures.places_of(cost.quote.currency)}
-      on.enter={set_price(id, Price.units(value))}
     />
     if cost.quote.per > 1 {
       <span class="muted">" for {cost.quote.per.with_commas()}"</span>
     }
   </span>
-}
-
-fn set_price(id: Int, price: Price) {
-  desk.change(sheet => if sheet.costs.get(id) is some(cost) {
-    sheet.set_cost(id, Cost { ..cost, quote: Quote { ..cost.quote, price } })
-  })
 }
 
 fn set_passed_through(id: Int, is_passed_through: Bool) {

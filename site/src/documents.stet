@@ -1,7 +1,6 @@
 // Starting a new sheet, and keeping sheets in files.
 import browser
 import json
-import unicode
 import widgets/toasts
 import ./desk
 import ./examples { Example }
@@ -59,12 +58,3 @@ pub fn download_figures() {
 }
 
 fn file_name(extension: Str) -> Text { "{desk.sheet.product}.{extension}" }
-
-pub fn rename(typed: Str) {
-  product = unicode.trim(typed)
-  if product.is_empty() {
-    return desk.refuse("The product needs a name, which goes on its invoices.")
-  }
-
-  desk.change(sheet => sheet.product = product)
-}

@@ -1,12 +1,13 @@
 // What the page's controls do to the open sheet.
+import unicode
 import widgets/toasts
 import ./cost_draft { Mistake }
 import ./desk
 import ./figures
 import ./flow { Units, most_units }
-import ./money { Quote }
+import ./money { Currency, Millionths, Price, Quote, Rate }
 import ./policy { Hundredths, Method, Percent, Policy }
-import ./sheet { Company, CompanyId, Royalty, Sheet }
+import ./sheet { Company, CompanyId, Cost, Royalty, Sheet }
 
 // How a company on the chain earns its profit.
 pub table Role | label: Str {
@@ -77,7 +78,11 @@ pub fn set_royalty(id: CompanyId, percent: Hundredths) {
   desk.change(sheet => sheet.set_royalty(id, royalty))
 }
 
-pub fn set_market_price(quote: Quote) { desk.change(sheet => sheet.market_price = quote) }
+pub fn set_market_price(price: Price) { desk.change(sheet => sheet.market_price.price = price) }
+
+pub fn set_market_currency(currency: Currency) {
+  desk.change(sheet => sheet.market_price.currency = currency)
+}
 
 pub fn set_market_units(per: Int) {
   if per < 1 { return desk.refuse(Mistake.bad_per.message) }
@@ -91,3 +96,24 @@ pub fn set_made(count: Int) {
 }
 
 pub fn set_stock(id: CompanyId, count: Int) { desk.change(sheet => sheet.set_stock(id, count)) }
+
+pub fn set_cost_price(id: Int, price: Price) {
+  desk.change(sheet => if sheet.costs.get(id) is some(cost) {
+    sheet.set_cost(id, Cost { ..cost, quote: Quote { ..cost.quote, price } })
+  })
+}
+
+pub fn set_rate(currency: Currency, units: Int) {
+  rate = Rate.of(Millionths.units(units))
+    else return desk.refuse("A rate has to be more than 0, and 1,000,000 at most.")
+  desk.change(sheet => sheet.rates.entered[currency] = rate)
+}
+
+pub fn rename(typed: Str) {
+  product = unicode.trim(typed)
+  if product.is_empty() {
+    return desk.refuse("The product needs a name, which goes on its invoices.")
+  }
+
+  desk.change(sheet => sheet.product = product)
+}

@@ -3,8 +3,9 @@ import fields
 import extra/data_table { column }
 import ./currency_select { CurrencySelect }
 import ./desk
+import ./edits
 import ./figures
-import ./money { Currency, Millionths, Rate }
+import ./money { Currency }
 import ./number_field { NumberField }
 import ./report { work_out }
 import ./rounding { TooLarge }
@@ -64,29 +65,18 @@ view RateField(currency: Currency) {
   live units = desk.sheet.rates.of(currency).units
 
   <span class="rate">
-    <NumberField
-      aria-label="Rate for {currency.code}"
-      units={@units}
-      places={6}
-      on.enter={set_rate(currency, value)}
-    />
+    <NumberField aria-label="Rate for {currency.code}" number={:rate(currency)} units={@units}/>
     if desk.sheet.rates.is_placeholder(currency) {
       <span class="badge warning">"Placeholder"</span>
       <button
         class="ghost small"
         aria-label="Use this rate for {currency.code}"
-        on.click={set_rate(currency, @units)}
+        on.click={edits.set_rate(currency, @units)}
       >
         "Use it"
       </button>
     }
   </span>
-}
-
-fn set_rate(currency: Currency, units: Int) {
-  rate = Rate.of(Millionths.units(units))
-    else return desk.refuse("A rate has to be more than 0, and 1,000,000 at most.")
-  desk.change(sheet => sheet.rates.entered[currency] = rate)
 }
 
 action set_base(base: Currency) {

@@ -25,7 +25,7 @@ pub fn click_outside(tab: BrowserTab) {
   tab.pointer_up()
 }
 
-// Clicks where there's no control. Pointing moves the test to Chromium, which has an undo of its own.
+// Clicks where there's no control. Pointing moves the test to Chromium, which has its own undo.
 pub fn click_empty(tab: BrowserTab) {
   tab.point_at(css(".wordmark"), 5.0, 5.0)
   tab.pointer_down()

@@ -6,18 +6,23 @@ import widgets/shortcuts
 import ./desk
 import ./documents
 import ./examples { Example }
+import ./typing
 
-pub type Command = undo | redo
+type Command = undo | redo
 
-pub const commands: List<shortcuts.Command<Command>> = [
+const commands: List<shortcuts.Command<Command>> = [
   shortcuts.Command { id: Command.undo, label: "Undo", keys: "mod+z" },
   shortcuts.Command { id: Command.redo, label: "Redo", keys: "mod+shift+z" },
 ]
 
-pub fn run(command: Command) {
+var keys = shortcuts.Listener()
+
+pub fn press(key: KeyEvent) {
+  // In a field these keys would be left to the browser, whose undo knows nothing of the sheet.
+  command = @keys.press(KeyEvent { ..key, in_text_field: false }, commands) else return
   match command {
-    :undo => desk.undo()
-    :redo => desk.redo()
+    :undo => if typing.is_waiting { typing.drop() } else { desk.undo() }
+    :redo => if not typing.is_waiting { desk.redo() }
   }
 }
 

@@ -2,7 +2,6 @@
 import extra/data_table { column }
 import ./bands { by_company }
 import ./desk
-import ./edits
 import ./figures
 import ./number_field { NumberField }
 import ./sheet { CompanyId }
@@ -64,8 +63,8 @@ view WarehouseTable(warehouses: List<Warehouse>) {
         "name" => <CompanyName id={stage.company}/>
         "units" => <NumberField
           aria-label="Units in the warehouse of {row.name}"
+          number={:stock(stage.company)}
           units={row.units}
-          on.enter={edits.set_stock(stage.company, value)}
         />
         "strip" => <Strip stack={by_company(stage.stock)} top={@top}/>
         else => <Amount amount={figure_of(row, field)}/>
