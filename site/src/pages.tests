@@ -3,8 +3,16 @@ import json
 import test_tabs { BrowserTab, css, open_blank_tab }
 import ./sheet { Sheet }
 
-pub fn open_with(sheet: Sheet) -> BrowserTab {
+pub fn open_with(sheet: Sheet) -> BrowserTab { load(open_blank_tab(), sheet) }
+
+pub fn open_on_phone(sheet: Sheet) -> BrowserTab {
   tab = open_blank_tab()
+  tab.add_touch_screen()
+  tab.resize(390, 844)
+  load(tab, sheet)
+}
+
+fn load(tab: BrowserTab, sheet: Sheet) -> BrowserTab {
   tab.store(:local, "sheet", json.encode(sheet))
   tab.visit("/")
   tab
