@@ -1,7 +1,7 @@
 // A finger on a touch screen, which may be scrolling and not mean the control that it lands on.
 import test_tabs { BrowserTab, css }
 import ./fixtures { chairs }
-import ./pages { open_on_phone }
+import ./pages { enter, entries, fields, open_on_phone }
 
 with test_tabs
 
@@ -49,4 +49,47 @@ test "a tap on a slider sets the percent, as one step, after a swipe too" {
   expect tab.value("Percent for Plant") == "30"
   tab.click("Undo")
   expect tab.value("Percent for Plant") == "10" and tab.is_disabled("Undo")
+}
+
+// Straight, slanted, with a wobble first, and turning sideways once the page is moving.
+const scrolls: List<List<(F64, F64)>> = [
+  [(0.0, 120.0)],
+  [(-100.0, 110.0)],
+  [(9.0, 0.0), (9.0, 120.0)],
+  [(0.0, 60.0), (150.0, 60.0)],
+]
+
+test "a swipe that scrolls leaves the sheet, Undo and Redo alone, whichever control it starts on" {
+  set_time_limit(3m)
+  path = each(scrolls)
+  tab = open_on_phone(chairs())
+  var sheets = [entries(tab)].list()
+  for stock in ["1", "2"] {
+    enter(tab, "In stock at Plant", stock)
+    sheets.push(entries(tab))
+  }
+
+  tab.click("Undo")
+  controls = fields(tab).map(((label, _)) => label).filter(label => label != "Product")
+  for control in controls + ["Pass through Parts", "Edit Shop"] {
+    tab.scroll_by(css("main"), 0.0, 2000.0)
+    tab.hover(control)
+    top = page_top(tab)
+    swipe(tab, control, path)
+    expect page_top(tab) > top and entries(tab) == sheets[1]
+  }
+
+  for (step, due) in [("Redo", 2), ("Undo", 1), ("Undo", 0)] {
+    tab.click(step)
+    expect entries(tab) == sheets[due]
+  }
+
+  expect tab.is_disabled("Undo")
+}
+
+test "a swipe that scrolls doesn't enter what's being typed" {
+  tab = open_on_phone(chairs())
+  tab.type("Royalty for Plant", "5")
+  swipe(tab, slider, [(0.0, -200.0)])
+  expect tab.value("Royalty for Plant") == "5" and tab.is_disabled("Undo")
 }
