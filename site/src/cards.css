@@ -11,7 +11,7 @@ header p, .note, dt, .royalty span { color: var(--muted-foreground); font-size: 
 select { width: 100% }
 
 .percent, .royalty, .price, .per { display: flex; align-items: center; gap: 0.375rem }
-.percent [type="range"] { flex: 1; width: 0; min-width: 0 }
+.percent :global([type="range"]) { flex: 1; width: 0; min-width: 0 }
 .percent :global(.number-field) { width: 4.25rem }
 .royalty { flex-wrap: wrap; justify-content: end; row-gap: 0.25rem }
 .royalty .percent { min-width: 0 }

@@ -9,8 +9,10 @@ import ./figures
 import ./number_field { NumberField }
 import ./policy { Hundredths }
 import ./sheet { CompanyId }
+import ./slider { Slider }
 import ./statements { royalty_row }
 import ./tints { tint_of }
+import ./typing
 
 pub view CompanyCard(id: CompanyId) {
   company = desk.sheet.companies.get(id) else return
@@ -87,17 +89,19 @@ view PercentFields(id: CompanyId) {
   hundredths = company.policy.percent.units
 
   <div class="percent">
-    <input
-      type="range"
+    <Slider
       aria-label="Percent for {company.name}, by slider"
       aria-valuetext="{figures.decimal(hundredths, 2)}%"
       min="0"
       max="6000"
       step="50"
-      value={hundredths}
-      on.input={edits.set_percent(id, Hundredths.units(value), is_drag: true)}
-      on.change={desk.end_drag()}
-      on.blur={desk.end_drag()}
+      position={hundredths}
+      on.slide={
+        // A finger doesn't take the focus, so it leaves no field.
+        typing.enter()
+        edits.set_percent(id, Hundredths.units(value), is_drag: true)
+      }
+      on.release={desk.end_drag()}
     />
     <NumberField aria-label="Percent for {company.name}" number={:percent(id)} units={hundredths}/>
     "%"

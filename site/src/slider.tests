@@ -54,9 +54,9 @@ test "a tap on a slider sets the percent, as one step, after a swipe too" {
 // Straight, slanted, with a wobble first, and turning sideways once the page is moving.
 const scrolls: List<List<(F64, F64)>> = [
   [(0.0, 120.0)],
-  [(-100.0, 110.0)],
+  [(-30.0, 33.0), (-30.0, 120.0)],
   [(9.0, 0.0), (9.0, 120.0)],
-  [(0.0, 60.0), (150.0, 60.0)],
+  [(0.0, 30.0), (60.0, 30.0)],
 ]
 
 test "a swipe that scrolls leaves the sheet, Undo and Redo alone, whichever control it starts on" {
@@ -92,4 +92,22 @@ test "a swipe that scrolls doesn't enter what's being typed" {
   tab.type("Royalty for Plant", "5")
   swipe(tab, slider, [(0.0, -200.0)])
   expect tab.value("Royalty for Plant") == "5" and tab.is_disabled("Undo")
+}
+
+test "a finger's drag comes after what's being typed, and isn't then overwritten by it" {
+  tab = open_on_phone(chairs())
+  tab.type("Percent for Plant", "25")
+  swipe(tab, slider, [(40.0, 0.0), (200.0, 0.0)])
+  tab.press("enter")
+  expect tab.value("Percent for Plant") == "60"
+  tab.click("Undo")
+  expect tab.value("Percent for Plant") == "25"
+}
+
+test "a touch that's interrupted sets nothing, and the thumb doesn't move meanwhile" {
+  tab = open_on_phone(chairs())
+  tab.finger_down(slider, 150.0, 8.0)
+  expect tab.value(slider) == "1000"
+  tab.cancel_touch()
+  expect tab.value("Percent for Plant") == "10" and tab.is_disabled("Undo")
 }
