@@ -1,5 +1,6 @@
 // Sheets for the other tests, with figures that are easy to follow by hand.
 import ./arms_length { Bound, Measure, Range }
+import ./flow { Units }
 import ./money { Charge, Currency, Price, Quote }
 import ./policy { Method, Percent, Policy }
 import ./sheet { Company, CompanyId, Cost, Expense, Sheet, Supplier }
@@ -163,5 +164,29 @@ pub fn chairs_with_royalties() -> Sheet {
 
 pub fn booked(take sheet: Sheet) -> Sheet {
   sheet.are_adjustments_booked = true
+  sheet
+}
+
+pub const long_names: List<Text> = [
+  "Taichung Precision Works Co., Ltd.",
+  "Straits Sourcing (Singapore) Pte. Ltd.",
+  "Tern Brands International GmbH",
+  "Tern Europe Distribution B.V.",
+  "Tern Logistics Hong Kong Limited",
+  "Tern America Distribution, Inc.",
+  "Internationale Vertriebsgesellschaft mbH",
+  "Tern Distribuidora do Brasil Ltda.",
+  "Tern Middle East Trading FZ-LLC",
+  "Tern Retail (Australia) Pty. Limited",
+]
+
+// The third company keeps what's left, and the others have a markup of 10%.
+pub fn long_chain(names: [Text], currency: Currency, made: Units, parts: Price, price: Price, each_holds: Int) -> Sheet {
+  var sheet = Sheet("Bike", company(names[0], currency, :markup, 10), made)
+  for name in names[1..] { _ = sheet.add_to_chain(company(name, currency, :markup, 10)) }
+  sheet.add_cost(cost("Parts", maker, parts, currency))
+  sheet.market_price = Quote { price, currency }
+  sheet.set_principal(CompanyId(2))
+  for stop in copy sheet.chain { sheet.set_stock(stop.company, each_holds) }
   sheet
 }
