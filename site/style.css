@@ -112,6 +112,15 @@ dialog footer .apart { margin-inline-end: auto; color: var(--loss) }
   .details { overflow: visible; min-height: 0; padding: 0; border: 0 }
   .part-title { break-before: page }
   .subhead { break-after: avoid }
+  .figures { margin-inline: 0; padding-inline: 0 }
+  .figures + .figures { margin-top: 1rem }
+  :is(.subhead, .figures) + .figures, .figures tr { break-inside: avoid }
+  .figures th * { white-space: normal }
+
+  /* A name wraps, even inside a word if it must, so that no figure is pushed off the paper. */
+  .company-name, .opener, .figures .wrap { overflow-wrap: anywhere }
+  .figures :is(td:has(.company-name, .opener), .wrap) { min-width: 8em }
+  [aria-label^="Profit in stock"] th { min-width: 8em; overflow-wrap: anywhere }
   .crowded :is(th, td) { padding-inline: 0.25rem; font-size: 0.75rem }
   .crowded:has(th:nth-child(9)) :is(th, td) { font-size: 0.66rem }
   .number-field { border-color: transparent }

@@ -38,8 +38,11 @@ dd { margin-inline-start: auto; font-variant-numeric: tabular-nums; white-space:
   .supplier dl, .supplier .profit { margin: 0; border: 0 }
 }
 
-/* On paper a long chain's cards are narrow, and have no handle to keep clear of. */
+/* On paper the cards are narrower, and have no handle to keep clear of. */
 @media print {
-  .company { padding-inline: 0.5rem }
+  .company:not(.supplier) { gap: 0.25rem }
+  .company { padding-inline: 0.5rem; font-size: 0.8125rem; break-inside: avoid }
+  dl > div { min-height: 1.625rem }
+  dd { text-align: end; white-space: normal }
   h3 { padding: 0; font-size: 0.875rem }
 }

@@ -11,14 +11,19 @@ footer { display: flex; flex-wrap: wrap; align-items: center; border-top: 1px so
 .suppliers { display: grid; flex: 1 1 44rem; grid-template-columns: minmax(0, 1fr); min-width: 0 }
 .buttons { display: flex; margin-inline-start: auto; padding: 0.5rem }
 
+/* On paper nothing scrolls, so the cards that don't fit in a row go on to the next. */
 @media print {
+  .scroller { overflow: visible }
   .track { min-width: 0 }
+  .cards { grid-template-columns: repeat(auto-fit, minmax(12rem, 1fr)) }
+  .stops { display: contents }
+  .stops > :global(li) { break-inside: avoid }
   .buttons, .stops > :global(li > button) { display: none }
 }
 
-/* On a phone the chart shrinks to fit, and the cards go under one another. */
+/* On a phone the cards go under one another, and only the chart scrolls. */
 @media screen and (width < 46rem) {
-  .track { min-width: calc((var(--columns) + 1) * 4rem) }
+  .track { min-width: 0 }
   .cards, .stops { grid-template-columns: minmax(0, 1fr) }
   .stops > :global(li) { border: 0 }
 }

@@ -35,12 +35,25 @@ path { fill: var(--tint); opacity: 0.3; transition: d 0.2s }
 
 .nothing { position: absolute; inset: 22% 1rem auto; display: grid; justify-items: center; gap: 0.75rem; color: var(--muted-foreground); text-align: center }
 
-@media (width < 46rem) {
-  .chart { padding-top: 4.25rem }
-  .plot { height: 12rem }
+@media screen and (width < 46rem) {
+  .chart { overflow-x: auto; padding-top: 4.25rem }
+  .plot { min-width: calc((var(--columns) + 1) * 4rem); height: 12rem }
   .total small { font-size: 0.6875rem; white-space: normal }
   .total b { font-size: 0.8125rem }
   .band span { display: none }
+}
+
+/* On paper each figure shrinks to fit its column. No digit is wider than 0.7em. */
+@media print {
+  .plot { height: 12.5rem }
+  .column { container-type: inline-size }
+  .total b, .band span { --fitting: calc((100cqi - 0.5rem) / var(--characters) / 0.7) }
+  .total b { font-size: min(1.0625rem, var(--fitting)) }
+  .band span { z-index: 1; padding-inline: 1px; background: var(--fill); font-size: min(1em, var(--fitting)) }
+
+  /* Beside its band, a loss would run into the next column, so it goes above the bar. */
+  .band[data-tint="loss"] span { inset: auto auto 100% -13cqi; padding: 0 0 2px; background: none; translate: -50%; white-space: nowrap }
+  .column:has([data-tint="loss"]) .total { margin-bottom: 1.0625rem }
 }
 
 @media (prefers-reduced-motion) {

@@ -75,6 +75,8 @@ fn percent(amount: i128, top: i128) -> F64 { F64(amount) / F64(top) * 100.0 }
 fn per_unit(amount: i128) -> Text { figures.rough_price(UnitPrice(amount), desk.sheet.reporting) }
 
 view Bar(stack: Stack, top: i128, title: Str) {
+  live total = per_unit(stack.total)
+
   <div
     class="column"
     role="group"
@@ -84,7 +86,7 @@ view Bar(stack: Stack, top: i128, title: Str) {
   >
     <p class="total" style.bottom="{percent(stack.height, top)}%">
       <small>"{title} "</small>
-      <b>{per_unit(stack.total)}</b>
+      <b style.--characters={@total.size}>{@total}</b>
     </p>
     for band in stack.bands key band.source {
       <Slice
@@ -103,7 +105,8 @@ view Bar(stack: Stack, top: i128, title: Str) {
 
 view Slice(band: Band, top: i128, tint: Literal, label: Str) {
   live height = percent(band.amount, top)
-  live words = "{label}: {per_unit(band.amount)}"
+  live figure = per_unit(band.amount)
+  live words = "{label}: {@figure}"
 
   <div
     class="band"
@@ -114,7 +117,9 @@ view Slice(band: Band, top: i128, tint: Literal, label: Str) {
     style.bottom="{percent(band.from, top)}%"
     style.height="{@height}%"
   >
-    if @height >= least_labeled or tint == "loss" { <span>{per_unit(band.amount)}</span> }
+    if @height >= least_labeled or tint == "loss" {
+      <span style.--characters={@figure.size}>{@figure}</span>
+    }
   </div>
 }
 

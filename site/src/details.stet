@@ -4,6 +4,7 @@ import ./cost_sheet { CostSheet }
 import ./exchange_rates { ExchangeRates }
 import ./expense_list { ExpenseList }
 import ./invoice_list { InvoiceList }
+import ./printing
 import ./profits { Profits }
 import ./unsold_stock { UnsoldStock }
 import ./year_end_tab { YearEnd }
@@ -24,20 +25,9 @@ pub fn show_rates() {
   Window.scroll_to("detail-tabs")
 }
 
-var is_printing = false
-
-task follow_printing {
-  loop {
-    await Window.wait_for(["beforeprint"])
-    @is_printing = true
-    await Window.wait_for(["afterprint"])
-    @is_printing = false
-  }
-}
-
 pub view Details() {
   <section id="detail-tabs" class="panel details" aria-label="Details">
-    if @is_printing { <AllParts/> } else { <ChosenPart/> }
+    if printing.is_printing { <AllParts/> } else { <ChosenPart/> }
   </section>
 }
 

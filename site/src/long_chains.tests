@@ -113,7 +113,7 @@ fn expect_whole_on_paper(sheet: Sheet) {
   for holder in [
     "html",
     card_parts,
-    ".summary, .chart, .total b, .data-table, th, td, td .number-field, .profit-bars li > *",
+    ".summary, .chart, .total b, .data-table, th, td, td .number-field, .profit-bars :is(.company-name, b)",
     ".invoice, .invoice :is(h3, h4, p, dd)",
   ] {
     expect not tab.overflows_horizontally(css(holder))
@@ -122,8 +122,14 @@ fn expect_whole_on_paper(sheet: Sheet) {
 
   expect tab.bounding_boxes(css(".company select:not(.price *)")).all(box => box.width >= 160.0)
   expect are_apart(tab.bounding_boxes(css(".legend, .total > *, .band span, .company")))
+  expect are_apart(
+    tab.bounding_boxes(
+      css(".company :is(h3, select, .number-field, dt, dd:not(:has(input)), .note)")
+    )
+  )
   columns = tab.count(css(`[aria-label^="Profit in stock"] th:not(:first-child)`))
   expect columns == 0 or columns == sheet.chain.size + 1
+  tab.set_printing(false)
 }
 
 fn expect_cards_to_fit_a_phone(sheet: Sheet) {

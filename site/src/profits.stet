@@ -6,7 +6,7 @@ import ./sheet { CompanyId }
 import ./statements { CompanyResult, Consolidated, Figure }
 import ./strip { Piece }
 import ./tints { CompanyName, tint_of }
-import ./totals_table { Amount, TotalsTable }
+import ./totals_table { Amount, AmountsTable, TotalsTable }
 
 pub view Profits() {
   live results = statements.company_results(desk.report)
@@ -74,12 +74,13 @@ view ResultTable(results: List<CompanyResult>) {
   live columns = [column("name", "Company")]
     + statements.figures_in(results).map(figure => column(figure.name, figure.label))
 
-  <TotalsTable
+  <AmountsTable
     rows={results}
     id={row => "{row.id}"}
     columns={@columns}
     label="Company results"
-    is_crowded={@columns.size > 6}
+    amount={figure_of}
+    heading_size={13}
   >
     view cell(row, field) {
       if field == "name" {
@@ -95,7 +96,7 @@ view ResultTable(results: List<CompanyResult>) {
         <Amount amount={results.sum(row => figure_of(row, field))}/>
       }
     }
-  </TotalsTable>
+  </AmountsTable>
 }
 
 fn figure_of(result: CompanyResult, field: Str) -> Int {

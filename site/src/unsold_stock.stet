@@ -8,7 +8,7 @@ import ./sheet { CompanyId }
 import ./statements { CompanyResult, Warehouse }
 import ./strip { Strip }
 import ./tints { CompanyName }
-import ./totals_table { Amount, TotalsTable }
+import ./totals_table { Amount, AmountsTable, TotalsTable }
 
 pub view UnsoldStock() {
   live warehouses = statements.warehouses(desk.report)
@@ -56,7 +56,13 @@ view WarehouseTable(warehouses: List<Warehouse>) {
     column("internal_profit", "Internal profit"),
   ]
 
-  <TotalsTable rows={warehouses} id={row => "{row.position}"} columns={@columns} label="Warehouses">
+  <TotalsTable
+    rows={warehouses}
+    id={row => "{row.position}"}
+    columns={@columns}
+    label="Warehouses"
+    is_crowded
+  >
     view cell(row, field) {
       stage = desk.report.books.stages.get(row.position) else return
       match field {
@@ -95,7 +101,14 @@ view EarnerTable(earners: List<CompanyResult>, warehouses: [Warehouse]) {
     + warehouses.map(it => column("{it.position}", "At {it.name}", numeric: true, has_data: false))
     + [column("in_stock", "Not yet earned")]
 
-  <TotalsTable rows={earners} id={row => "{row.id}"} columns={@columns} label="Profit in stock">
+  <AmountsTable
+    rows={earners}
+    id={row => "{row.id}"}
+    columns={@columns}
+    label="Profit in stock"
+    amount={held_in}
+    heading_size={18}
+  >
     view cell(row, field) {
       if field == "name" {
         <CompanyName id={CompanyId(row.id)}/>
@@ -112,7 +125,7 @@ view EarnerTable(earners: List<CompanyResult>, warehouses: [Warehouse]) {
         <Amount amount={earners.sum(row => held_in(row, field))}/>
       }
     }
-  </TotalsTable>
+  </AmountsTable>
 }
 
 fn held_in(earner: CompanyResult, field: Str) -> Int {
