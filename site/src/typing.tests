@@ -1,9 +1,12 @@
 // Typing that hasn't been entered when something else happens.
 import json
-import test_tabs { BrowserTab, css, open_tab }
+import test_tabs { BrowserTab, css, open_tab, wait }
 import ./examples { Example }
-import ./fixtures { chairs }
-import ./pages { click_empty, open_with, rows, summary, the_three, toast }
+import ./fixtures { chairs, lamps }
+import ./pages {
+  click_empty, entries, fields, open_with, parts_with_fields, rows, summary, text_fields, the_three,
+  toast,
+}
 import ./sheet { Sheet }
 
 with test_tabs
@@ -56,4 +59,70 @@ test "printing refuses what isn't a number, and has the sheet's own" {
   expect the_three(tab) == ["5,000.00", "22,500.00", "16,000.00"]
   tab.set_printing(false)
   expect toast(tab).starts_with("Enter a number that isn’t negative")
+}
+
+// How another sheet comes to take the place of the one that's open, or nearly does.
+type Arrival = file | same_file | file_after_question | file_turned_down | other_tab
+
+// The lamps have the same companies and costs as the chairs, so each field stays on the page.
+test "however another sheet arrives, neither it nor the old one gets what was typed in any field" {
+  set_time_limit(3m)
+  (arrival, part) = (each(Arrival.all), each(parts_with_fields))
+  tab = open_tab("/")
+  drop_sheet(tab, chairs())
+  tab.click(part)
+  for field in text_fields(tab) {
+    // Nothing is asked before a sheet that came from a file is replaced.
+    tab.store(:local, "sheet", json.encode(Example.blank.sheet()))
+    drop_sheet(tab, chairs())
+    if arrival is :file_after_question | :file_turned_down {
+      pages.enter(tab, "In stock at Plant", "1")
+    }
+
+    old_entries = entries(tab)
+    tab.type(field, "33")
+    match arrival {
+      :same_file => drop_sheet(tab, chairs())
+      :other_tab => tab.store(:local, "sheet", json.encode(lamps()))
+      else => drop_sheet(tab, lamps())
+    }
+
+    if arrival == :file_after_question { tab.click("Replace") }
+    if arrival == :file_turned_down { tab.click("Cancel") }
+    expect not fields(tab).any(((_, text)) => text == "33")
+    tab.press("tab")
+    if arrival is not :same_file | :file_turned_down {
+      expect tab.stored(:local, "sheet") == json.encode(lamps())
+      if arrival == :other_tab { continue }
+      tab.click("Undo")
+    }
+
+    expect entries(tab) == old_entries
+  }
+}
+
+// The paper, and what's saved and said afterwards.
+fn print(tab: BrowserTab) -> (Text, Text?, List<Text>) {
+  tab.set_printing(true)
+  paper = tab.screen()
+  tab.set_printing(false)
+  (paper, tab.stored(:local, "sheet"), tab.texts(css(".toast")))
+}
+
+test "a printout is the same whether or not Enter was pressed first, in any field" {
+  set_time_limit(3m)
+  (text, part) = (each("333", "3 or 4", " "), each(parts_with_fields))
+  tab = open_with(chairs())
+  tab.click(part)
+  for field in text_fields(tab) {
+    [with_enter, without] = [true, false].map(is_entered => {
+      tab.store(:local, "sheet", json.encode(chairs()))
+      wait(10s)
+      tab.type(field, text)
+      if is_entered { tab.press("enter") }
+      print(tab)
+    }) else panic("there are two")
+
+    expect without == with_enter
+  }
 }
