@@ -124,5 +124,6 @@ dialog footer .apart { margin-inline-end: auto; color: var(--loss) }
   .crowded :is(th, td) { padding-inline: 0.25rem; font-size: 0.75rem }
   .crowded:has(th:nth-child(9)) :is(th, td) { font-size: 0.66rem }
   .number-field { border-color: transparent }
+  input { caret-color: transparent }
   [role="switch"] { print-color-adjust: exact }
 }

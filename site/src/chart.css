@@ -56,6 +56,7 @@ path { fill: var(--tint); opacity: 0.3; transition: d 0.2s }
   .column:has([data-tint="loss"]) .total { margin-bottom: 1.0625rem }
 }
 
-@media (prefers-reduced-motion) {
+/* What's typed is entered just before printing, which doesn't wait for the bars to move. */
+@media print, (prefers-reduced-motion) {
   path, .band, .total { transition: none }
 }

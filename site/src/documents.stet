@@ -6,6 +6,7 @@ import ./desk
 import ./examples { Example }
 import ./sheet { Sheet }
 import ./spreadsheet { to_csv }
+import ./typing
 
 // The sheet as it was last saved to a file or opened from one.
 var filed: Sheet? = none
@@ -37,6 +38,8 @@ pub fn refuse_drop() {
 
 // The browser keeps only one sheet, so work that isn't in a file would be lost.
 fn may_replace() -> Bool {
+  // This comes before any question, which would take the focus and so enter the typing.
+  typing.drop()
   if @filed == desk.sheet or Example.all.any(example => example.sheet() == desk.sheet) {
     return true
   }

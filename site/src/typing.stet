@@ -29,6 +29,13 @@ pub live is_waiting = @typing is not none
 
 pub fn drop() { @typing = none }
 
+// Another tab may have opened another sheet, or given an id to another company.
+task drop_on_outside_change {
+  restart on desk.outside_changes
+
+  drop()
+}
+
 pub fn enter() {
   Typing { field, text } = @typing.take() else return
   match field {

@@ -61,6 +61,13 @@ test "printing refuses what isn't a number, and has the sheet's own" {
   expect toast(tab).starts_with("Enter a number that isn’t negative")
 }
 
+// Opens a part, and gives its fields. Those above the tabs go with the first part.
+fn fields_of(tab: BrowserTab, part: Str) -> List<Text> {
+  seen = if part == parts_with_fields[0] { List<Text>() } else { text_fields(tab) }
+  tab.click(part)
+  text_fields(tab).filter(field => not seen.has(field))
+}
+
 // How another sheet comes to take the place of the one that's open, or nearly does.
 type Arrival = file | same_file | file_after_question | file_turned_down | other_tab
 
@@ -70,8 +77,7 @@ test "however another sheet arrives, neither it nor the old one gets what was ty
   (arrival, part) = (each(Arrival.all), each(parts_with_fields))
   tab = open_tab("/")
   drop_sheet(tab, chairs())
-  tab.click(part)
-  for field in text_fields(tab) {
+  for field in fields_of(tab, part) {
     // Nothing is asked before a sheet that came from a file is replaced.
     tab.store(:local, "sheet", json.encode(Example.blank.sheet()))
     drop_sheet(tab, chairs())
@@ -113,8 +119,7 @@ test "a printout is the same whether or not Enter was pressed first, in any fiel
   set_time_limit(3m)
   (text, part) = (each("333", "3 or 4", " "), each(parts_with_fields))
   tab = open_with(chairs())
-  tab.click(part)
-  for field in text_fields(tab) {
+  for field in fields_of(tab, part) {
     [with_enter, without] = [true, false].map(is_entered => {
       tab.store(:local, "sheet", json.encode(chairs()))
       wait(10s)
