@@ -1,4 +1,5 @@
 // A product's cost sheet, which follows its goods through the companies of one group.
+import browser
 import widgets/dialog
 import widgets/floating
 import widgets/toasts
@@ -11,13 +12,14 @@ import ./details { Details }
 import ./documents
 import ./exchange_rates { PlaceholderNotice }
 import ./expense_dialog { ExpenseDialog }
+import ./leaving_clicks
 import ./range_dialog { RangeDialog }
 import ./summary { Summary }
 import ./toolbar { Toolbar }
 import ./typing { EntryField }
 
 view Page() {
-  <div on.keydown={toolbar.press(event)}>
+  <div on.mount={leaving_clicks.follow(element)} on.keydown={toolbar.press(event)}>
     <div class="workspace" on.drop={for file in event.files { documents.open(file) }}>
       <Toolbar/>
       <main>

@@ -5,6 +5,7 @@ import ./cards { CompanyCard, CustomersCard }
 import ./chart { Chart, ChartHeading }
 import ./company_dialog
 import ./desk
+import ./typing
 
 pub view Chain() {
   live columns = desk.sheet.chain.size
@@ -23,7 +24,11 @@ pub view Chain() {
             name={stop => desk.name_of(stop.company)}
             flow={:across}
             by_handle_only
-            on.move={desk.change(sheet => sheet.move(value.id, value.to.index))}
+            on.move={
+              // A drag isn't a click, so it hasn't left the field.
+              typing.enter()
+              desk.change(sheet => sheet.move(value.id, value.to.index))
+            }
           >
             view row(stop) { <CompanyCard id={stop.company}/> }
           </Sortable>
