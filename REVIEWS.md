@@ -41,7 +41,7 @@ The built page was tried in Chromium, with real keys, clicks, downloads and PDFs
 
 These follow from choices or limits in README.md. Each was tried, and could hurt a user.
 
-- **A royalty leaves out passed-through costs,** though the ticket says "the total of the invoice". Add freight of 10.00 to the chairs, passed through by Plant, and have customers pay 110.00. Shop's 5% is then 4,000.00, and not 4,400.00. This is README.md's open question.
+- **A royalty leaves out passed-through costs,** though the ticket says "the total of the invoice". Add freight of 10.00 to the chairs, passed through by Plant, and have customers pay 110.00. Shop's 5% is then 4,000.00, and not 4,400.00. The owner has since settled that it should.
 - **A royalty on unsold goods counts as "Earned from customers".** In the ticket's case 4 customers buy nothing, yet that column has 1,100.00 for Brand and −1,100.00 for Plant.
 - **Quoting against another currency can move the profit with no question,** if a rate is still a placeholder. On the chairs, leave CHF without a rate, price the parts at CHF 50.00, and quote against USD. The group's profit goes from 37,894.74 to 42,947.35. The only warning is the placeholder notice that was already there.
 - **A kept sheet that can't be read can't be got back from the page.** After one edit the notice goes too, and it never says that a copy was set aside.
