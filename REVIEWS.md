@@ -1,5 +1,7 @@
 # Reviews
 
+The bugs below have been fixed, apart from the first review's bug 5, the sentence on the Exchange rates tab.
+
 ## 2027-01-09, after royalties (2a0db64)
 
 The built page was tried in Chromium, with real keys, clicks, downloads and PDFs on A4 landscape.
