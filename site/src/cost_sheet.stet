@@ -64,7 +64,13 @@ pub view CostSheet() {
       "There are no costs yet. Add the first material or service that goes into the product."
     </p>
   } else {
-    <TotalsTable rows={@rows} id={row => "{row.id}"} columns={@columns} label="Cost sheet" is_crowded>
+    <TotalsTable
+      rows={@rows}
+      id={row => "{row.id}"}
+      columns={@columns}
+      label="Cost sheet"
+      is_crowded
+    >
       view cell(row, field) { <Cell row={row} field={field}/> }
       view total(field) {
         match field {

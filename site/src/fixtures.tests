@@ -181,7 +181,14 @@ pub const long_names: List<Text> = [
 ]
 
 // The third company keeps what's left, and the others have a markup of 10%.
-pub fn long_chain(names: [Text], currency: Currency, made: Units, parts: Price, price: Price, each_holds: Int) -> Sheet {
+pub fn long_chain(
+  names: [Text],
+  currency: Currency,
+  made: Units,
+  parts: Price,
+  price: Price,
+  each_holds: Int,
+) -> Sheet {
   var sheet = Sheet("Bike", company(names[0], currency, :markup, 10), made)
   for name in names[1..] { _ = sheet.add_to_chain(company(name, currency, :markup, 10)) }
   sheet.add_cost(cost("Parts", maker, parts, currency))

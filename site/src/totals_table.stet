@@ -55,6 +55,7 @@ pub view AmountsTable<T: fields.Fields + Owned + Copy>(
     amounts = rows.map(row => amount(row, column.field))
     (amounts + [amounts.sum()]).map(it => figures.amount(it, desk.sheet.reporting).char_count())
   })
+
   live most_across = paper_characters / max(@sizes.max() else 0, heading_size)
   live count = if printing.is_printing { (columns.size - 1).ceil_div(@most_across) } else { 1 }
 
