@@ -1,25 +1,12 @@
 // Booked adjustments, as they follow changes to the sheet.
 import test_tabs { BrowserTab, css }
 import ./fixtures { booked, lamps, lamps_with_lab, lamps_with_ranges, range, shop }
-import ./pages { enter, open_with, profits, rows, summary, toast }
+import ./pages {
+  adjustment, enter, invoices, open_with, profits, rows, summary, three_profits, toast,
+}
 import ./sheet { Expense }
 
 with test_tabs
-
-const names: List<Str> = ["Plant", "Brand", "Shop"]
-
-// Each adjustment's parties and lines. They come after the `others` invoices.
-fn adjustments(tab: BrowserTab, others: Int = 3) -> List<Text> {
-  tab.click("Invoices")
-  parties = tab.texts(css(".invoice h3"))[others..]
-  List.filled_by(parties.size, i => {
-    "{parties[i]}: {rows(tab, "Lines of invoice {others + i + 1}").join(", ")}"
-  })
-}
-
-fn invoice(parties: Str, code: Str, amount: Str) -> Text {
-  "{parties}: Year-end adjustment | {amount}, Total in {code} | {amount}"
-}
 
 // A company's row on the Year end tab, without its range.
 fn closing(tab: BrowserTab, index: Int) -> Text {
@@ -29,10 +16,12 @@ fn closing(tab: BrowserTab, index: Int) -> Text {
 }
 
 fn expect_lamps_booked(tab: BrowserTab) {
-  expect profits(tab, names) == ["EUR 3,180.00", "EUR 19,520.00", "EUR 2,400.00"]
+  expect three_profits(tab) == ["EUR 3,180.00", "EUR 19,520.00", "EUR 2,400.00"]
   expect summary(tab) == ["EUR 25,100.00", "EUR 3,500.00", "EUR 21,600.00"]
-  expect adjustments(tab)
-    == [invoice("Plant to Brand", "EUR", "1,180.00"), invoice("Shop to Brand", "USD", "2,250.00")]
+  expect invoices(tab)[3..] == [
+    adjustment("Plant to Brand", "EUR", "1,180.00"),
+    adjustment("Shop to Brand", "USD", "2,250.00"),
+  ]
   expect closing(tab, 0) == "Plant | 53,000.00 | 2,000.00 | 3.77% | Below | 1,180.00 | 3,180.00"
   expect closing(tab, 2) == "Shop | 80,000.00 | 600.00 | 0.75% | Below | 1,800.00 | 2,400.00"
   expect tab.is_checked("Book the adjustments")
@@ -40,7 +29,7 @@ fn expect_lamps_booked(tab: BrowserTab) {
 
 test "booking moves the profits and sends the invoices, which a reload keeps" {
   tab = open_with(lamps_with_ranges())
-  expect adjustments(tab).is_empty()
+  expect invoices(tab).size == 3
   tab.click("Year end")
   tab.click("Book the adjustments")
   expect tab.is_visible("2 adjustments are booked. Brand pays EUR 2,980.00 in all.")
@@ -49,7 +38,7 @@ test "booking moves the profits and sends the invoices, which a reload keeps" {
   expect_lamps_booked(tab)
 
   tab.click("Book the adjustments")
-  expect profits(tab, names) == ["EUR 2,000.00", "EUR 22,500.00", "EUR 600.00"]
+  expect three_profits(tab) == ["EUR 2,000.00", "EUR 22,500.00", "EUR 600.00"]
   tab.click("Undo")
   expect_lamps_booked(tab)
 }
@@ -104,16 +93,16 @@ test "an adjustment follows an expense, and the verdict goes by the percent as i
   tab = open_with(booked(lamps_with_ranges()))
   set_shop_expense(tab, "12,500.00")
   expect closing(tab, 2) == "Shop | 80,000.00 | 6,000.00 | 7.50% | Above | −3,600.00 | 2,400.00"
-  expect adjustments(tab)[1..] == [invoice("Brand to Shop", "EUR", "3,600.00")]
+  expect invoices(tab)[4..] == [adjustment("Brand to Shop", "EUR", "3,600.00")]
   expect profits(tab, ["Brand"]) == ["EUR 24,920.00"]
 
   set_shop_expense(tab, "18,005.00")
   expect closing(tab, 2) == "Shop | 80,000.00 | 1,596.00 | 2.00% | Within | – | 1,596.00"
-  expect adjustments(tab).size == 1 and profits(tab, ["Shop"]) == ["EUR 1,596.00"]
+  expect invoices(tab).size == 4 and profits(tab, ["Shop"]) == ["EUR 1,596.00"]
 
   set_shop_expense(tab, "18,006.25")
   expect closing(tab, 2) == "Shop | 80,000.00 | 1,595.00 | 1.99% | Below | 805.00 | 2,400.00"
-  expect adjustments(tab)[1..] == [invoice("Shop to Brand", "USD", "1,006.25")]
+  expect invoices(tab)[4..] == [adjustment("Shop to Brand", "USD", "1,006.25")]
   expect tab.has_text(
     css(`[aria-label="Invoice 5"]`),
     "It brings Shop to the median of its range. Both companies book EUR 805.00.",
@@ -124,7 +113,7 @@ test "a company that has sold nothing isn't tested" {
   tab = open_with(booked(lamps_with_ranges()))
   enter(tab, "In stock at Shop", "900")
   expect closing(tab, 2).starts_with("Shop | 0.00 | −15,400.00 | – | Not tested It has no sales")
-  expect profits(tab, names) == ["EUR 3,180.00", "EUR 21,320.00", "EUR −15,400.00"]
+  expect three_profits(tab) == ["EUR 3,180.00", "EUR 21,320.00", "EUR −15,400.00"]
   expect summary(tab) == ["EUR 9,100.00", "EUR 27,500.00", "EUR −18,400.00"]
 }
 
@@ -137,7 +126,7 @@ test "with nobody to keep what's left, nothing is adjusted, and one Undo brings 
   expect tab.has_text(css(".verdict"), "No company keeps what’s left")
   expect profits(tab, ["Plant", "Shop"]) == ["EUR 1,500.00", "EUR −4,400.00"]
   expect summary(tab) == ["EUR −2,900.00", "EUR 500.00", "EUR −3,400.00"]
-  expect adjustments(tab, others: 2).is_empty()
+  expect invoices(tab).size == 2
   tab.click("Undo")
   expect_lamps_booked(tab)
 }
@@ -145,8 +134,8 @@ test "with nobody to keep what's left, nothing is adjusted, and one Undo brings 
 test "a supplier is adjusted too, on a base without the fee that it passes through" {
   tab = open_with(booked(lamps_with_lab()))
   expect closing(tab, 3) == "Lab | 4,250.00 | 750.00 | 17.65% | Above | −537.50 | 212.50"
-  expect adjustments(tab, others: 4)[2..] == [invoice("Brand to Lab", "EUR", "537.50")]
-  expect profits(tab, names + ["Lab"])
+  expect invoices(tab)[6..] == [adjustment("Brand to Lab", "EUR", "537.50")]
+  expect profits(tab, ["Plant", "Brand", "Shop", "Lab"])
     == ["EUR 3,180.00", "EUR 15,557.50", "EUR 2,400.00", "EUR 212.50"]
   expect summary(tab) == ["EUR 21,350.00", "EUR 3,200.00", "EUR 18,150.00"]
 }

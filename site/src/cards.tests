@@ -2,7 +2,7 @@ import test_tabs { css }
 import ./drawn { drawn_sheet }
 import ./fixtures { company, kettles, kettles_in_stock, pumps }
 import ./money { Quote }
-import ./pages { card, enter, open_with, summary, toast }
+import ./pages { card, enter, open_with, paper_width, summary, toast }
 import ./report { Report, work_out }
 import ./rounding { TooLarge }
 import ./sheet { Company, Cost, Sheet }
@@ -195,7 +195,7 @@ test "every card shows its whole name and country, on a screen, a phone and pape
   var sheet = chain_of_ten(name)
   _ = sheet.add_supplier(Company { ..company(name, :eur, :markup, 5), country: name })
   tab = open_with(sheet)
-  for (width, is_printing) in [(1280, false), (360, false), (1030, true)] {
+  for (width, is_printing) in [(1280, false), (360, false), (paper_width, true)] {
     tab.resize(width, 800)
     tab.set_printing(is_printing)
     expect not tab.overflows_horizontally(css(".company header, .company header *"))

@@ -1,13 +1,8 @@
 import test_tabs { BrowserTab, css, open_tab }
 import ./fixtures { booked, chairs_with_royalties, kettles, kettles_in_stock, lamps_with_ranges }
-import ./pages { enter, open_with, profits, summary, toast }
+import ./pages { drop_file, enter, open_with, profits, summary, three_profits, toast }
 
 with test_tabs
-
-fn open_file(tab: BrowserTab, name: Str, text: Str) {
-  tab.add_file(name, "application/json", text.bytes)
-  tab.drop_files(css("main"), [name])
-}
 
 fn start(tab: BrowserTab, example: Example) {
   tab.click("New")
@@ -23,7 +18,7 @@ test "a sheet is saved to a file, and opened in another browser" {
   expect file.name == "Kettle Mk II.json"
 
   other = open_tab("/", browser: "other")
-  open_file(other, file.name, file.text())
+  drop_file(other, file.name, file.text())
   expect other.value("Product") == "Kettle Mk II"
   expect summary(other) == ["EUR 24,900.00", "EUR 7,300.00", "EUR 17,600.00"]
 }
@@ -37,7 +32,7 @@ test "a file that isn't a sheet, or that breaks a rule, is refused" {
     saved.replace(`"market_price":{"price":0`, `"market_price":{"price":-1`),
     saved.replace(`"price":304`, `"price":900000000000000`),
   )
-  open_file(tab, "odd.json", text)
+  drop_file(tab, "odd.json", text)
   expect toast(tab).starts_with("odd.json isn’t a sheet")
   expect tab.value("Product") == "Tern city e-bike"
 }
@@ -119,7 +114,7 @@ test "a file keeps the expenses, the ranges and the booking" {
   tab.click("Export")
   tab.click("Save the sheet to a file")
   other = open_tab("/", browser: "other")
-  open_file(other, "pumps.json", tab.downloads()[0].text())
+  drop_file(other, "pumps.json", tab.downloads()[0].text())
   expect profits(other, ["Thames Heating", "Porto Lab"]) == ["EUR 100,800.00", "EUR 6,800.00"]
 }
 
@@ -131,7 +126,7 @@ test "a file with a range or an expense that the forms would refuse is refused t
     saved.replace(`"upper":8.00`, `"upper":100.01`),
     saved.replace(`"coins":300000`, `"coins":-100`),
   )
-  open_file(tab, "odd.json", text)
+  drop_file(tab, "odd.json", text)
   expect toast(tab).starts_with("odd.json isn’t a sheet")
   expect tab.value("Product") == "Tern city e-bike"
 }
@@ -143,11 +138,10 @@ test "a file keeps the royalties, and is refused if it has one that a card would
   saved = tab.downloads()[0].text()
   other = open_tab("/", browser: "other")
   for odd in ["-1", "100.01", "2.555"] {
-    open_file(other, "{odd}.json", saved.replace(`"royalty": 5.00`, `"royalty": ` + odd))
+    drop_file(other, "{odd}.json", saved.replace(`"royalty": 5.00`, `"royalty": ` + odd))
     expect toast(other).starts_with("{odd}.json isn’t a sheet") and other.is_disabled("Undo")
   }
 
-  open_file(other, "chairs.json", saved)
-  expect profits(other, ["Plant", "Brand", "Shop"])
-    == ["EUR 3,900.00", "EUR 27,600.00", "EUR 12,000.00"]
+  drop_file(other, "chairs.json", saved)
+  expect three_profits(other) == ["EUR 3,900.00", "EUR 27,600.00", "EUR 12,000.00"]
 }

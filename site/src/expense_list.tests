@@ -1,10 +1,8 @@
 import test_tabs { BrowserTab, css, role }
 import ./fixtures { kettles, lamps, lamps_with_expenses }
-import ./pages { card, enter, open_with, profits, rows, summary, toast }
+import ./pages { card, enter, open_with, profits, rows, stock_rows, summary, three_profits, toast }
 
 with test_tabs
-
-const names: List<Str> = ["Plant", "Brand", "Shop"]
 
 fn add_expense(tab: BrowserTab, name: Str, payer: Str, sum: Str, currency: Str? = none) {
   tab.click("Add an expense")
@@ -17,15 +15,14 @@ fn add_expense(tab: BrowserTab, name: Str, payer: Str, sum: Str, currency: Str? 
 fn invoices_and_stock(tab: BrowserTab) -> List<Text> {
   tab.click("Invoices")
   invoices = tab.texts(css(".invoice"))
-  tab.click("Unsold stock")
-  stock = rows(tab, "Warehouses") + rows(tab, "Profit in stock")
+  stock = stock_rows(tab)
   tab.click("Cost sheet")
   invoices + stock
 }
 
 test "expenses come off the profits, and move no invoice and no warehouse" {
   tab = open_with(lamps())
-  expect profits(tab, names) == ["EUR 5,000.00", "EUR 22,500.00", "EUR 16,000.00"]
+  expect three_profits(tab) == ["EUR 5,000.00", "EUR 22,500.00", "EUR 16,000.00"]
   expect summary(tab) == ["EUR 43,500.00", "EUR 3,500.00", "EUR 40,000.00"]
   before = invoices_and_stock(tab)
 
@@ -37,7 +34,7 @@ test "expenses come off the profits, and move no invoice and no warehouse" {
     "Sales staff | Shop | USD 19,250.00 | 15,400.00",
     "All expenses | 18,400.00",
   ]
-  expect profits(tab, names) == ["EUR 2,000.00", "EUR 22,500.00", "EUR 600.00"]
+  expect three_profits(tab) == ["EUR 2,000.00", "EUR 22,500.00", "EUR 600.00"]
   expect summary(tab) == ["EUR 25,100.00", "EUR 3,500.00", "EUR 21,600.00"]
   expect invoices_and_stock(tab) == before and tab.count(css(".warning-note")) == 0
 }
@@ -55,14 +52,14 @@ test "an expense is changed, moved and removed, and each step is undone" {
   expect tab.value("Fixed sum") == "3,000.00"
   tab.type("Paid by", "Shop")
   enter(tab, "Fixed sum", "500.25")
-  expect profits(tab, names) == ["EUR 5,000.00", "EUR 22,500.00", "EUR 99.75"]
+  expect three_profits(tab) == ["EUR 5,000.00", "EUR 22,500.00", "EUR 99.75"]
 
   tab.click("Edit Sales staff of Shop")
   tab.click("Remove expense")
   expect toast(tab).starts_with("Removed Sales staff.")
     and profits(tab, ["Shop"]) == ["EUR 15,499.75"]
   for _ in 0..2 { tab.click("Undo") }
-  expect profits(tab, names) == ["EUR 2,000.00", "EUR 22,500.00", "EUR 600.00"]
+  expect three_profits(tab) == ["EUR 2,000.00", "EUR 22,500.00", "EUR 600.00"]
 }
 
 test "an expense that can't be one is refused with a message, and changes nothing" {

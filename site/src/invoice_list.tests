@@ -2,7 +2,7 @@ import test_tabs { BrowserTab, css, open_tab, role }
 import ./examples { Example }
 import ./fixtures { caps, kettles, kettles_in_stock, lamps, shop }
 import ./money { Quote }
-import ./pages { card, enter, open_with, rows, summary }
+import ./pages { card, enter, open_with, printed, rows, summary }
 
 with test_tabs
 
@@ -43,9 +43,7 @@ test "a printed invoice has room for a price with many decimals" {
   var sheet = Example.bikes.sheet()
   sheet.set_made(each(9_999_937, 39_999_937, 399_999_937))
   sheet.market_price = Quote { price: 1_490_000.25, currency: :usd, per: 1003 }
-  tab = open_with(sheet)
-  tab.resize(1030, 800)
-  tab.set_printing(true)
+  tab = printed(sheet)
   expect tab.value("Units made") == sheet.made.with_commas()
   expect not tab.overflows_horizontally(css(".invoice, .invoice .data-table"))
 }

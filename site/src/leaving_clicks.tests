@@ -3,7 +3,7 @@ import json
 import test_tabs { BrowserTab, css, role }
 import ./fixtures { chairs, cost, lamps, maker }
 import ./money { Price }
-import ./pages { open_with, the_three, toast }
+import ./pages { open_with, three_profits, toast }
 import ./sheet { Sheet }
 
 with test_tabs
@@ -37,7 +37,7 @@ test "a switch goes on after a first royalty, which moves it" {
   tab.type("Royalty for Shop", "5")
   press(tab, "Pass through Parts")
   expect tab.is_checked("Pass through Parts")
-  expect the_three(tab) == ["0.00", "38,000.00", "6,000.00"]
+  expect three_profits(tab) == ["EUR 0.00", "EUR 38,000.00", "EUR 6,000.00"]
 }
 
 test "a tab or a button works after a first royalty too" {
@@ -45,7 +45,8 @@ test "a tab or a button works after a first royalty too" {
   tab = open_large(chairs())
   tab.type("Royalty for Shop", "5")
   press(tab, target)
-  expect tab.is_visible(due) and the_three(tab) == ["5,000.00", "26,500.00", "12,000.00"]
+  expect tab.is_visible(due)
+    and three_profits(tab) == ["EUR 5,000.00", "EUR 26,500.00", "EUR 12,000.00"]
 }
 
 test "a switch goes on after a price that moves its row, and no other does" {
@@ -53,7 +54,7 @@ test "a switch goes on after a price that moves its row, and no other does" {
   tab.click("A unit")
   tab.type("Price of Legs", "99")
   press(tab, "Pass through Seat")
-  expect tab.value("Price of Legs") == "99.00" and the_three(tab)[0] == "15,400.00"
+  expect tab.value("Price of Legs") == "99.00" and three_profits(tab)[0] == "EUR 15,400.00"
   expect ["Legs", "Seat", "Back", "Arms"].filter(it => tab.is_checked("Pass through {it}"))
     == ["Seat"]
 }

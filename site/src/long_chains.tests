@@ -4,28 +4,18 @@ import ./drawn { drawn_royalties }
 import ./fixtures { booked, company, cost, hub, long_chain, long_names, range }
 import ./flow { most_units }
 import ./money { Price }
-import ./pages { card, open_on_phone, open_with }
+import ./pages { card, open_on_phone, paper_width, printed }
 import ./report { work_out }
 import ./rounding { TooLarge }
 import ./sheet { Company, Cost, Expense, Sheet, Supplier }
 
 with test_tabs
 
-// A4 landscape, less its margins.
-const paper_width = 1030
-
 const card_parts = ".company, .company :is(div, h3, p, dt, dd, .number-field)"
 
 const letters: List<Text> = ["A", "B", "C", "D", "E", "F", "G", "H", "I", "J"]
 
 fn the_six() -> Sheet { long_chain(long_names[..6], :eur, 5000, 500, 1490, 200) }
-
-fn printed(sheet: Sheet) -> BrowserTab {
-  tab = open_with(sheet)
-  tab.resize(paper_width, 700)
-  tab.set_printing(true)
-  tab
-}
 
 fn is_within(tab: BrowserTab, selector: Str, width: Int) -> Bool {
   tab.bounding_boxes(css(selector)).all(box => box.x >= 0.0 and box.x + box.width <= F64(width))

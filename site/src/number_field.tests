@@ -2,7 +2,7 @@ import test_tabs { css }
 import ./fixtures { hub, kettles, maker }
 import ./flow { most_units }
 import ./money { Quote }
-import ./pages { open_with }
+import ./pages { open_with, put_on_paper }
 import ./policy { Policy }
 import ./sheet { Company, Cost, Sheet }
 
@@ -34,7 +34,6 @@ test "every field shows its whole number, on a screen, a phone and paper" with t
     }
   }
 
-  tab.resize(1030, 800)
-  tab.set_printing(true)
+  put_on_paper(tab)
   expect not tab.overflows_horizontally(css(".number-field"))
 }

@@ -18,6 +18,25 @@ fn load(tab: BrowserTab, sheet: Sheet) -> BrowserTab {
   tab
 }
 
+// A4 landscape, less its margins.
+pub const paper_width = 1030
+
+pub fn put_on_paper(tab: BrowserTab) {
+  tab.resize(paper_width, 700)
+  tab.set_printing(true)
+}
+
+pub fn printed(sheet: Sheet) -> BrowserTab {
+  tab = open_with(sheet)
+  put_on_paper(tab)
+  tab
+}
+
+pub fn drop_file(tab: BrowserTab, name: Str, text: Str) {
+  tab.add_file(name, "application/json", text.bytes)
+  tab.drop_files(css("main"), [name])
+}
+
 // Company profits, internal profit in unsold stock, and the group's profit.
 pub fn summary(tab: BrowserTab) -> List<Text> { tab.texts(css(".summary dd")) }
 
@@ -53,6 +72,15 @@ pub fn profits(tab: BrowserTab, names: [Str]) -> List<Text> {
   names.map(name => card(tab, name).last() else panic("a card has a profit"))
 }
 
+// The chain of the lamps and of the chairs.
+const three_names: List<Str> = ["Plant", "Brand", "Shop"]
+
+pub fn three_profits(tab: BrowserTab) -> List<Text> { profits(tab, three_names) }
+
+pub fn three_royalties(tab: BrowserTab) -> List<Text> {
+  three_names.map(name => tab.value("Royalty for {name}"))
+}
+
 // Each row of a table, as the texts of its cells that aren't empty.
 pub fn rows(tab: BrowserTab, label: Str) -> List<Text> {
   row = `table[aria-label="` + label + `"] tbody tr`
@@ -61,9 +89,33 @@ pub fn rows(tab: BrowserTab, label: Str) -> List<Text> {
   })
 }
 
-// What Plant, Brand and Shop earn, in euros.
-pub fn the_three(tab: BrowserTab) -> List<Text> {
-  profits(tab, ["Plant", "Brand", "Shop"]).map(profit => profit.replace("EUR ", ""))
+// Each invoice's parties and lines.
+pub fn invoices(tab: BrowserTab) -> List<Text> {
+  tab.click("Invoices")
+  parties = tab.texts(css(".invoice h3"))
+  List.filled_by(parties.size, i => {
+    "{parties[i]}: {rows(tab, "Lines of invoice {i + 1}").join(", ")}"
+  })
+}
+
+// How `invoices` gives a royalty.
+pub fn royalty(parties: Str, code: Str, amount: Str) -> Text {
+  one_line_invoice("Royalty", parties, code, amount)
+}
+
+// How `invoices` gives an adjustment.
+pub fn adjustment(parties: Str, code: Str, amount: Str) -> Text {
+  one_line_invoice("Year-end adjustment", parties, code, amount)
+}
+
+fn one_line_invoice(item: Str, parties: Str, code: Str, amount: Str) -> Text {
+  "{parties}: {item} | {amount}, Total in {code} | {amount}"
+}
+
+// The rows of both tables on the Unsold stock tab.
+pub fn stock_rows(tab: BrowserTab) -> List<Text> {
+  tab.click("Unsold stock")
+  rows(tab, "Warehouses") + rows(tab, "Profit in stock")
 }
 
 // The label of each field, select and slider that shows, and what's in it.

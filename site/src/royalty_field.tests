@@ -2,60 +2,44 @@
 import json
 import test_tabs { BrowserTab, css }
 import ./fixtures { chairs, chairs_with_royalties, maker, range, shop }
-import ./pages { enter, open_with, profits, rows, summary, toast }
+import ./pages {
+  adjustment, enter, invoices, open_with, rows, royalty, stock_rows, summary, three_profits,
+  three_royalties, toast,
+}
 import ./sheet { Expense, Sheet }
 
 with test_tabs
 
-const names: List<Str> = ["Plant", "Brand", "Shop"]
 const usual_totals: List<Text> = ["EUR 43,500.00", "EUR 3,500.00", "EUR 40,000.00"]
-
-// Each invoice's parties and lines.
-fn invoices(tab: BrowserTab) -> List<Text> {
-  tab.click("Invoices")
-  parties = tab.texts(css(".invoice h3"))
-  List.filled_by(parties.size, i => {
-    "{parties[i]}: {rows(tab, "Lines of invoice {i + 1}").join(", ")}"
-  })
-}
-
-fn royalty(parties: Str, code: Str, amount: Str) -> Text {
-  "{parties}: Royalty | {amount}, Total in {code} | {amount}"
-}
-
-fn warehouses(tab: BrowserTab) -> List<Text> {
-  tab.click("Unsold stock")
-  rows(tab, "Warehouses") + rows(tab, "Profit in stock")
-}
-
-fn percents(tab: BrowserTab) -> List<Text> { names.map(name => tab.value("Royalty for {name}")) }
 
 fn notes(tab: BrowserTab) -> List<Text> { tab.texts(css(".royalty .note")) }
 
 fn expect_both_paid(tab: BrowserTab) {
   expect invoices(tab)[3..]
     == [royalty("Brand to Plant", "CHF", "1,045.00"), royalty("Brand to Shop", "CHF", "3,800.00")]
-  expect profits(tab, names) == ["EUR 3,900.00", "EUR 27,600.00", "EUR 12,000.00"]
+  expect three_profits(tab) == ["EUR 3,900.00", "EUR 27,600.00", "EUR 12,000.00"]
   expect summary(tab) == usual_totals
-  expect percents(tab) == ["2", "0", "5"]
+  expect three_royalties(tab) == ["2", "0", "5"]
   expect notes(tab) == ["It pays EUR 1,100.00", "It pays EUR 4,000.00"]
 }
 
 test "a royalty moves two profits and nothing else, and one Undo takes it away" {
   tab = open_with(chairs())
-  (held, sent) = (warehouses(tab), invoices(tab))
+  (held, sent) = (stock_rows(tab), invoices(tab))
   expect tab.count(css(".caveat")) == 0
   enter(tab, "Royalty for Shop", "5")
-  expect warehouses(tab) == held
+  expect stock_rows(tab) == held
   expect invoices(tab) == sent + [royalty("Brand to Shop", "CHF", "3,800.00")]
   expect tab.has_text(css(`[aria-label="Invoice 4"]`), "Both companies book EUR 4,000.00.")
-  expect profits(tab, names) == ["EUR 5,000.00", "EUR 26,500.00", "EUR 12,000.00"]
+  expect three_profits(tab) == ["EUR 5,000.00", "EUR 26,500.00", "EUR 12,000.00"]
   expect summary(tab) == usual_totals and tab.count(css(".warning-note")) == 0
   expect tab.texts(css(".caveat")) == ["Before royalties", "Before royalties"]
 
   tab.click("Undo")
-  expect profits(tab, names) == ["EUR 5,000.00", "EUR 22,500.00", "EUR 16,000.00"]
-  expect invoices(tab) == sent and percents(tab) == ["0", "0", "0"] and tab.is_disabled("Undo")
+  expect three_profits(tab) == ["EUR 5,000.00", "EUR 22,500.00", "EUR 16,000.00"]
+  expect invoices(tab) == sent
+    and three_royalties(tab) == ["0", "0", "0"]
+    and tab.is_disabled("Undo")
 }
 
 test "the royalties' invoices are in the chain's order, and a reload keeps them" {
@@ -82,9 +66,8 @@ test "the year's end tests the profit after royalties, and booking reaches the m
   ]
 
   tab.click("Book the adjustments")
-  expect invoices(tab)[5..]
-    == ["Plant to Brand: Year-end adjustment | 2,346.00, Total in EUR | 2,346.00"]
-  expect profits(tab, names) == ["EUR 3,246.00", "EUR 25,254.00", "EUR 2,000.00"]
+  expect invoices(tab)[5..] == [adjustment("Plant to Brand", "EUR", "2,346.00")]
+  expect three_profits(tab) == ["EUR 3,246.00", "EUR 25,254.00", "EUR 2,000.00"]
   expect summary(tab) == ["EUR 30,500.00", "EUR 3,500.00", "EUR 27,000.00"]
 }
 
@@ -93,7 +76,7 @@ test "a company that has sold nothing gets no invoice for its royalty" {
   expect_both_paid(tab)
   enter(tab, "In stock at Shop", "900")
   expect invoices(tab)[3..] == [royalty("Brand to Plant", "CHF", "1,045.00")]
-  expect profits(tab, names) == ["EUR 3,900.00", "EUR 23,600.00", "EUR 0.00"]
+  expect three_profits(tab) == ["EUR 3,900.00", "EUR 23,600.00", "EUR 0.00"]
   expect summary(tab) == ["EUR 27,500.00", "EUR 27,500.00", "EUR 0.00"]
   expect notes(tab)[1] == "Not paid, since it comes to less than a coin"
 }
@@ -104,15 +87,15 @@ test "royalties go to whichever company keeps what's left, and each keeps its pe
   tab.type("How Brand earns", "Markup on cost")
   enter(tab, "Percent for Brand", "20")
   expect invoices(tab).size == 3 and tab.count(css(".caveat")) == 0
-  expect profits(tab, names) == ["EUR 5,000.00", "EUR 9,900.00", "EUR 13,200.00"]
-  expect percents(tab) == ["2", "0", "5"]
+  expect three_profits(tab) == ["EUR 5,000.00", "EUR 9,900.00", "EUR 13,200.00"]
+  expect three_royalties(tab) == ["2", "0", "5"]
   expect notes(tab) == List.filled(2, Text("Not paid, since no company keeps what’s left"))
 
   tab.type("How Shop earns", "Keeps what’s left")
   expect invoices(tab)[3..] == [royalty("Shop to Plant", "USD", "1,375.00")]
-  expect profits(tab, names) == ["EUR 3,900.00", "EUR 9,900.00", "EUR 28,300.00"]
+  expect three_profits(tab) == ["EUR 3,900.00", "EUR 9,900.00", "EUR 28,300.00"]
   expect summary(tab) == ["EUR 42,100.00", "EUR 2,100.00", "EUR 40,000.00"]
-  expect percents(tab) == ["2", "0", "5"]
+  expect three_royalties(tab) == ["2", "0", "5"]
   expect notes(tab) == ["It pays EUR 1,100.00", "Not paid, since it keeps what’s left"]
 
   tab.type("How Brand earns", "Keeps what’s left")
@@ -127,7 +110,7 @@ test "a royalty is rounded once in the reporting currency, and its invoice is tr
   expect invoices(tab)[2].ends_with("Total in EUR | 80,059.80")
   expect invoices(tab)[3..] == [royalty("Brand to Shop", "CHF", "1,901.43")]
   expect notes(tab) == ["It pays EUR 2,001.50"]
-  expect profits(tab, names) == ["EUR 5,000.00", "EUR 24,645.50", "EUR 14,010.46"]
+  expect three_profits(tab) == ["EUR 5,000.00", "EUR 24,645.50", "EUR 14,010.46"]
 }
 
 test "a royalty that's negative, past 100% or too fine is refused with a message" {
@@ -147,10 +130,12 @@ test "a royalty of 100 is accepted, and one that's 0 or cleared is the same as n
   tab = open_with(chairs())
   enter(tab, "Royalty for Shop", "100")
   expect invoices(tab)[3..] == [royalty("Brand to Shop", "CHF", "76,000.00")]
-  expect profits(tab, names) == ["EUR 5,000.00", "EUR 102,500.00", "EUR −64,000.00"]
+  expect three_profits(tab) == ["EUR 5,000.00", "EUR 102,500.00", "EUR −64,000.00"]
   enter(tab, "Royalty for Shop", each("0", ""))
   expect json.decode<Sheet>(tab.stored(:local, "sheet") else "") == chairs()
-  expect invoices(tab).size == 3 and notes(tab).is_empty() and percents(tab) == ["0", "0", "0"]
+  expect invoices(tab).size == 3
+    and notes(tab).is_empty()
+    and three_royalties(tab) == ["0", "0", "0"]
 }
 
 test "the invoices follow when a payer, or the company that's paid, is removed" {

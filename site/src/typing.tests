@@ -4,17 +4,14 @@ import test_tabs { BrowserTab, css, open_tab, wait }
 import ./examples { Example }
 import ./fixtures { chairs, lamps }
 import ./pages {
-  click_empty, entries, fields, open_with, parts_with_fields, rows, summary, text_fields, the_three,
-  toast,
+  click_empty, drop_file, entries, fields, open_with, parts_with_fields, rows, summary, text_fields,
+  three_profits, toast,
 }
 import ./sheet { Sheet }
 
 with test_tabs
 
-fn drop_sheet(tab: BrowserTab, sheet: Sheet) {
-  tab.add_file("sheet.json", "application/json", json.encode(sheet).bytes)
-  tab.drop_files(css(".wordmark"), ["sheet.json"])
-}
+fn drop_sheet(tab: BrowserTab, sheet: Sheet) { drop_file(tab, "sheet.json", json.encode(sheet)) }
 
 test "what's typed for the e-bikes doesn't end up in the coffee" {
   set_time_limit(2m)
@@ -39,14 +36,14 @@ test "printing enters a percent that's been typed" {
   tab.set_printing(true)
   expect tab.value("Percent for Plant") == "25"
   expect rows(tab, "Lines of invoice 1")[0] == "Chair | 1,000 | 62.50 | 62,500.00"
-  expect the_three(tab) == ["12,500.00", "15,750.00", "16,000.00"]
+  expect three_profits(tab) == ["EUR 12,500.00", "EUR 15,750.00", "EUR 16,000.00"]
 }
 
 test "printing enters a price that's been typed" {
   tab = open_with(chairs())
   tab.type("Price of Parts", "60")
   tab.set_printing(true)
-  expect the_three(tab) == ["6,000.00", "12,600.00", "16,000.00"]
+  expect three_profits(tab) == ["EUR 6,000.00", "EUR 12,600.00", "EUR 16,000.00"]
   tab.set_printing(false)
   expect tab.value("Price of Parts") == "60.00"
 }
@@ -56,7 +53,7 @@ test "printing refuses what isn't a number, and has the sheet's own" {
   tab.type("Price of Parts", "abc")
   tab.set_printing(true)
   expect tab.value("Price of Parts") == "50.00"
-  expect the_three(tab) == ["5,000.00", "22,500.00", "16,000.00"]
+  expect three_profits(tab) == ["EUR 5,000.00", "EUR 22,500.00", "EUR 16,000.00"]
   tab.set_printing(false)
   expect toast(tab).starts_with("Enter a number that isn’t negative")
 }

@@ -2,18 +2,20 @@
 import random
 import test_tabs { BrowserTab, css }
 import ./fixtures { chairs }
-import ./pages { click_empty, enter, entries, open_with, parts_with_fields, text_fields, the_three }
+import ./pages {
+  click_empty, enter, entries, open_with, parts_with_fields, text_fields, three_profits,
+}
 
 with test_tabs
 
 // Shop's royalty, the price of the parts, and what the three earn.
 fn state(tab: BrowserTab) -> List<Text> {
-  [tab.value("Royalty for Shop"), tab.value("Price of Parts")].list() + the_three(tab)
+  [tab.value("Royalty for Shop"), tab.value("Price of Parts")].list() + three_profits(tab)
 }
 
-const with_neither: List<Text> = ["0", "50.00", "5,000.00", "22,500.00", "16,000.00"]
-const with_royalty: List<Text> = ["5", "50.00", "5,000.00", "26,500.00", "12,000.00"]
-const with_both: List<Text> = ["5", "60.00", "6,000.00", "16,600.00", "12,000.00"]
+const with_neither: List<Text> = ["0", "50.00", "EUR 5,000.00", "EUR 22,500.00", "EUR 16,000.00"]
+const with_royalty: List<Text> = ["5", "50.00", "EUR 5,000.00", "EUR 26,500.00", "EUR 12,000.00"]
+const with_both: List<Text> = ["5", "60.00", "EUR 6,000.00", "EUR 16,600.00", "EUR 12,000.00"]
 
 test "Ctrl+Z undoes two entries in turn, and Ctrl+Shift+Z brings them back" {
   (leave, is_clicking) = (each("enter", "tab"), each(false, true))

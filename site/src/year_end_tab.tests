@@ -1,11 +1,9 @@
 import test_tabs { BrowserTab, css, open_tab, role }
 import ./fixtures { lamps_with_expenses, lamps_with_ranges }
-import ./pages { click_outside, enter, open_with, profits, rows, summary, toast }
+import ./pages { click_outside, enter, open_with, rows, summary, three_profits, toast }
 import ./sheet { Sheet }
 
 with test_tabs
-
-const names: List<Str> = ["Plant", "Brand", "Shop"]
 
 fn open_year_end(sheet: Sheet) -> BrowserTab {
   tab = open_with(sheet)
@@ -38,7 +36,7 @@ test "a company outside its range is due an adjustment, which moves no profit ye
     "All companies | 25,100.00 | 0.00 | 25,100.00",
   ]
   expect outcome_on(tab) == "2 adjustments are only proposed. Brand would pay EUR 2,980.00 in all."
-  expect profits(tab, names) == ["EUR 2,000.00", "EUR 22,500.00", "EUR 600.00"]
+  expect three_profits(tab) == ["EUR 2,000.00", "EUR 22,500.00", "EUR 600.00"]
   expect summary(tab) == ["EUR 25,100.00", "EUR 3,500.00", "EUR 21,600.00"]
 }
 
