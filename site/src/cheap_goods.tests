@@ -1,11 +1,13 @@
 // Goods that cost under a cent, in batches so large that a price's last decimals are real money.
 import test_tabs { css }
-import ./fixtures { caps, company, cost, hub, maker }
+import ./fixtures { caps, company, cost, maker }
 import ./money { Price, Quote }
 import ./pages { card, enter, open_with, profits, rows, summary, toast }
-import ./sheet { Cost, Sheet }
+import ./sheet { CompanyId, Cost, Sheet }
 
 with test_tabs
+
+const dist = CompanyId(1)
 
 fn plant_and_dist(product: Str, made: Int) -> Sheet {
   var sheet = Sheet(product, company("Plant", :eur, :markup, 5), made)
@@ -21,7 +23,7 @@ fn lined_caps() -> Sheet {
   var sheet = plant_and_dist("Cap", 200_000_000)
   costs: List<(Text, Price)> = [("Resin", 6.45), ("Liner", 0.84), ("Ink", 0.04), ("Molding", 1.13)]
   for (name, price) in costs { sheet.add_cost(bulk(name, price, 1000)) }
-  sheet.set_stock(hub, 10_000_000)
+  sheet.set_stock(dist, 10_000_000)
   sheet
 }
 
@@ -76,7 +78,7 @@ test "a line at cost has those decimals too" {
 fn resin_caps(price: Price, per: Int) -> Sheet {
   var sheet = plant_and_dist("Cap", 200_000_000)
   sheet.add_cost(bulk("Resin", price, per))
-  sheet.set_stock(hub, 10_000_000)
+  sheet.set_stock(dist, 10_000_000)
   sheet
 }
 

@@ -6,8 +6,11 @@ import ./policy { Method, Percent, Policy }
 import ./sheet { Company, CompanyId, Cost, Expense, Sheet, Supplier }
 import ./unit_price { UnitPrice }
 
+// The ids go by the order in which companies are added. The second is Hub on the kettles, the caps
+// and the pumps, and Brand on the lamps and the chairs.
 pub const maker = CompanyId(0)
 pub const hub = CompanyId(1)
+pub const brand = CompanyId(1)
 pub const shop = CompanyId(2)
 pub const lab = CompanyId(3)
 
@@ -92,18 +95,25 @@ pub fn valves() -> Sheet {
   sheet
 }
 
-// Plant makes 1,000 lamps, and Brand keeps what's left of 110. A euro is 1.25 dollars. The three
-// earn 5,000, 22,500 and 16,000, and 3,500 of that is in the warehouses of Brand and Shop.
-pub fn lamps() -> Sheet {
-  var sheet = Sheet("Lamp", company("Plant", :eur, :markup, 10), 1000)
+// Plant makes 1,000 from parts at 50, and Brand keeps what's left of 100. A euro is 1.25 dollars.
+// The three earn 5,000, 22,500 and 16,000, and 3,500 of that is in the warehouses of Brand and Shop.
+fn plant_brand_and_shop(product: Str, brand_currency: Currency) -> Sheet {
+  var sheet = Sheet(product, company("Plant", :eur, :markup, 10), 1000)
   sheet.rates.entered[:usd] = 1.25
-  _ = sheet.add_to_chain(company("Brand", :eur, :markup, 5))
+  _ = sheet.add_to_chain(company("Brand", brand_currency, :markup, 5))
   _ = sheet.add_to_chain(company("Shop", :usd, :margin, 20))
   sheet.add_cost(cost("Parts", maker, 50, :eur))
+  sheet.market_price = Quote { price: 100, currency: :eur }
+  sheet.set_principal(brand)
+  for id in [brand, shop] { sheet.set_stock(id, 100) }
+  sheet
+}
+
+// Plant also passes through freight of 10, which customers pay back, so the profits are the same.
+pub fn lamps() -> Sheet {
+  var sheet = plant_brand_and_shop("Lamp", :eur)
   sheet.add_cost(Cost { ..cost("Freight", maker, 10, :eur), is_passed_through: true })
-  sheet.market_price = Quote { price: 110, currency: :eur }
-  sheet.set_principal(hub)
-  for id in [hub, shop] { sheet.set_stock(id, 100) }
+  sheet.market_price.price = 110
   sheet
 }
 
@@ -133,24 +143,16 @@ pub fn lamps_with_lab() -> Sheet {
   supplier = Supplier.group(sheet.add_supplier(company("Lab", :eur, :markup, 25)))
   sheet.add_expense(lab, Expense { name: "Rent", currency: :eur, coins: 250_00 })
   sheet.set_range(lab, range(:total_costs, 3, 5, 7))
-  sheet.add_cost(Cost { ..cost("Testing", hub, 4, :eur), supplier })
-  sheet.add_cost(Cost { ..cost("Fee", hub, 1, :eur), supplier, is_passed_through: true })
+  sheet.add_cost(Cost { ..cost("Testing", brand, 4, :eur), supplier })
+  sheet.add_cost(Cost { ..cost("Fee", brand, 1, :eur), supplier, is_passed_through: true })
   sheet.market_price.price = 111
   sheet
 }
 
-// Plant makes 1,000 chairs, and Brand keeps what's left of 100. A euro is 1.25 dollars or 0.95
-// francs. The three earn 5,000, 22,500 and 16,000, and 3,500 of that is in the warehouses.
+// Nothing is passed through, and Brand invoices in francs, of which a euro is 0.95.
 pub fn chairs() -> Sheet {
-  var sheet = Sheet("Chair", company("Plant", :eur, :markup, 10), 1000)
-  sheet.rates.entered[:usd] = 1.25
+  var sheet = plant_brand_and_shop("Chair", :chf)
   sheet.rates.entered[:chf] = 0.95
-  _ = sheet.add_to_chain(company("Brand", :chf, :markup, 5))
-  _ = sheet.add_to_chain(company("Shop", :usd, :margin, 20))
-  sheet.add_cost(cost("Parts", maker, 50, :eur))
-  sheet.market_price = Quote { price: 100, currency: :eur }
-  sheet.set_principal(hub)
-  for id in [hub, shop] { sheet.set_stock(id, 100) }
   sheet
 }
 

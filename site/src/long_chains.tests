@@ -1,7 +1,7 @@
 // Chains that are too long for one row, on paper and on a phone.
 import test_tabs { BoundingBox, BrowserTab, css }
 import ./drawn { drawn_royalties }
-import ./fixtures { booked, company, cost, hub, long_chain, long_names, range }
+import ./fixtures { booked, company, cost, long_chain, long_names, range }
 import ./flow { most_units }
 import ./money { Price }
 import ./pages { card, open_on_phone, paper_width, printed }
@@ -79,7 +79,8 @@ fn at_the_limits(size: Int, made: Int, parts: Price) -> Sheet {
   var sheet = long_chain(long_names[..size], :idr, made, parts, parts, made / 20)
   supplier = Supplier.group(sheet.add_supplier(company("{long_names[6]} Lab", :idr, :markup, 10)))
   name = "Testing and certification for the European and American markets"
-  sheet.add_cost(Cost { ..cost(name, hub, Price.units(parts.units / 7), :idr), supplier })
+  buyer = sheet.chain[1].company
+  sheet.add_cost(Cost { ..cost(name, buyer, Price.units(parts.units / 7), :idr), supplier })
   for stop in copy sheet.chain {
     sheet.set_royalty(stop.company, 12.25)
     sheet.set_range(stop.company, range(:total_costs, -12.25, 33.75, 45.75))

@@ -1,6 +1,6 @@
 import ./drawn { Reach, drawn_royalties, drawn_sheet, drawn_year }
 import ./fixtures {
-  cost, exactly, hub, kettles, kettles_in_stock, lab, lamps_with_expenses, maker, shop,
+  brand, cost, exactly, hub, kettles, kettles_in_stock, lab, lamps_with_expenses, maker, shop,
 }
 import ./money { Currency, Price, Quote }
 import ./rounding { largest }
@@ -191,7 +191,7 @@ test "at any size, the rows that the page shows add up to the books" (seed: u64,
 
 test "expenses come off their companies' profits and the group's" {
   books = work_out(lamps_with_expenses()).books
-  expect [maker, hub, shop].map(id => books.account(id).profit()) == [2000_00, 22_500_00, 600_00]
+  expect [maker, brand, shop].map(id => books.account(id).profit()) == [2000_00, 22_500_00, 600_00]
   expect (books.profit_in_stock(), books.group_profit()) == (3500_00, 21_600_00)
 }
 

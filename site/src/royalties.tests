@@ -1,13 +1,13 @@
 import ./arms_length { Measure }
 import ./drawn { Reach, drawn_royalties, drawn_year }
-import ./fixtures { chairs, chairs_with_royalties, hub, lamps, maker, range, shop }
+import ./fixtures { brand, chairs, chairs_with_royalties, lamps, maker, range, shop }
 import ./money { Quote }
 import ./report { work_out }
 import ./sheet { CompanyId }
 
 fn profits_on(sheet: Sheet) -> List<Int> {
   books = work_out(sheet).books
-  [maker, hub, shop].map(id => books.account(id).profit())
+  [maker, brand, shop].map(id => books.account(id).profit())
 }
 
 fn paid_on(sheet: Sheet) -> List<(CompanyId, Int)> {
@@ -16,15 +16,15 @@ fn paid_on(sheet: Sheet) -> List<(CompanyId, Int)> {
 
 test "each royalty is an invoice from the company that keeps what's left, in its currency" {
   expect work_out(chairs_with_royalties()).royalties == [
-    LumpSum { seller: hub, buyer: maker, currency: :chf, amount: 1045_00, reported: 1100_00 },
-    LumpSum { seller: hub, buyer: shop, currency: :chf, amount: 3800_00, reported: 4000_00 },
+    LumpSum { seller: brand, buyer: maker, currency: :chf, amount: 1045_00, reported: 1100_00 },
+    LumpSum { seller: brand, buyer: shop, currency: :chf, amount: 3800_00, reported: 4000_00 },
   ]
   expect profits_on(chairs_with_royalties()) == [3900_00, 27_600_00, 12_000_00]
 }
 
 test "the invoices follow the chain when a company is moved" {
   var sheet = chairs_with_royalties()
-  sheet.move(hub, 0)
+  sheet.move(brand, 0)
   expect paid_on(sheet).map(it => it.0) == [maker, shop]
   sheet.move(shop, 1)
   expect paid_on(sheet).map(it => it.0) == [shop, maker]
@@ -57,8 +57,8 @@ test "no royalty is paid on what's passed through, at a market price too" {
 test "a royalty that's received is in the profit, and in neither base" {
   (measure, base) = each((Measure.operating_margin, 72_000_00), (Measure.total_costs, 49_500_00))
   var sheet = chairs_with_royalties()
-  sheet.set_range(hub, range(measure, 1, 2, 3))
-  found = work_out(sheet).assessments[hub]
+  sheet.set_range(brand, range(measure, 1, 2, 3))
+  found = work_out(sheet).assessments[brand]
   expect (found.profit, found.base) == (27_600_00, base)
 }
 

@@ -1,6 +1,6 @@
 import ./drawn { Reach, drawn_royalties, drawn_year }
 import ./fixtures {
-  booked, company, cost, hub, lab, lamps_with_lab, lamps_with_ranges, maker, range, shop,
+  booked, brand, company, cost, lab, lamps_with_lab, lamps_with_ranges, maker, range, shop,
 }
 import ./report { work_out }
 import ./sheet { Cost }
@@ -47,9 +47,10 @@ test "the measure is the range's, whatever the card says" {
 
 test "the company that keeps what's left isn't tested, even if it has a range" {
   var sheet = lamps_with_ranges()
-  expect assessed(sheet, hub) == Assessment { profit: 22_500_00, finding: :untested(:is_principal) }
-  sheet.set_range(hub, range(:operating_margin, 1, 2, 3))
-  expect assessed(sheet, hub) == Assessment {
+  expect assessed(sheet, brand)
+    == Assessment { profit: 22_500_00, finding: :untested(:is_principal) }
+  sheet.set_range(brand, range(:operating_margin, 1, 2, 3))
+  expect assessed(sheet, brand) == Assessment {
     profit: 22_500_00,
     base: 72_000_00,
     percent: 31_25,
@@ -74,18 +75,18 @@ test "each booked adjustment is an invoice from the company that gains, in its c
   expect work_out(lamps_with_lab()).adjustments.is_empty()
   report = work_out(booked(lamps_with_lab()))
   expect report.adjustments == [
-    LumpSum { seller: maker, buyer: hub, currency: :eur, amount: 1180_00, reported: 1180_00 },
-    LumpSum { seller: shop, buyer: hub, currency: :usd, amount: 2250_00, reported: 1800_00 },
-    LumpSum { seller: hub, buyer: lab, currency: :eur, amount: 537_50, reported: 537_50 },
+    LumpSum { seller: maker, buyer: brand, currency: :eur, amount: 1180_00, reported: 1180_00 },
+    LumpSum { seller: shop, buyer: brand, currency: :usd, amount: 2250_00, reported: 1800_00 },
+    LumpSum { seller: brand, buyer: lab, currency: :eur, amount: 537_50, reported: 537_50 },
   ]
-  expect [maker, hub, shop, lab].map(id => report.books.account(id).profit())
+  expect [maker, brand, shop, lab].map(id => report.books.account(id).profit())
     == [3180_00, 15_557_50, 2400_00, 212_50]
 }
 
 test "a company that's outside its range by less than a coin gets no invoice" {
   var sheet = booked(lamps_with_ranges())
   tiny = sheet.add_supplier(company("Tiny", :eur, :markup, 0))
-  sheet.add_cost(Cost { ..cost("Ink", hub, 0.0001, :eur), supplier: :group(tiny) })
+  sheet.add_cost(Cost { ..cost("Ink", brand, 0.0001, :eur), supplier: :group(tiny) })
   sheet.set_range(tiny, range(:total_costs, 1, 2, 3))
   report = work_out(sheet)
   expect report.assessments[tiny].finding == :tested(:below) and report.adjustments.size == 2
