@@ -1,6 +1,6 @@
 import test_tabs { css, open_blank_tab, open_tab, role }
 import ./examples { Example }
-import ./fixtures { kettles_in_stock }
+import ./fixtures { kettles_in_stock, lamps_with_expenses }
 import ./pages { click_outside, enter, open_with, summary }
 
 with test_tabs
@@ -51,6 +51,26 @@ test "a sheet is built from nothing" {
 
   // The factory earns 2 on each of 1,000, and the showroom sells 600 of them for 60.
   expect summary(tab) == ["EUR 12,800.00", "EUR 800.00", "EUR 12,000.00"]
+}
+
+test "each form has its own heading and buttons, and closes at Escape" {
+  (part, opener, title, buttons) = each(
+    ("Cost sheet", "Add a company", "Add a company to the chain", "Cancel, Save"),
+    ("Cost sheet", "Add a supplier", "Add a supplier in the group", "Cancel, Save"),
+    ("Cost sheet", "Add a cost", "Add a cost", "Cancel, Save"),
+    ("Cost sheet", "Add an expense", "Add an operating expense", "Cancel, Save"),
+    ("Year end", "Set a range for Shop", "Arm’s length range for Shop", "Cancel, Save"),
+    ("Cost sheet", "Edit Plant", "Edit company", "Remove company, Cancel, Save"),
+    ("Cost sheet", "Edit Parts", "Edit cost", "Remove cost, Cancel, Save"),
+    ("Cost sheet", "Edit Rent of Plant", "Edit expense", "Remove expense, Cancel, Save"),
+  )
+  tab = open_with(lamps_with_expenses())
+  tab.click(part)
+  tab.click(opener)
+  expect tab.texts(css("dialog h2")) == [title] and tab.name_of(role(:dialog)) == title
+  expect tab.texts(css("dialog footer button")).join(", ") == buttons
+  tab.press("escape")
+  expect not tab.is_visible(role(:dialog))
 }
 
 test "no form closes at a click outside it, and each does at Escape, Cancel or another tab's change" {

@@ -1,6 +1,6 @@
 // Booked adjustments, as they follow changes to the sheet.
-import test_tabs { BrowserTab, css }
-import ./fixtures { booked, lamps, lamps_with_lab, lamps_with_ranges, range, shop }
+import test_tabs { BrowserTab, css, role }
+import ./fixtures { booked, chairs, company, lamps, lamps_with_lab, lamps_with_ranges, range, shop }
 import ./pages {
   adjustment, enter, invoices, open_with, profits, rows, summary, three_profits, toast,
 }
@@ -147,4 +147,19 @@ test "booking is refused if an invoice would be over the limit in its currency" 
   tab.click("Year end")
   tab.click("Book the adjustments")
   expect toast(tab).contains("too large") and not tab.is_checked("Book the adjustments")
+}
+
+test "an expense's form closes even if removing it is refused" {
+  // Shop is within its range only because of the fine. Without it, Brand's invoice is too large.
+  var sheet = booked(chairs())
+  sheet.rates.entered[:chf] = 1_000_000
+  sheet.set_company(shop, company("Shop", :usd, :margin, 90))
+  sheet.set_made(200_200)
+  sheet.add_expense(shop, Expense { name: "Fine", currency: :eur, coins: 17_400_000_00 })
+  sheet.set_range(shop, range(:operating_margin, 2, 3, 4))
+  tab = open_with(sheet)
+  tab.click("Edit Fine of Shop")
+  tab.click("Remove expense")
+  expect toast(tab).contains("too large") and tab.is_disabled("Undo")
+  expect not tab.is_visible(role(:dialog))
 }

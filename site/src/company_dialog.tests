@@ -1,8 +1,8 @@
 import json
 import test_tabs { css, open_tab, role }
 import ./examples { Example }
-import ./fixtures { chairs_with_royalties, kettles, pumps, valves }
-import ./pages { card, enter, open_with, profits, summary, toast }
+import ./fixtures { chairs_with_lab, chairs_with_royalties, kettles, pumps, valves }
+import ./pages { card, enter, open_with, profits, summary, three_profits, three_royalties, toast }
 import ./sheet { Sheet }
 
 with test_tabs
@@ -108,11 +108,27 @@ test "a company is removed with its royalty" {
   expect profits(tab, ["Brand", "Shop"]) == ["EUR 76,000.00", "EUR 12,000.00"]
 }
 
-test "the only company on the chain can't be removed" {
+test "removing a supplier leaves the chain, its royalties and its stock as they were" {
+  tab = open_with(chairs_with_lab())
+  expect three_profits(tab) == ["EUR 4,290.00", "EUR 22,760.00", "EUR 12,000.00"]
+  expect profits(tab, ["Lab"]) == ["EUR 1,000.00"] and summary(tab)[2] == "EUR 36,800.00"
+
+  tab.click("Edit Lab")
+  tab.click("Remove company")
+  expect tab.is_visible("Removed Lab.")
+  expect tab.texts(css(".stops h3")) == ["Plant", "Brand", "Shop"]
+  expect three_royalties(tab) == ["2", "0", "5"]
+  expect ["Plant", "Brand", "Shop"].map(it => tab.value("In stock at {it}")) == ["0", "100", "100"]
+  expect three_profits(tab) == ["EUR 4,212.00", "EUR 23,728.00", "EUR 12,000.00"]
+  expect summary(tab)[2] == "EUR 36,800.00"
+}
+
+test "the only company on the chain can't be removed, and its form stays open" {
   tab = open_with(Example.blank.sheet())
   tab.click("Edit Factory")
   tab.click("Remove company")
   expect toast(tab).starts_with("The chain needs at least one company.")
+  expect tab.is_visible(role(:dialog)) and tab.value("Name") == "Factory"
 }
 
 test "the form closes if another tab changes the sheet" {

@@ -1,6 +1,6 @@
 import test_tabs { css, role }
-import ./fixtures { kettles }
-import ./pages { card, click_outside, enter, open_with, rows, toast }
+import ./fixtures { chairs, kettles }
+import ./pages { card, click_outside, enter, open_with, rows, three_profits, toast }
 
 with test_tabs
 
@@ -62,9 +62,36 @@ test "a price that's too large leaves the form open" {
   expect toast(tab).contains("too large") and tab.is_visible(role(:dialog))
 }
 
+test "a form's message goes when the form is opened again, or the mistake is mended" {
+  no_name = "Say what the material or service is."
+  tab = open_with(chairs())
+  tab.click("Add a cost")
+  tab.type("Price", "7")
+  tab.click("Save")
+  expect tab.texts(css("dialog form .alert")) == [no_name]
+  tab.click("Cancel")
+  tab.click("Add a cost")
+  expect tab.count(css("dialog form .alert")) == 0 and tab.value("Price").is_empty()
+
+  tab.click("Save")
+  expect tab.texts(css("dialog form .alert")) == [no_name]
+  tab.type("Name", "Gold")
+  enter(tab, "Price", "900,000,000,000,000")
+  expect tab.is_visible(role(:dialog)) and tab.count(css("dialog form .alert")) == 0
+  expect tab.is_visible("That would make a figure too large to work out.")
+}
+
 test "a cost is removed" {
   tab = open_with(kettles())
   tab.click("Edit Freight")
   tab.click("Remove cost")
   expect rows(tab, "Cost sheet").last() == "All costs | 60.00 | 2.00 | 60,000.00"
+}
+
+test "removing a cost closes its form, and says so" {
+  tab = open_with(chairs())
+  tab.click("Edit Parts")
+  tab.click("Remove cost")
+  expect not tab.is_visible(role(:dialog)) and tab.is_visible("Removed Parts.")
+  expect three_profits(tab) == ["EUR 0.00", "EUR 72,000.00", "EUR 16,000.00"]
 }

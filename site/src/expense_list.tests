@@ -1,5 +1,5 @@
 import test_tabs { BrowserTab, css, role }
-import ./fixtures { kettles, lamps, lamps_with_expenses }
+import ./fixtures { chairs, kettles, lamps, lamps_with_expenses }
 import ./pages { card, enter, open_with, profits, rows, stock_rows, summary, three_profits, toast }
 
 with test_tabs
@@ -60,6 +60,19 @@ test "an expense is changed, moved and removed, and each step is undone" {
     and profits(tab, ["Shop"]) == ["EUR 15,499.75"]
   for _ in 0..2 { tab.click("Undo") }
   expect three_profits(tab) == ["EUR 2,000.00", "EUR 22,500.00", "EUR 600.00"]
+}
+
+test "removing a company's second expense leaves its first" {
+  tab = open_with(chairs())
+  add_expense(tab, "Rent", "Shop", "1,000.00", currency: "EUR")
+  add_expense(tab, "Sales staff", "Shop", "2,500.00", currency: "USD")
+  expect profits(tab, ["Shop"]) == ["EUR 13,000.00"]
+
+  tab.click("Edit Sales staff of Shop")
+  tab.click("Remove expense")
+  expect rows(tab, "Operating expenses")
+    == ["Rent | Shop | EUR 1,000.00 | 1,000.00", "All expenses | 1,000.00"]
+  expect profits(tab, ["Shop"]) == ["EUR 15,000.00"] and summary(tab)[2] == "EUR 39,000.00"
 }
 
 test "an expense that can't be one is refused with a message, and changes nothing" {

@@ -164,6 +164,14 @@ pub fn chairs_with_royalties() -> Sheet {
   sheet
 }
 
+// Lab supplies Plant and earns 1,000, and the three earn 4,290, 22,760 and 12,000.
+pub fn chairs_with_lab() -> Sheet {
+  var sheet = chairs_with_royalties()
+  supplier = Supplier.group(sheet.add_supplier(company("Lab", :eur, :markup, 25)))
+  sheet.add_cost(Cost { ..cost("Testing", maker, 4, :eur), supplier })
+  sheet
+}
+
 pub fn booked(take sheet: Sheet) -> Sheet {
   sheet.are_adjustments_booked = true
   sheet

@@ -1,6 +1,6 @@
 import test_tabs { BrowserTab, css, open_tab, role }
 import ./examples { Example }
-import ./fixtures { caps, kettles, kettles_in_stock, lamps, shop }
+import ./fixtures { caps, chairs_with_lab, kettles, kettles_in_stock, lamps, range, shop }
 import ./money { Quote }
 import ./pages { card, enter, open_with, printed, rows, summary }
 
@@ -114,5 +114,47 @@ test "a royalty's invoice has no units, and says what it's a percent of" {
   expect rows(tab, "Lines of invoice 4") == ["Royalty | 2,000.00", "Total in EUR | 2,000.00"]
   expect part(tab, 4, ".basis") == [
     "It’s 2.5% of the EUR 80,000.00 that Shop invoices for the goods, apart from what’s passed through. Both companies book EUR 2,000.00.",
+  ]
+}
+
+test "the tab and the CSV have the same invoices, with the same numbers" {
+  var sheet = chairs_with_lab()
+  sheet.set_range(shop, range(:operating_margin, 2, 3, 4))
+  tab = open_with(sheet)
+  tab.click("Year end")
+  expect tab.is_visible("1 adjustment is only proposed. Brand would receive EUR 9,600.00 in all.")
+  tab.click("Book the adjustments")
+  expect tab.is_visible("1 adjustment is booked. Brand receives EUR 9,600.00 in all.")
+
+  tab.click("Invoices")
+  shown = List.filled_by(tab.count(css(".invoice")), i => {
+    (part(tab, i + 1, "header p") + part(tab, i + 1, "h3") + part(tab, i + 1, ".totals td"))
+      .filter(text => not text.is_empty())
+      .join(" | ")
+  })
+
+  expect shown == [
+    "No. 1 · Supplies | Lab to Plant | Total in EUR | 5,000.00",
+    "No. 2 · Goods | Plant to Brand | Total in EUR | 60,500.00",
+    "No. 3 · Goods | Brand to Shop | Total in CHF | 68,400.00",
+    "No. 4 · Outside sale | Shop to customers | Total in EUR | 80,000.00",
+    "No. 5 · Royalty | Brand to Plant | Total in CHF | 1,149.50",
+    "No. 6 · Royalty | Brand to Shop | Total in CHF | 3,800.00",
+    "No. 7 · Adjustment | Brand to Shop | Total in CHF | 9,120.00",
+  ]
+
+  tab.click("Export")
+  tab.click("Download the figures as CSV")
+  lines = tab.downloads()[0].text().replace(`"`, "").lines()
+  first = (lines.find("Invoices") else panic("there's such a table")) + 2
+  expect lines[first..first + 8] == [
+    "1,Lab,Plant,Testing,No,1000,EUR,5.00,5000.00,5000.00",
+    "2,Plant,Brand,Chair,No,1000,EUR,60.50,60500.00,60500.00",
+    "3,Brand,Shop,Chair,No,900,CHF,76.00,68400.00,72000.00",
+    "4,Shop,Customers,Chair,No,800,EUR,100.00,80000.00,80000.00",
+    "5,Brand,Plant,Royalty,No,,CHF,,1149.50,1210.00",
+    "6,Brand,Shop,Royalty,No,,CHF,,3800.00,4000.00",
+    "7,Brand,Shop,Year-end adjustment,No,,CHF,,9120.00,9600.00",
+    "",
   ]
 }

@@ -1,7 +1,7 @@
 import test_tabs { css }
 import ./fixtures {
-  chairs_with_royalties, company, cost, hub, kettles, kettles_in_stock, lamps_with_expenses, maker,
-  shop,
+  chairs_with_lab, chairs_with_royalties, company, cost, hub, kettles, kettles_in_stock,
+  lamps_with_expenses, maker, shop,
 }
 import ./money { Quote }
 import ./sheet { Cost }
@@ -108,4 +108,14 @@ test "a royalty on goods that no customer has bought isn't called a loss on outs
   tab.click("Where the profit lands")
   expect tab.name_of(css(".profit-bars li:first-child .piece:first-child"))
     == "Lost, apart from unsold stock: EUR 1,100.00"
+}
+
+test "the companies' books are sorted by profit, and their total stays last" {
+  tab = open_with(chairs_with_lab())
+  tab.click("Where the profit lands")
+  tab.click("Profit")
+  cells = `[aria-label="Company results"] td`
+  expect tab.texts(css("{cells}:first-child")) == ["Lab", "Plant", "Shop", "Brand", "All companies"]
+  expect tab.texts(css("{cells}:nth-child(5)"))
+    == ["1,000.00", "4,290.00", "12,000.00", "22,760.00", "40,050.00"]
 }
