@@ -5,6 +5,7 @@ import ./cards { CompanyCard, CustomersCard }
 import ./chart { Chart, ChartHeading }
 import ./company_dialog
 import ./desk
+import ./edits
 import ./typing
 
 pub view Chain() {
@@ -27,7 +28,7 @@ pub view Chain() {
             on.move={
               // A drag isn't a click, so it hasn't left the field.
               typing.enter()
-              desk.change(sheet => sheet.move(value.id, value.to.index))
+              edits.move_company(value.id, value.to.index)
             }
           >
             view row(stop) { <CompanyCard id={stop.company}/> }

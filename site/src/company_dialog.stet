@@ -1,10 +1,9 @@
 // The form that adds a company, or changes or removes one.
 import unicode
 import widgets/dialog
-import widgets/toasts
 import ./currency_select { CurrencySelect }
 import ./desk
-import ./figures
+import ./edits
 import ./policy { Policy }
 import ./sheet { Company, CompanyId }
 
@@ -49,30 +48,6 @@ fn name_problem(name: Str, opened: Target) -> Text? {
   if is_taken { "Another company has that name." } else { none }
 }
 
-// What goes with a company, as in " and its 2 costs and 1 expense".
-fn belongings(id: CompanyId) -> Text {
-  (bought, paid) = (desk.sheet.costs_of(id).size, desk.sheet.company(id).expenses.size)
-  var parts = List<Text>()
-  if bought > 0 { parts.push(bought.with_noun("cost", "costs")) }
-  if paid > 0 { parts.push(paid.with_noun("expense", "expenses")) }
-  if desk.sheet.chain.any(stop => stop.company == id and stop.royalty > 0) { parts.push("royalty") }
-  if desk.sheet.company(id).range is not none { parts.push("range") }
-  figures.listed(parts).map(words => " and its {words}") else ""
-}
-
-// It has to be worded while the sheet still has the company.
-fn removal_message(id: CompanyId) -> Text {
-  sheet = desk.sheet
-  removed = "Removed {desk.name_of(id)}{belongings(id)}."
-  position = sheet.position(id) else return removed
-  heir = sheet.heir_of(position) else return removed
-  units = sheet.chain[position].in_stock
-  if units == 0 { return removed }
-
-  name = desk.name_of(sheet.chain[heir].company)
-  "{removed} Its {units.with_noun("unit", "units")} went to the warehouse of {name}."
-}
-
 view Form(target: Target, on.close) {
   var draft = first_draft(target)
   var problem: Text? = none
@@ -87,20 +62,17 @@ view Form(target: Target, on.close) {
     @problem = name_problem(company.name, target)
     if @problem is not none { return }
 
-    is_saved = desk.change(sheet => match target {
-      :new_on_chain => _ = sheet.add_to_chain(company)
-      :new_supplier => _ = sheet.add_supplier(company)
-      :existing(id) => sheet.set_company(id, company)
-    })
+    is_saved = match target {
+      :new_on_chain => edits.add_to_chain(company)
+      :new_supplier => edits.add_supplier(company)
+      :existing(id) => edits.set_company(id, company)
+    }
 
     if is_saved { on.close() }
   }
 
   fn remove(id: CompanyId) {
-    message = removal_message(id)
-    if not desk.change(sheet => sheet.remove_company(id)) { return }
-    toasts.show(message)
-    on.close()
+    if edits.remove_company(id) { on.close() }
   }
 
   // Unlike a Dialog, this stays open at a click outside. It's still a form, and not an alert.

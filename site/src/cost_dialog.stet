@@ -1,9 +1,9 @@
 // The form that adds a cost, or changes or removes one.
 import widgets/dialog
-import widgets/toasts
 import ./cost_draft { Draft, Mistake }
 import ./currency_select { CurrencySelect }
 import ./desk
+import ./edits
 import ./sheet { CompanyId, Kind }
 
 pub type Target = new | existing(Int)
@@ -41,17 +41,16 @@ view Form(target: Target, on.close) {
       return
     }
 
-    is_saved = desk.change(sheet => match target {
-      :new => sheet.add_cost(cost)
-      :existing(id) => sheet.set_cost(id, cost)
-    })
+    is_saved = match target {
+      :new => edits.add_cost(cost)
+      :existing(id) => edits.set_cost(id, cost)
+    }
 
     if is_saved { on.close() }
   }
 
   fn remove(id: Int) {
-    name = copy (desk.sheet.costs.get(id) else return on.close()).name
-    if desk.change(sheet => sheet.remove_cost(id)) { toasts.show("Removed {name}.") }
+    edits.remove_cost(id)
     on.close()
   }
 

@@ -1,5 +1,6 @@
 // A cost as it's being typed, and the checks that turn it into a real one.
 import unicode
+import ./edits
 import ./figures
 import ./money { Currency, Price, Quote }
 import ./sheet { CompanyId, Cost, Kind, Supplier }
@@ -20,7 +21,7 @@ pub data Draft {
 pub table Mistake | message: Str {
   no_name         | "Say what the material or service is."
   bad_price       | "Enter a price that isn’t negative, with up to 4 decimals after a point, such as 12.5."
-  bad_per         | "Enter how many units the price is for, as a whole number from 1 up."
+  bad_per         | edits.bad_units
 }
 
 pub fn Draft.of(cost: Cost) -> Draft {

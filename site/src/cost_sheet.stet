@@ -4,6 +4,7 @@ import icons { Icon }
 import extra/data_table { column }
 import ./cost_dialog
 import ./desk
+import ./edits
 import ./figures
 import ./number_field { NumberField }
 import ./sheet { Cost }
@@ -111,7 +112,7 @@ view Cell(row: Row, field: Str) {
       role="switch"
       aria-label="Pass through {cost.name}"
       checked={cost.is_passed_through}
-      on.change={set_passed_through(row.id, checked)}
+      on.change={edits.set_passed_through(row.id, checked)}
     />
     "outside" => "{figures.per_unit(row.outside, currency)}"
     "markup" => if row.markup.is_negligible() {
@@ -136,10 +137,4 @@ view QuoteField(id: Int, cost: Cost) {
       <span class="muted">" for {cost.quote.per.with_commas()}"</span>
     }
   </span>
-}
-
-fn set_passed_through(id: Int, is_passed_through: Bool) {
-  desk.change(sheet => if sheet.costs.get(id) is some(cost) {
-    sheet.set_cost(id, Cost { ..cost, is_passed_through })
-  })
 }

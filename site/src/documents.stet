@@ -3,6 +3,7 @@ import browser
 import json
 import widgets/toasts
 import ./desk
+import ./edits
 import ./examples { Example }
 import ./sheet { Sheet }
 import ./spreadsheet { to_csv }
@@ -14,7 +15,7 @@ var filed: Sheet? = none
 pub action start_from(example: Example) {
   skip if running
 
-  if await may_replace() { desk.change(sheet => sheet = example.sheet()) }
+  if await may_replace() { edits.replace_sheet(example.sheet()) }
 }
 
 pub action open(file: File) {
@@ -25,7 +26,7 @@ pub action open(file: File) {
     "{Files.name(file)} isn’t a sheet that this page saved, or has been damaged."
   )
   if not await may_replace() { return }
-  if not desk.change(sheet => sheet = copy opened) { return }
+  if not edits.replace_sheet(opened) { return }
 
   toasts.show("Opened {opened.product}.")
   @filed = opened

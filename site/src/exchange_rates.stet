@@ -7,8 +7,6 @@ import ./edits
 import ./figures
 import ./money { Currency }
 import ./number_field { NumberField }
-import ./report { work_out }
-import ./rounding { TooLarge }
 
 data Row { currency: Currency }
 Row is fields.Fields
@@ -33,14 +31,11 @@ pub view ExchangeRates() {
     <div class="stack">
       <label>
         "Reporting currency"
-        <CurrencySelect
-          currency={desk.sheet.reporting}
-          on.pick={desk.change(sheet => sheet.reporting = value)}
-        />
+        <CurrencySelect currency={desk.sheet.reporting} on.pick={edits.set_reporting(value)}/>
       </label>
       <label>
         "Rates are quoted against"
-        <CurrencySelect currency={@rates.base} on.pick={set_base(value)}/>
+        <CurrencySelect currency={@rates.base} on.pick={edits.set_base(value)}/>
       </label>
     </div>
     <data_table.Table
@@ -77,38 +72,6 @@ view RateField(currency: Currency) {
       </button>
     }
   </span>
-}
-
-action set_base(base: Currency) {
-  skip if running
-
-  // Going by way of a placeholder would make guesses look like rates that the adviser had entered.
-  if desk.sheet.rates.is_placeholder(base) and not desk.sheet.rates.entered.is_empty() {
-    return desk.refuse(
-      "The sheet has no rate for {base.code} yet. Report in it or use it somewhere, and enter its rate first."
-    )
-  }
-
-  warning = rounding_warning(base) catch TooLarge(_) { return desk.refuse(desk.too_large) }
-  if warning is some(detail) {
-    title = "Round your rates to quote them against {base.code}?"
-    if not await desk.confirm(title, detail, "Round the rates") { return }
-  }
-
-  desk.change(sheet => sheet.rates = sheet.rates.quoted_against(base))
-}
-
-// It's none if every rate that was entered can be kept exactly.
-fn rounding_warning(base: Currency) -> Text? fails TooLarge {
-  var quoted = copy desk.sheet
-  quoted.rates = desk.sheet.rates.quoted_against(base)
-  percent = quoted.rates.rounding_from(desk.sheet.rates) * 100.0
-  if percent == 0.0 { return none }
-
-  moved = if percent < 0.01 { "less than 0.01%" } else { "up to {percent.to_fixed(2)}%" }
-  before = figures.money(desk.report.books.group_profit(), quoted.reporting)
-  after = figures.money(work_out(quoted).books.group_profit(), quoted.reporting)
-  "Rates have six decimals, so yours would move by {moved}, and switching back won’t restore them. The group’s profit is {before}, and would be {after}."
 }
 
 pub view PlaceholderNotice(on.mend) {

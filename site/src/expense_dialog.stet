@@ -1,9 +1,9 @@
 // The form that adds an operating expense, or changes or removes one.
 import unicode
 import widgets/dialog
-import widgets/toasts
 import ./currency_select { CurrencySelect }
 import ./desk
+import ./edits
 import ./figures
 import ./money { Currency }
 import ./sheet { CompanyId, Expense, ExpenseId, FixedSum }
@@ -65,18 +65,16 @@ view Form(target: Target, on.close) {
       return
     }
 
-    payer = @draft.payer
-    is_saved = desk.change(sheet => match target {
-      :new => sheet.add_expense(payer, expense)
-      :existing(id) => sheet.set_expense(id, payer, expense)
-    })
+    is_saved = match target {
+      :new => edits.add_expense(@draft.payer, expense)
+      :existing(id) => edits.set_expense(id, @draft.payer, expense)
+    }
 
     if is_saved { on.close() }
   }
 
   fn remove(id: ExpenseId) {
-    name = copy (desk.sheet.expense(id) else return on.close()).name
-    if desk.change(sheet => sheet.remove_expense(id)) { toasts.show("Removed {name}.") }
+    edits.remove_expense(id)
     on.close()
   }
 

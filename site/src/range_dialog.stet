@@ -1,8 +1,8 @@
 // The form that sets a company's arm's length range, or removes it.
 import widgets/dialog
-import widgets/toasts
 import ./arms_length { Bound, Measure, Range }
 import ./desk
+import ./edits
 import ./figures
 import ./policy { Hundredths }
 import ./sheet { Company, CompanyId }
@@ -70,14 +70,11 @@ view Form(id: CompanyId, on.close) {
       return
     }
 
-    if desk.change(sheet => sheet.set_range(id, range)) { on.close() }
+    if edits.set_range(id, range) { on.close() }
   }
 
   fn remove() {
-    if desk.change(sheet => sheet.set_range(id, none)) {
-      toasts.show("Removed the range for {desk.name_of(id)}.")
-    }
-
+    edits.remove_range(id)
     on.close()
   }
 

@@ -3,6 +3,7 @@ import fields
 import icons { Icon }
 import extra/data_table { column }
 import ./desk
+import ./edits
 import ./figures
 import ./range_dialog
 import ./sheet { CompanyId }
@@ -23,7 +24,7 @@ pub view YearEnd() {
         type="checkbox"
         role="switch"
         checked={desk.sheet.are_adjustments_booked}
-        on.change={desk.change(sheet => sheet.are_adjustments_booked = checked)}
+        on.change={edits.set_adjustments_booked(checked)}
       />
       "Book the adjustments"
     </label>
