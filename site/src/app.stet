@@ -12,6 +12,7 @@ import ./details { Details }
 import ./documents
 import ./exchange_rates { PlaceholderNotice }
 import ./expense_dialog { ExpenseDialog }
+import ./forms { Form }
 import ./leaving_clicks
 import ./range_dialog { RangeDialog }
 import ./summary { Summary }
@@ -40,10 +41,7 @@ view Page() {
       </main>
     </div>
     <div on.drop={if not event.files.is_empty() { documents.refuse_drop() }}>
-      <CompanyDialog/>
-      <CostDialog/>
-      <ExpenseDialog/>
-      <RangeDialog/>
+      if forms.shown is some(form) { <OpenForm form={form}/> }
       <dialog.ConfirmDialog/>
     </div>
     // Below a bar of the chart, a tooltip would cover its company's controls.
@@ -53,4 +51,17 @@ view Page() {
     />
     <toasts.ToastList/>
   </div>
+}
+
+view OpenForm(form: Form) {
+  match form {
+    :new_on_chain => <CompanyDialog target={:new_on_chain}/>
+    :new_supplier => <CompanyDialog target={:new_supplier}/>
+    :company(id) => <CompanyDialog target={:existing(id)}/>
+    :new_cost => <CostDialog target={:new}/>
+    :cost(id) => <CostDialog target={:existing(id)}/>
+    :new_expense => <ExpenseDialog target={:new}/>
+    :expense(id) => <ExpenseDialog target={:existing(id)}/>
+    :range(id) => <RangeDialog id={id}/>
+  }
 }

@@ -1,11 +1,11 @@
 // A card for each company, with what it charges and holds, and one for the customers.
 import icons { Icon }
-import ./company_dialog
 import ./currency_select { CurrencySelect }
 import ./desk
 import ./earnings { off_policy }
 import ./edits { Role }
 import ./figures
+import ./forms
 import ./number_field { NumberField }
 import ./policy { Hundredths }
 import ./sheet { CompanyId }
@@ -30,7 +30,7 @@ pub view CompanyCard(id: CompanyId) {
         <button
           class="plain"
           aria-label="Edit {company.name}"
-          on.click={company_dialog.open(:existing(id))}
+          on.click={forms.open(:company(id))}
         >
           <span>{company.name}</span><Icon class="pencil" name={icons.pencil}/>
         </button>

@@ -3,9 +3,9 @@ import icons { Icon }
 import extra/sortable { Sortable }
 import ./cards { CompanyCard, CustomersCard }
 import ./chart { Chart, ChartHeading }
-import ./company_dialog
 import ./desk
 import ./edits
+import ./forms
 import ./typing
 
 pub view Chain() {
@@ -49,10 +49,10 @@ view Suppliers() {
       }
     </div>
     <div class="buttons">
-      <button class="ghost small" on.click={company_dialog.open(:new_on_chain)}>
+      <button class="ghost small" on.click={forms.open(:new_on_chain)}>
         <Icon name={icons.plus}/>"Add a company"
       </button>
-      <button class="ghost small" on.click={company_dialog.open(:new_supplier)}>
+      <button class="ghost small" on.click={forms.open(:new_supplier)}>
         <Icon name={icons.plus}/>"Add a supplier"
       </button>
     </div>

@@ -1,8 +1,8 @@
 // One unit's price on each invoice along the chain, taken apart into outside costs and markups.
 import ./bands { Band, Ribbon, Stack, ribbons, unit_as_one_group, unit_by_company }
-import ./cost_dialog
 import ./desk
 import ./figures
+import ./forms
 import ./tints { CompanyName, Swatch, parts_in_words, source_label, source_tint }
 import ./unit_price { UnitPrice }
 
@@ -50,7 +50,7 @@ pub view Chart() {
     if desk.sheet.costs.is_empty() and @delivered.total() == 0 {
       <div class="nothing">
         <p>"List what goes into the product, and its price builds up here."</p>
-        <button on.click={cost_dialog.open(:new)}>"Add the first cost"</button>
+        <button on.click={forms.open(:new_cost)}>"Add the first cost"</button>
       </div>
     }
   </figure>

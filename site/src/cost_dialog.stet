@@ -1,90 +1,120 @@
 // The form that adds a cost, or changes or removes one.
-import widgets/dialog
-import ./cost_draft { Draft, Mistake }
+import unicode
 import ./currency_select { CurrencySelect }
 import ./desk
 import ./edits
-import ./sheet { CompanyId, Kind }
+import ./figures
+import ./forms { Frame, Mistake }
+import ./money { Currency, Price, Quote }
+import ./sheet { CompanyId, Cost, Kind, Supplier }
 
 pub type Target = new | existing(Int)
 
-var target: Target? = none
-
-pub fn open(opened: Target) { @target = opened }
-
-// Another tab may have removed the cost, or given its id to a new one.
-task close_on_outside_change {
-  restart on desk.outside_changes
-
-  @target = none
+// `group_supplier` is none if the cost comes from outside the group.
+data Draft {
+  name: Text = "",
+  kind: Kind = :material,
+  buyer: CompanyId,
+  group_supplier: CompanyId? = none,
+  outside_supplier: Text = "",
+  price: Text = "",
+  currency: Currency,
+  per: Text = "1",
+  is_passed_through: Bool = false,
 }
 
-pub view CostDialog() {
-  if @target is some(opened) { <Form target={opened} on.close={@target = none}/> }
-}
-
-fn first_draft(opened: Target) -> Draft {
-  if opened is :existing(id) and desk.sheet.costs.get(id) is some(cost) { return Draft.of(cost) }
+fn first_draft(target: Target) -> Draft {
+  if target is :existing(id) and desk.sheet.costs.get(id) is some(cost) { return Draft.of(cost) }
   maker = desk.sheet.chain[0].company
   Draft { buyer: maker, currency: desk.sheet.company(maker).currency }
 }
 
-view Form(target: Target, on.close) {
+fn Draft.of(cost: Cost) -> Draft {
+  Draft {
+    name: cost.name,
+    kind: cost.kind,
+    buyer: cost.buyer,
+    group_supplier: if cost.supplier is :group(id) { id } else { none },
+    outside_supplier: if cost.supplier is :outside(name) { name } else { "" },
+    price: figures.price(cost.quote.price, cost.quote.currency),
+    currency: cost.quote.currency,
+    per: cost.quote.per.with_commas(),
+    is_passed_through: cost.is_passed_through,
+  }
+}
+
+// A company can't supply itself, so a supplier that becomes the buyer is dropped.
+fn Draft.set_buyer(edit self, buyer: CompanyId) {
+  @buyer = buyer
+  if @group_supplier == buyer { @group_supplier = none }
+}
+
+fn Draft.cost(self) -> Cost fails Mistake {
+  name = unicode.trim(@name)
+  if name.is_empty() { fail Mistake("Say what the material or service is.") }
+  price = figures.read(@price, 4) else fail Mistake(
+    "Enter a price that isn’t negative, with up to 4 decimals after a point, such as 12.5."
+  )
+  per = figures.read(@per, 0) else fail Mistake(edits.bad_units)
+  if per == 0 { fail Mistake(edits.bad_units) }
+
+  Cost {
+    name,
+    kind: @kind,
+    buyer: @buyer,
+    supplier: @supplier(),
+    quote: Quote { price: Price.units(price), currency: @currency, per },
+    is_passed_through: @is_passed_through,
+  }
+}
+
+fn Draft.supplier(self) -> Supplier {
+  if @group_supplier is some(id) { :group(id) } else { :outside(unicode.trim(@outside_supplier)) }
+}
+
+pub view CostDialog(target: Target) {
   var draft = first_draft(target)
-  var mistake: Mistake? = none
-  live title = if target == :new { "Add a cost" } else { "Edit cost" }
 
-  fn save() {
-    @mistake = none
-    cost = @draft.cost() catch found {
-      @mistake = found
-      return
-    }
-
+  fn save(cost: Cost) {
     is_saved = match target {
       :new => edits.add_cost(cost)
       :existing(id) => edits.set_cost(id, cost)
     }
 
-    if is_saved { on.close() }
+    if is_saved { forms.close() }
   }
 
-  fn remove(id: Int) {
-    edits.remove_cost(id)
-    on.close()
+  fn remove() {
+    if target is :existing(id) { edits.remove_cost(id) }
+    forms.close()
   }
 
-  // Unlike a Dialog, this stays open at a click outside. It's still a form, and not an alert.
-  <dialog.AlertDialog role="dialog" class="roomy" aria-label={@title} on.close={on.close()}>
-    <form on.submit={save()}>
-      <h2>{@title}</h2>
-      <div class="fields">
-        <label class="longer">
-          "Name" <input autofocus autocomplete="off" value={edit @draft.name}/>
-        </label>
-        <label>
-          "Kind"
-          <select value={edit @draft.kind}>
-            for kind in Kind.all { <option value={kind.name}>{kind.label}</option> }
-          </select>
-        </label>
-      </div>
-      <PartyFields draft={edit @draft}/>
-      <PriceFields draft={edit @draft}/>
-      <label>
-        <input type="checkbox" role="switch" checked={edit @draft.is_passed_through}/>
-        "Pass through at cost, with no markup"
+  <Frame
+    class="roomy"
+    title={if target == :new { "Add a cost" } else { "Edit cost" }}
+    check={() => @draft.cost()}
+    on.save={save(value)}
+    removal={if target is :existing(_) { "Remove cost" } else { none }}
+    on.remove={remove()}
+  >
+    <div class="fields">
+      <label class="longer">
+        "Name" <input autofocus autocomplete="off" value={edit @draft.name}/>
       </label>
-      if @mistake is some(found) { <p class="alert danger" role="alert">{found.message}</p> }
-      <footer>
-        if target is :existing(id) {
-          <button type="button" class="ghost apart" on.click={remove(id)}>"Remove cost"</button>
-        }
-        <button type="button" on.click={on.close()}>"Cancel"</button>
-        <button class="primary">"Save"</button>
-      </footer>
-    </form>
-  </dialog.AlertDialog>
+      <label>
+        "Kind"
+        <select value={edit @draft.kind}>
+          for kind in Kind.all { <option value={kind.name}>{kind.label}</option> }
+        </select>
+      </label>
+    </div>
+    <PartyFields draft={edit @draft}/>
+    <PriceFields draft={edit @draft}/>
+    <label>
+      <input type="checkbox" role="switch" checked={edit @draft.is_passed_through}/>
+      "Pass through at cost, with no markup"
+    </label>
+  </Frame>
 }
 
 view PartyFields(edit draft: Draft) {

@@ -4,6 +4,10 @@ import ./pages { card, click_outside, enter, open_with, rows, three_profits, toa
 
 with test_tabs
 
+test "a cost that's opened and saved again is the same" {
+  for _, cost in kettles().costs { expect Draft.of(cost).cost() == cost }
+}
+
 test "a service that one company supplies to another is added, and marked up by each" {
   tab = open_with(kettles())
   tab.click("Add a cost")

@@ -2,10 +2,10 @@
 import fields
 import icons { Icon }
 import extra/data_table { column }
-import ./cost_dialog
 import ./desk
 import ./edits
 import ./figures
+import ./forms
 import ./number_field { NumberField }
 import ./sheet { Cost }
 import ./tints { CompanyName }
@@ -56,7 +56,7 @@ pub view CostSheet() {
     <p>
       "Each company pays its costs on every unit that it makes or receives. A cost that’s passed through is billed on at cost all the way to the customer, and nobody marks it up. The last three columns are in {@currency.code}, and the markup is that of a supplier in the group."
     </p>
-    <button class="primary" on.click={cost_dialog.open(:new)}>
+    <button class="primary" on.click={forms.open(:new_cost)}>
       <Icon name={icons.plus}/>"Add a cost"
     </button>
   </header>
@@ -94,7 +94,7 @@ view Cell(row: Row, field: Str) {
     "name" => <button
       class="plain opener"
       aria-label="Edit {cost.name}"
-      on.click={cost_dialog.open(:existing(row.id))}
+      on.click={forms.open(:cost(row.id))}
     >
       <Icon name={if cost.kind == :material { icons.package } else { icons.wrench }}/>
       <span>{cost.name}</span>

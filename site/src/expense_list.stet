@@ -3,8 +3,8 @@ import fields
 import icons { Icon }
 import extra/data_table { column }
 import ./desk
-import ./expense_dialog
 import ./figures
+import ./forms
 import ./statements { Payment }
 import ./tints { CompanyName }
 import ./totals_table { Amount, TotalsTable }
@@ -31,7 +31,7 @@ pub view ExpenseList() {
     <p>
       "An expense is a fixed sum, which is paid outside the group whatever the units. It comes off its company’s profit, and is in no price and no stock."
     </p>
-    <button on.click={expense_dialog.open(:new)}><Icon name={icons.plus}/>"Add an expense"</button>
+    <button on.click={forms.open(:new_expense)}><Icon name={icons.plus}/>"Add an expense"</button>
   </header>
   if not @rows.is_empty() {
     <TotalsTable
@@ -46,7 +46,7 @@ pub view ExpenseList() {
           "name" => <button
             class="plain opener"
             aria-label="Edit {row.name} of {row.payer}"
-            on.click={expense_dialog.open(:existing(payment.id))}
+            on.click={forms.open(:expense(payment.id))}
           >
             <span>{row.name}</span><Icon class="pencil" name={icons.pencil}/>
           </button>

@@ -5,7 +5,7 @@ import extra/data_table { column }
 import ./desk
 import ./edits
 import ./figures
-import ./range_dialog
+import ./forms
 import ./sheet { CompanyId }
 import ./statements { Closing }
 import ./tints { CompanyName }
@@ -118,7 +118,7 @@ view RangeButton(id: CompanyId) {
         class="plain opener"
         aria-label="Edit the range for {company.name}"
         aria-description="{ends}, {median}"
-        on.click={range_dialog.open(id)}
+        on.click={forms.open(:range(id))}
       >
         <span>"{ends}, " <span class="median">{median}</span>" "</span>
         <Icon class="pencil" name={icons.pencil}/>
@@ -129,7 +129,7 @@ view RangeButton(id: CompanyId) {
     <button
       class="small"
       aria-label="Set a range for {company.name}"
-      on.click={range_dialog.open(id)}
+      on.click={forms.open(:range(id))}
     >
       "Set a range"
     </button>
