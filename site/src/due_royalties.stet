@@ -22,7 +22,8 @@ pub spec fn billed_by(invoices: [LumpSum], id: CompanyId) -> Int {
 
 // It's from the company that keeps what's left, in that one's currency, for a coin or more.
 pub spec fn is_royalty(sheet: Sheet, invoice: LumpSum) -> Bool {
-  sheet.principal == invoice.seller
+  invoice.purpose == :royalty
+    and sheet.principal == invoice.seller
     and invoice.reported > 0
     and sheet.companies.get(invoice.seller)?.currency == invoice.currency
     and invoice.amount

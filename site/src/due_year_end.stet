@@ -87,7 +87,8 @@ pub spec fn gain_from(invoice: LumpSum, id: CompanyId) -> Int {
 
 // It's to or from the company that keeps what's left, in the currency of the one that gains.
 pub spec fn is_adjustment(sheet: Sheet, invoice: LumpSum) -> Bool {
-  (sheet.principal == invoice.seller) != (sheet.principal == invoice.buyer)
+  invoice.purpose == :adjustment
+    and (sheet.principal == invoice.seller) != (sheet.principal == invoice.buyer)
     and invoice.reported > 0
     and sheet.companies.get(invoice.seller)?.currency == invoice.currency
     and invoice.amount

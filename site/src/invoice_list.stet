@@ -9,17 +9,15 @@ import ./invoices { Invoice, Line, LumpSum }
 import ./money { Currency }
 import ./policy { Policy }
 import ./report { Billing }
-import ./royalties { royalty_item }
 import ./sheet { CompanyId }
 import ./statements { royalty_row }
 import ./strip { Strip }
 import ./tints { CompanyName, Swatch, source_label, tint_of }
 import ./totals_table { TotalsTable }
 import ./worth { Worth }
-import ./year_end { adjustment_item }
 
 pub view InvoiceList() {
-  live billings = desk.report.billings()
+  live invoices = statements.numbered_invoices(desk.report)
 
   <header class="panel-head">
     <p>
@@ -33,29 +31,16 @@ pub view InvoiceList() {
     </p>
   </header>
   <div class="invoices">
-    for i, billing in @billings key i { <Document number={i + 1} billing={billing}/> }
-    for i, royalty in desk.report.royalties key i {
-      <LumpSumDocument
-        number={@billings.size + i + 1}
-        invoice={royalty}
-        kind="Royalty"
-        item={royalty_item}
-        basis={royalty_basis(royalty)}
-      />
-    }
-    for i, adjustment in desk.report.adjustments key i {
-      <LumpSumDocument
-        number={@billings.size + desk.report.royalties.size + i + 1}
-        invoice={adjustment}
-        kind="Adjustment"
-        item={adjustment_item}
-        basis={adjustment_basis(adjustment)}
-      />
+    for it in @invoices {
+      match it.document {
+        :billing(billing) => <BillingDocument number={it.number} billing={billing}/>
+        :lump_sum(invoice) => <LumpSumDocument number={it.number} invoice={invoice}/>
+      }
     }
   </div>
 }
 
-view Document(number: Int, billing: Billing) {
+view BillingDocument(number: Int, billing: Billing) {
   invoice = billing.invoice
 
   <article
@@ -211,7 +196,12 @@ fn adjustment_basis(invoice: LumpSum) -> Text {
   "It brings {desk.name_of(adjusted)} to the median of its range."
 }
 
-view LumpSumDocument(number: Int, invoice: LumpSum, kind: Str, item: Str, basis: Str) {
+view LumpSumDocument(number: Int, invoice: LumpSum) {
+  live basis = match invoice.purpose {
+    :royalty => royalty_basis(invoice)
+    :adjustment => adjustment_basis(invoice)
+  }
+
   live amount = figures.amount(invoice.amount, invoice.currency)
   live columns = [
     column("item", "Item", has_data: false),
@@ -219,7 +209,12 @@ view LumpSumDocument(number: Int, invoice: LumpSum, kind: Str, item: Str, basis:
   ]
 
   <article class="invoice" data-tint={tint_of(invoice.seller)} aria-label="Invoice {number}">
-    <Heading number={number} seller={invoice.seller} buyer={invoice.buyer} kind={kind}/>
+    <Heading
+      number={number}
+      seller={invoice.seller}
+      buyer={invoice.buyer}
+      kind={invoice.purpose.label}
+    />
     <TotalsTable
       rows={[Row { index: 0 }]}
       id={row => "{row.index}"}
@@ -227,14 +222,14 @@ view LumpSumDocument(number: Int, invoice: LumpSum, kind: Str, item: Str, basis:
       label="Lines of invoice {number}"
     >
       view cell(_, field) {
-        if field == "item" { {item} } else { {@amount} }
+        if field == "item" { {invoice.purpose.item} } else { {@amount} }
       }
       view total(field) {
         if field == "item" { "Total in {invoice.currency.code}" } else { {@amount} }
       }
     </TotalsTable>
     <p class="basis">
-      "{basis} Both companies book {figures.money(invoice.reported, desk.sheet.reporting)}."
+      "{@basis} Both companies book {figures.money(invoice.reported, desk.sheet.reporting)}."
     </p>
   </article>
 }

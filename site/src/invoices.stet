@@ -48,9 +48,16 @@ pub fn Invoice.total(self) -> Int { @lines.sum(line => line.amount) }
 
 pub fn Invoice.reported(self) -> Int { @lines.sum(line => line.reported) }
 
+// What a lump sum is for. `item` is the wording of its line.
+pub table Purpose | label: Str | item: Str {
+  royalty | "Royalty" | "Royalty"
+  adjustment | "Adjustment" | "Year-end adjustment"
+}
+
 // An invoice that has one line, and no units. Both companies book `reported`, and `amount` is that
 // in the seller's currency.
 pub data LumpSum {
+  purpose: Purpose,
   seller: CompanyId,
   buyer: CompanyId,
   currency: Currency,
@@ -58,11 +65,11 @@ pub data LumpSum {
   reported: Int,
 }
 
-pub fn lump_sum(sheet: Sheet, seller: CompanyId, buyer: CompanyId, reported: Int) -> LumpSum
+pub fn lump_sum(sheet: Sheet, purpose: Purpose, seller: CompanyId, buyer: CompanyId, reported: Int) -> LumpSum
     fails TooLarge {
   currency = sheet.company(seller).currency
   amount = sheet.rates.convert_amount(reported, sheet.reporting, currency)
-  LumpSum { seller, buyer, currency, amount, reported }
+  LumpSum { purpose, seller, buyer, currency, amount, reported }
 }
 
 fn priced_line(sheet: Sheet, description: Str, charge: Charge, units: Units) -> Line

@@ -8,9 +8,7 @@ import ./money { Currency, Quote }
 import ./policy { Policy }
 import ./report { Report, work_out }
 import ./rounding { TooLarge }
-import ./royalties { royalty_item }
 import ./sheet { CompanyId, Cost, Sheet }
-import ./year_end { adjustment_item }
 
 data OverTheLimit {}
 
@@ -406,11 +404,11 @@ fn entries_in(report: Report) -> List<Entry> {
   }))
 }
 
-fn lumps_in(invoices: [LumpSum], item: Str) -> List<Entry> {
+fn lumps_in(invoices: [LumpSum]) -> List<Entry> {
   invoices.map(it => Entry {
     seller: Int(it.seller),
     buyer: Int(it.buyer),
-    item,
+    item: it.purpose.item,
     units: 0,
     currency: it.currency.code,
     each: 0,
@@ -426,9 +424,8 @@ fn expect_agreement(report: Report) {
   figures = ledger.figures()
   expect report.prices.map(it => quoted(i128(it.price), it.currency))
     == List.filled_by(ledger.stock.size, at => ledger.price(at))
-  expect (entries_in(report) + lumps_in(report.adjustments, adjustment_item)).sorted()
-    == figures.entries
-  expect lumps_in(report.royalties, royalty_item) == figures.royalties
+  expect (entries_in(report) + lumps_in(report.adjustments)).sorted() == figures.entries
+  expect lumps_in(report.royalties) == figures.royalties
   expect figures.reviews == ids.map(id => report.assessments[id]).map(it => Review {
     base: it.base,
     percent: it.percent,

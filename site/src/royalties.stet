@@ -9,8 +9,6 @@ import ./sheet { Sheet }
 // 100%, in a Royalty's units.
 const whole = 100_00
 
-pub const royalty_item = "Royalty"
-
 // A royalty is a percent of this. Nobody may earn on what's passed through, so that's left out.
 // It's negative if customers don't even pay for that.
 pub fn royalty_base(trade: Trade) -> Int { trade.invoiced - trade.passed_on }
@@ -30,7 +28,7 @@ pub fn royalties_of(sheet: Sheet, legs: [Leg]) -> List<LumpSum> fails TooLarge {
     if stop.company == principal or base <= 0 { continue }
     reported = scale(base, stop.royalty.units, whole)
     if reported > 0 {
-      invoices.push(lump_sum(sheet, principal, stop.company, reported))
+      invoices.push(lump_sum(sheet, :royalty, principal, stop.company, reported))
     }
   }
 

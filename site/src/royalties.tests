@@ -15,10 +15,10 @@ fn paid_on(sheet: Sheet) -> List<(CompanyId, Int)> {
 }
 
 test "each royalty is an invoice from the company that keeps what's left, in its currency" {
-  expect work_out(chairs_with_royalties()).royalties == [
-    LumpSum { seller: brand, buyer: maker, currency: :chf, amount: 1045_00, reported: 1100_00 },
-    LumpSum { seller: brand, buyer: shop, currency: :chf, amount: 3800_00, reported: 4000_00 },
-  ]
+  invoices = work_out(chairs_with_royalties()).royalties
+  expect invoices.all(it => it.purpose == :royalty)
+  expect invoices.map(it => (it.seller, it.buyer, it.currency, it.amount, it.reported))
+    == [(brand, maker, :chf, 1045_00, 1100_00), (brand, shop, :chf, 3800_00, 4000_00)]
   expect profits_on(chairs_with_royalties()) == [3900_00, 27_600_00, 12_000_00]
 }
 

@@ -2,12 +2,10 @@
 import csv { Writer }
 import ./arms_length { Range }
 import ./figures
-import ./invoices { LumpSum }
+import ./invoices { Invoice, LumpSum }
 import ./report { Report }
-import ./royalties { royalty_item }
 import ./sheet { Sheet }
 import ./statements
-import ./year_end { adjustment_item }
 
 pub fn to_csv(report: Report) -> Text {
   var out = Writer.for_people(',')
@@ -92,45 +90,40 @@ fn write_royalties(edit out: Writer, report: Report) {
 }
 
 fn write_invoices(edit out: Writer, report: Report) {
-  sheet = report.sheet
   begin_table(edit out, "Invoices", [
     "No.", "Seller", "Buyer", "Item", "At cost", "Units", "Currency", "Each", "Amount", "Reported",
   ])
-  billings = report.billings()
-  for i, billing in billings {
-    invoice = billing.invoice
-    for line in invoice.lines {
-      out.write_row([
-        "{i + 1}",
-        sheet.company(invoice.seller).name,
-        if invoice.buyer is some(id) { sheet.company(id).name } else { "Customers" },
-        line.description,
-        yes_or_no(line.is_at_cost),
-        "{line.units}",
-        invoice.currency.code,
-        plain(figures.in_full(line.stated_price(invoice.currency), invoice.currency)),
-        plain(figures.amount(line.amount, invoice.currency)),
-        plain(figures.amount(line.reported, sheet.reporting)),
-      ])
+  for it in statements.numbered_invoices(report) {
+    match it.document {
+      :billing(billing) => write_lines(edit out, report.sheet, it.number, billing.invoice)
+      :lump_sum(invoice) => write_lump_sum(edit out, report.sheet, it.number, invoice)
     }
-  }
-
-  for i, royalty in report.royalties {
-    write_lump_sum(edit out, sheet, billings.size + i + 1, royalty_item, royalty)
-  }
-
-  for i, adjustment in report.adjustments {
-    number = billings.size + report.royalties.size + i + 1
-    write_lump_sum(edit out, sheet, number, adjustment_item, adjustment)
   }
 }
 
-fn write_lump_sum(edit out: Writer, sheet: Sheet, number: Int, item: Str, invoice: LumpSum) {
+fn write_lines(edit out: Writer, sheet: Sheet, number: Int, invoice: Invoice) {
+  for line in invoice.lines {
+    out.write_row([
+      "{number}",
+      sheet.company(invoice.seller).name,
+      if invoice.buyer is some(id) { sheet.company(id).name } else { "Customers" },
+      line.description,
+      yes_or_no(line.is_at_cost),
+      "{line.units}",
+      invoice.currency.code,
+      plain(figures.in_full(line.stated_price(invoice.currency), invoice.currency)),
+      plain(figures.amount(line.amount, invoice.currency)),
+      plain(figures.amount(line.reported, sheet.reporting)),
+    ])
+  }
+}
+
+fn write_lump_sum(edit out: Writer, sheet: Sheet, number: Int, invoice: LumpSum) {
   out.write_row([
     "{number}",
     sheet.company(invoice.seller).name,
     sheet.company(invoice.buyer).name,
-    item,
+    invoice.purpose.item,
     yes_or_no(false),
     "",
     invoice.currency.code,

@@ -1,7 +1,9 @@
-// The books, laid out in the rows that the page shows. Amounts are in the reporting currency.
+// The report, laid out in the rows that the page and the CSV show. Apart from an invoice's, amounts
+// are in the reporting currency.
 import fields
 import ./books { Account, Books, net_royalties, profit_of }
-import ./report { Report }
+import ./invoices { LumpSum }
+import ./report { Billing, Report }
 import ./royalties { royalty_base }
 import ./sheet { CompanyId, Expense, ExpenseId, Royalty }
 import ./worth { markups_in, outlay_in }
@@ -206,6 +208,22 @@ pub fn payments(report: Report) -> List<Payment> {
   }
 
   listed
+}
+
+pub type Document = billing(Billing) | lump_sum(LumpSum)
+
+pub data NumberedInvoice { key number: Int, document: Document }
+
+// Every invoice, in the order and with the number that the page and the CSV both give it.
+pub fn numbered_invoices(report: Report) -> List<NumberedInvoice> {
+  documents = report.billings().map(it => Document.billing(it))
+    + (report.royalties + report.adjustments).map(it => Document.lump_sum(it))
+  var numbered = List<NumberedInvoice>()
+  for document in take documents {
+    numbered.push(NumberedInvoice { number: numbered.size + 1, document })
+  }
+
+  numbered
 }
 
 // Why a royalty isn't paid.

@@ -104,8 +104,6 @@ table lack_of(measure: Measure) -> Reason {
   :total_costs      => :no_costs
 }
 
-pub const adjustment_item = "Year-end adjustment"
-
 // Each is from the company that gains, and they're in the order of the companies that are adjusted.
 // There are none until they're booked.
 pub fn adjustments_of(sheet: Sheet, assessments: Assessments) -> List<LumpSum> fails TooLarge {
@@ -125,7 +123,7 @@ pub fn adjustments_of(sheet: Sheet, assessments: Assessments) -> List<LumpSum> f
 
     if id == principal or found.adjustment == 0 { continue }
     (seller, buyer) = if found.adjustment > 0 { (id, principal) } else { (principal, id) }
-    adjustments.push(lump_sum(sheet, seller, buyer, found.adjustment.abs()))
+    adjustments.push(lump_sum(sheet, :adjustment, seller, buyer, found.adjustment.abs()))
   }
 
   adjustments.sort_by(it => sheet.rank(if it.seller == principal { it.buyer } else { it.seller }))

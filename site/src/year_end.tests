@@ -74,11 +74,13 @@ test "a company isn't tested without a range, or without a base above zero" {
 test "each booked adjustment is an invoice from the company that gains, in its currency" {
   expect work_out(lamps_with_lab()).adjustments.is_empty()
   report = work_out(booked(lamps_with_lab()))
-  expect report.adjustments == [
-    LumpSum { seller: maker, buyer: brand, currency: :eur, amount: 1180_00, reported: 1180_00 },
-    LumpSum { seller: shop, buyer: brand, currency: :usd, amount: 2250_00, reported: 1800_00 },
-    LumpSum { seller: brand, buyer: lab, currency: :eur, amount: 537_50, reported: 537_50 },
-  ]
+  expect report.adjustments.all(it => it.purpose == :adjustment)
+  expect report.adjustments.map(it => (it.seller, it.buyer, it.currency, it.amount, it.reported))
+    == [
+      (maker, brand, :eur, 1180_00, 1180_00),
+      (shop, brand, :usd, 2250_00, 1800_00),
+      (brand, lab, :eur, 537_50, 537_50),
+    ]
   expect [maker, brand, shop, lab].map(id => report.books.account(id).profit())
     == [3180_00, 15_557_50, 2400_00, 212_50]
 }
