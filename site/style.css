@@ -120,9 +120,12 @@ dialog footer .apart { margin-inline-end: auto; color: var(--loss) }
   /* A name wraps, even inside a word if it must, so that no figure is pushed off the paper. */
   .company-name, .opener, .figures .wrap { overflow-wrap: anywhere }
   .figures :is(td:has(.company-name, .opener), .wrap) { min-width: 8em }
-  [aria-label^="Profit in stock"] th { min-width: 8em; overflow-wrap: anywhere }
+  .names-in-headings th { min-width: 8em; overflow-wrap: anywhere }
+
+  /* The more columns a table has, the smaller its type. totals_table.stet gives these classes. */
   .crowded :is(th, td) { padding-inline: 0.25rem; font-size: 0.75rem }
-  .crowded:has(th:nth-child(9)) :is(th, td) { font-size: 0.66rem }
+  .very-crowded :is(th, td) { font-size: 0.66rem }
+
   .number-field { border-color: transparent }
   input { caret-color: transparent }
   [role="switch"] { print-color-adjust: exact }

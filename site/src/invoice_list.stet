@@ -1,5 +1,4 @@
 // Each invoice as a document, with how its price was set and what's inside its total.
-import fields
 import extra/data_table { column }
 import ./bands { by_company }
 import ./desk
@@ -13,7 +12,7 @@ import ./sheet { CompanyId }
 import ./statements { royalty_row }
 import ./strip { Strip }
 import ./tints { CompanyName, Swatch, source_label, tint_of }
-import ./totals_table { TotalsTable }
+import ./totals_table { UnsortedTable }
 import ./worth { Worth }
 
 pub view InvoiceList() {
@@ -122,9 +121,6 @@ fn in_words(policy: Policy) -> Text {
   "{figures.decimal(policy.percent.units, 2)}% {policy.method.base}"
 }
 
-data Row { index: Int }
-Row is fields.Fields
-
 view Lines(number: Int, invoice: Invoice) {
   live currency = invoice.currency
   live columns = [
@@ -134,14 +130,8 @@ view Lines(number: Int, invoice: Invoice) {
     column("amount", "Amount", numeric: true, has_data: false),
   ]
 
-  <TotalsTable
-    rows={List.filled_by(invoice.lines.size, index => Row { index })}
-    id={row => "{row.index}"}
-    columns={@columns}
-    label="Lines of invoice {number}"
-  >
-    view cell(row, field) {
-      line = invoice.lines.get(row.index) else return
+  <UnsortedTable items={invoice.lines} columns={@columns} label="Lines of invoice {number}">
+    view item_cell(line, field) {
       match field {
         "item" => {
           "{line.description} "
@@ -156,7 +146,7 @@ view Lines(number: Int, invoice: Invoice) {
       if field == "item" { "Total in {@currency.code}" }
       if field == "amount" { {figures.amount(invoice.total(), @currency)} }
     }
-  </TotalsTable>
+  </UnsortedTable>
 }
 
 view Contents(worth: Worth) {
@@ -215,19 +205,14 @@ view LumpSumDocument(number: Int, invoice: LumpSum) {
       buyer={invoice.buyer}
       kind={invoice.purpose.label}
     />
-    <TotalsTable
-      rows={[Row { index: 0 }]}
-      id={row => "{row.index}"}
-      columns={@columns}
-      label="Lines of invoice {number}"
-    >
-      view cell(_, field) {
-        if field == "item" { {invoice.purpose.item} } else { {@amount} }
+    <UnsortedTable items={[invoice.purpose]} columns={@columns} label="Lines of invoice {number}">
+      view item_cell(purpose, field) {
+        if field == "item" { {purpose.item} } else { {@amount} }
       }
       view total(field) {
         if field == "item" { "Total in {invoice.currency.code}" } else { {@amount} }
       }
-    </TotalsTable>
+    </UnsortedTable>
     <p class="basis">
       "{@basis} Both companies book {figures.money(invoice.reported, desk.sheet.reporting)}."
     </p>

@@ -1,12 +1,13 @@
 // Where the profit lands, and how the companies' books come to the group's.
 import extra/data_table { column }
+import ./company_table { AmountColumn, CompanyTable }
 import ./desk
 import ./figures
 import ./sheet { CompanyId }
 import ./statements { CompanyResult, Consolidated, Figure }
 import ./strip { Piece }
 import ./tints { CompanyName, tint_of }
-import ./totals_table { Amount, AmountsTable, TotalsTable }
+import ./totals_table { Amount, TotalsTable }
 
 pub view Profits() {
   live results = statements.company_results(desk.report)
@@ -71,36 +72,17 @@ fn earned_label(result: CompanyResult) -> Str {
 }
 
 view ResultTable(results: List<CompanyResult>) {
-  live columns = [column("name", "Company")]
-    + statements.figures_in(results).map(figure => column(figure.name, figure.label))
+  live columns = statements.figures_in(results).map(figure => {
+    AmountColumn(column(figure.name, figure.label), results, result => result.figure(figure))
+  })
 
-  <AmountsTable
-    rows={results}
-    id={row => "{row.id}"}
-    columns={@columns}
+  <CompanyTable
+    results={results}
     label="Company results"
-    amount={figure_of}
-    heading_size={13}
-  >
-    view cell(row, field) {
-      if field == "name" {
-        <CompanyName id={CompanyId(row.id)}/>
-      } else {
-        <Amount amount={figure_of(row, field)}/>
-      }
-    }
-    view total(field) {
-      if field == "name" {
-        "All companies"
-      } else {
-        <Amount amount={results.sum(row => figure_of(row, field))}/>
-      }
-    }
-  </AmountsTable>
-}
-
-fn figure_of(result: CompanyResult, field: Str) -> Int {
-  result.figure(Figure.from_name(field) else panic("the other columns are figures"))
+    name_heading="Company"
+    columns={@columns}
+    headings={:short}
+  />
 }
 
 view Consolidation() {

@@ -141,8 +141,13 @@ fn write_results(edit out: Writer, report: Report) {
     out.write_row([it.name] + reported(report, columns.map(figure => it.figure(figure))))
   }
 
-  totals = reported(report, columns[2..].map(figure => results.sum(it => it.figure(figure))))
-  out.write_row(["All companies", "", ""] + totals)
+  // Added up, sales and their cost would count the same goods at each company, so they're blank.
+  totals = columns.map(figure => match figure {
+    :sales | :cost_of_sales => Text("")
+    else => plain(figures.amount(results.sum(it => it.figure(figure)), report.sheet.reporting))
+  })
+
+  out.write_row(["All companies"] + totals)
 }
 
 fn write_warehouses(edit out: Writer, report: Report) {

@@ -2,7 +2,10 @@ import fields
 import extra/data_table { Column, Query }
 import ./desk
 import ./figures
-import ./printing
+
+// With more columns than this, a crowded table fits the paper only in the smallest type. The
+// companies' books come to that once they have expenses, royalties and adjustments.
+const most_in_small_type = 8
 
 // A table that people can sort, whose last row has the totals. `total` draws that row's cell for a
 // field. One that `is_crowded` is printed in smaller type.
@@ -14,11 +17,19 @@ pub view TotalsTable<T: fields.Fields + Owned + Copy>(
   cell: view(T, Text),
   total: view(Text),
   is_crowded: Bool = false,
+  ...data_table.Table,
 ) {
   var query = Query { page_size: 500 }
   live table = data_table.table(rows, id, columns, @query, on.query: @query = value)
 
-  <data_table.Table class="figures" class.crowded={is_crowded} table={@table} label={label}>
+  <data_table.Table
+    class="figures"
+    class.crowded={is_crowded}
+    class.very-crowded={is_crowded and columns.size > most_in_small_type}
+    table={@table}
+    label={label}
+    ...
+  >
     view body() {
       <data_table.Rows table={@table}>
         view row(index, row) {
@@ -36,40 +47,32 @@ pub view TotalsTable<T: fields.Fields + Owned + Copy>(
   if @table.page_count > 1 { <data_table.Footer table={@table}/> }
 }
 
-// How many characters of figures fit across the paper in smaller type, beside a column of names.
-const paper_characters = 110
+// A data table needs rows with named fields, and an id for each. An item that's never sorted is
+// known well enough by its place in its list.
+data Place { index: Int }
+Place is fields.Fields
 
-// A TotalsTable with a column of names and then columns of `amounts`. Where paper is too narrow for
-// it, it's split into several that each have the names. A heading needs `heading_size` characters.
-pub view AmountsTable<T: fields.Fields + Owned + Copy>(
-  rows: List<T>,
-  id: fn(T) -> Text,
+// A TotalsTable whose items stay in their order. Each column has to say `has_data: false`.
+pub view UnsortedTable<T: Owned + Copy>(
+  items: [T],
   columns: [Column],
   label: Str,
-  amount: fn(T, Str) -> Int,
-  heading_size: Int,
-  cell: view(T, Text),
+  item_cell: view(T, Text),
   total: view(Text),
+  is_crowded: Bool = false,
 ) {
-  live sizes = columns[1..].flat_map(column => {
-    amounts = rows.map(row => amount(row, column.field))
-    (amounts + [amounts.sum()]).map(it => figures.amount(it, desk.sheet.reporting).char_count())
-  })
-
-  live most_across = paper_characters / max(@sizes.max() else 0, heading_size)
-  live count = if printing.is_printing { (columns.size - 1).ceil_div(@most_across) } else { 1 }
-
-  for i, part in columns[1..].chunks((columns.size - 1).ceil_div(@count)) key i {
-    <TotalsTable
-      rows={rows}
-      id={id}
-      columns={columns[..1].list() + part.list()}
-      label={if i == 0 { Text(label) } else { "{label}, part {i + 1}" }}
-      cell={cell}
-      total={total}
-      is_crowded
-    />
-  }
+  <TotalsTable
+    rows={List.filled_by(items.size, index => Place { index })}
+    id={place => "{place.index}"}
+    columns={columns}
+    label={label}
+    total={total}
+    is_crowded={is_crowded}
+  >
+    view cell(place, field) {
+      if items.get(place.index) is some(item) { item_cell(item, field) }
+    }
+  </TotalsTable>
 }
 
 // An amount in the reporting currency, which stands out if it's a loss.

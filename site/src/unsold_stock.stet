@@ -1,6 +1,8 @@
 // The internal profit that no outside sale has yet earned: where it is, and who booked it.
 import extra/data_table { column }
 import ./bands { by_company }
+import ./books { Stage }
+import ./company_table { AmountColumn, CompanyTable }
 import ./desk
 import ./figures
 import ./number_field { NumberField }
@@ -8,7 +10,7 @@ import ./sheet { CompanyId }
 import ./statements { CompanyResult, Warehouse }
 import ./strip { Strip }
 import ./tints { CompanyName }
-import ./totals_table { Amount, AmountsTable, TotalsTable }
+import ./totals_table { Amount, TotalsTable }
 
 pub view UnsoldStock() {
   live warehouses = statements.warehouses(desk.report)
@@ -25,7 +27,7 @@ pub view UnsoldStock() {
   <WarehouseTable warehouses={@warehouses}/>
   if not @earners.is_empty() {
     <h3 class="subhead">"Whose profit is in which warehouse"</h3>
-    <EarnerTable earners={@earners} warehouses={@warehouses}/>
+    <EarnerTable earners={@earners}/>
   }
 }
 
@@ -95,40 +97,22 @@ fn figure_of(warehouse: Warehouse, field: Str) -> Int {
   }
 }
 
-// A warehouse's column has its position as its field.
-view EarnerTable(earners: List<CompanyResult>, warehouses: [Warehouse]) {
-  live columns = [column("name", "Booked by")]
-    + warehouses.map(it => column("{it.position}", "At {it.name}", numeric: true, has_data: false))
-    + [column("in_stock", "Not yet earned")]
+view EarnerTable(earners: List<CompanyResult>) {
+  live columns = desk.report.books.stages.map(stage => warehouse_column(stage, earners))
+    + [AmountColumn(column("in_stock", "Not yet earned"), earners, earner => earner.in_stock)]
 
-  <AmountsTable
-    rows={earners}
-    id={row => "{row.id}"}
-    columns={@columns}
+  <CompanyTable
+    results={earners}
     label="Profit in stock"
-    amount={held_in}
-    heading_size={18}
-  >
-    view cell(row, field) {
-      if field == "name" {
-        <CompanyName id={CompanyId(row.id)}/>
-      } else if held_in(row, field) == 0 {
-        "–"
-      } else {
-        <Amount amount={held_in(row, field)}/>
-      }
-    }
-    view total(field) {
-      if field == "name" {
-        "All companies"
-      } else {
-        <Amount amount={earners.sum(row => held_in(row, field))}/>
-      }
-    }
-  </AmountsTable>
+    name_heading="Booked by"
+    columns={@columns}
+    headings={:company_names}
+    is_zero_a_dash
+  />
 }
 
-fn held_in(earner: CompanyResult, field: Str) -> Int {
-  position = field.to_int() else return earner.in_stock
-  desk.report.books.stages.get(position)?.stock.markup_of(CompanyId(earner.id)) else 0
+fn warehouse_column(stage: Stage, earners: [CompanyResult]) -> AmountColumn {
+  (field, label) = ("at_{Int(stage.company)}", "At {desk.name_of(stage.company)}")
+  heading = column(field, label, numeric: true, has_data: false)
+  AmountColumn(heading, earners, earner => stage.stock.markup_of(CompanyId(earner.id)))
 }

@@ -1,5 +1,4 @@
 // Each company's profit against its arm's length range, and the adjustments that follow.
-import fields
 import icons { Icon }
 import extra/data_table { column }
 import ./desk
@@ -9,7 +8,7 @@ import ./forms
 import ./sheet { CompanyId }
 import ./statements { Closing }
 import ./tints { CompanyName }
-import ./totals_table { Amount, TotalsTable }
+import ./totals_table { Amount, UnsortedTable }
 import ./year_end { Finding }
 
 pub view YearEnd() {
@@ -51,9 +50,6 @@ fn outcome(closings: [Closing]) -> Text {
   "{adjustments} only proposed. {name} would {verb} {net} in all."
 }
 
-data Row { index: Int }
-Row is fields.Fields
-
 view ClosingTable(closings: List<Closing>) {
   live columns = [
     column("name", "Company", has_data: false),
@@ -66,16 +62,8 @@ view ClosingTable(closings: List<Closing>) {
     column("after", "Profit afterwards", numeric: true, has_data: false),
   ]
 
-  <TotalsTable
-    rows={List.filled_by(closings.size, index => Row { index })}
-    id={row => "{row.index}"}
-    columns={@columns}
-    label="Year end"
-    is_crowded
-  >
-    view cell(row, field) {
-      if closings.get(row.index) is some(closing) { <Cell closing={closing} field={field}/> }
-    }
+  <UnsortedTable items={closings} columns={@columns} label="Year end" is_crowded>
+    view item_cell(closing, field) { <Cell closing={closing} field={field}/> }
     view total(field) {
       match field {
         "name" => "All companies"
@@ -85,7 +73,7 @@ view ClosingTable(closings: List<Closing>) {
         else => ""
       }
     }
-  </TotalsTable>
+  </UnsortedTable>
 }
 
 view Cell(closing: Closing, field: Str) {
