@@ -27,11 +27,7 @@ pub view CompanyCard(id: CompanyId) {
   >
     <header>
       <h3>
-        <button
-          class="plain"
-          aria-label="Edit {company.name}"
-          on.click={forms.open(:company(id))}
-        >
+        <button class="plain" aria-label="Edit {company.name}" on.click={forms.open(:company(id))}>
           <span>{company.name}</span><Icon class="pencil" name={icons.pencil}/>
         </button>
       </h3>

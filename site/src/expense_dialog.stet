@@ -25,9 +25,14 @@ fn first_draft(target: Target) -> Draft {
 fn Draft.expense(self) -> Expense fails Mistake {
   name = unicode.trim(@name)
   if name.is_empty() { fail Mistake("Say what the expense is.") }
-  hundredths = figures.read(@sum, 2) else fail Mistake("Enter a sum that isn’t negative, with up to 2 decimals after a point, such as 1,200.50.")
+  hundredths = figures.read(@sum, 2) else fail Mistake(
+    "Enter a sum that isn’t negative, with up to 2 decimals after a point, such as 1,200.50."
+  )
   coin = 100 / @currency.coins
-  if hundredths % coin != 0 { fail Mistake("That currency has no cents, so enter a whole number.") }
+  if hundredths % coin != 0 {
+    fail Mistake("That currency has no cents, so enter a whole number.")
+  }
+
   coins = FixedSum.of(hundredths / coin) else fail Mistake(desk.too_large)
   Expense { name, currency: @currency, coins }
 }

@@ -96,7 +96,7 @@ pub fn valves() -> Sheet {
 }
 
 // Plant makes 1,000 from parts at 50, and Brand keeps what's left of 100. A euro is 1.25 dollars.
-// The three earn 5,000, 22,500 and 16,000, and 3,500 of that is in the warehouses of Brand and Shop.
+// The three earn 5,000, 22,500 and 16,000, and 3,500 of that is in the last two warehouses.
 fn plant_brand_and_shop(product: Str, brand_currency: Currency) -> Sheet {
   var sheet = Sheet(product, company("Plant", :eur, :markup, 10), 1000)
   sheet.rates.entered[:usd] = 1.25

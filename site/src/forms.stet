@@ -40,7 +40,7 @@ pub view Frame<T: Owned + Copy>(
   removal: Str?,
   on.remove,
   children: view(),
-  ...dialog.AlertDialog
+  ...dialog.AlertDialog,
 ) {
   var mistake: Mistake? = none
 

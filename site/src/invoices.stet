@@ -49,9 +49,9 @@ pub fn Invoice.total(self) -> Int { @lines.sum(line => line.amount) }
 pub fn Invoice.reported(self) -> Int { @lines.sum(line => line.reported) }
 
 // What a lump sum is for. `item` is the wording of its line.
-pub table Purpose | label: Str | item: Str {
-  royalty | "Royalty" | "Royalty"
-  adjustment | "Adjustment" | "Year-end adjustment"
+pub table Purpose | label: Str   | item: Str {
+  royalty         | "Royalty"    | "Royalty"
+  adjustment      | "Adjustment" | "Year-end adjustment"
 }
 
 // An invoice that has one line, and no units. Both companies book `reported`, and `amount` is that
@@ -65,8 +65,13 @@ pub data LumpSum {
   reported: Int,
 }
 
-pub fn lump_sum(sheet: Sheet, purpose: Purpose, seller: CompanyId, buyer: CompanyId, reported: Int) -> LumpSum
-    fails TooLarge {
+pub fn lump_sum(
+  sheet: Sheet,
+  purpose: Purpose,
+  seller: CompanyId,
+  buyer: CompanyId,
+  reported: Int,
+) -> LumpSum fails TooLarge {
   currency = sheet.company(seller).currency
   amount = sheet.rates.convert_amount(reported, sheet.reporting, currency)
   LumpSum { purpose, seller, buyer, currency, amount, reported }

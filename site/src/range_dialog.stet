@@ -23,16 +23,19 @@ fn first_draft(company: Company) -> Draft {
 }
 
 fn read_bound(typed: Str) -> Bound fails Mistake {
-  if figures.read_signed(typed, 2) is some(units) and Bound.of(Hundredths.units(units)) is some(bound) {
-    return bound
-  }
-
-  fail Mistake("Enter three percents from −100 to 100, with up to 2 decimals after a point, such as 4.25.")
+  mistake = Mistake(
+    "Enter three percents from −100 to 100, with up to 2 decimals after a point, such as 4.25."
+  )
+  hundredths = figures.read_signed(typed, 2) else fail mistake
+  Bound.of(Hundredths.units(hundredths)) else fail mistake
 }
 
 fn Draft.range(self) -> Range fails Mistake {
   (lower, median, upper) = (read_bound(@lower), read_bound(@median), read_bound(@upper))
-  if not (lower <= median <= upper) { fail Mistake("The median can’t be below the lower end, or above the upper end.") }
+  if not (lower <= median <= upper) {
+    fail Mistake("The median can’t be below the lower end, or above the upper end.")
+  }
+
   Range { measure: @measure, lower, median, upper }
 }
 
