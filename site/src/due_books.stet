@@ -1,9 +1,9 @@
 // What has to be posted to the books, in terms of the sheet and its invoices. This is only for
 // claims, and calls none of the code that it judges.
-import ./books { Books, Stage, Supply, Trade }
+import ./books { Account, Books, Stage, Supply, Trade }
 import ./due_invoices { bought_at, passed_up_to, spent_on }
 import ./invoices { Invoice }
-import ./report { Leg }
+import ./legs { Leg }
 import ./sheet { CompanyId, Cost, Sheet }
 import ./worth { Outlay, Worth, due_share, markups_in, outlay_in }
 
@@ -117,4 +117,33 @@ pub spec fn total_of(outlay: Outlay) -> Int { outlay.markable + outlay.passed_th
 
 pub spec fn markup_on(supplies: [Supply], id: CompanyId) -> Int {
   supplied_by(supplies, id) - spent_by(supplies, id)
+}
+
+// The books differ in nothing but their expenses, royalties and adjustments.
+pub spec fn have_same_trades(was: Books, now: Books) -> Bool {
+  identical(now.stages, was.stages)
+    and identical(now.delivered, was.delivered)
+    and now.outside_sales == was.outside_sales
+    and every id: CompanyId {
+      (before, after) = (was.account(id), now.account(id))
+      after == Account {
+        ..before,
+        expenses: after.expenses,
+        royalty_paid: after.royalty_paid,
+        royalties_received: after.royalties_received,
+        adjustment: after.adjustment,
+      }
+    }
+}
+
+pub spec fn has_no_royalties(books: Books) -> Bool {
+  every id: CompanyId {
+    books.account(id).royalty_paid == 0 and books.account(id).royalties_received == 0
+  }
+}
+
+pub spec fn has_only_trades(books: Books) -> Bool {
+  books.expenses == 0 and has_no_royalties(books) and every id: CompanyId {
+    books.account(id).expenses == 0 and books.account(id).adjustment == 0
+  }
 }

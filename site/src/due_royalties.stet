@@ -2,7 +2,7 @@
 // calls none of the code that it judges.
 import ./books { Books, Trade }
 import ./invoices { LumpSum }
-import ./report { Leg }
+import ./legs { Leg }
 import ./rounding { nearest }
 import ./sheet { CompanyId, Sheet, Stop }
 

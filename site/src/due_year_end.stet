@@ -3,7 +3,7 @@
 import ./arms_length { Measure }
 import ./books { Account, Books }
 import ./invoices { LumpSum }
-import ./report { Leg }
+import ./legs { Leg }
 import ./rounding { nearest }
 import ./sheet { Company, CompanyId, Sheet }
 import ./year_end { Assessment, Assessments }
@@ -107,34 +107,5 @@ pub spec fn are_invoiced(sheet: Sheet, all: Assessments, invoices: [LumpSum]) ->
 pub spec fn are_booked(invoices: [LumpSum], books: Books) -> Bool {
   every id: CompanyId {
     books.account(id).adjustment == invoices.sum(it => gain_from(it, id))
-  }
-}
-
-// The books differ in nothing but their expenses, royalties and adjustments.
-pub spec fn have_same_trades(was: Books, now: Books) -> Bool {
-  identical(now.stages, was.stages)
-    and identical(now.delivered, was.delivered)
-    and now.outside_sales == was.outside_sales
-    and every id: CompanyId {
-      (before, after) = (was.account(id), now.account(id))
-      after == Account {
-        ..before,
-        expenses: after.expenses,
-        royalty_paid: after.royalty_paid,
-        royalties_received: after.royalties_received,
-        adjustment: after.adjustment,
-      }
-    }
-}
-
-pub spec fn has_no_royalties(books: Books) -> Bool {
-  every id: CompanyId {
-    books.account(id).royalty_paid == 0 and books.account(id).royalties_received == 0
-  }
-}
-
-pub spec fn has_only_trades(books: Books) -> Bool {
-  books.expenses == 0 and has_no_royalties(books) and every id: CompanyId {
-    books.account(id).expenses == 0 and books.account(id).adjustment == 0
   }
 }

@@ -4,7 +4,7 @@ import ./fixtures {
 }
 import ./money { Currency, Price, Quote }
 import ./rounding { largest }
-import ./sheet { Company, Expense }
+import ./sheet { Company, Cost, Expense }
 import ./statements
 
 test "the kettles' profit, with stock in every warehouse" {

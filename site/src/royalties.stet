@@ -2,7 +2,7 @@
 import ./books { Trade }
 import ./due_royalties { are_royalties }
 import ./invoices { LumpSum, lump_sum }
-import ./report { Leg }
+import ./legs { Leg }
 import ./rounding { TooLarge, scale }
 import ./sheet { Sheet }
 

@@ -15,9 +15,10 @@ import ./due_year_end {
   due_base, due_expenses, is_assessment, passed_on_in, tested_profit, total_costs,
 }
 import ./invoices { Invoice, Line, LumpSum }
+import ./legs { Leg }
 import ./money { Charge, Currency }
 import ./policy { Policy }
-import ./report { Leg, Report, is_worked_out }
+import ./report { Report, is_worked_out }
 import ./rounding { nearest }
 import ./sheet { Company, CompanyId, Cost, Sheet }
 import ./worth { markups_in, outlay_in }

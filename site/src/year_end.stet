@@ -5,7 +5,7 @@ import ./due_year_end {
   are_assessed, are_invoiced, gain_from, is_adjustment, is_assessment, passed_on_in,
 }
 import ./invoices { LumpSum, lump_sum }
-import ./report { Leg }
+import ./legs { Leg }
 import ./rounding { TooLarge }
 import ./sheet { Company, CompanyId, Sheet }
 
