@@ -1,10 +1,7 @@
 // The range of profits that independent companies earn, and how a company's compares with it.
 import json { Json }
-import ./policy { Hundredths }
+import ./policy { Hundredths, hundred_percent }
 import ./rounding { TooLarge, largest, nearest, scale_within }
-
-// 100%, in hundredths of a percent.
-const whole = 100_00
 
 pub table Measure  | label: Str {
   operating_margin | "Operating margin"
@@ -29,7 +26,9 @@ pub fn percent_of(profit: Int, base: Int) -> i128 {
   require base > 0
   claim result == nearest(profit * 100_00, base)
 
-  scale_within(profit, whole, base, i128.max_value()) catch _ { panic("it has 23 digits at most") }
+  scale_within(profit, hundred_percent, base, i128.max_value()) catch _ {
+    panic("it has 23 digits at most")
+  }
 }
 
 pub fn Range.verdict(self, percent: i128) -> Verdict {
@@ -40,7 +39,7 @@ pub fn Range.verdict(self, percent: i128) -> Verdict {
 pub fn Range.adjustment(self, profit: Int, base: Int) -> Int fails TooLarge {
   claim if succeeds { profit + result == nearest(@median.units * base, 100_00) }
 
-  gap = scale_within(@median.units, base, whole, i128.max_value()) - profit
+  gap = scale_within(@median.units, base, hundred_percent, i128.max_value()) - profit
   if gap.abs() > largest { fail TooLarge {} }
   Int(gap)
 }

@@ -127,7 +127,7 @@ pub fn Books.profit_in_stock_of(self, id: CompanyId) -> Int {
 pub fn Books.group_profit(self) -> Int { @outside_sales - @delivered.outlay.total() - @expenses }
 
 // Books an operating expense, which goes nowhere near the goods.
-pub fn Books.pay(edit self, payer: CompanyId, amount: Int) fails TooLarge {
+pub fn Books.pay_expense(edit self, payer: CompanyId, amount: Int) fails TooLarge {
   require amount >= 0
   claim identical(self, Books { ..old self, accounts: @accounts, expenses: @expenses })
   claim if succeeds { @expenses == old @expenses + amount }

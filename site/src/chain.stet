@@ -1,4 +1,5 @@
-// The chain of companies, each under its bar of the chart.
+// The chart, and below it a card for each company. The cards line up with their bars, except on a
+// phone and in a long chain's printout.
 import icons { Icon }
 import extra/sortable { Sortable }
 import ./cards { CompanyCard, CustomersCard }

@@ -1,6 +1,6 @@
 // Finds the invoices on which rounding has left the seller with other than its percent. That
 // happens when an invoice is so small that one coin matters.
-import ./policy { Policy }
+import ./policy { Policy, hundred_percent }
 import ./report { Billing, Report }
 
 // A seller may miss its percent by this many hundredths of a point before it's pointed out.
@@ -16,7 +16,7 @@ pub fn off_policy(report: Report, billing: Billing) -> Earning? {
   price = billing.worth.total() - billing.worth.outlay.passed_through
   cost = sellers_cost(report, billing) - billing.worth.outlay.passed_through
   (profit, base) = (price - cost, if policy.method == :markup { cost } else { price })
-  miss = i128(profit) * 100_00 - i128(base) * policy.percent.units
+  miss = i128(profit) * hundred_percent - i128(base) * policy.percent.units
   if miss.abs() > i128(base).abs() * allowance { Earning { profit, base } } else { none }
 }
 

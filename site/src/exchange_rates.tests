@@ -10,7 +10,7 @@ import ./sheet { Sheet }
 
 with test_tabs
 
-test "reporting in another currency restates the profit, and changes no invoice" {
+test "reporting in another currency restates the profit, and changes no invoice for goods" {
   tab = open_with(kettles())
   tab.click("Exchange rates")
   tab.type("Reporting currency", "USD · US dollar")

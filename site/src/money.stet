@@ -53,7 +53,9 @@ pub table Currency | code: Str | title: Str           | coins: Coins | per_euro:
 pub Currency is Json
 
 // Each rate says how much of its currency one unit of `base` buys. The base needn't be the
-// reporting currency, so reporting in another one changes no invoice.
+// reporting currency, so reporting in another one changes no rate, and no invoice for goods or
+// supplies. A royalty or an adjustment is rounded in the reporting currency, so its invoice can
+// move by that rounding.
 pub data Rates { base: Currency = :eur, entered: Map<Currency, Rate> = Map() }
 pub Rates is Json
 

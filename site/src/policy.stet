@@ -6,8 +6,8 @@ import ./unit_price { UnitPrice, scaled_price }
 pub type Hundredths = Decimal(2)
 pub type Percent = Hundredths where 0 <= it <= 10_000
 
-// 100%, in a Percent's units.
-const whole = 100_00
+// 100%, in the units of a Hundredths. The spec functions write the number out for themselves.
+pub const hundred_percent = 100_00
 
 pub table Method | label: Str         | base: Str {
   markup         | "Markup on cost"   | "on cost"
@@ -21,8 +21,8 @@ pub Policy is Json
 // Under this policy, the cost and the price are in this ratio.
 fn Policy.ratio(self) -> (Int, Int) {
   match @method {
-    :markup => (whole, whole + @percent.units)
-    :margin => (whole - @percent.units, whole)
+    :markup => (hundred_percent, hundred_percent + @percent.units)
+    :margin => (hundred_percent - @percent.units, hundred_percent)
   }
 }
 

@@ -187,7 +187,7 @@ fn pay_expenses(edit books: Books, sheet: Sheet) fails TooLarge {
       books.account(id).expenses == if _rest.has(id) { 0 } else { due_expenses(sheet, it) }
     }
 
-    books.pay(payer, expenses_of(sheet, company))
+    books.pay_expense(payer, expenses_of(sheet, company))
   }
 }
 

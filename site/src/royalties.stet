@@ -3,11 +3,9 @@ import ./books { Trade }
 import ./due_royalties { are_royalties }
 import ./invoices { LumpSum, lump_sum }
 import ./legs { Leg }
+import ./policy { hundred_percent }
 import ./rounding { TooLarge, scale }
 import ./sheet { Sheet }
-
-// 100%, in a Royalty's units.
-const whole = 100_00
 
 // A royalty is a percent of this. Nobody may earn on what's passed through, so that's left out.
 // It's negative if customers don't even pay for that.
@@ -26,7 +24,7 @@ pub fn royalties_of(sheet: Sheet, legs: [Leg]) -> List<LumpSum> fails TooLarge {
 
     base = royalty_base(legs[at].trade)
     if stop.company == principal or base <= 0 { continue }
-    reported = scale(base, stop.royalty.units, whole)
+    reported = scale(base, stop.royalty.units, hundred_percent)
     if reported > 0 {
       invoices.push(lump_sum(sheet, :royalty, principal, stop.company, reported))
     }
