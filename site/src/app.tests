@@ -1,7 +1,7 @@
 import test_tabs { css, open_blank_tab, open_tab, role }
 import ./examples { Example }
 import ./fixtures { kettles_in_stock, lamps_with_expenses }
-import ./pages { click_outside, enter, open_with, summary }
+import ./pages { click_outside, enter, invoices, open_with, profits, rows, summary }
 
 with test_tabs
 
@@ -38,19 +38,34 @@ test "a saved sheet that can't be read gives way to the example" {
   expect tab.value("Units made") == "6,000"
 }
 
-test "a sheet is built from nothing" {
-  tab = open_with(Example.blank.sheet())
+// These are the steps under "A first sheet", so change the two together.
+test "a sheet is built from nothing, just as README.md says" {
+  tab = open_tab("/")
+  tab.click("New")
+  tab.click("A blank sheet")
+  expect (tab.value("Units made"), tab.value("Percent for Factory")) == ("1,000", "5")
+
   tab.click("Add the first cost")
   tab.type("Name", "Oak")
-  enter(tab, "Price", "40")
+  tab.type("Price", "40")
+  tab.click("Save")
+
   tab.click("Add a company")
-  enter(tab, "Name", "Showroom")
+  tab.type("Name", "Showroom")
+  tab.click("Save")
+
   tab.type("How Showroom earns", "Margin on resale")
   enter(tab, "Percent for Showroom", "30")
   enter(tab, "In stock at Showroom", "400")
 
-  // The factory earns 2 on each of 1,000, and the showroom sells 600 of them for 60.
+  expect invoices(tab) == [
+    "Factory to Showroom: New product | 1,000 | 42.00 | 42,000.00, Total in EUR | 42,000.00",
+    "Showroom to customers: New product | 600 | 60.00 | 36,000.00, Total in EUR | 36,000.00",
+  ]
+  expect profits(tab, ["Factory", "Showroom"]) == ["EUR 2,000.00", "EUR 10,800.00"]
   expect summary(tab) == ["EUR 12,800.00", "EUR 800.00", "EUR 12,000.00"]
+  tab.click("Unsold stock")
+  expect rows(tab, "Profit in stock")[0] == "Factory | – | 800.00 | 800.00"
 }
 
 test "each form has its own heading and buttons, and closes at Escape" {
