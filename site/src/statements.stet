@@ -216,14 +216,17 @@ pub data NumberedInvoice { key number: Int, document: Document }
 
 // Every invoice, in the order and with the number that the page and the CSV both give it.
 pub fn numbered_invoices(report: Report) -> List<NumberedInvoice> {
-  documents = report.billings().map(it => Document.billing(it))
-    + (report.royalties + report.adjustments).map(it => Document.lump_sum(it))
   var numbered = List<NumberedInvoice>()
-  for document in take documents {
-    numbered.push(NumberedInvoice { number: numbered.size + 1, document })
+  for billing in take report.billings() { add_next(edit numbered, :billing(billing)) }
+  for invoice in report.royalties + report.adjustments {
+    add_next(edit numbered, :lump_sum(invoice))
   }
 
   numbered
+}
+
+fn add_next(edit numbered: List<NumberedInvoice>, take document: Document) {
+  numbered.push(NumberedInvoice { number: numbered.size + 1, document })
 }
 
 // Why a royalty isn't paid.
